@@ -1,0 +1,105 @@
+// A bridge and its piers. Only `inspect` brings a pier down.
+import ./bed { Bed, Level }
+import ./crossing { Crossing }
+import ./grid { Cell, cell_at }
+
+// Two supports have to be this many cells apart, from middle to middle.
+pub const closest_supports = 4
+
+// A pier's middle is at the top of this row, which leaves room for the cells around it.
+pub type PierRow = Int where 2 <= it <= grid.rows - 2
+
+// A pier is two cells wide and four long, and its base is at the level `footing`.
+pub data Pier { row: PierRow, footing: Int }
+
+// The piers are in order from north to south.
+pub type Bridge { pub readonly site: Crossing, pub readonly piers: List<Pier> = [] }
+
+pub fn Bridge.new(site: Crossing) -> Bridge { Bridge { site } }
+
+// The cells that the water has to go around.
+pub fn cells_under(site: Crossing, row: PierRow) -> List<Cell> {
+  List.filled_by(8, k => cell_at(site.column - 2 + k % 4, row - 1 + k / 4))
+}
+
+// The lowest bed under a pier, or in the ring of cells that touch it.
+pub fn lowest_bed(bed: Bed, site: Crossing, row: PierRow) -> Level {
+  claim every y in row - 2..row + 2 {
+    every x in site.column - 3..site.column + 3 { result <= bed.level(cell_at(x, y)) }
+  }
+
+  claim any y in row - 2..row + 2 {
+    any x in site.column - 3..site.column + 3 { result == bed.level(cell_at(x, y)) }
+  }
+
+  var lowest = bed.level(cell_at(site.column, row))
+  for y in row - 2..row + 2 {
+    for x in site.column - 3..site.column + 3 { lowest = min(lowest, bed.level(cell_at(x, y))) }
+  }
+
+  lowest
+}
+
+// Whether the bed has dropped below the pier's footing, in any cell that touches it.
+pub spec fn is_undermined(pier: Pier, site: Crossing, bed: Bed) -> Bool {
+  any y in pier.row - 2..pier.row + 2 {
+    any x in site.column - 3..site.column + 3 { bed.level(cell_at(x, y)) < pier.footing }
+  }
+}
+
+pub fn Bridge.has_room_at(self, row: PierRow) -> Bool {
+  @site.north + closest_supports <= row <= @site.south - closest_supports
+    and @piers.all(pier => (pier.row - row).abs() >= closest_supports)
+}
+
+// Sets a pier if there's room, and sinks its footing below the bed as it is today.
+pub fn Bridge.set_pier(edit self, row: PierRow, bed: Bed) -> ignorable Bool {
+  claim result == (old self).has_room_at(row) and @site == old @site
+  claim every pier in old @piers { @piers.has(pier) }
+  claim every pier in @piers {
+    (old @piers).has(pier) or not is_undermined(pier, @site, bed)
+  }
+
+  if not @has_room_at(row) { return false }
+  pier = Pier { row, footing: lowest_bed(bed, @site, row) - @site.footing }
+  @piers.insert(@piers.count(other => other.row < row), pier)
+  true
+}
+
+pub fn Bridge.remove_pier(edit self, row: PierRow) { @piers.retain(pier => pier.row != row) }
+
+// Brings down the piers that have been undermined, and returns them.
+pub fn Bridge.inspect(edit self, bed: Bed) -> List<Pier> {
+  // A pier fails when the bed drops below its footing, and at no other time.
+  claim every pier in old @piers { @piers.has(pier) == not is_undermined(pier, @site, bed) }
+  claim every pier in old @piers { result.has(pier) == is_undermined(pier, @site, bed) }
+  claim every pier in @piers { (old @piers).has(pier) }
+  claim @site == old @site
+
+  site = @site
+  fallen = @piers.filter(pier => lowest_bed(bed, site, pier.row) < pier.footing)
+  @piers.retain(pier => lowest_bed(bed, site, pier.row) >= pier.footing)
+  fallen
+}
+
+// The gap between two supports, which has a deck if it's short enough.
+pub data Span { north: Int, south: Int, has_deck: Bool }
+
+pub fn Bridge.spans(self) -> List<Span> {
+  var spans = List<Span>(), north: Int = @site.north
+  for south in @piers.map(pier => Int(pier.row)) + [Int(@site.south)] {
+    spans.push(Span { north, south, has_deck: south - north <= @site.deck.longest_span })
+    north = south
+  }
+
+  spans
+}
+
+pub fn Bridge.is_open(self) -> Bool { @spans().all(span => span.has_deck) }
+
+// The fewest piers that would carry the deck, evenly spaced.
+pub fn even_rows(site: Crossing) -> List<PierRow> {
+  length = site.south - site.north
+  spans = length.ceil_div(site.deck.longest_span)
+  List.filled_by(spans - 1, k => PierRow(site.north + (length * (k + 1) + spans / 2) / spans))
+}
