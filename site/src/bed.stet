@@ -21,10 +21,17 @@ pub type Floor = Int where -100_000 <= it <= 100_000
 pub data Move { grain: Grain, from: Cell, heading: Heading, count: Count }
 
 // `floor` is the clay under the grains, which no flood can dig. `deepest` is the lowest that each
-// cell has ever been.
-pub type Bed { floor: List<Floor>, layers: [Layer; 3], pub readonly deepest: List<Level> }
-  where floor.size == grid.cell_count and deepest.size == grid.cell_count
+// cell has ever been. `yard` is the player's rock, out of all that has been `quarried`.
+pub type Bed {
+  floor: List<Floor>,
+  layers: [Layer; 3],
+  pub readonly deepest: List<Level>,
+  pub readonly quarried: Size = 0,
+  pub readonly yard: Size = 0,
+} where floor.size == grid.cell_count and deepest.size == grid.cell_count
   claim every cell: Cell { @deepest[cell] <= level_of(@floor, @layers, cell) }
+  // Every boulder from the quarry is in the yard, in the river, or past the downstream edge.
+  claim @quarried == @yard + @layers[2].counts.sum() + @layers[2].went_out
 
 pub fn Bed.new(take floor: List<Floor>, take sand: List<Count>, take gravel: List<Count>) -> Bed {
   require floor.size == grid.cell_count
@@ -76,10 +83,40 @@ pub fn Bed.wash(edit self, moves: [Move], strengths: [Strength]) {
 // Brings grains over the upstream edge until the first cell of this row has `count` of them, if the
 // flow there is strong enough.
 pub fn Bed.feed(edit self, grain: Grain, row: Row, count: Count, strength: Strength) {
+  require grain != :rock
+
   claim strength >= grain.threshold or identical(self, old self)
 
   cell = grid.cell_at(0, row)
   if strength >= grain.threshold and count > @count(grain, cell) {
     @layers[Int(grain)].exchange(cell, count)
   }
+}
+
+pub fn Bed.quarry(edit self, boulders: u16) {
+  @quarried += boulders
+  @yard += boulders
+}
+
+// Moves a boulder from the yard to a cell, if there is one.
+pub fn Bed.drop_boulder(edit self, cell: Cell) -> ignorable Bool {
+  claim @quarried == old @quarried
+  claim @count(:rock, cell) == (old self).count(:rock, cell) + (if result { 1 } else { 0 })
+
+  there = @count(:rock, cell)
+  if @yard == 0 or there == layer.most_in_a_cell { return false }
+  @layers[Int(Grain.rock)].exchange(cell, there + 1)
+  @yard -= 1
+  true
+}
+
+// Moves all of a cell's boulders back to the yard, and returns how many there were.
+pub fn Bed.lift_boulders(edit self, cell: Cell) -> ignorable Count {
+  claim @quarried == old @quarried and @yard == old @yard + result and @count(:rock, cell) == 0
+
+  lifted = @count(:rock, cell)
+  @layers[Int(Grain.rock)].exchange(cell, 0)
+  @yard += lifted
+  @deepest[cell] = min(@deepest[cell], level_of(@floor, @layers, cell))
+  lifted
 }

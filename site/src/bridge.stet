@@ -22,6 +22,10 @@ pub fn cells_under(site: Crossing, row: PierRow) -> List<Cell> {
   List.filled_by(8, k => cell_at(site.column - 2 + k % 4, row - 1 + k / 4))
 }
 
+pub fn Bridge.stands_on(self, cell: Cell) -> Bool {
+  @piers.any(pier => cells_under(@site, pier.row).has(cell))
+}
+
 // The lowest bed under a pier, or in the ring of cells that touch it.
 pub fn lowest_bed(bed: Bed, site: Crossing, row: PierRow) -> Level {
   claim every y in row - 2..row + 2 {

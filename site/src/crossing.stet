@@ -13,13 +13,13 @@ pub table Deck | label: Str     | longest_span: Int {
 // bed.
 pub table Crossing | title: Str | column: Column | north: Row | south: Row | deck: Deck
     | footing: Int {
-  ford    | "Miller's Ford" | 48  | 15 | 43 | :timber | 1700
-  bend    | "Heron Bend"    | 112 | 9  | 35 | :stone  | 2100
+  ford    | "Miller's Ford" | 48  | 15 | 43 | :timber | 2100
+  bend    | "Heron Bend"    | 112 | 9  | 35 | :stone  | 2400
   narrows | "The Narrows"   | 176 | 21 | 41 | :iron   | 3000
-  island  | "Willow Island" | 240 | 9  | 47 | :stone  | 1900
-  shingle | "Shingle Reach" | 304 | 18 | 44 | :timber | 1300
-  crooked | "Crooked Mile"  | 368 | 14 | 42 | :iron   | 2300
-  sands   | "Long Sands"    | 428 | 10 | 46 | :stone  | 1900
+  island  | "Willow Island" | 240 | 9  | 47 | :stone  | 2000
+  shingle | "Shingle Reach" | 304 | 18 | 44 | :timber | 2200
+  crooked | "Crooked Mile"  | 368 | 14 | 42 | :iron   | 2700
+  sands   | "Long Sands"    | 428 | 10 | 46 | :stone  | 2200
 }
 
 pub table Crossing.advice(self) -> Str {

@@ -20,6 +20,16 @@ pub fn column_of(cell: Cell) -> Column { cell % columns }
 
 pub fn row_of(cell: Cell) -> Row { cell / columns }
 
+// The cells of a rectangle, apart from any that are off the grid.
+pub fn cells_within(left: Int, top: Int, width: u8, height: u8) -> List<Cell> {
+  var cells = List<Cell>()
+  for row in max(top, 0)..min(top + height, rows) {
+    for column in max(left, 0)..min(left + width, columns) { cells.push(cell_at(column, row)) }
+  }
+
+  cells
+}
+
 // The next cell in that direction, or none at the edge of the grid.
 pub fn neighbor(cell: Cell, heading: Heading) -> Cell? {
   claim if result is some(next) {
@@ -40,3 +50,4 @@ expect neighbor(cell_at(5, 7), :upstream) == cell_at(4, 7)
 expect neighbor(cell_at(5, 7), :north) == cell_at(5, 6)
 expect neighbor(cell_at(5, 7), :south) == cell_at(5, 8)
 expect neighbor(cell_at(columns - 1, 7), :downstream) is none
+expect cells_within(-1, rows - 1, 3, 3) == [cell_at(0, rows - 1), cell_at(1, rows - 1)]

@@ -22,8 +22,8 @@ const reach_length: F32 = 32
 
 // These are `reach_length` apart, and begin half of that before the upstream edge.
 const reaches = [
-  reach(28, 13, 0, 0.06),
-  reach(28, 13, 0, 0.06),
+  reach(28, 15, 0, 0.06),
+  reach(28, 15, 0, 0.06),
   reach(29, 13.5, 0.3, 0.06),  // Miller's Ford
   reach(32, 12.5, 0.8, 0.06),
   reach(22, 12.5, -1, 0.06),  // Heron Bend

@@ -13,6 +13,8 @@ const per_cell: F32 = step_seconds / F32(grid.cell_meters)
 // A film of water that's thinner than this doesn't flow.
 pub const film: F32 = 0.04
 
+pub const wall_height: F32 = 12
+
 // These two keep a wave from crossing more than a cell in a step, which would make it blow up.
 const top_speed: F32 = 5.5
 const deepest_face: F32 = 8
@@ -52,6 +54,9 @@ pub fn Water.new(take ground: List<F32>, stage: F32) -> Water {
 fn drag(depth: F32) -> F32 { 0.022 + 0.035 / depth }
 
 pub fn Water.surface(self, cell: Cell) -> F32 { @ground[cell] + @depth[cell] }
+
+// To the water, a pier is dry ground that's too high for any flood.
+pub fn Water.wall_off(edit self, cell: Cell) { (@ground[cell], @depth[cell]) = (wall_height, 0) }
 
 // How fast the water leaves a cell by one face. It's negative where the water comes in.
 pub fn Water.outflow(self, cell: Cell, heading: Heading) -> F32 {

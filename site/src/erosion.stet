@@ -1,0 +1,181 @@
+// Works out how many grains the flow would carry from each cell, and which way. These are only
+// proposals, so no mistake here can lose a grain, or move one that the flow is too weak for.
+import shading { saturate }
+import ./bed { Bed, Grain, Move, Strength }
+import ./bridge { Bridge }
+import ./grid { Cell, Heading }
+import ./layer { Count }
+import ./pull { Pull }
+import ./water { Water }
+
+// The millimeters of a grain that leave a cell in one sweep, for each unit by which the square of
+// the flow's speed is over what that grain needs.
+table mobility(grain: Grain) -> F32 {
+  :sand   => 5.5
+  :gravel => 0.25
+  :rock   => 0.15
+}
+
+// How readily a grain in motion rolls down the side of a hole or a heap, for each meter of drop.
+// It counts for less in a stronger flow, which can drive grains uphill.
+const rolling: F32 = 2.5
+
+// This many loose stones, or this many boulders, pave a cell.
+const stones_to_pave: F32 = 30
+const boulders_to_pave: F32 = 2
+
+// This many millimeters of sand bury a paving of rock.
+const burial: F32 = 350
+
+// `first_levels` is the bed before any flood, in millimeters. `bedding` is how much sand is under
+// each cell's rock, so that any more is on top of it.
+pub type Erosion {
+  pub readonly first_levels: List<F32>,
+  pub readonly strengths: List<Strength>,
+  stones_per_sand: List<F32>,
+  bedding: List<Count>,
+  inlet: List<Move>,
+  sweeps: u32 = 0,
+}
+
+pub fn Erosion.new(bed: Bed) -> Erosion {
+  var inlet = List<Move>()
+  for row in 0..grid.rows {
+    from = grid.cell_at(0, row)
+    for grain in [Grain.sand, :gravel] {
+      inlet.push(Move { grain, from, heading: :downstream, count: bed.count(grain, from) })
+    }
+  }
+
+  Erosion {
+    first_levels: List.filled_by(grid.cell_count, cell => F32(bed.level(cell))),
+    strengths: List.filled(grid.cell_count, 0),
+    stones_per_sand: List.filled_by(
+      grid.cell_count,
+      cell => F32(bed.count(:gravel, cell)) / F32(max(bed.count(:sand, cell), 1)),
+    ),
+    bedding: bed.layer(:sand).counts,
+    inlet,
+  }
+}
+
+// How many meters the bed is below where it began.
+pub fn Erosion.dug(self, bed: Bed, cell: Cell) -> F32 {
+  (@first_levels[cell] - F32(bed.level(cell))) / 1000
+}
+
+// How much of a cell is paved with stones, from 0 to 1. They begin mixed into the sand, are left on
+// top when it's carried off, and are hidden again when it comes back.
+pub fn Erosion.armor(self, bed: Bed, cell: Cell) -> F32 {
+  buried = F32(bed.count(:sand, cell)) * @stones_per_sand[cell]
+  saturate((F32(bed.count(:gravel, cell)) - buried) / stones_to_pave)
+}
+
+// How much of a cell's rock shows above the sand, from 0 to 1.
+pub fn Erosion.bareness(self, bed: Bed, cell: Cell) -> F32 {
+  saturate(1 - F32(bed.count(:sand, cell) - @bedding[cell]) / burial)
+}
+
+// How much of a cell is paved with bare rock, from 0 to 1.
+pub fn Erosion.rock_cover(self, bed: Bed, cell: Cell) -> F32 {
+  boulders = bed.count(:rock, cell)
+  if boulders == 0 {
+    0
+  } else {
+    saturate(F32(boulders) / boulders_to_pave) * @bareness(bed, cell)
+  }
+}
+
+// Lets the flow work on the bed for one sweep.
+pub fn Erosion.sweep(edit self, edit bed: Bed, water: Water, bridges: [Bridge]) {
+  @sweeps = @sweeps +% 1
+  @strengths = @measure_pull(bed, water, bridges).strengths()
+  bed.wash(@propose(bed, water), @strengths)
+  for supply in @inlet {
+    bed.feed(supply.grain, grid.row_of(supply.from), supply.count, @strengths[supply.from])
+  }
+
+  // Rock settles as the sand goes from under it, and doesn't come up again.
+  for cell in 0..grid.cell_count {
+    sand = bed.count(:sand, cell)
+    @bedding[cell] = if bed.count(:rock, cell) == 0 { sand } else { min(@bedding[cell], sand) }
+  }
+}
+
+fn Erosion.measure_pull(self, bed: Bed, water: Water, bridges: [Bridge]) -> Pull {
+  var pull = Pull(water)
+  for bridge in bridges {
+    for pier in bridge.piers {
+      pull.add_pier(
+        bridge.site,
+        pier,
+        water,
+        cell => @dug(bed, cell),
+        cell => @rock_cover(bed, cell),
+      )
+    }
+  }
+
+  for cell in 0..grid.cell_count {
+    if bed.count(:rock, cell) > 0 { pull.add_rock(cell, @rock_cover(bed, cell), water) }
+  }
+
+  pull
+}
+
+fn Erosion.propose(self, bed: Bed, water: Water) -> List<Move> {
+  dug = List.filled_by(grid.cell_count, cell => @dug(bed, cell))
+  var moves = List<Move>()
+  for from in 0..grid.cell_count {
+    if @strengths[from] < Grain.sand.threshold { continue }
+    loads = Grain.all.map(grain => @load(grain, bed, from))
+    speed = water.velocity(from).length() + 0.1
+    roll = rolling / (F32(@strengths[from]) / 100).powi(2)
+    for heading in Heading.all {
+      share = share_toward(heading, from, speed, roll, water, dug)
+      for grain in Grain.all {
+        count = @round(loads[Int(grain)] * share, moves.size + from)
+        if count > 0 { moves.push(Move { grain, from, heading, count }) }
+      }
+    }
+  }
+
+  moves
+}
+
+// How many of a cell's grains of one size the flow lifts. Larger ones shelter the smaller.
+fn Erosion.load(self, grain: Grain, bed: Bed, cell: Cell) -> F32 {
+  (speed, needed) = (F32(@strengths[cell]) / 100, F32(grain.threshold) / 100)
+  if speed <= needed { return 0 }
+  clear_of_rock = 1 - @rock_cover(bed, cell) * 0.95
+  exposed = match grain {
+    :sand => clear_of_rock * (1 - @armor(bed, cell) * 0.75)
+    :gravel => clear_of_rock * @armor(bed, cell)
+    :rock => @rock_cover(bed, cell)
+  }
+
+  (speed * speed - needed * needed) * mobility(grain) * exposed / F32(grain.millimeters)
+}
+
+// The share of a cell's load that leaves by one face. It goes with the water, and also rolls toward
+// whichever cell has been dug more. Going by that, and not by height, lets a bend keep its bar, as
+// the corkscrew current of a real one does.
+fn share_toward(
+  heading: Heading,
+  from: Cell,
+  speed: F32,
+  roll: F32,
+  water: Water,
+  dug: [F32],
+) -> F32 {
+  carried = max(water.outflow(from, heading), 0) / speed
+  next = grid.neighbor(from, heading) else return carried
+  if water.depth[next] < 0.2 { return 0 }
+  max(carried + (dug[next] - dug[from]) * roll, 0)
+}
+
+// Rounds up or down by chance, so that a trickle of less than a grain still adds up.
+fn Erosion.round(self, amount: F32, seed: Int) -> Count {
+  if amount == 0 { return 0 }
+  (amount + shading.random(seed + Int(@sweeps) * 100_003)).to_int_clamped(0, layer.most_in_a_cell)
+}

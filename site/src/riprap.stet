@@ -1,0 +1,41 @@
+// How a load of the player's rock settles on the bed, and how it's picked up again.
+import shading { Vec2 }
+import ./bed { Bed }
+import ./bridge { Bridge }
+import ./grid { Cell }
+import ./valley
+
+pub const boulders_in_a_load = 12
+
+// A load lands within this many cells of where it's tipped.
+pub const reach: F32 = 2.6
+
+// The cells in reach of a place, apart from those that a pier stands on.
+fn cells_near(at: Vec2, bridges: [Bridge]) -> List<Cell> {
+  (x, y) = (at.x.to_int_clamped(-9, grid.columns + 9), at.y.to_int_clamped(-9, grid.rows + 9))
+  grid.cells_within(x - 3, y - 3, 7, 7).filter(cell => {
+    (valley.middle_of(cell) - at).length() <= reach
+      and not bridges.any(standing => standing.stands_on(cell))
+  })
+}
+
+// Each boulder rolls to the nearest cell that isn't paved yet. Returns how many were dropped.
+pub fn drop_load(edit bed: Bed, at: Vec2, bridges: [Bridge]) -> Int {
+  cells = cells_near(at, bridges)
+  for dropped in 0..boulders_in_a_load {
+    lowest = cells.min_by(cell => {
+      (bed.count(:rock, cell) / 2, ((valley.middle_of(cell) - at).length() * 100).to_int_clamped())
+    }) else return dropped
+
+    if not bed.drop_boulder(lowest) { return dropped }
+  }
+
+  boulders_in_a_load
+}
+
+// Returns how many boulders went back to the yard.
+pub fn lift(edit bed: Bed, at: Vec2) -> Int {
+  var lifted = 0
+  for cell in cells_near(at, []) { lifted += bed.lift_boulders(cell) }
+  lifted
+}

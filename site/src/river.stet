@@ -1,0 +1,108 @@
+// The whole river: its weather, water, bed and bridges, moved on together.
+import shading { Vec2 }
+import ./bed { Bed, Grain }
+import ./bridge { Bridge, Pier, PierRow }
+import ./crossing { Crossing }
+import ./erosion { Erosion }
+import ./grid { Cell }
+import ./riprap
+import ./valley
+import ./water { Water }
+import ./weather { Weather }
+
+pub const step_seconds: F32 = 1.0 / 60.0
+
+// The bed changes far more slowly than the water does.
+const steps_per_sweep = 4
+
+// Bare rock holds the water back this many times as much as sand does.
+const rock_roughness: F32 = 4
+
+const first_boulders = 8 * riprap.boulders_in_a_load
+pub const boulders_after_a_flood = 3 * riprap.boulders_in_a_load
+
+pub data Collapse { site: Crossing, pier: Pier }
+
+// There's a bridge for each crossing, in the same order.
+pub type River {
+  pub readonly weather: Weather = Weather {},
+  pub readonly bed: Bed,
+  pub readonly water: Water,
+  pub readonly erosion: Erosion,
+  pub readonly bridges: List<Bridge>,
+  steps: Int = 0,
+} where bridges.size == 7
+
+pub fn River.new() -> River {
+  var first_bed = valley.first_bed()
+  first_bed.quarry(first_boulders)
+  erosion = Erosion(first_bed)
+  var water = Water(erosion.first_levels.map(level => level / 1000), weather.low_stage)
+
+  // The water finds its way around the bends before it's allowed to move any sand.
+  for _ in 0..90 { water.step(List.filled(grid.columns, weather.low_stage)) }
+
+  River { bed: first_bed, water, erosion, bridges: Crossing.all.map(site => Bridge(site)) }
+}
+
+pub fn River.bridge(self, site: Crossing) -> read Bridge { @bridges[Int(site)] }
+
+// ## What the player can do
+// Rock can be tipped in at any time, but all other work has to wait for low water.
+
+pub fn River.bring_flood(edit self) { @weather.bring_flood() }
+
+pub fn River.set_pier(edit self, site: Crossing, row: PierRow) -> ignorable Bool {
+  not @weather.is_flooding() and @bridges[Int(site)].set_pier(row, @bed)
+}
+
+pub fn River.remove_pier(edit self, site: Crossing, row: PierRow) {
+  if not @weather.is_flooding() { @bridges[Int(site)].remove_pier(row) }
+}
+
+// Returns how many boulders were dropped.
+pub fn River.drop_rock(edit self, at: Vec2) -> ignorable Int {
+  riprap.drop_load(edit @bed, at, @bridges)
+}
+
+// Returns how many boulders were lifted.
+pub fn River.lift_rock(edit self, at: Vec2) -> ignorable Int {
+  if @weather.is_flooding() { 0 } else { riprap.lift(edit @bed, at) }
+}
+
+// ## What the river does
+
+// Moves the river on by `step_seconds`, and returns the piers that fell.
+pub fn River.step(edit self) -> List<Collapse> {
+  if @weather.step(step_seconds) { @bed.quarry(boulders_after_a_flood) }
+  @water.step(List.filled_by(grid.columns, column => @weather.stage(F32(column))))
+  @steps += 1
+  if @steps % steps_per_sweep != 0 { return [] }
+
+  @erosion.sweep(edit @bed, @water, @bridges)
+  collapses = @inspect_bridges()
+  @show_water_the_ground()
+  collapses
+}
+
+fn River.inspect_bridges(edit self) -> List<Collapse> {
+  var collapses = List<Collapse>()
+  for edit bridge in @bridges {
+    for pier in bridge.inspect(@bed) { collapses.push(Collapse { site: bridge.site, pier }) }
+  }
+
+  collapses
+}
+
+fn River.show_water_the_ground(edit self) {
+  for cell in 0..grid.cell_count {
+    @water.ground[cell] = F32(@bed.level(cell)) / 1000
+    @water.roughness[cell] = 1 + @erosion.rock_cover(@bed, cell) * (rock_roughness - 1)
+  }
+
+  for standing in @bridges {
+    for pier in standing.piers {
+      for cell in bridge.cells_under(standing.site, pier.row) { @water.wall_off(cell) }
+    }
+  }
+}

@@ -1,0 +1,92 @@
+import shading { vec2 }
+
+pub fn with_bridges(sites: [Crossing]) -> River {
+  var built = River()
+  for site in sites {
+    for row in bridge.even_rows(site) { built.set_pier(site, row) }
+  }
+
+  built
+}
+
+fn run(edit river: River, seconds: u8) -> List<Collapse> {
+  var collapses = List<Collapse>()
+  for _ in 0..Int(seconds) * 60 { collapses.append(river.step()) }
+  collapses
+}
+
+// The most that any of these cells has ever been dug, in meters.
+fn deepest_dig(river: River, cells: [Cell]) -> F32 {
+  var most: F32 = 0
+  for cell in cells {
+    most = max(most, (river.erosion.first_levels[cell] - F32(river.bed.deepest[cell])) / 1000)
+  }
+
+  most
+}
+
+fn armor_in(river: River, cells: [Cell]) -> F32 {
+  var total: F32 = 0
+  for cell in cells { total += river.erosion.armor(river.bed, cell) }
+  total
+}
+
+fn around(site: Crossing, row: PierRow) -> List<Cell> {
+  grid.cells_within(site.column - 3, row - 2, 6, 4)
+}
+
+test "a flood digs at a pier and leaves armor there, and then the river hides the hole" {
+  set_time_limit(3m)
+  var river = with_bridges([:ford])
+  ring = around(:ford, 36)
+  river.bring_flood()
+  expect run(edit river, 18).is_empty()
+  armor_at_the_crest = armor_in(river, ring)
+  expect armor_at_the_crest > 4
+
+  expect run(edit river, 52).is_empty()
+  expect deepest_dig(river, ring) > 1.4
+  expect ring.all(cell => river.erosion.dug(river.bed, cell) < 0.7)
+  expect armor_in(river, ring) < armor_at_the_crest
+
+  // The open river, far from any pier, has hardly been dug at all.
+  expect deepest_dig(river, grid.cells_within(140, 0, 10, 56)) < 0.7
+  expect river.bed.layer(:sand).came_in > 100_000 and river.bed.layer(:sand).went_out > 100_000
+  expect river.bed.yard == first_boulders + boulders_after_a_flood
+}
+
+test "a load of rock saves a pier, and shifts the digging to the bed behind it" {
+  set_time_limit(3m)
+  var bare = with_bridges([:narrows]), guarded = with_bridges([:narrows])
+  guarded.drop_rock(vec2(F32(Crossing.narrows.column) - 2.5, 31))
+  bare.bring_flood()
+  guarded.bring_flood()
+  behind = grid.cells_within(Crossing.narrows.column + 5, 25, 5, 12)
+
+  // They're compared while both piers still stand.
+  expect run(edit bare, 13).is_empty() and run(edit guarded, 13).is_empty()
+  expect deepest_dig(guarded, around(:narrows, 31)) < deepest_dig(bare, around(:narrows, 31)) - 0.5
+  expect deepest_dig(guarded, behind) > deepest_dig(bare, behind) + 0.5
+
+  expect run(edit bare, 15).map(collapse => collapse.site) == [:narrows]
+  expect run(edit guarded, 15).is_empty()
+  expect not bare.bridge(:narrows).is_open() and guarded.bridge(:narrows).is_open()
+}
+
+test "at low water the sand creeps along, and the stones lie still" {
+  set_time_limit(1m)
+  var river = with_bridges(Crossing.all)
+  before = copy river.bed
+  expect run(edit river, 10).is_empty()
+  expect river.bed.layer(:sand).counts != before.layer(:sand).counts
+  expect river.bed.layer(:gravel).counts == before.layer(:gravel).counts
+}
+
+test "in a flood, rock can be dropped but not lifted, and piers can't be touched" {
+  var river = with_bridges([:ford])
+  river.bring_flood()
+  expect river.drop_rock(vec2(30, 28)) == 12 and river.lift_rock(vec2(30, 28)) == 0
+  expect not river.set_pier(:bend, 20)
+  river.remove_pier(:ford, 22)
+  expect river.bridge(:ford).is_open()
+}
