@@ -47,6 +47,11 @@ pub fn River.new() -> River {
 
 pub fn River.bridge(self, site: Crossing) -> read Bridge { @bridges[Int(site)] }
 
+// The most that has ever been dug out of a cell, in meters.
+pub fn River.scour(self, cell: Cell) -> F32 {
+  (@erosion.first_levels[cell] - F32(@bed.deepest[cell])) / 1000
+}
+
 // ## What the player can do
 // Rock can be tipped in at any time, but all other work has to wait for low water.
 

@@ -32,7 +32,7 @@ pub type Water {
   south: List<F32>,
   spare_east: List<F32>,
   spare_south: List<F32>,
-  stages: List<F32>,
+  pub readonly stages: List<F32>,
 }
 
 pub fn Water.new(take ground: List<F32>, stage: F32) -> Water {
