@@ -19,7 +19,7 @@ pub table Crossing | title: Str | column: Column | north: Row | south: Row | dec
   island  | "Willow Island" | 240 | 9  | 47 | :stone  | 2000
   shingle | "Shingle Reach" | 304 | 18 | 44 | :timber | 2200
   crooked | "Crooked Mile"  | 368 | 14 | 42 | :iron   | 2700
-  sands   | "Long Sands"    | 428 | 10 | 46 | :stone  | 2200
+  sands   | "Long Sands"    | 432 | 10 | 46 | :stone  | 2200
 }
 
 pub table Crossing.advice(self) -> Str {

@@ -1,0 +1,64 @@
+// The loop that steps the world 60 times a second, and draws it on each frame.
+import browser
+import gpu
+import ./lookout
+import ../draw/scene { Canvases, Scene }
+import ../model/river { step_seconds }
+import ../world
+
+pub type Picture = plan | overview
+
+pub var has_gpu: Bool? = none
+
+// This counts the GPUs that the page has had, since a scene is no use on the next one.
+var gpu_number = 0
+var canvases = Map<Picture, HTMLCanvasElement>()
+
+pub fn mount(picture: Picture, canvas: HTMLCanvasElement) { @canvases[picture] = canvas }
+
+fn all_canvases() -> Canvases? {
+  Canvases { plan: try @canvases.get(:plan), overview: try @canvases.get(:overview) }
+}
+
+// A browser may take its GPU away, as after a long sleep, and then have none for a while.
+task find_gpu {
+  loop {
+    @has_gpu = await gpu.start()
+    if @has_gpu == true {
+      @gpu_number += 1
+      await gpu.lost()
+      @has_gpu = none
+    }
+
+    await sleep(2s)
+  }
+}
+
+// The world isn't on the GPU, so it outlasts one that's lost.
+task play {
+  var valley = world.new(), drawn: (Int, Scene)? = none
+  var last_frame = await Window.next_frame(), unspent: F32 = step_seconds / 4, time: F32 = 0
+  loop {
+    now = await Window.next_frame()
+
+    // A hidden tab gets no frames, so the gap is limited.
+    seconds = F32(min(now - last_frame, 100.0) / 1000.0)
+    last_frame = now
+    unspent += seconds
+    while unspent >= step_seconds {
+      world.step(edit valley)
+      unspent -= step_seconds
+    }
+
+    time += seconds
+    targets = all_canvases() else continue
+    lookout.step(seconds, aspect_of(targets.plan))
+    if @has_gpu != true { continue }
+    if drawn?.0 != @gpu_number { drawn = (@gpu_number, Scene()) }
+    if edit drawn is some(current) { current.1.draw(targets, valley, lookout.lens.view(), time) }
+  }
+}
+
+fn aspect_of(canvas: HTMLCanvasElement) -> F32 {
+  F32(max(canvas.client_width, 1)) / F32(max(canvas.client_height, 1))
+}

@@ -1,0 +1,35 @@
+// The bar along the top, which has the map of the whole river.
+import browser
+import widgets/tabs
+import ./game
+import ./lookout
+import ../model/crossing { Crossing }
+
+pub view Masthead() {
+  <header class="masthead">
+    <h1>"Seven Bridges " <em>"in Flood"</em></h1>
+    <Overview/>
+  </header>
+}
+
+view Overview() {
+  <div class="overview">
+    <canvas
+      role="img"
+      aria-label="The whole river"
+      on.mount={game.mount(:overview, element)}
+    ></canvas>
+    <tabs.Tabs
+      id="crossings"
+      aria-label="Crossings"
+      items={Crossing.all}
+      selected={lookout.chosen}
+      on.select={lookout.visit(value)}
+    >
+      view label(site) {
+        <span class="marker" aria-hidden="true">"{Int(site) + 1}"</span>
+        <span class="sr-only">{site.title}</span>
+      }
+    </tabs.Tabs>
+  </div>
+}

@@ -1,0 +1,39 @@
+// The main picture, and the controls that float over it.
+import browser
+import extra/gestures
+import extra/zoomable/buttons
+import ./game
+import ./lookout
+import ../camera
+
+pub view Stage() {
+  var pointers = gestures.Pointers.new()
+
+  <section class="stage">
+    <canvas
+      class="plan"
+      role="img"
+      aria-label="The river from above. Drag to move along it, and scroll or pinch to zoom."
+      on.mount={game.mount(:plan, element)}
+      on.pointerdown={@pointers.press(event)}
+      on.pointermove={
+        if @pointers.move(event) is some(motion) {
+          lookout.follow(motion, event.width, event.height)
+        }
+      }
+      on.pointerup={@pointers.lift(event)}
+      on.pointercancel={@pointers.cancel(event)}
+      on.wheel.prevent={lookout.follow(
+        gestures.wheel(event, always_zooms: true),
+        event.width,
+        event.height,
+      )}
+    ></canvas>
+    <buttons.Buttons
+      can_zoom_in={lookout.lens.height > camera.closest}
+      can_zoom_out={lookout.lens.height < camera.farthest}
+      on.zoom={lookout.zoom(value)}
+    />
+    if game.has_gpu == false { <p class="no-gpu">"This page needs WebGPU."</p> }
+  </section>
+}
