@@ -76,6 +76,7 @@ h1 em { color: var(--close); font-weight: 400; white-space: nowrap; }
   font-weight: 700;
 }
 
+.marker.open { border: 2px solid var(--ink); color: var(--ink); background: var(--safe); }
 [aria-selected=true] .marker { outline: 2px solid white; outline-offset: 2px; }
 
 /* The main picture */
@@ -98,3 +99,8 @@ h1 em { color: var(--close); font-weight: 400; white-space: nowrap; }
 .about { display: flex; flex-direction: column; gap: 0.3rem; }
 .about h2 { font-size: 1.3rem; }
 .advice { color: var(--faded); line-height: 1.35; }
+.state { color: var(--close); font-weight: 600; }
+.state.open { color: var(--safe); }
+.about button { margin-top: auto; align-self: start; }
+
+.toasts { --toasts-inset: 6.25rem 1rem auto auto; }

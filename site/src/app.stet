@@ -1,5 +1,6 @@
 // The page. Its parts are in ui/, and ui/game.stet has the loop that runs the world.
 import site
+import widgets/toasts
 import ./ui/dock { Dock }
 import ./ui/masthead { Masthead }
 import ./ui/stage { Stage }
@@ -11,5 +12,6 @@ view Page() {
     <Masthead/>
     <Stage/>
     <Dock/>
+    <toasts.ToastList/>
   </main>
 }

@@ -34,6 +34,16 @@ fn color_of(tab: BrowserTab, x: F64, y: F64) -> TestColor {
   tab.color_at(css(plan), across, down)
 }
 
+fn click_on(tab: BrowserTab, x: F64, y: F64) {
+  (across, down) = pixel_of(tab, x, y)
+  tab.point_at(css(plan), across, down)
+  tab.pointer_down()
+  tab.pointer_up()
+  wait(200ms)
+}
+
+fn is_pale_stone(color: TestColor) -> Bool { color.r > 150 and (color.r - color.b).abs() < 35 }
+
 fn is_blue(color: TestColor) -> Bool { color.b > color.r + 25 and color.g > color.r + 25 }
 
 fn is_green(color: TestColor) -> Bool { color.g > color.b + 30 and color.g > color.r + 10 }
@@ -50,6 +60,36 @@ test "a blue river runs between green banks, past a bar of sand" {
   map = tab.bounding_box(css(".overview canvas"))
   expect is_blue(tab.color_at(css(".overview canvas"), map.width * 0.05, map.height * 0.5))
   expect is_green(tab.color_at(css(".overview canvas"), map.width * 0.05, map.height * 0.05))
+}
+
+test "piers are set and removed by clicking, and a deck appears once they're close enough" {
+  set_time_limit(2m)
+  tab = open_river()
+  draw(tab)
+  expect tab.texts(css(".state")) == ["Open, on 3 piers"]
+  (plank, in_shadow, in_sun) =
+    (color_of(tab, 48.0, 25.6), color_of(tab, 52.0, 27.0), color_of(tab, 57.0, 26.0))
+  expect plank.r > plank.b + 40 and in_shadow.g < in_sun.g - 25
+  expect is_pale_stone(color_of(tab, 46.2, 28.7))
+
+  click_on(tab, 48.0, 29.0)
+  tab.point_at(css("h1"), 1.0, 1.0)
+  draw(tab)
+  expect tab.texts(css(".state")) == ["Closed: a gap is too long to span"]
+  expect is_blue(color_of(tab, 48.0, 25.6)) and is_blue(color_of(tab, 45.9, 29.0))
+
+  click_on(tab, 112.0, 17.0)
+  expect tab.texts(css("h2")) == ["Heron Bend"] and tab.count(css(".marker.open")) == 0
+  click_on(tab, 105.0, 26.0)
+  expect tab.texts(css(".state")) == ["Open, on 2 piers"] and tab.count(css(".marker.open")) == 1
+  click_on(tab, 100.0, 17.0)
+  expect tab.is_visible("There's no room for a pier there.")
+
+  tab.click(role(:tab, "Long Sands"))
+  expect tab.texts(css(".state")) == ["Waiting for piers"]
+  tab.click("Space piers evenly")
+  wait(200ms)
+  expect tab.texts(css(".state")) == ["Open, on 3 piers"]
 }
 
 test "the map takes the camera to a crossing, and so does a drag" {

@@ -1,16 +1,56 @@
 // All that the page can do to the river, or ask of it. This module runs as Wasm, which is several
 // times as fast as JavaScript here. A World stays inside it, and the page gets plain copies.
+import ./model/bridge { Bridge }
+import ./model/crossing { Crossing }
 import ./model/river { River }
 import ./model/weather { Weather }
+import ./orders { Order, Refusal }
 import ./texels
 
 pub unique type World { river: River }
 
-export fn new() -> World { World { river: River() } }
+// How things stand at one moment.
+pub data Survey { weather: Weather, bridges: List<Bridge> }
+
+// This stands in until the world has been made.
+pub fn Survey.blank() -> Survey {
+  Survey { weather: Weather {}, bridges: Crossing.all.map(site => Bridge(site)) }
+}
+
+// The first bridge is already built, as an example.
+export fn new() -> World {
+  var world = World { river: River() }
+  space_piers(edit world.river, :ford)
+  world
+}
 
 export fn step(edit world: World) { _ = world.river.step() }
 
-export fn weather_of(world: World) -> Weather { world.river.weather }
+// Carries out an order, or says why it can't be.
+export fn obey(edit world: World, order: Order) -> Refusal? {
+  if world.river.weather.is_flooding() { return :in_flood }
+  match order {
+    :set_pier(site, row) => if not world.river.set_pier(site, row) { return :no_room }
+    :remove_pier(site, row) => world.river.remove_pier(site, row)
+    :space_piers(site) => space_piers(edit world.river, site)
+  }
+
+  none
+}
+
+// Leaves a bridge with just its even piers. One that's already in such a place is kept as it is.
+fn space_piers(edit river: River, site: Crossing) {
+  rows = bridge.even_rows(site)
+  for pier in river.bridge(site).piers.filter(pier => not rows.has(pier.row)) {
+    river.remove_pier(site, pier.row)
+  }
+
+  for row in rows { river.set_pier(site, row) }
+}
+
+export fn survey(world: World) -> Survey {
+  Survey { weather: world.river.weather, bridges: world.river.bridges }
+}
 
 export fn ground_texels(world: World) -> List<F32> { texels.of_ground(world.river) }
 

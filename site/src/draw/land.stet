@@ -1,7 +1,8 @@
 // The ground, as it would look with the water taken away.
-import shading { Rgb, Vec2, direction, fract, noise, sin, smoothstep, srgb, vec2 }
+import shading { Rgb, Vec2, direction, fract, modulo, noise, sin, smoothstep, srgb, vec2 }
 import ./fields { Fields, Ground }
 import ./paint { Shot, square_random }
+import ../model/crossing { Crossing }
 
 pub fn color_at(at: Vec2, fields: Fields, shot: Shot) -> Rgb {
   (ground, slope) = fields.relief_at(at)
@@ -35,10 +36,20 @@ fn countryside(at: Vec2, height: F32, ragged: F32) -> Rgb {
   meadow = srgb(0x5f9443).mix(srgb(0x93b354), noise(at * 0.17) * 0.7 + noise(at * 0.5) * 0.3)
   flowers = smoothstep(0.86, 0.93, noise(at * 5.3)) * smoothstep(0.5, 0.8, noise(at * 0.23))
   wild = meadow.mix(srgb(0xf7efb0), flowers)
-  wild.mix(farmland(at, meadow), smoothstep(6, 6.3, height + ragged * 0.3)) * (1 + ragged * 0.22)
+  from_road = distance_to_road(at.x)
+  farmed = smoothstep(6, 6.3, height + ragged * 0.3) * smoothstep(3.3, 3.7, from_road + ragged)
+  ruts = smoothstep(0.25, 0.05, (from_road - 0.45).abs())
+  road = smoothstep(1.25, 1.05, from_road + ragged * 0.3) * smoothstep(4, 4.5, height)
+  wild.mix(farmland(at, meadow), farmed).mix(srgb(0xd3b98a) * (1 - ruts * 0.2), road) * (1 + ragged * 0.22)
 }
 
-const crops = [srgb(0xd6bb62), srgb(0x7ea64b), srgb(0xa9b957), srgb(0x9b7a52), srgb(0x6c9c4e)]
+// The roads are evenly spaced along the valley.
+pub fn distance_to_road(x: F32) -> F32 {
+  (first, spacing) = (F32(Crossing.ford.column), F32(Crossing.bend.column - Crossing.ford.column))
+  (modulo(x - first + spacing / 2, spacing) - spacing / 2).abs()
+}
+
+const crops = [srgb(0xcbb669), srgb(0x7ea64b), srgb(0xa9b957), srgb(0x94805a), srgb(0x6c9c4e)]
 
 // Fields lie in staggered rows, with hedges between them.
 fn farmland(at: Vec2, meadow: Rgb) -> Rgb {

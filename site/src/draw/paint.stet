@@ -1,9 +1,9 @@
 // What all the shaders share: the moment that's being drawn, the sun, and a few shapes.
-import shading { Camera2d, Vec2, floor, random, smoothstep, vec2 }
+import shading { Camera2d, Rgba, Vec2, floor, random, rgba, smoothstep, vec2 }
 import ../model/weather { Weather }
 
 // Shadows fall this many cells away for each meter of height.
-pub const shadow_per_meter = vec2(0.3, 0.2)
+pub const shadow_per_meter = vec2(0.62, 0.3)
 
 // `view` is the part of the valley that shows, and `pixel` is the size of one pixel. Both are in
 // cells. `time` is in seconds.
@@ -17,8 +17,11 @@ pub fn Shot.mud(self, x: F32) -> F32 { smoothstep(0, 0.45, @weather.swell(x)) }
 
 // How much brighter or darker than level ground a slope is.
 pub fn sunlight(slope: Vec2) -> F32 {
-  (1 + slope.dot(shadow_per_meter) * 2.2) / (1 + slope.length_squared() * 0.25).sqrt()
+  (1 + slope.dot(shadow_per_meter) * 1.1) / (1 + slope.length_squared() * 0.25).sqrt()
 }
+
+// A shadow's color, for a pass that only keeps how dark it is.
+pub fn shade(amount: F32) -> Rgba { rgba(amount, 0, 0, 0) }
 
 // The distance to a rectangle that's centered on the origin.
 pub fn box(at: Vec2, half_size: Vec2) -> F32 {

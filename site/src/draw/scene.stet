@@ -6,7 +6,8 @@ import ./fields { Fields }
 import ./overview
 import ./paint { Shot }
 import ./plan
-import ../world { World }
+import ../orders { Order }
+import ../world { Survey, World }
 
 pub data Canvases { plan: HTMLCanvasElement, overview: HTMLCanvasElement }
 
@@ -14,12 +15,15 @@ pub type Scene { fields: Fields }
 
 pub fn Scene.new() -> Scene { Scene { fields: Fields() } }
 
-pub fn Scene.draw(edit self, canvases: Canvases, valley: World, view: Camera2d, time: F32) {
+// `aim` is what a click would ask for.
+pub data Viewpoint { view: Camera2d, time: F32, aim: Order? }
+
+pub fn Scene.draw(edit self, canvases: Canvases, valley: World, survey: Survey, eye: Viewpoint) {
   for canvas in [canvases.plan, canvases.overview] { g.resize_to_display(canvas, 2_500_000) }
   @fields.update(world.ground_texels(valley), world.flow_texels(valley))
 
-  pixel = view.size.y / F32(max(canvases.plan.height, 1))
-  shot = Shot { view, pixel, time, weather: world.weather_of(valley) }
-  plan.draw(canvases.plan, @fields, shot)
+  pixel = eye.view.size.y / F32(max(canvases.plan.height, 1))
+  shot = Shot { view: eye.view, pixel, time: eye.time, weather: survey.weather }
+  plan.draw(canvases.plan, @fields, survey, eye.aim, shot)
   overview.draw(canvases.overview, @fields, shot)
 }

@@ -23,26 +23,26 @@ pub fn color_at(pixel: g.Fragment, dry: g.Texture, fields: Fields, shot: Shot) -
   bent = waves.tilt * (min(depth, 1.5) * 0.12) / shot.view.size
   bed = dry.sample(pixel.uv + bent)
   caustics = (1 - (waves.fine - 0.5).abs() * 2).powi(6) * exp(-depth * 0.5) * (1 - mud)
-  body = through_water(bed.rgb() * (0.85 + caustics * 0.5), depth, mud, waves.broad, bed.a)
+  body = through_water(bed.rgb() * (0.85 + caustics * 0.5), depth, mud, waves.broad)
 
   // The whirl at a pier shows as white water, and so does a race through a gap.
   churn = saturate((flow.strength - speed) * 0.2) + smoothstep(2.2, 5, speed) * 0.5
   lapping = smoothstep(0.14, 0.02, depth) * (0.25 + mud * 0.3)
   foam = smoothstep(0.82, 1.05, waves.fine * 0.55 + waves.broad * 0.35 + churn * 0.55 + lapping)
   sheen = waves.tilt.dot(vec2(0.8, 0.6)) * (0.05 + speed * 0.05)
-  lit = (body * (1 + sheen) + srgb(0xcfe8ff) * smoothstep(0.12, 0.5, sheen) * 0.12 * bed.a).mix(
-    srgb(0xfff8ea) * mix(0.55, 0.95, bed.a),
+  lit = (body * (1 + sheen) + srgb(0xcfe8ff) * smoothstep(0.12, 0.5, sheen) * 0.12).mix(
+    srgb(0xfff8ea),
     foam * 0.8,
   )
   bank.mix(lit, smoothstep(0, 0.05, depth))
 }
 
-// Water takes the red out of light first, and mud adds a color of its own. `sun` is 0 in a shadow.
-fn through_water(bed: Rgb, depth: F32, mud: F32, billow: F32, sun: F32) -> Rgb {
+// Water takes the red out of light first, and mud adds a color of its own.
+fn through_water(bed: Rgb, depth: F32, mud: F32, billow: F32) -> Rgb {
   clear = bed * (rgb(-1.25, -0.42, -0.3) * depth).map(exp)
-    + srgb(0x0f6a86) * ((1 - exp(-depth * 0.6)) * mix(0.45, 1, sun))
+    + srgb(0x0f6a86) * (1 - exp(-depth * 0.6))
   silt = srgb(0xbb9160).mix(srgb(0x7d5a3c), saturate(depth * 0.17 + (billow - 0.5) * 0.7 - 0.15))
-  clear.mix(silt * mix(0.55, 1, sun), mud * (1 - exp(-depth * 1.3)) * 0.9)
+  clear.mix(silt, mud * (1 - exp(-depth * 1.3)) * 0.9)
 }
 
 // `broad` and `fine` are heights from 0 to 1, and `tilt` is the slope of the fine ones.

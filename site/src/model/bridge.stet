@@ -1,4 +1,4 @@
-// A bridge and its piers. Only `inspect` brings a pier down.
+// A bridge and its piers.
 import ./bed { Bed, Level }
 import ./crossing { Crossing }
 import ./grid { Cell, cell_at }
@@ -13,7 +13,7 @@ pub type PierRow = Int where 2 <= it <= grid.rows - 2
 pub data Pier { row: PierRow, footing: Int }
 
 // The piers are in order from north to south.
-pub type Bridge { pub readonly site: Crossing, pub readonly piers: List<Pier> = [] }
+pub data Bridge { site: Crossing, piers: List<Pier> = [] }
 
 pub fn Bridge.new(site: Crossing) -> Bridge { Bridge { site } }
 

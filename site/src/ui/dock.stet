@@ -1,14 +1,35 @@
 // The panel along the bottom, which describes the chosen crossing.
 import widgets/tabs
+import ./game
 import ./lookout
+import ../model/bridge { Bridge }
+import ../model/grid
 
 pub view Dock() {
   live site = lookout.chosen
+  live standing = game.survey.bridges[Int(@site)]
 
   <tabs.Panel id="crossings" class="dock">
     <div class="about">
       <h2>{@site.title}</h2>
+      <p class="state" class.open={@standing.is_open()}>{state_of(@standing)}</p>
       <p class="advice">{@site.advice()}</p>
+      <p class="advice">
+        "{@site.deck.label}, spanning up to {@site.deck.longest_span * grid.cell_meters} m. "
+        "Footings go {(F32(@site.footing) / 1000).to_fixed(1)} m down."
+      </p>
+      <button
+        class="small"
+        disabled={game.survey.weather.is_flooding()}
+        on.click={game.give(:space_piers(@site))}
+      >
+        "Space piers evenly"
+      </button>
     </div>
   </tabs.Panel>
+}
+
+fn state_of(standing: Bridge) -> Text {
+  if standing.is_open() { return "Open, on {standing.piers.size.with_noun("pier", "piers")}" }
+  if standing.piers.is_empty() { "Waiting for piers" } else { "Closed: a gap is too long to span" }
 }

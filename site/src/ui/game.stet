@@ -1,18 +1,27 @@
 // The loop that steps the world 60 times a second, and draws it on each frame.
 import browser
 import gpu
+import widgets/toasts
 import ./lookout
-import ../draw/scene { Canvases, Scene }
+import ./tools
+import ../draw/scene { Canvases, Scene, Viewpoint }
 import ../model/river { step_seconds }
-import ../world
+import ../orders { Order }
+import ../world { Survey, World }
 
 pub type Picture = plan | overview
 
 pub var has_gpu: Bool? = none
+pub var survey = Survey.blank()
+
+// These wait for the next frame.
+var waiting: List<Order> = []
 
 // This counts the GPUs that the page has had, since a scene is no use on the next one.
 var gpu_number = 0
 var canvases = Map<Picture, HTMLCanvasElement>()
+
+pub fn give(order: Order) { @waiting.push(order) }
 
 pub fn mount(picture: Picture, canvas: HTMLCanvasElement) { @canvases[picture] = canvas }
 
@@ -44,6 +53,7 @@ task play {
     // A hidden tab gets no frames, so the gap is limited.
     seconds = F32(min(now - last_frame, 100.0) / 1000.0)
     last_frame = now
+    carry_out_orders(edit valley)
     unspent += seconds
     while unspent >= step_seconds {
       world.step(edit valley)
@@ -51,11 +61,19 @@ task play {
     }
 
     time += seconds
+    @survey = world.survey(valley)
     targets = all_canvases() else continue
     lookout.step(seconds, aspect_of(targets.plan))
     if @has_gpu != true { continue }
     if drawn?.0 != @gpu_number { drawn = (@gpu_number, Scene()) }
-    if edit drawn is some(current) { current.1.draw(targets, valley, lookout.lens.view(), time) }
+    eye = Viewpoint { view: lookout.lens.view(), time, aim: tools.aim }
+    if edit drawn is some(current) { current.1.draw(targets, valley, @survey, eye) }
+  }
+}
+
+fn carry_out_orders(edit valley: World) {
+  for order in replace(edit @waiting, []) {
+    if world.obey(edit valley, order) is some(refusal) { toasts.show(refusal.reason, duration: 3s) }
   }
 }
 

@@ -4,6 +4,7 @@ import extra/gestures
 import extra/zoomable/buttons
 import ./game
 import ./lookout
+import ./tools
 import ../camera
 
 pub view Stage() {
@@ -13,15 +14,17 @@ pub view Stage() {
     <canvas
       class="plan"
       role="img"
-      aria-label="The river from above. Drag to move along it, and scroll or pinch to zoom."
+      aria-label="The river from above. Click to use a tool, drag to move along it, and scroll or pinch to zoom."
       on.mount={game.mount(:plan, element)}
       on.pointerdown={@pointers.press(event)}
       on.pointermove={
+        tools.hover(if event.touch { none } else { lookout.place_of(event) })
         if @pointers.move(event) is some(motion) {
           lookout.follow(motion, event.width, event.height)
         }
       }
-      on.pointerup={@pointers.lift(event)}
+      on.pointerup={if @pointers.lift(event) { tools.use_at(lookout.place_of(event)) }}
+      on.pointerleave={tools.hover(none)}
       on.pointercancel={@pointers.cancel(event)}
       on.wheel.prevent={lookout.follow(
         gestures.wheel(event, always_zooms: true),

@@ -1,0 +1,30 @@
+// What the player can ask for, and what a click with each tool asks for.
+import shading { Vec2 }
+import ./model/bridge { Bridge, PierRow }
+import ./model/crossing { Crossing }
+
+pub type Order =
+  | set_pier(Crossing, PierRow)
+  | remove_pier(Crossing, PierRow)
+  | space_piers(Crossing)
+
+pub table Refusal | reason: Str {
+  in_flood        | "That has to wait for low water. In a flood, you can only drop rock."
+  no_room         | "There's no room for a pier there."
+}
+
+// A click on a pier removes it. Any other sets one, in the closest row that has room, if one near
+// the click does.
+pub fn aim_pier(at: Vec2, bridges: [Bridge]) -> Order {
+  site = crossing.nearest(at.x)
+  standing = bridges[Int(site)]
+  is_on_the_line = (at.x - F32(site.column)).abs() < 3.5
+  if standing.piers.first_where(pier => (F32(pier.row) - at.y).abs() < 1.5) is some(pier) {
+    if is_on_the_line { return :remove_pier(site, pier.row) }
+  }
+
+  gap = bridge.closest_supports
+  wanted = at.y.round().to_int_clamped(site.north + gap, site.south - gap)
+  rows = [0, -1, 1, -2, 2].map(offset => PierRow(wanted + offset))
+  :set_pier(site, rows.first_where(row => standing.has_room_at(row)) else rows[0])
+}
