@@ -85,6 +85,22 @@ h1 em { color: var(--close); font-weight: 400; white-space: nowrap; }
 .plan { touch-action: none; cursor: crosshair; }
 .no-gpu { position: absolute; inset: 0; display: grid; place-items: center; font-size: 1.25rem; }
 
+.toolbar {
+  position: absolute;
+  inset: auto auto 0.6rem 0.6rem;
+  display: flex;
+  gap: 0.75rem;
+  align-items: center;
+  max-width: calc(100% - 8.5rem);
+  padding: 0.3rem 0.8rem 0.3rem 0.3rem;
+  border-radius: 10px;
+  background: var(--glass);
+}
+
+.toolbar [aria-pressed=true] { color: var(--ink); background: var(--close); }
+.yard { min-width: 5.5rem; font-weight: 700; font-variant-numeric: tabular-nums; white-space: nowrap; }
+.hint { color: var(--faded); font-size: 0.85rem; line-height: 1.2; }
+
 /* The panel along the bottom */
 
 .dock {

@@ -92,6 +92,29 @@ test "piers are set and removed by clicking, and a deck appears once they're clo
   expect tab.texts(css(".state")) == ["Open, on 3 piers"]
 }
 
+test "rock comes out of the yard and lies where it's tipped, until it's lifted" {
+  set_time_limit(2m)
+  tab = open_river()
+  draw(tab)
+  bare = color_of(tab, 70.5, 30.5)
+  expect tab.texts(css(".yard")) == ["96 boulders"]
+
+  tab.click("Rock")
+  click_on(tab, 70.5, 30.5)
+  tab.point_at(css("h1"), 1.0, 1.0)
+  draw(tab)
+  expect tab.texts(css(".yard")) == ["84 boulders"] and color_of(tab, 70.5, 30.5).g < bare.g - 20
+
+  for _ in 0..8 { click_on(tab, 30.0, 25.0) }
+  expect tab.texts(css(".yard")) == ["0 boulders"]
+  expect tab.is_visible("The yard is empty. The quarry sends more after each flood.")
+
+  tab.click("Lift")
+  click_on(tab, 70.5, 30.5)
+  draw(tab)
+  expect tab.texts(css(".yard")) == ["12 boulders"] and color_of(tab, 70.5, 30.5).g > bare.g - 20
+}
+
 test "the map takes the camera to a crossing, and so does a drag" {
   set_time_limit(2m)
   tab = open_river()

@@ -7,15 +7,34 @@ pub type Order =
   | set_pier(Crossing, PierRow)
   | remove_pier(Crossing, PierRow)
   | space_piers(Crossing)
+  | drop_rock(Vec2)
+  | lift_rock(Vec2)
 
 pub table Refusal | reason: Str {
   in_flood        | "That has to wait for low water. In a flood, you can only drop rock."
   no_room         | "There's no room for a pier there."
+  no_rock         | "The yard is empty. The quarry sends more after each flood."
+  too_far         | "That's too far from the river."
+  nothing_there   | "There's no rock there to lift."
+}
+
+pub table Tool | label: Str | hint: Str {
+  pier         | "Pier"     | "Click the river to set a pier, or a pier to take it away."
+  rock         | "Rock"     | "Click to tip in 12 boulders. A pier's upstream nose needs them most."
+  lift         | "Lift"     | "Click on rock to take it back to the yard."
+}
+
+pub fn Tool.aim(self, at: Vec2, bridges: [Bridge]) -> Order {
+  match self {
+    :pier => aim_pier(at, bridges)
+    :rock => :drop_rock(at)
+    :lift => :lift_rock(at)
+  }
 }
 
 // A click on a pier removes it. Any other sets one, in the closest row that has room, if one near
 // the click does.
-pub fn aim_pier(at: Vec2, bridges: [Bridge]) -> Order {
+fn aim_pier(at: Vec2, bridges: [Bridge]) -> Order {
   site = crossing.nearest(at.x)
   standing = bridges[Int(site)]
   is_on_the_line = (at.x - F32(site.column)).abs() < 3.5

@@ -1,21 +1,13 @@
 // All that the page can do to the river, or ask of it. This module runs as Wasm, which is several
 // times as fast as JavaScript here. A World stays inside it, and the page gets plain copies.
-import ./model/bridge { Bridge }
+import ./model/bridge
 import ./model/crossing { Crossing }
 import ./model/river { River }
-import ./model/weather { Weather }
 import ./orders { Order, Refusal }
+import ./survey { Survey }
 import ./texels
 
 pub unique type World { river: River }
-
-// How things stand at one moment.
-pub data Survey { weather: Weather, bridges: List<Bridge> }
-
-// This stands in until the world has been made.
-pub fn Survey.blank() -> Survey {
-  Survey { weather: Weather {}, bridges: Crossing.all.map(site => Bridge(site)) }
-}
 
 // The first bridge is already built, as an example.
 export fn new() -> World {
@@ -28,11 +20,14 @@ export fn step(edit world: World) { _ = world.river.step() }
 
 // Carries out an order, or says why it can't be.
 export fn obey(edit world: World, order: Order) -> Refusal? {
-  if world.river.weather.is_flooding() { return :in_flood }
+  if world.river.weather.is_flooding() and order is not :drop_rock(_) { return :in_flood }
   match order {
     :set_pier(site, row) => if not world.river.set_pier(site, row) { return :no_room }
     :remove_pier(site, row) => world.river.remove_pier(site, row)
     :space_piers(site) => space_piers(edit world.river, site)
+    :drop_rock(_) if world.river.bed.yard == 0 => return :no_rock
+    :drop_rock(at) => if world.river.drop_rock(at) == 0 { return :too_far }
+    :lift_rock(at) => if world.river.lift_rock(at) == 0 { return :nothing_there }
   }
 
   none
@@ -48,9 +43,7 @@ fn space_piers(edit river: River, site: Crossing) {
   for row in rows { river.set_pier(site, row) }
 }
 
-export fn survey(world: World) -> Survey {
-  Survey { weather: world.river.weather, bridges: world.river.bridges }
-}
+export fn survey_of(world: World) -> Survey { survey.of(world.river) }
 
 export fn ground_texels(world: World) -> List<F32> { texels.of_ground(world.river) }
 

@@ -4,7 +4,7 @@ import graphics as g
 import shading { Quad, Rgb, Rgba, Vec2, floor, fract, mix, noise, saturate, sin, smoothstep, srgb, vec2 }
 import ./paint { Shot, shadow_per_meter, square_random }
 import ../model/bridge { Bridge }
-import ../model/crossing { Deck }
+import ../model/crossing { Crossing, Deck }
 
 pub const deck_half_width: F32 = 1.1
 
@@ -14,9 +14,11 @@ pub const deck_top: F32 = 7.5
 // The gap between two supports, from the place `north` to `length` cells south of it.
 pub data Bay { north: Vec2, length: F32, deck: Deck, has_deck: Bool }
 
+pub fn place_of(site: Crossing, row: Int) -> Vec2 { vec2(F32(site.column), F32(row)) }
+
 pub fn bays_of(standing: Bridge) -> List<Bay> {
   standing.spans().map(span => Bay {
-    north: vec2(F32(standing.site.column), F32(span.north)),
+    north: place_of(standing.site, span.north),
     length: F32(span.south - span.north),
     deck: standing.site.deck,
     has_deck: span.has_deck,
@@ -24,10 +26,17 @@ pub fn bays_of(standing: Bridge) -> List<Bay> {
 }
 
 pub fn places_of_piers(standing: Bridge) -> List<Vec2> {
-  standing.piers.map(pier => vec2(F32(standing.site.column), F32(pier.row)))
+  standing.piers.map(pier => place_of(standing.site, pier.row))
 }
 
 pub fn draw(edit pass: g.RenderPass, bridges: [Bridge], shot: Shot) {
+  abutments = Crossing.all.flat_map(site => [place_of(site, site.north - 1), place_of(site, site.south + 1)])
+  pass.draw_quads(
+    gpu.Buffer.of(abutments),
+    :alpha,
+    at => Quad.square(at, 3),
+    (pixel, at) => abutment_color(pixel.position_2d() - at, shot),
+  )
   pass.draw_quads(
     gpu.Buffer.of(bridges.flat_map(places_of_piers)),
     :alpha,
@@ -40,6 +49,13 @@ pub fn draw(edit pass: g.RenderPass, bridges: [Bridge], shot: Shot) {
     bay => Quad.rectangle(bay.north + vec2(0, bay.length / 2), vec2(3.2, bay.length), 0),
     (pixel, bay) => bay.color_at(pixel.position_2d() - bay.north, shot),
   )
+}
+
+fn abutment_color(offset: Vec2, shot: Shot) -> Rgba {
+  outline = paint.box(offset, vec2(2.1, 1)) - 0.15
+  wall = srgb(0xd9d2c3) * (0.75 + square_random(offset * 1.6) * 0.25)
+  paving = cobbles(offset).mix(wall, shot.cover(deck_half_width - offset.x.abs()))
+  srgb(0x4a453f).mix(paving, shot.cover(outline + 0.12)).with_alpha(shot.cover(outline))
 }
 
 // The distance to a pier's outline, which is pointed at both ends to cut the water.

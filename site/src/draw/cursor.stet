@@ -5,13 +5,13 @@ import shading { Quad, Rgb, Vec2, srgb, vec2 }
 import ./bridges
 import ./paint { Shot }
 import ../orders { Order }
-import ../world { Survey }
+import ../survey { Survey }
 
-const allowed = srgb(0xffffff)
+const adding = srgb(0xffffff)
 const removing = srgb(0xffc94d)
 const refused = srgb(0xff4a36)
 
-data Outline { at: Vec2, color: Rgb }
+data Outline { at: Vec2, color: Rgb, is_pier: Bool = false }
 
 pub fn draw(edit pass: g.RenderPass, order: Order, survey: Survey, shot: Shot) {
   outline = outline_of(order, survey) else return
@@ -20,8 +20,9 @@ pub fn draw(edit pass: g.RenderPass, order: Order, survey: Survey, shot: Shot) {
     :alpha,
     shape => Quad.square(shape.at, 4),
     (pixel, shape) => {
-      distance = bridges.pier_outline(pixel.position_2d() - shape.at) - 0.1
-      shape.color.with_alpha(max(shot.cover(distance) * 0.3, shot.cover(distance.abs() - shot.pixel)))
+      offset = pixel.position_2d() - shape.at
+      distance = if shape.is_pier { bridges.pier_outline(offset) - 0.1 } else { offset.length() - 1.9 }
+      shape.color.with_alpha(max(shot.cover(distance) * 0.2, shot.cover(distance.abs() - shot.pixel)))
     },
   )
 }
@@ -31,11 +32,15 @@ fn outline_of(order: Order, survey: Survey) -> Outline? {
   match order {
     :set_pier(site, row) => {
       fits = is_calm and survey.bridges[Int(site)].has_room_at(row)
-      Outline { at: vec2(F32(site.column), F32(row)), color: if fits { allowed } else { refused } }
+      Outline { at: bridges.place_of(site, row), color: only_if(fits, adding), is_pier: true }
     }
     :remove_pier(site, row) => {
-      Outline { at: vec2(F32(site.column), F32(row)), color: if is_calm { removing } else { refused } }
+      Outline { at: bridges.place_of(site, row), color: only_if(is_calm, removing), is_pier: true }
     }
+    :drop_rock(at) => Outline { at, color: only_if(survey.yard > 0, adding) }
+    :lift_rock(at) => Outline { at, color: only_if(is_calm, removing) }
     else => none
   }
 }
+
+fn only_if(is_allowed: Bool, color: Rgb) -> Rgb { if is_allowed { color } else { refused } }

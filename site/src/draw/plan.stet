@@ -2,6 +2,7 @@
 import browser
 import graphics as g
 import shading { black, rgb, transparent, white }
+import ./boulders
 import ./bridges
 import ./cursor
 import ./fields { Fields }
@@ -9,7 +10,7 @@ import ./land
 import ./paint { Shot }
 import ./stream
 import ../orders { Order }
-import ../world { Survey }
+import ../survey { Survey }
 
 // Only the blue sky lights a shadow.
 const skylight = rgb(0.36, 0.44, 0.58)
@@ -22,6 +23,7 @@ pub fn draw(canvas: HTMLCanvasElement, fields: Fields, survey: Survey, aim: Orde
   dry = frame.render_to_texture(frame.width, frame.height, transparent, (edit pass) => {
     pass.camera = shot.view
     pass.fill(pixel => land.color_at(pixel.position_2d(), fields, shot))
+    boulders.draw(edit pass, survey.boulders, shot)
   })
 
   shadows = frame.render_to_texture(frame.width, frame.height, transparent, format: :r8, (edit pass) => {

@@ -7,7 +7,8 @@ import ./overview
 import ./paint { Shot }
 import ./plan
 import ../orders { Order }
-import ../world { Survey, World }
+import ../survey { Survey }
+import ../world { World }
 
 pub data Canvases { plan: HTMLCanvasElement, overview: HTMLCanvasElement }
 

@@ -7,7 +7,7 @@ import ../model/grid
 
 pub view Dock() {
   live site = lookout.chosen
-  live standing = game.survey.bridges[Int(@site)]
+  live standing = game.latest.bridges[Int(@site)]
 
   <tabs.Panel id="crossings" class="dock">
     <div class="about">
@@ -15,12 +15,12 @@ pub view Dock() {
       <p class="state" class.open={@standing.is_open()}>{state_of(@standing)}</p>
       <p class="advice">{@site.advice()}</p>
       <p class="advice">
-        "{@site.deck.label}, spanning up to {@site.deck.longest_span * grid.cell_meters} m. "
-        "Footings go {(F32(@site.footing) / 1000).to_fixed(1)} m down."
+        "{@site.deck.label} · {@site.deck.longest_span * grid.cell_meters} m spans · "
+        "{(F32(@site.footing) / 1000).to_fixed(1)} m footings"
       </p>
       <button
         class="small"
-        disabled={game.survey.weather.is_flooding()}
+        disabled={game.latest.weather.is_flooding()}
         on.click={game.give(:space_piers(@site))}
       >
         "Space piers evenly"

@@ -7,12 +7,13 @@ import ./tools
 import ../draw/scene { Canvases, Scene, Viewpoint }
 import ../model/river { step_seconds }
 import ../orders { Order }
-import ../world { Survey, World }
+import ../survey { Survey }
+import ../world { World }
 
 pub type Picture = plan | overview
 
 pub var has_gpu: Bool? = none
-pub var survey = Survey.blank()
+pub var latest = Survey {}
 
 // These wait for the next frame.
 var waiting: List<Order> = []
@@ -61,13 +62,13 @@ task play {
     }
 
     time += seconds
-    @survey = world.survey(valley)
+    @latest = world.survey_of(valley)
     targets = all_canvases() else continue
     lookout.step(seconds, aspect_of(targets.plan))
     if @has_gpu != true { continue }
     if drawn?.0 != @gpu_number { drawn = (@gpu_number, Scene()) }
     eye = Viewpoint { view: lookout.lens.view(), time, aim: tools.aim }
-    if edit drawn is some(current) { current.1.draw(targets, valley, @survey, eye) }
+    if edit drawn is some(current) { current.1.draw(targets, valley, @latest, eye) }
   }
 }
 

@@ -27,7 +27,7 @@ view Overview() {
       on.select={lookout.visit(value)}
     >
       view label(site) {
-        <span class="marker" class.open={game.survey.bridges[Int(site)].is_open()} aria-hidden="true">"{Int(site) + 1}"</span>
+        <span class="marker" class.open={game.latest.bridges[Int(site)].is_open()} aria-hidden="true">"{Int(site) + 1}"</span>
         <span class="sr-only">{site.title}</span>
       }
     </tabs.Tabs>

@@ -4,6 +4,7 @@ import extra/gestures
 import extra/zoomable/buttons
 import ./game
 import ./lookout
+import ./toolbar { Toolbar }
 import ./tools
 import ../camera
 
@@ -32,6 +33,7 @@ pub view Stage() {
         event.height,
       )}
     ></canvas>
+    <Toolbar/>
     <buttons.Buttons
       can_zoom_in={lookout.lens.height > camera.closest}
       can_zoom_out={lookout.lens.height < camera.farthest}

@@ -3,16 +3,19 @@ import shading { Vec2 }
 import ./game
 import ./lookout
 import ../model/crossing
-import ../orders { Order }
+import ../orders { Order, Tool }
 
+pub var held = Tool.pier
 var pointer: Vec2? = none
 
 // What a click would ask for.
-pub live aim: Order? = @pointer.map(at => orders.aim_pier(at, game.survey.bridges))
+pub live aim: Order? = @pointer.map(at => @held.aim(at, game.latest.bridges))
+
+pub fn pick_up(tool: Tool) { @held = tool }
 
 pub fn hover(at: Vec2?) { @pointer = at }
 
 pub fn use_at(at: Vec2) {
   lookout.choose(crossing.nearest(at.x))
-  game.give(orders.aim_pier(at, game.survey.bridges))
+  game.give(@held.aim(at, game.latest.bridges))
 }

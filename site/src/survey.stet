@@ -1,0 +1,43 @@
+// How things stand at one moment, as plain values for the page to show.
+import shading { Vec2, direction, random }
+import ./model/bridge { Bridge }
+import ./model/crossing { Crossing }
+import ./model/grid
+import ./model/river { River }
+import ./model/valley
+import ./model/weather { Weather }
+
+// `variety` is a random number from 0 to 1. `bareness` falls from 1 to 0 as sand buries it.
+pub data Boulder { at: Vec2, variety: F32, bareness: F32 }
+
+// The defaults stand in until the world has been made.
+pub data Survey {
+  weather: Weather = Weather {},
+  bridges: List<Bridge> = Crossing.all.map(site => Bridge(site)),
+  boulders: List<Boulder> = [],
+  yard: Int = 0,
+}
+
+pub fn of(river: River) -> Survey {
+  Survey {
+    weather: river.weather,
+    bridges: river.bridges,
+    boulders: boulders_in(river),
+    yard: river.bed.yard,
+  }
+}
+
+fn boulders_in(river: River) -> List<Boulder> {
+  var boulders = List<Boulder>()
+  for cell in 0..grid.cell_count {
+    for k in 0..river.bed.count(:rock, cell) {
+      boulders.push(Boulder {
+        at: valley.middle_of(cell) + direction(random(cell) * 7 + F32(k) * 2.7) * 0.3,
+        variety: random(cell * 8 + k),
+        bareness: river.erosion.bareness(river.bed, cell),
+      })
+    }
+  }
+
+  boulders
+}

@@ -1,0 +1,26 @@
+// The tools, which float over the top of the main picture.
+import icons { Icon }
+import ./game
+import ./tools
+import ../orders { Tool }
+
+table icon_of(tool: Tool) -> icons.Drawing {
+  :pier => icons.landmark
+  :rock => icons.mountain
+  :lift => icons.shovel
+}
+
+pub view Toolbar() {
+  <div class="toolbar">
+    <div class="segmented" role="group" aria-label="Tool">
+      for tool in Tool.all {
+        <button aria-pressed={tools.held == tool} on.click={tools.pick_up(tool)}>
+          <Icon name={icon_of(tool)}/>
+          {tool.label}
+        </button>
+      }
+    </div>
+    <p class="yard">{game.latest.yard.with_noun("boulder", "boulders")}</p>
+    <p class="hint">{tools.held.hint}</p>
+  </div>
+}
