@@ -39,6 +39,11 @@ canvas { position: absolute; inset: 0; width: 100%; height: 100%; }
 h1 { font-size: 1.35rem; line-height: 1.15; }
 h1 em { color: var(--close); font-weight: 400; white-space: nowrap; }
 
+.forecast { margin-top: 0.2rem; color: var(--faded); font-variant-numeric: tabular-nums; white-space: nowrap; }
+.forecast.flooding { color: var(--close); font-weight: 700; }
+.controls { display: flex; gap: 0.35rem; justify-content: end; }
+main button[aria-pressed=true] { color: var(--ink); background: var(--close); }
+
 .overview { position: relative; aspect-ratio: 464 / 56; min-height: 2.75rem; width: 100%; }
 .overview canvas { border-radius: 6px; }
 
@@ -97,7 +102,6 @@ h1 em { color: var(--close); font-weight: 400; white-space: nowrap; }
   background: var(--glass);
 }
 
-.toolbar [aria-pressed=true] { color: var(--ink); background: var(--close); }
 .yard { min-width: 5.5rem; font-weight: 700; font-variant-numeric: tabular-nums; white-space: nowrap; }
 .hint { color: var(--faded); font-size: 0.85rem; line-height: 1.2; }
 

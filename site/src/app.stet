@@ -1,6 +1,7 @@
 // The page. Its parts are in ui/, and ui/game.stet has the loop that runs the world.
 import site
 import widgets/toasts
+import widgets/tooltips
 import ./ui/dock { Dock }
 import ./ui/masthead { Masthead }
 import ./ui/stage { Stage }
@@ -13,5 +14,6 @@ view Page() {
     <Stage/>
     <Dock/>
     <toasts.ToastList/>
+    <tooltips.Tooltips/>
   </main>
 }

@@ -48,6 +48,8 @@ fn is_blue(color: TestColor) -> Bool { color.b > color.r + 25 and color.g > colo
 
 fn is_green(color: TestColor) -> Bool { color.g > color.b + 30 and color.g > color.r + 10 }
 
+fn is_brown(color: TestColor) -> Bool { color.r > color.g > color.b + 15 }
+
 fn is_sandy(color: TestColor) -> Bool { color.r > color.g > color.b and color.r > 190 }
 
 test "a blue river runs between green banks, past a bar of sand" {
@@ -113,6 +115,40 @@ test "rock comes out of the yard and lies where it's tipped, until it's lifted" 
   click_on(tab, 70.5, 30.5)
   draw(tab)
   expect tab.texts(css(".yard")) == ["12 boulders"] and color_of(tab, 70.5, 30.5).g > bare.g - 20
+}
+
+test "the countdown to a flood can be paused and hurried" {
+  set_time_limit(2m)
+  tab = open_river()
+  expect tab.texts(css(".forecast")) == ["Flood 1 in 30 s, to 3.2 m"]
+  tab.click("Pause")
+  wait(3s)
+  expect tab.texts(css(".forecast")) == ["Flood 1 in 30 s, to 3.2 m"]
+  tab.click("Hurry")
+  wait(2s)
+  expect tab.texts(css(".forecast")) == ["Flood 1 in 24 s, to 3.2 m"]
+}
+
+test "a flood turns the river brown, covers the meadow, and stops all work but tipping rock" {
+  set_time_limit(3m)
+  tab = open_river()
+  draw(tab)
+  (meadow, field) = (color_of(tab, 30.0, 45.5), color_of(tab, 62.0, 6.0))
+  tab.click("Bring the flood")
+  wait(12s)
+  draw(tab)
+  expect tab.texts(css(".forecast")) == ["Flood 1 is at its crest: 3.2 m"]
+  expect is_brown(color_of(tab, 25.0, 28.0))
+    and is_green(meadow)
+    and not is_green(color_of(tab, 30.0, 45.5))
+  expect color_of(tab, 62.0, 6.0).g < field.g - 10
+
+  click_on(tab, 48.0, 29.0)
+  expect tab.is_visible("That has to wait for low water. In a flood, you can only drop rock.")
+  tab.click("Rock")
+  click_on(tab, 45.0, 29.0)
+  expect tab.texts(css(".state")) == ["Open, on 3 piers"]
+    and tab.texts(css(".yard")) == ["84 boulders"]
 }
 
 test "the map takes the camera to a crossing, and so does a drag" {

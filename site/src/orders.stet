@@ -9,6 +9,7 @@ pub type Order =
   | space_piers(Crossing)
   | drop_rock(Vec2)
   | lift_rock(Vec2)
+  | bring_flood
 
 pub table Refusal | reason: Str {
   in_flood        | "That has to wait for low water. In a flood, you can only drop rock."

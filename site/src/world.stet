@@ -20,7 +20,10 @@ export fn step(edit world: World) { _ = world.river.step() }
 
 // Carries out an order, or says why it can't be.
 export fn obey(edit world: World, order: Order) -> Refusal? {
-  if world.river.weather.is_flooding() and order is not :drop_rock(_) { return :in_flood }
+  if world.river.weather.is_flooding() and order is not :drop_rock(_) | :bring_flood {
+    return :in_flood
+  }
+
   match order {
     :set_pier(site, row) => if not world.river.set_pier(site, row) { return :no_room }
     :remove_pier(site, row) => world.river.remove_pier(site, row)
@@ -28,6 +31,7 @@ export fn obey(edit world: World, order: Order) -> Refusal? {
     :drop_rock(_) if world.river.bed.yard == 0 => return :no_rock
     :drop_rock(at) => if world.river.drop_rock(at) == 0 { return :too_far }
     :lift_rock(at) => if world.river.lift_rock(at) == 0 { return :nothing_there }
+    :bring_flood => world.river.bring_flood()
   }
 
   none

@@ -1,4 +1,5 @@
-// The player's rock. Every boulder that's counted is drawn.
+// The player's rock. Every boulder that's counted is drawn, over the water, so that it can
+// be found even in a flood.
 import gpu
 import graphics as g
 import math { tau }
@@ -24,9 +25,11 @@ fn color_at(offset: Vec2, boulder: Boulder, shot: Shot) -> Rgba {
   outline = offset.dot(outward) - radius
 
   slope = if outline < radius * -0.5 { Vec2.zero() } else { outward * -0.8 }
-  stone = srgb(0x6d6672).mix(srgb(0xa79c9c), shading.fract(boulder.variety * 17)) * paint.sunlight(slope)
+  stone =
+    srgb(0x6d6672).mix(srgb(0xa79c9c), shading.fract(boulder.variety * 17)) * paint.sunlight(slope)
   shadow = smoothstep(radius + 0.22, radius - 0.1, (offset - vec2(0.14, 0.09)).length()) * 0.6
-  black
-    .mix(stone, shot.cover(outline))
-    .with_alpha(max(shot.cover(outline), shadow) * mix(0.55, 1, boulder.bareness))
+  black.mix(stone, shot.cover(outline)).with_alpha(
+    max(shot.cover(outline), shadow) * mix(0.55, 0.95, boulder.bareness)
+      * (1 - shot.mud(boulder.at.x) * 0.4)
+  )
 }

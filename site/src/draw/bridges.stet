@@ -1,7 +1,9 @@
 // Piers and decks, seen from above, and the shadows that they cast.
 import gpu
 import graphics as g
-import shading { Quad, Rgb, Rgba, Vec2, floor, fract, mix, noise, saturate, sin, smoothstep, srgb, vec2 }
+import shading {
+  Quad, Rgb, Rgba, Vec2, floor, fract, mix, noise, saturate, sin, smoothstep, srgb, vec2,
+}
 import ./paint { Shot, shadow_per_meter, square_random }
 import ../model/bridge { Bridge }
 import ../model/crossing { Crossing, Deck }
@@ -30,7 +32,8 @@ pub fn places_of_piers(standing: Bridge) -> List<Vec2> {
 }
 
 pub fn draw(edit pass: g.RenderPass, bridges: [Bridge], shot: Shot) {
-  abutments = Crossing.all.flat_map(site => [place_of(site, site.north - 1), place_of(site, site.south + 1)])
+  abutments =
+    Crossing.all.flat_map(site => [place_of(site, site.north - 1), place_of(site, site.south + 1)])
   pass.draw_quads(
     gpu.Buffer.of(abutments),
     :alpha,
@@ -86,8 +89,7 @@ pub fn Bay.color_at(self, offset: Vec2, shot: Shot) -> Rgba {
     :iron => (girders(offset, shot), srgb(0xb8402c))
   }
 
-  (road * mix(0.6, 1, smoothstep(-0.2, -0.5, from_edge)))
-    .mix(rail, shot.cover(-from_edge - 0.16))
+  (road * mix(0.6, 1, smoothstep(-0.2, -0.5, from_edge))).mix(rail, shot.cover(-from_edge - 0.16))
     .with_alpha(shot.cover(from_edge - 0.12))
 }
 

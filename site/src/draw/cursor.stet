@@ -21,8 +21,15 @@ pub fn draw(edit pass: g.RenderPass, order: Order, survey: Survey, shot: Shot) {
     shape => Quad.square(shape.at, 4),
     (pixel, shape) => {
       offset = pixel.position_2d() - shape.at
-      distance = if shape.is_pier { bridges.pier_outline(offset) - 0.1 } else { offset.length() - 1.9 }
-      shape.color.with_alpha(max(shot.cover(distance) * 0.2, shot.cover(distance.abs() - shot.pixel)))
+      distance = if shape.is_pier {
+        bridges.pier_outline(offset) - 0.1
+      } else {
+        offset.length() - 1.9
+      }
+
+      shape.color.with_alpha(
+        max(shot.cover(distance) * 0.2, shot.cover(distance.abs() - shot.pixel))
+      )
     },
   )
 }
@@ -43,4 +50,6 @@ fn outline_of(order: Order, survey: Survey) -> Outline? {
   }
 }
 
-fn only_if(is_allowed: Bool, color: Rgb) -> Rgb { if is_allowed { color } else { refused } }
+fn only_if(is_allowed: Bool, color: Rgb) -> Rgb {
+  if is_allowed { color } else { refused }
+}

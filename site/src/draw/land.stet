@@ -40,7 +40,8 @@ fn countryside(at: Vec2, height: F32, ragged: F32) -> Rgb {
   farmed = smoothstep(6, 6.3, height + ragged * 0.3) * smoothstep(3.3, 3.7, from_road + ragged)
   ruts = smoothstep(0.25, 0.05, (from_road - 0.45).abs())
   road = smoothstep(1.25, 1.05, from_road + ragged * 0.3) * smoothstep(4, 4.5, height)
-  wild.mix(farmland(at, meadow), farmed).mix(srgb(0xd3b98a) * (1 - ruts * 0.2), road) * (1 + ragged * 0.22)
+  wild.mix(farmland(at, meadow), farmed).mix(srgb(0xd3b98a) * (1 - ruts * 0.2), road)
+    * (1 + ragged * 0.22)
 }
 
 // The roads are evenly spaced along the valley.

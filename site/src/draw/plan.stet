@@ -5,9 +5,12 @@ import shading { black, rgb, transparent, white }
 import ./boulders
 import ./bridges
 import ./cursor
+import ./drift { Drift }
 import ./fields { Fields }
+import ./flecks { Flecks }
 import ./land
 import ./paint { Shot }
+import ./sky
 import ./stream
 import ../orders { Order }
 import ../survey { Survey }
@@ -15,18 +18,34 @@ import ../survey { Survey }
 // Only the blue sky lights a shadow.
 const skylight = rgb(0.36, 0.44, 0.58)
 
-// `aim` is what a click would ask for.
-pub fn draw(canvas: HTMLCanvasElement, fields: Fields, survey: Survey, aim: Order?, shot: Shot) {
-  var frame = g.Frame.new(canvas)
+// The things that move only in the picture.
+pub type Plan { drift: Drift, flecks: Flecks, time: F32 = 0 }
 
-  // This has all that the water can cover.
-  dry = frame.render_to_texture(frame.width, frame.height, transparent, (edit pass) => {
+pub fn Plan.new() -> Plan { Plan { drift: Drift(), flecks: Flecks() } }
+
+pub fn Plan.catch_up(edit self, fields: Fields, shot: Shot) {
+  seconds = min(shot.time - replace(edit @time, shot.time), 0.3)
+  @drift.step(seconds, shot.time, fields)
+  @flecks.step(seconds, fields, shot)
+}
+
+// `aim` is what a click would ask for.
+pub fn Plan.draw(
+  self,
+  canvas: HTMLCanvasElement,
+  fields: Fields,
+  survey: Survey,
+  aim: Order?,
+  shot: Shot,
+) {
+  var frame = g.Frame.new(canvas)
+  (width, height) = (frame.width, frame.height)
+  dry = frame.render_to_texture(width, height, transparent, (edit pass) => {
     pass.camera = shot.view
     pass.fill(pixel => land.color_at(pixel.position_2d(), fields, shot))
-    boulders.draw(edit pass, survey.boulders, shot)
   })
 
-  shadows = frame.render_to_texture(frame.width, frame.height, transparent, format: :r8, (edit pass) => {
+  shadows = frame.render_to_texture(width, height, transparent, format: :r8, (edit pass) => {
     pass.camera = shot.view
     bridges.draw_shadows(edit pass, survey.bridges, shot)
   })
@@ -34,10 +53,15 @@ pub fn draw(canvas: HTMLCanvasElement, fields: Fields, survey: Survey, aim: Orde
   frame.render_to_screen(black, (edit pass) => {
     pass.camera = shot.view
     pass.fill(pixel => {
-      shade = shadows.sample(pixel.uv).r * (1 - shot.weather.rain() * 0.6)
-      stream.color_at(pixel, dry, fields, shot) * white.mix(skylight, shade)
+      shade = shadows.sample(pixel.uv).r * (1 - shot.weather.rain() * 0.5)
+      stains = @drift.stains_at(pixel.position_2d())
+      stream.color_at(pixel, dry, fields, stains, shot) * white.mix(skylight, shade)
     })
+
+    boulders.draw(edit pass, survey.boulders, shot)
+    @flecks.draw(edit pass, shot)
     bridges.draw(edit pass, survey.bridges, shot)
+    sky.draw(edit pass, shot)
     if aim is some(order) { cursor.draw(edit pass, order, survey, shot) }
   })
 }

@@ -5,16 +5,16 @@ import shading { Camera2d }
 import ./fields { Fields }
 import ./overview
 import ./paint { Shot }
-import ./plan
+import ./plan { Plan }
 import ../orders { Order }
 import ../survey { Survey }
 import ../world { World }
 
 pub data Canvases { plan: HTMLCanvasElement, overview: HTMLCanvasElement }
 
-pub type Scene { fields: Fields }
+pub type Scene { fields: Fields, plan: Plan }
 
-pub fn Scene.new() -> Scene { Scene { fields: Fields() } }
+pub fn Scene.new() -> Scene { Scene { fields: Fields(), plan: Plan() } }
 
 // `aim` is what a click would ask for.
 pub data Viewpoint { view: Camera2d, time: F32, aim: Order? }
@@ -25,6 +25,7 @@ pub fn Scene.draw(edit self, canvases: Canvases, valley: World, survey: Survey, 
 
   pixel = eye.view.size.y / F32(max(canvases.plan.height, 1))
   shot = Shot { view: eye.view, pixel, time: eye.time, weather: survey.weather }
-  plan.draw(canvases.plan, @fields, survey, eye.aim, shot)
+  @plan.catch_up(@fields, shot)
+  @plan.draw(canvases.plan, @fields, survey, eye.aim, shot)
   overview.draw(canvases.overview, @fields, shot)
 }

@@ -30,6 +30,9 @@ pub view Dock() {
 }
 
 fn state_of(standing: Bridge) -> Text {
-  if standing.is_open() { return "Open, on {standing.piers.size.with_noun("pier", "piers")}" }
+  if standing.is_open() {
+    return "Open, on {standing.piers.size.with_noun("pier", "piers")}"
+  }
+
   if standing.piers.is_empty() { "Waiting for piers" } else { "Closed: a gap is too long to span" }
 }

@@ -12,6 +12,13 @@ import ../world { World }
 
 pub type Picture = plan | overview
 
+pub table Pace | rate: F32 {
+  paused       | 0
+  steady       | 1
+  fast         | 3
+}
+
+pub var pace = Pace.steady
 pub var has_gpu: Bool? = none
 pub var latest = Survey {}
 
@@ -22,7 +29,14 @@ var waiting: List<Order> = []
 var gpu_number = 0
 var canvases = Map<Picture, HTMLCanvasElement>()
 
-pub fn give(order: Order) { @waiting.push(order) }
+pub fn give(order: Order) {
+  @waiting.push(order)
+  if order is :bring_flood and @pace == :paused { @pace = :steady }
+}
+
+pub fn toggle_pace(to: Pace) {
+  @pace = if @pace == to { :steady } else { to }
+}
 
 pub fn mount(picture: Picture, canvas: HTMLCanvasElement) { @canvases[picture] = canvas }
 
@@ -55,13 +69,13 @@ task play {
     seconds = F32(min(now - last_frame, 100.0) / 1000.0)
     last_frame = now
     carry_out_orders(edit valley)
-    unspent += seconds
+    unspent += seconds * @pace.rate
     while unspent >= step_seconds {
       world.step(edit valley)
       unspent -= step_seconds
     }
 
-    time += seconds
+    time += seconds * @pace.rate
     @latest = world.survey_of(valley)
     targets = all_canvases() else continue
     lookout.step(seconds, aspect_of(targets.plan))

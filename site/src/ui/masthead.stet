@@ -1,14 +1,19 @@
 // The bar along the top, which has the map of the whole river.
 import browser
 import widgets/tabs
+import ./forecast { Forecast, Pacing }
 import ./game
 import ./lookout
 import ../model/crossing { Crossing }
 
 pub view Masthead() {
   <header class="masthead">
-    <h1>"Seven Bridges " <em>"in Flood"</em></h1>
+    <div>
+      <h1>"Seven Bridges " <em>"in Flood"</em></h1>
+      <Forecast/>
+    </div>
     <Overview/>
+    <div class="controls"><Pacing/></div>
   </header>
 }
 
@@ -27,7 +32,13 @@ view Overview() {
       on.select={lookout.visit(value)}
     >
       view label(site) {
-        <span class="marker" class.open={game.latest.bridges[Int(site)].is_open()} aria-hidden="true">"{Int(site) + 1}"</span>
+        <span
+          class="marker"
+          class.open={game.latest.bridges[Int(site)].is_open()}
+          aria-hidden="true"
+        >
+          "{Int(site) + 1}"
+        </span>
         <span class="sr-only">{site.title}</span>
       }
     </tabs.Tabs>
