@@ -105,6 +105,28 @@ main button[aria-pressed=true] { color: var(--ink); background: var(--close); }
 .yard { min-width: 5.5rem; font-weight: 700; font-variant-numeric: tabular-nums; white-space: nowrap; }
 .hint { color: var(--faded); font-size: 0.85rem; line-height: 1.2; }
 
+.legend {
+  position: absolute;
+  inset: 0.6rem auto auto 0.6rem;
+  display: flex;
+  gap: 0.9rem;
+  padding: 0.35rem 0.7rem;
+  border-radius: 10px;
+  background: var(--glass);
+}
+
+.legend p { display: flex; gap: 0.35rem; align-items: center; color: var(--faded); font-size: 0.8rem; }
+
+.bands {
+  width: 5rem;
+  height: 0.6rem;
+  border-radius: 3px;
+  background: linear-gradient(
+    to right,
+    #ffe27a 16.6%, #ffab45 0 33.3%, #f2663f 0 50%, #cf2f62 0 66.6%, #8a1f7d 0 83.3%, #42156b 0
+  );
+}
+
 /* The panel along the bottom */
 
 .dock {

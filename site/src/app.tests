@@ -99,15 +99,15 @@ test "rock comes out of the yard and lies where it's tipped, until it's lifted" 
   tab = open_river()
   draw(tab)
   bare = color_of(tab, 70.5, 30.5)
-  expect tab.texts(css(".yard")) == ["96 boulders"]
+  expect tab.texts(css(".yard")) == ["72 boulders"]
 
   tab.click("Rock")
   click_on(tab, 70.5, 30.5)
   tab.point_at(css("h1"), 1.0, 1.0)
   draw(tab)
-  expect tab.texts(css(".yard")) == ["84 boulders"] and color_of(tab, 70.5, 30.5).g < bare.g - 20
+  expect tab.texts(css(".yard")) == ["60 boulders"] and color_of(tab, 70.5, 30.5).g < bare.g - 20
 
-  for _ in 0..8 { click_on(tab, 30.0, 25.0) }
+  for _ in 0..6 { click_on(tab, 30.0, 25.0) }
   expect tab.texts(css(".yard")) == ["0 boulders"]
   expect tab.is_visible("The yard is empty. The quarry sends more after each flood.")
 
@@ -148,7 +148,26 @@ test "a flood turns the river brown, covers the meadow, and stops all work but t
   tab.click("Rock")
   click_on(tab, 45.0, 29.0)
   expect tab.texts(css(".state")) == ["Open, on 3 piers"]
-    and tab.texts(css(".yard")) == ["84 boulders"]
+    and tab.texts(css(".yard")) == ["60 boulders"]
+}
+
+test "after a flood the bed looks innocent, but the layer shows how deep it was dug" {
+  set_time_limit(4m)
+  tab = open_river()
+  draw(tab)
+  expect is_blue(color_of(tab, 45.0, 37.5))
+  tab.click("Bring the flood")
+  tab.click("Hurry")
+  wait(17s)
+  tab.click("Pause")
+  draw(tab)
+  expect tab.texts(css(".yard")) == ["96 boulders"]
+  dug = color_of(tab, 45.0, 37.5)
+  expect dug.r > dug.b + 60 and is_blue(color_of(tab, 80.0, 36.0))
+
+  tab.click("Deepest digging")
+  draw(tab)
+  expect is_blue(color_of(tab, 45.0, 37.5))
 }
 
 test "the map takes the camera to a crossing, and so does a drag" {

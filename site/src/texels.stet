@@ -1,5 +1,6 @@
 // The river's cells as four numbers each, ready for the textures in draw/fields.stet.
 import shading { saturate }
+import ./model/bridge
 import ./model/grid { Cell }
 import ./model/river { River }
 import ./model/water
@@ -10,6 +11,22 @@ pub fn of_ground(river: River) -> List<F32> {
     height = F32(river.bed.level(cell)) / 1000
     looseness = saturate(F32(river.bed.count(:sand, cell)) / 500)
     numbers.extend([height, looseness, river.erosion.armor(river.bed, cell), river.scour(cell)])
+  }
+
+  // Nothing digs under a pier, and blending with that would make the hole around it look shallower
+  // than it is. So those cells are drawn like the ones beside them.
+  for standing in river.bridges {
+    for pier in standing.piers {
+      for cell in bridge.cells_under(standing.site, pier.row) {
+        beside = if grid.row_of(cell) < pier.row {
+          cell - grid.columns
+        } else {
+          cell + grid.columns
+        }
+
+        for k in 0..4 { numbers[cell * 4 + k] = numbers[beside * 4 + k] }
+      }
+    }
   }
 
   numbers

@@ -4,6 +4,7 @@ import graphics as g
 import shading { Camera2d, Rgb, Vec2, black, exp, mix, smoothstep, srgb, white }
 import ./fields { Fields, valley_size }
 import ./paint { Shot }
+import ./scour
 
 // `plan` is the main picture's shot, whose view is outlined here.
 pub fn draw(canvas: HTMLCanvasElement, fields: Fields, plan: Shot) {
@@ -30,5 +31,6 @@ fn color_at(at: Vec2, fields: Fields, shot: Shot) -> Rgb {
     .mix(srgb(0x6f9c4a), smoothstep(1.6, 2.2, ground.height))
     .mix(srgb(0x4c7a3e), smoothstep(3, 7, ground.height))
   water = srgb(0x2b8ca0).mix(srgb(0x86cdc4), exp(-depth.abs())).mix(srgb(0xb98a55), shot.mud(at.x))
-  land.mix(water, smoothstep(-0.05, 0.15, depth))
+  revealed = smoothstep(0.4, 0.7, ground.scour) * scour.showing(at.x, shot)
+  land.mix(water, smoothstep(-0.05, 0.15, depth)).mix(scour.band_color(ground.scour), revealed)
 }

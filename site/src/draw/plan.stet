@@ -10,6 +10,7 @@ import ./fields { Fields }
 import ./flecks { Flecks }
 import ./land
 import ./paint { Shot }
+import ./scour
 import ./sky
 import ./stream
 import ../orders { Order }
@@ -58,6 +59,7 @@ pub fn Plan.draw(
       stream.color_at(pixel, dry, fields, stains, shot) * white.mix(skylight, shade)
     })
 
+    pass.fill_with_alpha(:alpha, pixel => scour.color_at(pixel.position_2d(), fields, shot))
     boulders.draw(edit pass, survey.boulders, shot)
     @flecks.draw(edit pass, shot)
     bridges.draw(edit pass, survey.bridges, shot)

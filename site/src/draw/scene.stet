@@ -17,14 +17,21 @@ pub type Scene { fields: Fields, plan: Plan }
 pub fn Scene.new() -> Scene { Scene { fields: Fields(), plan: Plan() } }
 
 // `aim` is what a click would ask for.
-pub data Viewpoint { view: Camera2d, time: F32, aim: Order? }
+pub data Viewpoint { view: Camera2d, time: F32, aim: Order?, shows_scour: Bool }
 
 pub fn Scene.draw(edit self, canvases: Canvases, valley: World, survey: Survey, eye: Viewpoint) {
   for canvas in [canvases.plan, canvases.overview] { g.resize_to_display(canvas, 2_500_000) }
   @fields.update(world.ground_texels(valley), world.flow_texels(valley))
 
   pixel = eye.view.size.y / F32(max(canvases.plan.height, 1))
-  shot = Shot { view: eye.view, pixel, time: eye.time, weather: survey.weather }
+  shot = Shot {
+    view: eye.view,
+    pixel,
+    time: eye.time,
+    weather: survey.weather,
+    shows_scour: eye.shows_scour,
+  }
+
   @plan.catch_up(@fields, shot)
   @plan.draw(canvases.plan, @fields, survey, eye.aim, shot)
   overview.draw(canvases.overview, @fields, shot)

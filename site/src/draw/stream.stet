@@ -31,7 +31,8 @@ pub fn color_at(
   froth = max(stains.foam, 0).sqrt() * 0.62 + smoothstep(1.8, 4.5, speed) * 0.3 + lapping
   foam = smoothstep(0.95, 1.4, lace.powi(3) * 0.95 + froth) * 0.85 + stains.foam * 0.12
   sheen = waves.tilt.dot(vec2(0.8, 0.6)) * (0.04 + speed * 0.07)
-  lit = body * (1 + sheen + stains.marbling * 0.16) + srgb(0xcfe8ff) * (smoothstep(0.06, 0.3, sheen) * 0.22)
+  lit = body * (1 + sheen + stains.marbling * 0.16)
+    + srgb(0xcfe8ff) * (smoothstep(0.06, 0.3, sheen) * 0.22)
   bank.mix(lit.mix(srgb(0xfffaf0) * 1.1, foam), smoothstep(0, 0.05, depth))
 }
 

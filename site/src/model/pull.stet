@@ -70,8 +70,8 @@ fn horseshoe(offset: Vec2) -> F32 {
 
 // Once it's pushed out, its two legs come down beside the pier's tail and beyond it.
 fn pushed_horseshoe(offset: Vec2) -> F32 {
-  from_leg = vec2(offset.x - 7.5, offset.y.abs() - 3.8)
-  exp(-(from_leg / vec2(3, 1.8)).length_squared()) * 1.4
+  from_leg = vec2(offset.x - 8.5, offset.y.abs() - 3.5)
+  exp(-(from_leg / vec2(3, 1.8)).length_squared()) * 2.6
 }
 
 fn approach_speed(site: Crossing, pier: Pier, water: Water) -> F32 {

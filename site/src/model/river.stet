@@ -18,8 +18,8 @@ const steps_per_sweep = 4
 // Bare rock holds the water back this many times as much as sand does.
 const rock_roughness: F32 = 4
 
-const first_boulders = 8 * riprap.boulders_in_a_load
-pub const boulders_after_a_flood = 3 * riprap.boulders_in_a_load
+const first_boulders = 6 * riprap.boulders_in_a_load
+pub const boulders_after_a_flood = 2 * riprap.boulders_in_a_load
 
 pub data Collapse { site: Crossing, pier: Pier }
 

@@ -81,7 +81,13 @@ task play {
     lookout.step(seconds, aspect_of(targets.plan))
     if @has_gpu != true { continue }
     if drawn?.0 != @gpu_number { drawn = (@gpu_number, Scene()) }
-    eye = Viewpoint { view: lookout.lens.view(), time, aim: tools.aim }
+    eye = Viewpoint {
+      view: lookout.lens.view(),
+      time,
+      aim: tools.aim,
+      shows_scour: lookout.shows_scour,
+    }
+
     if edit drawn is some(current) { current.1.draw(targets, valley, @latest, eye) }
   }
 }

@@ -6,6 +6,9 @@ import ../model/crossing { Crossing }
 
 pub var lens = Camera()
 pub var chosen = Crossing.ford
+pub var shows_scour = true
+
+pub fn show_scour(is_shown: Bool) { @shows_scour = is_shown }
 
 pub fn choose(site: Crossing) { @chosen = site }
 

@@ -34,6 +34,7 @@ pub view Stage() {
       )}
     ></canvas>
     <Toolbar/>
+    <ScourLegend/>
     <buttons.Buttons
       can_zoom_in={lookout.lens.height > camera.closest}
       can_zoom_out={lookout.lens.height < camera.farthest}
@@ -41,4 +42,19 @@ pub view Stage() {
     />
     if game.has_gpu == false { <p class="no-gpu">"This page needs WebGPU."</p> }
   </section>
+}
+
+view ScourLegend() {
+  <div class="legend">
+    <label>
+      <input
+        type="checkbox"
+        role="switch"
+        checked={lookout.shows_scour}
+        on.change={lookout.show_scour(checked)}
+      />
+      "Deepest digging"
+    </label>
+    if lookout.shows_scour { <p>"0.5" <span class="bands"></span> "3 m"</p> }
+  </div>
 }
