@@ -82,6 +82,7 @@ main button[aria-pressed=true] { color: var(--ink); background: var(--close); }
 }
 
 .marker.open { border: 2px solid var(--ink); color: var(--ink); background: var(--safe); }
+.marker.close { color: var(--ink); background: var(--lost); }
 [aria-selected=true] .marker { outline: 2px solid white; outline-offset: 2px; }
 
 /* The main picture */
@@ -133,7 +134,7 @@ main button[aria-pressed=true] { color: var(--ink); background: var(--close); }
   display: grid;
   grid-template-columns: 21rem minmax(0, 1fr);
   gap: 1rem;
-  height: 12.5rem;
+  height: 14rem;
   margin: 0;
   padding: 0.75rem 1rem;
 }
@@ -144,5 +145,24 @@ main button[aria-pressed=true] { color: var(--ink); background: var(--close); }
 .state { color: var(--close); font-weight: 600; }
 .state.open { color: var(--safe); }
 .about button { margin-top: auto; align-self: start; }
+
+.cut { position: relative; border-radius: 8px; overflow: hidden; }
+.cut canvas { cursor: crosshair; }
+
+.spare {
+  position: absolute;
+  bottom: 3px;
+  display: block;
+  width: auto;
+  padding: 0 0.4rem;
+  border-radius: 1rem;
+  background: var(--glass);
+  font-size: 0.75rem;
+  font-variant-numeric: tabular-nums;
+  white-space: nowrap;
+  translate: -50%;
+}
+
+.spare.close { color: var(--ink); background: var(--lost); }
 
 .toasts { --toasts-inset: 6.25rem 1rem auto auto; }

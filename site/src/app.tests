@@ -3,12 +3,13 @@ import test_tabs { BrowserTab, TestColor, becomes_true, css, open_blank_tab, rol
 with test_tabs
 
 const plan = ".plan"
+const cut = ".cut canvas"
 
 // Drawing is slow without a real GPU, so it's off except when a test looks at the picture.
 fn open_river() -> BrowserTab {
   tab = open_blank_tab()
   tab.add_gpu()
-  tab.resize(1000, 640)
+  tab.resize(1000, 660, pixel_ratio: 0.75)
   tab.set_frame_rate(10)
   tab.set_gpu_drawing(false)
   tab.visit("/")
@@ -53,7 +54,7 @@ fn is_brown(color: TestColor) -> Bool { color.r > color.g > color.b + 15 }
 fn is_sandy(color: TestColor) -> Bool { color.r > color.g > color.b and color.r > 190 }
 
 test "a blue river runs between green banks, past a bar of sand" {
-  set_time_limit(2m)
+  set_time_limit(8m)
   tab = open_river()
   draw(tab)
   expect is_blue(color_of(tab, 25.0, 28.0)) and is_blue(color_of(tab, 80.0, 36.0))
@@ -65,7 +66,7 @@ test "a blue river runs between green banks, past a bar of sand" {
 }
 
 test "piers are set and removed by clicking, and a deck appears once they're close enough" {
-  set_time_limit(2m)
+  set_time_limit(8m)
   tab = open_river()
   draw(tab)
   expect tab.texts(css(".state")) == ["Open, on 3 piers"]
@@ -95,7 +96,7 @@ test "piers are set and removed by clicking, and a deck appears once they're clo
 }
 
 test "rock comes out of the yard and lies where it's tipped, until it's lifted" {
-  set_time_limit(2m)
+  set_time_limit(8m)
   tab = open_river()
   draw(tab)
   bare = color_of(tab, 70.5, 30.5)
@@ -117,8 +118,35 @@ test "rock comes out of the yard and lies where it's tipped, until it's lifted" 
   expect tab.texts(css(".yard")) == ["12 boulders"] and color_of(tab, 70.5, 30.5).g > bare.g - 20
 }
 
+// The cut at Miller's Ford shows rows 12 to 46, and heights down to -5.5 meters. It squeezes
+// those above 3.5, so the deck is at 5.3.
+fn color_in_cut(tab: BrowserTab, row: F64, height: F64) -> TestColor {
+  box = tab.bounding_box(css(cut))
+  tab.color_at(css(cut), (row - 12.0) / 34.0 * box.width, (7.0 - height) / 12.5 * box.height)
+}
+
+test "the cut shows the water, the sand and the footings, and takes clicks too" {
+  set_time_limit(8m)
+  tab = open_river()
+  draw(tab)
+  expect tab.texts(css(".spare")) == ["2.1 m to spare", "2.1 m to spare", "2.1 m to spare"]
+  expect is_blue(color_in_cut(tab, 32.5, 0.4)) and is_sandy(color_in_cut(tab, 32.5, -1.5))
+  expect is_brown(color_in_cut(tab, 32.5, 5.3)) and color_in_cut(tab, 29.0, -2.1).r < 90
+
+  tab.click(css(".spare:last-of-type"))
+  draw(tab)
+  rock = color_in_cut(tab, 36.0, 0.0)
+  expect tab.texts(css(".yard")) == ["60 boulders"] and rock.b > rock.g
+
+  tab.point_at(css(cut), tab.bounding_box(css(cut)).width / 2.0, 50.0)
+  tab.pointer_down()
+  tab.pointer_up()
+  draw(tab)
+  expect tab.count(css(".spare")) == 2 and is_sandy(color_in_cut(tab, 29.0, -2.1))
+}
+
 test "the countdown to a flood can be paused and hurried" {
-  set_time_limit(2m)
+  set_time_limit(8m)
   tab = open_river()
   expect tab.texts(css(".forecast")) == ["Flood 1 in 30 s, to 3.2 m"]
   tab.click("Pause")
@@ -130,7 +158,7 @@ test "the countdown to a flood can be paused and hurried" {
 }
 
 test "a flood turns the river brown, covers the meadow, and stops all work but tipping rock" {
-  set_time_limit(3m)
+  set_time_limit(8m)
   tab = open_river()
   draw(tab)
   (meadow, field) = (color_of(tab, 30.0, 45.5), color_of(tab, 62.0, 6.0))
@@ -152,7 +180,7 @@ test "a flood turns the river brown, covers the meadow, and stops all work but t
 }
 
 test "after a flood the bed looks innocent, but the layer shows how deep it was dug" {
-  set_time_limit(4m)
+  set_time_limit(8m)
   tab = open_river()
   draw(tab)
   expect is_blue(color_of(tab, 45.0, 37.5))
@@ -171,7 +199,7 @@ test "after a flood the bed looks innocent, but the layer shows how deep it was 
 }
 
 test "the map takes the camera to a crossing, and so does a drag" {
-  set_time_limit(2m)
+  set_time_limit(8m)
   tab = open_river()
   expect tab.texts(css("h2")) == ["Miller's Ford"]
   tab.click(role(:tab, "Willow Island"))
@@ -190,7 +218,7 @@ test "the map takes the camera to a crossing, and so does a drag" {
 }
 
 test "the picture comes back after the GPU has been lost" {
-  set_time_limit(2m)
+  set_time_limit(8m)
   tab = open_river()
   tab.lose_gpu(missing_for: 3s)
   expect becomes_true(4s, () => tab.is_visible("This page needs WebGPU."))

@@ -1,6 +1,6 @@
 // How things stand at one moment, as plain values for the page to show.
 import shading { Vec2, direction, random }
-import ./model/bridge { Bridge }
+import ./model/bridge { Bridge, PierRow }
 import ./model/crossing { Crossing }
 import ./model/grid
 import ./model/river { River }
@@ -10,10 +10,17 @@ import ./model/weather { Weather }
 // `variety` is a random number from 0 to 1. `bareness` falls from 1 to 0 as sand buries it.
 pub data Boulder { at: Vec2, variety: F32, bareness: F32 }
 
+// How a pier is faring. `footing` is the height of its base, and `spare` is how much more the bed
+// can drop before the pier falls. Both are in meters.
+pub data Gauge { site: Crossing, row: PierRow, footing: F32, spare: F32 }
+
+pub fn Gauge.is_close(self) -> Bool { @spare < 0.6 }
+
 // The defaults stand in until the world has been made.
 pub data Survey {
   weather: Weather = Weather {},
   bridges: List<Bridge> = Crossing.all.map(site => Bridge(site)),
+  gauges: List<Gauge> = [],
   boulders: List<Boulder> = [],
   yard: Int = 0,
 }
@@ -22,9 +29,23 @@ pub fn of(river: River) -> Survey {
   Survey {
     weather: river.weather,
     bridges: river.bridges,
+    gauges: gauges_in(river),
     boulders: boulders_in(river),
     yard: river.bed.yard,
   }
+}
+
+pub fn Survey.gauges_at(self, site: Crossing) -> List<Gauge> {
+  @gauges.filter(gauge => gauge.site == site)
+}
+
+pub fn gauges_in(river: River) -> List<Gauge> {
+  river.bridges.flat_map(standing => standing.piers.map(pier => Gauge {
+    site: standing.site,
+    row: pier.row,
+    footing: F32(pier.footing) / 1000,
+    spare: F32(bridge.lowest_bed(river.bed, standing.site, pier.row) - pier.footing) / 1000,
+  }))
 }
 
 fn boulders_in(river: River) -> List<Boulder> {

@@ -4,6 +4,7 @@ import ./model/bridge
 import ./model/crossing { Crossing }
 import ./model/river { River }
 import ./orders { Order, Refusal }
+import ./profile { Sounding }
 import ./survey { Survey }
 import ./texels
 
@@ -48,6 +49,10 @@ fn space_piers(edit river: River, site: Crossing) {
 }
 
 export fn survey_of(world: World) -> Survey { survey.of(world.river) }
+
+export fn profile_of(world: World, site: Crossing) -> List<Sounding> {
+  profile.of(world.river, site)
+}
 
 export fn ground_texels(world: World) -> List<F32> { texels.of_ground(world.river) }
 

@@ -6,21 +6,30 @@ import ./fields { Fields }
 import ./overview
 import ./paint { Shot }
 import ./plan { Plan }
+import ./section/section
+import ../model/crossing { Crossing }
 import ../orders { Order }
 import ../survey { Survey }
 import ../world { World }
 
-pub data Canvases { plan: HTMLCanvasElement, overview: HTMLCanvasElement }
+pub data Canvases {
+  plan: HTMLCanvasElement,
+  overview: HTMLCanvasElement,
+  section: HTMLCanvasElement,
+}
 
 pub type Scene { fields: Fields, plan: Plan }
 
 pub fn Scene.new() -> Scene { Scene { fields: Fields(), plan: Plan() } }
 
 // `aim` is what a click would ask for.
-pub data Viewpoint { view: Camera2d, time: F32, aim: Order?, shows_scour: Bool }
+pub data Viewpoint { view: Camera2d, site: Crossing, time: F32, aim: Order?, shows_scour: Bool }
 
 pub fn Scene.draw(edit self, canvases: Canvases, valley: World, survey: Survey, eye: Viewpoint) {
-  for canvas in [canvases.plan, canvases.overview] { g.resize_to_display(canvas, 2_500_000) }
+  for canvas in [canvases.plan, canvases.overview, canvases.section] {
+    g.resize_to_display(canvas, 2_500_000)
+  }
+
   @fields.update(world.ground_texels(valley), world.flow_texels(valley))
 
   pixel = eye.view.size.y / F32(max(canvases.plan.height, 1))
@@ -35,4 +44,7 @@ pub fn Scene.draw(edit self, canvases: Canvases, valley: World, survey: Survey, 
   @plan.catch_up(@fields, shot)
   @plan.draw(canvases.plan, @fields, survey, eye.aim, shot)
   overview.draw(canvases.overview, @fields, shot)
+
+  (standing, gauges) = (survey.bridges[Int(eye.site)], survey.gauges_at(eye.site))
+  section.draw(canvases.section, standing, gauges, world.profile_of(valley, eye.site), shot)
 }

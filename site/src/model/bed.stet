@@ -23,7 +23,7 @@ pub data Move { grain: Grain, from: Cell, heading: Heading, count: Count }
 // `floor` is the clay under the grains, which no flood can dig. `deepest` is the lowest that each
 // cell has ever been. `yard` is the player's rock, out of all that has been `quarried`.
 pub type Bed {
-  floor: List<Floor>,
+  pub readonly floor: List<Floor>,
   layers: [Layer; 3],
   pub readonly deepest: List<Level>,
   pub readonly quarried: Size = 0,

@@ -24,7 +24,7 @@ pub table Crossing | title: Str | column: Column | north: Row | south: Row | dec
 
 pub table Crossing.advice(self) -> Str {
   :ford    => "A timber deck needs many piers, and every one narrows the river."
-  :bend    => "The current hugs the outside of the bend. The inside is slack."
+  :bend    => "Low water hugs the outside of the bend, but a flood cuts straight over the bar."
   :narrows => "The whole flood has to squeeze through here."
   :island  => "A pier on the island stays dry until the water is high."
   :shingle => "The footings are shallow, but this bed is rich in stones, and armors itself."

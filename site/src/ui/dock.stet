@@ -1,5 +1,6 @@
 // The panel along the bottom, which describes the chosen crossing.
 import widgets/tabs
+import ./cut { Cut }
 import ./game
 import ./lookout
 import ../model/bridge { Bridge }
@@ -26,6 +27,7 @@ pub view Dock() {
         "Space piers evenly"
       </button>
     </div>
+    <Cut/>
   </tabs.Panel>
 }
 

@@ -10,7 +10,7 @@ import ../orders { Order }
 import ../survey { Survey }
 import ../world { World }
 
-pub type Picture = plan | overview
+pub type Picture = plan | overview | section
 
 pub table Pace | rate: F32 {
   paused       | 0
@@ -41,7 +41,11 @@ pub fn toggle_pace(to: Pace) {
 pub fn mount(picture: Picture, canvas: HTMLCanvasElement) { @canvases[picture] = canvas }
 
 fn all_canvases() -> Canvases? {
-  Canvases { plan: try @canvases.get(:plan), overview: try @canvases.get(:overview) }
+  Canvases {
+    plan: try @canvases.get(:plan),
+    overview: try @canvases.get(:overview),
+    section: try @canvases.get(:section),
+  }
 }
 
 // A browser may take its GPU away, as after a long sleep, and then have none for a while.
@@ -83,6 +87,7 @@ task play {
     if drawn?.0 != @gpu_number { drawn = (@gpu_number, Scene()) }
     eye = Viewpoint {
       view: lookout.lens.view(),
+      site: lookout.chosen,
       time,
       aim: tools.aim,
       shows_scour: lookout.shows_scour,

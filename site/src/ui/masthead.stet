@@ -35,6 +35,7 @@ view Overview() {
         <span
           class="marker"
           class.open={game.latest.bridges[Int(site)].is_open()}
+          class.close={game.latest.gauges_at(site).any(gauge => gauge.is_close())}
           aria-hidden="true"
         >
           "{Int(site) + 1}"

@@ -1,0 +1,47 @@
+// The cut across the river, with a label on each pier. The tools work here too.
+import browser
+import shading { Vec2, vec2 }
+import ./game
+import ./lookout
+import ./tools
+import ../model/crossing { Crossing }
+import ../profile
+import ../survey { Gauge }
+
+// A click is aimed at the line of the piers' noses, which is where rock does most good.
+fn nose_line(site: Crossing) -> F32 { F32(site.column) - 2.5 }
+
+fn place_of(event: PointerEvent) -> Vec2 {
+  (first_row, row_count) = profile.extent(lookout.chosen)
+  vec2(nose_line(lookout.chosen), first_row + F32(event.x / max(event.width, 1.0)) * row_count)
+}
+
+pub view Cut() {
+  <div class="cut">
+    <canvas
+      role="img"
+      aria-label="A cut across the river at this bridge, showing the bed and the piers' footings."
+      on.mount={game.mount(:section, element)}
+      on.pointermove={tools.hover(if event.touch { none } else { place_of(event) })}
+      on.pointerleave={tools.hover(none)}
+      on.pointerup={tools.use_at(place_of(event))}
+    ></canvas>
+    for gauge in game.latest.gauges_at(lookout.chosen) key gauge.row { <Label gauge={gauge}/> }
+  </div>
+}
+
+// Pressing a label tips a load of rock at its pier's nose, whichever tool is in hand.
+view Label(gauge: Gauge) {
+  (first_row, row_count) = profile.extent(gauge.site)
+
+  <button
+    class="plain spare"
+    class.close={gauge.is_close()}
+    style.left="{(F32(gauge.row) - first_row) / row_count * 100}%"
+    data-tip="Tip rock at this pier"
+    on.click={game.give(:drop_rock(vec2(nose_line(gauge.site), F32(gauge.row))))}
+  >
+    <b>"{gauge.spare.to_fixed(1)} m"</b>
+    <span>" to spare"</span>
+  </button>
+}
