@@ -14,7 +14,7 @@ pub table Deck | label: Str     | longest_span: Int {
 pub table Crossing | title: Str | column: Column | north: Row | south: Row | deck: Deck
     | footing: Int {
   ford    | "Miller's Ford" | 48  | 15 | 43 | :timber | 2100
-  bend    | "Heron Bend"    | 112 | 9  | 35 | :stone  | 2400
+  bend    | "Heron Bend"    | 112 | 9  | 35 | :stone  | 2200
   narrows | "The Narrows"   | 176 | 21 | 41 | :iron   | 3000
   island  | "Willow Island" | 240 | 9  | 47 | :stone  | 2000
   shingle | "Shingle Reach" | 304 | 18 | 44 | :timber | 2200

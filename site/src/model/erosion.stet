@@ -1,6 +1,6 @@
 // Works out how many grains the flow would carry from each cell, and which way. These are only
 // proposals, so no mistake here can lose a grain, or move one that the flow is too weak for.
-import shading { saturate }
+import shading { saturate, smoothstep }
 import ./bed { Bed, Grain, Move, Strength }
 import ./bridge { Bridge }
 import ./grid { Cell, Heading }
@@ -86,11 +86,11 @@ pub fn Erosion.rock_cover(self, bed: Bed, cell: Cell) -> F32 {
   }
 }
 
-// Lets the flow work on the bed for one sweep.
-pub fn Erosion.sweep(edit self, edit bed: Bed, water: Water, bridges: [Bridge]) {
+// Lets the flow work on the bed for one sweep, which does the work of `haste` of them.
+pub fn Erosion.sweep(edit self, edit bed: Bed, water: Water, bridges: [Bridge], haste: F32) {
   @sweeps = @sweeps +% 1
   @strengths = @measure_pull(bed, water, bridges).strengths()
-  bed.wash(@propose(bed, water), @strengths)
+  bed.wash(@propose(bed, water, haste), @strengths)
   for supply in @inlet {
     bed.feed(supply.grain, grid.row_of(supply.from), supply.count, @strengths[supply.from])
   }
@@ -123,12 +123,12 @@ fn Erosion.measure_pull(self, bed: Bed, water: Water, bridges: [Bridge]) -> Pull
   pull
 }
 
-fn Erosion.propose(self, bed: Bed, water: Water) -> List<Move> {
+fn Erosion.propose(self, bed: Bed, water: Water, haste: F32) -> List<Move> {
   dug = List.filled_by(grid.cell_count, cell => @dug(bed, cell))
   var moves = List<Move>()
   for from in 0..grid.cell_count {
     if @strengths[from] < Grain.sand.threshold { continue }
-    loads = Grain.all.map(grain => @load(grain, bed, from))
+    loads = Grain.all.map(grain => @load(grain, bed, from) * haste)
     speed = water.velocity(from).length() + 0.1
     roll = rolling / (F32(@strengths[from]) / 100).powi(2)
     for heading in Heading.all {
@@ -148,8 +148,11 @@ fn Erosion.load(self, grain: Grain, bed: Bed, cell: Cell) -> F32 {
   (speed, needed) = (F32(@strengths[cell]) / 100, F32(grain.threshold) / 100)
   if speed <= needed { return 0 }
   clear_of_rock = 1 - @rock_cover(bed, cell) * 0.95
+
+  // Slow water glides over a hole without reaching its floor, so the hole traps the passing sand.
+  trapped = smoothstep(0, 0.5, @dug(bed, cell)) * smoothstep(2.1, 1.3, speed) * 0.6
   exposed = match grain {
-    :sand => clear_of_rock * (1 - @armor(bed, cell) * 0.75)
+    :sand => clear_of_rock * (1 - trapped) * (1 - @armor(bed, cell) * 0.75)
     :gravel => clear_of_rock * @armor(bed, cell)
     :rock => @rock_cover(bed, cell)
   }

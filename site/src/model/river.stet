@@ -84,7 +84,7 @@ pub fn River.step(edit self) -> List<Collapse> {
   @steps += 1
   if @steps % steps_per_sweep != 0 { return [] }
 
-  @erosion.sweep(edit @bed, @water, @bridges)
+  @erosion.sweep(edit @bed, @water, @bridges, @weather.haste())
   collapses = @inspect_bridges()
   @show_water_the_ground()
   collapses

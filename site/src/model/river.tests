@@ -44,8 +44,8 @@ test "a flood digs at a pier and leaves armor there, and then the river hides th
 
   expect run(edit river, 52).is_empty()
   expect deepest_dig(river, ring) > 1.4
-  expect ring.all(cell => river.erosion.dug(river.bed, cell) < 0.7)
-  expect armor_in(river, ring) < armor_at_the_crest
+  expect ring.all(cell => river.erosion.dug(river.bed, cell) < 0.45)
+  expect armor_in(river, ring) < armor_at_the_crest / 2
 
   // The open river, far from any pier, has hardly been dug at all.
   expect deepest_dig(river, grid.cells_within(140, 0, 10, 56)) < 0.7

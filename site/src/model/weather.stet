@@ -9,6 +9,7 @@ const first_crests: [F32; 7] = [3.2, 3.6, 3.4, 4, 3.8, 4.3, 4.8]
 
 const first_calm_seconds: F32 = 30
 const calm_seconds: F32 = 45
+const calm_haste: F32 = 4
 const rise_seconds: F32 = 8
 const crest_seconds: F32 = 10
 const ebb_seconds: F32 = 20
@@ -53,6 +54,12 @@ pub fn Weather.phase(self, x: F32) -> Phase {
   if not @is_flooding() { return :calm }
   if @clock_at(x) < rise_seconds { return :rising }
   if @clock_at(x) < rise_seconds + crest_seconds { :cresting } else { :ebbing }
+}
+
+// A flood lasts for hours and the calm after it for months, so as the water falls the bed's time
+// passes faster. This is how many times as fast.
+pub fn Weather.haste(self) -> F32 {
+  if @is_flooding() { mix(1, calm_haste, smoothstep(28, 44, @clock)) } else { calm_haste }
 }
 
 // The rain begins a little before the river rises, and clears as it crests. This is from 0 to 1.
