@@ -125,11 +125,19 @@ fn color_in_cut(tab: BrowserTab, row: F64, height: F64) -> TestColor {
   tab.color_at(css(cut), (row - 12.0) / 34.0 * box.width, (7.0 - height) / 12.5 * box.height)
 }
 
+fn click_middle_of_cut(tab: BrowserTab) {
+  tab.point_at(css(cut), tab.bounding_box(css(cut)).width / 2.0, 50.0)
+  tab.pointer_down()
+  tab.pointer_up()
+  wait(200ms)
+}
+
 test "the cut shows the water, the sand and the footings, and takes clicks too" {
   set_time_limit(8m)
   tab = open_river()
+  tab.click("Pause")
   draw(tab)
-  expect tab.texts(css(".spare")) == ["2.1 m to spare", "2.1 m to spare", "2.1 m to spare"]
+  expect tab.count(css(".spare")) == 3
   expect is_blue(color_in_cut(tab, 32.5, 0.4)) and is_sandy(color_in_cut(tab, 32.5, -1.5))
   expect is_brown(color_in_cut(tab, 32.5, 5.3)) and color_in_cut(tab, 29.0, -2.1).r < 90
 
@@ -138,11 +146,13 @@ test "the cut shows the water, the sand and the footings, and takes clicks too" 
   rock = color_in_cut(tab, 36.0, 0.0)
   expect tab.texts(css(".yard")) == ["60 boulders"] and rock.b > rock.g
 
-  tab.point_at(css(cut), tab.bounding_box(css(cut)).width / 2.0, 50.0)
-  tab.pointer_down()
-  tab.pointer_up()
+  click_middle_of_cut(tab)
   draw(tab)
   expect tab.count(css(".spare")) == 2 and is_sandy(color_in_cut(tab, 29.0, -2.1))
+
+  // A new pier has the whole depth of its footing to spare.
+  click_middle_of_cut(tab)
+  expect tab.texts(css(".spare"))[1] == "2.1 m to spare"
 }
 
 test "the countdown to a flood can be paused and hurried" {
@@ -179,6 +189,26 @@ test "a flood turns the river brown, covers the meadow, and stops all work but t
     and tab.texts(css(".yard")) == ["60 boulders"]
 }
 
+test "an undermined pier falls, takes its deck with it, and is announced" {
+  set_time_limit(8m)
+  tab = open_river()
+  click_on(tab, 112.0, 18.0)
+  click_on(tab, 112.0, 26.0)
+  draw(tab)
+  expect not is_brown(color_of(tab, 112.0, 31.0)) and tab.count(css(".marker.open")) == 2
+  tab.click("Bring the flood")
+  tab.click("Hurry")
+  expect becomes_true(10s, () => tab.count(css(".spare.close")) == 1)
+  expect tab.count(css(".marker.close")) == 1
+  expect becomes_true(10s, () => tab.is_visible("A pier has fallen at Heron Bend."))
+  expect tab.texts(css(".state")) == ["Closed: a gap is too long to span"]
+
+  wait(1s)
+  draw(tab)
+  (water, wreck) = (color_of(tab, 112.0, 31.0), color_of(tab, 110.8, 26.0))
+  expect is_brown(water) and not is_brown(wreck) and tab.count(css(".marker.open")) == 1
+}
+
 test "after a flood the bed looks innocent, but the layer shows how deep it was dug" {
   set_time_limit(8m)
   tab = open_river()
@@ -190,6 +220,11 @@ test "after a flood the bed looks innocent, but the layer shows how deep it was 
   tab.click("Pause")
   draw(tab)
   expect tab.texts(css(".yard")) == ["96 boulders"]
+  expect tab.has_text(
+    css(".toast"),
+    "Flood 1 has passed. 1 of 7 bridges stood. Unseen, the river dug to within 0.",
+  )
+  expect tab.has_text(css(".toast"), " m of a footing at Miller's Ford.")
   dug = color_of(tab, 45.0, 37.5)
   expect dug.r > dug.b + 60 and is_blue(color_of(tab, 80.0, 36.0))
 

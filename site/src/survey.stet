@@ -1,5 +1,6 @@
 // How things stand at one moment, as plain values for the page to show.
 import shading { Vec2, direction, random }
+import ./commotion { Commotion }
 import ./model/bridge { Bridge, PierRow }
 import ./model/crossing { Crossing }
 import ./model/grid
@@ -23,6 +24,7 @@ pub data Survey {
   gauges: List<Gauge> = [],
   boulders: List<Boulder> = [],
   yard: Int = 0,
+  commotion: Commotion = Commotion {},
 }
 
 pub fn of(river: River) -> Survey {

@@ -1,14 +1,21 @@
 // All that the page can do to the river, or ask of it. This module runs as Wasm, which is several
 // times as fast as JavaScript here. A World stays inside it, and the page gets plain copies.
+import shading { vec2 }
+import ./commotion { Commotion }
+import ./logbook { Logbook, News }
 import ./model/bridge
 import ./model/crossing { Crossing }
-import ./model/river { River }
+import ./model/river { River, step_seconds }
 import ./orders { Order, Refusal }
 import ./profile { Sounding }
 import ./survey { Survey }
 import ./texels
 
-pub unique type World { river: River }
+pub unique type World {
+  river: River,
+  book: Logbook = Logbook(),
+  commotion: Commotion = Commotion {},
+}
 
 // The first bridge is already built, as an example.
 export fn new() -> World {
@@ -17,7 +24,11 @@ export fn new() -> World {
   world
 }
 
-export fn step(edit world: World) { _ = world.river.step() }
+export fn step(edit world: World) -> List<News> {
+  collapses = world.river.step()
+  world.commotion.step(step_seconds, collapses)
+  world.book.watch(world.river, collapses)
+}
 
 // Carries out an order, or says why it can't be.
 export fn obey(edit world: World, order: Order) -> Refusal? {
@@ -26,11 +37,17 @@ export fn obey(edit world: World, order: Order) -> Refusal? {
   }
 
   match order {
-    :set_pier(site, row) => if not world.river.set_pier(site, row) { return :no_room }
+    :set_pier(site, row) => {
+      if not world.river.set_pier(site, row) { return :no_room }
+      world.commotion.splash(vec2(F32(site.column), F32(row)), 6)
+    }
     :remove_pier(site, row) => world.river.remove_pier(site, row)
     :space_piers(site) => space_piers(edit world.river, site)
     :drop_rock(_) if world.river.bed.yard == 0 => return :no_rock
-    :drop_rock(at) => if world.river.drop_rock(at) == 0 { return :too_far }
+    :drop_rock(at) => {
+      if world.river.drop_rock(at) == 0 { return :too_far }
+      world.commotion.splash(at, 5)
+    }
     :lift_rock(at) => if world.river.lift_rock(at) == 0 { return :nothing_there }
     :bring_flood => world.river.bring_flood()
   }
@@ -48,7 +65,9 @@ fn space_piers(edit river: River, site: Crossing) {
   for row in rows { river.set_pier(site, row) }
 }
 
-export fn survey_of(world: World) -> Survey { survey.of(world.river) }
+export fn survey_of(world: World) -> Survey {
+  Survey { ..survey.of(world.river), commotion: world.commotion }
+}
 
 export fn profile_of(world: World, site: Crossing) -> List<Sounding> {
   profile.of(world.river, site)

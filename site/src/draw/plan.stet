@@ -13,6 +13,7 @@ import ./paint { Shot }
 import ./scour
 import ./sky
 import ./stream
+import ./wreckage { Wreckage }
 import ../orders { Order }
 import ../survey { Survey }
 
@@ -20,12 +21,14 @@ import ../survey { Survey }
 const skylight = rgb(0.36, 0.44, 0.58)
 
 // The things that move only in the picture.
-pub type Plan { drift: Drift, flecks: Flecks, time: F32 = 0 }
+pub type Plan { drift: Drift, flecks: Flecks, wreckage: Wreckage }
 
-pub fn Plan.new() -> Plan { Plan { drift: Drift(), flecks: Flecks() } }
+pub fn Plan.new() -> Plan {
+  Plan { drift: Drift(), flecks: Flecks(), wreckage: Wreckage() }
+}
 
-pub fn Plan.catch_up(edit self, fields: Fields, shot: Shot) {
-  seconds = min(shot.time - replace(edit @time, shot.time), 0.3)
+pub fn Plan.step(edit self, seconds: F32, fields: Fields, survey: Survey, shot: Shot) {
+  @wreckage.step(seconds, survey.commotion.wrecks, fields)
   @drift.step(seconds, shot.time, fields)
   @flecks.step(seconds, fields, shot)
 }
@@ -62,6 +65,7 @@ pub fn Plan.draw(
     pass.fill_with_alpha(:alpha, pixel => scour.color_at(pixel.position_2d(), fields, shot))
     boulders.draw(edit pass, survey.boulders, shot)
     @flecks.draw(edit pass, shot)
+    @wreckage.draw(edit pass, survey.commotion, shot)
     bridges.draw(edit pass, survey.bridges, shot)
     sky.draw(edit pass, shot)
     if aim is some(order) { cursor.draw(edit pass, order, survey, shot) }

@@ -22,8 +22,15 @@ pub type Scene { fields: Fields, plan: Plan }
 
 pub fn Scene.new() -> Scene { Scene { fields: Fields(), plan: Plan() } }
 
-// `aim` is what a click would ask for.
-pub data Viewpoint { view: Camera2d, site: Crossing, time: F32, aim: Order?, shows_scour: Bool }
+// `elapsed` is the world's time since the last frame, and `aim` is what a click would ask for.
+pub data Viewpoint {
+  view: Camera2d,
+  site: Crossing,
+  time: F32,
+  elapsed: F32,
+  aim: Order?,
+  shows_scour: Bool,
+}
 
 pub fn Scene.draw(edit self, canvases: Canvases, valley: World, survey: Survey, eye: Viewpoint) {
   for canvas in [canvases.plan, canvases.overview, canvases.section] {
@@ -41,10 +48,9 @@ pub fn Scene.draw(edit self, canvases: Canvases, valley: World, survey: Survey, 
     shows_scour: eye.shows_scour,
   }
 
-  @plan.catch_up(@fields, shot)
+  if eye.elapsed > 0 { @plan.step(eye.elapsed, @fields, survey, shot) }
   @plan.draw(canvases.plan, @fields, survey, eye.aim, shot)
   overview.draw(canvases.overview, @fields, shot)
 
-  (standing, gauges) = (survey.bridges[Int(eye.site)], survey.gauges_at(eye.site))
-  section.draw(canvases.section, standing, gauges, world.profile_of(valley, eye.site), shot)
+  section.draw(canvases.section, eye.site, survey, world.profile_of(valley, eye.site), shot)
 }

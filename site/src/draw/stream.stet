@@ -38,7 +38,7 @@ pub fn color_at(
 
 // Water takes the red out of light first.
 fn through_water(bed: Rgb, depth: F32) -> Rgb {
-  bed * (rgb(-1.35, -0.48, -0.3) * depth).map(exp) + srgb(0x0c6488) * (1 - exp(-depth * 0.6))
+  bed * (rgb(-1.75, -0.52, -0.28) * depth).map(exp) + srgb(0x0c6488) * (1 - exp(-depth * 0.6))
 }
 
 // Fast water holds more sand and is paler, so the races through the gaps stand out from the wakes.

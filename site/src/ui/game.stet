@@ -2,9 +2,11 @@
 import browser
 import gpu
 import widgets/toasts
+import ./herald
 import ./lookout
 import ./tools
 import ../draw/scene { Canvases, Scene, Viewpoint }
+import ../metronome { Metronome }
 import ../model/river { step_seconds }
 import ../orders { Order }
 import ../survey { Survey }
@@ -65,7 +67,7 @@ task find_gpu {
 // The world isn't on the GPU, so it outlasts one that's lost.
 task play {
   var valley = world.new(), drawn: (Int, Scene)? = none
-  var last_frame = await Window.next_frame(), unspent: F32 = step_seconds / 4, time: F32 = 0
+  var last_frame = await Window.next_frame(), beat = Metronome()
   loop {
     now = await Window.next_frame()
 
@@ -73,13 +75,11 @@ task play {
     seconds = F32(min(now - last_frame, 100.0) / 1000.0)
     last_frame = now
     carry_out_orders(edit valley)
-    unspent += seconds * @pace.rate
-    while unspent >= step_seconds {
-      world.step(edit valley)
-      unspent -= step_seconds
+    steps = beat.advance(seconds * @pace.rate)
+    for _ in 0..steps {
+      for news in world.step(edit valley) { herald.announce(news) }
     }
 
-    time += seconds * @pace.rate
     @latest = world.survey_of(valley)
     targets = all_canvases() else continue
     lookout.step(seconds, aspect_of(targets.plan))
@@ -88,7 +88,8 @@ task play {
     eye = Viewpoint {
       view: lookout.lens.view(),
       site: lookout.chosen,
-      time,
+      time: beat.time(),
+      elapsed: F32(steps) * step_seconds,
       aim: tools.aim,
       shows_scour: lookout.shows_scour,
     }

@@ -1,14 +1,17 @@
 // A bridge from the side, from its railings down to its footings.
-import shading { Rgb, Rgba, Vec2, fract, mix, sin, smoothstep, srgb, vec2 }
+import shading { Rgb, Rgba, Vec2, direction, fract, mix, sin, smoothstep, srgb, vec2 }
 import ./cut { Cut }
 import ./ground
 import ../bridges { Bay, deck_top }
 import ../paint { square_random }
+import ../../commotion { Wreck }
 import ../../profile { Sounding }
 import ../../survey { Gauge }
 
-fn masonry(at: Vec2, cut: Cut) -> Rgb {
-  course = cut.square(at) * vec2(0.9, 1.9)
+fn masonry(at: Vec2, cut: Cut) -> Rgb { blocks(cut.square(at)) }
+
+fn blocks(at: Vec2) -> Rgb {
+  course = at * vec2(0.9, 1.9)
   block = vec2(course.x + course.y.floor() * 0.5, course.y)
   joint = smoothstep(0.38, 0.5, max((fract(block.x) - 0.5).abs(), (fract(block.y) - 0.5).abs()))
   srgb(0xbdb5a6) * ((0.8 + square_random(block) * 0.3) * (1 - joint * 0.35))
@@ -62,6 +65,15 @@ pub fn pier(at: Vec2, gauge: Gauge, here: Sounding, cut: Cut) -> Rgba {
   (lit * mix(1, 0.6, cut.under(at.y, here.surface))).with_alpha(
     inside * mix(1, 0.6, cut.under(at.y, here.bed))
   )
+}
+
+// A pier leans over about its base, and its top breaks away.
+pub fn fallen_pier(at: Vec2, wreck: Wreck, cut: Cut) -> Rgba {
+  upright = (cut.square(at) - vec2(0, wreck.footing)).rotate(direction(wreck.fall() * 1.05))
+  height = mix(5.1 - wreck.footing, 5.5, wreck.fall()) + square_random(upright * 2) * wreck.fall()
+  inside =
+    cut.under(upright.x.abs(), 0.8 * cut.pixel.y / cut.pixel.x) * cut.between(upright.y, 0, height)
+  (blocks(upright) * mix(1, 0.55, wreck.fall())).with_alpha(inside * wreck.showing())
 }
 
 // The player's rock lies on the bed, in front of the piers.

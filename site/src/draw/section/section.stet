@@ -9,9 +9,10 @@ import ./ground
 import ../bridges
 import ../paint { Shot }
 import ../../model/bridge { Bridge }
+import ../../model/crossing { Crossing }
 import ../../model/grid
 import ../../profile { Sounding }
-import ../../survey { Gauge }
+import ../../survey { Survey }
 
 // These are the picture's edges, as heights before the upper ones are squeezed.
 const top: F32 = 7
@@ -19,18 +20,18 @@ const bottom: F32 = -5.5
 
 pub fn draw(
   canvas: HTMLCanvasElement,
-  standing: Bridge,
-  gauges: [Gauge],
+  site: Crossing,
+  survey: Survey,
   rows: [Sounding],
   shot: Shot,
 ) {
   frame = g.Frame.new(canvas)
-  (first_row, row_count) = profile.extent(standing.site)
+  (first_row, row_count) = profile.extent(site)
   size = vec2(row_count, top - bottom)
   scale = Cut {
     pixel: size / vec2(F32(frame.width), F32(frame.height)),
     time: shot.time,
-    mud: shot.mud(F32(standing.site.column)),
+    mud: shot.mud(F32(site.column)),
     rain: shot.weather.rain(),
     shows_scour: shot.shows_scour,
   }
@@ -41,9 +42,15 @@ pub fn draw(
     pass.fill(
       pixel => ground.color_at(place_of(pixel), sounding_at(soundings.items(), pixel), scale)
     )
-    draw_deck(edit pass, standing, scale)
+    draw_deck(edit pass, survey.bridges[Int(site)], scale)
     pass.draw_quads(
-      gpu.Buffer.of(gauges),
+      gpu.Buffer.of(survey.commotion.wrecks.filter(wreck => wreck.site == site)),
+      :alpha,
+      wreck => strip(wreck.at.y - 2, 9),
+      (pixel, wreck) => elevation.fallen_pier(place_of(pixel) - vec2(wreck.at.y, 0), wreck, scale),
+    )
+    pass.draw_quads(
+      gpu.Buffer.of(survey.gauges_at(site)),
       :alpha,
       gauge => strip(F32(gauge.row) - 1.5, 3),
       (pixel, gauge) => {

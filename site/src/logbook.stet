@@ -1,0 +1,61 @@
+// What each flood did, and the words in which the player is told.
+import ./model/crossing { Crossing }
+import ./model/river { Collapse, River }
+import ./survey { Gauge }
+
+// Nothing can be built in a flood, so a bridge that's open at the end of one has stood through it.
+// `closest_call` is the pier that had least to spare, of those that are still standing.
+pub data Entry { flood: Int, crest: F32, bridges_open: Int, piers_lost: Int, closest_call: Gauge? }
+
+pub type News = fell(Crossing) | flood_passed(Entry)
+
+// `lows` has each standing pier at its worst moment of this flood.
+pub type Logbook {
+  lows: List<Gauge> = [],
+  piers_lost: Int = 0,
+  crest: F32 = 0,
+  floods_seen: Int = 0,
+}
+
+pub fn Logbook.new() -> Logbook { Logbook {} }
+
+// Call this after each of the river's steps.
+pub fn Logbook.watch(edit self, river: River, collapses: [Collapse]) -> List<News> {
+  var news = collapses.map(collapse => News.fell(collapse.site))
+  if river.weather.is_flooding() {
+    @crest = river.weather.crest()
+    @piers_lost += collapses.size
+    @lows = survey.gauges_in(river).map(gauge => worst_of(gauge, @lows))
+  } else if river.weather.floods_past > @floods_seen {
+    news.push(:flood_passed(@sum_up(river)))
+    self = Logbook { floods_seen: river.weather.floods_past }
+  }
+
+  news
+}
+
+fn worst_of(now: Gauge, lows: [Gauge]) -> Gauge {
+  lows.first_where(low => low.site == now.site and low.row == now.row and low.spare < now.spare)
+    else now
+}
+
+fn Logbook.sum_up(self, river: River) -> Entry {
+  Entry {
+    flood: river.weather.floods_past,
+    crest: @crest,
+    bridges_open: river.bridges.count(standing => standing.is_open()),
+    piers_lost: @piers_lost,
+    closest_call: @lows.min_by(low => (low.spare * 1000).to_int_clamped()),
+  }
+}
+
+pub fn Entry.summary(self) -> Text {
+  stood = match @bridges_open {
+    0 => "No bridge stood."
+    7 => "All seven bridges stood!"
+    else => "{@bridges_open} of 7 bridges stood."
+  }
+
+  closest = @closest_call else return "Flood {@flood} has passed. {stood}"
+  "Flood {@flood} has passed. {stood} Unseen, the river dug to within {closest.spare.to_fixed(1)} m of a footing at {closest.site.title}."
+}
