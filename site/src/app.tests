@@ -65,6 +65,23 @@ test "a blue river runs between green banks, past a bar of sand" {
   expect is_green(tab.color_at(css(".overview canvas"), map.width * 0.05, map.height * 0.05))
 }
 
+test "trees and houses stand on the banks, and a cart waits where there's no bridge" {
+  set_time_limit(8m)
+  tab = open_river()
+  draw(tab)
+  (tree, grass, roof) =
+    (color_of(tab, 86.7, 15.4), color_of(tab, 76.0, 15.0), color_of(tab, 107.4, 44.6))
+  expect is_green(tree) and tree.r < grass.r - 20 and roof.r > roof.g + 50
+  road = color_of(tab, 111.5, 39.3)
+  expect is_brown(road) and road.r < road.g + 30
+
+  tab.click("Hurry")
+  wait(2500ms)
+  draw(tab)
+  cart = color_of(tab, 111.5, 39.3)
+  expect cart.r > cart.g + 60
+}
+
 test "piers are set and removed by clicking, and a deck appears once they're close enough" {
   set_time_limit(8m)
   tab = open_river()
@@ -171,7 +188,7 @@ test "a flood turns the river brown, covers the meadow, and stops all work but t
   set_time_limit(8m)
   tab = open_river()
   draw(tab)
-  (meadow, field) = (color_of(tab, 30.0, 45.5), color_of(tab, 62.0, 6.0))
+  (meadow, field) = (color_of(tab, 30.0, 45.5), color_of(tab, 76.0, 7.0))
   tab.click("Bring the flood")
   wait(12s)
   draw(tab)
@@ -179,7 +196,7 @@ test "a flood turns the river brown, covers the meadow, and stops all work but t
   expect is_brown(color_of(tab, 25.0, 28.0))
     and is_green(meadow)
     and not is_green(color_of(tab, 30.0, 45.5))
-  expect color_of(tab, 62.0, 6.0).g < field.g - 10
+  expect color_of(tab, 76.0, 7.0).g < field.g - 10
 
   click_on(tab, 48.0, 29.0)
   expect tab.is_visible("That has to wait for low water. In a flood, you can only drop rock.")

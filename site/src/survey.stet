@@ -7,6 +7,7 @@ import ./model/grid
 import ./model/river { River }
 import ./model/valley
 import ./model/weather { Weather }
+import ./traffic { Cart }
 
 // `variety` is a random number from 0 to 1. `bareness` falls from 1 to 0 as sand buries it.
 pub data Boulder { at: Vec2, variety: F32, bareness: F32 }
@@ -25,6 +26,7 @@ pub data Survey {
   boulders: List<Boulder> = [],
   yard: Int = 0,
   commotion: Commotion = Commotion {},
+  carts: List<Cart> = [],
 }
 
 pub fn of(river: River) -> Survey {

@@ -8,13 +8,16 @@ import ./model/crossing { Crossing }
 import ./model/river { River, step_seconds }
 import ./orders { Order, Refusal }
 import ./profile { Sounding }
+import ./scenery { Scenery }
 import ./survey { Survey }
 import ./texels
+import ./traffic { Cart }
 
 pub unique type World {
   river: River,
   book: Logbook = Logbook(),
   commotion: Commotion = Commotion {},
+  carts: List<Cart> = traffic.first_carts(),
 }
 
 // The first bridge is already built, as an example.
@@ -27,6 +30,12 @@ export fn new() -> World {
 export fn step(edit world: World) -> List<News> {
   collapses = world.river.step()
   world.commotion.step(step_seconds, collapses)
+  traffic.step(
+    edit world.carts,
+    step_seconds,
+    world.river.bridges,
+    world.river.weather.is_flooding(),
+  )
   world.book.watch(world.river, collapses)
 }
 
@@ -66,8 +75,10 @@ fn space_piers(edit river: River, site: Crossing) {
 }
 
 export fn survey_of(world: World) -> Survey {
-  Survey { ..survey.of(world.river), commotion: world.commotion }
+  Survey { ..survey.of(world.river), commotion: world.commotion, carts: world.carts }
 }
+
+export fn plant_scenery() -> Scenery { scenery.plant() }
 
 export fn profile_of(world: World, site: Crossing) -> List<Sounding> {
   profile.of(world.river, site)

@@ -13,18 +13,20 @@ import ./paint { Shot }
 import ./scour
 import ./sky
 import ./stream
+import ./village { Village }
 import ./wreckage { Wreckage }
 import ../orders { Order }
+import ../scenery { Scenery }
 import ../survey { Survey }
 
 // Only the blue sky lights a shadow.
 const skylight = rgb(0.36, 0.44, 0.58)
 
-// The things that move only in the picture.
-pub type Plan { drift: Drift, flecks: Flecks, wreckage: Wreckage }
+// The parts of the picture that last from frame to frame.
+pub type Plan { drift: Drift, flecks: Flecks, wreckage: Wreckage, village: Village }
 
-pub fn Plan.new() -> Plan {
-  Plan { drift: Drift(), flecks: Flecks(), wreckage: Wreckage() }
+pub fn Plan.new(plots: Scenery) -> Plan {
+  Plan { drift: Drift(), flecks: Flecks(), wreckage: Wreckage(), village: Village(plots) }
 }
 
 pub fn Plan.step(edit self, seconds: F32, fields: Fields, survey: Survey, shot: Shot) {
@@ -52,6 +54,7 @@ pub fn Plan.draw(
   shadows = frame.render_to_texture(width, height, transparent, format: :r8, (edit pass) => {
     pass.camera = shot.view
     bridges.draw_shadows(edit pass, survey.bridges, shot)
+    @village.draw_shadows(edit pass)
   })
 
   frame.render_to_screen(black, (edit pass) => {
@@ -67,6 +70,7 @@ pub fn Plan.draw(
     @flecks.draw(edit pass, shot)
     @wreckage.draw(edit pass, survey.commotion, shot)
     bridges.draw(edit pass, survey.bridges, shot)
+    @village.draw(edit pass, survey.carts, shot)
     sky.draw(edit pass, shot)
     if aim is some(order) { cursor.draw(edit pass, order, survey, shot) }
   })

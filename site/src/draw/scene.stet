@@ -20,7 +20,9 @@ pub data Canvases {
 
 pub type Scene { fields: Fields, plan: Plan }
 
-pub fn Scene.new() -> Scene { Scene { fields: Fields(), plan: Plan() } }
+pub fn Scene.new() -> Scene {
+  Scene { fields: Fields(), plan: Plan(world.plant_scenery()) }
+}
 
 // `elapsed` is the world's time since the last frame, and `aim` is what a click would ask for.
 pub data Viewpoint {

@@ -62,7 +62,7 @@ fn inland(at: Vec2) -> F32 {
 }
 
 // This is 1 on Willow Island, and falls to 0 in the channels on each side.
-fn island(at: Vec2) -> F32 {
+pub fn island(at: Vec2) -> F32 {
   offset = at - vec2(F32(Crossing.island.column) + 2, 28.5)
   smoothstep(1.3, 0.4, (offset / vec2(22, 5)).length() + (noise(at * 0.3) - 0.5) * 0.25)
 }
@@ -83,7 +83,7 @@ fn channel_height(at: Vec2) -> F32 {
 }
 
 // Beside the channel is a bench of meadow that floods, and beyond that is higher ground.
-fn height(at: Vec2) -> F32 {
+pub fn height(at: Vec2) -> F32 {
   from_the_side = min(at.y, F32(grid.rows) - at.y)
   terrace = max(smoothstep(3, 13, inland(at)), smoothstep(6, 0.5, from_the_side))
   land = bench_height + noise(at * 0.09) * 0.7 + terrace * 4.3
