@@ -144,7 +144,8 @@ main button[aria-pressed=true] { color: var(--ink); background: var(--close); }
 .advice { color: var(--faded); line-height: 1.35; }
 .state { color: var(--close); font-weight: 600; }
 .state.open { color: var(--safe); }
-.about button { margin-top: auto; align-self: start; }
+.building { display: flex; flex-wrap: wrap; gap: 0.3rem 0.75rem; align-items: center; margin-top: auto; }
+.building label { color: var(--faded); font-size: 0.85rem; }
 
 .cut { position: relative; border-radius: 8px; overflow: hidden; }
 .cut canvas { cursor: crosshair; }

@@ -92,9 +92,11 @@ test "piers are set and removed by clicking, and a deck appears once they're clo
   expect plank.r > plank.b + 40 and in_shadow.g < in_sun.g - 25
   expect is_pale_stone(color_of(tab, 46.2, 28.7))
 
+  expect tab.is_checked("Masons build for you")
   click_on(tab, 48.0, 29.0)
   tab.point_at(css("h1"), 1.0, 1.0)
   draw(tab)
+  expect not tab.is_checked("Masons build for you")
   expect tab.texts(css(".state")) == ["Closed: a gap is too long to span"]
   expect is_blue(color_of(tab, 48.0, 25.6)) and is_blue(color_of(tab, 45.9, 29.0))
 

@@ -10,6 +10,13 @@ pub type Order =
   | drop_rock(Vec2)
   | lift_rock(Vec2)
   | bring_flood
+  | hire_masons(Bool)
+
+pub fn Order.moves_piers(self) -> Bool {
+  self is :set_pier(_, _) | :remove_pier(_, _) | :space_piers(_)
+}
+
+pub fn Order.needs_low_water(self) -> Bool { @moves_piers() or self is :lift_rock(_) }
 
 pub table Refusal | reason: Str {
   in_flood        | "That has to wait for low water. In a flood, you can only drop rock."

@@ -27,6 +27,7 @@ pub data Survey {
   yard: Int = 0,
   commotion: Commotion = Commotion {},
   carts: List<Cart> = [],
+  has_masons: Bool = true,
 }
 
 pub fn of(river: River) -> Survey {

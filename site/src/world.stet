@@ -2,6 +2,7 @@
 // times as fast as JavaScript here. A World stays inside it, and the page gets plain copies.
 import shading { vec2 }
 import ./commotion { Commotion }
+import ./county { Masons }
 import ./logbook { Logbook, News }
 import ./model/bridge
 import ./model/crossing { Crossing }
@@ -15,6 +16,7 @@ import ./traffic { Cart }
 
 pub unique type World {
   river: River,
+  masons: Masons = Masons {},
   book: Logbook = Logbook(),
   commotion: Commotion = Commotion {},
   carts: List<Cart> = traffic.first_carts(),
@@ -28,6 +30,7 @@ export fn new() -> World {
 }
 
 export fn step(edit world: World) -> List<News> {
+  if world.masons.step(world.river) is some(order) { _ = carry_out(edit world, order) }
   collapses = world.river.step()
   world.commotion.step(step_seconds, collapses)
   traffic.step(
@@ -39,12 +42,15 @@ export fn step(edit world: World) -> List<News> {
   world.book.watch(world.river, collapses)
 }
 
-// Carries out an order, or says why it can't be.
+// Carries out the player's order, or says why it can't be. Moving a pier takes over from the
+// masons.
 export fn obey(edit world: World, order: Order) -> Refusal? {
-  if world.river.weather.is_flooding() and order is not :drop_rock(_) | :bring_flood {
-    return :in_flood
-  }
+  if world.river.weather.is_flooding() and order.needs_low_water() { return :in_flood }
+  if order.moves_piers() { world.masons.are_hired = false }
+  carry_out(edit world, order)
+}
 
+fn carry_out(edit world: World, order: Order) -> Refusal? {
   match order {
     :set_pier(site, row) => {
       if not world.river.set_pier(site, row) { return :no_room }
@@ -59,6 +65,7 @@ export fn obey(edit world: World, order: Order) -> Refusal? {
     }
     :lift_rock(at) => if world.river.lift_rock(at) == 0 { return :nothing_there }
     :bring_flood => world.river.bring_flood()
+    :hire_masons(are_hired) => world.masons.are_hired = are_hired
   }
 
   none
@@ -75,7 +82,12 @@ fn space_piers(edit river: River, site: Crossing) {
 }
 
 export fn survey_of(world: World) -> Survey {
-  Survey { ..survey.of(world.river), commotion: world.commotion, carts: world.carts }
+  Survey {
+    ..survey.of(world.river),
+    commotion: world.commotion,
+    carts: world.carts,
+    has_masons: world.masons.are_hired,
+  }
 }
 
 export fn plant_scenery() -> Scenery { scenery.plant() }

@@ -19,16 +19,31 @@ pub view Dock() {
         "{@site.deck.label} · {@site.deck.longest_span * grid.cell_meters} m spans · "
         "{(F32(@site.footing) / 1000).to_fixed(1)} m footings"
       </p>
-      <button
-        class="small"
-        disabled={game.latest.weather.is_flooding()}
-        on.click={game.give(:space_piers(@site))}
-      >
-        "Space piers evenly"
-      </button>
+      <Building/>
     </div>
     <Cut/>
   </tabs.Panel>
+}
+
+view Building() {
+  <div class="building">
+    <button
+      class="small"
+      disabled={game.latest.weather.is_flooding()}
+      on.click={game.give(:space_piers(lookout.chosen))}
+    >
+      "Space piers evenly"
+    </button>
+    <label data-tip="The county's masons set even piers at every crossing, until you set one yourself.">
+      <input
+        type="checkbox"
+        role="switch"
+        checked={game.latest.has_masons}
+        on.change={game.give(:hire_masons(checked))}
+      />
+      "Masons build for you"
+    </label>
+  </div>
 }
 
 fn state_of(standing: Bridge) -> Text {

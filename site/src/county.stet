@@ -1,0 +1,27 @@
+// The county's masons, who set piers while the player only watches. They space them evenly, and
+// never spend any rock.
+import ./model/bridge
+import ./model/river { River, step_seconds }
+import ./orders { Order }
+
+const seconds_a_pier: F32 = 1
+
+// They leave the player time to look around, or to read the river after a flood.
+const first_wait: F32 = 12
+
+pub data Masons { are_hired: Bool = true, wait: F32 = first_wait }
+
+// Call this at each of the river's steps. Returns the pier that they'd set now, if any.
+pub fn Masons.step(edit self, river: River) -> Order? {
+  @wait = if river.weather.is_flooding() { first_wait } else { @wait - step_seconds }
+  if not @are_hired or @wait > 0 { return none }
+  @wait = seconds_a_pier
+  for standing in river.bridges {
+    if standing.is_open() { continue }
+    if bridge.even_rows(standing.site).first_where(row => standing.has_room_at(row)) is some(row) {
+      return :set_pier(standing.site, row)
+    }
+  }
+
+  none
+}

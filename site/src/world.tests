@@ -1,0 +1,49 @@
+fn run(edit world: World, seconds: u8) {
+  for _ in 0..Int(seconds) * 60 { _ = step(edit world) }
+}
+
+fn open_bridges(world: World) -> Int {
+  survey_of(world).bridges.count(standing => standing.is_open())
+}
+
+test "left alone, the masons open all seven bridges before the first flood, and spend no rock" {
+  set_time_limit(3m)
+  var world = new()
+  run(edit world, 11)
+  expect open_bridges(world) == 1
+  run(edit world, 18)
+  expect open_bridges(world) == 7 and not world.river.weather.is_flooding()
+  expect survey_of(world).yard == 72
+}
+
+test "the masons stop when the player touches a pier, and go on when they're hired again" {
+  set_time_limit(3m)
+  var world = new()
+  expect obey(edit world, :drop_rock(vec2(45, 29))) is none and survey_of(world).has_masons
+  expect obey(edit world, :remove_pier(:ford, 29)) is none
+  run(edit world, 13)
+  expect open_bridges(world) == 0 and not survey_of(world).has_masons
+  expect obey(edit world, :hire_masons(true)) is none
+  run(edit world, 1)
+  expect open_bridges(world) == 1
+}
+
+test "spacing piers evenly clears away the others, and keeps the footing of one that's in place" {
+  var world = new()
+  kept = world.river.bridge(:ford).piers[0]
+  run(edit world, 1)
+  expect obey(edit world, :remove_pier(:ford, 29)) is none
+  expect obey(edit world, :set_pier(:ford, 31)) is none
+  expect obey(edit world, :space_piers(:ford)) is none
+  piers = world.river.bridge(:ford).piers
+  expect piers.map(pier => pier.row) == [22, 29, 36] and piers[0] == kept
+}
+
+test "an order that can't be carried out says why" {
+  var world = new()
+  expect obey(edit world, :set_pier(:ford, 24)) == :no_room
+  expect obey(edit world, :drop_rock(vec2(40, -7))) == :too_far
+  expect obey(edit world, :lift_rock(vec2(40, 28))) == :nothing_there
+  expect obey(edit world, :bring_flood) is none
+  expect obey(edit world, :space_piers(:bend)) == :in_flood
+}
