@@ -190,7 +190,7 @@ test "a flood turns the river brown, covers the meadow, and stops all work but t
   set_time_limit(8m)
   tab = open_river()
   draw(tab)
-  (meadow, field) = (color_of(tab, 30.0, 45.5), color_of(tab, 76.0, 7.0))
+  (meadow, deck) = (color_of(tab, 30.0, 45.5), color_of(tab, 48.0, 25.6))
   tab.click("Bring the flood")
   wait(12s)
   draw(tab)
@@ -198,7 +198,7 @@ test "a flood turns the river brown, covers the meadow, and stops all work but t
   expect is_brown(color_of(tab, 25.0, 28.0))
     and is_green(meadow)
     and not is_green(color_of(tab, 30.0, 45.5))
-  expect color_of(tab, 76.0, 7.0).g < field.g - 10
+  expect color_of(tab, 48.0, 25.6).r < deck.r - 8
 
   click_on(tab, 48.0, 29.0)
   expect tab.is_visible("That has to wait for low water. In a flood, you can only drop rock.")
