@@ -166,4 +166,9 @@ main button[aria-pressed=true] { color: var(--ink); background: var(--close); }
 
 .spare.close { color: var(--ink); background: var(--lost); }
 
+/* Dialogs and notices */
+
+dialog.sheet { width: 42rem; max-width: calc(100vw - 1.5rem); color: var(--paper); background: var(--ink); }
+dialog.sheet td { font-variant-numeric: tabular-nums; }
+
 .toasts { --toasts-inset: 6.25rem 1rem auto auto; }

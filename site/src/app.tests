@@ -250,6 +250,25 @@ test "after a flood the bed looks innocent, but the layer shows how deep it was 
   tab.click("Deepest digging")
   draw(tab)
   expect is_blue(color_of(tab, 45.0, 37.5))
+
+  tab.click("Ledger")
+  expect tab.texts(css(".floods tbody td")) == ["1", "3.2 m", "1", "0"]
+}
+
+test "the ledger's columns add up" {
+  set_time_limit(8m)
+  tab = open_river()
+  tab.click("Rock")
+  click_on(tab, 70.0, 30.0)
+  wait(1s)
+  tab.click("Pause")
+  tab.click("Ledger")
+  cells = tab.texts(css(".grains tbody td"))
+  sand = cells[1..5].map(text => text.replace(",", "").to_int() else panic("it isn't a number"))
+  expect cells[0] == "Buckets of sand" and sand.all(count => count > 0)
+  expect sand[0] + sand[1] - sand[2] == sand[3] and sand[0] > sand[1] * 100
+  expect cells[10..] == ["Boulders", "0", "12", "0", "12"]
+  expect tab.is_visible("No flood has passed yet.")
 }
 
 test "the map takes the camera to a crossing, and so does a drag" {

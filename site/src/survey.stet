@@ -1,6 +1,7 @@
 // How things stand at one moment, as plain values for the page to show.
 import shading { Vec2, direction, random }
 import ./commotion { Commotion }
+import ./model/bed { Bed, Grain }
 import ./model/bridge { Bridge, PierRow }
 import ./model/crossing { Crossing }
 import ./model/grid
@@ -18,6 +19,9 @@ pub data Gauge { site: Crossing, row: PierRow, footing: F32, spare: F32 }
 
 pub fn Gauge.is_close(self) -> Bool { @spare < 0.6 }
 
+// `in_river` is added up from the cells, and not worked out from the other three.
+pub data Account { grain: Grain, at_first: Int, came_in: Int, went_out: Int, in_river: Int }
+
 // The defaults stand in until the world has been made.
 pub data Survey {
   weather: Weather = Weather {},
@@ -25,6 +29,7 @@ pub data Survey {
   gauges: List<Gauge> = [],
   boulders: List<Boulder> = [],
   yard: Int = 0,
+  accounts: List<Account> = [],
   commotion: Commotion = Commotion {},
   carts: List<Cart> = [],
   has_masons: Bool = true,
@@ -37,6 +42,7 @@ pub fn of(river: River) -> Survey {
     gauges: gauges_in(river),
     boulders: boulders_in(river),
     yard: river.bed.yard,
+    accounts: Grain.all.map(grain => account_of(river.bed, grain)),
   }
 }
 
@@ -51,6 +57,19 @@ pub fn gauges_in(river: River) -> List<Gauge> {
     footing: F32(pier.footing) / 1000,
     spare: F32(bridge.lowest_bed(river.bed, standing.site, pier.row) - pier.footing) / 1000,
   }))
+}
+
+fn account_of(ground: Bed, grain: Grain) -> Account {
+  claim result.in_river == result.at_first + result.came_in - result.went_out
+
+  grains = ground.layer(grain)
+  Account {
+    grain,
+    at_first: grains.at_first,
+    came_in: grains.came_in,
+    went_out: grains.went_out,
+    in_river: grains.counts.sum(),
+  }
 }
 
 fn boulders_in(river: River) -> List<Boulder> {

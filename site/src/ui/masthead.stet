@@ -1,19 +1,25 @@
 // The bar along the top, which has the map of the whole river.
 import browser
+import icons { Icon }
 import widgets/tabs
 import ./forecast { Forecast, Pacing }
 import ./game
 import ./lookout
 import ../model/crossing { Crossing }
 
-pub view Masthead() {
+pub view Masthead(on.ledger) {
   <header class="masthead">
     <div>
       <h1>"Seven Bridges " <em>"in Flood"</em></h1>
       <Forecast/>
     </div>
     <Overview/>
-    <div class="controls"><Pacing/></div>
+    <div class="controls">
+      <Pacing/>
+      <button class="icon" aria-label="Ledger" data-tip="Ledger" on.click={on.ledger()}>
+        <Icon name={icons.book_open}/>
+      </button>
+    </div>
   </header>
 }
 
