@@ -30,7 +30,7 @@ canvas { position: absolute; inset: 0; width: 100%; height: 100%; }
 
 .masthead {
   display: grid;
-  grid-template-columns: 1fr minmax(0, 38rem) 1fr;
+  grid-template-columns: minmax(14rem, 1fr) minmax(0, 38rem) minmax(max-content, 1fr);
   gap: 0.5rem 1.25rem;
   align-items: center;
   padding: 0.5rem 1rem;
@@ -116,6 +116,17 @@ main button[aria-pressed=true] { color: var(--ink); background: var(--close); }
   background: var(--glass);
 }
 
+.goal {
+  position: absolute;
+  inset: 0.6rem auto auto 50%;
+  padding: 0.3rem 0.9rem;
+  border-radius: 10px;
+  background: var(--glass);
+  font: italic 1.05rem var(--font-heading);
+  translate: -50%;
+  pointer-events: none;
+}
+
 .legend p { display: flex; gap: 0.35rem; align-items: center; color: var(--faded); font-size: 0.8rem; }
 
 .bands {
@@ -168,7 +179,38 @@ main button[aria-pressed=true] { color: var(--ink); background: var(--close); }
 
 /* Dialogs and notices */
 
-dialog.sheet { width: 42rem; max-width: calc(100vw - 1.5rem); color: var(--paper); background: var(--ink); }
-dialog.sheet td { font-variant-numeric: tabular-nums; }
+dialog.reading { width: 42rem; max-width: calc(100vw - 1.5rem); }
+dialog.reading :is(h2, p) { margin-bottom: 0.75rem; }
+dialog.reading * + h2 { margin-top: 1.5rem; }
+dialog.reading dl.shortcuts { columns: 2; }
+dialog.reading td { font-variant-numeric: tabular-nums; }
 
 .toasts { --toasts-inset: 6.25rem 1rem auto auto; }
+
+@media (max-width: 66rem) {
+  .goal { inset: 3rem auto auto 0.6rem; font-size: 0.9rem; translate: none; }
+}
+
+/* A narrow window stacks what a wide one puts side by side. */
+
+@media (max-width: 52rem) {
+  .masthead { grid-template-columns: minmax(0, 1fr) auto; column-gap: 0.25rem; padding: 0.5rem; }
+  h1 { font-size: 0.95rem; }
+  .forecast { font-size: 0.78rem; }
+  .overview { grid-area: 2 / 1 / 3 / 3; max-height: 4rem; }
+  .controls { gap: 0.15rem; }
+  .controls button { width: 2.3rem; min-width: 0; padding: 0; }
+  .controls span { position: absolute; opacity: 0; pointer-events: none; }
+  .toolbar { gap: 0.5rem; max-width: none; }
+  .hint, .about .advice, .spare span, .stage > :has([aria-label="Zoom in"]) { display: none; }
+  .dock { grid-template: auto 9.5rem / minmax(0, 1fr); gap: 0.5rem; height: auto; padding: 0.5rem; }
+  .about { flex-flow: row wrap; column-gap: 0.75rem; align-items: baseline; }
+  .building { width: 100%; }
+}
+
+@media (max-height: 34rem) {
+  .overview { grid-area: auto; max-height: 2.75rem; }
+  .masthead { grid-template-columns: auto minmax(0, 1fr) auto; padding-block: 0.25rem; }
+  .dock { grid-template: minmax(0, 1fr) / 13rem minmax(0, 1fr); height: 8rem; padding-block: 0.4rem; }
+  .about .advice, .goal { display: none; }
+}

@@ -2,7 +2,9 @@
 import site
 import widgets/toasts
 import widgets/tooltips
+import ./ui/commands
 import ./ui/dock { Dock }
+import ./ui/guide { Guide }
 import ./ui/ledger { Ledger }
 import ./ui/masthead { Masthead }
 import ./ui/stage { Stage }
@@ -10,13 +12,12 @@ import ./ui/stage { Stage }
 const config = site.Config { wasm: ["site/src/world"] }
 
 view Page() {
-  var shows_ledger = false
-
-  <main class="dark">
-    <Masthead on.ledger={@shows_ledger = true}/>
+  <main class="dark" on.keydown={commands.press(event)}>
+    <Masthead/>
     <Stage/>
     <Dock/>
-    if @shows_ledger { <Ledger on.close={@shows_ledger = false}/> }
+    if commands.open_sheet == :guide { <Guide on.close={commands.show(none)}/> }
+    if commands.open_sheet == :ledger { <Ledger on.close={commands.show(none)}/> }
     <toasts.ToastList/>
     <tooltips.Tooltips/>
   </main>

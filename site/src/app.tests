@@ -271,6 +271,37 @@ test "the ledger's columns add up" {
   expect tab.is_visible("No flood has passed yet.")
 }
 
+test "the keys pick tools, move along the river and bring a flood, and the game can start over" {
+  set_time_limit(8m)
+  tab = open_river()
+  for key in ["2", "a", "d", "d", "f"] { tab.press(key) }
+  wait(200ms)
+  expect tab.attribute("Rock", "aria-pressed") == "true" and tab.texts(css("h2")) == ["The Narrows"]
+  expect tab.texts(css(".forecast")) == ["Flood 1 is rising: 1.0 m"]
+
+  tab.press("l")
+  tab.click("Start over")
+  wait(200ms)
+  expect tab.texts(css(".forecast")) == ["Flood 1 in 30 s, to 3.2 m"]
+  tab.click("How to play")
+  wait(2s)
+  expect tab.is_visible("Keep seven bridges up through seven floods")
+  tab.click("Close")
+  expect tab.texts(css(".forecast")) == ["Flood 1 in 30 s, to 3.2 m"]
+}
+
+test "the page fits a phone" {
+  set_time_limit(8m)
+  tab = open_river()
+  tab.resize(380, 740)
+  for part in [".controls", ".toolbar", ".legend", ".cut"] {
+    box = tab.bounding_box(css(part))
+    expect box.x + box.width <= 380.0 and box.y + box.height <= 740.0
+  }
+
+  expect tab.bounding_box(css(plan)).height > 330.0
+}
+
 test "the map takes the camera to a crossing, and so does a drag" {
   set_time_limit(8m)
   tab = open_river()

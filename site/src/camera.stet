@@ -16,7 +16,7 @@ pub type Camera {
   pub readonly center: Vec2 = place_of(:ford),
   pub readonly height: F32 = usual,
   aspect: F32 = 2,
-  goal: Vec2? = none,
+  goal: Vec2? = place_of(:ford),
 }
 
 pub fn Camera.new() -> Camera { Camera {} }

@@ -59,3 +59,7 @@ pub fn Entry.summary(self) -> Text {
   closest = @closest_call else return "Flood {@flood} has passed. {stood}"
   "Flood {@flood} has passed. {stood} Unseen, the river dug to within {closest.spare.to_fixed(1)} m of a footing at {closest.site.title}."
 }
+
+pub fn score(entries: [Entry]) -> Text {
+  "Your bridges have stood {entries.sum(entry => entry.bridges_open)} times out of {entries.size * 7}."
+}

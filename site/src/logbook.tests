@@ -25,3 +25,9 @@ test "a summary gives the closest call only if a pier is left" {
   expect Entry { ..entry, bridges_open: 7, closest_call }.summary()
     == "Flood 2 has passed. All seven bridges stood! Unseen, the river dug to within 0.3 m of a footing at Heron Bend."
 }
+
+test "the score counts each bridge once for each flood" {
+  entry = Entry { flood: 1, crest: 3, bridges_open: 4, piers_lost: 2, closest_call: none }
+  expect score([entry, Entry { ..entry, bridges_open: 7 }])
+    == "Your bridges have stood 11 times out of 14."
+}

@@ -31,7 +31,7 @@ pub view Pacing() {
     on.click={game.give(:bring_flood)}
   >
     <Icon name={icons.cloud_rain}/>
-    "Bring the flood"
+    <span>"Bring the flood"</span>
   </button>
   <PaceButton pace={:paused} label="Pause" icon={icons.pause}/>
   <PaceButton pace={:fast} label="Hurry" icon={icons.fast_forward}/>

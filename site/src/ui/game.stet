@@ -2,6 +2,7 @@
 import browser
 import gpu
 import widgets/toasts
+import ./commands
 import ./herald
 import ./lookout
 import ./tools
@@ -26,6 +27,7 @@ pub var latest = Survey {}
 
 // These wait for the next frame.
 var waiting: List<Order> = []
+var is_starting_over = false
 
 // This counts the GPUs that the page has had, since a scene is no use on the next one.
 var gpu_number = 0
@@ -35,6 +37,8 @@ pub fn give(order: Order) {
   @waiting.push(order)
   if order is :bring_flood and @pace == :paused { @pace = :steady }
 }
+
+pub fn start_over() { @is_starting_over = true }
 
 pub fn toggle_pace(to: Pace) {
   @pace = if @pace == to { :steady } else { to }
@@ -75,7 +79,9 @@ task play {
     seconds = F32(min(now - last_frame, 100.0) / 1000.0)
     last_frame = now
     carry_out_orders(edit valley)
-    steps = beat.advance(seconds * @pace.rate)
+
+    // The river waits while the player reads the guide.
+    steps = if commands.open_sheet == :guide { 0 } else { beat.advance(seconds * @pace.rate) }
     for _ in 0..steps {
       for news in world.step(edit valley) { herald.announce(news) }
     }
@@ -99,6 +105,11 @@ task play {
 }
 
 fn carry_out_orders(edit valley: World) {
+  if replace(edit @is_starting_over, false) {
+    valley = world.new()
+    herald.forget()
+  }
+
   for order in replace(edit @waiting, []) {
     if world.obey(edit valley, order) is some(refusal) { toasts.show(refusal.reason, duration: 3s) }
   }

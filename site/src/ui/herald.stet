@@ -5,6 +5,8 @@ import ../logbook { Entry, News }
 
 pub var entries: List<Entry> = []
 
+pub fn forget() { @entries = [] }
+
 pub action announce(news: News) {
   overlap if running
 
@@ -22,6 +24,12 @@ pub action announce(news: News) {
         kind: if entry.bridges_open == 7 { :success } else { :info },
         duration: 12s,
       )
+      if entry.flood == 7 {
+        toasts.show(
+          "That was the great flood. {logbook.score(@entries)} The river goes on.",
+          duration: 0s,
+        )
+      }
     }
   }
 }

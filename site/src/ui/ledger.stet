@@ -41,13 +41,24 @@ fn figure(field: Str, label: Str) -> data_table.Column {
 }
 
 pub view Ledger(on.close) {
-  <dialog.Dialog class="sheet" aria-label="Ledger" on.close={on.close()}>
+  <dialog.Dialog class="reading" aria-label="Ledger" on.close={on.close()}>
     <h2>"Every grain, counted"</h2>
     <Grains/>
     <p class="advice">"The last column is added up afresh from every cell of the bed."</p>
     <h2>"The floods so far"</h2>
     <Floods/>
-    <footer><button autofocus on.click={on.close()}>"Close"</button></footer>
+    if not herald.entries.is_empty() { <p>{logbook.score(herald.entries)}</p> }
+    <footer>
+      <button
+        on.click={
+          game.start_over()
+          on.close()
+        }
+      >
+        "Start over"
+      </button>
+      <button autofocus on.click={on.close()}>"Close"</button>
+    </footer>
   </dialog.Dialog>
 }
 

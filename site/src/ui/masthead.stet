@@ -2,12 +2,13 @@
 import browser
 import icons { Icon }
 import widgets/tabs
+import ./commands { Sheet }
 import ./forecast { Forecast, Pacing }
 import ./game
 import ./lookout
 import ../model/crossing { Crossing }
 
-pub view Masthead(on.ledger) {
+pub view Masthead() {
   <header class="masthead">
     <div>
       <h1>"Seven Bridges " <em>"in Flood"</em></h1>
@@ -16,11 +17,16 @@ pub view Masthead(on.ledger) {
     <Overview/>
     <div class="controls">
       <Pacing/>
-      <button class="icon" aria-label="Ledger" data-tip="Ledger" on.click={on.ledger()}>
-        <Icon name={icons.book_open}/>
-      </button>
+      <Opener sheet={:ledger} label="Ledger" icon={icons.book_open}/>
+      <Opener sheet={:guide} label="How to play" icon={icons.circle_question_mark}/>
     </div>
   </header>
+}
+
+view Opener(sheet: Sheet, label: Str, icon: icons.Drawing) {
+  <button class="icon" aria-label={label} data-tip={label} on.click={commands.show(sheet)}>
+    <Icon name={icon}/>
+  </button>
 }
 
 view Overview() {

@@ -35,6 +35,9 @@ pub view Stage() {
     ></canvas>
     <Toolbar/>
     <ScourLegend/>
+    if game.latest.weather.floods_past == 0 and not game.latest.weather.is_flooding() {
+      <p class="goal">"Keep seven bridges up through seven floods."</p>
+    }
     <buttons.Buttons
       can_zoom_in={lookout.lens.height > camera.closest}
       can_zoom_out={lookout.lens.height < camera.farthest}

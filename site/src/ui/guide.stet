@@ -1,0 +1,30 @@
+// A dialog that says how to play.
+import widgets/dialog
+import widgets/shortcuts
+import ./commands
+
+pub view Guide(on.close) {
+  <dialog.Dialog class="reading" aria-label="How to play" on.close={on.close()}>
+    <h2>"Keep seven bridges up through seven floods"</h2>
+    <p>
+      "A flood can dig the sand from around a pier, and fill the hole again as it falls. "
+      "If the bed drops below the pier's footing, even for a moment, the pier goes."
+    </p>
+    <ul>
+      <li>
+        <b>"Set piers"</b>
+        " close enough to carry the deck. Each one speeds up the water beside it."
+      </li>
+      <li>
+        <b>"Tip rock"</b>
+        " at a pier's upstream nose. It pushes the digging elsewhere, and there's never enough."
+      </li>
+      <li>
+        <b>"Read the river"</b>
+        " after each flood. The colored layer shows the deepest that it has dug."
+      </li>
+    </ul>
+    <shortcuts.Sheet commands={commands.all}/>
+    <footer><button autofocus on.click={on.close()}>"Close"</button></footer>
+  </dialog.Dialog>
+}
