@@ -66,6 +66,13 @@ pub fn Bed.wash(edit self, moves: [Move], strengths: [Strength]) {
     }
   }
 
+  // A grain arrives only from the cell next door, and only if the flow there was strong enough.
+  claim every grain: Grain {
+    every cell: Cell {
+      @count(grain, cell) <= (old self).count(grain, cell) or is_supplied(cell, grain, strengths)
+    }
+  }
+
   claim every cell: Cell { @deepest[cell] == min((old @deepest)[cell], @level(cell)) }
   claim every grain: Grain { @layer(grain).came_in == (old self).layer(grain).came_in }
 
@@ -77,6 +84,13 @@ pub fn Bed.wash(edit self, moves: [Move], strengths: [Strength]) {
 
   for cell in 0..grid.cell_count {
     @deepest[cell] = min(@deepest[cell], level_of(@floor, @layers, cell))
+  }
+}
+
+// Whether any of the four cells around this one has flow that can move such a grain.
+pub spec fn is_supplied(cell: Cell, grain: Grain, strengths: [Strength]) -> Bool {
+  any from in 0..strengths.size {
+    strengths[from] >= grain.threshold and grid.are_adjacent(from, cell)
   }
 }
 

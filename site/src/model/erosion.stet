@@ -1,7 +1,7 @@
 // Works out how many grains the flow would carry from each cell, and which way. These are only
 // proposals, so no mistake here can lose a grain, or move one that the flow is too weak for.
 import shading { saturate, smoothstep }
-import ./bed { Bed, Grain, Move, Strength }
+import ./bed { Bed, Grain, Move, Strength, is_supplied }
 import ./bridge { Bridge }
 import ./grid { Cell, Heading }
 import ./layer { Count }
@@ -36,7 +36,7 @@ pub type Erosion {
   bedding: List<Count>,
   inlet: List<Move>,
   sweeps: u32 = 0,
-}
+} where strengths.size == grid.cell_count
 
 pub fn Erosion.new(bed: Bed) -> Erosion {
   var inlet = List<Move>()
@@ -88,6 +88,23 @@ pub fn Erosion.rock_cover(self, bed: Bed, cell: Cell) -> F32 {
 
 // Lets the flow work on the bed for one sweep, which does the work of `haste` of them.
 pub fn Erosion.sweep(edit self, edit bed: Bed, water: Water, bridges: [Bridge], haste: F32) {
+  // These carry the bed's rules up to River.step. `strengths` is the flow that this sweep went by.
+  claim every grain: Grain {
+    every cell: Cell {
+      @strengths[cell] >= grain.threshold or bed.count(grain, cell) >= (old bed).count(grain, cell)
+    }
+  }
+
+  claim every grain: Grain {
+    every cell: Cell {
+      bed.count(grain, cell) <= (old bed).count(grain, cell)
+        or grid.column_of(cell) == 0
+        or is_supplied(cell, grain, @strengths)
+    }
+  }
+
+  claim every cell: Cell { bed.deepest[cell] <= (old bed.deepest)[cell] }
+
   @sweeps = @sweeps +% 1
   @strengths = @measure_pull(bed, water, bridges).strengths()
   bed.wash(@propose(bed, water, haste), @strengths)

@@ -30,11 +30,13 @@ pub fn cells_within(left: Int, top: Int, width: u8, height: u8) -> List<Cell> {
   cells
 }
 
+pub spec fn are_adjacent(a: Int, b: Int) -> Bool {
+  (a % columns - b % columns).abs() + (a / columns - b / columns).abs() == 1
+}
+
 // The next cell in that direction, or none at the edge of the grid.
 pub fn neighbor(cell: Cell, heading: Heading) -> Cell? {
-  claim if result is some(next) {
-    (column_of(next) - column_of(cell)).abs() + (row_of(next) - row_of(cell)).abs() == 1
-  }
+  claim if result is some(next) { are_adjacent(cell, next) }
 
   match heading {
     :downstream if column_of(cell) < columns - 1 => cell + 1

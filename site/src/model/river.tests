@@ -80,6 +80,21 @@ test "at low water the sand creeps along, and the stones lie still" {
   expect river.bed.layer(:gravel).counts == before.layer(:gravel).counts
 }
 
+test "the highest floods can't wreck the water's sums, however the river is choked" {
+  set_time_limit(5m)
+  var river = River()
+  for site in Crossing.all {
+    for row in site.north..site.south { river.set_pier(site, row) }
+  }
+
+  for _ in 0..6 { river.drop_rock(vec2(F32(Crossing.narrows.column) - 3, 31)) }
+  river.weather = Weather { floods_past: 6, clock: 0 }
+  expect not run(edit river, 30).is_empty()
+  for cell in 0..grid.cell_count {
+    expect 0 <= river.water.depth[cell] < 13 and river.water.velocity(cell).is_finite()
+  }
+}
+
 test "in a flood, rock can be dropped but not lifted, and piers can't be touched" {
   var river = with_bridges([:ford])
   river.bring_flood()
