@@ -82,7 +82,8 @@ main button[aria-pressed=true] { color: var(--ink); background: var(--close); }
 }
 
 .marker.open { border: 2px solid var(--ink); color: var(--ink); background: var(--safe); }
-.marker.close { color: var(--ink); background: var(--lost); }
+.marker.close { color: var(--ink); background: var(--close); }
+.marker.struck { color: var(--ink); background: var(--lost); }
 [aria-selected=true] .marker { outline: 2px solid white; outline-offset: 2px; }
 
 /* The main picture */

@@ -35,6 +35,19 @@ fn color_of(tab: BrowserTab, x: F64, y: F64) -> TestColor {
   tab.color_at(css(plan), across, down)
 }
 
+// How many of the places along a line down the picture have such a color. They're 0.2 cells apart.
+fn count_down(
+  tab: BrowserTab,
+  x: F64,
+  top: F64,
+  count: Int,
+  is_wanted: fn(TestColor) -> Bool,
+) -> Int {
+  List.filled_by(count, k => color_of(tab, x, top + F64(k) * 0.2)).count(is_wanted)
+}
+
+fn is_white(color: TestColor) -> Bool { min(color.r, min(color.g, color.b)) > 185 }
+
 fn click_on(tab: BrowserTab, x: F64, y: F64) {
   (across, down) = pixel_of(tab, x, y)
   tab.point_at(css(plan), across, down)
@@ -174,6 +187,25 @@ test "the cut shows the water, the sand and the footings, and takes clicks too" 
   expect tab.texts(css(".spare"))[1] == "2.1 m to spare"
 }
 
+test "the pointer shows where a pier would go, and rock goes in with a splash" {
+  set_time_limit(8m)
+  tab = open_river()
+  tab.click("Pause")
+  draw(tab)
+  (before, calm) = (color_of(tab, 110.0, 18.0), color_of(tab, 72.1, 33.0))
+  (across, down) = pixel_of(tab, 95.0, 18.0)
+  tab.point_at(css(plan), across, down)
+  draw(tab)
+  expect color_of(tab, 110.0, 18.0).r > before.r + 30
+
+  tab.click("Pause")
+  tab.click("Rock")
+  click_on(tab, 70.0, 33.0)
+  tab.point_at(css("h1"), 1.0, 1.0)
+  draw(tab)
+  expect color_of(tab, 72.1, 33.0).r > calm.r + 50
+}
+
 test "the countdown to a flood can be paused and hurried" {
   set_time_limit(8m)
   tab = open_river()
@@ -200,6 +232,10 @@ test "a flood turns the river brown, covers the meadow, and stops all work but t
     and not is_green(color_of(tab, 30.0, 45.5))
   expect color_of(tab, 48.0, 25.6).r < deck.r - 8
 
+  // There's white water at the nose of a pier, and none in the open river.
+  expect count_down(tab, 44.8, 34.5, 15, is_white) >= 2
+    and count_down(tab, 20.0, 34.5, 15, is_white) == 0
+
   click_on(tab, 48.0, 29.0)
   expect tab.is_visible("That has to wait for low water. In a flood, you can only drop rock.")
   tab.click("Rock")
@@ -222,10 +258,15 @@ test "an undermined pier falls, takes its deck with it, and is announced" {
   expect becomes_true(10s, () => tab.is_visible("A pier has fallen at Heron Bend."))
   expect tab.texts(css(".state")) == ["Closed: a gap is too long to span"]
 
-  wait(1s)
+  expect tab.count(css(".marker.struck")) == 1
+
+  tab.click("Hurry")
+  wait(1500ms)
   draw(tab)
+  expect [120.0, 122.0, 124.0, 126.0].sum(x => count_down(tab, x, 20.0, 50, plank => plank.r < 100))
+    >= 2
   (water, wreck) = (color_of(tab, 112.0, 31.0), color_of(tab, 110.8, 26.0))
-  expect is_brown(water) and not is_brown(wreck) and tab.count(css(".marker.open")) == 1
+  expect wreck.r - wreck.b < 35 < water.r - water.b and tab.count(css(".marker.open")) == 1
 }
 
 test "after a flood the bed looks innocent, but the layer shows how deep it was dug" {
@@ -241,15 +282,18 @@ test "after a flood the bed looks innocent, but the layer shows how deep it was 
   expect tab.texts(css(".yard")) == ["96 boulders"]
   expect tab.has_text(
     css(".toast"),
-    "Flood 1 has passed. 1 of 7 bridges stood. Unseen, the river dug to within 0.",
+    "Flood 1 has passed. 1 of 7 bridges stood. Unseen, the river dug to within ",
   )
-  expect tab.has_text(css(".toast"), " m of a footing at Miller's Ford.")
+  expect tab.has_text(css(".toast"), " cm of a footing at Miller's Ford.")
   dug = color_of(tab, 45.0, 37.5)
   expect dug.r > dug.b + 60 and is_blue(color_of(tab, 80.0, 36.0))
 
+  hatching = color_in_cut(tab, 37.6, -1.0)
+  expect hatching.r > hatching.b + 110
+
   tab.click("Deepest digging")
   draw(tab)
-  expect is_blue(color_of(tab, 45.0, 37.5))
+  expect is_blue(color_of(tab, 45.0, 37.5)) and color_in_cut(tab, 37.6, -1.0).b > hatching.b + 20
 
   tab.click("Ledger")
   expect tab.texts(css(".floods tbody td")) == ["1", "3.2 m", "1", "0"]

@@ -57,7 +57,9 @@ pub fn Entry.summary(self) -> Text {
   }
 
   closest = @closest_call else return "Flood {@flood} has passed. {stood}"
-  "Flood {@flood} has passed. {stood} Unseen, the river dug to within {closest.spare.to_fixed(1)} m of a footing at {closest.site.title}."
+  margin = (closest.spare * 100).round().to_int_clamped(1)
+  "Flood {@flood} has passed. {stood} "
+    + "Unseen, the river dug to within {margin} cm of a footing at {closest.site.title}."
 }
 
 pub fn score(entries: [Entry]) -> Text {

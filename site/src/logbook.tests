@@ -23,7 +23,7 @@ test "a summary gives the closest call only if a pier is left" {
   expect entry.summary() == "Flood 2 has passed. No bridge stood."
   closest_call = Gauge { site: :bend, row: 18, footing: -2, spare: 0.31 }
   expect Entry { ..entry, bridges_open: 7, closest_call }.summary()
-    == "Flood 2 has passed. All seven bridges stood! Unseen, the river dug to within 0.3 m of a footing at Heron Bend."
+    == "Flood 2 has passed. All seven bridges stood! Unseen, the river dug to within 31 cm of a footing at Heron Bend."
 }
 
 test "the score counts each bridge once for each flood" {

@@ -35,8 +35,9 @@ fn upload(texture: g.Texture, numbers: [F32]) {
   })
 }
 
-pub fn Fields.ground_at(self, at: Vec2) -> Ground {
-  texel = @ground.sample(at / valley_size)
+pub fn Fields.ground_at(self, at: Vec2) -> Ground { ground_of(@ground.sample(at / valley_size)) }
+
+fn ground_of(texel: Rgba) -> Ground {
   Ground { height: texel.r, looseness: texel.g, armor: texel.b, scour: texel.a }
 }
 
@@ -47,11 +48,21 @@ pub fn Fields.flow_at(self, at: Vec2) -> Flow {
 
 // The ground with the cells' corners rounded off, and how much it rises in a cell each way.
 pub fn Fields.relief_at(self, at: Vec2) -> (Ground, Vec2) {
-  a = @ground.sample((at + vec2(-0.5, -0.5)) / valley_size)
-  b = @ground.sample((at + vec2(0.5, -0.5)) / valley_size)
-  c = @ground.sample((at + vec2(-0.5, 0.5)) / valley_size)
-  d = @ground.sample((at + vec2(0.5, 0.5)) / valley_size)
-  mean = (a + b + c + d) / 4
-  slope = vec2(b.r + d.r - a.r - c.r, c.r + d.r - a.r - b.r) / 2
-  (Ground { height: mean.r, looseness: mean.g, armor: mean.b, scour: mean.a }, slope)
+  (mean, east, south) = @blur(at, 0.5)
+  (ground_of(mean), vec2(east.r, south.r))
+}
+
+// The deepest digging, and its slope. It's blurred less, since the deepest point is what matters.
+pub fn Fields.scour_at(self, at: Vec2) -> (F32, Vec2) {
+  (mean, east, south) = @blur(at, 0.3)
+  (mean.a, vec2(east.a, south.a))
+}
+
+// The mean of four texels of ground around a place, and how they change in a cell east and south.
+fn Fields.blur(self, at: Vec2, reach: F32) -> (Rgba, Rgba, Rgba) {
+  a = @ground.sample((at + vec2(-reach, -reach)) / valley_size)
+  b = @ground.sample((at + vec2(reach, -reach)) / valley_size)
+  c = @ground.sample((at + vec2(-reach, reach)) / valley_size)
+  d = @ground.sample((at + vec2(reach, reach)) / valley_size)
+  ((a + b + c + d) / 4, (b + d - a - c) / (reach * 4), (c + d - a - b) / (reach * 4))
 }

@@ -21,13 +21,8 @@ pub fn showing(x: F32, shot: Shot) -> F32 {
 }
 
 pub fn color_at(at: Vec2, fields: Fields, shot: Shot) -> Rgba {
-  meters = fields.relief_at(at).0.scour
-  change = vec2(
-    fields.relief_at(at + vec2(0.2, 0)).0.scour - meters,
-    fields.relief_at(at + vec2(0, 0.2)).0.scour - meters,
-  )
-
-  meters_a_cell = change.length() / 0.2 + 0.001
+  (meters, slope) = fields.scour_at(at)
+  meters_a_cell = slope.length() + 0.001
   from_contour = (0.5 - (fract(meters / band_meters) - 0.5).abs()) * band_meters / meters_a_cell
   line = shot.cover(from_contour - shot.pixel * 0.4)
   inside = shot.cover((band_meters - meters) / meters_a_cell - shot.pixel)

@@ -48,6 +48,7 @@ view Overview() {
           class="marker"
           class.open={game.latest.bridges[Int(site)].is_open()}
           class.close={game.latest.gauges_at(site).any(gauge => gauge.is_close())}
+          class.struck={game.latest.commotion.wrecks.any(wreck => wreck.site == site)}
           aria-hidden="true"
         >
           "{Int(site) + 1}"
