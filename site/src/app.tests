@@ -288,6 +288,11 @@ test "after a flood the bed looks innocent, but the layer shows how deep it was 
   dug = color_of(tab, 45.0, 37.5)
   expect dug.r > dug.b + 60 and is_blue(color_of(tab, 80.0, 36.0))
 
+  // The flood has left dark stones along the top of the sand.
+  along_the_bed =
+    List.filled_by(60, k => color_in_cut(tab, 30.5 + F64(k) * 0.07, -0.7 - F64(k % 6) * 0.12))
+  expect along_the_bed.count(color => color.r < 140 and (color.r - color.b).abs() < 35) >= 3
+
   hatching = color_in_cut(tab, 37.6, -1.0)
   expect hatching.r > hatching.b + 110
 

@@ -31,7 +31,8 @@ pub type Bed {
 } where floor.size == grid.cell_count and deepest.size == grid.cell_count
   claim every cell: Cell { @deepest[cell] <= level_of(@floor, @layers, cell) }
   // Every boulder from the quarry is in the yard, in the river, or past the downstream edge.
-  claim @quarried == @yard + @layers[2].counts.sum() + @layers[2].went_out
+  claim @quarried
+    == @yard + @layers[Int(Grain.rock)].counts.sum() + @layers[Int(Grain.rock)].went_out
 
 pub fn Bed.new(take floor: List<Floor>, take sand: List<Count>, take gravel: List<Count>) -> Bed {
   require floor.size == grid.cell_count

@@ -3,7 +3,7 @@
 import shading { saturate, smoothstep }
 import ./bed { Bed, Grain, Move, Strength, is_supplied }
 import ./bridge { Bridge }
-import ./grid { Cell, Heading }
+import ./grid { Cell, Heading, Row }
 import ./layer { Count }
 import ./pull { Pull }
 import ./water { Water }
@@ -27,6 +27,9 @@ const boulders_to_pave: F32 = 2
 // This many millimeters of sand bury a paving of rock.
 const burial: F32 = 350
 
+// The river upstream keeps the first cell of each row stocked as it was at first.
+data Supply { grain: Grain, row: Row, count: Count }
+
 // `first_levels` is the bed before any flood, in millimeters. `bedding` is how much sand is under
 // each cell's rock, so that any more is on top of it.
 pub type Erosion {
@@ -34,16 +37,15 @@ pub type Erosion {
   pub readonly strengths: List<Strength>,
   stones_per_sand: List<F32>,
   bedding: List<Count>,
-  inlet: List<Move>,
+  inlet: List<Supply>,
   sweeps: u32 = 0,
 } where strengths.size == grid.cell_count
 
 pub fn Erosion.new(bed: Bed) -> Erosion {
-  var inlet = List<Move>()
+  var inlet = List<Supply>()
   for row in 0..grid.rows {
-    from = grid.cell_at(0, row)
     for grain in [Grain.sand, :gravel] {
-      inlet.push(Move { grain, from, heading: :downstream, count: bed.count(grain, from) })
+      inlet.push(Supply { grain, row, count: bed.count(grain, grid.cell_at(0, row)) })
     }
   }
 
@@ -109,7 +111,7 @@ pub fn Erosion.sweep(edit self, edit bed: Bed, water: Water, bridges: [Bridge], 
   @strengths = @measure_pull(bed, water, bridges).strengths()
   bed.wash(@propose(bed, water, haste), @strengths)
   for supply in @inlet {
-    bed.feed(supply.grain, grid.row_of(supply.from), supply.count, @strengths[supply.from])
+    bed.feed(supply.grain, supply.row, supply.count, @strengths[grid.cell_at(0, supply.row)])
   }
 
   // Rock settles as the sand goes from under it, and doesn't come up again.

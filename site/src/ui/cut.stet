@@ -24,7 +24,7 @@ pub view Cut() {
       on.mount={game.mount(:section, element)}
       on.pointermove={tools.hover(if event.touch { none } else { place_of(event) })}
       on.pointerleave={tools.hover(none)}
-      on.pointerup={tools.use_at(place_of(event))}
+      on.pointerup={if event.button == 0 { tools.use_at(place_of(event)) }}
     ></canvas>
     for gauge in game.latest.gauges_at(lookout.chosen) key gauge.row { <Label gauge={gauge}/> }
   </div>
