@@ -23,7 +23,8 @@ The proofs take the flow's strength as it's given. Working that out from the wat
 - water speeds up through the gaps, and stays stable in the great flood with the river choked by piers;
 - a flood digs at a pier and leaves stones as armor, and the hole then fills;
 - a load of rock saves a pier that would have fallen, and deepens the digging behind it;
-- the picture shows the water, land, bridges, rock, carts, foam, wrecks, the lasting layer and the cut, and the page's figures and controls are right.
+- the picture shows the water, land, bridges, rock, carts, foam, wrecks, the lasting layer and the cut;
+- the tools, the map, the pace buttons and the main keys work, and the ledger's columns add up.
 
 Nothing about the picture is proved. The rain, the flecks on the water and the pebbles in the view from above have only been looked at. It has been run on a software GPU, and not on a real one.
 
