@@ -1,5 +1,5 @@
 # Seven Bridges in Flood
-A sandy river runs past seven crossings, drawn in the browser by WebGPU. Every minute and a half a flood comes down it, digs around the bridges' piers, and fills the holes again as it falls. The floods grow until the seventh, and then go on in any size. Try to keep all seven bridges up.
+A sandy river runs past seven crossings, drawn in the browser by WebGPU. Every minute and a half a flood comes down it, digs around the bridges' piers, and fills the holes again as it falls. The first seven rise from 3.2 m to 4.8 m, though the third and the fifth are each lower than the one before. Then they go on in any size from 3.5 m to 5 m. Try to keep all seven bridges up.
 
 - **Set piers** by clicking the river, close enough together to carry the deck. Until you move one, the county's masons set them evenly, so you can also just watch.
 - **Tip rock** at a pier's upstream nose, or press its label in the cut across the river. That pushes the digging out beside the pier and behind it. You get 72 boulders, and 24 more after each flood. In a flood, tipping rock is the only work that can be done. At low water you can lift it out again.
@@ -20,7 +20,7 @@ These are proved.
 - **The record of the digging lasts.** It's never above the bed, and no step of the river raises it.
 
 The proofs take the flow's strength as it's given. Working that out from the water is only tested, and so is the fact that grains do move and bridges do get inspected. Tests also show that:
-- water speeds up through the gaps, and stays stable in the great flood with the river choked by piers;
+- water speeds up through the gaps, and stays stable all through a flood of 4.8 m or 5 m, with the river choked by piers;
 - a flood digs at a pier and leaves stones as armor, and the hole then fills;
 - a load of rock saves a pier that would have fallen, and deepens the digging behind it;
 - the picture shows the water, land, bridges, rock, carts, foam, wrecks, the lasting layer and the cut;

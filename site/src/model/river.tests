@@ -80,18 +80,59 @@ test "at low water the sand creeps along, and the stones lie still" {
   expect river.bed.layer(:gravel).counts == before.layer(:gravel).counts
 }
 
+// Sums that are blowing up make a cell's depth swing up and down at every step, long before it's
+// too large. `swings` is how many steps in a row each cell has done that for.
+data Jitter { changes: List<F32>, swings: List<Int> }
+
+// Returns the longest run of swings that's still going.
+fn Jitter.watch(edit self, before: [F32], after: [F32]) -> Int {
+  var longest = 0
+  for cell in 0..grid.cell_count {
+    change = after[cell] - before[cell]
+    is_swing = change * @changes[cell] < 0 and change.abs() > 0.05
+    @swings[cell] = if is_swing { @swings[cell] + 1 } else { 0 }
+    @changes[cell] = change
+    longest = max(longest, @swings[cell])
+  }
+
+  longest
+}
+
 test "the highest floods can't wreck the water's sums, however the river is choked" {
-  set_time_limit(5m)
+  set_time_limit(8m)
+  (floods_past, crest) = each((6, F32(4.8)), (341, F32(5)))
   var river = River()
   for site in Crossing.all {
     for row in site.north..site.south { river.set_pier(site, row) }
   }
 
   for _ in 0..6 { river.drop_rock(vec2(F32(Crossing.narrows.column) - 3, 31)) }
-  river.weather = Weather { floods_past: 6, clock: 0 }
-  expect not run(edit river, 30).is_empty()
-  for cell in 0..grid.cell_count {
-    expect 0 <= river.water.depth[cell] < 13 and river.water.velocity(cell).is_finite()
+  river.weather = Weather { floods_past, clock: 0 }
+  expect river.weather.crest().is_near(crest, 0.002)
+
+  var jitter = Jitter {
+    changes: List.filled(grid.cell_count, 0),
+    swings: List.filled(grid.cell_count, 0),
+  }
+
+  var piers_lost = 0
+  while river.weather.is_flooding() {
+    before = copy river.water.depth
+    piers_lost += river.step().size
+    expect jitter.watch(before, river.water.depth) < 8
+    expect river.water.depth.all(depth => 0 <= depth < 13)
+  }
+
+  expect piers_lost > 0
+
+  // The last of the flood takes a few seconds to drain, and then the river is back at low water.
+  _ = run(edit river, 10)
+  for cell in 0..grid.cell_count { expect river.water.velocity(cell).length() < 3 }
+  for site in Crossing.all {
+    deepest = grid.cells_within(site.column + 20, 0, 1, 56).min_by(cell => river.bed.level(cell))
+      else panic("a column has cells")
+
+    expect river.water.surface(deepest).is_near(weather.low_stage, 0.5)
   }
 }
 

@@ -4,7 +4,8 @@ import ./grid
 
 pub const low_stage: F32 = 1
 
-// The floods grow, until the seventh is the great one. After that they come in any size.
+// The floods mostly grow, with a respite at the third and the fifth, and the seventh is the great
+// one. After that they come in any size from 3.5 to 5 meters.
 const first_crests: [F32; 7] = [3.2, 3.6, 3.4, 4, 3.8, 4.3, 4.8]
 
 const first_calm_seconds: F32 = 30
@@ -35,6 +36,9 @@ pub fn Weather.is_flooding(self) -> Bool { @clock >= 0 }
 
 // The height of this flood, or of the next one if the river is calm.
 pub fn Weather.crest(self) -> F32 {
+  // The water's stability is tested up to this height.
+  claim 3 < result <= 5
+
   first_crests.get(@floods_past) else mix(3.5, 5, shading.random(@floods_past))
 }
 

@@ -22,3 +22,19 @@ test "asking for a flood doesn't restart one that has begun" {
 test "no flood is higher than five meters" (floods_past: u32) {
   expect 3 < Weather { floods_past }.crest() <= 5
 }
+
+test "the first seven floods are the same in every game, and the later ones vary" {
+  crests = List.filled_by(400, floods_past => Weather { floods_past }.crest())
+  expect crests[..7] == [3.2, 3.6, 3.4, 4, 3.8, 4.3, 4.8]
+  expect crests[7..].all(crest => 3.5 <= crest <= 5)
+  expect crests[7..].any(crest => crest < 3.6) and crests[7..].any(crest => crest > 4.99)
+}
+
+test "a flood comes every 93 seconds" {
+  var weather = Weather {}, passed_at = List<Int>()
+  for second in 1..=300 {
+    if weather.step(1) { passed_at.push(second) }
+  }
+
+  expect passed_at == [78, 171, 264] and weather.floods_past == 3
+}
