@@ -1,6 +1,7 @@
 // The riverbed, in whole numbers. The current proposes moves, and the bed decides which happen.
 import ./grid { Cell, Heading, Row }
 import ./layer { Count, Layer }
+import ./rules
 
 // How hard the flow pulls at the bed, as the speed of smooth water that would pull as hard, in
 // centimeters a second.
@@ -20,6 +21,9 @@ pub type Floor = Int where -100_000 <= it <= 100_000
 
 pub data Move { grain: Grain, from: Cell, heading: Heading, count: Count }
 
+// The river upstream keeps the first cell of a row stocked with `count` of such a grain.
+pub data Supply { grain: Grain, row: Row, count: Count } where grain != :rock
+
 // `floor` is the clay under the grains, which no flood can dig. `deepest` is the lowest that each
 // cell has ever been. `yard` is the player's rock, out of all that has been `quarried`.
 pub type Bed {
@@ -33,10 +37,15 @@ pub type Bed {
   // Every boulder from the quarry is in the yard, in the river, or past the downstream edge.
   claim @quarried
     == @yard + @layers[Int(Grain.rock)].counts.sum() + @layers[Int(Grain.rock)].went_out
+  claim every method {
+    rules.records_the_digging(old self, self) and @floor == old @floor
+  }
 
 pub fn Bed.new(take floor: List<Floor>, take sand: List<Count>, take gravel: List<Count>) -> Bed {
   require floor.size == grid.cell_count
   require sand.size == grid.cell_count and gravel.size == grid.cell_count
+
+  claim every cell: Cell { result.deepest[cell] == result.level(cell) }
 
   layers = [Layer(sand), Layer(gravel), Layer(List.filled(grid.cell_count, 0))]
   deepest = List.filled_by(grid.cell_count, cell => level_of(floor, layers, cell))
@@ -44,6 +53,10 @@ pub fn Bed.new(take floor: List<Floor>, take sand: List<Count>, take gravel: Lis
 }
 
 fn level_of(floor: [Floor], layers: [Layer; 3], cell: Cell) -> Level {
+  require floor.size == grid.cell_count
+
+  claim never panics
+
   floor[cell]
     + layers[Int(Grain.sand)].counts[cell] * Grain.sand.millimeters
     + layers[Int(Grain.gravel)].counts[cell] * Grain.gravel.millimeters
@@ -56,26 +69,14 @@ pub fn Bed.layer(self, grain: Grain) -> read Layer { @layers[Int(grain)] }
 
 pub fn Bed.count(self, grain: Grain, cell: Cell) -> Count { @layers[Int(grain)].counts[cell] }
 
-// Makes those of the moves that the flow is strong enough for, and records how deep they dug.
-pub fn Bed.wash(edit self, moves: [Move], strengths: [Strength]) {
+// Makes those of the moves that the flow is strong enough for, restocks the upstream edge where
+// it's strong enough for that, and records how deep the bed is left.
+pub fn Bed.wash(edit self, moves: [Move], strengths: [Strength], inlet: [Supply] = []) {
   require strengths.size == grid.cell_count
 
-  // No grain leaves a cell where the flow is too weak for its size.
-  claim every grain: Grain {
-    every cell: Cell {
-      strengths[cell] >= grain.threshold or @count(grain, cell) >= (old self).count(grain, cell)
-    }
-  }
-
-  // A grain arrives only from the cell next door, and only if the flow there was strong enough.
-  claim every grain: Grain {
-    every cell: Cell {
-      @count(grain, cell) <= (old self).count(grain, cell) or is_supplied(cell, grain, strengths)
-    }
-  }
-
-  claim every cell: Cell { @deepest[cell] == min((old @deepest)[cell], @level(cell)) }
-  claim every grain: Grain { @layer(grain).came_in == (old self).layer(grain).came_in }
+  claim rules.leaves_only_in_strong_flow(old self, self, strengths)
+  claim rules.arrives_only_in_strong_flow(old self, self, strengths)
+  claim @layer(:rock).came_in == (old self).layer(:rock).came_in
 
   for move in moves {
     if strengths[move.from] >= move.grain.threshold {
@@ -83,28 +84,16 @@ pub fn Bed.wash(edit self, moves: [Move], strengths: [Strength]) {
     }
   }
 
+  for supply in inlet {
+    cell = grid.cell_at(0, supply.row)
+    edit grains = @layers[Int(supply.grain)]
+    if strengths[cell] >= supply.grain.threshold and supply.count > grains.counts[cell] {
+      grains.exchange(cell, supply.count)
+    }
+  }
+
   for cell in 0..grid.cell_count {
     @deepest[cell] = min(@deepest[cell], level_of(@floor, @layers, cell))
-  }
-}
-
-// Whether any of the four cells around this one has flow that can move such a grain.
-pub spec fn is_supplied(cell: Cell, grain: Grain, strengths: [Strength]) -> Bool {
-  any from in 0..strengths.size {
-    strengths[from] >= grain.threshold and grid.are_adjacent(from, cell)
-  }
-}
-
-// Brings grains over the upstream edge until the first cell of this row has `count` of them, if the
-// flow there is strong enough.
-pub fn Bed.feed(edit self, grain: Grain, row: Row, count: Count, strength: Strength) {
-  require grain != :rock
-
-  claim strength >= grain.threshold or identical(self, old self)
-
-  cell = grid.cell_at(0, row)
-  if strength >= grain.threshold and count > @count(grain, cell) {
-    @layers[Int(grain)].exchange(cell, count)
   }
 }
 

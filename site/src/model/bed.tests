@@ -33,8 +33,6 @@ test "a cell can't give up more than it has" {
 
 test "grains are counted in at the upstream edge and out at the downstream one" {
   var bed = flat_bed()
-  bed.feed(:sand, 3, 1070, 100)
-  bed.feed(:gravel, 3, 170, 100)
   bed.wash(
     [
       Move { grain: :sand, from: cell_at(grid.columns - 1, 3), heading: :downstream, count: 20 },
@@ -42,6 +40,10 @@ test "grains are counted in at the upstream edge and out at the downstream one" 
       Move { grain: :sand, from: cell_at(8, 0), heading: :north, count: 5 },
     ],
     flow_of(100),
+    inlet: [
+      Supply { grain: :sand, row: 3, count: 1070 },
+      Supply { grain: :gravel, row: 3, count: 170 },
+    ],
   )
 
   sand = bed.layer(:sand)
@@ -55,4 +57,27 @@ test "a hole that has filled again is still on record" {
   bed.wash([Move { grain: :sand, from: hole, heading: :north, count: 700 }], flow_of(100))
   bed.wash([Move { grain: :sand, from: heap, heading: :south, count: 700 }], flow_of(100))
   expect (bed.level(hole), bed.deepest[hole], bed.deepest[heap]) == (0, -700, 0)
+}
+
+test "sand that passes through the upstream edge leaves no record of digging there" {
+  var bed = flat_bed()
+  bed.wash([Move { grain: :sand, from: 0, heading: :downstream, count: 90 }], flow_of(100), inlet: [
+    Supply { grain: :sand, row: 0, count: 1000 },
+  ])
+
+  expect (bed.level(0), bed.deepest[0], bed.level(1)) == (0, 0, 90)
+}
+
+// The claims go by `level` and `threshold`, so they'd share a mistake in either.
+test "each size of grain has its own height, and needs its own flow" {
+  var bed = Bed(
+    List.filled(grid.cell_count, -7000),
+    List.filled(grid.cell_count, 3),
+    List.filled(grid.cell_count, 10),
+  )
+
+  bed.quarry(2)
+  for _ in 0..2 { bed.drop_boulder(5) }
+  expect (bed.level(4), bed.level(5)) == (-6957, -6657)
+  expect Grain.all.map(grain => grain.threshold) == [55, 230, 520]
 }

@@ -1,11 +1,12 @@
 // Works out how many grains the flow would carry from each cell, and which way. These are only
 // proposals, so no mistake here can lose a grain, or move one that the flow is too weak for.
 import shading { saturate, smoothstep }
-import ./bed { Bed, Grain, Move, Strength, is_supplied }
+import ./bed { Bed, Grain, Move, Strength, Supply }
 import ./bridge { Bridge }
-import ./grid { Cell, Heading, Row }
+import ./grid { Cell, Heading }
 import ./layer { Count }
 import ./pull { Pull }
+import ./rules
 import ./water { Water }
 
 // The millimeters of a grain that leave a cell in one sweep, for each unit by which the square of
@@ -27,11 +28,9 @@ const boulders_to_pave: F32 = 2
 // This many millimeters of sand bury a paving of rock.
 const burial: F32 = 350
 
-// The river upstream keeps the first cell of each row stocked as it was at first.
-data Supply { grain: Grain, row: Row, count: Count }
-
 // `first_levels` is the bed before any flood, in millimeters. `bedding` is how much sand is under
-// each cell's rock, so that any more is on top of it.
+// each cell's rock, so that any more is on top of it. `inlet` keeps the upstream edge as it was at
+// first.
 pub type Erosion {
   pub readonly first_levels: List<F32>,
   pub readonly strengths: List<Strength>,
@@ -91,28 +90,13 @@ pub fn Erosion.rock_cover(self, bed: Bed, cell: Cell) -> F32 {
 // Lets the flow work on the bed for one sweep, which does the work of `haste` of them.
 pub fn Erosion.sweep(edit self, edit bed: Bed, water: Water, bridges: [Bridge], haste: F32) {
   // These carry the bed's rules up to River.step. `strengths` is the flow that this sweep went by.
-  claim every grain: Grain {
-    every cell: Cell {
-      @strengths[cell] >= grain.threshold or bed.count(grain, cell) >= (old bed).count(grain, cell)
-    }
-  }
-
-  claim every grain: Grain {
-    every cell: Cell {
-      bed.count(grain, cell) <= (old bed).count(grain, cell)
-        or grid.column_of(cell) == 0
-        or is_supplied(cell, grain, @strengths)
-    }
-  }
-
-  claim every cell: Cell { bed.deepest[cell] <= (old bed.deepest)[cell] }
+  claim rules.leaves_only_in_strong_flow(old bed, bed, @strengths)
+  claim rules.arrives_only_in_strong_flow(old bed, bed, @strengths)
+  claim rules.records_the_digging(old bed, bed)
 
   @sweeps = @sweeps +% 1
   @strengths = @measure_pull(bed, water, bridges).strengths()
-  bed.wash(@propose(bed, water, haste), @strengths)
-  for supply in @inlet {
-    bed.feed(supply.grain, supply.row, supply.count, @strengths[grid.cell_at(0, supply.row)])
-  }
+  bed.wash(@propose(bed, water, haste), @strengths, inlet: @inlet)
 
   // Rock settles as the sand goes from under it, and doesn't come up again.
   for cell in 0..grid.cell_count {

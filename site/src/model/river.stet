@@ -1,11 +1,12 @@
 // The whole river: its weather, water, bed and bridges, moved on together.
 import shading { Vec2 }
-import ./bed { Bed, Grain }
+import ./bed { Bed }
 import ./bridge { Bridge, Pier, PierRow }
 import ./crossing { Crossing }
 import ./erosion { Erosion }
 import ./grid { Cell }
 import ./riprap
+import ./rules
 import ./valley
 import ./water { Water }
 import ./weather { Weather }
@@ -79,22 +80,9 @@ pub fn River.lift_rock(edit self, at: Vec2) -> ignorable Int {
 
 // Moves the river on by `step_seconds`, and returns the piers that fell.
 pub fn River.step(edit self) -> List<Collapse> {
-  // No grain leaves a cell where the flow is too weak for its size.
-  claim every grain: Grain {
-    every cell: Cell {
-      @erosion.strengths[cell] >= grain.threshold
-        or @bed.count(grain, cell) >= (old @bed).count(grain, cell)
-    }
-  }
-
-  // A grain arrives only over the upstream edge, or from next door in flow that can move it.
-  claim every grain: Grain {
-    every cell: Cell {
-      @bed.count(grain, cell) <= (old @bed).count(grain, cell)
-        or grid.column_of(cell) == 0
-        or bed.is_supplied(cell, grain, @erosion.strengths)
-    }
-  }
+  claim rules.leaves_only_in_strong_flow(old @bed, @bed, @erosion.strengths)
+  claim rules.arrives_only_in_strong_flow(old @bed, @bed, @erosion.strengths)
+  claim rules.records_the_digging(old @bed, @bed)
 
   // A pier is lost only if the bed beside it is below its footing.
   claim every k, before in old @bridges {
@@ -102,9 +90,6 @@ pub fn River.step(edit self) -> List<Collapse> {
       @bridges[k].piers.has(pier) or bridge.is_undermined(pier, before.site, @bed)
     }
   }
-
-  // The record of the deepest digging never fades.
-  claim every cell: Cell { @bed.deepest[cell] <= (old @bed.deepest)[cell] }
 
   if @weather.step(step_seconds) { @bed.quarry(boulders_after_a_flood) }
   @water.step(List.filled_by(grid.columns, column => @weather.stage(F32(column))))

@@ -1,0 +1,41 @@
+// The rules about how the bed may change, each stated once. The bed proves them, and each caller up
+// to world.stet claims them again. `before` and `after` are the bed at the two ends of a change, and
+// `strengths` is the flow that it went by.
+import ./bed { Bed, Grain, Strength }
+import ./grid { Cell }
+
+// No grain leaves a cell where the flow is too weak for its size.
+pub spec fn leaves_only_in_strong_flow(before: Bed, after: Bed, strengths: [Strength]) -> Bool {
+  every grain: Grain {
+    every cell: Cell {
+      is_strong(cell, grain, strengths) or after.count(grain, cell) >= before.count(grain, cell)
+    }
+  }
+}
+
+// A grain arrives only from next door, or over the upstream edge, and only in flow that can move it.
+pub spec fn arrives_only_in_strong_flow(before: Bed, after: Bed, strengths: [Strength]) -> Bool {
+  every grain: Grain {
+    every cell: Cell {
+      after.count(grain, cell) <= before.count(grain, cell)
+        or is_supplied(cell, grain, strengths)
+        or (grain != :rock and grid.column_of(cell) == 0 and is_strong(cell, grain, strengths))
+    }
+  }
+}
+
+// The record deepens to where the bed is now, and no further, and it never fades.
+pub spec fn records_the_digging(before: Bed, after: Bed) -> Bool {
+  every cell: Cell { after.deepest[cell] == min(before.deepest[cell], after.level(cell)) }
+}
+
+pub spec fn is_strong(cell: Int, grain: Grain, strengths: [Strength]) -> Bool {
+  0 <= cell < strengths.size and strengths[cell] >= grain.threshold
+}
+
+// Whether any of the four cells around this one has flow that can move such a grain.
+pub spec fn is_supplied(cell: Cell, grain: Grain, strengths: [Strength]) -> Bool {
+  any from in 0..strengths.size {
+    strengths[from] >= grain.threshold and grid.are_adjacent(from, cell)
+  }
+}
