@@ -37,6 +37,7 @@ pub type Bed {
   // Every boulder from the quarry is in the yard, in the river, or past the downstream edge.
   claim @quarried
     == @yard + @layers[Int(Grain.rock)].counts.sum() + @layers[Int(Grain.rock)].went_out
+  claim every grain: Grain { (@layers[Int(grain)].source == :yard) == (grain == :rock) }
   claim every method {
     rules.records_the_digging(old self, self) and @floor == old @floor
   }
@@ -47,7 +48,11 @@ pub fn Bed.new(take floor: List<Floor>, take sand: List<Count>, take gravel: Lis
 
   claim every cell: Cell { result.deepest[cell] == result.level(cell) }
 
-  layers = [Layer(sand), Layer(gravel), Layer(List.filled(grid.cell_count, 0))]
+  layers = [
+    Layer(:upstream, sand),
+    Layer(:upstream, gravel),
+    Layer(:yard, List.filled(grid.cell_count, 0)),
+  ]
   deepest = List.filled_by(grid.cell_count, cell => level_of(floor, layers, cell))
   Bed { floor, layers, deepest }
 }
@@ -76,7 +81,7 @@ pub fn Bed.wash(edit self, moves: [Move], strengths: [Strength], inlet: [Supply]
 
   claim rules.leaves_only_in_strong_flow(old self, self, strengths)
   claim rules.arrives_only_in_strong_flow(old self, self, strengths)
-  claim @layer(:rock).came_in == (old self).layer(:rock).came_in
+  claim rules.crosses_only_at_the_edges(old self, self, strengths)
 
   for move in moves {
     if strengths[move.from] >= move.grain.threshold {

@@ -81,3 +81,60 @@ test "each size of grain has its own height, and needs its own flow" {
   expect (bed.level(4), bed.level(5)) == (-6957, -6657)
   expect Grain.all.map(grain => grain.threshold) == [55, 230, 520]
 }
+
+// The moves are crowded into the grid's four corners, so that they meet each other and every edge.
+type Near = Int where 0 <= it < 4
+data Try { grain: Grain, x: Near, y: Near, heading: Heading, count: u16 }
+type Tries = List<Try> where it.size <= 30
+
+const near_columns = [0, 1, grid.columns - 2, grid.columns - 1]
+const near_rows = [0, 1, grid.rows - 2, grid.rows - 1]
+
+// The claims would all hold of a bed that never moved, so this says just what does happen.
+test "a wash agrees with a plain count" (tries: Tries, flows: [[Strength; 4]; 4], stock: u16) {
+  var bed = flat_bed(), strengths = flow_of(0)
+  bed.quarry(16)
+  for y in 0..4 {
+    for x in 0..4 {
+      bed.drop_boulder(cell_at(near_columns[x], near_rows[y]))
+      strengths[cell_at(near_columns[x], near_rows[y])] = flows[y][x]
+    }
+  }
+
+  before = copy bed
+  moves = tries.map(t => Move {
+    grain: t.grain,
+    from: cell_at(near_columns[t.x], near_rows[t.y]),
+    heading: t.heading,
+    count: t.count,
+  })
+
+  bed.wash(moves, strengths, inlet: [Supply { grain: :gravel, row: 1, count: stock }])
+  for grain in Grain.all {
+    var counts: List<Int> = before.layer(grain).counts.map(count => Int(count))
+    var came_in = before.layer(grain).came_in, went_out = 0
+    for t in tries.filter(t => t.grain == grain and flows[t.y][t.x] >= grain.threshold) {
+      (x, y) = (near_columns[t.x], near_rows[t.y])
+      (to_x, to_y) = match t.heading {
+        :downstream => (x + 1, y)
+        :upstream => (x - 1, y)
+        :north => (x, y - 1)
+        :south => (x, y + 1)
+      }
+
+      if to_x < 0 or to_y < 0 or to_y == 56 { continue }
+      moved = min(Int(t.count), counts[y * 464 + x])
+      counts[y * 464 + x] -= moved
+      if to_x == 464 { went_out += moved } else { counts[to_y * 464 + to_x] += moved }
+    }
+
+    if grain == :gravel and flows[1][0] >= 230 and stock > counts[464] {
+      came_in += stock - counts[464]
+      counts[464] = stock
+    }
+
+    grains = bed.layer(grain)
+    expect grains.counts.map(count => Int(count)) == counts
+    expect (grains.came_in, grains.went_out) == (came_in, went_out)
+  }
+}

@@ -92,6 +92,7 @@ pub fn Erosion.sweep(edit self, edit bed: Bed, water: Water, bridges: [Bridge], 
   // These carry the bed's rules up to River.step. `strengths` is the flow that this sweep went by.
   claim rules.leaves_only_in_strong_flow(old bed, bed, @strengths)
   claim rules.arrives_only_in_strong_flow(old bed, bed, @strengths)
+  claim rules.crosses_only_at_the_edges(old bed, bed, @strengths)
   claim rules.records_the_digging(old bed, bed)
 
   @sweeps = @sweeps +% 1

@@ -5,6 +5,7 @@ import ./bridge { Bridge, Pier, PierRow }
 import ./crossing { Crossing }
 import ./erosion { Erosion }
 import ./grid { Cell }
+import ./layer { Layer }
 import ./riprap
 import ./rules
 import ./valley
@@ -82,7 +83,11 @@ pub fn River.lift_rock(edit self, at: Vec2) -> ignorable Int {
 pub fn River.step(edit self) -> List<Collapse> {
   claim rules.leaves_only_in_strong_flow(old @bed, @bed, @erosion.strengths)
   claim rules.arrives_only_in_strong_flow(old @bed, @bed, @erosion.strengths)
+  claim rules.crosses_only_at_the_edges(old @bed, @bed, @erosion.strengths)
   claim rules.records_the_digging(old @bed, @bed)
+
+  // Whatever is booked as coming in is put in the first column.
+  claim before Layer.exchange(_, cell, _) { grid.column_of(cell) == 0 }
 
   // A pier is lost only if the bed beside it is below its footing.
   claim every k, before in old @bridges {

@@ -24,6 +24,19 @@ pub spec fn arrives_only_in_strong_flow(before: Bed, after: Bed, strengths: [Str
   }
 }
 
+// Sand and stones are counted in only if the flow at the upstream edge can bring them, and grains are
+// counted out only if the flow at the downstream edge can take them. The river brings no boulders.
+pub spec fn crosses_only_at_the_edges(before: Bed, after: Bed, strengths: [Strength]) -> Bool {
+  every grain: Grain {
+    (was, now) = (before.layer(grain), after.layer(grain))
+    now.at_first == was.at_first
+      and now.came_in >= was.came_in
+      and now.went_out >= was.went_out
+      and (now.came_in == was.came_in or (grain != :rock and is_strong_in(0, grain, strengths)))
+      and (now.went_out == was.went_out or is_strong_in(grid.columns - 1, grain, strengths))
+  }
+}
+
 // The record deepens to where the bed is now, and no further, and it never fades.
 pub spec fn records_the_digging(before: Bed, after: Bed) -> Bool {
   every cell: Cell { after.deepest[cell] == min(before.deepest[cell], after.level(cell)) }
@@ -31,6 +44,10 @@ pub spec fn records_the_digging(before: Bed, after: Bed) -> Bool {
 
 pub spec fn is_strong(cell: Int, grain: Grain, strengths: [Strength]) -> Bool {
   0 <= cell < strengths.size and strengths[cell] >= grain.threshold
+}
+
+pub spec fn is_strong_in(column: Int, grain: Grain, strengths: [Strength]) -> Bool {
+  any cell: Cell { grid.column_of(cell) == column and is_strong(cell, grain, strengths) }
 }
 
 // Whether any of the four cells around this one has flow that can move such a grain.
