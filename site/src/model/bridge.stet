@@ -51,6 +51,16 @@ pub spec fn is_undermined(pier: Pier, site: Crossing, bed: Bed) -> Bool {
   }
 }
 
+pub spec fn undermined(bridge: Bridge, bed: Bed) -> [Pier] {
+  bridge.piers.filter(pier => is_undermined(pier, bridge.site, bed))
+}
+
+pub fn Bridge.is_sound(self, bed: Bed) -> Bool {
+  claim result == every pier in @piers { not is_undermined(pier, @site, bed) }
+
+  @piers.all(pier => lowest_bed(bed, @site, pier.row) >= pier.footing)
+}
+
 pub fn Bridge.has_room_at(self, row: PierRow) -> Bool {
   @site.north + closest_supports <= row <= @site.south - closest_supports
     and @piers.all(pier => (pier.row - row).abs() >= closest_supports)
@@ -76,7 +86,7 @@ pub fn Bridge.remove_pier(edit self, row: PierRow) { @piers.retain(pier => pier.
 pub fn Bridge.inspect(edit self, bed: Bed) -> List<Pier> {
   // A pier fails when the bed drops below its footing, and at no other time.
   claim every pier in old @piers { @piers.has(pier) == not is_undermined(pier, @site, bed) }
-  claim every pier in old @piers { result.has(pier) == is_undermined(pier, @site, bed) }
+  claim result == undermined(old self, bed)
   claim every pier in @piers { (old @piers).has(pier) }
   claim @site == old @site
 

@@ -25,7 +25,6 @@ pub const boulders_after_a_flood = 2 * riprap.boulders_in_a_load
 
 pub data Collapse { site: Crossing, pier: Pier }
 
-// There's a bridge for each crossing, in the same order.
 pub type River {
   pub readonly weather: Weather = Weather {},
   pub readonly bed: Bed,
@@ -34,6 +33,8 @@ pub type River {
   pub readonly bridges: List<Bridge>,
   steps: Int = 0,
 } where bridges.size == 7
+  // There's a bridge for each crossing, in the same order.
+  claim every k, standing in @bridges { Int(standing.site) == k }
 
 pub fn River.new() -> River {
   var first_bed = valley.first_bed()
@@ -89,25 +90,40 @@ pub fn River.step(edit self) -> List<Collapse> {
   // Whatever is booked as coming in is put in the first column.
   claim before Layer.exchange(_, cell, _) { grid.column_of(cell) == 0 }
 
-  // A pier is lost only if the bed beside it is below its footing.
-  claim every k, before in old @bridges {
-    every pier in before.piers {
-      @bridges[k].piers.has(pier) or bridge.is_undermined(pier, before.site, @bed)
-    }
+  claim rules.fells_the_undermined(old @bridges, @bridges, @bed)
+  claim result == falls(old @bridges, @bed)
+
+  // The river can't hide a hole that was already under a pier.
+  claim if rules.has_undermined_pier(old @bridges, old @bed) {
+    rules.has_same_grains(old @bed, @bed)
   }
 
   if @weather.step(step_seconds) { @bed.quarry(boulders_after_a_flood) }
   @water.step(List.filled_by(grid.columns, column => @weather.stage(F32(column))))
-  @steps += 1
-  if @steps % steps_per_sweep != 0 { return [] }
 
-  @erosion.sweep(edit @bed, @water, @bridges, @weather.haste())
+  // Lifting rock can undermine a pier too, and it has to fall before the river fills the hole.
+  if @bridges.all(standing => standing.is_sound(@bed)) {
+    @steps += 1
+    if @steps % steps_per_sweep != 0 { return [] }
+    @erosion.sweep(edit @bed, @water, @bridges, @weather.haste())
+  }
+
   collapses = @inspect_bridges()
   @show_water_the_ground()
   collapses
 }
 
+// Each undermined pier once, from upstream to downstream and from north to south.
+pub spec fn falls(bridges: [Bridge], bed: Bed) -> [Collapse] {
+  bridges.flat_map(standing => {
+    bridge.undermined(standing, bed).map(pier => Collapse { site: standing.site, pier })
+  })
+}
+
 fn River.inspect_bridges(edit self) -> List<Collapse> {
+  claim rules.fells_the_undermined(old @bridges, @bridges, @bed)
+  claim result == falls(old @bridges, @bed)
+
   var collapses = List<Collapse>()
   for edit bridge in @bridges {
     for pier in bridge.inspect(@bed) { collapses.push(Collapse { site: bridge.site, pier }) }

@@ -1,4 +1,5 @@
 import shading { vec2 }
+import ./bed { Move, flow_of }
 
 pub fn with_bridges(sites: [Crossing]) -> River {
   var built = River()
@@ -143,4 +144,27 @@ test "in a flood, rock can be dropped but not lifted, and piers can't be touched
   expect not river.set_pier(:bend, 20)
   river.remove_pier(:ford, 22)
   expect river.bridge(:ford).is_open()
+}
+
+// Leaves Miller's Ford's middle pier a millimeter short of sand at its nose, so that only a boulder
+// holds it up. Returns where that is.
+pub fn prop_up_a_pier(edit river: River) -> Vec2 {
+  pier = river.bridge(:ford).piers[1]
+  nose = grid.cell_at(Crossing.ford.column - 3, pier.row)
+  count = river.bed.level(nose) - pier.footing + 1
+  river.bed.drop_boulder(nose)
+  river.bed.wash([Move { grain: :sand, from: nose, heading: :upstream, count }], flow_of(100))
+  valley.middle_of(nose)
+}
+
+test "a pier falls when the rock that held it up is lifted, before the river can fill the hole" {
+  var river = with_bridges([:ford])
+  for _ in 0..each(0..steps_per_sweep) { _ = river.step() }
+  pier = river.bridge(:ford).piers[1]
+  nose = prop_up_a_pier(edit river)
+  expect bridge.lowest_bed(river.bed, :ford, pier.row) == pier.footing + 149
+
+  expect river.lift_rock(nose) == 1
+  expect river.step() == [Collapse { site: :ford, pier }]
+  expect run(edit river, 1).is_empty() and not river.bridge(:ford).is_open()
 }

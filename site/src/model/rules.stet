@@ -1,7 +1,8 @@
-// The rules about how the bed may change, each stated once. The bed proves them, and each caller up
+// The rules about how the bed and the piers may change, each stated once. The bed or a bridge proves them, and each caller up
 // to world.stet claims them again. `before` and `after` are the bed at the two ends of a change, and
 // `strengths` is the flow that it went by.
 import ./bed { Bed, Grain, Strength }
+import ./bridge { Bridge, is_undermined }
 import ./grid { Cell }
 
 // No grain leaves a cell where the flow is too weak for its size.
@@ -40,6 +41,23 @@ pub spec fn crosses_only_at_the_edges(before: Bed, after: Bed, strengths: [Stren
 // The record deepens to where the bed is now, and no further, and it never fades.
 pub spec fn records_the_digging(before: Bed, after: Bed) -> Bool {
   every cell: Cell { after.deepest[cell] == min(before.deepest[cell], after.level(cell)) }
+}
+
+pub spec fn has_same_grains(before: Bed, after: Bed) -> Bool {
+  every grain: Grain { identical(after.layer(grain), before.layer(grain)) }
+}
+
+// Every undermined pier has gone, every other one is as it was, and there are no new ones.
+pub spec fn fells_the_undermined(before: [Bridge], after: [Bridge], bed: Bed) -> Bool {
+  after.size == before.size and every k, was in before {
+    after[k].site == was.site
+      and (every pier in was.piers { after[k].piers.has(pier) == not is_undermined(pier, was.site, bed) })
+      and (every pier in after[k].piers { was.piers.has(pier) })
+  }
+}
+
+pub spec fn has_undermined_pier(bridges: [Bridge], bed: Bed) -> Bool {
+  any standing in bridges { any pier in standing.piers { is_undermined(pier, standing.site, bed) } }
 }
 
 pub spec fn is_strong(cell: Int, grain: Grain, strengths: [Strength]) -> Bool {
