@@ -12,8 +12,15 @@ pub type PierRow = Int where 2 <= it <= grid.rows - 2
 // A pier is two cells wide and four long, and its base is at the level `footing`.
 pub data Pier { row: PierRow, footing: Int }
 
-// The piers are in order from north to south.
 pub data Bridge { site: Crossing, piers: List<Pier> = [] }
+
+// The piers are in order from north to south, and none crowds another or an abutment.
+pub spec fn Bridge.is_well_spaced(self) -> Bool {
+  every later, pier in @piers {
+    @site.north + closest_supports <= pier.row <= @site.south - closest_supports
+      and every earlier in 0..later { @piers[earlier].row + closest_supports <= pier.row }
+  }
+}
 
 pub fn Bridge.new(site: Crossing) -> Bridge { Bridge { site } }
 
@@ -69,18 +76,30 @@ pub fn Bridge.has_room_at(self, row: PierRow) -> Bool {
 // Sets a pier if there's room, and sinks its footing below the bed as it is today.
 pub fn Bridge.set_pier(edit self, row: PierRow, bed: Bed) -> ignorable Bool {
   claim result == (old self).has_room_at(row) and @site == old @site
+  claim if (old self).is_well_spaced() { @is_well_spaced() }
+  claim if result {
+    @piers.has(Pier { row, footing: lowest_bed(bed, @site, row) - @site.footing })
+  } else {
+    identical(self, old self)
+  }
+
   claim every pier in old @piers { @piers.has(pier) }
   claim every pier in @piers {
-    (old @piers).has(pier) or not is_undermined(pier, @site, bed)
+    (old @piers).has(pier) or (pier.row == row and not is_undermined(pier, @site, bed))
   }
 
   if not @has_room_at(row) { return false }
   pier = Pier { row, footing: lowest_bed(bed, @site, row) - @site.footing }
-  @piers.insert(@piers.count(other => other.row < row), pier)
+  @piers.insert(@piers.find_where(other => other.row > row) else @piers.size, pier)
   true
 }
 
-pub fn Bridge.remove_pier(edit self, row: PierRow) { @piers.retain(pier => pier.row != row) }
+pub fn Bridge.remove_pier(edit self, row: PierRow) {
+  claim @piers == (old @piers).filter(pier => pier.row != row) and @site == old @site
+  claim if (old self).is_well_spaced() { @is_well_spaced() }
+
+  @piers.retain(pier => pier.row != row)
+}
 
 // Brings down the piers that have been undermined, and returns them.
 pub fn Bridge.inspect(edit self, bed: Bed) -> List<Pier> {
@@ -89,6 +108,7 @@ pub fn Bridge.inspect(edit self, bed: Bed) -> List<Pier> {
   claim result == undermined(old self, bed)
   claim every pier in @piers { (old @piers).has(pier) }
   claim @site == old @site
+  claim if (old self).is_well_spaced() { @is_well_spaced() }
 
   site = @site
   fallen = @piers.filter(pier => lowest_bed(bed, site, pier.row) < pier.footing)

@@ -60,3 +60,45 @@ test "even piers open a bridge, and it needs every one of them" {
     expect not broken.is_open()
   }
 }
+
+type Place = Int where 9 <= it <= 47
+type Work = set(Place) | remove(Place)
+
+test "a bridge is open just when no stretch without a support is too long for its deck" (
+  site: Crossing,
+  jobs: List<Work>,
+) {
+  var bridge = Bridge(site), supports = Set.of([Int(site.north), Int(site.south)])
+  ground = sandy_bed()
+  for job in even_rows(site).map(row => Work.set(row)) + jobs {
+    match job {
+      :set(row) => {
+        fits = site.north < row < site.south and supports.all(other => (other - row).abs() > 3)
+        expect bridge.set_pier(row, ground) == fits
+        if fits { supports.add(row) }
+      }
+      :remove(row) => {
+        bridge.remove_pier(row)
+        if site.north < row < site.south { _ = supports.swap_remove(row) }
+      }
+    }
+
+    var stretch = 0, longest = 0
+    for row in site.north + 1..=site.south {
+      stretch += 1
+      longest = max(longest, stretch)
+      if supports.has(row) { stretch = 0 }
+    }
+
+    expect bridge.is_open() == (longest <= site.deck.longest_span)
+    expect bridge.piers.size == supports.size - 2
+  }
+}
+
+test "a hole in any cell that touches a pier brings it down" {
+  (x, y) = (Crossing.ford.column + each(-3..3), each(20..24))
+  var ground = sandy_bed(), bridge = Bridge(:ford)
+  bridge.set_pier(22, ground)
+  dig(edit ground, cell_at(x, y), 2101)
+  expect not bridge.is_sound(ground) and bridge.inspect(ground).size == 1
+}

@@ -35,6 +35,7 @@ pub type River {
 } where bridges.size == 7
   // There's a bridge for each crossing, in the same order.
   claim every k, standing in @bridges { Int(standing.site) == k }
+  claim every standing in @bridges { standing.is_well_spaced() }
 
 pub fn River.new() -> River {
   var first_bed = valley.first_bed()

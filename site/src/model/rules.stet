@@ -1,6 +1,6 @@
-// The rules about how the bed and the piers may change, each stated once. The bed or a bridge proves them, and each caller up
-// to world.stet claims them again. `before` and `after` are the bed at the two ends of a change, and
-// `strengths` is the flow that it went by.
+// The rules about how the bed and the piers may change, each stated once. The bed or a bridge
+// proves them, and each caller up to world.stet claims them again. `before` and `after` are the bed
+// at the two ends of a change, and `strengths` is the flow that it went by.
 import ./bed { Bed, Grain, Strength }
 import ./bridge { Bridge, is_undermined }
 import ./grid { Cell }
@@ -14,7 +14,8 @@ pub spec fn leaves_only_in_strong_flow(before: Bed, after: Bed, strengths: [Stre
   }
 }
 
-// A grain arrives only from next door, or over the upstream edge, and only in flow that can move it.
+// A grain arrives only from next door, or over the upstream edge, and only in flow that can move
+// it.
 pub spec fn arrives_only_in_strong_flow(before: Bed, after: Bed, strengths: [Strength]) -> Bool {
   every grain: Grain {
     every cell: Cell {
@@ -25,8 +26,9 @@ pub spec fn arrives_only_in_strong_flow(before: Bed, after: Bed, strengths: [Str
   }
 }
 
-// Sand and stones are counted in only if the flow at the upstream edge can bring them, and grains are
-// counted out only if the flow at the downstream edge can take them. The river brings no boulders.
+// Sand and stones are counted in only if the flow at the upstream edge can bring them, and grains
+// are counted out only if the flow at the downstream edge can take them. The river brings no
+// boulders.
 pub spec fn crosses_only_at_the_edges(before: Bed, after: Bed, strengths: [Strength]) -> Bool {
   every grain: Grain {
     (was, now) = (before.layer(grain), after.layer(grain))
@@ -40,7 +42,9 @@ pub spec fn crosses_only_at_the_edges(before: Bed, after: Bed, strengths: [Stren
 
 // The record deepens to where the bed is now, and no further, and it never fades.
 pub spec fn records_the_digging(before: Bed, after: Bed) -> Bool {
-  every cell: Cell { after.deepest[cell] == min(before.deepest[cell], after.level(cell)) }
+  every cell: Cell {
+    after.deepest[cell] == min(before.deepest[cell], after.level(cell))
+  }
 }
 
 pub spec fn has_same_grains(before: Bed, after: Bed) -> Bool {
@@ -51,13 +55,17 @@ pub spec fn has_same_grains(before: Bed, after: Bed) -> Bool {
 pub spec fn fells_the_undermined(before: [Bridge], after: [Bridge], bed: Bed) -> Bool {
   after.size == before.size and every k, was in before {
     after[k].site == was.site
-      and (every pier in was.piers { after[k].piers.has(pier) == not is_undermined(pier, was.site, bed) })
+      and (every pier in was.piers {
+        after[k].piers.has(pier) == not is_undermined(pier, was.site, bed)
+      })
       and (every pier in after[k].piers { was.piers.has(pier) })
   }
 }
 
 pub spec fn has_undermined_pier(bridges: [Bridge], bed: Bed) -> Bool {
-  any standing in bridges { any pier in standing.piers { is_undermined(pier, standing.site, bed) } }
+  any standing in bridges {
+    any pier in standing.piers { is_undermined(pier, standing.site, bed) }
+  }
 }
 
 pub spec fn is_strong(cell: Int, grain: Grain, strengths: [Strength]) -> Bool {
@@ -65,7 +73,9 @@ pub spec fn is_strong(cell: Int, grain: Grain, strengths: [Strength]) -> Bool {
 }
 
 pub spec fn is_strong_in(column: Int, grain: Grain, strengths: [Strength]) -> Bool {
-  any cell: Cell { grid.column_of(cell) == column and is_strong(cell, grain, strengths) }
+  any cell: Cell {
+    grid.column_of(cell) == column and is_strong(cell, grain, strengths)
+  }
 }
 
 // Whether any of the four cells around this one has flow that can move such a grain.
