@@ -26,7 +26,13 @@ pub fn Bridge.new(site: Crossing) -> Bridge { Bridge { site } }
 
 // The cells that the water has to go around.
 pub fn cells_under(site: Crossing, row: PierRow) -> List<Cell> {
+  claim every cell in result { is_under(cell, site, row) }
+
   List.filled_by(8, k => cell_at(site.column - 2 + k % 4, row - 1 + k / 4))
+}
+
+pub spec fn is_under(cell: Cell, site: Crossing, row: PierRow) -> Bool {
+  -2 <= grid.column_of(cell) - site.column < 2 and -1 <= grid.row_of(cell) - row < 1
 }
 
 pub fn Bridge.stands_on(self, cell: Cell) -> Bool {

@@ -94,6 +94,9 @@ pub fn Erosion.sweep(edit self, edit bed: Bed, water: Water, bridges: [Bridge], 
   claim rules.arrives_only_in_strong_flow(old bed, bed, @strengths)
   claim rules.crosses_only_at_the_edges(old bed, bed, @strengths)
   claim rules.records_the_digging(old bed, bed)
+  claim every cell: Cell {
+    if rules.is_slack(cell, water, bridges, old bed) { @strengths[cell] == 0 }
+  }
 
   @sweeps = @sweeps +% 1
   @strengths = @measure_pull(bed, water, bridges).strengths()
@@ -107,6 +110,10 @@ pub fn Erosion.sweep(edit self, edit bed: Bed, water: Water, bridges: [Bridge], 
 }
 
 fn Erosion.measure_pull(self, bed: Bed, water: Water, bridges: [Bridge]) -> Pull {
+  claim every cell: Cell {
+    if rules.is_slack(cell, water, bridges, bed) { result.squares[cell] == 0 }
+  }
+
   var pull = Pull(water)
   for bridge in bridges {
     for pier in bridge.piers {

@@ -22,6 +22,10 @@ pub fn row_of(cell: Cell) -> Row { cell / columns }
 
 // The cells of a rectangle, apart from any that are off the grid.
 pub fn cells_within(left: Int, top: Int, width: u8, height: u8) -> List<Cell> {
+  claim every cell in result {
+    left <= column_of(cell) < left + width and top <= row_of(cell) < top + height
+  }
+
   var cells = List<Cell>()
   for row in max(top, 0)..min(top + height, rows) {
     for column in max(left, 0)..min(left + width, columns) { cells.push(cell_at(column, row)) }

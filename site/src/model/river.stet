@@ -87,6 +87,7 @@ pub fn River.step(edit self) -> List<Collapse> {
   claim rules.arrives_only_in_strong_flow(old @bed, @bed, @erosion.strengths)
   claim rules.crosses_only_at_the_edges(old @bed, @bed, @erosion.strengths)
   claim rules.records_the_digging(old @bed, @bed)
+  claim rules.spares_slack_cells(old @bed, @bed, @water, old @bridges)
 
   // Whatever is booked as coming in is put in the first column.
   claim before Layer.exchange(_, cell, _) { grid.column_of(cell) == 0 }
@@ -134,6 +135,11 @@ fn River.inspect_bridges(edit self) -> List<Collapse> {
 }
 
 fn River.show_water_the_ground(edit self) {
+  claim every cell: Cell {
+    identical(@water.velocity(cell), (old @water).velocity(cell))
+      and (rules.is_under_a_pier(cell, @bridges) or identical(@water.depth[cell], (old @water.depth)[cell]))
+  }
+
   for cell in 0..grid.cell_count {
     @water.ground[cell] = F32(@bed.level(cell)) / 1000
     @water.roughness[cell] = 1 + @erosion.rock_cover(@bed, cell) * (rock_roughness - 1)

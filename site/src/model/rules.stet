@@ -4,6 +4,8 @@
 import ./bed { Bed, Grain, Strength }
 import ./bridge { Bridge, is_undermined }
 import ./grid { Cell }
+import ./pull
+import ./water { Water }
 
 // No grain leaves a cell where the flow is too weak for its size.
 pub spec fn leaves_only_in_strong_flow(before: Bed, after: Bed, strengths: [Strength]) -> Bool {
@@ -49,6 +51,37 @@ pub spec fn records_the_digging(before: Bed, after: Bed) -> Bool {
 
 pub spec fn has_same_grains(before: Bed, after: Bed) -> Bool {
   every grain: Grain { identical(after.layer(grain), before.layer(grain)) }
+}
+
+// A cell that's dry or in still water loses no grain. `water` is as a step leaves it, so the cells
+// under a pier that has just been set are dry by then, whatever they were when the bed moved.
+pub spec fn spares_slack_cells(before: Bed, after: Bed, water: Water, bridges: [Bridge]) -> Bool {
+  every cell: Cell {
+    if is_slack(cell, water, bridges, before) and not is_under_a_pier(cell, bridges) {
+      every grain: Grain { after.count(grain, cell) >= before.count(grain, cell) }
+    }
+  }
+}
+
+pub spec fn is_under_a_pier(cell: Cell, bridges: [Bridge]) -> Bool {
+  any standing in bridges { any pier in standing.piers { bridge.is_under(cell, standing.site, pier.row) } }
+}
+
+// Whether nothing can be pulling at a cell. The water that stops dead against a pier or a boulder
+// does pull, by its whirl, so those only count as slack if the whole river is still.
+pub spec fn is_slack(cell: Cell, water: Water, bridges: [Bridge], bed: Bed) -> Bool {
+  pull.is_dry(cell, water)
+    or pull.is_all_still(water)
+    or (pull.is_still(cell, water) and is_in_the_open(cell, bridges, bed))
+}
+
+pub spec fn is_in_the_open(cell: Cell, bridges: [Bridge], bed: Bed) -> Bool {
+  (every standing in bridges {
+    every pier in standing.piers { not pull.is_near_pier(cell, standing.site, pier) }
+  })
+    and (every rock: Cell {
+      bed.count(:rock, rock) == 0 or not pull.is_near_rock(cell, rock)
+    })
 }
 
 // Every undermined pier has gone, every other one is as it was, and there are no new ones.

@@ -34,8 +34,15 @@ pub type Water {
   spare_south: List<F32>,
   pub readonly stages: List<F32>,
 }
+  where depth.size == grid.cell_count
+    and east.size == depth.size
+    and south.size == depth.size
+    and spare_east.size == depth.size
+    and spare_south.size == depth.size
 
 pub fn Water.new(take ground: List<F32>, stage: F32) -> Water {
+  require ground.size == grid.cell_count
+
   depth = ground.map(height => max(stage - height, 0))
   still: List<F32> = List.filled(grid.cell_count, 0)
   Water {

@@ -36,3 +36,11 @@ test "the whole river follows its stage up" {
   for k in 1..=200 { run(edit water, 1 + F32(k) / 100, 1) }
   expect [3, 200, 460].all(column => water.depth[cell_at(column, 28)] > 2.5)
 }
+
+// Water of one depth, all of it going downstream at one speed.
+pub fn sheet(depth: F32, speed: F32) -> Water {
+  Water {
+    ..Water(List.filled(grid.cell_count, 0), depth),
+    east: List.filled(grid.cell_count, speed),
+  }
+}
