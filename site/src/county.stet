@@ -13,6 +13,9 @@ pub data Masons { are_hired: Bool = true, wait: F32 = first_wait }
 
 // Call this at each of the river's steps. Returns the pier that they'd set now, if any.
 pub fn Masons.step(edit self, river: River) -> Order? {
+  claim result is none or (result is some(:set_pier(_, _)) and @are_hired)
+  claim @are_hired == old @are_hired
+
   @wait = if river.weather.is_flooding() { first_wait } else { @wait - step_seconds }
   if not @are_hired or @wait > 0 { return none }
   @wait = seconds_a_pier

@@ -21,6 +21,9 @@ pub fn Logbook.new() -> Logbook { Logbook {} }
 
 // Call this after each of the river's steps.
 pub fn Logbook.watch(edit self, river: River, collapses: [Collapse]) -> List<News> {
+  claim result.filter(news => news is :fell(_))
+    == collapses.map(collapse => News.fell(collapse.site))
+
   var news = collapses.map(collapse => News.fell(collapse.site))
   if river.weather.is_flooding() {
     @crest = river.weather.crest()

@@ -6,7 +6,9 @@ import ./county { Masons }
 import ./logbook { Logbook, News }
 import ./model/bridge
 import ./model/crossing { Crossing }
+import ./model/grid { Cell }
 import ./model/river { River, step_seconds }
+import ./model/rules
 import ./orders { Order, Refusal }
 import ./profile { Sounding }
 import ./scenery { Scenery }
@@ -24,14 +26,34 @@ pub unique type World {
 
 // The first bridge is already built, as an example.
 export fn new() -> World {
+  claim result.river.bed.yard == 72
+  claim every cell: Cell {
+    result.river.bed.deepest[cell] == result.river.bed.level(cell)
+  }
+
   var world = World { river: River() }
   space_piers(edit world.river, :ford)
   world
 }
 
 export fn step(edit world: World) -> List<News> {
-  if world.masons.step(world.river) is some(order) { _ = carry_out(edit world, order) }
+  claim river.works_the_bed_by_the_rules(old world.river, world.river)
+  claim world.river.bed.yard - old world.river.bed.yard
+    == 24 * (world.river.weather.floods_past - old world.river.weather.floods_past)
+
+  // Only undermining takes a pier away, and the player is told of each fall once.
+  claim rules.keeps_just_the_sound(old world.river.bridges, world.river.bridges, world.river.bed)
+  claim not rules.has_undermined_pier(world.river.bridges, world.river.bed)
+  claim result.filter(news => news is :fell(_))
+    == river.falls(old world.river.bridges, world.river.bed).map(fall => News.fell(fall.site))
+
+  // The masons build only at low water, and only while they're hired.
+  claim if world.river.weather.is_flooding() or not old world.masons.are_hired {
+    rules.adds_no_pier(old world.river.bridges, world.river.bridges)
+  }
+
   collapses = world.river.step()
+  if world.masons.step(world.river) is some(order) { _ = carry_out(edit world, order) }
   world.commotion.step(step_seconds, collapses)
   traffic.step(
     edit world.carts,

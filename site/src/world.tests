@@ -1,3 +1,5 @@
+import ./model/river { prop_up_a_pier }
+
 fn run(edit world: World, seconds: u8) {
   for _ in 0..Int(seconds) * 60 { _ = step(edit world) }
 }
@@ -46,4 +48,21 @@ test "an order that can't be carried out says why" {
   expect obey(edit world, :lift_rock(vec2(40, 28))) == :nothing_there
   expect obey(edit world, :bring_flood) is none
   expect obey(edit world, :space_piers(:bend)) == :in_flood
+}
+
+test "a fall is told once, and the masons mend the bridge without touching the player's pier" {
+  set_time_limit(3m)
+  var world = new()
+  expect obey(edit world, :set_pier(:bend, 14)) is none
+  expect obey(edit world, :hire_masons(true)) is none
+  players = world.river.bridge(:bend).piers[0]
+  nose = prop_up_a_pier(edit world.river)
+  expect obey(edit world, :lift_rock(nose)) is none
+  expect step(edit world) == [:fell(:ford)] and step(edit world).is_empty()
+  expect open_bridges(world) == 0 and survey_of(world).commotion.wrecks.size == 1
+
+  run(edit world, 15)
+  expect open_bridges(world) == 2
+  expect world.river.bridge(:bend).piers.map(pier => pier.row) == [14, 18, 26]
+  expect world.river.bridge(:bend).piers[0] == players
 }

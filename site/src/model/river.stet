@@ -83,22 +83,16 @@ pub fn River.lift_rock(edit self, at: Vec2) -> ignorable Int {
 
 // Moves the river on by `step_seconds`, and returns the piers that fell.
 pub fn River.step(edit self) -> List<Collapse> {
-  claim rules.leaves_only_in_strong_flow(old @bed, @bed, @erosion.strengths)
-  claim rules.arrives_only_in_strong_flow(old @bed, @bed, @erosion.strengths)
-  claim rules.crosses_only_at_the_edges(old @bed, @bed, @erosion.strengths)
-  claim rules.records_the_digging(old @bed, @bed)
-  claim rules.spares_slack_cells(old @bed, @bed, @water, old @bridges)
+  claim works_the_bed_by_the_rules(old self, self)
+  claim @bed.yard - old @bed.yard
+    == boulders_after_a_flood * (@weather.floods_past - old @weather.floods_past)
 
   // Whatever is booked as coming in is put in the first column.
   claim before Layer.exchange(_, cell, _) { grid.column_of(cell) == 0 }
 
-  claim rules.fells_the_undermined(old @bridges, @bridges, @bed)
+  claim rules.keeps_just_the_sound(old @bridges, @bridges, @bed)
+  claim rules.adds_no_pier(old @bridges, @bridges)
   claim result == falls(old @bridges, @bed)
-
-  // The river can't hide a hole that was already under a pier.
-  claim if rules.has_undermined_pier(old @bridges, old @bed) {
-    rules.has_same_grains(old @bed, @bed)
-  }
 
   if @weather.step(step_seconds) { @bed.quarry(boulders_after_a_flood) }
   @water.step(List.filled_by(grid.columns, column => @weather.stage(F32(column))))
@@ -115,6 +109,16 @@ pub fn River.step(edit self) -> List<Collapse> {
   collapses
 }
 
+pub spec fn works_the_bed_by_the_rules(before: River, after: River) -> Bool {
+  (was, now, strengths) = (before.bed, after.bed, after.erosion.strengths)
+  rules.leaves_only_in_strong_flow(was, now, strengths)
+    and rules.arrives_only_in_strong_flow(was, now, strengths)
+    and rules.crosses_only_at_the_edges(was, now, strengths)
+    and rules.spares_slack_cells(was, now, after.water, before.bridges)
+    and rules.records_the_digging(was, now)
+    and rules.hides_no_undermining(was, now, before.bridges)
+}
+
 // Each undermined pier once, from upstream to downstream and from north to south.
 pub spec fn falls(bridges: [Bridge], bed: Bed) -> [Collapse] {
   bridges.flat_map(standing => {
@@ -123,7 +127,8 @@ pub spec fn falls(bridges: [Bridge], bed: Bed) -> [Collapse] {
 }
 
 fn River.inspect_bridges(edit self) -> List<Collapse> {
-  claim rules.fells_the_undermined(old @bridges, @bridges, @bed)
+  claim rules.keeps_just_the_sound(old @bridges, @bridges, @bed)
+  claim rules.adds_no_pier(old @bridges, @bridges)
   claim result == falls(old @bridges, @bed)
 
   var collapses = List<Collapse>()
@@ -137,7 +142,8 @@ fn River.inspect_bridges(edit self) -> List<Collapse> {
 fn River.show_water_the_ground(edit self) {
   claim every cell: Cell {
     identical(@water.velocity(cell), (old @water).velocity(cell))
-      and (rules.is_under_a_pier(cell, @bridges) or identical(@water.depth[cell], (old @water.depth)[cell]))
+      and (rules.is_under_a_pier(cell, @bridges)
+        or identical(@water.depth[cell], (old @water.depth)[cell]))
   }
 
   for cell in 0..grid.cell_count {

@@ -49,8 +49,10 @@ pub spec fn records_the_digging(before: Bed, after: Bed) -> Bool {
   }
 }
 
-pub spec fn has_same_grains(before: Bed, after: Bed) -> Bool {
-  every grain: Grain { identical(after.layer(grain), before.layer(grain)) }
+// While a pier is undermined, no grain moves, so its hole can't fill before it falls.
+pub spec fn hides_no_undermining(before: Bed, after: Bed, bridges: [Bridge]) -> Bool {
+  not has_undermined_pier(bridges, before)
+    or every grain: Grain { identical(after.layer(grain), before.layer(grain)) }
 }
 
 // A cell that's dry or in still water loses no grain. `water` is as a step leaves it, so the cells
@@ -64,7 +66,9 @@ pub spec fn spares_slack_cells(before: Bed, after: Bed, water: Water, bridges: [
 }
 
 pub spec fn is_under_a_pier(cell: Cell, bridges: [Bridge]) -> Bool {
-  any standing in bridges { any pier in standing.piers { bridge.is_under(cell, standing.site, pier.row) } }
+  any standing in bridges {
+    any pier in standing.piers { bridge.is_under(cell, standing.site, pier.row) }
+  }
 }
 
 // Whether nothing can be pulling at a cell. The water that stops dead against a pier or a boulder
@@ -84,14 +88,18 @@ pub spec fn is_in_the_open(cell: Cell, bridges: [Bridge], bed: Bed) -> Bool {
     })
 }
 
-// Every undermined pier has gone, every other one is as it was, and there are no new ones.
-pub spec fn fells_the_undermined(before: [Bridge], after: [Bridge], bed: Bed) -> Bool {
+// Every undermined pier has gone, and every other one is as it was.
+pub spec fn keeps_just_the_sound(before: [Bridge], after: [Bridge], bed: Bed) -> Bool {
   after.size == before.size and every k, was in before {
-    after[k].site == was.site
-      and (every pier in was.piers {
-        after[k].piers.has(pier) == not is_undermined(pier, was.site, bed)
-      })
-      and (every pier in after[k].piers { was.piers.has(pier) })
+    every pier in was.piers {
+      after[k].piers.has(pier) == not is_undermined(pier, was.site, bed)
+    }
+  }
+}
+
+pub spec fn adds_no_pier(before: [Bridge], after: [Bridge]) -> Bool {
+  after.size == before.size and every k, now in after {
+    every pier in now.piers { before[k].piers.has(pier) }
   }
 }
 
