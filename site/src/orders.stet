@@ -18,6 +18,15 @@ pub fn Order.moves_piers(self) -> Bool {
 
 pub fn Order.needs_low_water(self) -> Bool { @moves_piers() or self is :lift_rock(_) }
 
+// Whether this order asks for a pier at such a place, and whether it asks for one there to go.
+pub spec fn Order.builds(self, site: Crossing, row: PierRow) -> Bool {
+  self == :set_pier(site, row) or self == :space_piers(site)
+}
+
+pub spec fn Order.clears(self, site: Crossing, row: PierRow) -> Bool {
+  self == :remove_pier(site, row) or self == :space_piers(site)
+}
+
 pub table Refusal | reason: Str {
   in_flood        | "That has to wait for low water. In a flood, you can only drop rock."
   no_room         | "There's no room for a pier there."

@@ -67,9 +67,53 @@ export fn step(edit world: World) -> List<News> {
 // Carries out the player's order, or says why it can't be. Moving a pier takes over from the
 // masons.
 export fn obey(edit world: World, order: Order) -> Refusal? {
+  spec was = old world.river
+
+  claim result is none or identical(world, old world)
+
+  // An order moves no sand or stone, and makes no rock. Lifting a boulder can bare a lower bed than
+  // the record has, which is the only way that an order changes that.
+  claim rules.moves_only_the_players_rock(was.bed, world.river.bed)
+  claim rules.records_the_digging(was.bed, world.river.bed)
+  claim order is :lift_rock(_) or world.river.bed.deepest == was.bed.deepest
+  claim order is :lift_rock(_) or rules.takes_no_rock(was.bed, world.river.bed)
+  claim order is :drop_rock(_) or rules.takes_no_rock(world.river.bed, was.bed)
+
+  // A pier goes only if the player asks for that, and comes only to the bridge that was named.
+  claim every k, before in was.bridges {
+    every pier in before.piers {
+      world.river.bridges[k].piers.has(pier) or order.clears(before.site, pier.row)
+    }
+  }
+
+  claim every k, after in world.river.bridges {
+    every pier in after.piers {
+      was.bridges[k].piers.has(pier)
+        or (order.builds(after.site, pier.row)
+          and not bridge.is_undermined(pier, after.site, world.river.bed))
+    }
+  }
+
+  // In a flood, tipping rock is the only work that can be done.
+  claim if was.weather.is_flooding() {
+    world.river.bridges == was.bridges and rules.takes_no_rock(was.bed, world.river.bed)
+  }
+
+  // At low water, a pier is set wherever there's room, and removed when that's asked for.
+  claim if order is :set_pier(site, row)
+      and not was.weather.is_flooding()
+      and was.bridge(site).has_room_at(row) {
+    result is none and world.river.bridge(site).piers.any(pier => pier.row == row)
+  }
+
+  claim if order is :remove_pier(site, row) and not was.weather.is_flooding() {
+    result is none and world.river.bridge(site).piers.all(pier => pier.row != row)
+  }
+
   if world.river.weather.is_flooding() and order.needs_low_water() { return :in_flood }
-  if order.moves_piers() { world.masons.are_hired = false }
-  carry_out(edit world, order)
+  refusal = carry_out(edit world, order)
+  if refusal is none and order.moves_piers() { world.masons.are_hired = false }
+  refusal
 }
 
 fn carry_out(edit world: World, order: Order) -> Refusal? {
@@ -95,6 +139,12 @@ fn carry_out(edit world: World, order: Order) -> Refusal? {
 
 // Leaves a bridge with just its even piers. One that's already in such a place is kept as it is.
 fn space_piers(edit river: River, site: Crossing) {
+  claim identical(river.bed, old river.bed)
+  claim every k, before in old river.bridges { k == Int(site) or river.bridges[k] == before }
+  claim every pier in river.bridge(site).piers {
+    (old river).bridge(site).piers.has(pier) or not bridge.is_undermined(pier, site, river.bed)
+  }
+
   rows = bridge.even_rows(site)
   for pier in river.bridge(site).piers.filter(pier => not rows.has(pier.row)) {
     river.remove_pier(site, pier.row)

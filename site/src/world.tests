@@ -1,4 +1,5 @@
 import ./model/river { prop_up_a_pier }
+import ./orders { Tool }
 
 fn run(edit world: World, seconds: u8) {
   for _ in 0..Int(seconds) * 60 { _ = step(edit world) }
@@ -65,4 +66,24 @@ test "a fall is told once, and the masons mend the bridge without touching the p
   expect open_bridges(world) == 2
   expect world.river.bridge(:bend).piers.map(pier => pier.row) == [14, 18, 26]
   expect world.river.bridge(:bend).piers[0] == players
+}
+
+test "a pier that's refused leaves the masons at work" {
+  var world = new()
+  expect obey(edit world, :set_pier(:ford, 24)) == :no_room and survey_of(world).has_masons
+}
+
+test "a click anywhere with any tool is carried out or refused" (tool: Tool, x: F32, y: F32) {
+  set_time_limit(3m)
+  var world = new()
+  before = copy world.river.bridges
+  order = tool.aim(vec2(x, y), world.river.bridges)
+  match obey(edit world, order) {
+    none => expect world.river.bridges != before or world.river.bed.yard < 72
+    some(refusal) => expect refusal == match tool {
+      :pier => Refusal.no_room
+      :rock => :too_far
+      :lift => :nothing_there
+    }
+  }
 }

@@ -3,6 +3,7 @@ import shading { Vec2 }
 import ./bed { Bed }
 import ./bridge { Bridge }
 import ./grid { Cell }
+import ./rules
 import ./valley
 
 pub const boulders_in_a_load = 12
@@ -21,8 +22,15 @@ fn cells_near(at: Vec2, bridges: [Bridge]) -> List<Cell> {
 
 // Each boulder rolls to the nearest cell that isn't paved yet. Returns how many were dropped.
 pub fn drop_load(edit bed: Bed, at: Vec2, bridges: [Bridge]) -> Int {
+  claim rules.moves_only_the_players_rock(old bed, bed) and rules.takes_no_rock(old bed, bed)
+  claim bed.deepest == old bed.deepest
+  claim 0 <= result <= boulders_in_a_load and bed.yard == old bed.yard - result
+  claim result > 0 or identical(bed, old bed)
+
   cells = cells_near(at, bridges)
   for dropped in 0..boulders_in_a_load {
+    invariant bed.yard == old bed.yard - dropped
+
     lowest = cells.min_by(cell => {
       (bed.count(:rock, cell) / 2, ((valley.middle_of(cell) - at).length() * 100).to_int_clamped())
     }) else return dropped
@@ -35,6 +43,11 @@ pub fn drop_load(edit bed: Bed, at: Vec2, bridges: [Bridge]) -> Int {
 
 // Returns how many boulders went back to the yard.
 pub fn lift(edit bed: Bed, at: Vec2) -> Int {
+  claim rules.moves_only_the_players_rock(old bed, bed) and rules.takes_no_rock(bed, old bed)
+  claim rules.records_the_digging(old bed, bed)
+  claim result >= 0 and bed.yard == old bed.yard + result
+  claim result > 0 or identical(bed, old bed)
+
   var lifted = 0
   for cell in cells_near(at, []) { lifted += bed.lift_boulders(cell) }
   lifted

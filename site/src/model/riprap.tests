@@ -1,5 +1,5 @@
 import shading { vec2 }
-import ./bed { flat_bed }
+import ./bed { Move, flat_bed, flow_of }
 
 fn stocked(boulders: u16) -> Bed {
   var ground = flat_bed()
@@ -31,4 +31,15 @@ test "wherever a load is tipped, what leaves the yard is in the river" (x: F32, 
   var ground = stocked(20)
   dropped = drop_load(edit ground, vec2(x, y), [])
   expect ground.yard == 20 - dropped and ground.layer(:rock).counts.sum() == dropped
+}
+
+test "lifting rock deepens the record only where the sand has gone from under it" {
+  var ground = stocked(12)
+  (middle, beside) = (grid.cell_at(20, 20), grid.cell_at(21, 20))
+  _ = drop_load(edit ground, vec2(20.5, 20.5), [])
+  ground.wash([Move { grain: :sand, from: middle, heading: :south, count: 400 }], flow_of(100))
+  expect ground.deepest[middle] == -100
+
+  expect lift(edit ground, vec2(20.5, 20.5)) == 12
+  expect (ground.deepest[middle], ground.deepest[beside]) == (-400, 0)
 }

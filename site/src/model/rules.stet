@@ -49,6 +49,18 @@ pub spec fn records_the_digging(before: Bed, after: Bed) -> Bool {
   }
 }
 
+// The sand and the stones are as they were, and no boulder has left the quarry or the valley.
+pub spec fn moves_only_the_players_rock(before: Bed, after: Bed) -> Bool {
+  identical(after.layer(:sand), before.layer(:sand))
+    and identical(after.layer(:gravel), before.layer(:gravel))
+    and after.quarried == before.quarried
+    and after.layer(:rock).went_out == before.layer(:rock).went_out
+}
+
+pub spec fn takes_no_rock(before: Bed, after: Bed) -> Bool {
+  every cell: Cell { after.count(:rock, cell) >= before.count(:rock, cell) }
+}
+
 // While a pier is undermined, no grain moves, so its hole can't fill before it falls.
 pub spec fn hides_no_undermining(before: Bed, after: Bed, bridges: [Bridge]) -> Bool {
   not has_undermined_pier(bridges, before)
