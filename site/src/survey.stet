@@ -22,6 +22,13 @@ pub fn Gauge.is_close(self) -> Bool { @spare < 0.6 }
 // `in_river` is added up from the cells, and not worked out from the other three.
 pub data Account { grain: Grain, at_first: Int, came_in: Int, went_out: Int, in_river: Int }
 
+pub spec fn Account.is_true_of(self, grain: Grain, ground: Bed) -> Bool {
+  grains = ground.layer(grain)
+  @grain == grain
+    and (@at_first, @came_in, @went_out) == (grains.at_first, grains.came_in, grains.went_out)
+    and @in_river == grains.counts.sum()
+}
+
 // The defaults stand in until the world has been made.
 pub data Survey {
   weather: Weather = Weather {},
@@ -61,6 +68,7 @@ pub fn gauges_in(river: River) -> List<Gauge> {
 
 fn account_of(ground: Bed, grain: Grain) -> Account {
   claim result.in_river == result.at_first + result.came_in - result.went_out
+  claim result.is_true_of(grain, ground)
 
   grains = ground.layer(grain)
   Account {

@@ -4,6 +4,7 @@ import shading { vec2 }
 import ./commotion { Commotion }
 import ./county { Masons }
 import ./logbook { Logbook, News }
+import ./model/bed { Grain }
 import ./model/bridge
 import ./model/crossing { Crossing }
 import ./model/grid { Cell }
@@ -154,6 +155,14 @@ fn space_piers(edit river: River, site: Crossing) {
 }
 
 export fn survey_of(world: World) -> Survey {
+  // The page is given the river's own counts and piers.
+  claim result.accounts.size == Grain.all.size
+  claim every grain: Grain {
+    result.accounts[Int(grain)].is_true_of(grain, world.river.bed)
+  }
+
+  claim result.yard == world.river.bed.yard and result.bridges == world.river.bridges
+
   Survey {
     ..survey.of(world.river),
     commotion: world.commotion,

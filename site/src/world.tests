@@ -1,4 +1,4 @@
-import ./model/river { prop_up_a_pier }
+import ./model/river { prop_up_a_pier, push_sand }
 import ./orders { Tool }
 
 fn run(edit world: World, seconds: u8) {
@@ -86,4 +86,23 @@ test "a click anywhere with any tool is carried out or refused" (tool: Tool, x: 
       :lift => :nothing_there
     }
   }
+}
+
+test "the page is shown a hole as deep as it is, and the record of it once it has filled" {
+  var world = new()
+  (hole, heap) = (grid.cell_at(45, 29), grid.cell_at(44, 29))
+  (first, footing) = (world.river.bed.level(hole), world.river.bridge(:ford).piers[1].footing)
+  dug = F32(first - 1500) / 1000
+
+  push_sand(edit world.river, hole, :upstream, 1500)
+  gauge = survey_of(world).gauges_at(:ford)[1]
+  expect gauge.row == 29 and gauge.spare.is_near(dug - F32(footing) / 1000, 0.0001)
+  expect profile_of(world, :ford)[29].bed == dug and ground_texels(world)[hole * 4] == dug
+
+  push_sand(edit world.river, heap, :downstream, 1500)
+  (sounding, numbers) = (profile_of(world, :ford)[29], ground_texels(world))
+  expect sounding.deepest == dug and sounding.bed > dug + 1.3
+  expect numbers[hole * 4] == F32(first) / 1000
+  expect numbers[hole * 4 + 3] == 1.5 and numbers[heap * 4 + 3] == 0
+  expect survey_of(world).gauges_at(:ford)[1].spare == 2.1
 }

@@ -1,5 +1,7 @@
 import shading { vec2 }
 import ./bed { Move, flow_of }
+import ./grid { Heading }
+import ./layer { Count }
 
 pub fn with_bridges(sites: [Crossing]) -> River {
   var built = River()
@@ -146,6 +148,11 @@ test "in a flood, rock can be dropped but not lifted, and piers can't be touched
   expect river.bridge(:ford).is_open()
 }
 
+// Moves sand to the next cell, whatever the water is doing.
+pub fn push_sand(edit river: River, from: Cell, heading: Heading, count: Count) {
+  river.bed.wash([Move { grain: :sand, from, heading, count }], flow_of(100))
+}
+
 // Leaves Miller's Ford's middle pier a millimeter short of sand at its nose, so that only a boulder
 // holds it up. Returns where that is.
 pub fn prop_up_a_pier(edit river: River) -> Vec2 {
@@ -153,7 +160,7 @@ pub fn prop_up_a_pier(edit river: River) -> Vec2 {
   nose = grid.cell_at(Crossing.ford.column - 3, pier.row)
   count = river.bed.level(nose) - pier.footing + 1
   river.bed.drop_boulder(nose)
-  river.bed.wash([Move { grain: :sand, from: nose, heading: :upstream, count }], flow_of(100))
+  push_sand(edit river, nose, :upstream, count)
   valley.middle_of(nose)
 }
 
