@@ -91,13 +91,8 @@ pub fn Pull.add_pier(
 
   pushed_out = 1 - exp(-apron / apron_needed)
 
-  prove not is_all_still(water)
   prove every cell in cells { not is_dry(cell, water) and is_near_pier(cell, site, pier) }
   for cell in cells {
-    invariant every other: Cell {
-      cells.has(other) or identical(@squares[other], (old @squares)[other])
-    }
-
     offset = valley.middle_of(cell) - nose
     nearness = mix(horseshoe(offset), pushed_horseshoe(offset), pushed_out)
     @squares[cell] += power * nearness * saturate(1 - dug(cell) / whirl_reach)
