@@ -42,7 +42,7 @@ export fn step(edit world: World) -> List<News> {
   claim world.river.bed.yard - old world.river.bed.yard
     == 24 * (world.river.weather.floods_past - old world.river.weather.floods_past)
 
-  // Only undermining takes a pier away, and the player is told of each fall once.
+  // Only undermining takes a pier away, and the page is told of each fall once.
   claim rules.keeps_just_the_sound(old world.river.bridges, world.river.bridges, world.river.bed)
   claim not rules.has_undermined_pier(world.river.bridges, world.river.bed)
   claim result.filter(news => news is :fell(_))

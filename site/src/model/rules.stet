@@ -7,6 +7,8 @@ import ./grid { Cell }
 import ./pull
 import ./water { Water }
 
+// ## What the flow may move
+
 // No grain leaves a cell where the flow is too weak for its size.
 pub spec fn leaves_only_in_strong_flow(before: Bed, after: Bed, strengths: [Strength]) -> Bool {
   every grain: Grain {
@@ -42,30 +44,24 @@ pub spec fn crosses_only_at_the_edges(before: Bed, after: Bed, strengths: [Stren
   }
 }
 
-// The record deepens to where the bed is now, and no further, and it never fades.
-pub spec fn records_the_digging(before: Bed, after: Bed) -> Bool {
-  every cell: Cell {
-    after.deepest[cell] == min(before.deepest[cell], after.level(cell))
+pub spec fn is_strong(cell: Int, grain: Grain, strengths: [Strength]) -> Bool {
+  0 <= cell < strengths.size and strengths[cell] >= grain.threshold
+}
+
+pub spec fn is_strong_in(column: Int, grain: Grain, strengths: [Strength]) -> Bool {
+  any cell: Cell {
+    grid.column_of(cell) == column and is_strong(cell, grain, strengths)
   }
 }
 
-// The sand and the stones are as they were, and no boulder has left the quarry or the valley.
-pub spec fn moves_only_the_players_rock(before: Bed, after: Bed) -> Bool {
-  identical(after.layer(:sand), before.layer(:sand))
-    and identical(after.layer(:gravel), before.layer(:gravel))
-    and after.quarried == before.quarried
-    and after.layer(:rock).went_out == before.layer(:rock).went_out
+// Whether any of the four cells around this one has flow that can move such a grain.
+pub spec fn is_supplied(cell: Cell, grain: Grain, strengths: [Strength]) -> Bool {
+  any from in 0..strengths.size {
+    strengths[from] >= grain.threshold and grid.are_adjacent(from, cell)
+  }
 }
 
-pub spec fn takes_no_rock(before: Bed, after: Bed) -> Bool {
-  every cell: Cell { after.count(:rock, cell) >= before.count(:rock, cell) }
-}
-
-// While a pier is undermined, no grain moves, so its hole can't fill before it falls.
-pub spec fn hides_no_undermining(before: Bed, after: Bed, bridges: [Bridge]) -> Bool {
-  not has_undermined_pier(bridges, before)
-    or every grain: Grain { identical(after.layer(grain), before.layer(grain)) }
-}
+// ## Dry ground and still water
 
 // A cell that's dry or in still water loses no grain. `water` is as a step leaves it, so the cells
 // under a pier that has just been set are dry by then, whatever they were when the bed moved.
@@ -74,12 +70,6 @@ pub spec fn spares_slack_cells(before: Bed, after: Bed, water: Water, bridges: [
     if is_slack(cell, water, bridges, before) and not is_under_a_pier(cell, bridges) {
       every grain: Grain { after.count(grain, cell) >= before.count(grain, cell) }
     }
-  }
-}
-
-pub spec fn is_under_a_pier(cell: Cell, bridges: [Bridge]) -> Bool {
-  any standing in bridges {
-    any pier in standing.piers { bridge.is_under(cell, standing.site, pier.row) }
   }
 }
 
@@ -100,6 +90,37 @@ pub spec fn is_in_the_open(cell: Cell, bridges: [Bridge], bed: Bed) -> Bool {
     })
 }
 
+pub spec fn is_under_a_pier(cell: Cell, bridges: [Bridge]) -> Bool {
+  any standing in bridges {
+    any pier in standing.piers { bridge.is_under(cell, standing.site, pier.row) }
+  }
+}
+
+// ## The record
+
+// The record deepens to where the bed is now, and no further, and it never fades.
+pub spec fn records_the_digging(before: Bed, after: Bed) -> Bool {
+  every cell: Cell {
+    after.deepest[cell] == min(before.deepest[cell], after.level(cell))
+  }
+}
+
+// ## What the player may move
+
+// The sand and the stones are as they were, and no boulder has left the quarry or the valley.
+pub spec fn moves_only_the_players_rock(before: Bed, after: Bed) -> Bool {
+  identical(after.layer(:sand), before.layer(:sand))
+    and identical(after.layer(:gravel), before.layer(:gravel))
+    and after.quarried == before.quarried
+    and after.layer(:rock).went_out == before.layer(:rock).went_out
+}
+
+pub spec fn takes_no_rock(before: Bed, after: Bed) -> Bool {
+  every cell: Cell { after.count(:rock, cell) >= before.count(:rock, cell) }
+}
+
+// ## The piers
+
 // Every undermined pier has gone, and every other one is as it was.
 pub spec fn keeps_just_the_sound(before: [Bridge], after: [Bridge], bed: Bed) -> Bool {
   after.size == before.size and every k, was in before {
@@ -115,25 +136,14 @@ pub spec fn adds_no_pier(before: [Bridge], after: [Bridge]) -> Bool {
   }
 }
 
+// While a pier is undermined, no grain moves, so its hole can't fill before it falls.
+pub spec fn hides_no_undermining(before: Bed, after: Bed, bridges: [Bridge]) -> Bool {
+  not has_undermined_pier(bridges, before)
+    or every grain: Grain { identical(after.layer(grain), before.layer(grain)) }
+}
+
 pub spec fn has_undermined_pier(bridges: [Bridge], bed: Bed) -> Bool {
   any standing in bridges {
     any pier in standing.piers { is_undermined(pier, standing.site, bed) }
-  }
-}
-
-pub spec fn is_strong(cell: Int, grain: Grain, strengths: [Strength]) -> Bool {
-  0 <= cell < strengths.size and strengths[cell] >= grain.threshold
-}
-
-pub spec fn is_strong_in(column: Int, grain: Grain, strengths: [Strength]) -> Bool {
-  any cell: Cell {
-    grid.column_of(cell) == column and is_strong(cell, grain, strengths)
-  }
-}
-
-// Whether any of the four cells around this one has flow that can move such a grain.
-pub spec fn is_supplied(cell: Cell, grain: Grain, strengths: [Strength]) -> Bool {
-  any from in 0..strengths.size {
-    strengths[from] >= grain.threshold and grid.are_adjacent(from, cell)
   }
 }
