@@ -1,7 +1,7 @@
 # Seven Bridges in Flood
 A sandy river runs past seven crossings, drawn in the browser by WebGPU. Every minute and a half a flood comes down it, digs around the bridges' piers, and fills the holes again as it falls. The first seven rise from 3.2 m to 4.8 m, though the third and the fifth are each lower than the one before. Then they go on in any size from 3.5 m to 5 m. Try to keep all seven bridges up.
 
-- **Set piers** by clicking the river, close enough together to carry the deck. Until you move one, the county's masons set them evenly, so you can also just watch.
+- **Set piers** by clicking the river, close enough together to carry the deck. Until you set or remove one, the county's masons set them evenly, so you can also just watch.
 - **Tip rock** at a pier's upstream nose, or press its label in the cut across the river. That pushes the digging out beside the pier and behind it. You get 72 boulders, and 24 more after each flood. In a flood, tipping rock is the only work that can be done. At low water you can lift it out again.
 - **Read the river.** The cut shows the bed dropping toward each footing. As the mud clears, a colored layer shows the deepest that each place has ever been dug.
 - Drag or zoom along the valley, pause it, hurry it, or bring the flood early. The ledger counts every grain, and the guide lists the keys. Nothing is saved, so a reload starts over.
@@ -13,13 +13,27 @@ stet test     # runs the tests, some of which need Chromium
 ```
 
 ## The rules that it keeps
-These are proved.
-- **Every grain is counted.** For sand, stones and boulders alike, what's in the river is what was there at first, plus what came in, less what went out. Every boulder from the quarry is in the yard, in the river, or past the downstream edge.
-- **A grain moves only in flow that's strong enough for its size.** In a step of the river, a cell whose flow is too weak for a size loses none of that size. A cell gains some only at the upstream edge, or if the flow in a cell next to it is strong enough. The player's own tipping and lifting of rock are outside this rule.
-- **A pier fails only when the bed drops below its footing.** In a step of the river, a pier is lost only if a cell under it or touching it is lower than its footing. An inspection brings down every such pier.
-- **The record of the digging lasts.** It's never above the bed, and no step of the river raises it.
+The page changes the river only by `world.step` and `world.obey`, and these rules are proved of those two, for any state of the river.
+- **Every grain is counted.** For sand, stones and boulders alike, what's in the river is what was there at first, plus what came in, less what went out. Sand and stones come in only at the upstream edge, and grains go out only at the downstream one. Every boulder from the quarry is in the yard, in the river, or past the downstream edge. The yard starts with 72, and gains 24 as each flood passes. The page is handed these same counts.
+- **A grain moves only in flow that's strong enough for its size.** In a step, a cell whose flow is too weak for a size loses none of that size. A cell gains some only if the flow is strong enough in a cell next to it, or at the upstream edge, in that cell itself. The player's own tipping and lifting of rock are outside this rule.
+- **Dry ground and still water lose nothing.** A cell with under 15 cm of water has no strength. Nor has one in still water, unless it's within the whirl of a pier or a boulder while water is moving elsewhere. A step's claim leaves out the cells under a pier, since a new pier isn't walled off until the bed has next moved.
+- **A pier fails just when the bed drops below its footing,** in a cell under it or touching it. A step leaves no such pier standing, takes no other away, and tells the page of each fall once. If lifting rock undermines a pier, the river moves no grain until that pier has fallen, at the next step.
+- **The record of the digging is true, and lasts.** It begins at the first bed, and after each step or order it's exactly the lower of what it was and where the bed is now.
+- **The masons only build.** They never take a pier away or spend rock, and they build only at low water, while they're hired.
+- **An order does only what it says.** It moves no sand or stones, and changes nothing at all if it's refused. It leaves the record alone, except that lifting rock can bare a lower bed than the record had. It sets or removes only the pier that it names, or when spacing them evenly, those of that bridge. In a flood it can't touch a pier or lift rock. At low water, a pier is set wherever there's room, and piers never crowd each other or an abutment.
 
-The proofs take the flow's strength as it's given. Working that out from the water is only tested, and so is the fact that grains do move and bridges do get inspected. Tests also show that:
+The proofs stop in these places.
+- Apart from dry and still cells, they take the flow's strength as it's given. Working that out from the water is only tested.
+- They say when grains may move, and would hold of a river that moved none. That grains do move, and that the masons do build, is only tested.
+- They go by the code's own height of a cell, each size's threshold, and its word on whether there's a flood. Tests check those against figures worked out by hand.
+- They end at what world.stet returns, and are about calls that return. Indexes and sums that aren't proved safe are checked as it runs.
+- No flood is over 5 m by IEEE arithmetic, which is what the river uses. The shaders work out the same height for the picture, and a GPU isn't promised to agree.
+
+Tests also show that:
+- the bed makes just the moves that a plain count does, at every edge and corner;
+- the flow's strength is its speed in open water, and is greater at a pier's nose and behind rock;
+- a bridge is open just when no span is too long for its deck;
+- the labels, the cut and the lasting layer are given a hole's true depth;
 - water speeds up through the gaps, and stays stable all through a flood of 4.8 m or 5 m, with the river choked by piers;
 - a flood digs at a pier and leaves stones as armor, and the hole then fills;
 - a load of rock saves a pier that would have fallen, and deepens the digging behind it;
@@ -30,7 +44,7 @@ Nothing about the picture is proved. The rain, the flecks on the water and the p
 
 ## The code
 It's all in site/src.
-- model/ is the river. Start with river.stet. The water is floats, by the shallow-water equations, and isn't counted. erosion.stet proposes moves from it, and bed.stet, which is whole numbers, decides which happen. The grid is too coarse for the whirl at a pier's foot, so pull.stet adds that by a formula, which is tuned for play and not for engineering.
+- model/ is the river. Start with river.stet. The water is floats, by the shallow-water equations, and isn't counted. erosion.stet proposes moves from it, and bed.stet, which is whole numbers, decides which happen. rules.stet states the rules that are proved. The grid is too coarse for the whirl at a pier's foot, so pull.stet adds that by a formula, which is tuned for play and not for engineering.
 - world.stet is all that the page can do to the river or ask of it, and runs as Wasm.
 - draw/ has the shaders. There are no images or meshes.
 - ui/ has the page's views and its loop.
