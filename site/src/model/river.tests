@@ -175,3 +175,18 @@ test "a pier falls when the rock that held it up is lifted, before the river can
   expect river.step() == [Collapse { site: :ford, pier }]
   expect run(edit river, 1).is_empty() and not river.bridge(:ford).is_open()
 }
+
+test "fresh rock lies on top of the sand, even where older rock was buried" {
+  is_lifted_first = each(true, false)
+  var river = River()
+  cell = grid.cell_at(20, 28)
+  at = valley.middle_of(cell)
+  river.drop_rock(at)
+  push_sand(edit river, cell - 1, :downstream, 400)
+  expect river.erosion.rock_cover(river.bed, cell) == 0
+
+  if is_lifted_first { river.lift_rock(at) }
+  buried = river.bed.count(:rock, cell)
+  while river.bed.count(:rock, cell) < buried + 2 { expect river.drop_rock(at) > 0 }
+  expect river.erosion.rock_cover(river.bed, cell) == 1
+}
