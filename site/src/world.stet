@@ -79,6 +79,7 @@ export fn obey(edit world: World, order: Order) -> Refusal? {
   claim order is :lift_rock(_) or world.river.bed.deepest == was.bed.deepest
   claim order is :lift_rock(_) or rules.takes_no_rock(was.bed, world.river.bed)
   claim order is :drop_rock(_) or rules.takes_no_rock(world.river.bed, was.bed)
+  claim rules.leaves_new_rock_bare(was.bed, world.river.bed, world.river.erosion)
 
   // A pier goes only if the player asks for that, and comes only to the bridge that was named.
   claim every k, before in was.bridges {

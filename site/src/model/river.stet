@@ -116,6 +116,7 @@ pub spec fn works_the_bed_by_the_rules(before: River, after: River) -> Bool {
     and rules.crosses_only_at_the_edges(was, now, strengths)
     and rules.spares_slack_cells(was, now, after.water, before.bridges)
     and rules.records_the_digging(was, now)
+    and rules.leaves_new_rock_bare(was, now, after.erosion)
     and rules.hides_no_undermining(was, now, before.bridges)
 }
 

@@ -3,6 +3,7 @@
 // at the two ends of a change, and `strengths` is the flow that it went by.
 import ./bed { Bed, Grain, Strength }
 import ./bridge { Bridge, is_undermined }
+import ./erosion { Erosion }
 import ./grid { Cell }
 import ./pull
 import ./water { Water }
@@ -117,6 +118,15 @@ pub spec fn moves_only_the_players_rock(before: Bed, after: Bed) -> Bool {
 
 pub spec fn takes_no_rock(before: Bed, after: Bed) -> Bool {
   every cell: Cell { after.count(:rock, cell) >= before.count(:rock, cell) }
+}
+
+// ## Rock
+
+// A boulder that has just come to a cell lies on top, with no sand over it.
+pub spec fn leaves_new_rock_bare(before: Bed, after: Bed, erosion: Erosion) -> Bool {
+  every cell: Cell {
+    after.count(:rock, cell) <= before.count(:rock, cell) or erosion.bareness(after, cell) == 1
+  }
 }
 
 // ## The piers
