@@ -38,7 +38,7 @@ pub type Erosion {
   bedding: List<Count>,
   inlet: List<Supply>,
   sweeps: u32 = 0,
-} where strengths.size == grid.cell_count
+} where strengths.size == grid.cell_count and bedding.size == grid.cell_count
 
 pub fn Erosion.new(bed: Bed) -> Erosion {
   var inlet = List<Supply>()
@@ -94,18 +94,31 @@ pub fn Erosion.sweep(edit self, edit bed: Bed, water: Water, bridges: [Bridge], 
   claim rules.arrives_only_in_strong_flow(old bed, bed, @strengths)
   claim rules.crosses_only_at_the_edges(old bed, bed, @strengths)
   claim rules.records_the_digging(old bed, bed)
+  claim rules.leaves_new_rock_bare(old bed, bed, self)
   claim every cell: Cell {
     if rules.is_slack(cell, water, bridges, old bed) { @strengths[cell] == 0 }
   }
 
   @sweeps = @sweeps +% 1
   @strengths = @measure_pull(bed, water, bridges).strengths()
+  rock_before = copy bed.layer(:rock).counts
   bed.wash(@propose(bed, water, haste), @strengths, inlet: @inlet)
+  @settle_rock(bed, rock_before)
+}
 
-  // Rock settles as the sand goes from under it, and doesn't come up again.
+// Call this whenever boulders may have come to a cell. They land on top of its sand. After that
+// they settle as the sand goes from under them, and don't come up again.
+pub fn Erosion.settle_rock(edit self, bed: Bed, rock_before: [Count]) {
+  require rock_before.size == grid.cell_count
+
+  claim every cell: Cell {
+    bed.count(:rock, cell) <= rock_before[cell] or @bedding[cell] == bed.count(:sand, cell)
+  }
+
   for cell in 0..grid.cell_count {
-    sand = bed.count(:sand, cell)
-    @bedding[cell] = if bed.count(:rock, cell) == 0 { sand } else { min(@bedding[cell], sand) }
+    (sand, rock) = (bed.count(:sand, cell), bed.count(:rock, cell))
+    is_on_top = rock == 0 or rock > rock_before[cell]
+    @bedding[cell] = if is_on_top { sand } else { min(@bedding[cell], sand) }
   }
 }
 

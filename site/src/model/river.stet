@@ -71,7 +71,10 @@ pub fn River.remove_pier(edit self, site: Crossing, row: PierRow) {
 
 // Returns how many boulders were dropped.
 pub fn River.drop_rock(edit self, at: Vec2) -> ignorable Int {
-  riprap.drop_load(edit @bed, at, @bridges)
+  rock_before = copy @bed.layer(:rock).counts
+  dropped = riprap.drop_load(edit @bed, at, @bridges)
+  if dropped > 0 { @erosion.settle_rock(@bed, rock_before) }
+  dropped
 }
 
 // Returns how many boulders were lifted.
