@@ -68,6 +68,18 @@ test "a fall is told once, and the masons mend the bridge without touching the p
   expect world.river.bridge(:bend).piers[0] == players
 }
 
+test "rock can't be tipped back to save a pier whose bed has already dropped below its footing" {
+  var world = new()
+  nose = prop_up_a_pier(edit world.river)
+  expect obey(edit world, :lift_rock(nose)) is none
+  expect survey_of(world).gauges_at(:ford)[1].spare < 0
+
+  // While the river is paused, no step comes between the two orders.
+  _ = obey(edit world, :drop_rock(nose))
+  expect step(edit world) == [:fell(:ford)]
+  expect obey(edit world, :drop_rock(nose)) is none
+}
+
 test "a pier that's refused leaves the masons at work" {
   var world = new()
   expect obey(edit world, :set_pier(:ford, 24)) == :no_room and survey_of(world).has_masons
