@@ -81,6 +81,9 @@ export fn obey(edit world: World, order: Order) -> Refusal? {
   claim order is :drop_rock(_) or rules.takes_no_rock(world.river.bed, was.bed)
   claim rules.leaves_new_rock_bare(was.bed, world.river.bed, world.river.erosion)
 
+  // An undermined pier has to fall, however many orders come before the next step.
+  claim rules.saves_no_undermined_pier(was.bed, world.river.bed, was.bridges)
+
   // A pier goes only if the player asks for that, and comes only to the bridge that was named.
   claim every k, before in was.bridges {
     every pier in before.piers {

@@ -152,6 +152,15 @@ pub spec fn hides_no_undermining(before: Bed, after: Bed, bridges: [Bridge]) -> 
     or every grain: Grain { identical(after.layer(grain), before.layer(grain)) }
 }
 
+// Once the bed is below a footing, it stays there for as long as that pier stands.
+pub spec fn saves_no_undermined_pier(before: Bed, after: Bed, bridges: [Bridge]) -> Bool {
+  every standing in bridges {
+    every pier in standing.piers {
+      if is_undermined(pier, standing.site, before) { is_undermined(pier, standing.site, after) }
+    }
+  }
+}
+
 pub spec fn has_undermined_pier(bridges: [Bridge], bed: Bed) -> Bool {
   any standing in bridges {
     any pier in standing.piers { is_undermined(pier, standing.site, bed) }
