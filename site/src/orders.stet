@@ -31,6 +31,7 @@ pub table Refusal | reason: Str {
   in_flood        | "That has to wait for low water. In a flood, you can only drop rock."
   no_room         | "There's no room for a pier there."
   no_rock         | "The yard is empty. The quarry sends more after each flood."
+  pier_falling    | "A pier has been undermined. Let the river run before you tip more rock."
   too_far         | "That's too far from the river."
   nothing_there   | "There's no rock there to lift."
 }

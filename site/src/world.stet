@@ -130,6 +130,7 @@ fn carry_out(edit world: World, order: Order) -> Refusal? {
     :remove_pier(site, row) => world.river.remove_pier(site, row)
     :space_piers(site) => space_piers(edit world.river, site)
     :drop_rock(_) if world.river.bed.yard == 0 => return :no_rock
+    :drop_rock(_) if not world.river.is_sound() => return :pier_falling
     :drop_rock(at) => {
       if world.river.drop_rock(at) == 0 { return :too_far }
       world.commotion.splash(at, 5)

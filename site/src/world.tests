@@ -75,7 +75,7 @@ test "rock can't be tipped back to save a pier whose bed has already dropped bel
   expect survey_of(world).gauges_at(:ford)[1].spare < 0
 
   // While the river is paused, no step comes between the two orders.
-  _ = obey(edit world, :drop_rock(nose))
+  expect obey(edit world, :drop_rock(nose)) == :pier_falling
   expect step(edit world) == [:fell(:ford)]
   expect obey(edit world, :drop_rock(nose)) is none
 }

@@ -51,6 +51,9 @@ pub fn River.new() -> River {
 
 pub fn River.bridge(self, site: Crossing) -> read Bridge { @bridges[Int(site)] }
 
+// Whether no pier is undermined.
+pub fn River.is_sound(self) -> Bool { @bridges.all(standing => standing.is_sound(@bed)) }
+
 // The most that has ever been dug out of a cell, in meters.
 pub fn River.scour(self, cell: Cell) -> F32 {
   (@erosion.first_levels[cell] - F32(@bed.deepest[cell])) / 1000
@@ -71,6 +74,8 @@ pub fn River.remove_pier(edit self, site: Crossing, row: PierRow) {
 
 // Returns how many boulders were dropped.
 pub fn River.drop_rock(edit self, at: Vec2) -> ignorable Int {
+  claim rules.leaves_new_rock_bare(old @bed, @bed, @erosion)
+
   rock_before = copy @bed.layer(:rock).counts
   dropped = riprap.drop_load(edit @bed, at, @bridges)
   if dropped > 0 { @erosion.settle_rock(@bed, rock_before) }
@@ -101,7 +106,7 @@ pub fn River.step(edit self) -> List<Collapse> {
   @water.step(List.filled_by(grid.columns, column => @weather.stage(F32(column))))
 
   // Lifting rock can undermine a pier too, and it has to fall before the river fills the hole.
-  if @bridges.all(standing => standing.is_sound(@bed)) {
+  if @is_sound() {
     @steps += 1
     if @steps % steps_per_sweep != 0 { return [] }
     @erosion.sweep(edit @bed, @water, @bridges, @weather.haste())
