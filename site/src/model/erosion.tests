@@ -1,4 +1,5 @@
 import ./bed { flat_bed, flow_of }
+import ./water { sheet }
 
 const cell = grid.cell_at(20, 20)
 
@@ -24,4 +25,26 @@ test "rock shelters the sand under it, and only the fiercest flow lifts it" {
 
   erosion.strengths = flow_of(600)
   expect erosion.load(:rock, ground, cell) > 0
+}
+
+// A flat bed with a furrow dug along every other row.
+fn furrowed(millimeters: u8) -> Bed {
+  var ground = flat_bed(), sand = copy ground.layer(:sand).counts
+  for k in 0..grid.cell_count {
+    if grid.row_of(k) % 2 == 0 { sand[k] -= millimeters }
+  }
+
+  Bed(ground.floor, sand, ground.layer(:gravel).counts)
+}
+
+fn total(moves: [Move], grain: Grain, heading: Heading) -> Int {
+  moves.filter(move => move.grain == grain and move.heading == heading).sum(move => Int(move.count))
+}
+
+test "sand trickles off both sides of a ridge alike" {
+  var erosion = Erosion(flat_bed())
+  erosion.strengths = flow_of(100)
+  moves = erosion.propose(furrowed(20), sheet(2, 0), 1)
+  (north, south) = (total(moves, :sand, :north), total(moves, :sand, :south))
+  expect north > 2000 and (north - south).abs() < north / 10
 }
