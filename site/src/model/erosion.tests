@@ -48,3 +48,37 @@ test "sand trickles off both sides of a ridge alike" {
   (north, south) = (total(moves, :sand, :north), total(moves, :sand, :south))
   expect north > 2000 and (north - south).abs() < north / 10
 }
+
+type Flow = Int where 60 <= it <= 700
+type Speed = Int where 0 <= it <= 30
+
+// Over a whole bed the rounding should cancel out, to within five standard deviations.
+test "every size of grain goes each way in the amount that's due, however small" (
+  strength: Flow,
+  speed: Speed,
+  furrow: u8,
+  sweeps: u32,
+) {
+  set_time_limit(3m)
+  var ground = furrowed(furrow), erosion = Erosion(flat_bed())
+  ground.quarry(4000)
+  for k in 0..4000 { ground.drop_boulder(k * 5) }
+  (erosion.strengths, erosion.sweeps) = (flow_of(strength), sweeps)
+  water = sheet(2, F32(speed) / 10)
+  moves = erosion.propose(ground, water, 1)
+
+  dug = List.filled_by(grid.cell_count, from => erosion.dug(ground, from))
+  roll = rolling / (F32(strength) / 100).powi(2)
+  for grain in Grain.all {
+    for heading in Heading.all {
+      var due = 0.0
+      for from in 0..grid.cell_count {
+        share = share_toward(heading, from, water.velocity(from).length() + 0.1, roll, water, dug)
+        due += F64(erosion.load(grain, ground, from) * share)
+      }
+
+      spread = min(due, F64(grid.cell_count) / 4.0).sqrt()
+      expect (F64(total(moves, grain, heading)) - due).abs() <= spread * 5.0 + 3.0
+    }
+  }
+}
