@@ -158,7 +158,7 @@ fn Erosion.propose(self, bed: Bed, water: Water, haste: F32) -> List<Move> {
     for heading in Heading.all {
       share = share_toward(heading, from, speed, roll, water, dug)
       for grain in Grain.all {
-        count = @round(loads[Int(grain)] * share, moves.size + from)
+        count = @round(loads[Int(grain)] * share, from, heading, grain)
         if count > 0 { moves.push(Move { grain, from, heading, count }) }
       }
     }
@@ -201,8 +201,11 @@ fn share_toward(
   max(carried + (dug[next] - dug[from]) * roll, 0)
 }
 
-// Rounds up or down by chance, so that a trickle of less than a grain still adds up.
-fn Erosion.round(self, amount: F32, seed: Int) -> Count {
+// Rounds up or down by chance, so that a trickle of less than a grain still adds up. Each
+// possible move of each sweep has a seed of its own, or one's bad luck would be the next one's too.
+fn Erosion.round(self, amount: F32, from: Cell, heading: Heading, grain: Grain) -> Count {
   if amount == 0 { return 0 }
-  (amount + shading.random(seed + Int(@sweeps) * 100_003)).to_int_clamped(0, layer.most_in_a_cell)
+  face = (Int(@sweeps) * grid.cell_count + from) * Heading.all.size + Int(heading)
+  chance = shading.random(face * Grain.all.size + Int(grain))
+  (amount + chance).to_int_clamped(0, layer.most_in_a_cell)
 }
