@@ -190,3 +190,13 @@ test "fresh rock lies on top of the sand, even where older rock was buried" {
   while river.bed.count(:rock, cell) < buried + 2 { expect river.drop_rock(at) > 0 }
   expect river.erosion.rock_cover(river.bed, cell) == 1
 }
+
+test "the river moves nothing under a pier, even one that has only just been set" {
+  var river = River()
+  for _ in 0..each(0..steps_per_sweep) { _ = river.step() }
+  expect river.set_pier(:narrows, 31)
+  under = bridge.cells_under(:narrows, 31)
+  before = under.map(cell => river.bed.level(cell))
+  _ = run(edit river, 1)
+  expect under.map(cell => river.bed.level(cell)) == before
+}
