@@ -64,11 +64,10 @@ pub spec fn is_supplied(cell: Cell, grain: Grain, strengths: [Strength]) -> Bool
 
 // ## Dry ground and still water
 
-// A cell that's dry or in still water loses no grain. `water` is as a step leaves it, so the cells
-// under a pier that has just been set are dry by then, whatever they were when the bed moved.
+// A cell that's dry, in still water or under a pier loses no grain.
 pub spec fn spares_slack_cells(before: Bed, after: Bed, water: Water, bridges: [Bridge]) -> Bool {
   every cell: Cell {
-    if is_slack(cell, water, bridges, before) and not is_under_a_pier(cell, bridges) {
+    if is_slack(cell, water, bridges, before) or is_under_a_pier(cell, bridges) {
       every grain: Grain { after.count(grain, cell) >= before.count(grain, cell) }
     }
   }
