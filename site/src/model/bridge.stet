@@ -26,7 +26,7 @@ pub fn Bridge.new(site: Crossing) -> Bridge { Bridge { site } }
 
 // The cells that the water has to go around.
 pub fn cells_under(site: Crossing, row: PierRow) -> List<Cell> {
-  claim every cell in result { is_under(cell, site, row) }
+  claim every cell: Cell { result.has(cell) == is_under(cell, site, row) }
 
   List.filled_by(8, k => cell_at(site.column - 2 + k % 4, row - 1 + k / 4))
 }

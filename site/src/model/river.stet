@@ -109,6 +109,9 @@ pub fn River.step(edit self) -> List<Collapse> {
   if @is_sound() {
     @steps += 1
     if @steps % steps_per_sweep != 0 { return [] }
+
+    // A pier may have been set since the water was last shown the ground.
+    @wall_off_piers()
     @erosion.sweep(edit @bed, @water, @bridges, @weather.haste())
   }
 
@@ -160,9 +163,26 @@ fn River.show_water_the_ground(edit self) {
     @water.roughness[cell] = 1 + @erosion.rock_cover(@bed, cell) * (rock_roughness - 1)
   }
 
-  for standing in @bridges {
-    for pier in standing.piers {
-      for cell in bridge.cells_under(standing.site, pier.row) { @water.wall_off(cell) }
-    }
+  @wall_off_piers()
+}
+
+fn River.wall_off_piers(edit self) {
+  claim every cell: Cell {
+    identical(@water.velocity(cell), (old @water).velocity(cell))
+      and if rules.is_under_a_pier(cell, @bridges) {
+        @water.depth[cell] == 0
+      } else {
+        identical(@water.depth[cell], (old @water.depth)[cell])
+      }
   }
+
+  for cell in cells_under_piers(@bridges) { @water.wall_off(cell) }
+}
+
+fn cells_under_piers(bridges: [Bridge]) -> List<Cell> {
+  claim every cell: Cell { result.has(cell) == rules.is_under_a_pier(cell, bridges) }
+
+  bridges.flat_map(standing => {
+    standing.piers.flat_map(pier => bridge.cells_under(standing.site, pier.row))
+  })
 }
