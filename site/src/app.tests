@@ -187,6 +187,27 @@ test "the cut shows the water, the sand and the footings, and takes clicks too" 
   expect tab.texts(css(".spare"))[1] == "2.1 m to spare"
 }
 
+test "a right click on a pier leaves it standing" {
+  set_time_limit(8m)
+  tab = open_river()
+  (across, down) = pixel_of(tab, 48.0, 29.0)
+  tab.point_at(css(plan), across, down)
+  tab.right_click(css(plan))
+  wait(200ms)
+  expect tab.texts(css(".state")) == ["Open, on 3 piers"]
+}
+
+test "sliding off a pier's label to cancel the press leaves the pier standing" {
+  set_time_limit(8m)
+  tab = open_river()
+  tab.hover(css(".spare:nth-of-type(2)"))
+  tab.pointer_down()
+  tab.point_at(css(cut), tab.bounding_box(css(cut)).width / 2.0, 50.0)
+  tab.pointer_up()
+  wait(200ms)
+  expect tab.texts(css(".state")) == ["Open, on 3 piers"]
+}
+
 test "the pointer shows where a pier would go, and rock goes in with a splash" {
   set_time_limit(8m)
   tab = open_river()
