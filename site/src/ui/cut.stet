@@ -1,6 +1,7 @@
 // The cut across the river, with a label on each pier. The tools work here too.
 import browser
 import shading { Vec2, vec2 }
+import extra/gestures
 import ./game
 import ./lookout
 import ./tools
@@ -17,14 +18,21 @@ fn place_of(event: PointerEvent) -> Vec2 {
 }
 
 pub view Cut() {
+  var pointers = gestures.Pointers.new()
+
   <div class="cut">
     <canvas
       role="img"
       aria-label="A cut across the river at this bridge, showing the bed and the piers' footings."
       on.mount={game.mount(:section, element)}
-      on.pointermove={tools.hover(if event.touch { none } else { place_of(event) })}
+      on.pointerdown={if event.button == 0 { @pointers.press(event) }}
+      on.pointermove={
+        tools.hover(if event.touch { none } else { place_of(event) })
+        _ = @pointers.move(event)
+      }
+      on.pointerup={if @pointers.lift(event) { tools.use_at(place_of(event)) }}
       on.pointerleave={tools.hover(none)}
-      on.pointerup={if event.button == 0 { tools.use_at(place_of(event)) }}
+      on.pointercancel={@pointers.cancel(event)}
     ></canvas>
     for gauge in game.latest.gauges_at(lookout.chosen) key gauge.row { <Label gauge={gauge}/> }
   </div>

@@ -17,7 +17,7 @@ pub view Stage() {
       role="img"
       aria-label="The river from above. Click to use a tool, drag to move along it, and scroll or pinch to zoom."
       on.mount={game.mount(:plan, element)}
-      on.pointerdown={@pointers.press(event)}
+      on.pointerdown={if event.button == 0 { @pointers.press(event) }}
       on.pointermove={
         tools.hover(if event.touch { none } else { lookout.place_of(event) })
         if @pointers.move(event) is some(motion) {
