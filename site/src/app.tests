@@ -1,4 +1,5 @@
 import test_tabs { BrowserTab, TestColor, becomes_true, css, open_blank_tab, role, wait }
+import ./model/crossing { Crossing }
 
 with test_tabs
 
@@ -288,6 +289,27 @@ test "an undermined pier falls, takes its deck with it, and is announced" {
     >= 2
   (water, wreck) = (color_of(tab, 112.0, 31.0), color_of(tab, 110.8, 26.0))
   expect wreck.r - wreck.b < 35 < water.r - water.b and tab.count(css(".marker.open")) == 1
+}
+
+// Gives these bridges even piers and no rock, and hurries a flood down on them.
+fn flood_bare(tab: BrowserTab, sites: [Crossing]) {
+  for site in sites {
+    tab.click(role(:tab, site.title))
+    tab.click("Space piers evenly")
+  }
+
+  tab.click("Bring the flood")
+  tab.click("Hurry")
+}
+
+test "a pier that falls while another's notice is showing is announced next" {
+  set_time_limit(8m)
+  tab = open_river()
+  flood_bare(tab, [:bend, :narrows])
+  expect becomes_true(10s, () => tab.is_visible("A pier has fallen at Heron Bend."))
+  expect becomes_true(4s, () => tab.count(css(".marker.struck")) == 2)
+  expect tab.is_visible("A pier has fallen at Heron Bend.")
+  expect becomes_true(4s, () => tab.is_visible("A pier has fallen at The Narrows."))
 }
 
 test "after a flood the bed looks innocent, but the layer shows how deep it was dug" {
