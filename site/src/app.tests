@@ -312,6 +312,25 @@ test "a pier that falls while another's notice is showing is announced next" {
   expect becomes_true(4s, () => tab.is_visible("A pier has fallen at The Narrows."))
 }
 
+test "just the bridges that lose a pier are named, in one notice at a time" {
+  set_time_limit(8m)
+  tab = open_river()
+  flood_bare(tab, Crossing.all)
+  var notices = ""
+  for _ in 0..28 {
+    wait(500ms)
+    showing = tab.texts(css(".toast"))
+    expect showing.size <= 1
+    notices.add(showing.join(""))
+  }
+
+  expect tab.count(css(".marker.struck")) >= 2
+  for site in Crossing.all {
+    is_struck = tab.texts(css(".marker.struck")).has("{Int(site) + 1}")
+    expect notices.contains(site.title) == is_struck
+  }
+}
+
 test "after a flood the bed looks innocent, but the layer shows how deep it was dug" {
   set_time_limit(8m)
   tab = open_river()
