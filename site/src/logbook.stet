@@ -65,6 +65,15 @@ pub fn Entry.summary(self) -> Text {
     + "Unseen, the river dug to within {margin} cm of a footing at {closest.site.title}."
 }
 
+// `sites` has a place for each pier that fell. The notice names each bridge once.
+pub fn fall_notice(sites: [Crossing]) -> Text {
+  titles = Crossing.all.filter(site => sites.has(site)).map(site => Text(site.title))
+  last = titles.last() else panic("a notice is about at least one fall")
+  others = titles[..titles.size - 1]
+  places = if others.is_empty() { last } else { "{others.join(", ")} and {last}" }
+  if sites.size == 1 { "A pier has fallen at {places}." } else { "Piers have fallen at {places}." }
+}
+
 pub fn score(entries: [Entry]) -> Text {
   "Your bridges have stood {entries.sum(entry => entry.bridges_open)} times out of {entries.size * 7}."
 }

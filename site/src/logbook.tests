@@ -26,6 +26,12 @@ test "a summary gives the closest call only if a pier is left" {
     == "Flood 2 has passed. All seven bridges stood! Unseen, the river dug to within 31 cm of a footing at Heron Bend."
 }
 
+test fall_notice {
+  [:bend]                        => "A pier has fallen at Heron Bend."
+  [:bend, :bend]                 => "Piers have fallen at Heron Bend."
+  [:sands, :ford, :sands, :bend] => "Piers have fallen at Miller's Ford, Heron Bend and Long Sands."
+}
+
 test "the score counts each bridge once for each flood" {
   entry = Entry { flood: 1, crest: 3, bridges_open: 4, piers_lost: 2, closest_call: none }
   expect score([entry, Entry { ..entry, bridges_open: 7 }])

@@ -8,22 +8,36 @@ const great_flood = 7
 
 pub var entries: List<Entry> = []
 
-pub fn forget() { @entries = [] }
+// Where each pier has fallen since the last notice of a fall went up.
+var untold: List<Crossing> = []
+
+pub fn forget() {
+  @entries = []
+  @untold = []
+}
 
 pub fn announce(news: News) {
   match news {
-    :fell(site) => announce_fall(site)
+    :fell(site) => {
+      @untold.push(site)
+      announce_falls()
+    }
     :flood_passed(entry) => announce_flood(entry)
   }
 }
 
-// A great flood can take a dozen piers at once, and a notice for each would hide the river. The map
-// marks them all.
-action announce_fall(site: Crossing) {
+// A great flood can take a dozen piers at once, and a notice for each would hide the river. So
+// those that fall while one notice is showing share the next.
+action announce_falls() {
   skip if running
 
-  text = "A pier has fallen at {site.title}."
-  if await toasts.show_with_button(text, "Look", kind: :error, duration: 4s) { lookout.visit(site) }
+  while not @untold.is_empty() {
+    sites = replace(edit @untold, [])
+    text = logbook.fall_notice(sites)
+    if await toasts.show_with_button(text, "Look", kind: :error, duration: 4s) {
+      lookout.visit(sites[0])
+    }
+  }
 }
 
 fn announce_flood(entry: Entry) {
