@@ -401,6 +401,19 @@ test "the keys pick tools, move along the river and bring a flood, and the game 
   expect tab.texts(css(".forecast")) == ["Flood 1 in 30 s, to 3.2 m"]
 }
 
+test "a pier can be removed with the keyboard alone" {
+  set_time_limit(8m)
+  tab = open_river()
+
+  // The first press only shows where the tool is aimed, which is at the middle of the bridge.
+  tab.press_in(css(plan), "enter")
+  wait(200ms)
+  expect tab.texts(css(".state")) == ["Open, on 3 piers"]
+  tab.press("enter")
+  wait(200ms)
+  expect tab.texts(css(".state")) == ["Closed: a gap is too long to span"]
+}
+
 test "the page fits a phone" {
   set_time_limit(8m)
   tab = open_river()
