@@ -414,6 +414,40 @@ test "a pier can be removed with the keyboard alone" {
   expect tab.texts(css(".state")) == ["Closed: a gap is too long to span"]
 }
 
+// An arrow moves the aim by a cell, or by eight with Shift.
+fn press_arrows(tab: BrowserTab, cells: Int, back: Str, on: Str) {
+  key = if cells < 0 { back } else { on }
+  for _ in 0..cells.abs() / 8 { tab.press_in(css(plan), "shift+{key}") }
+  for _ in 0..cells.abs() % 8 { tab.press_in(css(plan), key) }
+}
+
+// What the page says of the chosen bridge, where its piers are, and how much rock is left.
+fn readings(tab: BrowserTab) -> (List<Text>, List<F64>) {
+  (tab.texts(css("h2, .state, .yard")), tab.bounding_boxes(css(".spare")).map(box => box.x))
+}
+
+test "each tool does the same from the keyboard as it does with a click in that place" {
+  set_time_limit(8m)
+  (by_mouse, by_keys) = (open_river(), open_river())
+  for tab in [by_mouse, by_keys] { tab.press("p") }
+  var aim = (48, 29)
+  for (tool, x, y) in [
+    ("1", 48, 22), ("1", 50, 24), ("2", 21, 33), ("3", 21, 35), ("1", 112, 18), ("2", 109, 18),
+  ] {
+    before = readings(by_mouse)
+    by_mouse.press(tool)
+    click_on(by_mouse, F64(x), F64(y))
+
+    by_keys.press(tool)
+    press_arrows(by_keys, x - aim.0, "left", "right")
+    press_arrows(by_keys, y - aim.1, "up", "down")
+    by_keys.press("space")
+    wait(200ms)
+    aim = (x, y)
+    expect readings(by_keys) == readings(by_mouse) and readings(by_mouse) != before
+  }
+}
+
 test "the page fits a phone" {
   set_time_limit(8m)
   tab = open_river()
