@@ -90,6 +90,7 @@ main button[aria-pressed=true] { color: var(--ink); background: var(--close); }
 
 .stage { position: relative; overflow: hidden; }
 .plan { touch-action: none; cursor: crosshair; }
+.plan:focus-visible { outline-offset: -2px; }
 .no-gpu { position: absolute; inset: 0; display: grid; place-items: center; font-size: 1.25rem; }
 
 .toolbar {
@@ -127,6 +128,19 @@ main button[aria-pressed=true] { color: var(--ink); background: var(--close); }
   translate: -50%;
   pointer-events: none;
 }
+
+.keys {
+  position: absolute;
+  inset: auto 0.6rem 3.9rem;
+  width: fit-content;
+  padding: 0.3rem 0.7rem;
+  border-radius: 10px;
+  background: var(--glass);
+  font-size: 0.85rem;
+  pointer-events: none;
+}
+
+.plan:not(:focus-visible) + .keys { display: none; }
 
 .legend p { display: flex; gap: 0.35rem; align-items: center; color: var(--faded); font-size: 0.8rem; }
 

@@ -414,6 +414,19 @@ test "a pier can be removed with the keyboard alone" {
   expect tab.texts(css(".state")) == ["Closed: a gap is too long to span"]
 }
 
+test "the keyboard zooms, and can't aim outside the valley" {
+  set_time_limit(8m)
+  tab = open_river()
+  for key in ["=", "="] { tab.press_in(css(plan), key) }
+  expect tab.is_disabled("Zoom in")
+  tab.press("-")
+  expect tab.is_enabled("Zoom in")
+
+  press_arrows(tab, -64, "left", "right")
+  press_arrows(tab, 81, "left", "right")
+  expect tab.texts(css("h2")) == ["Heron Bend"]
+}
+
 // An arrow moves the aim by a cell, or by eight with Shift.
 fn press_arrows(tab: BrowserTab, cells: Int, back: Str, on: Str) {
   key = if cells < 0 { back } else { on }
@@ -432,7 +445,7 @@ test "each tool does the same from the keyboard as it does with a click in that 
   for tab in [by_mouse, by_keys] { tab.press("p") }
   var aim = (48, 29)
   for (tool, x, y) in [
-    ("1", 48, 22), ("1", 50, 24), ("2", 21, 33), ("3", 21, 35), ("1", 112, 18), ("2", 109, 18),
+    ("1", 48, 22), ("1", 50, 24), ("2", 21, 33), ("3", 21, 33), ("1", 112, 18), ("2", 109, 18),
   ] {
     before = readings(by_mouse)
     by_mouse.press(tool)

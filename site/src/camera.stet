@@ -21,7 +21,7 @@ pub type Camera {
 
 pub fn Camera.new() -> Camera { Camera {} }
 
-fn place_of(site: Crossing) -> Vec2 { vec2(F32(site.column), F32(site.north + site.south) / 2) }
+pub fn place_of(site: Crossing) -> Vec2 { vec2(F32(site.column), F32(site.north + site.south) / 2) }
 
 pub fn Camera.view(self) -> Camera2d {
   size = vec2(@aspect, 1) * @height
@@ -31,7 +31,7 @@ pub fn Camera.view(self) -> Camera2d {
 // The place under a point that runs from (0, 0) to (1, 1) across the picture.
 pub fn Camera.place_under(self, point: Vec2) -> Vec2 { @view().top_left + point * @view().size }
 
-pub fn Camera.glide_to(edit self, site: Crossing) { @goal = place_of(site) }
+pub fn Camera.glide_to(edit self, place: Vec2) { @goal = place }
 
 // Zooms about a point of the picture, and then slides it along. Both are in shares of its size.
 pub fn Camera.follow(edit self, point: Vec2, slide: Vec2, zoom: F32) {

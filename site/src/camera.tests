@@ -1,6 +1,6 @@
 test "the place under the pointer stays under it, through a zoom and a drag" {
   var camera = Camera()
-  camera.glide_to(:island)
+  camera.glide_to(place_of(:island))
   camera.step(10, 2)
   held = camera.place_under(vec2(0.7, 0.4))
   camera.follow(vec2(0.7, 0.4), vec2(-0.1, 0.05), 2)

@@ -24,6 +24,9 @@ pub view Guide(on.close) {
         " after each flood. The colored layer shows the deepest that it has dug."
       </li>
     </ul>
+    <p>
+      "Without a mouse, tab to the river. The arrows aim, Enter uses the tool, and + and − zoom."
+    </p>
     <shortcuts.Sheet commands={commands.all}/>
     <footer><button autofocus on.click={on.close()}>"Close"</button></footer>
   </dialog.Dialog>

@@ -3,10 +3,15 @@ import shading { Vec2, vec2 }
 import extra/gestures { Motion }
 import ../camera { Camera }
 import ../model/crossing { Crossing }
+import ../model/grid
 
 pub var lens = Camera()
 pub var chosen = Crossing.ford
 pub var shows_scour = true
+
+// Where the keyboard is aiming, while it's in use. The camera follows it, so it's never out of
+// sight.
+pub var mark: Vec2? = none
 
 pub fn show_scour(is_shown: Bool) { @shows_scour = is_shown }
 
@@ -14,8 +19,25 @@ pub fn choose(site: Crossing) { @chosen = site }
 
 pub fn visit(site: Crossing) {
   @chosen = site
-  @lens.glide_to(site)
+  @lens.glide_to(camera.place_of(site))
+  if @mark is not none { @mark = camera.place_of(site) }
 }
+
+// The mark begins at the middle of the chosen bridge. `by` is in cells.
+pub fn move_mark(by: Vec2) {
+  from = @mark else camera.place_of(@chosen)
+  to = (from + by).max(Vec2.zero()).min(vec2(F32(grid.columns), F32(grid.rows)))
+  @mark = to
+  @chosen = crossing.nearest(to.x)
+  @lens.glide_to(to)
+}
+
+pub fn zoom_at_mark(by: F64) {
+  zoom(by)
+  move_mark(Vec2.zero())
+}
+
+pub fn clear_mark() { @mark = none }
 
 // `width` and `height` are the picture's, in the same pixels as the motion.
 pub fn follow(motion: Motion, width: F64, height: F64) {
@@ -23,6 +45,7 @@ pub fn follow(motion: Motion, width: F64, height: F64) {
     (share(motion.x, motion.y, width, height), share(motion.dx, motion.dy, width, height))
   @lens.follow(to - slide, slide, F32(motion.scale))
   @chosen = crossing.nearest(@lens.center.x)
+  @mark = none
 }
 
 pub fn zoom(by: F64) { @lens.follow(vec2(0.5, 0.5), Vec2.zero(), F32(by)) }

@@ -14,8 +14,9 @@ pub view Stage() {
   <section class="stage">
     <canvas
       class="plan"
-      role="img"
-      aria-label="The river from above. Click to use a tool, drag to move along it, and scroll or pinch to zoom."
+      role="application"
+      tabindex="0"
+      aria-label="The river from above. Click to use a tool, drag to move along it, and scroll or pinch to zoom. The arrow keys aim the tool, and Enter uses it."
       on.mount={game.mount(:plan, element)}
       on.pointerdown={if event.button == 0 { @pointers.press(event) }}
       on.pointermove={
@@ -27,12 +28,15 @@ pub view Stage() {
       on.pointerup={if @pointers.lift(event) { tools.use_at(lookout.place_of(event)) }}
       on.pointerleave={tools.hover(none)}
       on.pointercancel={@pointers.cancel(event)}
+      on.keydown={tools.press(event)}
+      on.blur={lookout.clear_mark()}
       on.wheel.prevent={lookout.follow(
         gestures.wheel(event, always_zooms: true),
         event.width,
         event.height,
       )}
     ></canvas>
+    <p class="keys">"The arrows aim, faster with Shift. Enter uses the tool."</p>
     <Toolbar/>
     <ScourLegend/>
     if game.latest.weather.floods_past == 0 and not game.latest.weather.is_flooding() {
