@@ -8,6 +8,7 @@ import ./model/bed { Grain }
 import ./model/bridge
 import ./model/crossing { Crossing }
 import ./model/grid { Cell }
+import ./model/riprap
 import ./model/river { River, step_seconds }
 import ./model/rules
 import ./orders { Order, Refusal }
@@ -80,6 +81,23 @@ export fn obey(edit world: World, order: Order) -> Refusal? {
   claim order is :lift_rock(_) or rules.takes_no_rock(was.bed, world.river.bed)
   claim order is :drop_rock(_) or rules.takes_no_rock(world.river.bed, was.bed)
   claim rules.leaves_new_rock_bare(was.bed, world.river.bed, world.river.erosion)
+
+  // Rock is tipped a load at a time, and is tipped or lifted only near the place that was named.
+  claim was.bed.yard - world.river.bed.yard <= 12
+  claim if order is :drop_rock(at) | :lift_rock(at) {
+    riprap.moves_rock_only_near(at, was.bed, world.river.bed)
+  }
+
+  // Only asking for a flood changes the weather, and that can't skip one, or restart it.
+  claim world.river.weather.floods_past == was.weather.floods_past
+  claim order is :bring_flood or identical(world.river.weather, was.weather)
+  claim if was.weather.is_flooding() { world.river.weather.clock == was.weather.clock }
+
+  // The masons are hired only when that's asked for, and stop only then or when a pier is moved.
+  claim world.masons.are_hired == match order {
+    :hire_masons(are_hired) => are_hired
+    else => old world.masons.are_hired and not (result is none and order.moves_piers())
+  }
 
   // An undermined pier has to fall, however many orders come before the next step.
   claim rules.saves_no_undermined_pier(was.bed, world.river.bed, was.bridges)
