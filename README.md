@@ -1,10 +1,11 @@
 # Seven Bridges in Flood
 A sandy river runs past seven crossings, drawn in the browser by WebGPU. Every minute and a half a flood comes down it, digs around the bridges' piers, and fills the holes again as it falls. The first seven rise from 3.2 m to 4.8 m, though the third and the fifth are each lower than the one before. Then they go on in any size from 3.5 m to 5 m. Try to keep all seven bridges up.
 
-- **Set piers** by clicking the river, close enough together to carry the deck. Until you set or remove one, the county's masons set them evenly, so you can also just watch.
-- **Tip rock** at a pier's upstream nose, or press its label in the cut across the river. That pushes the digging out beside the pier and behind it. You get 72 boulders, and 24 more after each flood. In a flood, tipping rock is the only work that can be done. At low water you can lift it out again.
+- **Set piers** by clicking the river, close enough together to carry the deck. Until you set or remove one, the county's masons set them evenly, so you can also just watch. A footing is sunk below the bed as it is that day.
+- **Tip rock** at a pier's upstream nose, or press its label in the cut across the river. That pushes the digging out beside the pier and behind it. You get 72 boulders, and 24 more after each flood. In a flood, tipping rock is the only work that can be done. At low water you can lift it out again. Rock that the sand has buried shelters nothing. Tipping more on top makes all of that cell's rock count as bare.
 - **Read the river.** The cut shows the bed dropping toward each footing. As the mud clears, a colored layer shows the deepest that each place has ever been dug.
 - Drag or zoom along the valley, pause it, hurry it, or bring the flood early. The ledger counts every grain, and the guide lists the keys. Nothing is saved, so a reload starts over.
+- **Without a mouse,** tab to the river. The arrows aim the tool, faster with Shift, Enter uses it, and + and − zoom.
 
 ```sh
 stet run      # builds it, and serves it at http://127.0.0.1:8080
@@ -12,25 +13,36 @@ stet prove    # proves the claims
 stet test     # runs the tests, some of which need Chromium
 ```
 
+## Open questions
+SPEC.md doesn't settle these.
+- **Should a game survive a reload?** Seven floods take eleven minutes, and a reload loses them. "Start over" doesn't ask first either. The world could be saved in the browser after each flood.
+- **Does a pier's whirl count as flow?** It does here. So in a flood, the sand just behind a pier is dug where the water is drawn almost still, and the pull there can be enough for stones. The whirl could be left out of a pier's lee, which would mean tuning the game again.
+- **Should piers cost something?** They're free, and a bridge survives the loss of a spare one. Packing every crossing with piers, and using no rock, does about as well as tipping all the rock at even piers in turn.
+- **Should the masons work around the player's piers?** They only use their own even places. If they're hired again with a pier in the way, such as one 12 m from Heron Bend's north abutment, that bridge stays closed. They could fill any gap that's too long instead.
+- **Should the record ignore rock?** It goes by the top of the rock, so digging under a load shows in full only once that's lifted. It could go by the sand and stones alone.
+- **Should the river carry boulders off?** It may, but in ordinary play the flow over them isn't strong enough for long enough, so the player never loses any.
+
 ## The rules that it keeps
 The page changes the river only by `world.step` and `world.obey`, and these rules are proved of those two, for any state of the river.
 - **Every grain is counted.** For sand, stones and boulders alike, what's in the river is what was there at first, plus what came in, less what went out. Sand and stones come in only at the upstream edge, and grains go out only at the downstream one. Every boulder from the quarry is in the yard, in the river, or past the downstream edge. The yard starts with 72, and gains 24 as each flood passes. The page is handed these same counts.
 - **A grain moves only in flow that's strong enough for its size.** In a step, a cell whose flow is too weak for a size loses none of that size. A cell gains some only if the flow is strong enough in a cell next to it, or at the upstream edge, in that cell itself. The player's own tipping and lifting of rock are outside this rule.
-- **Dry ground and still water lose nothing.** A cell with under 15 cm of water has no strength. Nor has one in still water, unless it's within the whirl of a pier or a boulder while water is moving elsewhere. A step's claim leaves out the cells under a pier, since a new pier isn't walled off until the bed has next moved.
-- **A pier fails just when the bed drops below its footing,** in a cell under it or touching it. A step leaves no such pier standing, takes no other away, and tells the page of each fall once. If lifting rock undermines a pier, the river moves no grain until that pier has fallen, at the next step.
+- **Dry ground and still water lose nothing.** A cell with under 15 cm of water has no strength. Nor has one in still water, unless it's within the whirl of a pier or a boulder while water is moving elsewhere. A cell under a pier loses nothing either, from the moment that the pier is set.
+- **A pier fails just when the bed drops below its footing,** in a cell under it or touching it. A step leaves no such pier standing, takes no other away, and tells the page of each fall once. If lifting rock undermines a pier, no order can raise the bed back above its footing, and the river moves no grain until that pier has fallen, at the next step.
+- **Fresh rock is bare.** Wherever a boulder is tipped or rolled, no sand counts as lying over it.
 - **The record of the digging is true, and lasts.** It begins at the first bed, and after each step or order it's exactly the lower of what it was and where the bed is now.
 - **The masons only build.** They never take a pier away or spend rock, and they build only at low water, while they're hired.
-- **An order does only what it says.** It moves no sand or stones, and changes nothing at all if it's refused. It leaves the record alone, except that lifting rock can bare a lower bed than the record had. It sets or removes only the pier that it names, or when spacing them evenly, those of that bridge. In a flood it can't touch a pier or lift rock. At low water, a pier is set wherever there's room, and piers never crowd each other or an abutment.
+- **An order does only what it says.** It moves no sand or stones, and changes nothing at all if it's refused. It tips at most 12 boulders, and tips or lifts them only within 5.2 m of the place that it names. Only asking for a flood changes the weather, and that can't restart one or count one as past. Only hiring or dismissing the masons, or an order about piers, changes whether they work. It leaves the record alone, except that lifting rock can bare a lower bed than the record had. It sets or removes only the pier that it names, or when spacing them evenly, those of that bridge. In a flood it can't touch a pier or lift rock. At low water, a pier is set wherever there's room, and piers never crowd each other or an abutment.
 
 The proofs stop in these places.
 - Apart from dry and still cells, they take the flow's strength as it's given. Working that out from the water is only tested.
-- They say when grains may move, and would hold of a river that moved none. That grains do move, and that the masons do build, is only tested.
-- They go by the code's own height of a cell, each size's threshold, and its word on whether there's a flood. Tests check those against figures worked out by hand.
+- They say when grains may move, and would hold of a river that moved none. That grains do move, that rock is tipped and lifted when it's asked for, and that the masons do build, is only tested.
+- They go by the code's own height of a cell, each size's threshold, how deeply rock is buried, and its word on whether there's a flood. Tests check those against figures worked out by hand.
 - They end at what world.stet returns, and are about calls that return. Indexes and sums that aren't proved safe are checked as it runs.
 - No flood is over 5 m by IEEE arithmetic, which is what the river uses. The shaders work out the same height for the picture, and a GPU isn't promised to agree.
 
 Tests also show that:
 - the bed makes just the moves that a plain count does, at every edge and corner;
+- rounding to whole grains favors no size and no direction;
 - the flow's strength is its speed in open water, and is greater at a pier's nose and behind rock;
 - a bridge is open just when no span is too long for its deck;
 - the labels, the cut and the lasting layer are given a hole's true depth;
@@ -38,6 +50,8 @@ Tests also show that:
 - a flood digs at a pier and leaves stones as armor, and the hole then fills;
 - a load of rock saves a pier that would have fallen, and deepens the digging behind it;
 - the picture shows the water, land, bridges, rock, carts, foam, wrecks, the lasting layer and the cut;
+- every bridge that loses a pier is named in a notice, and falls that come during one notice share the next;
+- the tools do the same by keys as by a click, and nothing on a right click or a canceled press;
 - the tools, the map, the pace buttons and the main keys work, and the ledger's columns add up.
 
 Nothing about the picture is proved. The rain, the flecks on the water and the pebbles in the view from above have only been looked at. It has been run on a software GPU, and not on a real one.
@@ -49,4 +63,4 @@ It's all in site/src.
 - draw/ has the shaders. There are no images or meshes.
 - ui/ has the page's views and its loop.
 
-The page uses Stet's look, icons, tabs, dialogs, toasts, tooltips, shortcuts, data tables and gestures. Of extra/zoomable it uses only the buttons, since that zooms a finished picture and this one is drawn afresh at each scale. It leaves extra/panes, since the panel's height is set by the cut and there's nothing to resize.
+The page uses Stet's look, icons, tabs, dialogs, toasts, tooltips, shortcuts, data tables and gestures. Its arrow keys don't go through gestures.key, since they move the aim by cells and not the picture. Of extra/zoomable it uses only the buttons, since that zooms a finished picture and this one is drawn afresh at each scale. It leaves extra/panes, since the panel's height is set by the cut and there's nothing to resize.
