@@ -112,7 +112,7 @@ pub fn Erosion.settle_rock(edit self, bed: Bed, rock_before: [Count]) {
   require rock_before.size == grid.cell_count
 
   claim every cell: Cell {
-    bed.count(:rock, cell) <= rock_before[cell] or @bedding[cell] == bed.count(:sand, cell)
+    bed.count(:rock, cell) <= rock_before[cell] or @bareness(bed, cell) == 1
   }
 
   for cell in 0..grid.cell_count {

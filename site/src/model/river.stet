@@ -78,7 +78,8 @@ pub fn River.drop_rock(edit self, at: Vec2) -> ignorable Int {
 
   rock_before = copy @bed.layer(:rock).counts
   dropped = riprap.drop_load(edit @bed, at, @bridges)
-  if dropped > 0 { @erosion.settle_rock(@bed, rock_before) }
+  if dropped == 0 { return 0 }
+  @erosion.settle_rock(@bed, rock_before)
   dropped
 }
 
