@@ -31,6 +31,19 @@ test "the masons stop when the player touches a pier, and go on when they're hir
   expect open_bridges(world) == 1
 }
 
+test "the masons open a bridge where the player's pier is in the way of one of theirs" {
+  set_time_limit(3m)
+  var world = new()
+  expect obey(edit world, :set_pier(:bend, 15)) is none
+  expect obey(edit world, :hire_masons(true)) is none
+  players = world.river.bridge(:bend).piers[0]
+  run(edit world, 29)
+  expect open_bridges(world) == 7 and not world.river.weather.is_flooding()
+
+  [first, between, last] = world.river.bridge(:bend).piers else panic("it should have three piers")
+  expect first == players and 15 < between.row < 26 and last.row == 26
+}
+
 test "spacing piers evenly clears away the others, and keeps the footing of one that's in place" {
   var world = new()
   kept = world.river.bridge(:ford).piers[0]
