@@ -16,6 +16,16 @@ pub fn Masons.step(edit self, river: River) -> Order? {
   claim result is none or (result is some(:set_pier(_, _)) and @are_hired)
   claim @are_hired == old @are_hired
 
+  // They're never at a loss. Whenever a pier is due and a bridge is closed, they find a place for
+  // one on a closed bridge. A bridge has room for only so many, so each opens in the end.
+  claim if result is some(:set_pier(site, row)) {
+    not river.bridge(site).is_open() and river.bridge(site).has_room_at(row)
+  }
+
+  claim if @are_hired and not river.weather.is_flooding() and old @wait - step_seconds <= 0 {
+    (result is none) == river.bridges.all(standing => standing.is_open())
+  }
+
   @wait = if river.weather.is_flooding() { first_wait } else { @wait - step_seconds }
   if not @are_hired or @wait > 0 { return none }
   @wait = seconds_a_pier
