@@ -1,7 +1,7 @@
 # Seven Bridges in Flood
 A sandy river runs past seven crossings, drawn in the browser by WebGPU. Every minute and a half a flood comes down it, digs around the bridges' piers, and fills the holes again as it falls. The first seven rise from 3.2 m to 4.8 m, though the third and the fifth are each lower than the one before. Then they go on in any size from 3.5 m to 5 m. Try to keep all seven bridges up.
 
-- **Set piers** by clicking the river, close enough together to carry the deck. Until you set or remove one, the county's masons set them evenly, so you can also just watch. A footing is sunk below the bed as it is that day.
+- **Set piers** by clicking the river, close enough together to carry the deck. Until you set or remove one, the county's masons set them evenly, so you can also just watch. If you hire them again, they use those of their even places that have room, and then close each gap that's too long with the fewest piers. A footing is sunk below the bed as it is that day.
 - **Tip rock** at a pier's upstream nose, or press its label in the cut across the river. That pushes the digging out beside the pier and behind it. You get 72 boulders, and 24 more after each flood. In a flood, tipping rock is the only work that can be done. At low water you can lift it out again. Rock that the sand has buried shelters nothing. Tipping more on top makes all of that cell's rock count as bare.
 - **Read the river.** The cut shows the bed dropping toward each footing. As the mud clears, a colored layer shows the deepest that each place has ever been dug.
 - Drag or zoom along the valley, pause it, hurry it, or bring the flood early. The ledger counts every grain, and the guide lists the keys. Nothing is saved, so a reload starts over.
@@ -18,7 +18,6 @@ SPEC.md doesn't settle these.
 - **Should a game survive a reload?** Seven floods take eleven minutes, and a reload loses them. "Start over" doesn't ask first either. The world could be saved in the browser after each flood.
 - **Does a pier's whirl count as flow?** It does here. So in a flood, the sand just behind a pier is dug where the water is drawn almost still, and the pull there can be enough for stones. The whirl could be left out of a pier's lee, which would mean tuning the game again.
 - **Should piers cost something?** They're free, and a bridge survives the loss of a spare one. Packing every crossing with piers, and using no rock, does about as well as tipping all the rock at even piers in turn.
-- **Should the masons work around the player's piers?** They only use their own even places. If they're hired again with a pier in the way, such as one 12 m from Heron Bend's north abutment, that bridge stays closed. They could fill any gap that's too long instead.
 - **Should the record ignore rock?** It goes by the top of the rock, so digging under a load shows in full only once that's lifted. It could go by the sand and stones alone.
 - **Should the river carry boulders off?** It may, but in ordinary play the flow over them isn't strong enough for long enough, so the player never loses any.
 

@@ -1,6 +1,5 @@
-// The county's masons, who set piers while the player only watches. They space them evenly, and
-// never spend any rock.
-import ./model/bridge
+// The county's masons, who set piers while the player only watches. They space them as evenly as
+// the player's piers allow, and never spend any rock.
 import ./model/river { River, step_seconds }
 import ./orders { Order }
 
@@ -30,10 +29,7 @@ pub fn Masons.step(edit self, river: River) -> Order? {
   if not @are_hired or @wait > 0 { return none }
   @wait = seconds_a_pier
   for standing in river.bridges {
-    if standing.is_open() { continue }
-    if bridge.even_rows(standing.site).first_where(row => standing.has_room_at(row)) is some(row) {
-      return :set_pier(standing.site, row)
-    }
+    if standing.next_pier_row() is some(row) { return :set_pier(standing.site, row) }
   }
 
   none

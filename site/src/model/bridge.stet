@@ -1,6 +1,6 @@
 // A bridge and its piers.
 import ./bed { Bed, Level }
-import ./crossing { Crossing }
+import ./crossing { Crossing, Deck }
 import ./grid { Cell, cell_at }
 
 // Two supports have to be this many cells apart, from middle to middle.
@@ -139,7 +139,22 @@ pub fn Bridge.is_open(self) -> Bool { @spans().all(span => span.has_deck) }
 
 // The fewest piers that would carry the deck, evenly spaced.
 pub fn even_rows(site: Crossing) -> List<PierRow> {
-  length = site.south - site.north
-  spans = length.ceil_div(site.deck.longest_span)
-  List.filled_by(spans - 1, k => PierRow(site.north + (length * (k + 1) + spans / 2) / spans))
+  even_rows_between(site.north, site.south, site.deck)
+}
+
+fn even_rows_between(north: Int, south: Int, deck: Deck) -> List<PierRow> {
+  length = south - north
+  spans = length.ceil_div(deck.longest_span)
+  List.filled_by(spans - 1, k => PierRow(north + (length * (k + 1) + spans / 2) / spans))
+}
+
+// Where a closed bridge's next pier should go. Its even places come first. Once none of those has
+// room, a gap that's too long is divided evenly, which takes the fewest piers.
+pub fn Bridge.next_pier_row(self) -> PierRow? {
+  claim (result is none) == @is_open()
+  claim if @is_well_spaced() and result is some(row) { @has_room_at(row) }
+
+  gap = try @spans().first_where(span => not span.has_deck)
+  even_rows(@site).first_where(row => @has_room_at(row))
+    else even_rows_between(gap.north, gap.south, @site.deck)[0]
 }
