@@ -151,6 +151,28 @@ test "rock comes out of the yard and lies where it's tipped, until it's lifted" 
   expect tab.texts(css(".yard")) == ["12 boulders"] and color_of(tab, 70.5, 30.5).g > bare.g - 20
 }
 
+test "the Lift tool's circle encloses the rock that a click takes" {
+  set_time_limit(8m)
+  tab = open_river()
+  tab.click("Pause")
+  tab.click("Rock")
+  click_on(tab, 80.0, 33.0)
+  tab.point_at(css("h1"), 1.0, 1.0)
+  draw(tab)
+  middles = [(80.5, 32.5), (80.5, 33.5), (79.5, 32.5), (79.5, 33.5)]
+  bare = middles.map(((x, y)) => color_of(tab, x, y))
+
+  tab.click("Lift")
+  (across, down) = pixel_of(tab, 82.7, 33.0)
+  tab.point_at(css(plan), across, down)
+  draw(tab)
+  is_tinted = List.filled_by(4, k => color_of(tab, middles[k].0, middles[k].1).r > bare[k].r + 10)
+  expect is_tinted == [true, true, false, false]
+
+  click_on(tab, 82.7, 33.0)
+  expect tab.texts(css(".yard")) == ["64 boulders"]
+}
+
 // The cut at Miller's Ford shows rows 12 to 46, and heights down to -5.5 meters. It squeezes
 // those above 3.5, so the deck is at 5.3.
 fn color_in_cut(tab: BrowserTab, row: F64, height: F64) -> TestColor {
