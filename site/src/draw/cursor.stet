@@ -13,6 +13,12 @@ const refused = srgb(0xff4a36)
 
 data Outline { at: Vec2, color: Rgb, is_pier: Bool = false }
 
+// How far a place is from the outline. It's negative inside.
+fn Outline.distance_to(self, place: Vec2) -> F32 {
+  offset = place - @at
+  if @is_pier { bridges.pier_outline(offset) - 0.1 } else { offset.length() - 1.9 }
+}
+
 pub fn draw(edit pass: g.RenderPass, order: Order, survey: Survey, shot: Shot) {
   outline = outline_of(order, survey) else return
   pass.draw_quads(
@@ -20,13 +26,7 @@ pub fn draw(edit pass: g.RenderPass, order: Order, survey: Survey, shot: Shot) {
     :alpha,
     shape => Quad.square(shape.at, 4),
     (pixel, shape) => {
-      offset = pixel.position_2d() - shape.at
-      distance = if shape.is_pier {
-        bridges.pier_outline(offset) - 0.1
-      } else {
-        offset.length() - 1.9
-      }
-
+      distance = shape.distance_to(pixel.position_2d())
       shape.color.with_alpha(
         max(shot.cover(distance) * 0.2, shot.cover(distance.abs() - shot.pixel))
       )
