@@ -2,7 +2,7 @@
 A sandy river runs past seven crossings, drawn in the browser by WebGPU. Every minute and a half a flood comes down it, digs around the bridges' piers, and fills the holes again as it falls. The first seven rise from 3.2 m to 4.8 m, though the third and the fifth are each lower than the one before. Then they go on in any size from 3.5 m to 5 m. Try to keep all seven bridges up.
 
 - **Set piers** by clicking the river, close enough together to carry the deck. Until you set or remove one, the county's masons set them evenly, so you can also just watch. If you hire them again, they use those of their even places that have room, and then close each gap that's too long with the fewest piers. A footing is sunk below the bed as it is that day.
-- **Tip rock** at a pier's upstream nose, or press its label in the cut across the river. That pushes the digging out beside the pier and behind it. You get 72 boulders, and 24 more after each flood. In a flood, tipping rock is the only work that can be done. At low water you can lift it out again. Rock that the sand has buried shelters nothing. Tipping more on top makes all of that cell's rock count as bare.
+- **Tip rock** at a pier's upstream nose, or press its label in the cut across the river. That pushes the digging out beside the pier and behind it. You get 72 boulders, and 24 more after each flood. In a flood, tipping rock is the only work that can be done. At low water you can lift it out again. Both tools reach 5.2 m, which their circle shows. Rock that the sand has buried shelters nothing. Tipping more on top makes all of that cell's rock count as bare.
 - **Read the river.** The cut shows the bed dropping toward each footing. As the mud clears, a colored layer shows the deepest that each place has ever been dug.
 - Drag or zoom along the valley, pause it, hurry it, or bring the flood early. The ledger counts every grain, and the guide lists the keys. Nothing is saved, so a reload starts over.
 - **Without a mouse,** tab to the river. The arrows aim the tool, faster with Shift, Enter uses it, and + and − zoom.

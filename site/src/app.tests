@@ -156,8 +156,13 @@ test "the Lift tool's circle encloses the rock that a click takes" {
   tab = open_river()
   tab.click("Pause")
   tab.click("Rock")
-  click_on(tab, 80.0, 33.0)
-  tab.point_at(css("h1"), 1.0, 1.0)
+
+  // The keys aim exactly. A click is rounded to a pixel, which changes how the load settles.
+  press_arrows(tab, 80 - 48, "left", "right")
+  press_arrows(tab, 33 - 29, "up", "down")
+  tab.press("enter")
+  for site in ["Heron Bend", "Miller's Ford"] { tab.click(role(:tab, site)) }
+  wait(2s)
   draw(tab)
   middles = [(80.5, 32.5), (80.5, 33.5), (79.5, 32.5), (79.5, 33.5)]
   bare = middles.map(((x, y)) => color_of(tab, x, y))

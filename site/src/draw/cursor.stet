@@ -4,6 +4,7 @@ import graphics as g
 import shading { Quad, Rgb, Vec2, srgb, vec2 }
 import ./bridges
 import ./paint { Shot }
+import ../model/riprap
 import ../orders { Order }
 import ../survey { Survey }
 
@@ -16,7 +17,7 @@ data Outline { at: Vec2, color: Rgb, is_pier: Bool = false }
 // How far a place is from the outline. It's negative inside.
 fn Outline.distance_to(self, place: Vec2) -> F32 {
   offset = place - @at
-  if @is_pier { bridges.pier_outline(offset) - 0.1 } else { offset.length() - 1.9 }
+  if @is_pier { bridges.pier_outline(offset) - 0.1 } else { offset.length() - riprap.reach }
 }
 
 pub fn draw(edit pass: g.RenderPass, order: Order, survey: Survey, shot: Shot) {

@@ -15,6 +15,20 @@ fn enclosed_by(order: Order) -> List<Cell> {
 
 fn has_rock(ground: Bed, cell: Cell) -> Bool { ground.count(:rock, cell) > 0 }
 
+test "the circle reaches 5.2 m, so beside a load it encloses two cells that have rock" {
+  var ground = flat_bed()
+  ground.quarry(12)
+  _ = riprap.drop_load(edit ground, vec2(80, 33), [])
+  outline = outline_of(:lift_rock(vec2(82.7, 33)), Survey {}) else panic("a tool has an outline")
+  expect outline.distance_to(vec2(82.7, 35.6)).is_near(0, 0.001)
+
+  enclosed = grid.cells_within(75, 28, 10, 10)
+    .filter(cell => has_rock(ground, cell) and outline.distance_to(valley.middle_of(cell)) <= 0)
+  expect enclosed == [grid.cell_at(80, 32), grid.cell_at(80, 33)]
+  expect riprap.lift(edit ground, vec2(82.7, 33)) == 4
+  expect enclosed.all(cell => not has_rock(ground, cell))
+}
+
 test "the Lift tool takes rock from just the cells that its circle encloses" (
   x: Tenths,
   y: Tenths,

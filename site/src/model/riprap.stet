@@ -8,7 +8,7 @@ import ./valley
 
 pub const boulders_in_a_load = 12
 
-// A load lands within this many cells of where it's tipped.
+// Rock is tipped and lifted within this many cells of the aim.
 pub const reach: F32 = 2.6
 
 // This repeats `reach`, so that a change to that is noticed.
