@@ -1,8 +1,22 @@
+import ./logbook { Entry }
 import ./model/river { prop_up_a_pier, push_sand }
 import ./orders { Tool }
 
 fn run(edit world: World, seconds: u8) {
   for _ in 0..Int(seconds) * 60 { _ = step(edit world) }
+}
+
+// Runs until a flood has passed. Returns its row of the ledger, and how many piers fell meanwhile.
+fn through_a_flood(edit world: World) -> (Entry, Int) {
+  var falls = 0
+  loop {
+    for news in step(edit world) {
+      match news {
+        :fell(_) => falls += 1
+        :flood_passed(entry) => return (entry, falls)
+      }
+    }
+  }
 }
 
 fn open_bridges(world: World) -> Int {
@@ -79,6 +93,23 @@ test "a fall is told once, and the masons mend the bridge without touching the p
   expect open_bridges(world) == 2
   expect world.river.bridge(:bend).piers.map(pier => pier.row) == [14, 18, 26]
   expect world.river.bridge(:bend).piers[0] == players
+}
+
+test "a pier that falls at low water is lost in the next flood's row, and one that's removed isn't" {
+  set_time_limit(5m)
+  var world = new()
+  expect obey(edit world, :space_piers(:narrows)) is none
+  expect obey(edit world, :bring_flood) is none
+  expect through_a_flood(edit world).0.piers_lost == 1
+
+  nose = prop_up_a_pier(edit world.river)
+  expect obey(edit world, :lift_rock(nose)) is none
+  expect step(edit world) == [:fell(:ford)]
+  expect obey(edit world, :remove_pier(:ford, 22)) is none
+  expect obey(edit world, :space_piers(:narrows)) is none
+  expect obey(edit world, :bring_flood) is none
+  (entry, falls) = through_a_flood(edit world)
+  expect entry.flood == 2 and falls > 0 and entry.piers_lost == falls + 1
 }
 
 test "rock can't be tipped back to save a pier whose bed has already dropped below its footing" {
