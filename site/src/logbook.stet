@@ -9,12 +9,18 @@ pub data Entry { flood: Int, crest: F32, bridges_open: Int, piers_lost: Int, clo
 
 pub type News = fell(Crossing) | flood_passed(Entry)
 
-// `lows` has each standing pier at its worst moment of this flood.
+// How many lost piers this news puts in the ledger.
+pub spec fn entered_losses(news: [News]) -> Int {
+  news.sum(item => if item is :flood_passed(entry) { entry.piers_lost } else { 0 })
+}
+
+// `lows` has each standing pier at its worst moment of this flood. `piers_lost` are those that have
+// fallen since the last entry.
 pub type Logbook {
   lows: List<Gauge> = [],
-  piers_lost: Int = 0,
+  pub readonly piers_lost: Int = 0,
   crest: F32 = 0,
-  floods_seen: Int = 0,
+  pub readonly floods_seen: Int = 0,
 }
 
 pub fn Logbook.new() -> Logbook { Logbook {} }
@@ -23,6 +29,7 @@ pub fn Logbook.new() -> Logbook { Logbook {} }
 pub fn Logbook.watch(edit self, river: River, collapses: [Collapse]) -> List<News> {
   claim result.filter(news => news is :fell(_))
     == collapses.map(collapse => News.fell(collapse.site))
+  claim entered_losses(result) + @piers_lost == old @piers_lost + collapses.size
 
   var news = collapses.map(collapse => News.fell(collapse.site))
   if river.weather.is_flooding() {

@@ -25,6 +25,7 @@ pub unique type World {
   commotion: Commotion = Commotion {},
   carts: List<Cart> = traffic.first_carts(),
 }
+  claim @book.floods_seen == @river.weather.floods_past
 
 // The first bridge is already built, as an example.
 export fn new() -> World {
@@ -48,6 +49,13 @@ export fn step(edit world: World) -> List<News> {
   claim not rules.has_undermined_pier(world.river.bridges, world.river.bed)
   claim result.filter(news => news is :fell(_))
     == river.falls(old world.river.bridges, world.river.bed).map(fall => News.fell(fall.site))
+
+  // Each flood gets one row of the ledger as it passes, and by then every fall is in just one row.
+  claim result.count(news => news is :flood_passed(_))
+    == world.river.weather.floods_past - old world.river.weather.floods_past
+  claim logbook.entered_losses(result) + world.book.piers_lost
+    == old world.book.piers_lost + river.falls(old world.river.bridges, world.river.bed).size
+  claim if result.any(news => news is :flood_passed(_)) { world.book.piers_lost == 0 }
 
   // The masons build only at low water, and only while they're hired.
   claim if world.river.weather.is_flooding() or not old world.masons.are_hired {
@@ -98,6 +106,9 @@ export fn obey(edit world: World, order: Order) -> Refusal? {
     :hire_masons(are_hired) => are_hired
     else => old world.masons.are_hired and not (result is none and order.moves_piers())
   }
+
+  // No order counts a pier as lost, not even one that removes it.
+  claim identical(world.book, old world.book)
 
   // An undermined pier has to fall, however many orders come before the next step.
   claim rules.saves_no_undermined_pier(was.bed, world.river.bed, was.bridges)
