@@ -27,6 +27,7 @@ The page changes the river only by `world.step` and `world.obey`, and these rule
 - **A grain moves only in flow that's strong enough for its size.** In a step, a cell whose flow is too weak for a size loses none of that size. A cell gains some only if the flow is strong enough in a cell next to it, or at the upstream edge, in that cell itself. The player's own tipping and lifting of rock are outside this rule.
 - **Dry ground and still water lose nothing.** A cell with under 15 cm of water has no strength. Nor has one in still water, unless it's within the whirl of a pier or a boulder while water is moving elsewhere. A cell under a pier loses nothing either, from the moment that the pier is set.
 - **A pier fails just when the bed drops below its footing,** in a cell under it or touching it. A step leaves no such pier standing, takes no other away, and tells the page of each fall once. If lifting rock undermines a pier, no order can raise the bed back above its footing, and the river moves no grain until that pier has fallen, at the next step.
+- **Every pier that falls is counted once.** Each flood gets one row of the ledger as it passes, which counts every fall since the row before it, at low water too. A pier that the player removes isn't lost.
 - **Fresh rock is bare.** Wherever a boulder is tipped or rolled, no sand counts as lying over it.
 - **The record of the digging is true, and lasts.** It begins at the first bed, and after each step or order it's exactly the lower of what it was and where the bed is now.
 - **The masons only build.** They never take a pier away or spend rock, and they build only at low water, while they're hired.

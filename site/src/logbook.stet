@@ -4,7 +4,8 @@ import ./model/river { Collapse, River }
 import ./survey { Gauge }
 
 // Nothing can be built in a flood, so a bridge that's open at the end of one has stood through it.
-// `closest_call` is the pier that had least to spare, of those that are still standing.
+// `piers_lost` counts every fall since the entry before, even at low water. `closest_call` is the
+// pier that had least to spare, of those that are still standing.
 pub data Entry { flood: Int, crest: F32, bridges_open: Int, piers_lost: Int, closest_call: Gauge? }
 
 pub type News = fell(Crossing) | flood_passed(Entry)
@@ -30,11 +31,18 @@ pub fn Logbook.watch(edit self, river: River, collapses: [Collapse]) -> List<New
   claim result.filter(news => news is :fell(_))
     == collapses.map(collapse => News.fell(collapse.site))
   claim entered_losses(result) + @piers_lost == old @piers_lost + collapses.size
+  claim if river.weather.is_flooding() or river.weather.floods_past <= old @floods_seen {
+    result.count(news => news is :flood_passed(_)) == 0 and @floods_seen == old @floods_seen
+  } else {
+    result.count(news => news is :flood_passed(_)) == 1
+      and @floods_seen == river.weather.floods_past
+      and @piers_lost == 0
+  }
 
   var news = collapses.map(collapse => News.fell(collapse.site))
+  @piers_lost += collapses.size
   if river.weather.is_flooding() {
     @crest = river.weather.crest()
-    @piers_lost += collapses.size
     @lows = survey.gauges_in(river).map(gauge => worst_of(gauge, @lows))
   } else if river.weather.floods_past > @floods_seen {
     news.push(:flood_passed(@sum_up(river)))

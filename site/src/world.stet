@@ -55,7 +55,8 @@ export fn step(edit world: World) -> List<News> {
     == world.river.weather.floods_past - old world.river.weather.floods_past
   claim logbook.entered_losses(result) + world.book.piers_lost
     == old world.book.piers_lost + river.falls(old world.river.bridges, world.river.bed).size
-  claim if result.any(news => news is :flood_passed(_)) { world.book.piers_lost == 0 }
+  claim world.river.weather.floods_past == old world.river.weather.floods_past
+    or world.book.piers_lost == 0
 
   // The masons build only at low water, and only while they're hired.
   claim if world.river.weather.is_flooding() or not old world.masons.are_hired {
@@ -63,6 +64,7 @@ export fn step(edit world: World) -> List<News> {
   }
 
   collapses = world.river.step()
+  told = world.book.watch(world.river, collapses)
   if world.masons.step(world.river) is some(order) { _ = carry_out(edit world, order) }
   world.commotion.step(step_seconds, collapses)
   traffic.step(
@@ -71,7 +73,7 @@ export fn step(edit world: World) -> List<News> {
     world.river.bridges,
     world.river.weather.is_flooding(),
   )
-  world.book.watch(world.river, collapses)
+  told
 }
 
 // Carries out the player's order, or says why it can't be. Moving a pier takes over from the

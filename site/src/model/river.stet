@@ -96,6 +96,10 @@ pub fn River.step(edit self) -> List<Collapse> {
   claim @bed.yard - old @bed.yard
     == boulders_after_a_flood * (@weather.floods_past - old @weather.floods_past)
 
+  // Floods pass one at a time, and leave the river calm.
+  claim @weather.floods_past == old @weather.floods_past
+    or (@weather.floods_past == old @weather.floods_past + 1 and not @weather.is_flooding())
+
   // Whatever is booked as coming in is put in the first column.
   claim before Layer.exchange(_, cell, _) { grid.column_of(cell) == 0 }
 
