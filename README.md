@@ -30,12 +30,12 @@ The page changes the river only by `world.step` and `world.obey`, and these rule
 - **Every pier that falls is counted once.** Each flood gets one row of the ledger as it passes, which counts every fall since the row before it, at low water too. A pier that the player removes isn't lost.
 - **Fresh rock is bare.** Wherever a boulder is tipped or rolled, no sand counts as lying over it.
 - **The record of the digging is true, and lasts.** It begins at the first bed, and after each step or order it's exactly the lower of what it was and where the bed is now.
-- **The masons only build.** They never take a pier away or spend rock, and they build only at low water, while they're hired.
+- **The masons only build, and are never at a loss.** They never move a pier or spend rock, and they build only at low water, while they're hired. Whenever their wait is over and a bridge is closed, they set a pier, wherever the player's stand. That the wait does end, and where the pier goes, are only tested.
 - **An order does only what it says.** It moves no sand or stones, and changes nothing at all if it's refused. It tips at most 12 boulders, and tips or lifts them only within 5.2 m of the place that it names. Only asking for a flood changes the weather, and that can't restart one or count one as past. Only hiring or dismissing the masons, or an order about piers, changes whether they work. It leaves the record alone, except that lifting rock can bare a lower bed than the record had. It sets or removes only the pier that it names, or when spacing them evenly, those of that bridge. In a flood it can't touch a pier or lift rock. At low water, a pier is set wherever there's room, and piers never crowd each other or an abutment.
 
 The proofs stop in these places.
 - Apart from dry and still cells, they take the flow's strength as it's given. Working that out from the water is only tested.
-- They say when grains may move, and would hold of a river that moved none. That grains do move, that rock is tipped and lifted when it's asked for, and that the masons do build, is only tested.
+- They say when grains may move, and would hold of a river that moved none. That grains do move, and that rock is tipped and lifted when it's asked for, is only tested.
 - They go by the code's own height of a cell, each size's threshold, how deeply rock is buried, and its word on whether there's a flood. Tests check those against figures worked out by hand.
 - They end at what world.stet returns, and are about calls that return. Indexes and sums that aren't proved safe are checked as it runs.
 - No flood is over 5 m by IEEE arithmetic, which is what the river uses. The shaders work out the same height for the picture, and a GPU isn't promised to agree.

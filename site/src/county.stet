@@ -10,6 +10,9 @@ const first_wait: F32 = 12
 
 pub data Masons { are_hired: Bool = true, wait: F32 = first_wait }
 
+// Whether their wait ends with the next step at low water.
+pub spec fn Masons.is_due(self) -> Bool { @are_hired and @wait - step_seconds <= 0 }
+
 // Call this at each of the river's steps. Returns the pier that they'd set now, if any.
 pub fn Masons.step(edit self, river: River) -> Order? {
   claim result is none or (result is some(:set_pier(_, _)) and @are_hired)
@@ -21,7 +24,7 @@ pub fn Masons.step(edit self, river: River) -> Order? {
     not river.bridge(site).is_open() and river.bridge(site).has_room_at(row)
   }
 
-  claim if @are_hired and not river.weather.is_flooding() and old @wait - step_seconds <= 0 {
+  claim if (old self).is_due() and not river.weather.is_flooding() {
     (result is none) == river.bridges.all(standing => standing.is_open())
   }
 

@@ -63,6 +63,12 @@ export fn step(edit world: World) -> List<News> {
     rules.adds_no_pier(old world.river.bridges, world.river.bridges)
   }
 
+  // Whenever a pier is due there, they set one, unless every bridge is open.
+  claim if (old world.masons).is_due() and not world.river.weather.is_flooding() {
+    world.river.bridges.all(standing => standing.is_open())
+      or not rules.adds_no_pier(old world.river.bridges, world.river.bridges)
+  }
+
   collapses = world.river.step()
   told = world.book.watch(world.river, collapses)
   if world.masons.step(world.river) is some(order) { _ = carry_out(edit world, order) }
