@@ -4,7 +4,7 @@ A sandy river runs past seven crossings, drawn in the browser by WebGPU. Every m
 - **Set piers** by clicking the river, close enough together to carry the deck. Until you set or remove one, the county's masons set them evenly, so you can also just watch. If you hire them again, they use those of their even places that have room, and then close each gap that's too long with the fewest piers. A footing is sunk below the bed as it is that day.
 - **Tip rock** at a pier's upstream nose, or press its label in the cut across the river. That pushes the digging out beside the pier and behind it. You get 72 boulders, and 24 more after each flood. In a flood, tipping rock is the only work that can be done. At low water you can lift it out again. Both tools reach 5.2 m, which their circle shows. Rock that the sand has buried shelters nothing. Tipping more on top makes all of that cell's rock count as bare.
 - **Read the river.** The cut shows the bed dropping toward each footing. As the mud clears, a colored layer shows the deepest that each place has ever been dug.
-- Drag or zoom along the valley, pause it, hurry it, or bring the flood early. The ledger counts every grain, and the guide lists the keys. Nothing is saved, so a reload starts over.
+- Drag or zoom along the valley, pause it, hurry it, or bring the flood early. The ledger counts every grain, and the guide lists the keys.
 - **Without a mouse,** tab to the river. The arrows aim the tool, faster with Shift, Enter uses it, and + and − zoom.
 
 ```sh
@@ -13,13 +13,19 @@ stet prove    # proves the claims
 stet test     # runs the tests, some of which need Chromium
 ```
 
-## Open questions
-SPEC.md doesn't settle these.
-- **Should a game survive a reload?** Seven floods take eleven minutes, and a reload loses them. "Start over" doesn't ask first either. The world could be saved in the browser after each flood.
-- **Does a pier's whirl count as flow?** It does here. So in a flood, the sand just behind a pier is dug where the water is drawn almost still, and the pull there can be enough for stones. The whirl could be left out of a pier's lee, which would mean tuning the game again.
-- **Should piers cost something?** They're free, and a bridge survives the loss of a spare one. Packing every crossing with piers, and using no rock, does about as well as tipping all the rock at even piers in turn.
-- **Should the record ignore rock?** It goes by the top of the rock, so digging under a load shows in full only once that's lifted. It could go by the sand and stones alone.
-- **Should the river carry boulders off?** It may, but in ordinary play the flow over them isn't strong enough for long enough, so the player never loses any.
+## Saving
+- The game is saved in the browser as each flood begins, and as each has passed. **Whatever you did after the last save is lost** at a reload.
+- The page opens at the last save, paused, and says so. That has the bed, the lasting layer, the water, the piers, the rock, the yard, the masons, the weather and the whole ledger. It doesn't have the carts, the foam, the wrecks or where you were looking.
+- A save that can't be read, or whose grains don't add up, gives a new game and a notice. It stays there until the new game's first flood replaces it.
+- If saving fails, play goes on, and you're told once until the next reload. Each later save is still tried.
+- With two tabs, each plays its own game, and the later save wins.
+- "Start over", in the ledger, asks first. Cancel changes nothing, and confirming also clears the save.
+
+## Rules that SPEC.md doesn't give
+- **A pier's whirl counts as flow.** So in a flood, the sand just behind a pier is dug where the water is drawn almost still, and the pull there can be enough for stones.
+- **Piers are free,** and a bridge survives the loss of a spare one.
+- **The record goes by the top of the rock,** so digging under a load shows in full only once that's lifted.
+- **Boulders seldom move.** The river may carry them off, but in ordinary play the flow over them isn't strong enough for long enough.
 
 ## The rules that it keeps
 The page changes the river only by `world.step` and `world.obey`, and these rules are proved of those two, for any state of the river.
