@@ -1,5 +1,5 @@
 import ./logbook { Entry }
-import ./model/river { prop_up_a_pier, push_sand }
+import ./model/river { deepest_dig, prop_up_a_pier, push_sand }
 import ./orders { Tool }
 
 fn run(edit world: World, seconds: u8) {
@@ -161,4 +161,17 @@ test "the page is shown a hole as deep as it is, and the record of it once it ha
   expect numbers[hole * 4] == F32(first) / 1000
   expect numbers[hole * 4 + 3] == 1.5 and numbers[heap * 4 + 3] == 0
   expect survey_of(world).gauges_at(:ford)[1].spare == 2.1
+}
+
+test "a load in the open river deepens the digging around it, from 8 cm to 34" {
+  set_time_limit(5m)
+  (loads, millimeters) = each((0, 83), (1, 344))
+  var world = new()
+  expect obey(edit world, :hire_masons(false)) is none
+  for _ in 0..loads { expect obey(edit world, :drop_rock(vec2(80, 33))) is none }
+  expect obey(edit world, :bring_flood) is none
+  _ = through_a_flood(edit world)
+
+  bare = grid.cells_within(78, 29, 9, 9).filter(cell => world.river.bed.count(:rock, cell) == 0)
+  expect deepest_dig(world.river, bare).is_near(F32(millimeters) / 1000, 0.015)
 }

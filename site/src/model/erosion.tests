@@ -27,6 +27,24 @@ test "rock shelters the sand under it, and only the fiercest flow lifts it" {
   expect erosion.load(:rock, ground, cell) > 0
 }
 
+// A cell that has two more behind it, and one on each side.
+type Inner = Cell
+  where grid.column_of(it) < grid.columns - 2 and 0 < grid.row_of(it) < grid.rows - 1
+
+test "a sweep goes by stronger flow beside and behind any bare boulder, even a lone one" (
+  at: Inner,
+) {
+  set_time_limit(3m)
+  (boulders, beside, behind) = each((1, 411, 408), (2, 423, 416))
+  var ground = flat_bed(), erosion = Erosion(ground)
+  ground.quarry(2)
+  for _ in 0..boulders { ground.drop_boulder(at) }
+  erosion.sweep(edit ground, sheet(3, 4), [], 0)
+  for next in [at - grid.columns, at + 1, at + grid.columns] {
+    expect (erosion.strengths[next], erosion.strengths[next + 1]) == (beside, behind)
+  }
+}
+
 // A flat bed with a furrow dug along every other row.
 fn furrowed(millimeters: u8) -> Bed {
   var ground = flat_bed(), sand = copy ground.layer(:sand).counts

@@ -19,7 +19,7 @@ fn run(edit river: River, seconds: u8) -> List<Collapse> {
 }
 
 // The most that any of these cells has ever been dug, in meters.
-fn deepest_dig(river: River, cells: [Cell]) -> F32 {
+pub fn deepest_dig(river: River, cells: [Cell]) -> F32 {
   var most: F32 = 0
   for cell in cells { most = max(most, river.scour(cell)) }
 
