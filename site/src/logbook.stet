@@ -1,4 +1,5 @@
 // What each flood did, and the words in which the player is told.
+import bytes { Bytes }
 import ./model/crossing { Crossing }
 import ./model/river { Collapse, River }
 import ./survey { Gauge }
@@ -23,6 +24,8 @@ pub type Logbook {
   crest: F32 = 0,
   pub readonly floods_seen: Int = 0,
 }
+
+pub Logbook is Bytes
 
 pub fn Logbook.new() -> Logbook { Logbook {} }
 

@@ -3,7 +3,7 @@
 import shading { vec2 }
 import ./commotion { Commotion }
 import ./county { Masons }
-import ./logbook { Logbook, News }
+import ./logbook { Entry, Logbook, News }
 import ./model/bed { Grain }
 import ./model/bridge
 import ./model/crossing { Crossing }
@@ -13,6 +13,7 @@ import ./model/river { River, step_seconds }
 import ./model/rules
 import ./orders { Order, Refusal }
 import ./profile { Sounding }
+import ./saves { Save }
 import ./scenery { Scenery }
 import ./survey { Survey }
 import ./texels
@@ -37,6 +38,41 @@ export fn new() -> World {
   var world = World { river: River() }
   space_piers(edit world.river, :ford)
   world
+}
+
+// `entries` are the ledger's rows, which the page keeps.
+export fn save_of(world: World, entries: [Entry]) -> List<u8> {
+  claim reopen(result) is some((reopened, rows))
+    and is_same_game(reopened, world)
+    and identical(rows[..], entries)
+
+  saves.write(Save { river: world.river, masons: world.masons, book: world.book, entries })
+}
+
+// Gives none if the save can't be read. The carts begin afresh, and there are no wrecks.
+export fn reopen(saved: [u8]) -> (World, List<Entry>)? {
+  Save { river, masons, book, entries } = try saves.read(saved)
+  (World { river, masons, book }, entries)
+}
+
+// Whether two worlds differ only in what's there for show.
+spec fn is_same_game(a: World, b: World) -> Bool {
+  identical(a.river, b.river) and identical(a.masons, b.masons) and identical(a.book, b.book)
+}
+
+// These two are only here to be proved. Nothing that a save leaves out can change how a game goes
+// on, through any steps and orders.
+pub fn steps_alike(edit a: World, edit b: World) -> ProofOnly<Bool> {
+  claim if is_same_game(old a, old b) { result and is_same_game(a, b) }
+
+  (told_a, told_b) = (step(edit a), step(edit b))
+  proof_only(identical(told_a, told_b))
+}
+
+pub fn obeys_alike(edit a: World, edit b: World, order: Order) -> Bool {
+  claim if is_same_game(old a, old b) { result and is_same_game(a, b) }
+
+  obey(edit a, order) == obey(edit b, order)
 }
 
 export fn step(edit world: World) -> List<News> {

@@ -175,3 +175,48 @@ test "a load in the open river deepens the digging around it, from 8 cm to 34" {
   bare = grid.cells_within(78, 29, 9, 9).filter(cell => world.river.bed.count(:rock, cell) == 0)
   expect deepest_dig(world.river, bare).is_near(F32(millimeters) / 1000, 0.015)
 }
+
+type Across = Int where 13 <= it <= 43
+type Turn = click(Tool, Crossing, Across) | give_masons(Bool) | flood | wait(u8)
+type Turns = List<Turn> where it.size <= 5
+
+// Returns all that the player is told meanwhile.
+fn play(edit world: World, turns: [Turn]) -> (List<Refusal?>, List<News>) {
+  var answers = List<Refusal?>(), told = List<News>()
+  for turn in turns {
+    match turn {
+      :click(tool, site, row) => {
+        order = tool.aim(vec2(F32(site.column) - 2.5, F32(row)), world.river.bridges)
+        answers.push(obey(edit world, order))
+      }
+      :give_masons(are_hired) => answers.push(obey(edit world, :hire_masons(are_hired)))
+      :flood => answers.push(obey(edit world, :bring_flood))
+      :wait(steps) => for _ in 0..steps % 16 { told.append(step(edit world)) }
+    }
+  }
+
+  (answers, told)
+}
+
+test "a reopened game goes on just as the saved one does" (before: Turns, after: Turns) {
+  set_time_limit(5m)
+  var world = new()
+  world.masons.wait = 0.1
+  _ = play(edit world, before)
+  entries = [Entry { flood: 1, crest: 3.2, bridges_open: 4, piers_lost: 3, closest_call: none }]
+  var reopened = reopen(save_of(world, entries)) else panic("the save should be readable")
+  expect reopened.1 == entries
+
+  turns = after + [Turn.wait(9)]
+  expect play(edit reopened.0, turns) == play(edit world, turns)
+  expect reopened.0.river == world.river
+  expect reopened.0.masons == world.masons and reopened.0.book == world.book
+}
+
+test "a fall at low water is still counted once its game has been reopened" {
+  var world = new()
+  nose = prop_up_a_pier(edit world.river)
+  expect obey(edit world, :lift_rock(nose)) is none and step(edit world) == [:fell(:ford)]
+  expect obey(edit world, :bring_flood) is none
+  expect reopen(save_of(world, [])) is some((reopened, _)) and reopened.book.piers_lost == 1
+}

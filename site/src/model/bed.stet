@@ -1,4 +1,5 @@
 // The riverbed, in whole numbers. The current proposes moves, and the bed decides which happen.
+import bytes { Bytes }
 import ./grid { Cell, Heading, Row }
 import ./layer { Count, Layer }
 import ./rules
@@ -33,14 +34,16 @@ pub type Bed {
   pub readonly quarried: Size = 0,
   pub readonly yard: Size = 0,
 } where floor.size == grid.cell_count and deepest.size == grid.cell_count
-  claim every cell: Cell { @deepest[cell] <= level_of(@floor, @layers, cell) }
+  claim every cell in 0..grid.cell_count { @deepest[cell] <= level_of(@floor, @layers, cell) }
   // Every boulder from the quarry is in the yard, in the river, or past the downstream edge.
   claim @quarried
     == @yard + @layers[Int(Grain.rock)].counts.sum() + @layers[Int(Grain.rock)].went_out
-  claim every grain: Grain { (@layers[Int(grain)].source == :yard) == (grain == :rock) }
+  claim every grain in Grain.all { (@layers[Int(grain)].source == :yard) == (grain == :rock) }
   claim every method {
     rules.records_the_digging(old self, self) and @floor == old @floor
   }
+
+pub Bed is Bytes
 
 pub fn Bed.new(take floor: List<Floor>, take sand: List<Count>, take gravel: List<Count>) -> Bed {
   require floor.size == grid.cell_count

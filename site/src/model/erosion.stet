@@ -1,5 +1,6 @@
 // Works out how many grains the flow would carry from each cell, and which way. These are only
 // proposals, so no mistake here can lose a grain, or move one that the flow is too weak for.
+import bytes { Bytes }
 import shading { saturate, smoothstep }
 import ./bed { Bed, Grain, Move, Strength, Supply }
 import ./bridge { Bridge }
@@ -39,6 +40,8 @@ pub type Erosion {
   inlet: List<Supply>,
   sweeps: u32 = 0,
 } where strengths.size == grid.cell_count and bedding.size == grid.cell_count
+
+pub Erosion is Bytes
 
 pub fn Erosion.new(bed: Bed) -> Erosion {
   var inlet = List<Supply>()

@@ -1,5 +1,6 @@
 // Where all the grains of one size are. Other modules can change a Layer only through these
 // methods, so its count is exact whatever they do.
+import bytes { Bytes }
 import ./grid { Cell, Heading }
 
 // No cell comes near this, but a bound keeps the counts in 32 bits.
@@ -32,6 +33,8 @@ pub type Layer {
       @went_out > old @went_out and differs_only_in(grid.columns - 1, old @counts, @counts)
     }
   }
+
+pub Layer is Bytes
 
 pub spec fn differs_only_in(column: Int, before: [Count], after: [Count]) -> Bool {
   before.size == after.size

@@ -1,4 +1,5 @@
 // The whole river: its weather, water, bed and bridges, moved on together.
+import bytes { Bytes }
 import shading { Vec2 }
 import ./bed { Bed }
 import ./bridge { Bridge, Pier, PierRow }
@@ -36,6 +37,8 @@ pub type River {
   // There's a bridge for each crossing, in the same order.
   claim every k, standing in @bridges { Int(standing.site) == k }
   claim every standing in @bridges { standing.is_well_spaced() }
+
+pub River is Bytes
 
 pub fn River.new() -> River {
   var first_bed = valley.first_bed()

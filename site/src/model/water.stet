@@ -1,5 +1,6 @@
 // The water, by the shallow-water equations on a staggered grid. Each cell has a depth, and each
 // face between two cells has a velocity. Lengths are in meters, and times in the river's seconds.
+import bytes { Bytes }
 import shading { Vec2, vec2 }
 import ./grid { Cell, Heading, cell_at, columns, rows }
 
@@ -39,6 +40,8 @@ pub type Water {
     and south.size == depth.size
     and spare_east.size == depth.size
     and spare_south.size == depth.size
+
+pub Water is Bytes
 
 pub fn Water.new(take ground: List<F32>, stage: F32) -> Water {
   require ground.size == grid.cell_count

@@ -1,0 +1,32 @@
+import ./model/bed { Grain }
+import ./model/grid
+import ./model/river { with_bridges }
+
+fn sample() -> Save {
+  Save { river: with_bridges([:ford]), masons: Masons {}, book: Logbook(), entries: [] }
+}
+
+// A save with more grains in one cell than it was written with, and a checksum that's right.
+pub fn with_more_grains(save: Save, grain: Grain, more: u8) -> List<u8> {
+  var counts = copy save.river.bed.layer(grain).counts, body = bytes.encode(save)
+  at = body.find_bytes(bytes.encode(counts)) else panic("a save has each layer's counts")
+  counts[grid.cell_at(20, 28)] += more
+  for k, byte in bytes.encode(counts) { body[at + k] = byte }
+  concat([crc.crc32(0, body).le_bytes(), body])
+}
+
+test "a save with one grain more than its ledger allows is refused" {
+  grain = each(Grain.all)
+  save = sample()
+  expect with_more_grains(save, grain, 0) == write(save) and read(write(save)) is not none
+  expect read(with_more_grains(save, grain, 1)) is none
+}
+
+test "a save that's cut short, or has a bit flipped anywhere, is refused" (place: u32, bit: u8) {
+  set_time_limit(3m)
+  var saved = write(sample())
+  at = place % saved.size
+  expect read(saved[..at]) is none and read(saved[..saved.size - 1 - at]) is none
+  saved[at] ^= u8(1) << (bit % 8)
+  expect read(saved) is none
+}
