@@ -391,6 +391,13 @@ test "after a flood the bed looks innocent, but the layer shows how deep it was 
 
   tab.click("Ledger")
   expect tab.texts(css(".floods tbody td")) == ["1", "3.2 m", "1", "0"]
+
+  // The layer outlasts a reload.
+  tab.reload()
+  wait(200ms)
+  draw(tab)
+  kept = color_of(tab, 45.0, 37.5)
+  expect [kept.r - dug.r, kept.g - dug.g, kept.b - dug.b].all(change => change.abs() < 20)
 }
 
 test "the ledger's columns add up" {
@@ -424,6 +431,7 @@ test "the keys pick tools, move along the river and bring a flood, and the game 
   tab.click("How to play")
   wait(2s)
   expect tab.is_visible("Keep seven bridges up through seven floods")
+  expect tab.has_text(css("dialog"), "so whatever you did after that is lost.")
   tab.click("Close")
   expect tab.texts(css(".forecast")) == ["Flood 1 in 30 s, to 3.2 m"]
 }

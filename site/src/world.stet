@@ -249,6 +249,8 @@ export fn survey_of(world: World) -> Survey {
   }
 }
 
+export fn is_flooding(world: World) -> Bool { world.river.weather.is_flooding() }
+
 export fn plant_scenery() -> Scenery { scenery.plant() }
 
 export fn profile_of(world: World, site: Crossing) -> List<Sounding> {

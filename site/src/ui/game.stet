@@ -4,6 +4,7 @@ import gpu
 import widgets/toasts
 import ./commands
 import ./herald
+import ./keeper
 import ./lookout
 import ./tools
 import ../draw/scene { Canvases, Scene, Viewpoint }
@@ -70,7 +71,7 @@ task find_gpu {
 
 // The world isn't on the GPU, so it outlasts one that's lost.
 task play {
-  var valley = world.new(), drawn: (Int, Scene)? = none
+  var valley = await open_game(), drawn: (Int, Scene)? = none
   var last_frame = await Window.next_frame(), beat = Metronome()
   loop {
     now = await Window.next_frame()
@@ -83,7 +84,9 @@ task play {
     // The river waits while the player reads the guide.
     steps = if commands.open_sheet == :guide { 0 } else { beat.advance(seconds * @pace.rate) }
     for _ in 0..steps {
+      was_flooding = world.is_flooding(valley)
       for news in world.step(edit valley) { herald.announce(news) }
+      save_if_turned(valley, was_flooding)
     }
 
     @latest = world.survey_of(valley)
@@ -104,6 +107,17 @@ task play {
   }
 }
 
+fn open_game() -> World {
+  (valley, entries) = await keeper.reopen() else return world.new()
+  herald.recall(entries)
+
+  // Any order that came while the save was being read was given blind.
+  @waiting = []
+  @pace = :paused
+  toasts.show("Your game is back at its last save, and is paused.", duration: 12s)
+  valley
+}
+
 fn carry_out_orders(edit valley: World) {
   if replace(edit @is_starting_over, false) {
     valley = world.new()
@@ -111,8 +125,15 @@ fn carry_out_orders(edit valley: World) {
   }
 
   for order in replace(edit @waiting, []) {
+    was_flooding = world.is_flooding(valley)
     if world.obey(edit valley, order) is some(refusal) { toasts.show(refusal.reason, duration: 3s) }
+    save_if_turned(valley, was_flooding)
   }
+}
+
+// The game is saved at the very step or order with which a flood begins or has passed.
+fn save_if_turned(valley: World, was_flooding: Bool) {
+  if world.is_flooding(valley) != was_flooding { keeper.save(valley, herald.entries) }
 }
 
 fn aspect_of(canvas: HTMLCanvasElement) -> F32 {

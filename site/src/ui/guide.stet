@@ -25,6 +25,10 @@ pub view Guide(on.close) {
       </li>
     </ul>
     <p>
+      "Your game is saved as each flood begins, and as each has passed. A reload comes back to the "
+      "last save, so whatever you did after that is lost."
+    </p>
+    <p>
       "Without a mouse, tab to the river. The arrows aim, Enter uses the tool, and + and − zoom."
     </p>
     <shortcuts.Sheet commands={commands.all}/>

@@ -16,6 +16,8 @@ pub fn forget() {
   @untold = []
 }
 
+pub fn recall(saved: [Entry]) { @entries = saved }
+
 pub fn announce(news: News) {
   match news {
     :fell(site) => {
