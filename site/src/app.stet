@@ -1,5 +1,6 @@
 // The page. Its parts are in ui/, and ui/game.stet has the loop that runs the world.
 import site
+import widgets/dialog
 import widgets/toasts
 import widgets/tooltips
 import ./ui/commands
@@ -18,6 +19,7 @@ view Page() {
     <Dock/>
     if commands.open_sheet == :guide { <Guide on.close={commands.show(none)}/> }
     if commands.open_sheet == :ledger { <Ledger on.close={commands.show(none)}/> }
+    <dialog.ConfirmDialog/>
     <toasts.ToastList/>
     <tooltips.Tooltips/>
   </main>

@@ -426,6 +426,7 @@ test "the keys pick tools, move along the river and bring a flood, and the game 
 
   tab.press("l")
   tab.click("Start over")
+  tab.click("Start a new game")
   wait(200ms)
   expect tab.texts(css(".forecast")) == ["Flood 1 in 30 s, to 3.2 m"]
   tab.click("How to play")

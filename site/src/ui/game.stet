@@ -1,6 +1,7 @@
 // The loop that steps the world 60 times a second, and draws it on each frame.
 import browser
 import gpu
+import widgets/dialog
 import widgets/toasts
 import ./commands
 import ./herald
@@ -39,7 +40,21 @@ pub fn give(order: Order) {
   if order is :bring_flood and @pace == :paused { @pace = :steady }
 }
 
-pub fn start_over() { @is_starting_over = true }
+pub action ask_to_start_over() {
+  skip if running
+
+  is_sure = await dialog.confirm(
+    "Start over?",
+    detail: "This game and its save will be gone for good.",
+    accept: "Start a new game",
+    is_destructive: true,
+  )
+
+  if not is_sure { return }
+  @is_starting_over = true
+  keeper.clear()
+  commands.show(none)
+}
 
 pub fn toggle_pace(to: Pace) {
   @pace = if @pace == to { :steady } else { to }

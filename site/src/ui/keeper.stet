@@ -1,5 +1,5 @@
 // Keeps the saved game in the browser. It's over a megabyte, so it's kept as a file, which is
-// written in the background.
+// written in the background. The browser makes a tab's writes in the order that they're asked for.
 import widgets/toasts
 import ../logbook { Entry }
 import ../world { World }
@@ -17,11 +17,7 @@ pub fn reopen() -> (World, List<Entry>)? {
   }
 
   if saved is some(contents) and world.reopen(contents) is some(game) { return game }
-  toasts.show(
-    "Your saved game couldn't be read, so this is a new one.",
-    kind: :warning,
-    duration: 12s,
-  )
+  warn("Your saved game couldn't be read, so this is a new one.")
   none
 }
 
@@ -29,15 +25,20 @@ pub fn save(valley: World, entries: [Entry]) {
   store(Files.from_bytes(key, "application/octet-stream", world.save_of(valley, entries)))
 }
 
-// The browser stores a tab's files in the order that it was given them.
 action store(file: File) {
   overlap if running
 
   if await Storage.set_file(key, file) or @has_told_of_failure { return }
   @has_told_of_failure = true
-  toasts.show(
-    "Your game couldn't be saved. You can play on, but a reload may lose it.",
-    kind: :warning,
-    duration: 12s,
-  )
+  warn("Your game couldn't be saved. You can play on, but a reload may lose it.")
 }
+
+pub action clear() {
+  overlap if running
+
+  if not await Storage.set_file(key, none) {
+    warn("Your saved game couldn't be cleared, so a reload may bring it back.")
+  }
+}
+
+fn warn(text: Str) { toasts.show(text, kind: :warning, duration: 12s) }

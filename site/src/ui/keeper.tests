@@ -34,6 +34,10 @@ pub fn ledger_rows(tab: BrowserTab, table: Str) -> List<Text> {
   rows
 }
 
+pub fn start_over(tab: BrowserTab) {
+  for button in ["Ledger", "Start over", "Start a new game"] { tab.click(button) }
+}
+
 fn expect_new_game(tab: BrowserTab) {
   expect forecast(tab) == "Flood 1 in 30 s, to 3.2 m" and tab.texts(css(".yard")) == ["72 boulders"]
   expect tab.attribute("Pause", "aria-pressed") == "false" and not tab.is_visible(reopened)
@@ -149,4 +153,39 @@ test "of two tabs, the one that saves later wins, and neither disturbs the other
   reload(earlier)
   expect_reopened(earlier, "Flood 1 is rising: 1.0 m")
   expect earlier.texts(css(".yard")) == later.texts(css(".yard"))
+}
+
+test "starting over asks first, and canceling changes neither the game nor its save" {
+  set_time_limit(8m)
+  tab = open_undrawn()
+  tab.click(css(".spare:first-of-type"))
+  bring_flood(tab)
+  tab.click("Pause")
+  (saved, grains) = (saved_in(tab), ledger_rows(tab, "grains"))
+
+  tab.click("Ledger")
+  tab.click("Start over")
+  wait(200ms)
+  expect tab.is_visible("Start over?")
+  if each(true, false) { tab.click("Cancel") } else { tab.press("escape") }
+  wait(200ms)
+  expect not tab.is_visible("Start over?") and tab.texts(css(".grains tbody tr")) == grains
+  expect tab.texts(css(".yard")) == ["60 boulders"] and saved_in(tab) == saved
+}
+
+test "starting over clears the save, even if the page is reloaded before its next frame" {
+  set_time_limit(8m)
+  tab = open_undrawn()
+  tab.click(css(".spare:first-of-type"))
+  bring_flood(tab)
+  expect tab.stored_file(key) is not none
+  start_over(tab)
+  if each(true, false) {
+    wait(200ms)
+    expect_new_game(tab)
+  }
+
+  reload(tab)
+  expect_new_game(tab)
+  expect tab.stored_file(key) is none and tab.count(css(".toast")) == 0
 }

@@ -49,14 +49,7 @@ pub view Ledger(on.close) {
     <Floods/>
     if not herald.entries.is_empty() { <p>{logbook.score(herald.entries)}</p> }
     <footer>
-      <button
-        on.click={
-          game.start_over()
-          on.close()
-        }
-      >
-        "Start over"
-      </button>
+      <button on.click={game.ask_to_start_over()}>"Start over"</button>
       <button autofocus on.click={on.close()}>"Close"</button>
     </footer>
   </dialog.Dialog>
