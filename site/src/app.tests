@@ -1,5 +1,9 @@
 import test_tabs { BrowserTab, TestColor, becomes_true, css, open_blank_tab, role, wait }
+import ./draw/scour { legend_colors }
 import ./model/crossing { Crossing }
+import ./model/grid
+import ./model/river { push_sand }
+import ./saves { sample }
 
 with test_tabs
 
@@ -398,6 +402,43 @@ test "after a flood the bed looks innocent, but the layer shows how deep it was 
   draw(tab)
   kept = color_of(tab, 45.0, 37.5)
   expect [kept.r - dug.r, kept.g - dug.g, kept.b - dug.b].all(change => change.abs() < 20)
+}
+
+// Which of the legend's colors a pixel is most like, counting from 1.
+fn band_of(color: TestColor) -> Int? {
+  distances = legend_colors().map(band => {
+    (r, g, b) = (Int(band >> 16), Int((band >> 8) & 255), Int(band & 255))
+    (r - color.r).pow(2) + (g - color.g).pow(2) + (b - color.b).pow(2)
+  })
+
+  (try distances.find(try distances.min())) + 1
+}
+
+test "ground that has been dug is drawn in the color that the legend gives for its depth" {
+  set_time_limit(8m)
+  patches = [(10, 400), (18, 600), (26, 1400), (34, 1700), (60, 2200), (68, 2700), (76, 3100)]
+  var save = sample()
+  for (x, millimeters) in patches {
+    for cell in grid.cells_within(x - 3, 27, 6, 6) {
+      push_sand(edit save.river, cell, :north, millimeters)
+      push_sand(edit save.river, cell - grid.columns, :south, millimeters)
+    }
+  }
+
+  tab = open_river()
+  tab.store_file("game", saves.write(save))
+  tab.reload()
+  wait(200ms)
+  draw(tab)
+  expect tab.texts(css(".legend p")) == ["0.5 3 m"]
+  shown = patches.map(((x, _)) => color_of(tab, F64(x), 30.0))
+
+  tab.click("Deepest digging")
+  draw(tab)
+  bare = patches.map(((x, _)) => color_of(tab, F64(x), 30.0))
+  bands =
+    List.filled_by(patches.size, k => if shown[k] == bare[k] { none } else { band_of(shown[k]) })
+  expect bands == [none, 1, 2, 3, 4, 5, 6]
 }
 
 test "the ledger's columns add up" {

@@ -2,7 +2,7 @@ import ./model/bed { Grain }
 import ./model/grid
 import ./model/river { with_bridges }
 
-fn sample() -> Save {
+pub fn sample() -> Save {
   Save { river: with_bridges([:ford]), masons: Masons {}, book: Logbook(), entries: [] }
 }
 
