@@ -28,7 +28,7 @@ stet test     # runs the tests, some of which need Chromium
 - **Boulders seldom move.** The river may carry them off, but in ordinary play the flow over them isn't strong enough for long enough.
 
 ## The rules that it keeps
-The page changes the river only by `world.step` and `world.obey`, and these rules are proved of those two, for any state of the river.
+The page begins a game by `world.new` or `world.reopen`, and then changes the river only by `world.step` and `world.obey`. These rules are proved of those, for any state of the river.
 - **Every grain is counted.** For sand, stones and boulders alike, what's in the river is what was there at first, plus what came in, less what went out. Sand and stones come in only at the upstream edge, and grains go out only at the downstream one. Every boulder from the quarry is in the yard, in the river, or past the downstream edge. The yard starts with 72, and gains 24 as each flood passes. The page is handed these same counts.
 - **A grain moves only in flow that's strong enough for its size.** In a step, a cell whose flow is too weak for a size loses none of that size. A cell gains some only if the flow is strong enough in a cell next to it, or at the upstream edge, in that cell itself. The player's own tipping and lifting of rock are outside this rule.
 - **Dry ground and still water lose nothing.** A cell with under 15 cm of water has no strength. Nor has one in still water, unless it's within the whirl of a pier or a boulder while water is moving elsewhere. A cell under a pier loses nothing either, from the moment that the pier is set.
@@ -38,12 +38,13 @@ The page changes the river only by `world.step` and `world.obey`, and these rule
 - **The record of the digging is true, and lasts.** It begins at the first bed, and after each step or order it's exactly the lower of what it was and where the bed is now.
 - **The masons only build, and are never at a loss.** They never move a pier or spend rock, and they build only at low water, while they're hired. Whenever their wait is over and a bridge is closed, they set a pier, wherever the player's stand. That the wait does end, and where the pier goes, are only tested.
 - **An order does only what it says.** It moves no sand or stones, and changes nothing at all if it's refused. It tips at most 12 boulders, and tips or lifts them only within 5.2 m of the place that it names. Only asking for a flood changes the weather, and that can't restart one or count one as past. Only hiring or dismissing the masons, or an order about piers, changes whether they work. It leaves the record alone, except that lifting rock can bare a lower bed than the record had. It sets or removes only the pier that it names, or when spacing them evenly, those of that bridge. In a flood it can't touch a pier or lift rock. At low water, a pier is set wherever there's room, and piers never crowd each other or an abutment.
+- **A reopened game goes on just as the saved one would have.** A save reads back as the same river, masons and ledger. Nothing that it leaves out can change what a later step or order does to those, or what the page is told. That's for the same build of the page. The count of grains is checked whenever a save is read, so no game opens in which they don't add up.
 
 The proofs stop in these places.
 - Apart from dry and still cells, they take the flow's strength as it's given. Working that out from the water is only tested.
 - They say when grains may move, and would hold of a river that moved none. That grains do move, and that rock is tipped and lifted when it's asked for, is only tested.
 - They go by the code's own height of a cell, each size's threshold, how deeply rock is buried, and its word on whether there's a flood. Tests check those against figures worked out by hand.
-- They end at what world.stet returns, and are about calls that return. Indexes and sums that aren't proved safe are checked as it runs.
+- They end at what world.stet returns, and are about calls that return. So storing a save at the right moment, and keeping and showing the ledger's rows, are only tested. Indexes and sums that aren't proved safe are checked as it runs.
 - No flood is over 5 m by IEEE arithmetic, which is what the river uses. The shaders work out the same height for the picture, and a GPU isn't promised to agree.
 
 Tests also show that:
@@ -51,22 +52,28 @@ Tests also show that:
 - rounding to whole grains favors no size and no direction;
 - the flow's strength is its speed in open water, and is greater at a pier's nose and behind rock;
 - a bridge is open just when no span is too long for its deck;
-- the labels, the cut and the lasting layer are given a hole's true depth;
+- the masons open all seven before the first flood, from each of the 132 places for a first pier, and close a gap with the fewest piers;
+- the Rock and Lift tools' circle encloses just the cells that they work on;
+- the labels, the cut and the lasting layer are given a hole's true depth, and the layer's colors mean the depths that its legend gives;
 - water speeds up through the gaps, and stays stable all through a flood of 4.8 m or 5 m, with the river choked by piers;
 - a flood digs at a pier and leaves stones as armor, and the hole then fills;
-- a load of rock saves a pier that would have fallen, and deepens the digging behind it;
+- a load of rock saves a pier that would have fallen, and deepens the digging behind it, as it does in the open river;
 - the picture shows the water, land, bridges, rock, carts, foam, wrecks, the lasting layer and the cut;
 - every bridge that loses a pier is named in a notice, and falls that come during one notice share the next;
 - the tools do the same by keys as by a click, and nothing on a right click or a canceled press;
+- a game that's left alone has the right row for each of seven floods, and the right score after the last;
+- a game that's reloaded after a flood, and again during the next, ends the same in every cell as one that isn't;
+- a damaged save, a full disk, two tabs and "Start over" do what Saving says;
 - the tools, the map, the pace buttons and the main keys work, and the ledger's columns add up.
 
-Nothing about the picture is proved. The rain, the flecks on the water and the pebbles in the view from above have only been looked at. It has been run on a software GPU, and not on a real one.
+Nothing about the picture is proved. The rain, the flecks on the water and the pebbles in the view from above have only been looked at. It has been run on a software GPU, and not on a real one. No test makes the browser refuse to read or clear a save, each of which gives a notice. A save is 1.3 MB, and was timed by hand at 7 ms of the page's own time.
 
 ## The code
 It's all in site/src.
 - model/ is the river. Start with river.stet. The water is floats, by the shallow-water equations, and isn't counted. erosion.stet proposes moves from it, and bed.stet, which is whole numbers, decides which happen. rules.stet states the rules that are proved. The grid is too coarse for the whirl at a pier's foot, so pull.stet adds that by a formula, which is tuned for play and not for engineering.
 - world.stet is all that the page can do to the river or ask of it, and runs as Wasm.
+- saves.stet turns a game into bytes and back, and ui/keeper.stet stores those. saved/, at the project's top, records their layout, so run `stet accept` after changing a type that's in a save.
 - draw/ has the shaders. There are no images or meshes.
 - ui/ has the page's views and its loop.
 
-The page uses Stet's look, icons, tabs, dialogs, toasts, tooltips, shortcuts, data tables and gestures. Its arrow keys don't go through gestures.key, since they move the aim by cells and not the picture. Of extra/zoomable it uses only the buttons, since that zooms a finished picture and this one is drawn afresh at each scale. It leaves extra/panes, since the panel's height is set by the cut and there's nothing to resize.
+The page uses Stet's look, icons, tabs, dialogs, toasts, tooltips, shortcuts, data tables and gestures. Its arrow keys don't go through gestures.key, since they move the aim by cells and not the picture. Of extra/zoomable it uses only the buttons, since that zooms a finished picture and this one is drawn afresh at each scale. It leaves extra/panes, since the panel's height is set by the cut and there's nothing to resize. It keeps its save as a file, and not in a `storage.slot`, since that would write megabytes of JSON while the page waits.
