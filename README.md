@@ -13,9 +13,24 @@ stet prove    # proves the claims
 stet test     # runs the tests, some of which need Chromium
 ```
 
+## Inspecting a flood
+- "Inspect flood" lists every pier that stood as the last flood to pass began. Each has either "Fell", or the least that it had to spare at any moment, to the nearest centimeter and at least 1. After a further try, it also has the try before's result, if a pier stood in that place.
+- The fallen come first, and then the closest calls. Ties, as shown, go upstream first and then north first. Choosing a line goes to its bridge.
+- A pier that was undermined at low water, and had no step in which to fall before the flood, is listed as "Fell".
+- At low water, a pier's label gives its result too, unless the pier was set since.
+- The river doesn't run while the inspection is open, so reading it can't cost you the chance to try again.
+- From above, the layer has three views. **All floods** is the default, and is what the cut always shows. **Latest flood** is the deepest that each place was in the inspected flood alone, and can be chosen once there is one. **Change** shows where that went at least 20 cm deeper than the try before, or 20 cm less. It's offered while there's a try before, and then gives way to "Latest flood". A reload or a new game goes back to "All floods".
+
+## Trying a flood again
+- From when a flood has passed until the next begins, "Try this flood again" asks first, and the river doesn't run while it asks. It goes back to the last moment of low water before that flood last began. All that came later is undone, with the quarry's delivery and the flood's row of the ledger.
+- The river then waits, while you do any low-water work. The inspection, the labels and the two new views still show the try that you left. Going back again meanwhile undoes that work, and isn't another try.
+- Unpausing, "Hurry" and "Bring the flood" all begin the same flood, at once.
+- The last try counts. Its row says how many there were, and the score is announced after each try of the seventh flood.
+
 ## Saving
-- The game is saved in the browser as each flood begins, and as each has passed. **Whatever you did after the last save is lost** at a reload.
-- The page opens at the last save, paused, and says so. That has the bed, the lasting layer, the water, the piers, the rock, the yard, the masons, the weather and the whole ledger. It doesn't have the carts, the foam, the wrecks or where you were looking.
+- The game is saved in the browser as each flood begins, as each has passed, and when you go back to try one again. **Whatever you did after the last save is lost** at a reload.
+- The page opens at the last save, paused, and says so. That has the bed, the lasting layer, the water, the piers, the rock, the yard, the masons, the weather, the whole ledger, the inspection, what the layer's views show and the chance to try again. A reload isn't a try. It doesn't have the carts, the foam, the wrecks or where you were looking.
+- A game that was saved before there were tries opens with one in each row. It has nothing to inspect or try again until a flood has both begun and passed.
 - A save that can't be read, or whose grains don't add up, gives a new game and a notice. It stays there until the new game's first flood replaces it.
 - If saving fails, play goes on, and you're told once until the next reload. Each later save is still tried.
 - With two tabs, each plays its own game, and the later save wins.
