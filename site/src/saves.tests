@@ -1,6 +1,7 @@
 import ./model/bed { Grain }
 import ./model/grid
 import ./model/river { with_bridges }
+import ./survey { Gauge }
 
 pub fn sample() -> Save {
   Save { river: with_bridges([:ford]), masons: Masons {}, book: Logbook(), entries: [] }
@@ -29,4 +30,24 @@ test "a save that's cut short, or has a bit flipped anywhere, is refused" (place
   expect read(saved[..at]) is none and read(saved[..saved.size - 1 - at]) is none
   saved[at] ^= u8(1) << (bit % 8)
   expect read(saved) is none
+}
+
+// A save as it was laid out before floods could be inspected or tried again.
+data FirstEntry { flood: Int, crest: F32, bridges_open: Int, piers_lost: Int, closest_call: Gauge? }
+data FirstSave { river: River, masons: Masons, book: Logbook, entries: List<FirstEntry> }
+FirstSave is Bytes
+
+// The bytes that that version would have written for this game.
+pub fn in_first_layout(saved: [u8]) -> List<u8> {
+  save = read(saved) else panic("the save should be readable")
+  entries = save.entries.map(entry => FirstEntry {
+    flood: entry.flood,
+    crest: entry.crest,
+    bridges_open: entry.bridges_open,
+    piers_lost: entry.piers_lost,
+    closest_call: entry.closest_call,
+  })
+
+  body = bytes.encode(FirstSave { river: save.river, masons: save.masons, book: save.book, entries })
+  concat([crc.crc32(0, body).le_bytes(), body])
 }

@@ -1,6 +1,7 @@
 import ./logbook { Entry }
 import ./model/river { deepest_dig, prop_up_a_pier, push_sand }
 import ./orders { Tool }
+import ./saves { in_first_layout }
 
 fn run(edit world: World, seconds: u8) {
   for _ in 0..Int(seconds) * 60 { _ = step(edit world) }
@@ -219,4 +220,25 @@ test "a fall at low water is still counted once its game has been reopened" {
   expect obey(edit world, :lift_rock(nose)) is none and step(edit world) == [:fell(:ford)]
   expect obey(edit world, :bring_flood) is none
   expect reopen(save_of(world, [])) is some((reopened, _)) and reopened.book.piers_lost == 1
+}
+
+fn until_a_flood(edit world: World) {
+  while not is_flooding(world) { _ = step(edit world) }
+}
+
+// These are the checksums of the saves that the version before tries wrote, as each flood began and
+// as it had passed. They cover every cell's grains and water, the piers, the masons and the ledger.
+const first_checksums: [(u32, u32); 3] = [
+  (2993790738, 1097979891), (2047012300, 3551896906), (3206097800, 281977111),
+]
+
+test "a game that's left alone plays just as it did before there were tries" {
+  set_time_limit(10m)
+  var world = new(), entries = List<Entry>()
+  for (as_it_began, as_it_had_passed) in first_checksums {
+    until_a_flood(edit world)
+    expect in_first_layout(save_of(world, entries)).le32(0) == as_it_began
+    entries.push(through_a_flood(edit world).0)
+    expect in_first_layout(save_of(world, entries)).le32(0) == as_it_had_passed
+  }
 }
