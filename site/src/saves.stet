@@ -2,13 +2,19 @@
 import bytes { Bytes }
 import crc
 import ./county { Masons }
+import ./inspection { Inspector }
 import ./logbook { Entry, Logbook }
 import ./model/river { River }
 
 // All that decides how a game goes on, and the ledger's rows. Reading one tests the claims of every
 // type in it, so its grains add up.
-pub data Save { river: River, masons: Masons, book: Logbook, entries: List<Entry> }
-  where book.floods_seen == river.weather.floods_past
+pub data Save {
+  river: River,
+  masons: Masons,
+  book: Logbook,
+  entries: List<Entry>,
+  inspector: Inspector = Inspector(),
+} where book.floods_seen == river.weather.floods_past
 
 Save is Bytes
 

@@ -48,6 +48,7 @@ pub fn in_first_layout(saved: [u8]) -> List<u8> {
     closest_call: entry.closest_call,
   })
 
-  body = bytes.encode(FirstSave { river: save.river, masons: save.masons, book: save.book, entries })
+  body =
+    bytes.encode(FirstSave { river: save.river, masons: save.masons, book: save.book, entries })
   concat([crc.crc32(0, body).le_bytes(), body])
 }

@@ -1,6 +1,7 @@
 // How things stand at one moment, as plain values for the page to show.
 import shading { Vec2, direction, random }
 import ./commotion { Commotion }
+import ./inspection { Inspection }
 import ./model/bed { Bed, Grain }
 import ./model/bridge { Bridge, PierRow }
 import ./model/crossing { Crossing }
@@ -40,6 +41,7 @@ pub data Survey {
   commotion: Commotion = Commotion {},
   carts: List<Cart> = [],
   has_masons: Bool = true,
+  inspection: Inspection? = none,
 }
 
 pub fn of(river: River) -> Survey {

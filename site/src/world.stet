@@ -3,6 +3,7 @@
 import shading { vec2 }
 import ./commotion { Commotion }
 import ./county { Masons }
+import ./inspection { Inspector }
 import ./logbook { Entry, Logbook, News }
 import ./model/bed { Grain }
 import ./model/bridge
@@ -23,6 +24,7 @@ pub unique type World {
   river: River,
   masons: Masons = Masons {},
   book: Logbook = Logbook(),
+  inspector: Inspector = Inspector(),
   commotion: Commotion = Commotion {},
   carts: List<Cart> = traffic.first_carts(),
 }
@@ -46,18 +48,27 @@ export fn save_of(world: World, entries: [Entry]) -> List<u8> {
     and is_same_game(reopened, world)
     and identical(rows[..], entries)
 
-  saves.write(Save { river: world.river, masons: world.masons, book: world.book, entries })
+  saves.write(Save {
+    river: world.river,
+    masons: world.masons,
+    book: world.book,
+    entries,
+    inspector: world.inspector,
+  })
 }
 
 // Gives none if the save can't be read. The carts begin afresh, and there are no wrecks.
 export fn reopen(saved: [u8]) -> (World, List<Entry>)? {
-  Save { river, masons, book, entries } = try saves.read(saved)
-  (World { river, masons, book }, entries)
+  Save { river, masons, book, entries, inspector } = try saves.read(saved)
+  (World { river, masons, book, inspector }, entries)
 }
 
 // Whether two worlds differ only in what's there for show.
 spec fn is_same_game(a: World, b: World) -> Bool {
-  identical(a.river, b.river) and identical(a.masons, b.masons) and identical(a.book, b.book)
+  identical(a.river, b.river)
+    and identical(a.masons, b.masons)
+    and identical(a.book, b.book)
+    and identical(a.inspector, b.inspector)
 }
 
 // These two are only here to be proved. Nothing that a save leaves out can change how a game goes
@@ -105,7 +116,9 @@ export fn step(edit world: World) -> List<News> {
       or not rules.adds_no_pier(old world.river.bridges, world.river.bridges)
   }
 
+  if world.river.weather.breaks_within(step_seconds) { world.inspector.begin(world.river) }
   collapses = world.river.step()
+  world.inspector.watch(world.river)
   told = world.book.watch(world.river, collapses)
   if world.masons.step(world.river) is some(order) { _ = carry_out(edit world, order) }
   world.commotion.step(step_seconds, collapses)
@@ -190,7 +203,11 @@ export fn obey(edit world: World, order: Order) -> Refusal? {
 
   if world.river.weather.is_flooding() and order.needs_low_water() { return :in_flood }
   refusal = carry_out(edit world, order)
-  if refusal is none and order.moves_piers() { world.masons.are_hired = false }
+  if refusal is none and order.moves_piers() {
+    world.masons.are_hired = false
+    world.inspector.call_the_roll(world.river.bridges)
+  }
+
   refusal
 }
 
@@ -209,11 +226,16 @@ fn carry_out(edit world: World, order: Order) -> Refusal? {
       world.commotion.splash(at, 5)
     }
     :lift_rock(at) => if world.river.lift_rock(at) == 0 { return :nothing_there }
-    :bring_flood => world.river.bring_flood()
+    :bring_flood => bring_flood(edit world)
     :hire_masons(are_hired) => world.masons.are_hired = are_hired
   }
 
   none
+}
+
+fn bring_flood(edit world: World) {
+  if not world.river.weather.is_flooding() { world.inspector.begin(world.river) }
+  world.river.bring_flood()
 }
 
 // Leaves a bridge with just its even piers. One that's already in such a place is kept as it is.
@@ -246,6 +268,7 @@ export fn survey_of(world: World) -> Survey {
     commotion: world.commotion,
     carts: world.carts,
     has_masons: world.masons.are_hired,
+    inspection: world.inspector.report(),
   }
 }
 

@@ -1,5 +1,7 @@
+import ./inspection { Inspection, Outcome, Place, in_words }
 import ./logbook { Entry }
-import ./model/river { deepest_dig, prop_up_a_pier, push_sand }
+import ./model/river { deepest_dig, prop_up_a_pier, push_sand, set_clock }
+import ./model/weather
 import ./orders { Tool }
 import ./saves { in_first_layout }
 
@@ -212,6 +214,7 @@ test "a reopened game goes on just as the saved one does" (before: Turns, after:
   expect play(edit reopened.0, turns) == play(edit world, turns)
   expect reopened.0.river == world.river
   expect reopened.0.masons == world.masons and reopened.0.book == world.book
+  expect reopened.0.inspector == world.inspector
 }
 
 test "a fall at low water is still counted once its game has been reopened" {
@@ -241,4 +244,109 @@ test "a game that's left alone plays just as it did before there were tries" {
     entries.push(through_a_flood(edit world).0)
     expect in_first_layout(save_of(world, entries)).le32(0) == as_it_had_passed
   }
+}
+
+// ## The inspection
+
+fn inspect(world: World) -> Inspection {
+  survey_of(world).inspection else panic("there should be a flood to inspect")
+}
+
+fn place_at(site: Crossing, meters: Int) -> Place { Place { site, row: site.north + meters / 2 } }
+
+// Runs until a flood has passed, and gives each pier's outcome by reading its gauge at every
+// moment.
+fn watch_the_gauges(edit world: World) -> Map<Place, Outcome> {
+  var least = Map<Place, F32>(), has_passed = false
+  loop {
+    gauges = survey.gauges_in(world.river)
+    for gauge in gauges {
+      edit low = least.get_or_insert(Place { site: gauge.site, row: gauge.row }, gauge.spare)
+      low = min(low, gauge.spare)
+    }
+
+    if has_passed {
+      return Map.of(least.keys(), place => {
+        millimeters = ((least.get(place) else panic("it's a key")) * 1000).round().to_int_clamped()
+        centimeters = millimeters / 10 + (if millimeters % 10 >= 5 { 1 } else { 0 })
+        stands = gauges.any(gauge => gauge.site == place.site and gauge.row == place.row)
+        (place, if stands { Outcome.spared(max(centimeters, 1)) } else { :fell })
+      })
+    }
+
+    has_passed = step(edit world).any(news => news is :flood_passed(_))
+  }
+}
+
+test "the inspection lists each pier once, as its gauge read at its worst in that flood alone" {
+  set_time_limit(10m)
+  var world = new()
+  for flood in 1..=2 {
+    until_a_flood(edit world)
+    expect survey_of(world).inspection?.flood == if flood == 1 { none } else { flood - 1 }
+    expect (survey_of(world).inspection?.labels else []).is_empty()
+
+    outcomes = watch_the_gauges(edit world)
+    found = inspect(world)
+    expect found.flood == flood and found.lines.size == 18 and outcomes.size == 18
+    for place, outcome in outcomes {
+      expect found.lines.filter(line => line.place == place).map(line => line.outcome) == [outcome]
+      expect found.label_of(place) == if outcome == :fell { none } else { outcome }
+    }
+  }
+}
+
+// A flood that passes after a few steps, for tests that don't need it to dig.
+fn through_a_short_flood(edit world: World) -> Entry {
+  if world.river.weather.clock < -step_seconds { expect obey(edit world, :bring_flood) is none }
+  for _ in 0..8 { _ = step(edit world) }
+  set_clock(edit world.river, weather.flood_seconds - 0.05)
+  through_a_flood(edit world).0
+}
+
+test "a pier that's set since the flood has no label, even on the very same footing" {
+  var world = new()
+  expect obey(edit world, :set_pier(:island, 28)) is none
+  _ = through_a_short_flood(edit world)
+  (before, piers) = (inspect(world), copy world.river.bridge(:island).piers)
+  expect before.label_of(place_at(:island, 38)) == :spared(200)
+
+  expect obey(edit world, :remove_pier(:island, 28)) is none
+  expect obey(edit world, :set_pier(:island, 28)) is none
+  expect obey(edit world, :space_piers(:ford)) is none
+  expect world.river.bridge(:island).piers == piers and inspect(world).lines == before.lines
+  expect inspect(world).labels == before.lines.filter(line => line.place.site == :ford)
+}
+
+test "a pier that the masons replace in the very step that it falls has no label" {
+  var world = new()
+  _ = through_a_short_flood(edit world)
+  nose = prop_up_a_pier(edit world.river)
+  expect obey(edit world, :lift_rock(nose)) is none
+  world.masons.wait = 0
+  expect step(edit world) == [:fell(:ford)] and world.river.bridge(:ford).piers.size == 3
+  expect inspect(world).labels.map(line => line.place.row).sorted() == [22, 36]
+}
+
+test "a pier that's undermined with no step left before the flood is listed as fallen" {
+  var world = new()
+  if each(true, false) { set_clock(edit world.river, -0.001) }
+  nose = prop_up_a_pier(edit world.river)
+  expect obey(edit world, :lift_rock(nose)) is none
+  expect through_a_short_flood(edit world).piers_lost == 1
+  lines = in_words(inspect(world).lines)
+  expect lines.size == 3 and lines.filter(line => line.ends_with("Fell")) == [lines[0]]
+  expect lines[0] == "Miller's Ford 28 m: Fell"
+}
+
+test "a pier that falls in the step with which the flood passes is listed as fallen" {
+  var world = new()
+  expect obey(edit world, :bring_flood) is none
+  set_clock(edit world.river, weather.flood_seconds - 0.001)
+
+  // This hole stands in for one that the last step's sweep would dig.
+  expect world.river.has_just_swept()
+  push_sand(edit world.river, grid.cell_at(45, 29), :upstream, 2200)
+  [:fell(:ford), :flood_passed(entry)] = step(edit world) else panic("it should fall as it passes")
+  expect entry.piers_lost == 1 and in_words(inspect(world).lines)[0] == "Miller's Ford 28 m: Fell"
 }

@@ -57,6 +57,9 @@ pub fn River.bridge(self, site: Crossing) -> read Bridge { @bridges[Int(site)] }
 // Whether no pier is undermined.
 pub fn River.is_sound(self) -> Bool { @bridges.all(standing => standing.is_sound(@bed)) }
 
+// The river moves grains only in the steps after which this is true.
+pub fn River.has_just_swept(self) -> Bool { @steps % steps_per_sweep == 0 }
+
 // The most that has ever been dug out of a cell, in meters.
 pub fn River.scour(self, cell: Cell) -> F32 {
   (@erosion.first_levels[cell] - F32(@bed.deepest[cell])) / 1000
@@ -116,7 +119,7 @@ pub fn River.step(edit self) -> List<Collapse> {
   // Lifting rock can undermine a pier too, and it has to fall before the river fills the hole.
   if @is_sound() {
     @steps += 1
-    if @steps % steps_per_sweep != 0 { return [] }
+    if not @has_just_swept() { return [] }
 
     // A pier may have been set since the water was last shown the ground.
     @wall_off_piers()

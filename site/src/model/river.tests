@@ -12,6 +12,8 @@ pub fn with_bridges(sites: [Crossing]) -> River {
   built
 }
 
+pub fn set_clock(edit river: River, seconds: F32) { river.weather.clock = seconds }
+
 fn run(edit river: River, seconds: u8) -> List<Collapse> {
   var collapses = List<Collapse>()
   for _ in 0..Int(seconds) * 60 { collapses.append(river.step()) }

@@ -34,6 +34,9 @@ pub fn Weather.bring_flood(edit self) { @clock = max(@clock, 0) }
 
 pub fn Weather.is_flooding(self) -> Bool { @clock >= 0 }
 
+// Whether a flood would begin by itself in a step of this length.
+pub fn Weather.breaks_within(self, seconds: F32) -> Bool { @clock < 0 <= @clock + seconds }
+
 // The height of this flood, or of the next one if the river is calm.
 pub fn Weather.crest(self) -> F32 {
   // The water's stability is tested up to this height.

@@ -1,0 +1,113 @@
+// What a flood did to each pier and each cell, kept for the player to look at afterward. Nothing
+// here can change the river.
+import bytes { Bytes }
+import ./model/bed { Level }
+import ./model/bridge { Bridge, Pier, PierRow }
+import ./model/crossing { Crossing }
+import ./model/grid { cell_at }
+import ./model/river { River }
+
+// A pier that's `spared` had this many centimeters to spare at its worst moment.
+pub type Outcome = fell | spared(Int)
+
+pub fn outcome_of(least_millimeters: Int) -> Outcome {
+  if least_millimeters < 0 { :fell } else { :spared(max((least_millimeters + 5) / 10, 1)) }
+}
+
+pub fn Outcome.text(self) -> Text {
+  match self {
+    :fell => "Fell"
+    :spared(centimeters) => "{centimeters} cm"
+  }
+}
+
+pub data Place { site: Crossing, row: PierRow }
+
+pub fn Place.meters(self) -> Int { (@row - @site.north) * grid.cell_meters }
+
+fn places_in(bridges: [Bridge]) -> List<Place> {
+  bridges.flat_map(standing => {
+    standing.piers.map(pier => Place { site: standing.site, row: pier.row })
+  })
+}
+
+pub data Line { place: Place, outcome: Outcome }
+
+fn Line.rank(self) -> (Int, Int, Int) {
+  (if @outcome is :spared(centimeters) { centimeters } else { 0 }, Int(@place.site), @place.row)
+}
+
+// `labels` are the lines of those piers that are still standing, at low water.
+pub data Inspection { flood: Int, lines: List<Line>, labels: List<Line> }
+
+pub fn Inspection.label_of(self, place: Place) -> Outcome? {
+  @labels.first_where(line => line.place == place)?.outcome
+}
+
+// One try of a flood. `bridges` are as they stood when it began, and `deepest` is the lowest that
+// each cell has been since then. Those two are enough to tell how every pier fared.
+pub data Trial { flood: Int, bridges: List<Bridge>, deepest: List<Level> }
+  where deepest.size == grid.cell_count
+
+fn Trial.deepen(edit self, river: River) {
+  for cell in 0..grid.cell_count { @deepest[cell] = min(@deepest[cell], river.bed.level(cell)) }
+}
+
+// The least that a pier had to spare, in millimeters.
+fn Trial.least_spare(self, site: Crossing, pier: Pier) -> Int {
+  var lowest = @deepest[cell_at(site.column, pier.row)]
+  for y in pier.row - 2..pier.row + 2 {
+    for x in site.column - 3..site.column + 3 { lowest = min(lowest, @deepest[cell_at(x, y)]) }
+  }
+
+  lowest - pier.footing
+}
+
+fn Trial.lines(self) -> List<Line> {
+  @bridges.flat_map(standing => standing.piers.map(pier => Line {
+    place: Place { site: standing.site, row: pier.row },
+    outcome: outcome_of(@least_spare(standing.site, pier)),
+  }))
+}
+
+// `latest` is the try that passed last. `veterans` are the piers that have stood ever since a flood
+// last began. A new pier can match an old one in its place and its footing, so nothing else would
+// tell them apart.
+pub type Inspector { under_way: Trial? = none, latest: Trial? = none, veterans: List<Place> = [] }
+
+pub Inspector is Bytes
+
+pub fn Inspector.new() -> Inspector { Inspector {} }
+
+// Call this at the last moment of low water.
+pub fn Inspector.begin(edit self, river: River) {
+  @under_way = Trial {
+    flood: river.weather.floods_past + 1,
+    bridges: river.bridges,
+    deepest: List.filled_by(grid.cell_count, cell => river.bed.level(cell)),
+  }
+
+  @veterans = places_in(river.bridges)
+}
+
+// Call this after each of the river's steps. The step with which a flood passes is part of it.
+pub fn Inspector.watch(edit self, river: River) {
+  @call_the_roll(river.bridges)
+  if edit @under_way is some(trial) {
+    if river.has_just_swept() { trial.deepen(river) }
+    if not river.weather.is_flooding() { @latest = @under_way.take() }
+  }
+}
+
+// Call this whenever a pier may have gone, before another can be set in its place.
+pub fn Inspector.call_the_roll(edit self, bridges: [Bridge]) {
+  standing = places_in(bridges)
+  @veterans.retain(place => standing.has(place))
+}
+
+pub fn Inspector.report(self) -> Inspection? {
+  trial = try @latest
+  lines = trial.lines().sorted_by(line => line.rank())
+  labels = lines.filter(line => @under_way is none and @veterans.has(line.place))
+  Inspection { flood: trial.flood, lines, labels }
+}
