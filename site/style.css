@@ -108,6 +108,17 @@ main button[aria-pressed=true] { color: var(--ink); background: var(--close); }
 .yard { min-width: 5.5rem; font-weight: 700; font-variant-numeric: tabular-nums; white-space: nowrap; }
 .hint { color: var(--faded); font-size: 0.85rem; line-height: 1.2; }
 
+.aftermath {
+  position: absolute;
+  inset: auto auto 3.9rem 0.6rem;
+  display: flex;
+  flex-wrap: wrap;
+  gap: 0.3rem;
+  padding: 0.3rem;
+  border-radius: 10px;
+  background: var(--glass);
+}
+
 .legend {
   position: absolute;
   inset: 0.6rem auto auto 0.6rem;
@@ -141,6 +152,7 @@ main button[aria-pressed=true] { color: var(--ink); background: var(--close); }
 }
 
 .plan:not(:focus-visible) + .keys { display: none; }
+.keys:has(~ .aftermath) { bottom: 6.9rem; }
 
 .legend p { display: flex; gap: 0.35rem; align-items: center; color: var(--faded); font-size: 0.8rem; }
 
@@ -191,6 +203,10 @@ main button[aria-pressed=true] { color: var(--ink); background: var(--close); }
 }
 
 .spare.close { color: var(--ink); background: var(--lost); }
+.spare:has(.result) { padding-block: 1px; border-radius: 0.5rem; line-height: 1.15; text-align: center; }
+.result { display: block; color: var(--close); font-size: inherit; }
+.fell { color: var(--lost); }
+.spare.close .result { color: inherit; }
 
 /* Dialogs and notices */
 
@@ -199,6 +215,8 @@ dialog.reading :is(h2, p) { margin-bottom: 0.75rem; }
 dialog.reading * + h2 { margin-top: 1.5rem; }
 dialog.reading dl.shortcuts { columns: 2; }
 dialog.reading td { font-variant-numeric: tabular-nums; }
+dialog.findings { width: 32rem; }
+.piers { max-height: max(100dvh - 17rem, 8rem); }
 
 .toasts { --toasts-inset: 6.25rem 1rem auto auto; }
 
@@ -228,4 +246,5 @@ dialog.reading td { font-variant-numeric: tabular-nums; }
   .masthead { grid-template-columns: auto minmax(0, 1fr) auto; padding-block: 0.25rem; }
   .dock { grid-template: minmax(0, 1fr) / 13rem minmax(0, 1fr); height: 8rem; padding-block: 0.4rem; }
   .about .advice, .goal { display: none; }
+  .aftermath { inset: auto 0.6rem 0.6rem auto; }
 }

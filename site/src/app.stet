@@ -5,6 +5,8 @@ import widgets/toasts
 import widgets/tooltips
 import ./ui/commands
 import ./ui/dock { Dock }
+import ./ui/findings { Findings }
+import ./ui/game
 import ./ui/guide { Guide }
 import ./ui/ledger { Ledger }
 import ./ui/masthead { Masthead }
@@ -19,6 +21,9 @@ view Page() {
     <Dock/>
     if commands.open_sheet == :guide { <Guide on.close={commands.show(none)}/> }
     if commands.open_sheet == :ledger { <Ledger on.close={commands.show(none)}/> }
+    if commands.open_sheet == :inspection and game.latest.inspection is some(found) {
+      <Findings found={found} on.close={commands.show(none)}/>
+    }
     <dialog.ConfirmDialog/>
     <toasts.ToastList/>
     <tooltips.Tooltips/>

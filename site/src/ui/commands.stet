@@ -1,12 +1,13 @@
 // The keyboard's shortcuts, and which dialog is open.
 import widgets/shortcuts { Command }
+import widgets/toasts
 import ./game
 import ./lookout
 import ./tools
 import ../model/crossing { Crossing }
 import ../orders { Tool }
 
-pub type Sheet = guide | ledger
+pub type Sheet = guide | ledger | inspection
 
 pub var open_sheet: Sheet? = none
 
@@ -30,6 +31,7 @@ pub live all: List<Command<Action>> = [
   Command { id: :pace(:paused), label: "Pause", keys: "p" },
   Command { id: :pace(:fast), label: "Hurry", keys: "h" },
   Command { id: :toggle_scour, label: "Show or hide the deepest digging", keys: "x" },
+  Command { id: :open(:inspection), label: "Inspect the last flood", keys: "i" },
   Command { id: :open(:ledger), label: "Open the ledger", keys: "l" },
 ]
 
@@ -43,6 +45,9 @@ pub fn press(event: KeyEvent) {
     :bring_flood => game.give(:bring_flood)
     :pace(pace) => game.toggle_pace(pace)
     :toggle_scour => lookout.show_scour(not lookout.shows_scour)
+    :open(:inspection) if game.latest.inspection is none => {
+      toasts.show("There's no flood to inspect yet.", duration: 3s)
+    }
     :open(sheet) => show(sheet)
   }
 }

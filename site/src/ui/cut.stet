@@ -5,6 +5,7 @@ import extra/gestures
 import ./game
 import ./lookout
 import ./tools
+import ../inspection { Place }
 import ../model/crossing { Crossing }
 import ../profile
 import ../survey { Gauge }
@@ -51,5 +52,12 @@ view Label(gauge: Gauge) {
   >
     <b>"{gauge.spare.to_fixed(1)} m"</b>
     <span>" to spare"</span>
+    if game.latest.inspection is some(found)
+        and found.label_of(Place { site: gauge.site, row: gauge.row }) is some(outcome) {
+      <small class="result" class.fell={outcome == :fell}>
+        <b>{outcome.text()}</b>
+        <span>" in flood {found.flood}"</span>
+      </small>
+    }
   </button>
 }

@@ -96,8 +96,9 @@ task play {
     last_frame = now
     carry_out_orders(edit valley)
 
-    // The river waits while the player reads the guide.
-    steps = if commands.open_sheet == :guide { 0 } else { beat.advance(seconds * @pace.rate) }
+    // The river waits while the player reads the guide or the inspection.
+    is_held = commands.open_sheet is some(:guide | :inspection)
+    steps = if is_held { 0 } else { beat.advance(seconds * @pace.rate) }
     for _ in 0..steps {
       was_flooding = world.is_flooding(valley)
       for news in world.step(edit valley) { herald.announce(news) }

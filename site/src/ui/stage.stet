@@ -2,6 +2,7 @@
 import browser
 import extra/gestures
 import extra/zoomable/buttons
+import ./findings { Aftermath }
 import ./game
 import ./lookout
 import ./toolbar { Toolbar }
@@ -37,6 +38,8 @@ pub view Stage() {
       )}
     ></canvas>
     <p class="keys">"The arrows aim, faster with Shift. Enter uses the tool."</p>
+    if game.has_gpu == false { <p class="no-gpu">"This page needs WebGPU."</p> }
+    <Aftermath/>
     <Toolbar/>
     <ScourLegend/>
     if game.latest.weather.floods_past == 0 and not game.latest.weather.is_flooding() {
@@ -47,7 +50,6 @@ pub view Stage() {
       can_zoom_out={lookout.lens.height < camera.farthest}
       on.zoom={lookout.zoom(value)}
     />
-    if game.has_gpu == false { <p class="no-gpu">"This page needs WebGPU."</p> }
   </section>
 }
 

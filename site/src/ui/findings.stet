@@ -1,0 +1,73 @@
+// The inspection of the last flood: a dialog with a line for each pier, and the button that opens
+// it.
+import fields
+import icons { Icon }
+import extra/data_table { column }
+import widgets/dialog
+import ./commands
+import ./game
+import ./lookout
+import ../inspection { Inspection, Line }
+import ../model/crossing { Crossing }
+
+pub view Aftermath() {
+  found = game.latest.inspection else return
+
+  <div class="aftermath">
+    <button class="small" on.click={commands.show(:inspection)}>
+      <Icon name={icons.clipboard_list}/>
+      "Inspect flood {found.flood}"
+    </button>
+  </div>
+}
+
+data PierRow { site: Crossing, place: Text, result: Text }
+PierRow is fields.Fields
+
+fn pier_row(line: Line) -> PierRow {
+  PierRow { site: line.place.site, place: "{line.place.meters()} m", result: line.outcome.text() }
+}
+
+pub view Findings(found: Inspection, on.close) {
+  live columns = [
+    column("site", "Bridge", sortable: false),
+    column("place", "Pier", sortable: false, numeric: true),
+    column("result", "Least to spare", sortable: false, numeric: true),
+  ]
+  live rows = found.lines.map(pier_row)
+  live table =
+    data_table.table(@rows, row => "{row.site.name} {row.place}", @columns, is_paged: false)
+
+  <dialog.Dialog class="reading findings" aria-label="Inspection" on.close={on.close()}>
+    <h2>"Flood {found.flood}"</h2>
+    <p class="advice">
+      "Piers are placed from the north abutment. Choose a line to go to its bridge."
+    </p>
+    <data_table.Table
+      table={@table}
+      label="Piers"
+      class="piers"
+      cards={false}
+      empty="No pier stood as this flood began."
+    >
+      view cell(row, field) {
+        if field == "site" {
+          <button
+            class="link row-link"
+            aria-label="{row.site.title} {row.place}"
+            on.click={
+              lookout.visit(row.site)
+              on.close()
+            }
+          >
+            {row.site.title}
+          </button>
+        } else {
+          text = @table.cell_text(row, field)
+          <span class.fell={text == inspection.Outcome.fell.text()}>{text}</span>
+        }
+      }
+    </data_table.Table>
+    <footer><button autofocus on.click={on.close()}>"Close"</button></footer>
+  </dialog.Dialog>
+}

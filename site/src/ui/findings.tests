@@ -1,0 +1,70 @@
+import test_tabs { BrowserTab, css, role, wait }
+import ./keeper { forecast, open_undrawn, reload, wait_for_forecast }
+import ../model/crossing { Crossing }
+
+with test_tabs
+
+pub fn inspection_lines(tab: BrowserTab) -> List<Text> {
+  tab.press("i")
+  wait(200ms)
+  lines = tab.texts(css(".piers tbody tr"))
+  tab.click("Close")
+  lines
+}
+
+// The results on a bridge's labels, from north to south.
+pub fn results_at(tab: BrowserTab, site: Crossing) -> List<Text> {
+  tab.click(role(:tab, site.title))
+  tab.texts(css(".spare .result"))
+}
+
+// Clicks the cut with the tool in hand, so many meters from the north abutment.
+fn click_in_cut(tab: BrowserTab, site: Crossing, meters: F64) {
+  rows = F64(site.south - site.north + 6)
+  width = tab.bounding_box(css(".cut canvas")).width
+  tab.point_at(css(".cut canvas"), (meters / 2.0 + 3.0) / rows * width, 50.0)
+  tab.pointer_down()
+  tab.pointer_up()
+  wait(200ms)
+}
+
+test "the first flood can be inspected once it has passed, and each pier's label has its result" {
+  set_time_limit(10m)
+  tab = open_undrawn()
+  tab.click("Hurry")
+  wait_for_forecast(tab, "Flood 1 is falling")
+  tab.press("i")
+  expect tab.is_visible("There's no flood to inspect yet.") and tab.count(css("dialog[open]")) == 0
+  expect tab.count(css(".aftermath, .result")) == 0
+
+  wait_for_forecast(tab, "Flood 2 in")
+  lines = inspection_lines(tab)
+  expect lines.size == 18 and lines[17] == "Long Sands 54 m 194 cm"
+  expect lines[..5] == [
+    "Heron Bend 34 m Fell", "The Narrows 20 m Fell", "Crooked Mile 38 m Fell",
+    "Willow Island 16 m 48 cm", "Miller's Ford 42 m 51 cm",
+  ]
+
+  // The river waits while the inspection is open.
+  tab.click("Inspect flood 1")
+  countdown = forecast(tab)
+  wait(3s)
+  expect forecast(tab) == countdown
+  tab.press_in("Willow Island 16 m", "enter")
+  tab.click("Pause")
+  expect tab.texts(css("h2")) == ["Willow Island"]
+  results = tab.texts(css(".spare .result"))
+  expect results.size == 4 and results[0] == "48 cm in flood 1"
+
+  for _ in 0..2 { click_in_cut(tab, :island, 16.0) }
+  expect tab.count(css(".spare")) == 4 and results_at(tab, :island) == results[1..]
+  expect inspection_lines(tab) == lines
+
+  reload(tab)
+  expect inspection_lines(tab) == lines and results_at(tab, :island) == results
+
+  // In the next flood the labels have no results, but the last one can still be inspected.
+  tab.click("Bring the flood")
+  wait(500ms)
+  expect results_at(tab, :island).is_empty() and inspection_lines(tab) == lines
+}
