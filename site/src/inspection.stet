@@ -31,22 +31,23 @@ fn places_in(bridges: [Bridge]) -> List<Place> {
   })
 }
 
-pub data Line { place: Place, outcome: Outcome }
+// `before` is the outcome of the try before, if a pier stood in that place.
+pub data Line { place: Place, outcome: Outcome, before: Outcome? }
 
 fn Line.rank(self) -> (Int, Int, Int) {
   (if @outcome is :spared(centimeters) { centimeters } else { 0 }, Int(@place.site), @place.row)
 }
 
 // `labels` are the lines of those piers that are still standing, at low water.
-pub data Inspection { flood: Int, lines: List<Line>, labels: List<Line> }
+pub data Inspection { flood: Int, tries: Int, lines: List<Line>, labels: List<Line> }
 
 pub fn Inspection.label_of(self, place: Place) -> Outcome? {
   @labels.first_where(line => line.place == place)?.outcome
 }
 
-// One try of a flood. `bridges` are as they stood when it began, and `deepest` is the lowest that
-// each cell has been since then. Those two are enough to tell how every pier fared.
-pub data Trial { flood: Int, bridges: List<Bridge>, deepest: List<Level> }
+// One try of a flood, whose `number` counts from 1. `bridges` are as they stood when it began, and
+// `deepest` is the lowest that each cell has been since. Those two tell how every pier fared.
+pub data Trial { flood: Int, number: Int, bridges: List<Bridge>, deepest: List<Level> }
   where deepest.size == grid.cell_count
 
 fn Trial.deepen(edit self, river: River) {
@@ -63,17 +64,32 @@ fn Trial.least_spare(self, site: Crossing, pier: Pier) -> Int {
   lowest - pier.footing
 }
 
-fn Trial.lines(self) -> List<Line> {
-  @bridges.flat_map(standing => standing.piers.map(pier => Line {
-    place: Place { site: standing.site, row: pier.row },
-    outcome: outcome_of(@least_spare(standing.site, pier)),
+fn Trial.outcome_at(self, place: Place) -> Outcome? {
+  standing = try @bridges.first_where(standing => standing.site == place.site)
+  pier = try standing.piers.first_where(pier => pier.row == place.row)
+  outcome_of(@least_spare(place.site, pier))
+}
+
+fn Trial.lines(self, earlier: Trial?) -> List<Line> {
+  @bridges.flat_map(standing => standing.piers.map(pier => {
+    place = Place { site: standing.site, row: pier.row }
+    Line {
+      place,
+      outcome: outcome_of(@least_spare(place.site, pier)),
+      before: earlier?.outcome_at(place),
+    }
   }))
 }
 
-// `latest` is the try that passed last. `veterans` are the piers that have stood ever since a flood
-// last began. A new pier can match an old one in its place and its footing, so nothing else would
-// tell them apart.
-pub type Inspector { under_way: Trial? = none, latest: Trial? = none, veterans: List<Place> = [] }
+// `latest` is the try that passed last, and `earlier` is the try of the same flood before that.
+// `veterans` are the piers that have stood ever since a flood last began. A new pier can match an
+// old one in its place and its footing, so nothing else would tell them apart.
+pub type Inspector {
+  under_way: Trial? = none,
+  latest: Trial? = none,
+  earlier: Trial? = none,
+  veterans: List<Place> = [],
+}
 
 pub Inspector is Bytes
 
@@ -81,8 +97,10 @@ pub fn Inspector.new() -> Inspector { Inspector {} }
 
 // Call this at the last moment of low water.
 pub fn Inspector.begin(edit self, river: River) {
+  flood = river.weather.floods_past + 1
   @under_way = Trial {
-    flood: river.weather.floods_past + 1,
+    flood,
+    number: if @latest is some(trial) and trial.flood == flood { trial.number + 1 } else { 1 },
     bridges: river.bridges,
     deepest: List.filled_by(grid.cell_count, cell => river.bed.level(cell)),
   }
@@ -95,9 +113,17 @@ pub fn Inspector.watch(edit self, river: River) {
   @call_the_roll(river.bridges)
   if edit @under_way is some(trial) {
     if river.has_just_swept() { trial.deepen(river) }
-    if not river.weather.is_flooding() { @latest = @under_way.take() }
+    if river.weather.is_flooding() { return }
+    @earlier = if trial.number > 1 { @latest.take() } else { none }
+    @latest = @under_way.take()
   }
 }
+
+// Which try of this flood is under way. One that began before there were tries isn't watched.
+pub fn Inspector.try_number(self) -> Int { @under_way?.number else 1 }
+
+// Call this when the piers have been put back as they were when the latest try began.
+pub fn Inspector.go_back(edit self, bridges: [Bridge]) { @veterans = places_in(bridges) }
 
 // Call this whenever a pier may have gone, before another can be set in its place.
 pub fn Inspector.call_the_roll(edit self, bridges: [Bridge]) {
@@ -107,7 +133,7 @@ pub fn Inspector.call_the_roll(edit self, bridges: [Bridge]) {
 
 pub fn Inspector.report(self) -> Inspection? {
   trial = try @latest
-  lines = trial.lines().sorted_by(line => line.rank())
+  lines = trial.lines(@earlier).sorted_by(line => line.rank())
   labels = lines.filter(line => @under_way is none and @veterans.has(line.place))
-  Inspection { flood: trial.flood, lines, labels }
+  Inspection { flood: trial.flood, tries: trial.number, lines, labels }
 }

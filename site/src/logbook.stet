@@ -6,8 +6,15 @@ import ./survey { Gauge }
 
 // Nothing can be built in a flood, so a bridge that's open at the end of one has stood through it.
 // `piers_lost` counts every fall since the entry before, even at low water. `closest_call` is the
-// pier that had least to spare, of those that are still standing.
-pub data Entry { flood: Int, crest: F32, bridges_open: Int, piers_lost: Int, closest_call: Gauge? }
+// pier that had least to spare, of those that are still standing. Only the last of `tries` counts.
+pub data Entry {
+  flood: Int,
+  crest: F32,
+  bridges_open: Int,
+  piers_lost: Int,
+  closest_call: Gauge?,
+  tries: Int = 1,
+}
 
 pub type News = fell(Crossing) | flood_passed(Entry)
 
@@ -29,8 +36,8 @@ pub Logbook is Bytes
 
 pub fn Logbook.new() -> Logbook { Logbook {} }
 
-// Call this after each of the river's steps.
-pub fn Logbook.watch(edit self, river: River, collapses: [Collapse]) -> List<News> {
+// Call this after each of the river's steps. `tries` counts the one that's under way.
+pub fn Logbook.watch(edit self, river: River, collapses: [Collapse], tries: Int) -> List<News> {
   claim result.filter(news => news is :fell(_))
     == collapses.map(collapse => News.fell(collapse.site))
   claim entered_losses(result) + @piers_lost == old @piers_lost + collapses.size
@@ -48,7 +55,7 @@ pub fn Logbook.watch(edit self, river: River, collapses: [Collapse]) -> List<New
     @crest = river.weather.crest()
     @lows = survey.gauges_in(river).map(gauge => worst_of(gauge, @lows))
   } else if river.weather.floods_past > @floods_seen {
-    news.push(:flood_passed(@sum_up(river)))
+    news.push(:flood_passed(@sum_up(river, tries)))
     self = Logbook { floods_seen: river.weather.floods_past }
   }
 
@@ -60,13 +67,14 @@ fn worst_of(now: Gauge, lows: [Gauge]) -> Gauge {
     else now
 }
 
-fn Logbook.sum_up(self, river: River) -> Entry {
+fn Logbook.sum_up(self, river: River, tries: Int) -> Entry {
   Entry {
     flood: river.weather.floods_past,
     crest: @crest,
     bridges_open: river.bridges.count(standing => standing.is_open()),
     piers_lost: @piers_lost,
     closest_call: @lows.min_by(low => (low.spare * 1000).to_int_clamped()),
+    tries,
   }
 }
 

@@ -7,7 +7,7 @@ test "a flood's entry counts what stood and what fell, and remembers the closest
   valley.bring_flood()
   for _ in 0..60 * 50 {
     collapses = valley.step()
-    news.append(book.watch(valley, collapses))
+    news.append(book.watch(valley, collapses, 1))
     for gauge in survey.gauges_in(valley) {
       if gauge.site != :narrows { least_spare = min(least_spare, gauge.spare) }
     }

@@ -1,6 +1,7 @@
 // A saved game, and the bytes in which it's kept.
 import bytes { Bytes }
 import crc
+import ./brink { Brink, Onset }
 import ./county { Masons }
 import ./inspection { Inspector }
 import ./logbook { Entry, Logbook }
@@ -14,7 +15,9 @@ pub data Save {
   book: Logbook,
   entries: List<Entry>,
   inspector: Inspector = Inspector(),
-} where book.floods_seen == river.weather.floods_past
+  brink: Brink? = none,
+  waiting: Onset? = none,
+} where book.floods_seen == river.weather.floods_past and (waiting?.suits(river.weather) else true)
 
 Save is Bytes
 

@@ -42,6 +42,8 @@ pub data Survey {
   carts: List<Cart> = [],
   has_masons: Bool = true,
   inspection: Inspection? = none,
+  can_try_again: Bool = false,
+  is_waiting: Bool = false,
 }
 
 pub fn of(river: River) -> Survey {

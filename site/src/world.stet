@@ -1,6 +1,7 @@
 // All that the page can do to the river, or ask of it. This module runs as Wasm, which is several
 // times as fast as JavaScript here. A World stays inside it, and the page gets plain copies.
 import shading { vec2 }
+import ./brink { Brink, Onset }
 import ./commotion { Commotion }
 import ./county { Masons }
 import ./inspection { Inspector }
@@ -20,15 +21,20 @@ import ./survey { Survey }
 import ./texels
 import ./traffic { Cart }
 
+// `brink` is from just before a flood last began. While the player has gone back to it, `waiting`
+// says how the next step is to begin that flood again.
 pub unique type World {
   river: River,
   masons: Masons = Masons {},
   book: Logbook = Logbook(),
   inspector: Inspector = Inspector(),
+  brink: Brink? = none,
+  waiting: Onset? = none,
   commotion: Commotion = Commotion {},
   carts: List<Cart> = traffic.first_carts(),
 }
   claim @book.floods_seen == @river.weather.floods_past
+  claim if @waiting is some(onset) { onset.suits(@river.weather) }
 
 // The first bridge is already built, as an example.
 export fn new() -> World {
@@ -54,13 +60,15 @@ export fn save_of(world: World, entries: [Entry]) -> List<u8> {
     book: world.book,
     entries,
     inspector: world.inspector,
+    brink: world.brink,
+    waiting: world.waiting,
   })
 }
 
 // Gives none if the save can't be read. The carts begin afresh, and there are no wrecks.
 export fn reopen(saved: [u8]) -> (World, List<Entry>)? {
-  Save { river, masons, book, entries, inspector } = try saves.read(saved)
-  (World { river, masons, book, inspector }, entries)
+  Save { river, masons, book, entries, inspector, brink, waiting } = try saves.read(saved)
+  (World { river, masons, book, inspector, brink, waiting }, entries)
 }
 
 // Whether two worlds differ only in what's there for show.
@@ -69,6 +77,8 @@ spec fn is_same_game(a: World, b: World) -> Bool {
     and identical(a.masons, b.masons)
     and identical(a.book, b.book)
     and identical(a.inspector, b.inspector)
+    and identical(a.brink, b.brink)
+    and a.waiting == b.waiting
 }
 
 // These two are only here to be proved. Nothing that a save leaves out can change how a game goes
@@ -116,10 +126,11 @@ export fn step(edit world: World) -> List<News> {
       or not rules.adds_no_pier(old world.river.bridges, world.river.bridges)
   }
 
-  if world.river.weather.breaks_within(step_seconds) { world.inspector.begin(world.river) }
+  if world.waiting.take() == :brought { bring_flood(edit world) }
+  if world.river.weather.breaks_within(step_seconds) { mark_the_brink(edit world, :due) }
   collapses = world.river.step()
+  told = world.book.watch(world.river, collapses, world.inspector.try_number())
   world.inspector.watch(world.river)
-  told = world.book.watch(world.river, collapses)
   if world.masons.step(world.river) is some(order) { _ = carry_out(edit world, order) }
   world.commotion.step(step_seconds, collapses)
   traffic.step(
@@ -226,7 +237,8 @@ fn carry_out(edit world: World, order: Order) -> Refusal? {
       world.commotion.splash(at, 5)
     }
     :lift_rock(at) => if world.river.lift_rock(at) == 0 { return :nothing_there }
-    :bring_flood => bring_flood(edit world)
+    // A river that's waiting floods at its next step, and just as it did before.
+    :bring_flood => if world.waiting is none { bring_flood(edit world) }
     :hire_masons(are_hired) => world.masons.are_hired = are_hired
   }
 
@@ -234,8 +246,28 @@ fn carry_out(edit world: World, order: Order) -> Refusal? {
 }
 
 fn bring_flood(edit world: World) {
-  if not world.river.weather.is_flooding() { world.inspector.begin(world.river) }
+  if not world.river.weather.is_flooding() { mark_the_brink(edit world, :brought) }
   world.river.bring_flood()
+}
+
+fn mark_the_brink(edit world: World, onset: Onset) {
+  world.brink = Brink { river: world.river, masons: world.masons, book: world.book, onset }
+  world.inspector.begin(world.river)
+}
+
+fn can_try_again(world: World) -> Bool {
+  world.brink is not none and not world.river.weather.is_flooding()
+}
+
+// Goes back to the last moment of low water before a flood last began, and returns how many floods
+// had passed by then. Returns none if there's no flood to try again.
+export fn try_again(edit world: World) -> Int? {
+  if not can_try_again(world) { return none }
+  Brink { river, masons, book, onset } = copy (try world.brink)
+  world.inspector.go_back(river.bridges)
+  (world.river, world.masons, world.book, world.waiting) = (river, masons, book, onset)
+  world.commotion = Commotion {}
+  world.river.weather.floods_past
 }
 
 // Leaves a bridge with just its even piers. One that's already in such a place is kept as it is.
@@ -269,6 +301,8 @@ export fn survey_of(world: World) -> Survey {
     carts: world.carts,
     has_masons: world.masons.are_hired,
     inspection: world.inspector.report(),
+    can_try_again: can_try_again(world),
+    is_waiting: world.waiting is not none,
   }
 }
 

@@ -215,6 +215,7 @@ test "a reopened game goes on just as the saved one does" (before: Turns, after:
   expect reopened.0.river == world.river
   expect reopened.0.masons == world.masons and reopened.0.book == world.book
   expect reopened.0.inspector == world.inspector
+  expect reopened.0.brink == world.brink and reopened.0.waiting == world.waiting
 }
 
 test "a fall at low water is still counted once its game has been reopened" {
@@ -349,4 +350,125 @@ test "a pier that falls in the step with which the flood passes is listed as fal
   push_sand(edit world.river, grid.cell_at(45, 29), :upstream, 2200)
   [:fell(:ford), :flood_passed(entry)] = step(edit world) else panic("it should fall as it passes")
   expect entry.piers_lost == 1 and in_words(inspect(world).lines)[0] == "Miller's Ford 28 m: Fell"
+}
+
+// ## Trying again
+
+fn expect_same_river(tried: World, plain: World) {
+  expect tried.river == plain.river and tried.masons == plain.masons and tried.book == plain.book
+}
+
+test "a flood that was brought early is tried again from that moment, without the rock tipped in it" {
+  set_time_limit(10m)
+  var tried = new(), plain = new()
+  run(edit tried, 2)
+  run(edit plain, 2)
+  expect try_again(edit tried) is none and obey(edit tried, :bring_flood) is none
+  run(edit tried, 5)
+  expect obey(edit tried, :drop_rock(vec2(45.5, 29))) is none and try_again(edit tried) is none
+  _ = through_a_flood(edit tried)
+  run(edit tried, 13)
+
+  expect try_again(edit tried) == 0 and survey_of(tried).is_waiting
+  expect_same_river(tried, plain)
+
+  expect step(edit tried).is_empty() and is_flooding(tried) and not survey_of(tried).is_waiting
+  expect obey(edit plain, :bring_flood) is none
+  expect through_a_flood(edit tried).0 == Entry { ..through_a_flood(edit plain).0, tries: 2 }
+  expect_same_river(tried, plain)
+}
+
+// A flood may come by itself, be brought long before that, or be brought in the very last step.
+type Start = by_itself | early | at_the_last
+
+fn start(edit world: World, how: Start) {
+  if how != :by_itself { expect obey(edit world, :bring_flood) is none }
+}
+
+// Takes a few steps of the flood that the next step is in, and skips to its end.
+fn cut_short(edit world: World, meanwhile: [Turn] = []) -> Entry {
+  _ = play(edit world, [Turn.wait(9)] + meanwhile)
+  expect is_flooding(world)
+  set_clock(edit world.river, weather.flood_seconds - 0.05)
+  through_a_flood(edit world).0
+}
+
+// The player does `undone` before going back, `work` while the river waits, and then `in_flood`.
+data Attempt { undone: Turns, is_reloaded: Bool, work: Turns, is_asked_for: Bool, in_flood: Turns }
+type Attempts = List<Attempt> where 1 <= it.size <= 3
+
+test "trying again ends as if only the orders that weren't undone had been given" (
+  how: Start,
+  attempts: Attempts,
+) {
+  set_time_limit(10m)
+  var tried = new(), plain = new()
+  if how != :early {
+    set_clock(edit tried.river, -0.01)
+    set_clock(edit plain.river, -0.01)
+  }
+
+  start(edit tried, how)
+  var entry = cut_short(edit tried)
+  for attempt in attempts {
+    _ = play(edit tried, attempt.undone.filter(turn => turn != :flood))
+    expect try_again(edit tried) == 0
+    if attempt.is_reloaded {
+      tried = (reopen(save_of(tried, [])) else panic("it's readable")).0
+    }
+
+    work = attempt.work.filter(turn => turn is :click(_, _, _) | :give_masons(_))
+    expect play(edit tried, work) == play(edit plain, work)
+    expect_same_river(tried, plain)
+    if attempt.is_asked_for { expect obey(edit tried, :bring_flood) is none }
+    entry = cut_short(edit tried, meanwhile: attempt.in_flood)
+  }
+
+  start(edit plain, how)
+  only = cut_short(edit plain, meanwhile: attempts[attempts.size - 1].in_flood)
+  expect only.tries == 1 and entry == Entry { ..only, tries: attempts.size + 1 }
+  expect_same_river(tried, plain)
+}
+
+test "going back again while the river waits undoes the work since, and isn't another try" {
+  var world = new()
+  _ = through_a_short_flood(edit world)
+  expect try_again(edit world) == 0
+  (before, found) = (copy world.river, inspect(world))
+  expect obey(edit world, :remove_pier(:ford, 29)) is none and inspect(world).labels.size == 2
+  expect try_again(edit world) == 0 and world.river == before and inspect(world) == found
+  expect through_a_short_flood(edit world).tries == 2
+}
+
+test "a fall at low water is in the next flood's row at each try, and not in its inspection" {
+  set_time_limit(10m)
+  var world = new()
+  _ = through_a_short_flood(edit world)
+  nose = prop_up_a_pier(edit world.river)
+  expect obey(edit world, :lift_rock(nose)) is none and step(edit world) == [:fell(:ford)]
+  expect obey(edit world, :space_piers(:narrows)) is none
+  for tries in 1..=2 {
+    expect obey(edit world, :bring_flood) is none
+    entry = through_a_flood(edit world).0
+    fallen = inspect(world).lines.count(line => line.outcome == :fell)
+    expect (entry.flood, entry.tries) == (2, tries) and fallen > 0
+    expect entry.piers_lost == fallen + 1 and try_again(edit world) == 1
+  }
+}
+
+test "a game from before there were tries gets them from the next flood to begin" {
+  var old_game = new()
+  entries = [through_a_short_flood(edit old_game)]
+  is_in_a_flood = each(false, true)
+  if is_in_a_flood { expect obey(edit old_game, :bring_flood) is none }
+  var opened = reopen(in_first_layout(save_of(old_game, entries))) else panic("it should open")
+  expect opened.1 == entries and entries[0].tries == 1
+  edit world = opened.0
+  expect_same_river(world, old_game)
+
+  if is_in_a_flood { expect through_a_short_flood(edit world).tries == 1 }
+  expect survey_of(world).inspection is none and try_again(edit world) is none
+  entry = through_a_short_flood(edit world)
+  expect entry.tries == 1 and inspect(world).flood == entry.flood
+  expect try_again(edit world) == entry.flood - 1
 }
