@@ -119,6 +119,8 @@ main button[aria-pressed=true] { color: var(--ink); background: var(--close); }
   background: var(--glass);
 }
 
+.aftermath p { flex-basis: 100%; padding-inline: 0.3rem; contain: inline-size; color: var(--close); font-weight: 700; }
+
 .legend {
   position: absolute;
   inset: 0.6rem auto auto 0.6rem;
@@ -153,6 +155,7 @@ main button[aria-pressed=true] { color: var(--ink); background: var(--close); }
 
 .plan:not(:focus-visible) + .keys { display: none; }
 .keys:has(~ .aftermath) { bottom: 6.9rem; }
+.keys:has(~ .aftermath p) { bottom: 8.5rem; }
 
 .legend p { display: flex; gap: 0.35rem; align-items: center; color: var(--faded); font-size: 0.8rem; }
 

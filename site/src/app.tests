@@ -394,7 +394,7 @@ test "after a flood the bed looks innocent, but the layer shows how deep it was 
   expect is_blue(color_of(tab, 45.0, 37.5)) and color_in_cut(tab, 37.6, -1.0).b > hatching.b + 20
 
   tab.click("Ledger")
-  expect tab.texts(css(".floods tbody td")) == ["1", "3.2 m", "1", "0"]
+  expect tab.texts(css(".floods tbody td")) == ["1", "3.2 m", "1", "0", "1"]
 
   // The layer outlasts a reload.
   tab.reload()

@@ -17,6 +17,7 @@ pub type Action =
   | pick_up(Tool)
   | go(Int)
   | bring_flood
+  | try_again
   | pace(game.Pace)
   | toggle_scour
   | open(Sheet)
@@ -32,6 +33,7 @@ pub live all: List<Command<Action>> = [
   Command { id: :pace(:fast), label: "Hurry", keys: "h" },
   Command { id: :toggle_scour, label: "Show or hide the deepest digging", keys: "x" },
   Command { id: :open(:inspection), label: "Inspect the last flood", keys: "i" },
+  Command { id: :try_again, label: "Try this flood again", keys: "t" },
   Command { id: :open(:ledger), label: "Open the ledger", keys: "l" },
 ]
 
@@ -43,6 +45,7 @@ pub fn press(event: KeyEvent) {
     :pick_up(tool) => tools.pick_up(tool)
     :go(by) => if Crossing.all.get(Int(lookout.chosen) + by) is some(site) { lookout.visit(site) }
     :bring_flood => game.give(:bring_flood)
+    :try_again => game.ask_to_try_again()
     :pace(pace) => game.toggle_pace(pace)
     :toggle_scour => lookout.show_scour(not lookout.shows_scour)
     :open(:inspection) if game.latest.inspection is none => {

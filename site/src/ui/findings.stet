@@ -14,18 +14,30 @@ pub view Aftermath() {
   found = game.latest.inspection else return
 
   <div class="aftermath">
+    if game.latest.is_waiting { <p role="status">"The river waits until you unpause."</p> }
     <button class="small" on.click={commands.show(:inspection)}>
       <Icon name={icons.clipboard_list}/>
       "Inspect flood {found.flood}"
     </button>
+    if game.latest.can_try_again {
+      <button class="small" on.click={game.ask_to_try_again()}>
+        <Icon name={icons.rotate_ccw}/>
+        "Try this flood again"
+      </button>
+    }
   </div>
 }
 
-data PierRow { site: Crossing, place: Text, result: Text }
+data PierRow { site: Crossing, place: Text, result: Text, before: Text }
 PierRow is fields.Fields
 
 fn pier_row(line: Line) -> PierRow {
-  PierRow { site: line.place.site, place: "{line.place.meters()} m", result: line.outcome.text() }
+  PierRow {
+    site: line.place.site,
+    place: "{line.place.meters()} m",
+    result: line.outcome.text(),
+    before: line.before?.text() else "",
+  }
 }
 
 pub view Findings(found: Inspection, on.close) {
@@ -33,13 +45,16 @@ pub view Findings(found: Inspection, on.close) {
     column("site", "Bridge", sortable: false),
     column("place", "Pier", sortable: false, numeric: true),
     column("result", "Least to spare", sortable: false, numeric: true),
-  ]
+    column("before", "Try before", sortable: false, numeric: true),
+  ][..if found.tries > 1 { 4 } else { 3 }]
   live rows = found.lines.map(pier_row)
   live table =
     data_table.table(@rows, row => "{row.site.name} {row.place}", @columns, is_paged: false)
 
   <dialog.Dialog class="reading findings" aria-label="Inspection" on.close={on.close()}>
-    <h2>"Flood {found.flood}"</h2>
+    <h2>
+      "Flood {found.flood}" if found.tries > 1 { ", try {found.tries}" }
+    </h2>
     <p class="advice">
       "Piers are placed from the north abutment. Choose a line to go to its bridge."
     </p>

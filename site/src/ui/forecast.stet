@@ -20,7 +20,11 @@ expect bulletin(Weather { clock: 4 }, 0) == "Flood 1 is rising: 2.1 m"
 
 pub view Forecast() {
   <p class="forecast" class.flooding={game.latest.weather.is_flooding()}>
-    {bulletin(game.latest.weather, F32(lookout.chosen.column))}
+    if game.latest.is_waiting {
+      "Flood {game.latest.weather.floods_past + 1} waits for you"
+    } else {
+      {bulletin(game.latest.weather, F32(lookout.chosen.column))}
+    }
   </p>
 }
 

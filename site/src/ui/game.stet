@@ -30,6 +30,7 @@ pub var latest = Survey {}
 // These wait for the next frame.
 var waiting: List<Order> = []
 var is_starting_over = false
+var is_going_back = false
 
 // This counts the GPUs that the page has had, since a scene is no use on the next one.
 var gpu_number = 0
@@ -54,6 +55,30 @@ pub action ask_to_start_over() {
   @is_starting_over = true
   keeper.clear()
   commands.show(none)
+}
+
+pub action ask_to_try_again() {
+  skip if running
+
+  if not @latest.can_try_again {
+    refuse_to_go_back()
+    return
+  }
+
+  is_sure = await dialog.confirm(
+    "Try this flood again?",
+    detail: "You'll go back to just before it began, and all that has happened since will be undone.",
+    accept: "Go back",
+    is_destructive: true,
+  )
+
+  if not is_sure { return }
+  @is_going_back = true
+  @pace = :paused
+}
+
+fn refuse_to_go_back() {
+  toasts.show("A flood can be tried again once it has passed, until the next begins.")
 }
 
 pub fn toggle_pace(to: Pace) {
@@ -94,10 +119,17 @@ task play {
     // A hidden tab gets no frames, so the gap is limited.
     seconds = F32(min(now - last_frame, 100.0) / 1000.0)
     last_frame = now
+    if replace(edit @is_going_back, false) {
+      go_back(edit valley)
+
+      // The scene has foam and wreckage from the time that's undone.
+      drawn = none
+    }
+
     carry_out_orders(edit valley)
 
-    // The river waits while the player reads the guide or the inspection.
-    is_held = commands.open_sheet is some(:guide | :inspection)
+    // The river waits while the player reads, or decides whether to go back.
+    is_held = commands.open_sheet is some(:guide | :inspection) or ask_to_try_again.running
     steps = if is_held { 0 } else { beat.advance(seconds * @pace.rate) }
     for _ in 0..steps {
       was_flooding = world.is_flooding(valley)
@@ -132,6 +164,17 @@ fn open_game() -> World {
   @pace = :paused
   toasts.show("Your game is back at its last save, and is paused.", duration: 12s)
   valley
+}
+
+fn go_back(edit valley: World) {
+  // An order that was still on its way when the question was asked may have brought the next flood.
+  floods_past = world.try_again(edit valley) else {
+    refuse_to_go_back()
+    return
+  }
+
+  herald.go_back_to(floods_past)
+  keeper.save(valley, herald.entries)
 }
 
 fn carry_out_orders(edit valley: World) {

@@ -18,6 +18,13 @@ pub fn forget() {
 
 pub fn recall(saved: [Entry]) { @entries = saved }
 
+// Drops all that has come since the low water after so many floods.
+pub fn go_back_to(floods_past: Int) {
+  @entries.retain(entry => entry.flood <= floods_past)
+  @untold = []
+  announce_falls.stop()
+}
+
 pub fn announce(news: News) {
   match news {
     :fell(site) => {

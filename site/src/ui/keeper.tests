@@ -49,7 +49,7 @@ fn expect_reopened(tab: BrowserTab, at: Str) {
   expect tab.attribute("Pause", "aria-pressed") == "true"
 }
 
-fn saved_in(tab: BrowserTab) -> List<u8> {
+pub fn saved_in(tab: BrowserTab) -> List<u8> {
   (tab.stored_file(key) else panic("there should be a save")).body
 }
 
@@ -71,7 +71,7 @@ test "a game that's reloaded after a flood, and again during the next, ends as i
   reload(tab)
   expect_reopened(tab, "Flood 2 in 45 s, to 3.6 m")
   expect tab.texts(css(".yard")) == ["96 boulders"] and tab.count(css(".marker.open")) == 4
-  expect ledger_rows(tab, "floods") == ["1 3.2 m 4 3"]
+  expect ledger_rows(tab, "floods") == ["1 3.2 m 4 3 1"]
 
   tab.click("Hurry")
   wait_for_forecast(tab, "Flood 2 is falling")
@@ -79,7 +79,7 @@ test "a game that's reloaded after a flood, and again during the next, ends as i
   expect_reopened(tab, "Flood 2 is rising: 1.0 m")
   tab.click("Hurry")
   wait_for_forecast(tab, "Flood 3 in")
-  expect ledger_rows(tab, "floods") == ["1 3.2 m 4 3", "2 3.6 m 2 5"]
+  expect ledger_rows(tab, "floods") == ["1 3.2 m 4 3 1", "2 3.6 m 2 5 1"]
 
   // The saves have every cell's grains and water, at the step when flood 2 had passed.
   expect saved_in(tab) == saved_in(unbroken)

@@ -10,7 +10,7 @@ import ../survey { Account }
 data GrainRow { grain: Text, at_first: Text, came_in: Text, went_out: Text, in_river: Text }
 GrainRow is fields.Fields
 
-data FloodRow { flood: Int, crest: Text, bridges_open: Int, piers_lost: Int }
+data FloodRow { flood: Int, crest: Text, bridges_open: Int, piers_lost: Int, tries: Int }
 FloodRow is fields.Fields
 
 fn grain_row(account: Account) -> GrainRow {
@@ -33,6 +33,7 @@ fn flood_row(entry: Entry) -> FloodRow {
     crest: "{entry.crest.to_fixed(1)} m",
     bridges_open: entry.bridges_open,
     piers_lost: entry.piers_lost,
+    tries: entry.tries,
   }
 }
 
@@ -75,6 +76,7 @@ view Floods() {
     figure("crest", "Crest"),
     figure("bridges_open", "Bridges that stood"),
     figure("piers_lost", "Piers lost"),
+    figure("tries", "Tries"),
   ]
   live rows = herald.entries.map(flood_row)
   live table = data_table.table(@rows, row => "{row.flood}", @columns, is_paged: false)

@@ -42,7 +42,9 @@ pub view Stage() {
     <Aftermath/>
     <Toolbar/>
     <ScourLegend/>
-    if game.latest.weather.floods_past == 0 and not game.latest.weather.is_flooding() {
+    if game.latest.weather.floods_past == 0
+        and not game.latest.weather.is_flooding()
+        and not game.latest.is_waiting {
       <p class="goal">"Keep seven bridges up through seven floods."</p>
     }
     <buttons.Buttons

@@ -1,0 +1,170 @@
+import test_tabs { BrowserTab, css, role, wait }
+import ./findings { inspection_lines, results_at }
+import ./keeper { forecast, ledger_rows, open_undrawn, reload, saved_in, wait_for_forecast }
+import ../model/crossing { Crossing }
+import ../saves { in_first_layout }
+
+with test_tabs
+
+const waits = "The river waits until you unpause."
+const too_late = "A flood can be tried again once it has passed, until the next begins."
+
+pub fn go_back_in(tab: BrowserTab) {
+  tab.click("Try this flood again")
+  tab.click("Go back")
+  wait(200ms)
+  expect tab.is_visible(waits) and tab.attribute("Pause", "aria-pressed") == "true"
+}
+
+// Leaves the river paused.
+pub fn hurry_until(tab: BrowserTab, start: Str) {
+  tab.click("Hurry")
+  wait_for_forecast(tab, start)
+  tab.click("Pause")
+}
+
+// `k` counts the bridge's piers from the north.
+fn press_label(tab: BrowserTab, site: Crossing, k: Int) {
+  tab.click(role(:tab, site.title))
+  tab.click(css(".spare:nth-of-type({k})"))
+  wait(200ms)
+}
+
+fn yard(tab: BrowserTab) -> Text { tab.texts(css(".yard")).join("") }
+
+fn piers_at_each_crossing(tab: BrowserTab) -> List<Int> {
+  Crossing.all.map(site => {
+    tab.click(role(:tab, site.title))
+    tab.count(css(".spare"))
+  })
+}
+
+// The bed, water, piers, masons and ledger, as they were at the last save.
+fn saved_river(tab: BrowserTab) -> List<u8> { in_first_layout(saved_in(tab)) }
+
+fn saved_game(tab: BrowserTab) -> saves.Save {
+  saves.read(saved_in(tab)) else panic("the page's save should be readable")
+}
+
+test "a flood that's tried again with no change is the same flood, however it's begun" {
+  set_time_limit(15m)
+  tab = open_undrawn()
+  tab.press("t")
+  expect tab.is_visible(too_late) and tab.count(css("dialog[open]")) == 0
+  hurry_until(tab, "Flood 2 in")
+  (lines, first) = (inspection_lines(tab), saved_river(tab))
+
+  for k, button in ["Pause", "Bring the flood", "Hurry"] {
+    go_back_in(tab)
+    expect piers_at_each_crossing(tab).sum() == 18 and yard(tab) == "72 boulders"
+    expect ledger_rows(tab, "floods").is_empty()
+    expect results_at(tab, :bend)[1] == "Fell in flood 1"
+    expect results_at(tab, :island)[0] == "48 cm in flood 1"
+    expect k > 0 or inspection_lines(tab) == lines
+
+    wait(1m)
+    expect forecast(tab) == "Flood 1 waits for you"
+    tab.click(button)
+    wait(100ms)
+    expect forecast(tab).starts_with("Flood 1 is rising") and not tab.is_visible(waits)
+    tab.click("Pause")
+    hurry_until(tab, "Flood 2 in")
+    expect ledger_rows(tab, "floods") == ["1 3.2 m 4 3 {k + 2}"] and yard(tab) == "96 boulders"
+    sand = saved_game(tab).river.bed.layer(:sand)
+    expect (sand.came_in, sand.went_out) == (455_952, 226_952) and saved_river(tab) == first
+  }
+}
+
+test "rock saves more piers at each try, with or without reloads, until the next flood begins" {
+  set_time_limit(15m)
+  is_reloading = each(false, true)
+  tab = open_undrawn()
+  hurry_until(tab, "Flood 2 in")
+  go_back_in(tab)
+  hurry_until(tab, "Flood 2 in")
+
+  left = inspection_lines(tab)
+  go_back_in(tab)
+  if is_reloading { reload(tab) }
+  expect tab.is_visible(waits) and inspection_lines(tab) == left
+  expect results_at(tab, :crooked) == ["99 cm in flood 1", "Fell in flood 1"]
+  press_label(tab, :crooked, 2)
+  tab.click("Bring the flood")
+  hurry_until(tab, "Flood 1 is at its crest")
+  if is_reloading { reload(tab) }
+  expect inspection_lines(tab) == left
+  hurry_until(tab, "Flood 2 in")
+  if is_reloading { reload(tab) }
+  expect ledger_rows(tab, "floods") == ["1 3.2 m 5 2 3"] and yard(tab) == "84 boulders"
+  expect inspection_lines(tab).filter(line => line.starts_with("Crooked Mile"))
+    == ["Crooked Mile 18 m 110 cm 99 cm", "Crooked Mile 38 m 148 cm Fell"]
+
+  go_back_in(tab)
+  expect yard(tab) == "60 boulders"
+  press_label(tab, :bend, 2)
+  press_label(tab, :narrows, 1)
+  hurry_until(tab, "Flood 2 in")
+  expect ledger_rows(tab, "floods") == ["1 3.2 m 7 0 4"] and yard(tab) == "60 boulders"
+  tab.click("Ledger")
+  expect tab.is_visible("Your bridges have stood 7 times out of 7.")
+  tab.click("Close")
+
+  hurry_until(tab, "Flood 2 is rising")
+  tab.press("t")
+  expect tab.is_visible(too_late) and not tab.is_visible("Try this flood again")
+  hurry_until(tab, "Flood 3 in")
+  expect ledger_rows(tab, "floods")[0] == "1 3.2 m 7 0 4"
+  tab.click("Inspect flood 2")
+  expect tab.texts(css(".piers th")) == ["Bridge", "Pier", "Least to spare"]
+}
+
+test "going back asks first, with the river held, and undoes the rock tipped in the flood" {
+  set_time_limit(15m)
+  tab = open_undrawn()
+  tab.click("Bring the flood")
+  wait(3s)
+  press_label(tab, :ford, 2)
+  hurry_until(tab, "Flood 2 in 30 s")
+  expect piers_at_each_crossing(tab).sum() > 3
+
+  // However long the question is open, the next flood doesn't come.
+  (saved, grains) = (saved_in(tab), ledger_rows(tab, "grains"))
+  tab.click("Hurry")
+  tab.press("t")
+  wait(20s)
+  expect tab.is_visible("Try this flood again?")
+  tab.click("Cancel")
+  tab.click("Pause")
+  expect ledger_rows(tab, "grains") == grains and saved_in(tab) == saved
+  expect yard(tab) == "84 boulders" and ledger_rows(tab, "floods") == ["1 3.2 m 1 0 1"]
+
+  go_back_in(tab)
+  expect yard(tab) == "72 boulders" and piers_at_each_crossing(tab) == [3, 0, 0, 0, 0, 0, 0]
+  tab.click("Pause")
+  wait(100ms)
+  expect forecast(tab).starts_with("Flood 1 is rising")
+  hurry_until(tab, "Flood 2 in")
+
+  plain = open_undrawn(browser: "other")
+  plain.click("Bring the flood")
+  hurry_until(plain, "Flood 2 in")
+  expect saved_river(tab) == saved_river(plain)
+}
+
+test "a game that was saved before there were tries has them once another flood has passed" {
+  set_time_limit(15m)
+  tab = open_undrawn()
+  hurry_until(tab, "Flood 2 in")
+  tab.store_file("game", saved_river(tab))
+  reload(tab)
+  expect ledger_rows(tab, "floods") == ["1 3.2 m 4 3 1"]
+  expect tab.count(css(".aftermath, .result")) == 0
+  hurry_until(tab, "Flood 2 is falling")
+  expect tab.count(css(".aftermath")) == 0
+
+  hurry_until(tab, "Flood 3 in")
+  expect inspection_lines(tab).size == 18
+  go_back_in(tab)
+  expect ledger_rows(tab, "floods") == ["1 3.2 m 4 3 1"]
+    and forecast(tab) == "Flood 2 waits for you"
+}
