@@ -124,8 +124,10 @@ main button[aria-pressed=true] { color: var(--ink); background: var(--close); }
 .legend {
   position: absolute;
   inset: 0.6rem auto auto 0.6rem;
-  display: flex;
-  gap: 0.9rem;
+  display: grid;
+  grid-auto-flow: column;
+  gap: 0.3rem 0.9rem;
+  align-items: center;
   padding: 0.35rem 0.7rem;
   border-radius: 10px;
   background: var(--glass);
@@ -157,7 +159,9 @@ main button[aria-pressed=true] { color: var(--ink); background: var(--close); }
 .keys:has(~ .aftermath) { bottom: 6.9rem; }
 .keys:has(~ .aftermath p) { bottom: 8.5rem; }
 
-.legend p { display: flex; gap: 0.35rem; align-items: center; color: var(--faded); font-size: 0.8rem; }
+.legend p { display: flex; gap: 0.35rem; align-items: center; color: var(--faded); font-size: 0.8rem; line-height: 1; white-space: nowrap; }
+.legend label { white-space: nowrap; }
+.legend .segmented { grid-area: 2 / 1 / 3 / 3; justify-self: start; }
 
 .bands {
   width: 5rem;
@@ -168,6 +172,10 @@ main button[aria-pressed=true] { color: var(--ink); background: var(--close); }
     #ffe27a 16.6%, #ffab45 0 33.3%, #f2663f 0 50%, #cf2f62 0 66.6%, #8a1f7d 0 83.3%, #42156b 0
   );
 }
+
+.bands.deeper { background: linear-gradient(to right, #ffb89c 25%, #ff7f5c 0 50%, #e5382a 0 75%, #9c0d14 0); }
+.bands.less { background: linear-gradient(to right, #c3cfff 25%, #8497ff 0 50%, #4450e6 0 75%, #1c1a99 0); }
+.bands:is(.deeper, .less) { width: 3rem; }
 
 /* The panel along the bottom */
 
@@ -250,4 +258,5 @@ dialog.findings { width: 32rem; }
   .dock { grid-template: minmax(0, 1fr) / 13rem minmax(0, 1fr); height: 8rem; padding-block: 0.4rem; }
   .about .advice, .goal { display: none; }
   .aftermath { inset: auto 0.6rem 0.6rem auto; }
+  .legend .segmented { grid-area: auto; }
 }

@@ -1,5 +1,6 @@
 import test_tabs { BrowserTab, TestColor, becomes_true, css, open_blank_tab, role, wait }
 import ./draw/scour { legend_colors }
+import ./inspection { having_seen }
 import ./model/crossing { Crossing }
 import ./model/grid
 import ./model/river { push_sand }
@@ -405,8 +406,8 @@ test "after a flood the bed looks innocent, but the layer shows how deep it was 
 }
 
 // Which of the legend's colors a pixel is most like, counting from 1.
-fn band_of(color: TestColor) -> Int? {
-  distances = legend_colors().map(band => {
+fn band_of(color: TestColor, legend: [u32]) -> Int? {
+  distances = legend.map(band => {
     (r, g, b) = (Int(band >> 16), Int((band >> 8) & 255), Int(band & 255))
     (r - color.r).pow(2) + (g - color.g).pow(2) + (b - color.b).pow(2)
   })
@@ -436,9 +437,47 @@ test "ground that has been dug is drawn in the color that the legend gives for i
   tab.click("Deepest digging")
   draw(tab)
   bare = patches.map(((x, _)) => color_of(tab, F64(x), 30.0))
-  bands =
-    List.filled_by(patches.size, k => if shown[k] == bare[k] { none } else { band_of(shown[k]) })
+  bands = List.filled_by(patches.size, k => if shown[k] == bare[k] {
+    none
+  } else {
+    band_of(shown[k], legend_colors())
+  })
+
   expect bands == [none, 1, 2, 3, 4, 5, 6]
+}
+
+test "the latest flood and the change are each drawn in the colors of their legend" {
+  set_time_limit(8m)
+  patches = [
+    (8, 900, 1099), (15, 900, 1100), (22, 900, 701), (29, 900, 700), (36, 0, 700), (60, 1800, 400),
+    (67, 100, 2700), (74, 3000, 0),
+  ]
+  digs = patches.flat_map(((x, earlier, latest)) => {
+    grid.cells_within(x - 3, 27, 6, 6).map(cell => (cell, earlier, latest))
+  })
+
+  var save = sample()
+  save.inspector = having_seen(save.river, digs)
+  tab = open_river()
+  tab.store_file("game", saves.write(save))
+  tab.reload()
+  wait(200ms)
+
+  // This river has never been dug, so "All floods" leaves it bare.
+  draw(tab)
+  bare = patches.map(((x, _, _)) => color_of(tab, F64(x), 30.0))
+  changes = legend_colors(selector: ".bands.deeper") + legend_colors(selector: ".bands.less")
+  for (name, legend, expected) in [
+    ("Latest flood", legend_colors(), [2, 2, 1, 1, 1, 0, 5, 0]),
+    ("Change", changes, [0, 1, 0, 5, 2, 7, 4, 8]),
+  ] {
+    tab.click(name)
+    draw(tab)
+    for k, (x, _, _) in patches {
+      shown = color_of(tab, F64(x), 30.0)
+      expect (if shown == bare[k] { 0 } else { band_of(shown, legend) }) == expected[k]
+    }
+  }
 }
 
 test "the ledger's columns add up" {

@@ -4,7 +4,7 @@ import bytes { Bytes }
 import ./model/bed { Level }
 import ./model/bridge { Bridge, Pier, PierRow }
 import ./model/crossing { Crossing }
-import ./model/grid { cell_at }
+import ./model/grid { Cell, cell_at }
 import ./model/river { River }
 
 // A pier that's `spared` had this many centimeters to spare at its worst moment.
@@ -136,4 +136,30 @@ pub fn Inspector.report(self) -> Inspection? {
   lines = trial.lines(@earlier).sorted_by(line => line.rank())
   labels = lines.filter(line => @under_way is none and @veterans.has(line.place))
   Inspection { flood: trial.flood, tries: trial.number, lines, labels }
+}
+
+// ## The lasting layer
+
+pub table LayerView | label: Str {
+  all_floods        | "All floods"
+  latest_flood      | "Latest flood"
+  change            | "Change"
+}
+
+pub fn LayerView.is_offered(self, found: Inspection?) -> Bool {
+  match self {
+    :all_floods => true
+    :latest_flood => found is not none
+    :change => found is some(inspected) and inspected.tries > 1
+  }
+}
+
+// How many meters deep a view shows a cell. A change is negative where the latest try dug less. A
+// view that isn't offered shows nothing.
+pub fn Inspector.digging(self, layer: LayerView, river: River, cell: Cell) -> F32 {
+  if layer == :all_floods { return river.scour(cell) }
+  latest = @latest else return 0
+  if layer == :latest_flood { return river.depth_of(latest.deepest[cell], cell) }
+  earlier = @earlier else return 0
+  F32(earlier.deepest[cell] - latest.deepest[cell]) / 1000
 }

@@ -1,3 +1,17 @@
+// An inspector who has seen two tries, which dug each of these cells by so many millimeters.
+pub fn having_seen(river: River, digs: [(Cell, Int, Int)]) -> Inspector {
+  var first = Inspector()
+  first.begin(river)
+  var earlier = first.under_way else panic("it has begun")
+  var latest = Trial { ..earlier, number: 2 }
+  for (cell, at_first, at_last) in digs {
+    earlier.deepest[cell] -= at_first
+    latest.deepest[cell] -= at_last
+  }
+
+  Inspector { latest, earlier }
+}
+
 // Each line, much as the page gives it.
 pub fn in_words(lines: [Line]) -> List<Text> {
   lines.map(line => "{line.place.site.title} {line.place.meters()} m: {line.outcome.text()}")

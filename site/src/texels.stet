@@ -1,16 +1,18 @@
 // The river's cells as four numbers each, ready for the textures in draw/fields.stet.
 import shading { saturate }
+import ./inspection { Inspector, LayerView }
 import ./model/bridge
 import ./model/grid { Cell }
 import ./model/river { River }
 import ./model/water
 
-pub fn of_ground(river: River) -> List<F32> {
+pub fn of_ground(river: River, inspector: Inspector, layer: LayerView) -> List<F32> {
   var numbers = List<F32>()
   for cell in 0..grid.cell_count {
     height = F32(river.bed.level(cell)) / 1000
     looseness = saturate(F32(river.bed.count(:sand, cell)) / 500)
-    numbers.extend([height, looseness, river.erosion.armor(river.bed, cell), river.scour(cell)])
+    digging = inspector.digging(layer, river, cell)
+    numbers.extend([height, looseness, river.erosion.armor(river.bed, cell), digging])
   }
 
   // Nothing digs under a pier, and blending with that would make the hole around it look shallower

@@ -4,7 +4,7 @@ import shading { vec2 }
 import ./brink { Brink, Onset }
 import ./commotion { Commotion }
 import ./county { Masons }
-import ./inspection { Inspector }
+import ./inspection { Inspector, LayerView }
 import ./logbook { Entry, Logbook, News }
 import ./model/bed { Grain }
 import ./model/bridge
@@ -314,6 +314,8 @@ export fn profile_of(world: World, site: Crossing) -> List<Sounding> {
   profile.of(world.river, site)
 }
 
-export fn ground_texels(world: World) -> List<F32> { texels.of_ground(world.river) }
+export fn ground_texels(world: World, layer: LayerView) -> List<F32> {
+  texels.of_ground(world.river, world.inspector, layer)
+}
 
 export fn flow_texels(world: World) -> List<F32> { texels.of_flow(world.river) }

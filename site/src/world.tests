@@ -1,4 +1,4 @@
-import ./inspection { Inspection, Outcome, Place, in_words }
+import ./inspection { Inspection, LayerView, Outcome, Place, in_words }
 import ./logbook { Entry }
 import ./model/river { deepest_dig, prop_up_a_pier, push_sand, set_clock }
 import ./model/weather
@@ -156,10 +156,11 @@ test "the page is shown a hole as deep as it is, and the record of it once it ha
   push_sand(edit world.river, hole, :upstream, 1500)
   gauge = survey_of(world).gauges_at(:ford)[1]
   expect gauge.row == 29 and gauge.spare.is_near(dug - F32(footing) / 1000, 0.0001)
-  expect profile_of(world, :ford)[29].bed == dug and ground_texels(world)[hole * 4] == dug
+  expect profile_of(world, :ford)[29].bed == dug
+    and ground_texels(world, :all_floods)[hole * 4] == dug
 
   push_sand(edit world.river, heap, :downstream, 1500)
-  (sounding, numbers) = (profile_of(world, :ford)[29], ground_texels(world))
+  (sounding, numbers) = (profile_of(world, :ford)[29], ground_texels(world, :all_floods))
   expect sounding.deepest == dug and sounding.bed > dug + 1.3
   expect numbers[hole * 4] == F32(first) / 1000
   expect numbers[hole * 4 + 3] == 1.5 and numbers[heap * 4 + 3] == 0
@@ -236,7 +237,7 @@ const first_checksums: [(u32, u32); 3] = [
   (2993790738, 1097979891), (2047012300, 3551896906), (3206097800, 281977111),
 ]
 
-test "a game that's left alone plays just as it did before there were tries" {
+test "a game that's left alone plays as it did before there were tries, and has two views" {
   set_time_limit(10m)
   var world = new(), entries = List<Entry>()
   for (as_it_began, as_it_had_passed) in first_checksums {
@@ -245,6 +246,11 @@ test "a game that's left alone plays just as it did before there were tries" {
     entries.push(through_a_flood(edit world).0)
     expect in_first_layout(save_of(world, entries)).le32(0) == as_it_had_passed
   }
+
+  // The third flood is lower than the second, and digs less.
+  expect shown(world, :all_floods, 44, 28).to_fixed(2) == "1.59"
+  expect shown(world, :latest_flood, 44, 28).to_fixed(2) == "1.35"
+  expect offered(world) == [:all_floods, :latest_flood] and entries.all(entry => entry.tries == 1)
 }
 
 // ## The inspection
@@ -471,4 +477,65 @@ test "a game from before there were tries gets them from the next flood to begin
   entry = through_a_short_flood(edit world)
   expect entry.tries == 1 and inspect(world).flood == entry.flood
   expect try_again(edit world) == entry.flood - 1
+}
+
+// ## The layer's views
+
+// How deep a view shows a cell, in meters.
+fn shown(world: World, layer: LayerView, column: grid.Column, row: grid.Row) -> F32 {
+  ground_texels(world, layer)[grid.cell_at(column, row) * 4 + 3]
+}
+
+// The crossings that are nearest to the cells in which "Change" has a color.
+fn changed_crossings(world: World) -> List<Crossing> {
+  numbers = ground_texels(world, :change)
+  var sites = Set<Crossing>()
+  for cell in 0..grid.cell_count {
+    if numbers[cell * 4 + 3].abs() >= 0.2 { sites.add(crossing.nearest(F32(grid.column_of(cell)))) }
+  }
+
+  Crossing.all.filter(site => sites.has(site))
+}
+
+fn offered(world: World) -> List<LayerView> {
+  LayerView.all.filter(layer => layer.is_offered(survey_of(world).inspection))
+}
+
+fn guard_pier(edit world: World, site: Crossing, meters: Int) {
+  nose = vec2(F32(site.column) - 2.5, F32(place_at(site, meters).row))
+  expect obey(edit world, :drop_rock(nose)) is none
+}
+
+test "the layer's change shows where the rock of each try sent the digging" {
+  set_time_limit(15m)
+  var world = new()
+  expect offered(world) == [:all_floods]
+  _ = through_a_flood(edit world)
+  expect offered(world) == [:all_floods, :latest_flood] and try_again(edit world) == 0
+  _ = through_a_flood(edit world)
+  expect offered(world) == LayerView.all and changed_crossings(world).is_empty()
+  expect shown(world, :all_floods, 365, 33).to_fixed(1) == "2.8"
+
+  // The try that was left is still shown, though the lasting layer has gone back.
+  expect try_again(edit world) == 0 and shown(world, :all_floods, 365, 33) < 0.5
+  guard_pier(edit world, :crooked, 38)
+  run(edit world, 20)
+  expect shown(world, :latest_flood, 365, 33).to_fixed(1) == "2.8"
+  _ = through_a_flood(edit world)
+  expect shown(world, :change, 365, 33).to_fixed(1) == "-3.0"
+  expect shown(world, :change, 373, 37).to_fixed(1) == "2.3"
+  expect changed_crossings(world) == [:crooked] and shown(world, :all_floods, 365, 33) < 0.5
+
+  (left, reopened) = (ground_texels(world, :change), reopen(save_of(world, [])))
+  expect reopened is some((again, _)) and ground_texels(again, :change) == left
+  expect try_again(edit world) == 0 and shown(world, :change, 373, 37).to_fixed(1) == "2.3"
+  guard_pier(edit world, :bend, 34)
+  guard_pier(edit world, :narrows, 20)
+  _ = through_a_flood(edit world)
+  expect changed_crossings(world) == [:bend, :narrows]
+
+  expect obey(edit world, :bring_flood) is none
+  expect changed_crossings(world) == [:bend, :narrows] and offered(world) == LayerView.all
+  _ = cut_short(edit world)
+  expect offered(world) == [:all_floods, :latest_flood]
 }

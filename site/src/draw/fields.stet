@@ -8,7 +8,7 @@ pub const valley_size = vec2(F32(grid.columns), F32(grid.rows))
 
 pub type Fields { ground: g.Texture, flow: g.Texture }
 
-// `height` is in meters, and so is `scour`, which is the most that has ever been dug here.
+// `height` is in meters, and so is `scour`, which is what the lasting layer's view shows here.
 // `looseness` is 1 on sand and 0 on clay, and `armor` is the share that's paved with stones.
 pub data Ground { height: F32, looseness: F32, armor: F32, scour: F32 }
 

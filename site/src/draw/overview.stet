@@ -31,6 +31,11 @@ fn color_at(at: Vec2, fields: Fields, shot: Shot) -> Rgb {
     .mix(srgb(0x6f9c4a), smoothstep(1.6, 2.2, ground.height))
     .mix(srgb(0x4c7a3e), smoothstep(3, 7, ground.height))
   water = srgb(0x2b8ca0).mix(srgb(0x86cdc4), exp(-depth.abs())).mix(srgb(0xb98a55), shot.mud(at.x))
-  revealed = smoothstep(0.4, 0.7, ground.scour) * scour.showing(at.x, shot)
-  land.mix(water, smoothstep(-0.05, 0.15, depth)).mix(scour.band_color(ground.scour), revealed)
+  (layer, strength) = if shot.shows_change {
+    (scour.change_color(ground.scour), smoothstep(0, 0.1, scour.beyond_least_change(ground.scour)))
+  } else {
+    (scour.band_color(ground.scour), smoothstep(0.4, 0.7, ground.scour))
+  }
+
+  land.mix(water, smoothstep(-0.05, 0.15, depth)).mix(layer, strength * scour.showing(at.x, shot))
 }

@@ -7,7 +7,14 @@ pub const shadow_per_meter = vec2(0.62, 0.3)
 
 // `view` is the part of the valley that shows, and `pixel` is the size of one pixel. Both are in
 // cells. `time` is in seconds.
-pub data Shot { view: Camera2d, pixel: F32, time: F32, weather: Weather, shows_scour: Bool }
+pub data Shot {
+  view: Camera2d,
+  pixel: F32,
+  time: F32,
+  weather: Weather,
+  shows_scour: Bool,
+  shows_change: Bool = false,
+}
 
 // How much of a pixel a shape covers, given the distance to its edge, which is negative inside.
 pub fn Shot.cover(self, distance: F32) -> F32 { smoothstep(@pixel * 0.7, @pixel * -0.7, distance) }

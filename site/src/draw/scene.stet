@@ -7,6 +7,7 @@ import ./overview
 import ./paint { Shot }
 import ./plan { Plan }
 import ./section/section
+import ../inspection { LayerView }
 import ../model/crossing { Crossing }
 import ../orders { Order }
 import ../survey { Survey }
@@ -32,6 +33,7 @@ pub data Viewpoint {
   elapsed: F32,
   aim: Order?,
   shows_scour: Bool,
+  layer: LayerView,
 }
 
 pub fn Scene.draw(edit self, canvases: Canvases, valley: World, survey: Survey, eye: Viewpoint) {
@@ -39,7 +41,7 @@ pub fn Scene.draw(edit self, canvases: Canvases, valley: World, survey: Survey, 
     g.resize_to_display(canvas, 2_500_000)
   }
 
-  @fields.update(world.ground_texels(valley), world.flow_texels(valley))
+  @fields.update(world.ground_texels(valley, eye.layer), world.flow_texels(valley))
 
   pixel = eye.view.size.y / F32(max(canvases.plan.height, 1))
   shot = Shot {
@@ -48,6 +50,7 @@ pub fn Scene.draw(edit self, canvases: Canvases, valley: World, survey: Survey, 
     time: eye.time,
     weather: survey.weather,
     shows_scour: eye.shows_scour,
+    shows_change: eye.layer == :change,
   }
 
   if eye.elapsed > 0 { @plan.step(eye.elapsed, @fields, survey, shot) }

@@ -1,7 +1,7 @@
 // The whole river: its weather, water, bed and bridges, moved on together.
 import bytes { Bytes }
 import shading { Vec2 }
-import ./bed { Bed }
+import ./bed { Bed, Level }
 import ./bridge { Bridge, Pier, PierRow }
 import ./crossing { Crossing }
 import ./erosion { Erosion }
@@ -61,8 +61,11 @@ pub fn River.is_sound(self) -> Bool { @bridges.all(standing => standing.is_sound
 pub fn River.has_just_swept(self) -> Bool { @steps % steps_per_sweep == 0 }
 
 // The most that has ever been dug out of a cell, in meters.
-pub fn River.scour(self, cell: Cell) -> F32 {
-  (@erosion.first_levels[cell] - F32(@bed.deepest[cell])) / 1000
+pub fn River.scour(self, cell: Cell) -> F32 { @depth_of(@bed.deepest[cell], cell) }
+
+// How many meters a level is below a cell's first bed.
+pub fn River.depth_of(self, level: Level, cell: Cell) -> F32 {
+  (@erosion.first_levels[cell] - F32(level)) / 1000
 }
 
 // ## What the player can do

@@ -20,6 +20,7 @@ pub type Action =
   | try_again
   | pace(game.Pace)
   | toggle_scour
+  | next_layer
   | open(Sheet)
 
 pub live all: List<Command<Action>> = [
@@ -32,6 +33,7 @@ pub live all: List<Command<Action>> = [
   Command { id: :pace(:paused), label: "Pause", keys: "p" },
   Command { id: :pace(:fast), label: "Hurry", keys: "h" },
   Command { id: :toggle_scour, label: "Show or hide the deepest digging", keys: "x" },
+  Command { id: :next_layer, label: "Show the digging's next view", keys: "v" },
   Command { id: :open(:inspection), label: "Inspect the last flood", keys: "i" },
   Command { id: :try_again, label: "Try this flood again", keys: "t" },
   Command { id: :open(:ledger), label: "Open the ledger", keys: "l" },
@@ -48,6 +50,7 @@ pub fn press(event: KeyEvent) {
     :try_again => game.ask_to_try_again()
     :pace(pace) => game.toggle_pace(pace)
     :toggle_scour => lookout.show_scour(not lookout.shows_scour)
+    :next_layer => lookout.show_next_layer(game.latest.inspection)
     :open(:inspection) if game.latest.inspection is none => {
       toasts.show("There's no flood to inspect yet.", duration: 3s)
     }

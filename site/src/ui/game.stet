@@ -138,6 +138,7 @@ task play {
     }
 
     @latest = world.survey_of(valley)
+    lookout.give_up_withdrawn_layer(@latest.inspection)
     targets = all_canvases() else continue
     lookout.step(seconds, aspect_of(targets.plan))
     if @has_gpu != true { continue }
@@ -149,6 +150,7 @@ task play {
       elapsed: F32(steps) * step_seconds,
       aim: tools.aim,
       shows_scour: lookout.shows_scour,
+      layer: lookout.layer,
     }
 
     if edit drawn is some(current) { current.1.draw(targets, valley, @latest, eye) }

@@ -1,6 +1,8 @@
 import test_tabs { BrowserTab, css, role, wait }
 import ./findings { inspection_lines, results_at }
-import ./keeper { forecast, ledger_rows, open_undrawn, reload, saved_in, wait_for_forecast }
+import ./keeper {
+  forecast, ledger_rows, open_undrawn, reload, saved_in, start_over, wait_for_forecast,
+}
 import ../model/crossing { Crossing }
 import ../saves { in_first_layout }
 
@@ -31,6 +33,8 @@ fn press_label(tab: BrowserTab, site: Crossing, k: Int) {
 }
 
 fn yard(tab: BrowserTab) -> Text { tab.texts(css(".yard")).join("") }
+
+fn chosen_view(tab: BrowserTab) -> Text { tab.texts(css(".legend [aria-pressed=true]")).join(" ") }
 
 fn piers_at_each_crossing(tab: BrowserTab) -> List<Int> {
   Crossing.all.map(site => {
@@ -73,6 +77,19 @@ test "a flood that's tried again with no change is the same flood, however it's 
     sand = saved_game(tab).river.bed.layer(:sand)
     expect (sand.came_in, sand.went_out) == (455_952, 226_952) and saved_river(tab) == first
   }
+
+  for next in ["Latest flood", "Change", "All floods", "Latest flood"] {
+    tab.press("v")
+    expect chosen_view(tab) == next
+  }
+
+  // A new game has nothing to inspect, and starts from the usual view.
+  start_over(tab)
+  wait(200ms)
+  expect tab.count(css(".aftermath, .legend button")) == 0
+  tab.click("Bring the flood")
+  hurry_until(tab, "Flood 2 in")
+  expect chosen_view(tab) == "All floods" and ledger_rows(tab, "floods") == ["1 3.2 m 1 0 1"]
 }
 
 test "rock saves more piers at each try, with or without reloads, until the next flood begins" {
@@ -99,6 +116,10 @@ test "rock saves more piers at each try, with or without reloads, until the next
   expect inspection_lines(tab).filter(line => line.starts_with("Crooked Mile"))
     == ["Crooked Mile 18 m 110 cm 99 cm", "Crooked Mile 38 m 148 cm Fell"]
 
+  expect chosen_view(tab) == "All floods"
+  tab.click("Change")
+  expect tab.texts(css(".legend p")) == ["0.2 2 m deeper", "0.2 2 m less"]
+
   go_back_in(tab)
   expect yard(tab) == "60 boulders"
   press_label(tab, :bend, 2)
@@ -112,7 +133,10 @@ test "rock saves more piers at each try, with or without reloads, until the next
   hurry_until(tab, "Flood 2 is rising")
   tab.press("t")
   expect tab.is_visible(too_late) and not tab.is_visible("Try this flood again")
+  expect chosen_view(tab) == "Change"
   hurry_until(tab, "Flood 3 in")
+  expect chosen_view(tab) == "Latest flood" and not tab.is_visible("Change")
+  expect tab.texts(css(".legend p")) == ["0.5 3 m"]
   expect ledger_rows(tab, "floods")[0] == "1 3.2 m 7 0 4"
   tab.click("Inspect flood 2")
   expect tab.texts(css(".piers th")) == ["Bridge", "Pier", "Least to spare"]

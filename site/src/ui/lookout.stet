@@ -2,18 +2,33 @@
 import shading { Vec2, vec2 }
 import extra/gestures { Motion }
 import ../camera { Camera }
+import ../inspection { Inspection, LayerView }
 import ../model/crossing { Crossing }
 import ../model/grid
 
 pub var lens = Camera()
 pub var chosen = Crossing.ford
 pub var shows_scour = true
+pub var layer = LayerView.all_floods
 
 // Where the keyboard is aiming, while it's in use. The camera follows it, so it's never out of
 // sight.
 pub var mark: Vec2? = none
 
 pub fn show_scour(is_shown: Bool) { @shows_scour = is_shown }
+
+pub fn show_layer(to: LayerView) { (@layer, @shows_scour) = (to, true) }
+
+pub fn show_next_layer(found: Inspection?) {
+  show_layer(
+    LayerView.all[Int(@layer) + 1..].first_where(next => next.is_offered(found)) else :all_floods
+  )
+}
+
+pub fn give_up_withdrawn_layer(found: Inspection?) {
+  if @layer.is_offered(found) { return }
+  @layer = if LayerView.latest_flood.is_offered(found) { :latest_flood } else { :all_floods }
+}
 
 pub fn choose(site: Crossing) { @chosen = site }
 

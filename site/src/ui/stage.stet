@@ -8,6 +8,7 @@ import ./lookout
 import ./toolbar { Toolbar }
 import ./tools
 import ../camera
+import ../inspection { LayerView }
 
 pub view Stage() {
   var pointers = gestures.Pointers.new()
@@ -66,6 +67,30 @@ view ScourLegend() {
       />
       "Deepest digging"
     </label>
-    if lookout.shows_scour { <p>"0.5" <span class="bands"></span> "3 m"</p> }
+    if lookout.shows_scour {
+      <div class="scale">
+        if lookout.layer == :change {
+          <p>"0.2" <span class="bands deeper"></span> "2 m deeper"</p>
+          <p>"0.2" <span class="bands less"></span> "2 m less"</p>
+        } else {
+          <p>"0.5" <span class="bands"></span> "3 m"</p>
+        }
+      </div>
+      if game.latest.inspection is not none { <LayerViews/> }
+    }
+  </div>
+}
+
+view LayerViews() {
+  <div class="segmented" role="group" aria-label="View of the digging">
+    for layer in LayerView.all.filter(layer => layer.is_offered(game.latest.inspection)) {
+      <button
+        class="small"
+        aria-pressed={lookout.layer == layer}
+        on.click={lookout.show_layer(layer)}
+      >
+        {layer.label}
+      </button>
+    }
   </div>
 }
