@@ -3,7 +3,7 @@ import ./draw/scour { legend_colors }
 import ./inspection { having_seen }
 import ./model/crossing { Crossing }
 import ./model/grid
-import ./model/river { push_sand }
+import ./model/river { push_sand, with_bridges }
 import ./saves { sample }
 
 with test_tabs
@@ -318,9 +318,37 @@ test "an undermined pier falls, takes its deck with it, and is announced" {
   wait(1500ms)
   draw(tab)
   expect [120.0, 122.0, 124.0, 126.0].sum(x => count_down(tab, x, 20.0, 50, plank => plank.r < 100))
-    >= 2
+    == 0
   (water, wreck) = (color_of(tab, 112.0, 31.0), color_of(tab, 110.8, 26.0))
   expect wreck.r - wreck.b < 35 < water.r - water.b and tab.count(css(".marker.open")) == 1
+}
+
+test "a timber deck falls as brown planks, and stone arches as pale blocks" {
+  set_time_limit(8m)
+  site = each(Crossing.ford, Crossing.bend)
+  var save = saves.Save { ..sample(), river: with_bridges([site]) }
+  row = save.river.bridge(site).piers[1].row
+  push_sand(edit save.river, grid.cell_at(site.column - 3, row), :upstream, 2600)
+  tab = open_river()
+  tab.store_file("game", saves.write(save))
+  tab.reload()
+  wait(200ms)
+  tab.click("Pause")
+  wait(1200ms)
+  tab.click("Pause")
+  draw(tab)
+
+  // This is the open water just downstream of the gap, where the pieces have drifted to.
+  colors = List.filled_by(5 * 30, k => {
+    color_of(tab, F64(site.column + 3 + k / 30), F64(row) - 6.0 + F64(k % 30) * 0.3)
+  })
+
+  planks = colors.count(color => is_brown(color) and color.r < 130)
+  expect if site.deck == :timber {
+    planks >= 3
+  } else {
+    planks == 0 and colors.count(is_pale_stone) >= 3
+  }
 }
 
 // Gives these bridges even piers and no rock, and hurries a flood down on them.

@@ -52,15 +52,17 @@ pub fn Wreckage.step(edit self, seconds: F32, wrecks: [Wreck], fields: Fields) {
 }
 
 // Half of the pieces are the deck's own stuff, and the others are planks, which float for longer.
+// Stone arches have no planks.
 fn Wreckage.scatter(edit self, wreck: Wreck) {
   first = Int(@next % most_wrecks) * pieces_in_a_wreck
   (reach, color, at) =
     (F32(wreck.site.deck.longest_span) * 0.8, color_of(wreck.site.deck), wreck.at)
+  has_planks = wreck.site.deck != :stone
   @next = @next +% 1
   @pieces.each((k, edit piece) => {
     if not (first <= k < first + pieces_in_a_wreck) { return }
     (a, b, c) = (random(k *% 3), random(k *% 3 +% 1), random(k *% 3 +% 2))
-    is_plank = k % 2 == 0
+    is_plank = has_planks and k % 2 == 0
     piece = Piece {
       at: at + vec2(a * 2 - 1, (b * 2 - 1) * reach),
       velocity: direction(c * tau) * 4,
