@@ -108,6 +108,8 @@ main button[aria-pressed=true] { color: var(--ink); background: var(--close); }
 .yard { min-width: 5.5rem; font-weight: 700; font-variant-numeric: tabular-nums; white-space: nowrap; }
 .hint { color: var(--faded); font-size: 0.85rem; line-height: 1.2; }
 
+.zoom { position: absolute; inset: auto 0.6rem 0.6rem auto; display: flex; gap: 0.3rem; }
+
 .aftermath {
   position: absolute;
   inset: auto auto 3.9rem 0.6rem;
@@ -246,7 +248,7 @@ dialog.findings { width: 32rem; }
   .controls button { width: 2.3rem; min-width: 0; padding: 0; }
   .controls span { position: absolute; opacity: 0; pointer-events: none; }
   .toolbar { gap: 0.5rem; max-width: none; }
-  .hint, .about .advice, .spare span, .stage > :has([aria-label="Zoom in"]) { display: none; }
+  .hint, .about .advice, .spare span, .zoom { display: none; }
   .dock { grid-template: auto 9.5rem / minmax(0, 1fr); gap: 0.5rem; height: auto; padding: 0.5rem; }
   .about { flex-flow: row wrap; column-gap: 0.75rem; align-items: baseline; }
   .building { width: 100%; }

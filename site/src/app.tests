@@ -571,6 +571,15 @@ test "the keyboard zooms, and can't aim outside the valley" {
   expect tab.texts(css("h2")) == ["Heron Bend"]
 }
 
+test "the widest view is named for what it shows" {
+  set_time_limit(8m)
+  tab = open_river()
+  expect tab.is_enabled("Zoom out") and not tab.is_visible("Show all")
+  tab.click("Zoom in")
+  tab.click("Widest view")
+  expect tab.is_disabled("Zoom out") and tab.is_enabled("Zoom in")
+}
+
 // An arrow moves the aim by a cell, or by eight with Shift.
 fn press_arrows(tab: BrowserTab, cells: Int, back: Str, on: Str) {
   key = if cells < 0 { back } else { on }

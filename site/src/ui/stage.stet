@@ -1,7 +1,7 @@
 // The main picture, and the controls that float over it.
 import browser
+import icons { Icon }
 import extra/gestures
-import extra/zoomable/buttons
 import ./findings { Aftermath }
 import ./game
 import ./lookout
@@ -48,12 +48,27 @@ pub view Stage() {
         and not game.latest.is_waiting {
       <p class="goal">"Keep seven bridges up through seven floods."</p>
     }
-    <buttons.Buttons
-      can_zoom_in={lookout.lens.height > camera.closest}
-      can_zoom_out={lookout.lens.height < camera.farthest}
-      on.zoom={lookout.zoom(value)}
-    />
+    <div class="zoom">
+      <Zoom by={2} label="Zoom in" icon={icons.plus}/>
+      <Zoom by={0.5} label="Zoom out" icon={icons.minus}/>
+      <Zoom by={0} label="Widest view" icon={icons.maximize}/>
+    </div>
   </section>
+}
+
+// `by` multiplies the scale, and 0 goes as far out as the camera can.
+view Zoom(by: F64, label: Str, icon: icons.Drawing) {
+  height = lookout.lens.height
+
+  <button
+    class="icon"
+    aria-label={label}
+    data-tip={label}
+    disabled={if by > 1 { height <= camera.closest } else { height >= camera.farthest }}
+    on.click={lookout.zoom(by)}
+  >
+    <Icon name={icon}/>
+  </button>
 }
 
 view ScourLegend() {
