@@ -227,9 +227,15 @@ dialog.reading { width: 42rem; max-width: calc(100vw - 1.5rem); }
 dialog.reading :is(h2, p) { margin-bottom: 0.75rem; }
 dialog.reading * + h2 { margin-top: 1.5rem; }
 dialog.reading dl.shortcuts { columns: 2; }
+
+/* "Close" has the focus, so a guide that's taller than the window would open at its end. */
+dialog.guide footer { position: sticky; bottom: 0; pointer-events: none; }
+dialog.guide footer button { pointer-events: auto; }
+
 dialog.reading td { font-variant-numeric: tabular-nums; }
-dialog.findings { width: 32rem; }
+dialog.findings { width: 23rem; padding-inline: 0.7rem; }
 .piers { max-height: max(100dvh - 17rem, 8rem); }
+.piers :is(th, td) { height: 2.15rem; padding: 0 0.35rem; }
 
 .toasts { --toasts-inset: 6.25rem 1rem auto auto; }
 
@@ -248,17 +254,28 @@ dialog.findings { width: 32rem; }
   .controls button { width: 2.3rem; min-width: 0; padding: 0; }
   .controls span { position: absolute; opacity: 0; pointer-events: none; }
   .toolbar { gap: 0.5rem; max-width: none; }
-  .hint, .about .advice, .spare span, .zoom { display: none; }
+  .hint, .aftermath p, .about .advice, .spare span, .zoom { display: none; }
   .dock { grid-template: auto 9.5rem / minmax(0, 1fr); gap: 0.5rem; height: auto; padding: 0.5rem; }
   .about { flex-flow: row wrap; column-gap: 0.75rem; align-items: baseline; }
   .building { width: 100%; }
+
+  /* Notices go below the layer's switch and its views. */
+  .toasts { --toasts-inset: 12.5rem 1rem auto auto; }
+  :root:has(:modal) .toasts { --toasts-inset: 0 1rem auto auto; }
 }
 
 @media (max-height: 34rem) {
   .overview { grid-area: auto; max-height: 2.75rem; }
   .masthead { grid-template-columns: auto minmax(0, 1fr) auto; padding-block: 0.25rem; }
   .dock { grid-template: minmax(0, 1fr) / 13rem minmax(0, 1fr); height: 8rem; padding-block: 0.4rem; }
-  .about .advice, .goal { display: none; }
+  .about .advice, .goal, .aftermath :is(p, svg) { display: none; }
   .aftermath { inset: auto 0.6rem 0.6rem auto; }
   .legend .segmented { grid-area: auto; }
+  .toasts { --toasts-inset: 7rem 1rem auto auto; }
+}
+
+/* A window that's short but wide still has its zoom buttons in that corner. */
+@media (max-height: 34rem) and (min-width: 52.01rem) {
+  .aftermath { right: 7.6rem; }
+  .hint { display: none; }
 }

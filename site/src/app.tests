@@ -1,10 +1,14 @@
-import test_tabs { BrowserTab, TestColor, becomes_true, css, open_blank_tab, role, wait }
+import test_tabs {
+  BoundingBox, BrowserTab, TestColor, becomes_true, css, open_blank_tab, role, wait,
+}
 import ./draw/scour { legend_colors }
 import ./inspection { having_seen }
 import ./model/crossing { Crossing }
 import ./model/grid
 import ./model/river { push_sand, with_bridges }
 import ./saves { sample }
+import ./ui/keeper { open_undrawn, reload }
+import ./world { tried_twice }
 
 with test_tabs
 
@@ -333,22 +337,29 @@ test "a timber deck falls as brown planks, and stone arches as pale blocks" {
   tab.store_file("game", saves.write(save))
   tab.reload()
   wait(200ms)
+  draw(tab)
+  (planks, blocks) = pieces_below(tab, site.column, row)
+  expect planks == 0
+
   tab.click("Pause")
   wait(1200ms)
   tab.click("Pause")
   draw(tab)
+  (more_planks, more_blocks) = pieces_below(tab, site.column, row)
+  expect if site.deck == :timber {
+    more_planks >= 3
+  } else {
+    more_planks == 0 and more_blocks >= blocks + 10
+  }
+}
 
-  // This is the open water just downstream of the gap, where the pieces have drifted to.
+// How many places are dark brown, and how many pale, in the water just downstream of a pier.
+fn pieces_below(tab: BrowserTab, column: Int, row: Int) -> (Int, Int) {
   colors = List.filled_by(5 * 30, k => {
-    color_of(tab, F64(site.column + 3 + k / 30), F64(row) - 6.0 + F64(k % 30) * 0.3)
+    color_of(tab, F64(column + 3 + k / 30), F64(row) - 6.0 + F64(k % 30) * 0.3)
   })
 
-  planks = colors.count(color => is_brown(color) and color.r < 130)
-  expect if site.deck == :timber {
-    planks >= 3
-  } else {
-    planks == 0 and colors.count(is_pale_stone) >= 3
-  }
+  (colors.count(color => is_brown(color) and color.r < 130), colors.count(is_pale_stone))
 }
 
 // Gives these bridges even piers and no rock, and hurries a flood down on them.
@@ -541,6 +552,10 @@ test "the keys pick tools, move along the river and bring a flood, and the game 
   wait(2s)
   expect tab.is_visible("Keep seven bridges up through seven floods")
   expect tab.has_text(css("dialog"), "so whatever you did after that is lost.")
+  for words in ["Inspect the flood", "Try it again", "Change", "Try this flood again"] {
+    expect tab.has_text(css("dialog"), words)
+  }
+
   tab.click("Close")
   expect tab.texts(css(".forecast")) == ["Flood 1 in 30 s, to 3.2 m"]
 }
@@ -624,6 +639,38 @@ test "the page fits a phone" {
   }
 
   expect tab.bounding_box(css(plan)).height > 330.0
+}
+
+fn are_apart(a: BoundingBox, b: BoundingBox) -> Bool {
+  a.x + a.width <= b.x or b.x + b.width <= a.x or a.y + a.height <= b.y or b.y + b.height <= a.y
+}
+
+test "on a phone the new controls fit, and no notice covers the layer's switch or its views" {
+  set_time_limit(8m)
+  (width, height) = each((380, 740), (360, 640), (600, 900), (640, 360), (900, 410))
+  tab = open_undrawn()
+  tab.resize(width, height)
+  tab.store_file("game", tried_twice())
+  reload(tab)
+  tab.click("Change")
+  tab.click("Try this flood again")
+  tab.click("Go back")
+  wait(200ms)
+
+  legend = tab.bounding_box(css(".legend"))
+  expect tab.count(css(".toast")) == 1 and are_apart(tab.bounding_box(css(".toast")), legend)
+  expect tab.is_visible("Flood 1 waits for you")
+  parts = tab.bounding_boxes(css(".legend, .aftermath, .toolbar, .zoom"))
+  for k, box in parts {
+    expect box.x + box.width <= F64(width) and parts[..k].all(other => are_apart(box, other))
+  }
+
+  tab.click("Deepest digging")
+  expect not tab.is_checked("Deepest digging")
+  tab.click("Inspect flood 1")
+  expect not tab.overflows_horizontally(css(".piers"))
+  tab.click("Willow Island 40 m")
+  expect tab.count(css("dialog[open]")) == 0 and tab.texts(css("h2")) == ["Willow Island"]
 }
 
 test "the map takes the camera to a crossing, and so does a drag" {

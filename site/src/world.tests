@@ -436,6 +436,19 @@ test "trying again ends as if only the orders that weren't undone had been given
   expect_same_river(tried, plain)
 }
 
+// The save of a game with all the piers that there's room for, whose first flood has had two tries.
+pub fn tried_twice() -> List<u8> {
+  var world = World { river: River() }
+  for site in Crossing.all {
+    for row in site.north..site.south { world.river.set_pier(site, row) }
+  }
+
+  _ = through_a_short_flood(edit world)
+  expect try_again(edit world) == 0
+  entry = through_a_short_flood(edit world)
+  save_of(world, [entry])
+}
+
 test "going back again while the river waits undoes the work since, and isn't another try" {
   var world = new()
   _ = through_a_short_flood(edit world)

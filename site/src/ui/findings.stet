@@ -42,10 +42,10 @@ fn pier_row(line: Line) -> PierRow {
 
 pub view Findings(found: Inspection, on.close) {
   live columns = [
-    column("site", "Bridge", sortable: false),
-    column("place", "Pier", sortable: false, numeric: true),
-    column("result", "Least to spare", sortable: false, numeric: true),
-    column("before", "Try before", sortable: false, numeric: true),
+    column("site", "Bridge", sortable: false, width: 108),
+    column("place", "Pier", sortable: false, width: 52, numeric: true),
+    column("result", "To spare", sortable: false, width: 70, numeric: true),
+    column("before", "Try before", sortable: false, width: 80, numeric: true),
   ][..if found.tries > 1 { 4 } else { 3 }]
   live rows = found.lines.map(pier_row)
   live table =
@@ -56,7 +56,8 @@ pub view Findings(found: Inspection, on.close) {
       "Flood {found.flood}" if found.tries > 1 { ", try {found.tries}" }
     </h2>
     <p class="advice">
-      "Piers are placed from the north abutment. Choose a line to go to its bridge."
+      "The least that each pier had to spare, by its meters from the north abutment. "
+      "Choose a line to go to its bridge."
     </p>
     <data_table.Table
       table={@table}

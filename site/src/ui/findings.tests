@@ -1,6 +1,7 @@
 import test_tabs { BrowserTab, css, role, wait }
 import ./keeper { forecast, open_undrawn, reload, wait_for_forecast }
 import ../model/crossing { Crossing }
+import ../world { tried_twice }
 
 with test_tabs
 
@@ -67,4 +68,22 @@ test "the first flood can be inspected once it has passed, and each pier's label
   tab.click("Bring the flood")
   wait(500ms)
   expect results_at(tab, :island).is_empty() and inspection_lines(tab) == lines
+}
+
+test "the keys reach every line of the longest inspection, in a small window" {
+  set_time_limit(8m)
+  tab = open_undrawn()
+  tab.resize(640, 360)
+  tab.store_file("game", tried_twice())
+  reload(tab)
+  tab.press("i")
+  var reached = Set<Text>()
+  for _ in 0..60 {
+    tab.press("tab")
+    wait(100ms)
+    if tab.count(css(".row-link:focus")) == 0 { continue }
+    reached.add(tab.attribute(css(".row-link:focus"), "aria-label") else panic("it has a label"))
+  }
+
+  expect reached.size == 42
 }

@@ -139,7 +139,7 @@ test "rock saves more piers at each try, with or without reloads, until the next
   expect tab.texts(css(".legend p")) == ["0.5 3 m"]
   expect ledger_rows(tab, "floods")[0] == "1 3.2 m 7 0 4"
   tab.click("Inspect flood 2")
-  expect tab.texts(css(".piers th")) == ["Bridge", "Pier", "Least to spare"]
+  expect tab.texts(css(".piers th")) == ["Bridge", "Pier", "To spare"]
 }
 
 test "going back asks first, with the river held, and undoes the rock tipped in the flood" {

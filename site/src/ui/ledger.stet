@@ -74,7 +74,7 @@ view Floods() {
   live columns = [
     figure("flood", "Flood"),
     figure("crest", "Crest"),
-    figure("bridges_open", "Bridges that stood"),
+    column("bridges_open", "Bridges that stood", sortable: false, width: 140, numeric: true),
     figure("piers_lost", "Piers lost"),
     figure("tries", "Tries"),
   ]
