@@ -9,7 +9,7 @@ import ./model/weather { Weather }
 pub type Onset = due | brought
 
 pub fn Onset.suits(self, now: Weather) -> Bool {
-  not now.is_flooding() and (self == :brought or now.breaks_within(step_seconds))
+  now.clock < 0 and (self == :brought or now.breaks_within(step_seconds))
 }
 
 pub data Brink { river: River, masons: Masons, book: Logbook, onset: Onset }

@@ -73,15 +73,34 @@ export fn reopen(saved: [u8]) -> (World, List<Entry>)? {
 
 // Whether two worlds differ only in what's there for show.
 spec fn is_same_game(a: World, b: World) -> Bool {
-  identical(a.river, b.river)
-    and identical(a.masons, b.masons)
-    and identical(a.book, b.book)
+  is_same_river(a, b)
     and identical(a.inspector, b.inspector)
     and identical(a.brink, b.brink)
     and a.waiting == b.waiting
 }
 
-// These two are only here to be proved. Nothing that a save leaves out can change how a game goes
+// Whether they differ only in that, and in what's kept of past floods and tries.
+spec fn is_same_river(a: World, b: World) -> Bool {
+  identical(a.river, b.river) and identical(a.masons, b.masons) and identical(a.book, b.book)
+}
+
+spec fn is_at_the_brink(world: World, kept: Brink?) -> Bool {
+  kept is some(moment)
+    and identical(world.river, moment.river)
+    and identical(world.masons, moment.masons)
+    and identical(world.book, moment.book)
+}
+
+// The brink is the moment just before a flood began, and changes at no other time.
+spec fn keeps_the_brink(before: World, after: World, onset: Onset) -> Bool {
+  if before.river.weather.clock < 0 <= after.river.weather.clock {
+    is_at_the_brink(before, after.brink) and after.brink?.onset == onset
+  } else {
+    identical(after.brink, before.brink)
+  }
+}
+
+// These three are only here to be proved. Nothing that a save leaves out can change how a game goes
 // on, through any steps and orders.
 pub fn steps_alike(edit a: World, edit b: World) -> ProofOnly<Bool> {
   claim if is_same_game(old a, old b) { result and is_same_game(a, b) }
@@ -93,7 +112,25 @@ pub fn steps_alike(edit a: World, edit b: World) -> ProofOnly<Bool> {
 pub fn obeys_alike(edit a: World, edit b: World, order: Order) -> Bool {
   claim if is_same_game(old a, old b) { result and is_same_game(a, b) }
 
+  // Nor does a try that was undone change what an order does.
+  claim if is_same_river(old a, old b)
+      and (order is not :bring_flood or old a.waiting == old b.waiting) {
+    result and is_same_river(a, b)
+  }
+
   obey(edit a, order) == obey(edit b, order)
+}
+
+// Whatever tries `tried` has had, it goes on as `plain` does, whose player never went back. If its
+// river is waiting on a flood that was brought, that player brings the flood now.
+pub fn leaves_no_trace(edit tried: World, edit plain: World) {
+  claim if is_same_river(old tried, old plain) and old plain.waiting is none {
+    is_same_river(tried, plain)
+  }
+
+  if tried.waiting == :brought { _ = obey(edit plain, :bring_flood) }
+  _ = step(edit tried)
+  _ = step(edit plain)
 }
 
 export fn step(edit world: World) -> List<News> {
@@ -126,8 +163,11 @@ export fn step(edit world: World) -> List<News> {
       or not rules.adds_no_pier(old world.river.bridges, world.river.bridges)
   }
 
-  if world.waiting.take() == :brought { bring_flood(edit world) }
-  if world.river.weather.breaks_within(step_seconds) { mark_the_brink(edit world, :due) }
+  // A river that was waiting floods at once.
+  claim world.waiting is none and (old world.waiting is none or world.river.weather.is_flooding())
+  claim keeps_the_brink(old world, world, old world.waiting else :due)
+
+  ready_for_a_flood(edit world)
   collapses = world.river.step()
   told = world.book.watch(world.river, collapses, world.inspector.try_number())
   world.inspector.watch(world.river)
@@ -212,6 +252,14 @@ export fn obey(edit world: World, order: Order) -> Refusal? {
     result is none and world.river.bridge(site).piers.all(pier => pier.row != row)
   }
 
+  claim if order is :bring_flood and was.weather.clock < 0 and world.waiting is none {
+    identical(world.river, river.as_brought(was)) and identical(world.masons, old world.masons)
+  }
+
+  // No order ends the wait, and asking for the flood meanwhile can't make it a different one.
+  claim world.waiting == old world.waiting and keeps_the_brink(old world, world, :brought)
+  claim if world.waiting is not none and order is :bring_flood { identical(world, old world) }
+
   if world.river.weather.is_flooding() and order.needs_low_water() { return :in_flood }
   refusal = carry_out(edit world, order)
   if refusal is none and order.moves_piers() {
@@ -245,8 +293,33 @@ fn carry_out(edit world: World, order: Order) -> Refusal? {
   none
 }
 
+// Ends any wait, and marks the brink if the coming step is a flood's first.
+fn ready_for_a_flood(edit world: World) {
+  spec is_brought = old world.waiting == :brought
+
+  claim world.waiting is none
+  claim identical(world.masons, old world.masons) and identical(world.book, old world.book)
+  claim identical(
+    world.river,
+    if is_brought { river.as_brought(old world.river) } else { old world.river },
+  )
+  claim if is_brought or old world.river.weather.breaks_within(step_seconds) {
+    is_at_the_brink(old world, world.brink) and world.brink?.onset == (old world.waiting else :due)
+  } else {
+    identical(world.brink, old world.brink)
+  }
+
+  if world.waiting.take() == :brought {
+    bring_flood(edit world)
+  } else if world.river.weather.breaks_within(step_seconds) {
+    mark_the_brink(edit world, :due)
+  }
+}
+
 fn bring_flood(edit world: World) {
-  if not world.river.weather.is_flooding() { mark_the_brink(edit world, :brought) }
+  proved require world.waiting is none
+
+  if world.river.weather.clock < 0 { mark_the_brink(edit world, :brought) }
   world.river.bring_flood()
 }
 
@@ -262,6 +335,16 @@ fn can_try_again(world: World) -> Bool {
 // Goes back to the last moment of low water before a flood last began, and returns how many floods
 // had passed by then. Returns none if there's no flood to try again.
 export fn try_again(edit world: World) -> Int? {
+  claim (result is none) == (old world.brink is none or old world.river.weather.is_flooding())
+  claim identical(world.brink, old world.brink)
+  claim if result is some(floods_past) {
+    is_at_the_brink(world, world.brink)
+      and world.waiting == world.brink?.onset
+      and floods_past == world.river.weather.floods_past
+  } else {
+    identical(world, old world)
+  }
+
   if not can_try_again(world) { return none }
   Brink { river, masons, book, onset } = copy (try world.brink)
   world.inspector.go_back(river.bridges)

@@ -73,6 +73,11 @@ pub fn River.depth_of(self, level: Level, cell: Cell) -> F32 {
 
 pub fn River.bring_flood(edit self) { @weather.bring_flood() }
 
+// A river at low water, as it is once its flood has been brought.
+pub spec fn as_brought(calm: River) -> River {
+  River { ..calm, weather: Weather { ..calm.weather, clock: 0 } }
+}
+
 pub fn River.set_pier(edit self, site: Crossing, row: PierRow) -> ignorable Bool {
   not @weather.is_flooding() and @bridges[Int(site)].set_pier(row, @bed)
 }
@@ -108,6 +113,10 @@ pub fn River.step(edit self) -> List<Collapse> {
   // Floods pass one at a time, and leave the river calm.
   claim @weather.floods_past == old @weather.floods_past
     or (@weather.floods_past == old @weather.floods_past + 1 and not @weather.is_flooding())
+
+  claim if old @weather.clock <= 0 {
+    @weather.is_flooding() == (old @weather.clock == 0 or old @weather.breaks_within(step_seconds))
+  }
 
   // Whatever is booked as coming in is put in the first column.
   claim before Layer.exchange(_, cell, _) { grid.column_of(cell) == 0 }

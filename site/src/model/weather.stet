@@ -24,13 +24,22 @@ pub data Weather { floods_past: Int = 0, clock: F32 = -first_calm_seconds }
 
 // Returns true at the step when a flood has passed.
 pub fn Weather.step(edit self, seconds: F32) -> Bool {
+  // No step is long enough for a flood to begin and pass in it.
+  claim if 0 < seconds < 1 and old @clock <= 0 {
+    not result and @is_flooding() == (old @clock == 0 or (old self).breaks_within(seconds))
+  }
+
   @clock += seconds
   if @clock < flood_seconds { return false }
   self = Weather { floods_past: @floods_past + 1, clock: -calm_seconds }
   true
 }
 
-pub fn Weather.bring_flood(edit self) { @clock = max(@clock, 0) }
+pub fn Weather.bring_flood(edit self) {
+  claim if old @clock < 0 { @clock == 0 }
+
+  @clock = max(@clock, 0)
+}
 
 pub fn Weather.is_flooding(self) -> Bool { @clock >= 0 }
 
