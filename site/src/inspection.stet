@@ -1,16 +1,23 @@
 // What a flood did to each pier and each cell, kept for the player to look at afterward. Nothing
 // here can change the river.
 import bytes { Bytes }
-import ./model/bed { Level }
+import ./model/bed { Bed, Level }
 import ./model/bridge { Bridge, Pier, PierRow }
 import ./model/crossing { Crossing }
 import ./model/grid { Cell, cell_at }
 import ./model/river { River }
+import ./model/rules
 
 // A pier that's `spared` had this many centimeters to spare at its worst moment.
 pub type Outcome = fell | spared(Int)
 
 pub fn outcome_of(least_millimeters: Int) -> Outcome {
+  claim match result {
+    :fell => least_millimeters < 0
+    :spared(1) => 0 <= least_millimeters < 15
+    :spared(centimeters) => centimeters > 1 and -5 <= least_millimeters - centimeters * 10 < 5
+  }
+
   if least_millimeters < 0 { :fell } else { :spared(max((least_millimeters + 5) / 10, 1)) }
 }
 
@@ -50,12 +57,65 @@ pub fn Inspection.label_of(self, place: Place) -> Outcome? {
 pub data Trial { flood: Int, number: Int, bridges: List<Bridge>, deepest: List<Level> }
   where deepest.size == grid.cell_count
 
+// Whether this try has dug below a pier's footing, in any cell that touches it.
+pub spec fn Trial.has_undermined(self, pier: Pier, site: Crossing) -> Bool {
+  any y in pier.row - 2..pier.row + 2 {
+    any x in site.column - 3..site.column + 3 { @deepest[cell_at(x, y)] < pier.footing }
+  }
+}
+
+// Whether this try has seen all of the bed's digging, and has undermined just those of its piers
+// that are no longer `standing`, or are about to fall.
+pub spec fn Trial.is_true_of(self, standing: [Bridge], bed: Bed) -> Bool {
+  (every cell: Cell { @deepest[cell] <= bed.level(cell) })
+    and @bridges.size == standing.size
+    and every k, began in @bridges {
+      began.site == standing[k].site and every pier in began.piers {
+        @has_undermined(pier, began.site)
+          == (not standing[k].piers.has(pier) or bridge.is_undermined(pier, began.site, bed))
+      }
+    }
+}
+
+pub spec fn Trial.begins_from(self, river: River) -> Bool {
+  @bridges == river.bridges and every cell: Cell { @deepest[cell] == river.bed.level(cell) }
+}
+
+// Whether this is that try, gone on to the given bed.
+pub spec fn Trial.follows(self, before: Trial, bed: Bed) -> Bool {
+  (@flood, @number, @bridges) == (before.flood, before.number, before.bridges)
+    and every cell: Cell { @deepest[cell] == min(before.deepest[cell], bed.level(cell)) }
+}
+
+// A step of the river takes away just the piers that it undermines, so a try that follows it is
+// still true.
+pub proof fn stays_true(was: Trial, now: Trial, before: River, after: River) {
+  claim if was.is_true_of(before.bridges, before.bed)
+      and now.follows(was, after.bed)
+      and rules.saves_no_undermined_pier(before.bed, after.bed, before.bridges)
+      and rules.keeps_just_the_sound(before.bridges, after.bridges, after.bed)
+      and rules.adds_no_pier(before.bridges, after.bridges) {
+    now.is_true_of(before.bridges, after.bed) and now.is_true_of(after.bridges, after.bed)
+  }
+}
+
 fn Trial.deepen(edit self, river: River) {
+  claim @follows(old self, river.bed)
+
   for cell in 0..grid.cell_count { @deepest[cell] = min(@deepest[cell], river.bed.level(cell)) }
 }
 
 // The least that a pier had to spare, in millimeters.
 fn Trial.least_spare(self, site: Crossing, pier: Pier) -> Int {
+  claim (result < 0) == @has_undermined(pier, site)
+  claim every y in pier.row - 2..pier.row + 2 {
+    every x in site.column - 3..site.column + 3 { pier.footing + result <= @deepest[cell_at(x, y)] }
+  }
+
+  claim any y in pier.row - 2..pier.row + 2 {
+    any x in site.column - 3..site.column + 3 { pier.footing + result == @deepest[cell_at(x, y)] }
+  }
+
   var lowest = @deepest[cell_at(site.column, pier.row)]
   for y in pier.row - 2..pier.row + 2 {
     for x in site.column - 3..site.column + 3 { lowest = min(lowest, @deepest[cell_at(x, y)]) }
@@ -71,6 +131,16 @@ fn Trial.outcome_at(self, place: Place) -> Outcome? {
 }
 
 fn Trial.lines(self, earlier: Trial?) -> List<Line> {
+  claim result.map(line => line.place) == places_in(@bridges)
+  claim every line in result {
+    any standing in @bridges {
+      any pier in standing.piers {
+        line.place == Place { site: standing.site, row: pier.row }
+          and line.outcome == outcome_of(@least_spare(standing.site, pier))
+      }
+    }
+  }
+
   @bridges.flat_map(standing => standing.piers.map(pier => {
     place = Place { site: standing.site, row: pier.row }
     Line {
@@ -85,9 +155,9 @@ fn Trial.lines(self, earlier: Trial?) -> List<Line> {
 // `veterans` are the piers that have stood ever since a flood last began. A new pier can match an
 // old one in its place and its footing, so nothing else would tell them apart.
 pub type Inspector {
-  under_way: Trial? = none,
-  latest: Trial? = none,
-  earlier: Trial? = none,
+  pub readonly under_way: Trial? = none,
+  pub readonly latest: Trial? = none,
+  pub readonly earlier: Trial? = none,
   veterans: List<Place> = [],
 }
 
@@ -95,8 +165,17 @@ pub Inspector is Bytes
 
 pub fn Inspector.new() -> Inspector { Inspector {} }
 
+pub spec fn Inspector.newest(self) -> Trial? {
+  if @under_way is none { @latest } else { @under_way }
+}
+
 // Call this at the last moment of low water.
 pub fn Inspector.begin(edit self, river: River) {
+  claim identical(@latest, old @latest) and identical(@earlier, old @earlier)
+  claim @under_way is some(trial)
+    and trial.begins_from(river)
+    and trial.is_true_of(river.bridges, river.bed)
+
   flood = river.weather.floods_past + 1
   @under_way = Trial {
     flood,
@@ -110,6 +189,16 @@ pub fn Inspector.begin(edit self, river: River) {
 
 // Call this after each of the river's steps. The step with which a flood passes is part of it.
 pub fn Inspector.watch(edit self, river: River) {
+  claim if old @under_way is some(was) {
+    @newest() is some(trial)
+      and if river.has_just_swept() { trial.follows(was, river.bed) } else { identical(trial, was) }
+  }
+
+  claim (@under_way is none) == (old @under_way is none or not river.weather.is_flooding())
+  claim if old @under_way is none or river.weather.is_flooding() {
+    identical(@latest, old @latest) and identical(@earlier, old @earlier)
+  }
+
   @call_the_roll(river.bridges)
   if edit @under_way is some(trial) {
     if river.has_just_swept() { trial.deepen(river) }
@@ -132,6 +221,12 @@ pub fn Inspector.call_the_roll(edit self, bridges: [Bridge]) {
 }
 
 pub fn Inspector.report(self) -> Inspection? {
+  claim (result is none) == (@latest is none)
+  claim if result is some(found) and @latest is some(inspected) {
+    is_permutation(found.lines, inspected.lines(@earlier))
+      and every k in 1..found.lines.size { found.lines[k - 1].rank() <= found.lines[k].rank() }
+  }
+
   trial = try @latest
   lines = trial.lines(@earlier).sorted_by(line => line.rank())
   labels = lines.filter(line => @under_way is none and @veterans.has(line.place))

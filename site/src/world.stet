@@ -38,7 +38,7 @@ pub unique type World {
 
 // The first bridge is already built, as an example.
 export fn new() -> World {
-  claim result.river.bed.yard == 72
+  claim result.river.bed.yard == 72 and is_truly_watched(result)
   claim every cell: Cell {
     result.river.bed.deepest[cell] == result.river.bed.level(cell)
   }
@@ -97,6 +97,14 @@ spec fn keeps_the_brink(before: World, after: World, onset: Onset) -> Bool {
     is_at_the_brink(before, after.brink) and after.brink?.onset == onset
   } else {
     identical(after.brink, before.brink)
+  }
+}
+
+// Whether the try that's under way, if any, is true of the river. A new game begins so, and each
+// step and order keeps it so.
+spec fn is_truly_watched(world: World) -> Bool {
+  if world.inspector.under_way is some(trial) {
+    world.river.weather.is_flooding() and trial.is_true_of(world.river.bridges, world.river.bed)
   }
 }
 
@@ -167,10 +175,43 @@ export fn step(edit world: World) -> List<News> {
   claim world.waiting is none and (old world.waiting is none or world.river.weather.is_flooding())
   claim keeps_the_brink(old world, world, old world.waiting else :due)
 
+  // A try begins from the brink, and takes in the bed after every step, down to the one with which
+  // it passes. It's then the one that's inspected.
+  claim if is_truly_watched(old world) { is_truly_watched(world) }
+  claim if is_truly_watched(old world) and old world.inspector.under_way is some(was) {
+    world.inspector.newest() is some(trial)
+      and trial.follows(was, world.river.bed)
+      and trial.is_true_of(old world.river.bridges, world.river.bed)
+  }
+
+  claim if old world.river.weather.clock < 0 <= world.river.weather.clock {
+    world.inspector.newest() is some(trial)
+      and trial.bridges == old world.river.bridges
+      and every cell: Cell {
+        trial.deepest[cell] == min(old world.river.bed.level(cell), world.river.bed.level(cell))
+      }
+  }
+
+  claim if world.river.weather.is_flooding() or old world.inspector.under_way is none {
+    identical(world.inspector.latest, old world.inspector.latest)
+  }
+
   ready_for_a_flood(edit world)
+  spec (ready, watched) = (world.river, world.inspector.under_way)
   collapses = world.river.step()
   told = world.book.watch(world.river, collapses, world.inspector.try_number())
   world.inspector.watch(world.river)
+  prove if is_truly_watched(old world) and watched is some(was) {
+    world.inspector.newest() is some(trial)
+      and trial.follows(was, world.river.bed)
+      and trial.is_true_of(ready.bridges, world.river.bed)
+      and trial.is_true_of(world.river.bridges, world.river.bed)
+  } by {
+    if watched is some(was) and world.inspector.newest() is some(trial) {
+      inspection.stays_true(was, trial, ready, world.river)
+    }
+  }
+
   if world.masons.step(world.river) is some(order) { _ = carry_out(edit world, order) }
   world.commotion.step(step_seconds, collapses)
   traffic.step(
@@ -260,6 +301,15 @@ export fn obey(edit world: World, order: Order) -> Refusal? {
   claim world.waiting == old world.waiting and keeps_the_brink(old world, world, :brought)
   claim if world.waiting is not none and order is :bring_flood { identical(world, old world) }
 
+  // An order can begin a try, but can't change one.
+  claim if is_truly_watched(old world) { is_truly_watched(world) }
+  claim identical(world.inspector.latest, old world.inspector.latest)
+  claim if was.weather.clock < 0 <= world.river.weather.clock {
+    world.inspector.under_way is some(trial) and trial.begins_from(was)
+  } else {
+    identical(world.inspector.under_way, old world.inspector.under_way)
+  }
+
   if world.river.weather.is_flooding() and order.needs_low_water() { return :in_flood }
   refusal = carry_out(edit world, order)
   if refusal is none and order.moves_piers() {
@@ -309,6 +359,14 @@ fn ready_for_a_flood(edit world: World) {
     identical(world.brink, old world.brink)
   }
 
+  claim if is_brought or old world.river.weather.breaks_within(step_seconds) {
+    world.inspector.under_way is some(trial)
+      and trial.begins_from(world.river)
+      and trial.is_true_of(world.river.bridges, world.river.bed)
+  } else {
+    identical(world.inspector, old world.inspector)
+  }
+
   if world.waiting.take() == :brought {
     bring_flood(edit world)
   } else if world.river.weather.breaks_within(step_seconds) {
@@ -345,6 +403,11 @@ export fn try_again(edit world: World) -> Int? {
     identical(world, old world)
   }
 
+  // The try that was left is still the one that's inspected.
+  claim identical(world.inspector.latest, old world.inspector.latest)
+    and identical(world.inspector.earlier, old world.inspector.earlier)
+  claim if is_truly_watched(old world) { is_truly_watched(world) }
+
   if not can_try_again(world) { return none }
   Brink { river, masons, book, onset } = copy (try world.brink)
   world.inspector.go_back(river.bridges)
@@ -377,6 +440,7 @@ export fn survey_of(world: World) -> Survey {
   }
 
   claim result.yard == world.river.bed.yard and result.bridges == world.river.bridges
+  claim result.inspection == world.inspector.report()
 
   Survey {
     ..survey.of(world.river),

@@ -118,11 +118,14 @@ pub fn River.step(edit self) -> List<Collapse> {
     @weather.is_flooding() == (old @weather.clock == 0 or old @weather.breaks_within(step_seconds))
   }
 
+  claim @has_just_swept() or every cell: Cell { @bed.level(cell) == old @bed.level(cell) }
+
   // Whatever is booked as coming in is put in the first column.
   claim before Layer.exchange(_, cell, _) { grid.column_of(cell) == 0 }
 
   claim rules.keeps_just_the_sound(old @bridges, @bridges, @bed)
   claim rules.adds_no_pier(old @bridges, @bridges)
+  claim rules.saves_no_undermined_pier(old @bed, @bed, old @bridges)
   claim result == falls(old @bridges, @bed)
 
   if @weather.step(step_seconds) { @bed.quarry(boulders_after_a_flood) }
