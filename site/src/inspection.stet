@@ -249,12 +249,23 @@ pub fn LayerView.is_offered(self, found: Inspection?) -> Bool {
   }
 }
 
-// How many meters deep a view shows a cell. A change is negative where the latest try dug less. A
-// view that isn't offered shows nothing.
-pub fn Inspector.digging(self, layer: LayerView, river: River, cell: Cell) -> F32 {
-  if layer == :all_floods { return river.scour(cell) }
-  latest = @latest else return 0
-  if layer == :latest_flood { return river.depth_of(latest.deepest[cell], cell) }
-  earlier = @earlier else return 0
-  F32(earlier.deepest[cell] - latest.deepest[cell]) / 1000
+// How many meters deep a view shows each cell. A change is negative where the latest try dug less.
+// A view that isn't offered shows nothing.
+pub fn Inspector.digging(self, layer: LayerView, river: River) -> List<F32> {
+  if layer == :all_floods {
+    return List.filled_by(grid.cell_count, cell => river.scour(cell))
+  }
+
+  if layer == :latest_flood and @latest is some(latest) {
+    return List.filled_by(grid.cell_count, cell => river.depth_of(latest.deepest[cell], cell))
+  }
+
+  if @latest is some(latest) and @earlier is some(earlier) {
+    return List.filled_by(
+      grid.cell_count,
+      cell => F32(earlier.deepest[cell] - latest.deepest[cell]) / 1000,
+    )
+  }
+
+  List.filled(grid.cell_count, 0)
 }

@@ -1,18 +1,17 @@
 // The river's cells as four numbers each, ready for the textures in draw/fields.stet.
 import shading { saturate }
-import ./inspection { Inspector, LayerView }
 import ./model/bridge
 import ./model/grid { Cell }
 import ./model/river { River }
 import ./model/water
 
-pub fn of_ground(river: River, inspector: Inspector, layer: LayerView) -> List<F32> {
+// `digging` is what the lasting layer shows in each cell.
+pub fn of_ground(river: River, digging: [F32]) -> List<F32> {
   var numbers = List<F32>()
   for cell in 0..grid.cell_count {
     height = F32(river.bed.level(cell)) / 1000
     looseness = saturate(F32(river.bed.count(:sand, cell)) / 500)
-    digging = inspector.digging(layer, river, cell)
-    numbers.extend([height, looseness, river.erosion.armor(river.bed, cell), digging])
+    numbers.extend([height, looseness, river.erosion.armor(river.bed, cell), digging[cell]])
   }
 
   // Nothing digs under a pier, and blending with that would make the hole around it look shallower

@@ -462,7 +462,7 @@ export fn profile_of(world: World, site: Crossing) -> List<Sounding> {
 }
 
 export fn ground_texels(world: World, layer: LayerView) -> List<F32> {
-  texels.of_ground(world.river, world.inspector, layer)
+  texels.of_ground(world.river, world.inspector.digging(layer, world.river))
 }
 
 export fn flow_texels(world: World) -> List<F32> { texels.of_flow(world.river) }
