@@ -4,8 +4,9 @@ A sandy river runs past seven crossings, drawn in the browser by WebGPU. Every m
 - **Set piers** by clicking the river, close enough together to carry the deck. Until you set or remove one, the county's masons set them evenly, so you can also just watch. If you hire them again, they use those of their even places that have room, and then close each gap that's too long with the fewest piers. A footing is sunk below the bed as it is that day.
 - **Tip rock** at a pier's upstream nose, or press its label in the cut across the river. That pushes the digging out beside the pier and behind it. You get 72 boulders, and 24 more after each flood. In a flood, tipping rock is the only work that can be done. At low water you can lift it out again. Both tools reach 5.2 m, which their circle shows. Rock that the sand has buried shelters nothing. Tipping more on top makes all of that cell's rock count as bare.
 - **Read the river.** The cut shows the bed dropping toward each footing. As the mud clears, a colored layer shows the deepest that each place has ever been dug.
+- **Inspect a flood, and try it again,** to see how near each pier came to falling, and where your rock sent the digging.
 - Drag or zoom along the valley, pause it, hurry it, or bring the flood early. The ledger counts every grain, and the guide lists the keys.
-- **Without a mouse,** tab to the river. The arrows aim the tool, faster with Shift, Enter uses it, and + and − zoom.
+- **Without a mouse,** tab to the river. The arrows aim the tool, faster with Shift, Enter uses it, and + and − zoom. I inspects, T tries again, and V changes the layer's view.
 
 ```sh
 stet run      # builds it, and serves it at http://127.0.0.1:8080
@@ -19,12 +20,13 @@ stet test     # runs the tests, some of which need Chromium
 - A pier that was undermined at low water, and had no step in which to fall before the flood, is listed as "Fell".
 - At low water, a pier's label gives its result too, unless the pier was set since.
 - The river doesn't run while the inspection is open, so reading it can't cost you the chance to try again.
-- From above, the layer has three views. **All floods** is the default, and is what the cut always shows. **Latest flood** is the deepest that each place was in the inspected flood alone, and can be chosen once there is one. **Change** shows where that went at least 20 cm deeper than the try before, or 20 cm less. It's offered while there's a try before, and then gives way to "Latest flood". A reload or a new game goes back to "All floods".
+- From above, the layer has three views. **All floods** is the default, and is what the cut always shows. **Latest flood** is the deepest that each place was in the inspected flood alone, and is offered once there is one. **Change** shows where that went at least 20 cm deeper than the try before, or 20 cm less. It's offered while there's a try before, and then gives way to "Latest flood". A reload or a new game goes back to "All floods".
 
 ## Trying a flood again
 - From when a flood has passed until the next begins, "Try this flood again" asks first, and the river doesn't run while it asks. It goes back to the last moment of low water before that flood last began. All that came later is undone, with the quarry's delivery and the flood's row of the ledger.
 - The river then waits, while you do any low-water work. The inspection, the labels and the two new views still show the try that you left. Going back again meanwhile undoes that work, and isn't another try.
 - Unpausing, "Hurry" and "Bring the flood" all begin the same flood, at once.
+- A notice that's already showing stays for its time, unless it's of a fall.
 - The last try counts. Its row says how many there were, and the score is announced after each try of the seventh flood.
 
 ## Saving
@@ -43,7 +45,7 @@ stet test     # runs the tests, some of which need Chromium
 - **Boulders seldom move.** The river may carry them off, but in ordinary play the flow over them isn't strong enough for long enough.
 
 ## The rules that it keeps
-The page begins a game by `world.new` or `world.reopen`, and then changes the river only by `world.step` and `world.obey`. These rules are proved of those, for any state of the river.
+The page begins a game by `world.new` or `world.reopen`, and then moves the river on only by `world.step` and `world.obey`. These rules are proved of those, for any state of the river. `world.try_again` puts back an earlier state whole, so "ever" and "once" below leave out what it has undone.
 - **Every grain is counted.** For sand, stones and boulders alike, what's in the river is what was there at first, plus what came in, less what went out. Sand and stones come in only at the upstream edge, and grains go out only at the downstream one. Every boulder from the quarry is in the yard, in the river, or past the downstream edge. The yard starts with 72, and gains 24 as each flood passes. The page is handed these same counts.
 - **A grain moves only in flow that's strong enough for its size.** In a step, a cell whose flow is too weak for a size loses none of that size. A cell gains some only if the flow is strong enough in a cell next to it, or at the upstream edge, in that cell itself. The player's own tipping and lifting of rock are outside this rule.
 - **Dry ground and still water lose nothing.** A cell with under 15 cm of water has no strength. Nor has one in still water, unless it's within the whirl of a pier or a boulder while water is moving elsewhere. A cell under a pier loses nothing either, from the moment that the pier is set.
@@ -53,13 +55,15 @@ The page begins a game by `world.new` or `world.reopen`, and then changes the ri
 - **The record of the digging is true, and lasts.** It begins at the first bed, and after each step or order it's exactly the lower of what it was and where the bed is now.
 - **The masons only build, and are never at a loss.** They never move a pier or spend rock, and they build only at low water, while they're hired. Whenever their wait is over and a bridge is closed, they set a pier, wherever the player's stand. That the wait does end, and where the pier goes, are only tested.
 - **An order does only what it says.** It moves no sand or stones, and changes nothing at all if it's refused. It tips at most 12 boulders, and tips or lifts them only within 5.2 m of the place that it names. Only asking for a flood changes the weather, and that can't restart one or count one as past. Only hiring or dismissing the masons, or an order about piers, changes whether they work. It leaves the record alone, except that lifting rock can bare a lower bed than the record had. It sets or removes only the pier that it names, or when spacing them evenly, those of that bridge. In a flood it can't touch a pier or lift rock. At low water, a pier is set wherever there's room, and piers never crowd each other or an abutment.
-- **A reopened game goes on just as the saved one would have.** A save reads back as the same river, masons and ledger. Nothing that it leaves out can change what a later step or order does to those, or what the page is told. That's for the same build of the page. The count of grains is checked whenever a save is read, so no game opens in which they don't add up.
+- **Trying again leaves no trace in the river.** Going back restores the river, the masons and the count of falls just as they were before the step or order with which a flood last began. It's possible just at low water, once there's such a moment. From there, each order and step does to those what it does in a game that never went back, where a flood that had been brought is brought at that same moment. A waiting river floods at its next step, and asking for the flood meanwhile changes nothing.
+- **The inspection is true of every pier, and lists each once.** A try begins with the piers and the bed of that moment, and keeps the lowest that each cell has been after any step, down to the one with which it passes. Its inspection has one line for each of those piers. The line says "Fell" just if the pier has fallen in that try, and otherwise gives the least that it had to spare, to the nearest centimeter and at least 1. No order changes that try, and nor does going back. This is proved from a new game on, and a save keeps it so. The try before's results, the labels, the count of tries and the figures that the layer's views work out from this are only tested. So is the key that the lines are sorted by.
+- **A reopened game goes on just as the saved one would have.** A save reads back as the same river, masons, ledger, tries and moment to go back to. Nothing that it leaves out can change what a later step or order does to those, or what the page is told. That's for the same build of the page. The count of grains is checked whenever a save is read, so no game opens in which they don't add up.
 
 The proofs stop in these places.
 - Apart from dry and still cells, they take the flow's strength as it's given. Working that out from the water is only tested.
 - They say when grains may move, and would hold of a river that moved none. That grains do move, and that rock is tipped and lifted when it's asked for, is only tested.
 - They go by the code's own height of a cell, each size's threshold, how deeply rock is buried, and its word on whether there's a flood. Tests check those against figures worked out by hand.
-- They end at what world.stet returns, and are about calls that return. So storing a save at the right moment, and keeping and showing the ledger's rows, are only tested. Indexes and sums that aren't proved safe are checked as it runs.
+- They end at what world.stet returns, and are about calls that return. So storing a save at the right moment, holding the river while it waits, and keeping, dropping and showing the ledger's rows, are only tested. Indexes and sums that aren't proved safe are checked as it runs.
 - No flood is over 5 m by IEEE arithmetic, which is what the river uses. The shaders work out the same height for the picture, and a GPU isn't promised to agree.
 
 Tests also show that:
@@ -77,16 +81,22 @@ Tests also show that:
 - every bridge that loses a pier is named in a notice, and falls that come during one notice share the next;
 - the tools do the same by keys as by a click, and nothing on a right click or a canceled press;
 - a game that's left alone has the right row for each of seven floods, and the right score after the last;
+- a game that's left alone is the same in every cell as before there were tries, through three floods, and a save from then still opens;
+- a flood that's tried again is the same flood however it's begun, and rock changes its row, its inspection and "Change" as it should, with or without reloads;
+- each line of the inspection agrees with its pier's gauge, read at every step, and a pier that was set since has no result on its label;
+- the layer's two new views are drawn in their legends' colors, and "Change" begins at 20 cm either way;
+- on a phone the controls fit, and no notice covers the layer's switch, and the keys reach every line of the inspection;
 - a game that's reloaded after a flood, and again during the next, ends the same in every cell as one that isn't;
 - a damaged save, a full disk, two tabs and "Start over" do what Saving says;
 - the tools, the map, the pace buttons and the main keys work, and the ledger's columns add up.
 
-Nothing about the picture is proved. The rain, the flecks on the water and the pebbles in the view from above have only been looked at. It has been run on a software GPU, and not on a real one. No test makes the browser refuse to read or clear a save, each of which gives a notice. A save is 1.3 MB, and was timed by hand at 7 ms of the page's own time.
+Nothing about the picture is proved. The rain, the flecks on the water and the pebbles in the view from above have only been looked at. It has been run on a software GPU, and not on a real one. No test makes the browser refuse to read or clear a save, each of which gives a notice. A save is 2.6 MB, since it holds the river twice. Turning one into bytes was timed by hand at 2 to 10 ms.
 
 ## The code
 It's all in site/src.
 - model/ is the river. Start with river.stet. The water is floats, by the shallow-water equations, and isn't counted. erosion.stet proposes moves from it, and bed.stet, which is whole numbers, decides which happen. rules.stet states the rules that are proved. The grid is too coarse for the whirl at a pier's foot, so pull.stet adds that by a formula, which is tuned for play and not for engineering.
 - world.stet is all that the page can do to the river or ask of it, and runs as Wasm.
+- brink.stet is the moment that a try goes back to, and inspection.stet keeps what each try did.
 - saves.stet turns a game into bytes and back, and ui/keeper.stet stores those. saved/, at the project's top, records their layout, so run `stet accept` after changing a type that's in a save.
 - draw/ has the shaders. There are no images or meshes.
 - ui/ has the page's views and its loop.
