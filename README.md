@@ -101,4 +101,4 @@ It's all in site/src.
 - draw/ has the shaders. There are no images or meshes.
 - ui/ has the page's views and its loop.
 
-The page uses Stet's look, icons, tabs, dialogs, toasts, tooltips, shortcuts, data tables and gestures. Its arrow keys don't go through gestures.key, since they move the aim by cells and not the picture. It leaves extra/zoomable, since that zooms a finished picture and this one is drawn afresh at each scale, and its buttons, since one is always called "Show all" and the widest view here doesn't. It leaves extra/panes, since the panel's height is set by the cut and there's nothing to resize. It keeps its save as a file, and not in a `storage.slot`, since that would write megabytes of JSON while the page waits.
+The page uses Stet's look, icons, tabs, dialogs, toasts, tooltips, shortcuts, data tables and gestures. Its arrow keys don't go through gestures.key, since they move the aim by cells and not the picture. It leaves extra/zoomable, since that zooms a finished picture and this one is drawn afresh at each scale, and its buttons, since one is always called "Show all", which the widest view here can't do. It leaves extra/panes, since the panel's height is set by the cut and there's nothing to resize. It keeps its save as a file, and not in a `storage.slot`, since that would write megabytes of JSON while the page waits.
