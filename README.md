@@ -2,7 +2,7 @@
 A sandy river runs past seven crossings, drawn in the browser by WebGPU. Every minute and a half a flood comes down it, digs around the bridges' piers, and fills the holes again as it falls. The first seven rise from 3.2 m to 4.8 m, though the third and the fifth are each lower than the one before. Then they go on in any size from 3.5 m to 5 m. Try to keep all seven bridges up.
 
 - **Set piers** by clicking the river, close enough together to carry the deck. Until you set or remove one, the county's masons set them evenly, so you can also just watch. If you hire them again, they use those of their even places that have room, and then close each gap that's too long with the fewest piers. A footing is sunk below the bed as it is that day.
-- **Tip rock** at a pier's upstream nose, or press its label in the cut across the river. That pushes the digging out beside the pier and behind it. You get 72 boulders, and 24 more after each flood. In a flood, tipping rock is the only work that can be done. At low water you can lift it out again. Both tools reach 5.2 m, which their circle shows. Rock that the sand has buried shelters nothing. Tipping more on top makes all of that cell's rock count as bare.
+- **Tip rock** at a pier's upstream nose, or press its label in the cut across the river. That pushes the digging out beside the pier and behind it. You get 72 boulders, and 24 more after each flood. In a flood, ordering rock is the only work that can be done, and it takes five seconds to come. At low water it's tipped at once, and you can lift it out again. Both tools reach 5.2 m, which their circle shows. Rock that the sand has buried shelters nothing. Tipping more on top makes all of that cell's rock count as bare.
 - **Read the river.** The cut shows the bed dropping toward each footing. As the mud clears, a colored layer shows the deepest that each place has ever been dug.
 - **Inspect a flood, and try it again,** to see how near each pier came to falling, and where your rock sent the digging.
 - Drag or zoom along the valley, pause it, hurry it, or bring the flood early. The ledger counts every grain, and the guide lists the keys.
@@ -13,6 +13,14 @@ stet run      # builds it, and serves it at http://127.0.0.1:8080
 stet prove    # proves the claims
 stet test     # runs the tests, some of which need Chromium
 ```
+
+## Rock in a flood
+- A load that's ordered in a flood lands five seconds later by the river's time, which is 300 steps. So it stops coming while the river is paused or held, and comes sooner in a hurry. Until then it shelters nothing.
+- It lands where it was aimed, just as if it were tipped after that step, even if the pier has fallen or the flood has passed. A pier that's undermined in that very step still falls.
+- Any number can be on their way, and none can be called off. Those that are due together land in the order that they were given.
+- Its size is settled when it's ordered, at 12 boulders or all that are left. Those are then spoken for, so no other load can have them, even at low water. An order is refused at once, for the same reasons as at low water.
+- The toolbar gives the boulders that can still be ordered, and then any that are on the way. From above, a ring marks each load's place, and its bright part runs out with the time. Where rings overlap, the next to land is on top.
+- A load can outlast its flood, so it's saved with the game. Going back undoes the loads that were ordered since, and puts back any that were on their way as that flood began.
 
 ## Inspecting a flood
 - "Inspect flood" lists every pier that stood as the last flood to pass began. Each has either "Fell", or the least that it had to spare at any moment, to the nearest centimeter and at least 1. After a further try, it also has the try before's result, if a pier stood in that place.
@@ -26,7 +34,7 @@ stet test     # runs the tests, some of which need Chromium
 - From when a flood has passed until the next begins, "Try this flood again" asks first, and the river doesn't run while it asks. It goes back to the last moment of low water before that flood last began. All that came later is undone, with the quarry's delivery and the flood's row of the ledger.
 - The river then waits, while you do any low-water work. The inspection, the labels and the two new views still show the try that you left. Going back again meanwhile undoes that work, and isn't another try.
 - Unpausing, "Hurry" and "Bring the flood" all begin the same flood, at once.
-- A notice that's already showing stays for its time, unless it's of a fall.
+- The notices of that flood go too: its falls, its passing, and the score if it was the seventh. Any other stays for its time.
 - The last try counts. Its row says how many there were, and the score is announced after each try of the seventh flood.
 
 ## Saving
