@@ -552,3 +552,21 @@ test "the layer's change shows where the rock of each try sent the digging" {
   _ = cut_short(edit world)
   expect offered(world) == [:all_floods, :latest_flood]
 }
+
+// ## Rock in a flood
+
+// This covers every cell's grains and water, the piers and the masons. The figures that it's
+// compared with are from the version in which rock was always tipped at once.
+fn checksum_of(world: World) -> u32? { in_first_layout(save_of(world, [])).le32(0) }
+
+test "a game whose rock is all tipped at low water plays as it did before loads took time" {
+  set_time_limit(10m)
+  var world = new()
+  guard_pier(edit world, :crooked, 38)
+  guard_pier(edit world, :ford, 42)
+  expect obey(edit world, :lift_rock(vec2(43, 36))) is none
+  _ = through_a_flood(edit world)
+  while world.river.bed.yard > 0 { guard_pier(edit world, :bend, 34) }
+  _ = through_a_flood(edit world)
+  expect checksum_of(world) == 892473459
+}
