@@ -3,6 +3,7 @@ import bytes { Bytes }
 import crc
 import ./brink { Brink, Onset }
 import ./county { Masons }
+import ./haulage { Load }
 import ./inspection { Inspector }
 import ./logbook { Entry, Logbook }
 import ./model/river { River }
@@ -17,7 +18,11 @@ pub data Save {
   inspector: Inspector = Inspector(),
   brink: Brink? = none,
   waiting: Onset? = none,
-} where book.floods_seen == river.weather.floods_past and (waiting?.suits(river.weather) else true)
+  loads: List<Load> = [],
+}
+  where book.floods_seen == river.weather.floods_past
+    and (waiting?.suits(river.weather) else true)
+    and haulage.boulders_in(loads) <= river.bed.yard
 
 Save is Bytes
 

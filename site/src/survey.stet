@@ -1,6 +1,7 @@
 // How things stand at one moment, as plain values for the page to show.
 import shading { Vec2, direction, random }
 import ./commotion { Commotion }
+import ./haulage { Load }
 import ./inspection { Inspection }
 import ./model/bed { Bed, Grain }
 import ./model/bridge { Bridge, PierRow }
@@ -30,13 +31,15 @@ pub spec fn Account.is_true_of(self, grain: Grain, ground: Bed) -> Bool {
     and @in_river == grains.counts.sum()
 }
 
-// The defaults stand in until the world has been made.
+// `yard` is the boulders that can still be ordered, so it leaves out those of the `loads` that are
+// on their way. The defaults stand in until the world has been made.
 pub data Survey {
   weather: Weather = Weather {},
   bridges: List<Bridge> = Crossing.all.map(site => Bridge(site)),
   gauges: List<Gauge> = [],
   boulders: List<Boulder> = [],
   yard: Int = 0,
+  loads: List<Load> = [],
   accounts: List<Account> = [],
   commotion: Commotion = Commotion {},
   carts: List<Cart> = [],
@@ -52,7 +55,6 @@ pub fn of(river: River) -> Survey {
     bridges: river.bridges,
     gauges: gauges_in(river),
     boulders: boulders_in(river),
-    yard: river.bed.yard,
     accounts: Grain.all.map(grain => account_of(river.bed, grain)),
   }
 }

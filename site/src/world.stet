@@ -1,16 +1,17 @@
 // All that the page can do to the river, or ask of it. This module runs as Wasm, which is several
 // times as fast as JavaScript here. A World stays inside it, and the page gets plain copies.
-import shading { vec2 }
+import shading { Vec2, vec2 }
 import ./brink { Brink, Onset }
 import ./commotion { Commotion }
 import ./county { Masons }
+import ./haulage { Load }
 import ./inspection { Inspector, LayerView }
 import ./logbook { Entry, Logbook, News }
 import ./model/bed { Grain }
 import ./model/bridge
 import ./model/crossing { Crossing }
 import ./model/grid { Cell }
-import ./model/riprap
+import ./model/riprap { LoadSize }
 import ./model/river { River, step_seconds }
 import ./model/rules
 import ./orders { Order, Refusal }
@@ -27,6 +28,7 @@ pub unique type World {
   river: River,
   masons: Masons = Masons {},
   book: Logbook = Logbook(),
+  loads: List<Load> = [],
   inspector: Inspector = Inspector(),
   brink: Brink? = none,
   waiting: Onset? = none,
@@ -35,6 +37,8 @@ pub unique type World {
 }
   claim @book.floods_seen == @river.weather.floods_past
   claim if @waiting is some(onset) { onset.suits(@river.weather) }
+  // No boulder is promised twice.
+  claim haulage.boulders_in(@loads) <= @river.bed.yard
 
 // The first bridge is already built, as an example.
 export fn new() -> World {
@@ -62,13 +66,14 @@ export fn save_of(world: World, entries: [Entry]) -> List<u8> {
     inspector: world.inspector,
     brink: world.brink,
     waiting: world.waiting,
+    loads: world.loads,
   })
 }
 
 // Gives none if the save can't be read. The carts begin afresh, and there are no wrecks.
 export fn reopen(saved: [u8]) -> (World, List<Entry>)? {
-  Save { river, masons, book, entries, inspector, brink, waiting } = try saves.read(saved)
-  (World { river, masons, book, inspector, brink, waiting }, entries)
+  Save { river, masons, book, entries, inspector, brink, waiting, loads } = try saves.read(saved)
+  (World { river, masons, book, loads, inspector, brink, waiting }, entries)
 }
 
 // Whether two worlds differ only in what's there for show.
@@ -81,7 +86,10 @@ spec fn is_same_game(a: World, b: World) -> Bool {
 
 // Whether they differ only in that, and in what's kept of past floods and tries.
 spec fn is_same_river(a: World, b: World) -> Bool {
-  identical(a.river, b.river) and identical(a.masons, b.masons) and identical(a.book, b.book)
+  identical(a.river, b.river)
+    and identical(a.masons, b.masons)
+    and identical(a.book, b.book)
+    and identical(a.loads, b.loads)
 }
 
 spec fn is_at_the_brink(world: World, kept: Brink?) -> Bool {
@@ -89,6 +97,7 @@ spec fn is_at_the_brink(world: World, kept: Brink?) -> Bool {
     and identical(world.river, moment.river)
     and identical(world.masons, moment.masons)
     and identical(world.book, moment.book)
+    and identical(world.loads, moment.loads)
 }
 
 // The brink is the moment just before a flood began, and changes at no other time.
@@ -214,6 +223,12 @@ export fn step(edit world: World) -> List<News> {
 
   if world.masons.step(world.river) is some(order) { _ = carry_out(edit world, order) }
   world.commotion.step(step_seconds, collapses)
+
+  // Every undermined pier has fallen by now, so no load can save one.
+  for load in haulage.advance(edit world.loads) {
+    tip(edit world.river, edit world.commotion, load.at, load.boulders)
+  }
+
   traffic.step(
     edit world.carts,
     step_seconds,
@@ -328,11 +343,16 @@ fn carry_out(edit world: World, order: Order) -> Refusal? {
     }
     :remove_pier(site, row) => world.river.remove_pier(site, row)
     :space_piers(site) => space_piers(edit world.river, site)
-    :drop_rock(_) if world.river.bed.yard == 0 => return :no_rock
+    :drop_rock(_) if boulders_to_order(world) == 0 => return :no_rock
     :drop_rock(_) if not world.river.is_sound() => return :pier_falling
     :drop_rock(at) => {
-      if world.river.drop_rock(at) == 0 { return :too_far }
-      world.commotion.splash(at, 5)
+      boulders = LoadSize(min(boulders_to_order(world), riprap.boulders_in_a_load))
+      if world.river.weather.is_flooding() {
+        if not riprap.has_room_at(at, world.river.bridges) { return :too_far }
+        world.loads.push(Load { at, boulders })
+      } else if not tip(edit world.river, edit world.commotion, at, boulders) {
+        return :too_far
+      }
     }
     :lift_rock(at) => if world.river.lift_rock(at) == 0 { return :nothing_there }
     // A river that's waiting floods at its next step, and just as it did before.
@@ -341,6 +361,22 @@ fn carry_out(edit world: World, order: Order) -> Refusal? {
   }
 
   none
+}
+
+fn boulders_to_order(world: World) -> Int {
+  world.river.bed.yard - haulage.boulders_in(world.loads)
+}
+
+// Returns whether any of the rock went in.
+fn tip(
+  edit river: River,
+  edit commotion: Commotion,
+  at: Vec2,
+  boulders: LoadSize,
+) -> ignorable Bool {
+  if river.drop_rock(at, boulders: boulders) == 0 { return false }
+  commotion.splash(at, 5)
+  true
 }
 
 // Ends any wait, and marks the brink if the coming step is a flood's first.
@@ -382,7 +418,14 @@ fn bring_flood(edit world: World) {
 }
 
 fn mark_the_brink(edit world: World, onset: Onset) {
-  world.brink = Brink { river: world.river, masons: world.masons, book: world.book, onset }
+  world.brink = Brink {
+    river: world.river,
+    masons: world.masons,
+    book: world.book,
+    onset,
+    loads: world.loads,
+  }
+
   world.inspector.begin(world.river)
 }
 
@@ -409,9 +452,10 @@ export fn try_again(edit world: World) -> Int? {
   claim if is_truly_watched(old world) { is_truly_watched(world) }
 
   if not can_try_again(world) { return none }
-  Brink { river, masons, book, onset } = copy (try world.brink)
+  Brink { river, masons, book, onset, loads } = copy (try world.brink)
   world.inspector.go_back(river.bridges)
   (world.river, world.masons, world.book, world.waiting) = (river, masons, book, onset)
+  world.loads = loads
   world.commotion = Commotion {}
   world.river.weather.floods_past
 }
@@ -439,11 +483,14 @@ export fn survey_of(world: World) -> Survey {
     result.accounts[Int(grain)].is_true_of(grain, world.river.bed)
   }
 
-  claim result.yard == world.river.bed.yard and result.bridges == world.river.bridges
+  claim result.yard + haulage.boulders_in(result.loads) == world.river.bed.yard
+  claim identical(result.loads, world.loads) and result.bridges == world.river.bridges
   claim result.inspection == world.inspector.report()
 
   Survey {
     ..survey.of(world.river),
+    yard: boulders_to_order(world),
+    loads: world.loads,
     commotion: world.commotion,
     carts: world.carts,
     has_masons: world.masons.are_hired,

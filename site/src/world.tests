@@ -213,7 +213,7 @@ test "a reopened game goes on just as the saved one does" (before: Turns, after:
 
   turns = after + [Turn.wait(9)]
   expect play(edit reopened.0, turns) == play(edit world, turns)
-  expect reopened.0.river == world.river
+  expect reopened.0.river == world.river and reopened.0.loads == world.loads
   expect reopened.0.masons == world.masons and reopened.0.book == world.book
   expect reopened.0.inspector == world.inspector
   expect reopened.0.brink == world.brink and reopened.0.waiting == world.waiting
@@ -362,6 +362,7 @@ test "a pier that falls in the step with which the flood passes is listed as fal
 
 fn expect_same_river(tried: World, plain: World) {
   expect tried.river == plain.river and tried.masons == plain.masons and tried.book == plain.book
+  expect tried.loads == plain.loads
 }
 
 test "a flood that was brought early is tried again from that moment, without the rock tipped in it" {
@@ -569,4 +570,120 @@ test "a game whose rock is all tipped at low water plays as it did before loads 
   while world.river.bed.yard > 0 { guard_pier(edit world, :bend, 34) }
   _ = through_a_flood(edit world)
   expect checksum_of(world) == 892473459
+}
+
+fn boulders_in_the_river(world: World) -> Int {
+  survey_of(world).accounts[Int(Grain.rock)].in_river
+}
+
+// The boulders that can be ordered, those on the way, and those in the river.
+fn rock_of(world: World) -> (Int, Int, Int) {
+  now = survey_of(world)
+  (now.yard, haulage.boulders_in(now.loads), boulders_in_the_river(world))
+}
+
+fn take_steps(edit world: World, steps: Int) {
+  for _ in 0..steps { _ = step(edit world) }
+}
+
+test "loads land just as if they were tipped five seconds later, in order, even after the flood" {
+  set_time_limit(10m)
+  var world = new()
+  until_a_flood(edit world)
+  run(edit world, 7)
+  guard_pier(edit world, :bend, 34)
+  guard_pier(edit world, :bend, 36)
+  run(edit world, 5)
+  guard_pier(edit world, :narrows, 20)
+  run(edit world, 33)
+  guard_pier(edit world, :ford, 42)
+  run(edit world, 5)
+
+  // That version tipped these at 12, 17 and 50 s.
+  expect not is_flooding(world) and checksum_of(world) == 471802500
+}
+
+test "each load takes its own 300 steps, shelters nothing meanwhile, and splashes as it lands" {
+  set_time_limit(5m)
+  var world = new(), bare = new()
+  expect obey(edit world, :bring_flood) is none and obey(edit bare, :bring_flood) is none
+  guard_pier(edit world, :ford, 42)
+  take_steps(edit world, 1)
+  guard_pier(edit world, :ford, 14)
+  expect survey_of(world).commotion.splashes.is_empty()
+
+  take_steps(edit world, 298)
+  take_steps(edit bare, 299)
+  expect rock_of(world) == (48, 24, 0) and world.river == bare.river
+  take_steps(edit world, 1)
+  expect rock_of(world) == (48, 12, 12)
+  expect survey_of(world).commotion.splashes.map(splash => splash.at) == [vec2(45.5, 36)]
+  take_steps(edit world, 1)
+  expect rock_of(world) == (48, 0, 24)
+}
+
+test "in a flood, an order for rock is refused just where it is at low water" {
+  x = each(F32(-2.2), -2, 40, 466, 466.2)
+  var calm = new(), flooded = new()
+  expect obey(edit flooded, :bring_flood) is none
+  for y in [F32(-7), -2.2, -2, 0, 29, 58, 58.2] {
+    order = Order.drop_rock(vec2(x, y))
+    expect obey(edit flooded, order) == obey(edit calm, order)
+    expect survey_of(flooded).yard == survey_of(calm).yard
+  }
+}
+
+// Leaves a flood with a few steps to go.
+fn near_the_end(edit world: World) {
+  expect obey(edit world, :bring_flood) is none
+  set_clock(edit world.river, weather.flood_seconds - 0.05)
+}
+
+test "a load keeps its size when the quarry sends more, and its boulders can't be tipped meanwhile" {
+  set_time_limit(5m)
+  var world = new()
+  for _ in 0..67 { world.river.drop_rock(vec2(80, 33), boulders: 1) }
+  near_the_end(edit world)
+  guard_pier(edit world, :ford, 42)
+  expect rock_of(world) == (0, 5, 67) and obey(edit world, :drop_rock(vec2(20, 28))) == :no_rock
+
+  _ = through_a_flood(edit world)
+  expect rock_of(world) == (24, 5, 67)
+  if each(false, true) {
+    world.river.drop_rock(vec2(80, 33), boulders: 3)
+    for _ in 0..2 { guard_pier(edit world, :ford, 14) }
+    expect rock_of(world) == (0, 5, 91) and obey(edit world, :drop_rock(vec2(20, 28))) == :no_rock
+  }
+
+  (yard, _, in_river) = rock_of(world)
+  run(edit world, 5)
+  expect rock_of(world) == (yard, 0, in_river + 5)
+}
+
+test "a load that's due can't save a pier that's already undermined, and still lands on time" {
+  var world = new()
+  nose = prop_up_a_pier(edit world.river)
+  world.loads = [Load { at: nose, boulders: 12, steps_left: 1 }]
+  expect obey(edit world, :lift_rock(nose)) is none
+  expect step(edit world) == [:fell(:ford)] and rock_of(world) == (60, 0, 12)
+}
+
+test "a load that outlasts its flood is saved, and is on its way again at each try of the next" {
+  set_time_limit(5m)
+  var world = new()
+  near_the_end(edit world)
+  guard_pier(edit world, :ford, 42)
+  _ = through_a_flood(edit world)
+  loads = copy world.loads
+  near_the_end(edit world)
+  guard_pier(edit world, :ford, 14)
+  _ = through_a_flood(edit world)
+
+  world = (reopen(save_of(world, [])) else panic("it's readable")).0
+  expect rock_of(world) == (96, 24, 0)
+  run(edit world, 5)
+  expect rock_of(world) == (96, 0, 24) and try_again(edit world) == 1
+  expect rock_of(world) == (84, 12, 0) and world.loads == loads
+  run(edit world, 5)
+  expect rock_of(world) == (84, 0, 12)
 }

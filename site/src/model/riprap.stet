@@ -8,6 +8,8 @@ import ./valley
 
 pub const boulders_in_a_load = 12
 
+pub type LoadSize = Int where 1 <= it <= boulders_in_a_load
+
 // Rock is tipped and lifted within this many cells of the aim.
 pub const reach: F32 = 2.6
 
@@ -31,16 +33,24 @@ fn cells_near(at: Vec2, bridges: [Bridge]) -> List<Cell> {
   })
 }
 
+// Whether rock that's tipped at a place has anywhere to settle.
+pub fn has_room_at(at: Vec2, bridges: [Bridge]) -> Bool { not cells_near(at, bridges).is_empty() }
+
 // Each boulder rolls to the nearest cell that isn't paved yet. Returns how many were dropped.
-pub fn drop_load(edit bed: Bed, at: Vec2, bridges: [Bridge]) -> Int {
+pub fn drop_load(
+  edit bed: Bed,
+  at: Vec2,
+  bridges: [Bridge],
+  boulders: LoadSize = boulders_in_a_load,
+) -> Int {
   claim rules.moves_only_the_players_rock(old bed, bed) and rules.takes_no_rock(old bed, bed)
   claim moves_rock_only_near(at, old bed, bed)
   claim bed.deepest == old bed.deepest
-  claim 0 <= result <= boulders_in_a_load and bed.yard == old bed.yard - result
+  claim 0 <= result <= boulders and bed.yard == old bed.yard - result
   claim result > 0 or identical(bed, old bed)
 
   cells = cells_near(at, bridges)
-  for dropped in 0..boulders_in_a_load {
+  for dropped in 0..boulders {
     invariant bed.yard == old bed.yard - dropped
 
     lowest = cells.min_by(cell => {
@@ -50,7 +60,7 @@ pub fn drop_load(edit bed: Bed, at: Vec2, bridges: [Bridge]) -> Int {
     if not bed.drop_boulder(lowest) { return dropped }
   }
 
-  boulders_in_a_load
+  boulders
 }
 
 // Returns how many boulders went back to the yard.

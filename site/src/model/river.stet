@@ -7,7 +7,7 @@ import ./crossing { Crossing }
 import ./erosion { Erosion }
 import ./grid { Cell }
 import ./layer { Layer }
-import ./riprap
+import ./riprap { LoadSize }
 import ./rules
 import ./valley
 import ./water { Water }
@@ -87,11 +87,15 @@ pub fn River.remove_pier(edit self, site: Crossing, row: PierRow) {
 }
 
 // Returns how many boulders were dropped.
-pub fn River.drop_rock(edit self, at: Vec2) -> ignorable Int {
+pub fn River.drop_rock(
+  edit self,
+  at: Vec2,
+  boulders: LoadSize = riprap.boulders_in_a_load,
+) -> ignorable Int {
   claim rules.leaves_new_rock_bare(old @bed, @bed, @erosion)
 
   rock_before = copy @bed.layer(:rock).counts
-  dropped = riprap.drop_load(edit @bed, at, @bridges)
+  dropped = riprap.drop_load(edit @bed, at, @bridges, boulders: boulders)
   if dropped == 0 { return 0 }
   @erosion.settle_rock(@bed, rock_before)
   dropped
