@@ -105,7 +105,8 @@ main button[aria-pressed=true] { color: var(--ink); background: var(--close); }
   background: var(--glass);
 }
 
-.yard { min-width: 5.5rem; font-weight: 700; font-variant-numeric: tabular-nums; white-space: nowrap; }
+.yard { flex: none; min-width: 5.5rem; line-height: 1.1; font-weight: 700; font-variant-numeric: tabular-nums; white-space: nowrap; }
+.yard span { display: block; color: var(--close); font-size: 0.85rem; }
 .hint { color: var(--faded); font-size: 0.85rem; line-height: 1.2; }
 
 .zoom { position: absolute; inset: auto 0.6rem 0.6rem auto; display: flex; gap: 0.3rem; }

@@ -8,7 +8,7 @@ import ./model/grid
 import ./model/river { push_sand, with_bridges }
 import ./saves { sample }
 import ./ui/keeper { open_undrawn, reload }
-import ./world { tried_twice }
+import ./world { tried_twice, well_stocked }
 
 with test_tabs
 
@@ -16,7 +16,7 @@ const plan = ".plan"
 const cut = ".cut canvas"
 
 // Drawing is slow without a real GPU, so it's off except when a test looks at the picture.
-fn open_river() -> BrowserTab {
+pub fn open_river() -> BrowserTab {
   tab = open_blank_tab()
   tab.add_gpu()
   tab.resize(1000, 660, pixel_ratio: 0.75)
@@ -299,7 +299,7 @@ test "a flood turns the river brown, covers the meadow, and stops all work but t
   tab.click("Rock")
   click_on(tab, 45.0, 29.0)
   expect tab.texts(css(".state")) == ["Open, on 3 piers"]
-    and tab.texts(css(".yard")) == ["60 boulders"]
+    and tab.texts(css(".yard")) == ["60 boulders, 12 on the way"]
 }
 
 test "an undermined pier falls, takes its deck with it, and is announced" {
@@ -552,6 +552,7 @@ test "the keys pick tools, move along the river and bring a flood, and the game 
   wait(2s)
   expect tab.is_visible("Keep seven bridges up through seven floods")
   expect tab.has_text(css("dialog"), "so whatever you did after that is lost.")
+  expect tab.has_text(css("dialog"), "In a flood, a load takes five seconds to come")
   for words in ["Inspect the flood", "Try it again", "Change", "Try this flood again"] {
     expect tab.has_text(css("dialog"), words)
   }
@@ -671,6 +672,23 @@ test "on a phone the new controls fit, and no notice covers the layer's switch o
   expect not tab.overflows_horizontally(css(".piers"))
   tab.click("Willow Island 40 m")
   expect tab.count(css("dialog[open]")) == 0 and tab.texts(css("h2")) == ["Willow Island"]
+}
+
+test "the toolbar fits with hundreds of boulders on the way" {
+  set_time_limit(8m)
+  tab = open_undrawn()
+  tab.store_file("game", well_stocked())
+  reload(tab)
+  tab.click("Rock")
+  for (width, height) in [(380, 740), (360, 640), (640, 360), (900, 410), (840, 700), (1280, 720)] {
+    tab.resize(width, height)
+    expect tab.texts(css(".yard")) == ["132 boulders, 180 on the way"]
+    expect not tab.overflows_horizontally(css(".yard"))
+    parts = tab.bounding_boxes(css(".aftermath, .toolbar, .zoom"))
+    for k, box in parts {
+      expect box.x + box.width <= F64(width) and parts[..k].all(other => are_apart(box, other))
+    }
+  }
 }
 
 test "the map takes the camera to a crossing, and so does a drag" {

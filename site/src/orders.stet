@@ -38,7 +38,7 @@ pub table Refusal | reason: Str {
 
 pub table Tool | label: Str | hint: Str {
   pier         | "Pier"     | "Click the river to set a pier, or a pier to take it away."
-  rock         | "Rock"     | "Click to tip in 12 boulders. A pier's upstream nose needs them most."
+  rock         | "Rock"     | "Click to tip 12 boulders at a pier's upstream nose. In a flood they take 5 s to come."
   lift         | "Lift"     | "Click on rock to take it back to the yard."
 }
 

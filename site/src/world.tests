@@ -687,3 +687,13 @@ test "a load that outlasts its flood is saved, and is on its way again at each t
   run(edit world, 5)
   expect rock_of(world) == (84, 0, 12)
 }
+
+// The save of a game that has just had a flood, with hundreds of boulders in its yard and on the way.
+pub fn well_stocked() -> List<u8> {
+  var world = new()
+  for _ in 0..9 { _ = through_a_short_flood(edit world) }
+  near_the_end(edit world)
+  for _ in 0..15 { guard_pier(edit world, :ford, 42) }
+  entry = through_a_flood(edit world).0
+  save_of(world, [entry])
+}

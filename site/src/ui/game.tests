@@ -26,13 +26,13 @@ pub fn hurry_until(tab: BrowserTab, start: Str) {
 }
 
 // `k` counts the bridge's piers from the north.
-fn press_label(tab: BrowserTab, site: Crossing, k: Int) {
+pub fn press_label(tab: BrowserTab, site: Crossing, k: Int) {
   tab.click(role(:tab, site.title))
   tab.click(css(".spare:nth-of-type({k})"))
   wait(200ms)
 }
 
-fn yard(tab: BrowserTab) -> Text { tab.texts(css(".yard")).join("") }
+pub fn yard(tab: BrowserTab) -> Text { tab.texts(css(".yard")).join("") }
 
 fn chosen_view(tab: BrowserTab) -> Text { tab.texts(css(".legend [aria-pressed=true]")).join(" ") }
 

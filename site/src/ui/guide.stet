@@ -17,7 +17,8 @@ pub view Guide(on.close) {
       </li>
       <li>
         <b>"Tip rock"</b>
-        " at a pier's upstream nose. It pushes the digging elsewhere, and there's never enough."
+        " at a pier's upstream nose. It pushes the digging elsewhere, and there's never enough. "
+        "In a flood, a load takes five seconds to come, and a ring marks its place until then."
       </li>
       <li>
         <b>"Read the river"</b>

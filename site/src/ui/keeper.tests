@@ -95,7 +95,7 @@ test "a flood that's brought early is saved, and what's done after that is lost"
   bring_flood(tab)
   tab.click(css(".spare:last-of-type"))
   wait(200ms)
-  expect tab.texts(css(".yard")) == ["48 boulders"]
+  expect tab.texts(css(".yard")) == ["48 boulders, 12 on the way"]
 
   reload(tab)
   expect_reopened(tab, "Flood 1 is rising: 1.0 m")

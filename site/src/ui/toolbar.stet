@@ -2,6 +2,7 @@
 import icons { Icon }
 import ./game
 import ./tools
+import ../haulage
 import ../orders { Tool }
 
 table icon_of(tool: Tool) -> icons.Drawing {
@@ -11,6 +12,8 @@ table icon_of(tool: Tool) -> icons.Drawing {
 }
 
 pub view Toolbar() {
+  live on_the_way = haulage.boulders_in(game.latest.loads)
+
   <div class="toolbar">
     <div class="segmented" role="group" aria-label="Tool">
       for tool in Tool.all {
@@ -20,7 +23,10 @@ pub view Toolbar() {
         </button>
       }
     </div>
-    <p class="yard">{game.latest.yard.with_noun("boulder", "boulders")}</p>
+    <p class="yard">
+      {game.latest.yard.with_noun("boulder", "boulders")}
+      if @on_the_way > 0 { ", " <span>"{@on_the_way} on the way"</span> }
+    </p>
     <p class="hint">{tools.held.hint}</p>
   </div>
 }
