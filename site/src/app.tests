@@ -7,7 +7,9 @@ import ./model/crossing { Crossing }
 import ./model/grid
 import ./model/river { push_sand, with_bridges }
 import ./saves { sample }
+import ./ui/game { press_label }
 import ./ui/keeper { open_undrawn, reload }
+import ./ui/toolbar { play_for }
 import ./world { tried_twice, well_stocked }
 
 with test_tabs
@@ -262,6 +264,54 @@ test "the pointer shows where a pier would go, and rock goes in with a splash" {
   tab.point_at(css("h1"), 1.0, 1.0)
   draw(tab)
   expect color_of(tab, 72.1, 33.0).r > calm.r + 50
+}
+
+// What shows on a ring around a place, in the middle of each quarter, clockwise from the top. A "+"
+// is bright, a "-" is dark, and a "." is neither.
+fn ring_at(tab: BrowserTab, x: F64, y: F64) -> Text {
+  [(1.84, -1.84), (1.84, 1.84), (-1.84, 1.84), (-1.84, -1.84)]
+    .map(((across, down)) => {
+      color = color_of(tab, x + across, y + down)
+      if color.r > 235 and color.b < 110 {
+        Text("+")
+      } else if color.r < 30 and color.b < 55 {
+        "-"
+      } else {
+        "."
+      }
+    })
+    .join("")
+}
+
+test "a ring marks each load's place and runs out with its time, and the splash comes as it lands" {
+  set_time_limit(8m)
+  tab = open_river()
+  tab.click("Pause")
+  press_label(tab, :ford, 1)
+  tab.click("Bring the flood")
+  wait(200ms)
+  tab.click("Pause")
+  press_label(tab, :ford, 3)
+  draw(tab)
+  expect ring_at(tab, 45.5, 36.0) == "++++" and ring_at(tab, 45.5, 22.0) == "...."
+
+  // A later load in the same place doesn't hide the time of the first.
+  play_for(tab, 1300ms)
+  for k in [2, 3] { press_label(tab, :ford, k) }
+  draw(tab)
+  expect ring_at(tab, 45.5, 36.0) == "-+++" and ring_at(tab, 45.5, 29.0) == "++++"
+  play_for(tab, 2500ms)
+  draw(tab)
+  expect ring_at(tab, 45.5, 36.0) == "---+" and ring_at(tab, 45.5, 29.0) == "--++"
+
+  play_for(tab, 2400ms)
+  draw(tab)
+  expect ring_at(tab, 45.5, 29.0) == "----"
+  calm = color_of(tab, 43.5, 29.0)
+  play_for(tab, 400ms)
+  draw(tab)
+  expect ring_at(tab, 45.5, 29.0) == "...." and ring_at(tab, 45.5, 36.0) == "...."
+  expect color_of(tab, 43.5, 29.0).b > calm.b + 50
 }
 
 test "the countdown to a flood can be paused and hurried" {

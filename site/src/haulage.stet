@@ -14,6 +14,9 @@ type StepsLeft = Int where 1 <= it <= steps_on_the_way
 
 pub data Load { at: Vec2, boulders: LoadSize, steps_left: StepsLeft = steps_on_the_way }
 
+// How much of its wait is still to come, from 0 to 1.
+pub fn Load.share_left(self) -> F32 { F32(@steps_left) / F32(steps_on_the_way) }
+
 pub fn boulders_in(loads: [Load]) -> Int { loads.sum(load => load.boulders) }
 
 // Call this at each of the river's steps. Takes out the loads that are due, and returns them in the

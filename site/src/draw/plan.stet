@@ -10,6 +10,7 @@ import ./fields { Fields }
 import ./flecks { Flecks }
 import ./land
 import ./paint { Shot }
+import ./rings
 import ./scour
 import ./sky
 import ./stream
@@ -72,6 +73,7 @@ pub fn Plan.draw(
     bridges.draw(edit pass, survey.bridges, shot)
     @village.draw(edit pass, survey.carts, shot)
     sky.draw(edit pass, shot)
+    rings.draw(edit pass, survey.loads, shot)
     if aim is some(order) { cursor.draw(edit pass, order, survey, shot) }
   })
 }
