@@ -697,3 +697,12 @@ pub fn well_stocked() -> List<u8> {
   entry = through_a_flood(edit world).0
   save_of(world, [entry])
 }
+
+// The save of a game with all its even piers, in which this flood has a few steps to go.
+pub fn about_to_pass(flood: Int) -> List<u8> {
+  var world = new()
+  for site in Crossing.all { expect obey(edit world, :space_piers(site)) is none }
+  entries = List.filled_by(flood - 1, _ => through_a_short_flood(edit world))
+  near_the_end(edit world)
+  save_of(world, entries)
+}

@@ -14,6 +14,8 @@ var untold: List<Crossing> = []
 pub fn forget() {
   @entries = []
   @untold = []
+  announce_passing.stop()
+  announce_score.stop()
 }
 
 pub fn recall(saved: [Entry]) { @entries = saved }
@@ -23,6 +25,10 @@ pub fn go_back_to(floods_past: Int) {
   @entries.retain(entry => entry.flood <= floods_past)
   @untold = []
   announce_falls.stop()
+  announce_passing.stop()
+
+  // The score can still be showing once the flood after it has passed.
+  if floods_past < great_flood { announce_score.stop() }
 }
 
 pub fn announce(news: News) {
@@ -51,15 +57,21 @@ action announce_falls() {
 
 fn announce_flood(entry: Entry) {
   @entries.push(entry)
-  toasts.show(
-    entry.summary(),
-    kind: if entry.bridges_open == 7 { :success } else { :info },
-    duration: 12s,
-  )
-  if entry.flood == great_flood {
-    toasts.show(
-      "That was the great flood. {logbook.score(@entries)} The river goes on.",
-      duration: 30s,
-    )
-  }
+  announce_passing(entry)
+  if entry.flood == great_flood { announce_score() }
+}
+
+// These two have buttons, since only such a notice goes when its action is stopped.
+action announce_passing(entry: Entry) {
+  restart if running
+
+  kind: toasts.Kind = if entry.bridges_open == 7 { :success } else { :info }
+  _ = await toasts.show_with_button(entry.summary(), "OK", kind: kind, duration: 12s)
+}
+
+action announce_score() {
+  restart if running
+
+  text = "That was the great flood. {logbook.score(@entries)} The river goes on."
+  _ = await toasts.show_with_button(text, "OK", duration: 30s)
 }

@@ -1,0 +1,65 @@
+import test_tabs { BrowserTab, css, wait }
+import ./game { go_back_in, hurry_until }
+import ./keeper { forecast, open_undrawn, reload, start_over }
+import ./toolbar { play_for }
+import ../world { about_to_pass }
+
+with test_tabs
+
+// Gives a paused game in which this flood has only just passed.
+fn open_after(flood: Int) -> BrowserTab {
+  tab = open_undrawn()
+  tab.store_file("game", about_to_pass(flood))
+  reload(tab)
+  tab.click("Dismiss")
+  play_for(tab, 200ms)
+  tab
+}
+
+// The first sentence of each notice that's showing, the newest first.
+fn headlines(tab: BrowserTab) -> List<Text> {
+  tab.texts(css(".toast")).map(text => Text(text.cut('.').0))
+}
+
+test "the notices of a flood and of the score stay for their time, unless they're dismissed" {
+  set_time_limit(8m)
+  tab = open_after(7)
+  wait(11s)
+  expect headlines(tab) == ["That was the great flood", "Flood 7 has passed"]
+  wait(2s)
+  expect headlines(tab) == ["That was the great flood"]
+  if each(true, false) { tab.click("OK") } else { wait(18s) }
+  expect headlines(tab).is_empty()
+}
+
+test "going back takes away the notices of that flood, and no other" {
+  set_time_limit(8m)
+  tab = open_after(7)
+  tab.click("Try this flood again")
+  tab.click("Cancel")
+  expect headlines(tab) == ["That was the great flood", "Flood 7 has passed"]
+
+  tab.set_storage_full(true)
+  go_back_in(tab)
+  expect forecast(tab) == "Flood 7 waits for you"
+  expect headlines(tab) == ["Your game couldn't be saved"]
+}
+
+test "the score stays when the flood after the great one is undone" {
+  set_time_limit(8m)
+  tab = open_after(7)
+  tab.click("Bring the flood")
+  hurry_until(tab, "Flood 9 in")
+  expect headlines(tab).has("Flood 8 has passed")
+  go_back_in(tab)
+  expect headlines(tab) == ["That was the great flood"]
+}
+
+test "starting over takes away the notices of the old game's flood" {
+  set_time_limit(8m)
+  tab = open_after(7)
+  expect headlines(tab).size == 2
+  start_over(tab)
+  wait(200ms)
+  expect headlines(tab).is_empty()
+}
