@@ -34,7 +34,7 @@ stet test     # runs the tests, some of which need Chromium
 - From when a flood has passed until the next begins, "Try this flood again" asks first, and the river doesn't run while it asks. It goes back to the last moment of low water before that flood last began. All that came later is undone, with the quarry's delivery and the flood's row of the ledger.
 - The river then waits, while you do any low-water work. The inspection, the labels and the two new views still show the try that you left. Going back again meanwhile undoes that work, and isn't another try.
 - Unpausing, "Hurry" and "Bring the flood" all begin the same flood, at once.
-- The notices of that flood go too: its falls, its passing, and the score if it was the seventh. Any other stays for its time. Those of its passing and the score also go at "Start over". They have an "OK" button, since the toasts widget can only withdraw a notice that has a button.
+- The notices of that flood go too: its falls, its passing, and the score if it was the seventh. Any other stays for its time. Those of its passing and the score also go at "Start over".
 - The last try counts. Its row says how many there were, and the score is announced after each try of the seventh flood.
 
 ## Saving

@@ -240,6 +240,9 @@ dialog.findings { width: 23rem; padding-inline: 0.7rem; }
 
 .toasts { --toasts-inset: 6.25rem 1rem auto auto; }
 
+/* A blank button is only there so that its notice can be taken away. */
+.toast:has(button:empty) :is(button:empty, kbd) { display: none; }
+
 @media (max-width: 66rem) {
   .goal { inset: 3rem auto auto 0.6rem; font-size: 0.9rem; translate: none; }
 }
@@ -279,4 +282,19 @@ dialog.findings { width: 23rem; padding-inline: 0.7rem; }
 @media (max-height: 34rem) and (min-width: 52.01rem) {
   .aftermath { right: 7.6rem; }
   .hint { display: none; }
+}
+
+/* The inspection is often opened while its flood's notices are showing. So on a phone it leaves
+   them room below it, or beside it if the phone is on its side. */
+
+@media (max-width: 39.99rem), (max-width: 52rem) and (min-height: 34.01rem) {
+  dialog.findings { margin-top: 0.5rem; }
+  .piers { max-height: max(100dvh - 20rem, 8rem); }
+  :root:has(.toast ~ .toast) .piers { max-height: max(100dvh - 25rem, 6rem); }
+  :root:has(.findings) .toasts { --toasts-inset: auto 1rem 0.5rem auto; }
+}
+
+@media (min-width: 40rem) and (max-height: 34rem) {
+  dialog.findings { margin-left: 0.5rem; }
+  :root:has(.findings) .toasts { max-width: calc(100vw - 25rem); }
 }

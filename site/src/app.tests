@@ -692,7 +692,7 @@ test "the page fits a phone" {
   expect tab.bounding_box(css(plan)).height > 330.0
 }
 
-fn are_apart(a: BoundingBox, b: BoundingBox) -> Bool {
+pub fn are_apart(a: BoundingBox, b: BoundingBox) -> Bool {
   a.x + a.width <= b.x or b.x + b.width <= a.x or a.y + a.height <= b.y or b.y + b.height <= a.y
 }
 

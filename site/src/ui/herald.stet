@@ -61,17 +61,18 @@ fn announce_flood(entry: Entry) {
   if entry.flood == great_flood { announce_score() }
 }
 
-// These two have buttons, since only such a notice goes when its action is stopped.
+// Only a notice with a button goes when its action is stopped. So these two have blank ones, which
+// the style sheet hides.
 action announce_passing(entry: Entry) {
   restart if running
 
   kind: toasts.Kind = if entry.bridges_open == 7 { :success } else { :info }
-  _ = await toasts.show_with_button(entry.summary(), "OK", kind: kind, duration: 12s)
+  _ = await toasts.show_with_button(entry.summary(), "", kind: kind, duration: 12s)
 }
 
 action announce_score() {
   restart if running
 
   text = "That was the great flood. {logbook.score(@entries)} The river goes on."
-  _ = await toasts.show_with_button(text, "OK", duration: 30s)
+  _ = await toasts.show_with_button(text, "", duration: 30s)
 }

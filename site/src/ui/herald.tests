@@ -2,6 +2,7 @@ import test_tabs { BrowserTab, css, wait }
 import ./game { go_back_in, hurry_until }
 import ./keeper { forecast, open_undrawn, reload, start_over }
 import ./toolbar { play_for }
+import ../app { are_apart }
 import ../world { about_to_pass }
 
 with test_tabs
@@ -26,9 +27,10 @@ test "the notices of a flood and of the score stay for their time, unless they'r
   tab = open_after(7)
   wait(11s)
   expect headlines(tab) == ["That was the great flood", "Flood 7 has passed"]
+  expect tab.texts(css(".toast button")) == ["×", "×"]
   wait(2s)
   expect headlines(tab) == ["That was the great flood"]
-  if each(true, false) { tab.click("OK") } else { wait(18s) }
+  if each(true, false) { tab.click("Dismiss") } else { wait(18s) }
   expect headlines(tab).is_empty()
 }
 
@@ -60,6 +62,41 @@ test "starting over takes away the notices of the old game's flood" {
   tab = open_after(7)
   expect headlines(tab).size == 2
   start_over(tab)
+  wait(200ms)
+  expect headlines(tab).is_empty()
+}
+
+test "on a phone, no notice covers the inspection, and the flood's goes when it's undone" {
+  set_time_limit(8m)
+  (width, height) = each((380, 740), (360, 640), (360, 520), (640, 360), (900, 410))
+  flood = each(1, 7)
+  tab = open_after(flood)
+  tab.resize(width, height)
+  tab.press("i")
+  wait(200ms)
+  expect tab.is_visible(css("h2", text: "Flood {flood}"))
+  inspection = tab.bounding_box(css(".findings"))
+  for notice in tab.bounding_boxes(css(".toast")) {
+    expect notice.y >= 0.0 and notice.y + notice.height <= F64(height)
+    expect are_apart(notice, inspection)
+  }
+
+  tab.click("Close")
+  expect headlines(tab).has("Flood {flood} has passed")
+  tab.press("t")
+  tab.click("Go back")
+  wait(200ms)
+  expect forecast(tab) == "Flood {flood} waits for you" and headlines(tab).is_empty()
+}
+
+test "on a phone, the first flood's notice leaves the buttons that inspect it and undo it in reach" {
+  set_time_limit(8m)
+  (width, height) = each((360, 640), (640, 360))
+  tab = open_after(1)
+  tab.resize(width, height)
+  for button in ["Inspect flood 1", "Close", "Try this flood again"] { tab.click(button) }
+  expect headlines(tab) == ["Flood 1 has passed"]
+  tab.click("Go back")
   wait(200ms)
   expect headlines(tab).is_empty()
 }
