@@ -1,5 +1,6 @@
 // Splashes and fallen piers. They change nothing in the river, and are only kept to be drawn.
 import shading { Vec2, vec2 }
+import ./haulage { Load }
 import ./model/crossing { Crossing }
 import ./model/river { Collapse }
 
@@ -18,7 +19,9 @@ pub data Commotion { splashes: List<Splash> = [], wrecks: List<Wreck> = [] }
 
 pub fn Commotion.splash(edit self, at: Vec2, radius: F32) { @splashes.push(Splash { at, radius }) }
 
-pub fn Commotion.step(edit self, seconds: F32, collapses: [Collapse]) {
+pub fn Commotion.splash_rock(edit self, at: Vec2) { @splash(at, 5) }
+
+pub fn Commotion.step(edit self, seconds: F32, collapses: [Collapse], landed: [Load]) {
   for edit splash in @splashes { splash.age += seconds }
   for edit wreck in @wrecks { wreck.age += seconds }
   @splashes.retain(splash => splash.age < splash_seconds)
@@ -29,6 +32,8 @@ pub fn Commotion.step(edit self, seconds: F32, collapses: [Collapse]) {
     @wrecks.push(Wreck { site: collapse.site, at, footing: F32(collapse.pier.footing) / 1000 })
     @splash(at, 11)
   }
+
+  for load in landed { @splash_rock(load.at) }
 }
 
 // How far it has toppled, from 0 to 1. It's slow to start.

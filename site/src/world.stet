@@ -8,7 +8,7 @@ import ./haulage { Load }
 import ./inspection { Inspector, LayerView }
 import ./logbook { Entry, Logbook, News }
 import ./model/bed { Grain }
-import ./model/bridge
+import ./model/bridge { PierRow }
 import ./model/crossing { Crossing }
 import ./model/grid { Cell }
 import ./model/riprap { LoadSize }
@@ -150,22 +150,43 @@ pub fn leaves_no_trace(edit tried: World, edit plain: World) {
   _ = step(edit plain)
 }
 
+// The river once the flow has done the coming step's work, and before any load lands. It doesn't
+// depend on the loads, so they shelter nothing while they're on their way.
+spec fn washed_in(world: World) -> River {
+  var next = if world.waiting == :brought { river.as_brought(world.river) } else { world.river }
+  _ = next.step()
+  next
+}
+
 export fn step(edit world: World) -> List<News> {
-  claim river.works_the_bed_by_the_rules(old world.river, world.river)
-  claim world.river.bed.yard - old world.river.bed.yard
+  spec washed = washed_in(old world)
+
+  claim river.works_the_bed_by_the_rules(old world.river, washed)
+  claim washed.bed.yard - old world.river.bed.yard
     == 24 * (world.river.weather.floods_past - old world.river.weather.floods_past)
 
+  // After the flow, nothing changes the bed but the loads that are due. The others come a step
+  // nearer.
+  claim haulage.lands_only(haulage.due_of(old world.loads), washed, world.river)
+  claim identical(world.loads[..], haulage.a_step_on(old world.loads))
+  claim identical(world.river.water, washed.water)
+  claim world.river.erosion.strengths == washed.erosion.strengths
+  claim rules.leaves_new_rock_bare(old world.river.bed, world.river.bed, world.river.erosion)
+  claim if haulage.due_of(old world.loads).is_empty() {
+    identical(world.river.bed, washed.bed) and identical(world.river.erosion, washed.erosion)
+  }
+
   // Only undermining takes a pier away, and the page is told of each fall once.
-  claim rules.keeps_just_the_sound(old world.river.bridges, world.river.bridges, world.river.bed)
+  claim rules.keeps_just_the_sound(old world.river.bridges, world.river.bridges, washed.bed)
   claim not rules.has_undermined_pier(world.river.bridges, world.river.bed)
   claim result.filter(news => news is :fell(_))
-    == river.falls(old world.river.bridges, world.river.bed).map(fall => News.fell(fall.site))
+    == river.falls(old world.river.bridges, washed.bed).map(fall => News.fell(fall.site))
 
   // Each flood gets one row of the ledger as it passes, and by then every fall is in just one row.
   claim result.count(news => news is :flood_passed(_))
     == world.river.weather.floods_past - old world.river.weather.floods_past
   claim logbook.entered_losses(result) + world.book.piers_lost
-    == old world.book.piers_lost + river.falls(old world.river.bridges, world.river.bed).size
+    == old world.book.piers_lost + river.falls(old world.river.bridges, washed.bed).size
   claim world.river.weather.floods_past == old world.river.weather.floods_past
     or world.book.piers_lost == 0
 
@@ -189,15 +210,15 @@ export fn step(edit world: World) -> List<News> {
   claim if is_truly_watched(old world) { is_truly_watched(world) }
   claim if is_truly_watched(old world) and old world.inspector.under_way is some(was) {
     world.inspector.newest() is some(trial)
-      and trial.follows(was, world.river.bed)
-      and trial.is_true_of(old world.river.bridges, world.river.bed)
+      and trial.follows(was, washed.bed)
+      and trial.is_true_of(old world.river.bridges, washed.bed)
   }
 
   claim if old world.river.weather.clock < 0 <= world.river.weather.clock {
     world.inspector.newest() is some(trial)
       and trial.bridges == old world.river.bridges
       and every cell: Cell {
-        trial.deepest[cell] == min(old world.river.bed.level(cell), world.river.bed.level(cell))
+        trial.deepest[cell] == min(old world.river.bed.level(cell), washed.bed.level(cell))
       }
   }
 
@@ -208,6 +229,7 @@ export fn step(edit world: World) -> List<News> {
   ready_for_a_flood(edit world)
   spec (ready, watched) = (world.river, world.inspector.under_way)
   collapses = world.river.step()
+  prove identical(world.river, washed)
   told = world.book.watch(world.river, collapses, world.inspector.try_number())
   world.inspector.watch(world.river)
   prove if is_truly_watched(old world) and watched is some(was) {
@@ -221,14 +243,19 @@ export fn step(edit world: World) -> List<News> {
     }
   }
 
-  if world.masons.step(world.river) is some(order) { _ = carry_out(edit world, order) }
-  world.commotion.step(step_seconds, collapses)
-
-  // Every undermined pier has fallen by now, so no load can save one.
-  for load in haulage.advance(edit world.loads) {
-    tip(edit world.river, edit world.commotion, load.at, load.boulders)
+  if world.masons.step(world.river) is some(:set_pier(site, row)) {
+    _ = set_pier(edit world, site, row)
   }
 
+  prove identical(world.river.bed, washed.bed)
+  prove rules.keeps_just_the_sound(old world.river.bridges, world.river.bridges, washed.bed)
+  prove not rules.has_undermined_pier(world.river.bridges, world.river.bed)
+  prove if is_truly_watched(old world) { is_truly_watched(world) }
+
+  // Every undermined pier has fallen by now, so no load can save one.
+  due = haulage.advance(edit world.loads)
+  haulage.land(due, edit world.river)
+  world.commotion.step(step_seconds, collapses, due)
   traffic.step(
     edit world.carts,
     step_seconds,
@@ -258,6 +285,22 @@ export fn obey(edit world: World, order: Order) -> Refusal? {
   claim was.bed.yard - world.river.bed.yard <= 12
   claim if order is :drop_rock(at) | :lift_rock(at) {
     riprap.moves_rock_only_near(at, was.bed, world.river.bed)
+  }
+
+  // In a flood, no order puts rock in the river. One for rock sets a load on its way, behind the
+  // others and with five seconds to go, and no order does anything else to the loads.
+  claim if was.weather.is_flooding() {
+    identical(world.river.bed, was.bed) and identical(world.river.erosion, was.erosion)
+  }
+
+  claim if was.weather.is_flooding() and result is none and order is :drop_rock(at) {
+    world.loads.last() is some(load)
+      and identical(world.loads, old world.loads + [load])
+      and identical(load.at, at)
+      and load.boulders == min(12, was.bed.yard - haulage.boulders_in(old world.loads))
+      and load.steps_left == 5 * 60
+  } else {
+    identical(world.loads, old world.loads)
   }
 
   // Only asking for a flood changes the weather, and that can't skip one, or restart it.
@@ -337,23 +380,10 @@ export fn obey(edit world: World, order: Order) -> Refusal? {
 
 fn carry_out(edit world: World, order: Order) -> Refusal? {
   match order {
-    :set_pier(site, row) => {
-      if not world.river.set_pier(site, row) { return :no_room }
-      world.commotion.splash(vec2(F32(site.column), F32(row)), 6)
-    }
+    :set_pier(site, row) => return set_pier(edit world, site, row)
     :remove_pier(site, row) => world.river.remove_pier(site, row)
     :space_piers(site) => space_piers(edit world.river, site)
-    :drop_rock(_) if boulders_to_order(world) == 0 => return :no_rock
-    :drop_rock(_) if not world.river.is_sound() => return :pier_falling
-    :drop_rock(at) => {
-      boulders = LoadSize(min(boulders_to_order(world), riprap.boulders_in_a_load))
-      if world.river.weather.is_flooding() {
-        if not riprap.has_room_at(at, world.river.bridges) { return :too_far }
-        world.loads.push(Load { at, boulders })
-      } else if not tip(edit world.river, edit world.commotion, at, boulders) {
-        return :too_far
-      }
-    }
+    :drop_rock(at) => return order_rock(edit world, at)
     :lift_rock(at) => if world.river.lift_rock(at) == 0 { return :nothing_there }
     // A river that's waiting floods at its next step, and just as it did before.
     :bring_flood => if world.waiting is none { bring_flood(edit world) }
@@ -363,20 +393,49 @@ fn carry_out(edit world: World, order: Order) -> Refusal? {
   none
 }
 
-fn boulders_to_order(world: World) -> Int {
-  world.river.bed.yard - haulage.boulders_in(world.loads)
+fn set_pier(edit world: World, site: Crossing, row: PierRow) -> Refusal? {
+  claim (result is none)
+    == (not old world.river.weather.is_flooding()
+      and (old world.river).bridge(site).has_room_at(row))
+  claim result is none or identical(world, old world)
+  claim if result is none {
+    not rules.adds_no_pier(old world.river.bridges, world.river.bridges)
+  }
+
+  claim every k, before in old world.river.bridges {
+    every pier in before.piers { world.river.bridges[k].piers.has(pier) }
+  }
+
+  claim every k, after in world.river.bridges {
+    every pier in after.piers {
+      (old world.river.bridges)[k].piers.has(pier)
+        or not bridge.is_undermined(pier, after.site, world.river.bed)
+    }
+  }
+
+  if not world.river.set_pier(site, row) { return :no_room }
+  world.commotion.splash(vec2(F32(site.column), F32(row)), 6)
+  none
 }
 
-// Returns whether any of the rock went in.
-fn tip(
-  edit river: River,
-  edit commotion: Commotion,
-  at: Vec2,
-  boulders: LoadSize,
-) -> ignorable Bool {
-  if river.drop_rock(at, boulders: boulders) == 0 { return false }
-  commotion.splash(at, 5)
-  true
+// In a flood the load sets off, and at low water it's tipped at once.
+fn order_rock(edit world: World, at: Vec2) -> Refusal? {
+  if boulders_to_order(world) == 0 { return :no_rock }
+  if not world.river.is_sound() { return :pier_falling }
+  boulders = LoadSize(min(boulders_to_order(world), riprap.boulders_in_a_load))
+  if world.river.weather.is_flooding() {
+    if not riprap.has_room_at(at, world.river.bridges) { return :too_far }
+    world.loads.push(Load { at, boulders })
+  } else {
+    if world.river.drop_rock(at, boulders: boulders) == 0 { return :too_far }
+    world.commotion.splash_rock(at)
+  }
+
+  none
+}
+
+fn boulders_to_order(world: World) -> Int {
+  world.river.bed.yard - haulage.boulders_in(world.loads)
 }
 
 // Ends any wait, and marks the brink if the coming step is a flood's first.

@@ -688,7 +688,8 @@ test "a load that outlasts its flood is saved, and is on its way again at each t
   expect rock_of(world) == (84, 0, 12)
 }
 
-// The save of a game that has just had a flood, with hundreds of boulders in its yard and on the way.
+// The save of a game that has just had a flood, with hundreds of boulders in its yard and on the
+// way.
 pub fn well_stocked() -> List<u8> {
   var world = new()
   for _ in 0..9 { _ = through_a_short_flood(edit world) }

@@ -118,6 +118,8 @@ pub fn Erosion.settle_rock(edit self, bed: Bed, rock_before: [Count]) {
     bed.count(:rock, cell) <= rock_before[cell] or @bareness(bed, cell) == 1
   }
 
+  claim rules.buries_nothing(bed, old self, bed, self)
+
   for cell in 0..grid.cell_count {
     (sand, rock) = (bed.count(:sand, cell), bed.count(:rock, cell))
     is_on_top = rock == 0 or rock > rock_before[cell]

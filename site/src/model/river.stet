@@ -93,6 +93,7 @@ pub fn River.drop_rock(
   boulders: LoadSize = riprap.boulders_in_a_load,
 ) -> ignorable Int {
   claim rules.leaves_new_rock_bare(old @bed, @bed, @erosion)
+  claim rules.buries_nothing(old @bed, old @erosion, @bed, @erosion)
 
   rock_before = copy @bed.layer(:rock).counts
   dropped = riprap.drop_load(edit @bed, at, @bridges, boulders: boulders)

@@ -128,6 +128,13 @@ pub spec fn leaves_new_rock_bare(before: Bed, after: Bed, erosion: Erosion) -> B
   }
 }
 
+// Nor does any sand come to lie over a cell that was bare.
+pub spec fn buries_nothing(before: Bed, was: Erosion, after: Bed, now: Erosion) -> Bool {
+  every cell: Cell {
+    if was.bareness(before, cell) == 1 { now.bareness(after, cell) == 1 }
+  }
+}
+
 // ## The piers
 
 // Every undermined pier has gone, and every other one is as it was.
