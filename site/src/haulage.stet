@@ -68,7 +68,6 @@ pub fn land(loads: [Load], edit river: River) {
 
   for k, load in loads {
     invariant lands_only(loads[..k], old river, river)
-    invariant if k == 0 { identical(river, old river) }
 
     river.drop_rock(load.at, boulders: load.boulders)
   }

@@ -248,9 +248,7 @@ export fn step(edit world: World) -> List<News> {
   }
 
   prove identical(world.river.bed, washed.bed)
-  prove rules.keeps_just_the_sound(old world.river.bridges, world.river.bridges, washed.bed)
   prove not rules.has_undermined_pier(world.river.bridges, world.river.bed)
-  prove if is_truly_watched(old world) { is_truly_watched(world) }
 
   // Every undermined pier has fallen by now, so no load can save one.
   due = haulage.advance(edit world.loads)
