@@ -52,3 +52,27 @@ pub fn in_first_layout(saved: [u8]) -> List<u8> {
     bytes.encode(FirstSave { river: save.river, masons: save.masons, book: save.book, entries })
   concat([crc.crc32(0, body).le_bytes(), body])
 }
+
+// A save as it was laid out before loads took time to come.
+data SecondBrink { river: River, masons: Masons, book: Logbook, onset: Onset }
+
+data SecondSave {
+  river: River,
+  masons: Masons,
+  book: Logbook,
+  entries: List<Entry>,
+  inspector: Inspector = Inspector(),
+  brink: SecondBrink? = none,
+  waiting: Onset? = none,
+}
+
+SecondSave is Bytes
+
+test "a save from before loads took time opens with none on the way, and can still go back" {
+  Save { river, masons, book, entries, .. } = sample()
+  brink = SecondBrink { river, masons, book, onset: :brought }
+  body = bytes.encode(SecondSave { river, masons, book, entries, brink, waiting: :brought })
+  save = read(concat([crc.crc32(0, body).le_bytes(), body])) else panic("it should open")
+  expect save.river == river and save.loads.is_empty() and save.waiting == :brought
+  expect save.brink == Brink { river, masons, book, onset: :brought, loads: [] }
+}
