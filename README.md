@@ -39,7 +39,7 @@ stet test     # runs the tests, some of which need Chromium
 
 ## Saving
 - The game is saved in the browser as each flood begins, as each has passed, and when you go back to try one again. **Whatever you did after the last save is lost** at a reload.
-- The page opens at the last save, paused, and says so. That has the bed, the lasting layer, the water, the piers, the rock, the yard, the masons, the weather, the whole ledger, the inspection, what the layer's views show and the chance to try again. A reload isn't a try. It doesn't have the carts, the foam, the wrecks or where you were looking.
+- The page opens at the last save, paused, and says so. That has the bed, the lasting layer, the water, the piers, the rock, the yard, any loads on their way, the masons, the weather, the whole ledger, the inspection, what the layer's views show and the chance to try again. A reload isn't a try. It doesn't have the carts, the foam, the wrecks or where you were looking.
 - A game that was saved before there were tries opens with one in each row. It has nothing to inspect or try again until a flood has both begun and passed.
 - A save that can't be read, or whose grains don't add up, gives a new game and a notice. It stays there until the new game's first flood replaces it.
 - If saving fails, play goes on, and you're told once until the next reload. Each later save is still tried.
@@ -53,19 +53,20 @@ stet test     # runs the tests, some of which need Chromium
 - **Boulders seldom move.** The river may carry them off, but in ordinary play the flow over them isn't strong enough for long enough.
 
 ## The rules that it keeps
-The page begins a game by `world.new` or `world.reopen`, and then moves the river on only by `world.step` and `world.obey`. These rules are proved of those, for any state of the river. `world.try_again` puts back an earlier state whole, so "ever" and "once" below leave out what it has undone.
-- **Every grain is counted.** For sand, stones and boulders alike, what's in the river is what was there at first, plus what came in, less what went out. Sand and stones come in only at the upstream edge, and grains go out only at the downstream one. Every boulder from the quarry is in the yard, in the river, or past the downstream edge. The yard starts with 72, and gains 24 as each flood passes. The page is handed these same counts.
-- **A grain moves only in flow that's strong enough for its size.** In a step, a cell whose flow is too weak for a size loses none of that size. A cell gains some only if the flow is strong enough in a cell next to it, or at the upstream edge, in that cell itself. The player's own tipping and lifting of rock are outside this rule.
+The page begins a game by `world.new` or `world.reopen`, and then moves the river on only by `world.step` and `world.obey`. These rules are proved of those, for any state of the river. `world.try_again` puts back an earlier state whole, so "ever" and "once" below leave out what it has undone. In a step the flow does its work first, and then any loads that are due land. What's said below of the bed after a step is of the moment between those two.
+- **Every grain is counted.** For sand, stones and boulders alike, what's in the river is what was there at first, plus what came in, less what went out. Sand and stones come in only at the upstream edge, and grains go out only at the downstream one. Every boulder from the quarry is in the yard, in the river, or past the downstream edge. The yard starts with 72, and gains 24 as each flood passes. Those on their way count as the yard's, and are never more than it has. The page is handed these same counts, with the yard's split into those and the rest.
+- **A grain moves only in flow that's strong enough for its size.** In a step, a cell whose flow is too weak for a size loses none of that size. A cell gains some only if the flow is strong enough in a cell next to it, or at the upstream edge, in that cell itself. The player's own rock is outside this rule as it's tipped, lands or is lifted.
 - **Dry ground and still water lose nothing.** A cell with under 15 cm of water has no strength. Nor has one in still water, unless it's within the whirl of a pier or a boulder while water is moving elsewhere. A cell under a pier loses nothing either, from the moment that the pier is set.
-- **A pier fails just when the bed drops below its footing,** in a cell under it or touching it. A step leaves no such pier standing, takes no other away, and tells the page of each fall once. If lifting rock undermines a pier, no order can raise the bed back above its footing, and the river moves no grain until that pier has fallen, at the next step.
+- **A pier fails just when the bed drops below its footing,** in a cell under it or touching it. A step leaves no such pier standing, takes no other away, and tells the page of each fall once. If lifting rock undermines a pier, no order can raise the bed back above its footing, and the river moves no grain and no load lands until that pier has fallen, at the next step.
 - **Every pier that falls is counted once.** Each flood gets one row of the ledger as it passes, which counts every fall since the row before it, at low water too. A pier that the player removes isn't lost.
+- **Rock that's ordered in a flood never lands before its five seconds are up.** In a flood, no order changes the bed. One for rock that's accepted adds a load behind the others, with its aim, 12 boulders or all that aren't spoken for, and 300 steps to go. No other order touches the loads, and each step takes just one from each load's count. The flow works as it would with no loads. After it, the bed changes only by gaining rock from those whose count has run out, no more than they hold, and within 5.2 m of their aims. That a load does land whole, in its turn, and settles as one that's tipped does, is only tested.
 - **Fresh rock is bare.** Wherever a boulder is tipped or rolled, no sand counts as lying over it.
 - **The record of the digging is true, and lasts.** It begins at the first bed, and after each step or order it's exactly the lower of what it was and where the bed is now.
 - **The masons only build, and are never at a loss.** They never move a pier or spend rock, and they build only at low water, while they're hired. Whenever their wait is over and a bridge is closed, they set a pier, wherever the player's stand. That the wait does end, and where the pier goes, are only tested.
-- **An order does only what it says.** It moves no sand or stones, and changes nothing at all if it's refused. It tips at most 12 boulders, and tips or lifts them only within 5.2 m of the place that it names. Only asking for a flood changes the weather, and that can't restart one or count one as past. Only hiring or dismissing the masons, or an order about piers, changes whether they work. It leaves the record alone, except that lifting rock can bare a lower bed than the record had. It sets or removes only the pier that it names, or when spacing them evenly, those of that bridge. In a flood it can't touch a pier or lift rock. At low water, a pier is set wherever there's room, and piers never crowd each other or an abutment.
-- **Trying again leaves no trace in the river.** Going back restores the river, the masons and the count of falls just as they were before the step or order with which a flood last began. It's possible just at low water, once there's such a moment. From there, each order and step does to those what it does in a game that never went back, where a flood that had been brought is brought at that same moment. A waiting river floods at its next step, and asking for the flood meanwhile changes nothing.
+- **An order does only what it says.** It moves no sand or stones, and changes nothing at all if it's refused. It tips at most 12 boulders, and tips or lifts them only within 5.2 m of the place that it names. Only asking for a flood changes the weather, and that can't restart one or count one as past. Only hiring or dismissing the masons, or an order about piers, changes whether they work. It leaves the record alone, except that lifting rock can bare a lower bed than the record had. It sets or removes only the pier that it names, or when spacing them evenly, those of that bridge. In a flood it can't touch a pier or move rock. At low water, a pier is set wherever there's room, and piers never crowd each other or an abutment.
+- **Trying again leaves no trace in the river.** Going back restores the river, the masons, the loads on their way and the count of falls just as they were before the step or order with which a flood last began. It's possible just at low water, once there's such a moment. From there, each order and step does to those what it does in a game that never went back, where a flood that had been brought is brought at that same moment. A waiting river floods at its next step, and asking for the flood meanwhile changes nothing.
 - **The inspection is true of every pier, and lists each once.** A try begins with the piers and the bed of that moment, and keeps the lowest that each cell has been after any step, down to the one with which it passes. Its inspection has one line for each of those piers. The line says "Fell" just if the pier has fallen in that try, and otherwise gives the least that it had to spare, to the nearest centimeter and at least 1. No order changes that try, and nor does going back. This is proved from a new game on, and a save keeps it so. The try before's results, the labels, the count of tries and the figures that the layer's views work out from this are only tested. So is the key that the lines are sorted by.
-- **A reopened game goes on just as the saved one would have.** A save reads back as the same river, masons, ledger, tries and moment to go back to. Nothing that it leaves out can change what a later step or order does to those, or what the page is told. That's for the same build of the page. The count of grains is checked whenever a save is read, so no game opens in which they don't add up.
+- **A reopened game goes on just as the saved one would have.** A save reads back as the same river, masons, loads, ledger, tries and moment to go back to. Nothing that it leaves out can change what a later step or order does to those, or what the page is told. That's for the same build of the page. The count of grains is checked whenever a save is read, so no game opens in which they don't add up.
 
 The proofs stop in these places.
 - Apart from dry and still cells, they take the flow's strength as it's given. Working that out from the water is only tested.
@@ -90,10 +91,14 @@ Tests also show that:
 - the tools do the same by keys as by a click, and nothing on a right click or a canceled press;
 - a game that's left alone has the right row for each of seven floods, and the right score after the last;
 - a game that's left alone is the same in every cell as before there were tries, through three floods, and a save from then still opens;
+- a game whose rock is all tipped at low water is the same in every cell as before loads took time, through two floods, and a save from then still opens;
+- loads that are ordered in a flood leave every cell as that version did when they were tipped five seconds later, and are refused in just the places that they are at low water;
+- a load comes by the river's time, whether it's ordered by a click, a label or a key, and the toolbar, its ring and its splash show that;
+- a flood's notices go when it's undone, and no others do;
 - a flood that's tried again is the same flood however it's begun, and rock changes its row, its inspection and "Change" as it should, with or without reloads;
 - each line of the inspection agrees with its pier's gauge, read at every step, and a pier that was set since has no result on its label;
 - the layer's two new views are drawn in their legends' colors, and "Change" begins at 20 cm either way;
-- on a phone the controls fit, and no notice covers the layer's switch, and the keys reach every line of the inspection;
+- on a phone the controls fit, and no notice covers the layer's switch, a flood's notices don't cover its inspection, and the keys reach every line of the inspection;
 - a game that's reloaded after a flood, and again during the next, ends the same in every cell as one that isn't;
 - a damaged save, a full disk, two tabs and "Start over" do what Saving says;
 - the tools, the map, the pace buttons and the main keys work, and the ledger's columns add up.
@@ -104,9 +109,10 @@ Nothing about the picture is proved. The rain, the flecks on the water and the p
 It's all in site/src.
 - model/ is the river. Start with river.stet. The water is floats, by the shallow-water equations, and isn't counted. erosion.stet proposes moves from it, and bed.stet, which is whole numbers, decides which happen. rules.stet states the rules that are proved. The grid is too coarse for the whirl at a pier's foot, so pull.stet adds that by a formula, which is tuned for play and not for engineering.
 - world.stet is all that the page can do to the river or ask of it, and runs as Wasm.
+- haulage.stet has the loads that are on their way.
 - brink.stet is the moment that a try goes back to, and inspection.stet keeps what each try did.
 - saves.stet turns a game into bytes and back, and ui/keeper.stet stores those. saved/, at the project's top, records their layout, so run `stet accept` after changing a type that's in a save.
 - draw/ has the shaders. There are no images or meshes.
 - ui/ has the page's views and its loop.
 
-The page uses Stet's look, icons, tabs, dialogs, toasts, tooltips, shortcuts, data tables and gestures. Its arrow keys don't go through gestures.key, since they move the aim by cells and not the picture. It leaves extra/zoomable, since that zooms a finished picture and this one is drawn afresh at each scale, and its buttons, since one is always called "Show all", which the widest view here can't do. It leaves extra/panes, since the panel's height is set by the cut and there's nothing to resize. It keeps its save as a file, and not in a `storage.slot`, since that would write megabytes of JSON while the page waits.
+The page uses Stet's look, icons, tabs, dialogs, toasts, tooltips, shortcuts, data tables and gestures. Its arrow keys don't go through gestures.key, since they move the aim by cells and not the picture. It leaves extra/zoomable, since that zooms a finished picture and this one is drawn afresh at each scale, and its buttons, since one is always called "Show all", which the widest view here can't do. It leaves extra/panes, since the panel's height is set by the cut and there's nothing to resize. The toasts widget can withdraw only a notice that has a button, so a flood's notices have blank ones, which the style sheet hides. The page keeps its save as a file, and not in a `storage.slot`, since that would write megabytes of JSON while the page waits.
