@@ -53,27 +53,32 @@ stet test     # runs the tests, some of which need Chromium
 - **Boulders seldom move.** The river may carry them off, but in ordinary play the flow over them isn't strong enough for long enough.
 
 ## The rules that it keeps
-The page begins a game by `world.new` or `world.reopen`, and then moves the river on only by `world.step` and `world.obey`. These rules are proved of those, for any state of the river. `world.try_again` puts back an earlier state whole, so "ever" and "once" below leave out what it has undone. In a step the flow does its work first, and then any loads that are due land. What's said below of the bed after a step is of the moment between those two.
-- **Every grain is counted.** For sand, stones and boulders alike, what's in the river is what was there at first, plus what came in, less what went out. Sand and stones come in only at the upstream edge, and grains go out only at the downstream one. Every boulder from the quarry is in the yard, in the river, or past the downstream edge. The yard starts with 72, and gains 24 as each flood passes. Those on their way count as the yard's, and are never more than it has. The page is handed these same counts, with the yard's split into those and the rest.
-- **A grain moves only in flow that's strong enough for its size.** In a step, a cell whose flow is too weak for a size loses none of that size. A cell gains some only if the flow is strong enough in a cell next to it, or at the upstream edge, in that cell itself. The player's own rock is outside this rule as it's tipped, lands or is lifted.
-- **Dry ground and still water lose nothing.** A cell with under 15 cm of water has no strength. Nor has one in still water, unless it's within the whirl of a pier or a boulder while water is moving elsewhere. A cell under a pier loses nothing either, from the moment that the pier is set.
-- **A pier fails just when the bed drops below its footing,** in a cell under it or touching it. A step leaves no such pier standing, takes no other away, and tells the page of each fall once. If lifting rock undermines a pier, no order can raise the bed back above its footing, and the river moves no grain and no load lands until that pier has fallen, at the next step.
-- **Every pier that falls is counted once.** Each flood gets one row of the ledger as it passes, which counts every fall since the row before it, at low water too. A pier that the player removes isn't lost.
-- **Rock that's ordered in a flood never lands before its five seconds are up.** In a flood, no order changes the bed. One for rock that's accepted adds a load behind the others, with its aim, 12 boulders or all that aren't spoken for, and 300 steps to go. No other order touches the loads, and each step takes just one from each load's count. The flow works as it would with no loads. After it, the bed changes only by gaining rock from those whose count has run out, no more than they hold, and within 5.2 m of their aims. That a load does land whole, in its turn, and settles as one that's tipped does, is only tested.
-- **Fresh rock is bare.** Wherever a boulder is tipped or rolled, no sand counts as lying over it.
+The river moves on in steps, 60 to its second, and the player gives orders between them. These rules are proved of every step and order (`world.step` and `world.obey`), for any state of the river. In a step the flow does its work first, and then any loads that are due land. Where a rule speaks of the bed after a step, it means before those land. Trying a flood again puts back an earlier state whole, so what it has undone no longer counts.
+- **Every grain is counted.** For sand, stones and boulders alike, what's in the river is what was there at first, plus what came in, less what went out. Sand and stones come in only at the upstream edge, and grains go out only at the downstream one. Every boulder from the quarry is in the yard, on its way, in the river, or past the downstream edge, and none is promised to two loads. The yard starts with 72, and gains 24 as each flood passes. The page is handed these same counts.
+- **A grain moves only in flow that's strong enough for its size.** A cell whose flow is too weak for a size never ends a step with fewer of that size. A cell ends one with more only if the flow is strong enough in a cell next to it, or at the upstream edge, in that cell itself. The player's own rock is outside this rule as it's tipped, lands or is lifted.
+- **Dry ground and still water lose nothing.** The river takes no grain from a cell that has under 15 cm of water, or that's under a pier. Nor does it take any in still water, except in the whirl of a pier or a boulder while water is moving elsewhere.
+- **A pier fails just when the bed drops below its footing,** in a cell under it or touching it. A step leaves no such pier standing, takes no other away, and tells the page of each fall once. If lifting rock undermines a pier, it falls at the next step, and no order, load or drifting sand can save it by filling the hole first.
+- **Every pier that falls is counted once.** Each flood gets one row of the ledger as it passes, which counts every fall since the row before it, at low water too. A pier that the player removes isn't lost. The row's other figures, such as the bridges that stood, are only tested, and so is the score.
+- **Rock that's ordered in a flood never lands before its five seconds are up.** In a flood, no order changes the bed. A load that's accepted has 12 boulders, or all that aren't spoken for, and can't land until its 300th step. No order hurries it, changes it or calls it off, and until then the river flows as if it weren't coming. It then adds no more rock than it holds, all within 5.2 m of its aim. That it does land whole, in its turn, and settles like rock that's tipped, is only tested.
+- **Fresh rock is bare.** When a cell gains boulders, no sand counts as lying over them.
 - **The record of the digging is true, and lasts.** It begins at the first bed, and after each step or order it's exactly the lower of what it was and where the bed is now.
 - **The masons only build, and are never at a loss.** They never move a pier or spend rock, and they build only at low water, while they're hired. Whenever their wait is over and a bridge is closed, they set a pier, wherever the player's stand. That the wait does end, and where the pier goes, are only tested.
-- **An order does only what it says.** It moves no sand or stones, and changes nothing at all if it's refused. It tips at most 12 boulders, and tips or lifts them only within 5.2 m of the place that it names. Only asking for a flood changes the weather, and that can't restart one or count one as past. Only hiring or dismissing the masons, or an order about piers, changes whether they work. It leaves the record alone, except that lifting rock can bare a lower bed than the record had. It sets or removes only the pier that it names, or when spacing them evenly, those of that bridge. In a flood it can't touch a pier or move rock. At low water, a pier is set wherever there's room, and piers never crowd each other or an abutment.
-- **Trying again leaves no trace in the river.** Going back restores the river, the masons, the loads on their way and the count of falls just as they were before the step or order with which a flood last began. It's possible just at low water, once there's such a moment. From there, each order and step does to those what it does in a game that never went back, where a flood that had been brought is brought at that same moment. A waiting river floods at its next step, and asking for the flood meanwhile changes nothing.
-- **The inspection is true of every pier, and lists each once.** A try begins with the piers and the bed of that moment, and keeps the lowest that each cell has been after any step, down to the one with which it passes. Its inspection has one line for each of those piers. The line says "Fell" just if the pier has fallen in that try, and otherwise gives the least that it had to spare, to the nearest centimeter and at least 1. No order changes that try, and nor does going back. This is proved from a new game on, and a save keeps it so. The try before's results, the labels, the count of tries and the figures that the layer's views work out from this are only tested. So is the key that the lines are sorted by.
-- **A reopened game goes on just as the saved one would have.** A save reads back as the same river, masons, loads, ledger, tries and moment to go back to. Nothing that it leaves out can change what a later step or order does to those, or what the page is told. That's for the same build of the page. The count of grains is checked whenever a save is read, so no game opens in which they don't add up.
+- **An order does only what it says,** and nothing at all if it's refused.
+  - It moves no sand or stones. It tips at most 12 boulders, and tips or lifts them only within 5.2 m of its aim. Only lifting can change the record, by baring a lower bed.
+  - It sets or removes only the pier that it names, or when spacing them evenly, those of that bridge. At low water a pier is set wherever there's room, and piers never crowd each other or an abutment. In a flood no pier can be touched.
+  - Only asking for a flood changes the weather, and that can't restart one or count one as past.
+  - Only hiring or dismissing the masons, or an order about piers, changes whether they work.
+- **Trying again leaves no trace in the river.** Going back is possible just at low water, after a flood. It restores the river, the masons, the loads on their way and the count of falls to the last moment before that flood last began. The flood begins again at the next step, and asking for it meanwhile changes nothing. Given the same orders, the game then goes on as one that never went back, and whose flood began at that same moment.
+- **The inspection is true of every pier, and lists each once.** It has one line for each pier that stood as the flood began. The line says "Fell" just if the pier fell in that try, and otherwise gives the least that it had to spare after any step, to the nearest centimeter and at least 1. No order, reload or going back changes it. The order of the lines, the try before's results, the labels, the count of tries, and the "Latest flood" and "Change" views are only tested.
+- **A reopened game goes on just as the saved one would have,** on the same build of the page. A save reads back as the same river, masons, loads, ledger, tries and moment to go back to. Nothing that it leaves out can change what a later step or order does to those, or what the page is told. The count of grains is checked whenever a save is read, so no game opens in which they don't add up.
+- **No flood's forecast crest is over 5 m.** The water itself can heap up higher, as it does in front of a pier. This is proved for the river's own (IEEE) arithmetic. The shaders work out the same height for the picture, and a GPU isn't promised to agree.
 
 The proofs stop in these places.
-- Apart from dry and still cells, they take the flow's strength as it's given. Working that out from the water is only tested.
-- They say when grains may move, and would hold of a river that moved none. That grains do move, and that rock is tipped and lifted when it's asked for, is only tested.
-- They go by the code's own height of a cell, each size's threshold, how deeply rock is buried, and its word on whether there's a flood. Tests check those against figures worked out by hand.
-- They end at what world.stet returns, and are about calls that return. So storing a save at the right moment, holding the river while it waits, and keeping, dropping and showing the ledger's rows, are only tested. Indexes and sums that aren't proved safe are checked as it runs.
-- No flood is over 5 m by IEEE arithmetic, which is what the river uses. The shaders work out the same height for the picture, and a GPU isn't promised to agree.
+- **The page is only tested.** That covers which order a click or a key gives, and all that's shown. It also covers taking 60 steps to the second, and none while the river is paused or waits, storing a save at the right moment, and keeping and dropping the ledger's rows.
+- **They say what may happen, and seldom that it does.** They would hold of a river that moved no grain, and refused all rock. That grains do move, that floods pass on time, and that rock is ordered, tipped and lifted when it's asked for, is only tested.
+- **They take the code's word** for the flow's strength (apart from dry and still cells), the strength that each size needs, a cell's height, how deeply rock is buried, whether there's room for a pier, whether a bridge is open, and whether there's a flood. Those are only tested.
+- **They count each cell's grains, and don't follow one.** So they wouldn't notice a grain leaving a weak cell if another took its place in the same step. A test checks the moves themselves.
+- **They don't rule out a crash.** Indexes and sums that aren't proved safe are checked as it runs.
 
 Tests also show that:
 - the bed makes just the moves that a plain count does, at every edge and corner;
@@ -98,7 +103,7 @@ Tests also show that:
 - a flood that's tried again is the same flood however it's begun, and rock changes its row, its inspection and "Change" as it should, with or without reloads;
 - each line of the inspection agrees with its pier's gauge, read at every step, and a pier that was set since has no result on its label;
 - the layer's two new views are drawn in their legends' colors, and "Change" begins at 20 cm either way;
-- on a phone the controls fit, and no notice covers the layer's switch, a flood's notices don't cover its inspection, and the keys reach every line of the inspection;
+- at several phone sizes, but with no touch screen, the controls fit, no notice covers the layer's switch, a flood's notices don't cover its inspection, and the keys reach every line of the inspection (a touch screen makes the controls larger, and REVIEWS.md lists where they then don't fit);
 - a game that's reloaded after a flood, and again during the next, ends the same in every cell as one that isn't;
 - a damaged save, a full disk, two tabs and "Start over" do what Saving says;
 - the tools, the map, the pace buttons and the main keys work, and the ledger's columns add up.
