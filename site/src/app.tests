@@ -29,7 +29,7 @@ pub fn open_river() -> BrowserTab {
   tab
 }
 
-fn draw(tab: BrowserTab) {
+pub fn draw(tab: BrowserTab) {
   tab.set_gpu_drawing(true)
   wait(200ms)
   tab.set_gpu_drawing(false)

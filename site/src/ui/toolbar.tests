@@ -16,7 +16,7 @@ fn pause_as_the_flood_begins(tab: BrowserTab) {
   reload(tab)
 }
 
-fn open_at(time: Duration) -> BrowserTab {
+pub fn open_at(time: Duration) -> BrowserTab {
   tab = open_undrawn()
   pause_as_the_flood_begins(tab)
   play_for(tab, time)

@@ -1,0 +1,65 @@
+import test_tabs { BrowserTab, TestColor, css, wait }
+import ./game { hurry_until, press_label }
+import ./toolbar { open_at }
+import ../app { draw, open_river }
+
+with test_tabs
+
+// The colors down a line in the cut at Crooked Mile, 5 cm apart, from 60 cm above the plane of the
+// valley to 2.3 m below it. That cut shows rows 11 to 45.
+fn colors_down(tab: BrowserTab, row: F64) -> List<TestColor> {
+  box = tab.bounding_box(css(".cut canvas"))
+  List.filled_by(
+    58,
+    k => tab.color_at(
+      css(".cut canvas"),
+      (row - 11.0) / 34.0 * box.width,
+      (6.4 + F64(k) * 0.05) / 12.5 * box.height,
+    ),
+  )
+}
+
+// What lies there from the top down, leaving out the water and whatever is under 15 cm thick.
+fn strata_at(tab: BrowserTab, row: F64) -> List<Text> {
+  names = colors_down(tab, row).map(color => {
+    if color.b > color.r > color.g {
+      Text("bare rock")
+    } else if color.r >= color.g >= color.b > 185 {
+      "buried rock"
+    } else if color.r > 150 and color.r > color.b + 30 {
+      "sand"
+    } else {
+      ""
+    }
+  })
+
+  var strata = List<Text>()
+  for k in 2..names.size {
+    is_thick = names[k - 2..k].all(name => name == names[k])
+    if is_thick and names[k] != "" and strata.last() != names[k] { strata.push(names[k]) }
+  }
+
+  strata
+}
+
+test "the cut shows fresh rock on top of the bed, and buried rock under the sand" {
+  set_time_limit(15m)
+  undrawn = open_at(10s)
+  press_label(undrawn, :crooked, 2)
+  hurry_until(undrawn, "Flood 2 in")
+
+  tab = open_river()
+  tab.resize(1000, 660)
+  hurry_until(tab, "Flood 2 in 3 s")
+  press_label(tab, :crooked, 1)
+  for _ in 0..2 {
+    draw(tab)
+    expect strata_at(tab, 23.1) == ["bare rock", "sand"]
+    expect strata_at(tab, 33.4)[..2] == ["sand", "buried rock"]
+    tab.click("Deepest digging")
+  }
+
+  press_label(tab, :crooked, 2)
+  draw(tab)
+  expect strata_at(tab, 33.4)[..3] == ["bare rock", "sand", "buried rock"]
+}
