@@ -3,7 +3,7 @@ A sandy river runs past seven crossings, drawn in the browser by WebGPU. Every m
 
 - **Set piers** by clicking the river, close enough together to carry the deck. Until you set or remove one, the county's masons set them evenly, so you can also just watch. If you hire them again, they use those of their even places that have room, and then close each gap that's too long with the fewest piers. A footing is sunk below the bed as it is that day.
 - **Tip rock** at a pier's upstream nose, or press its label in the cut across the river. That pushes the digging out beside the pier and behind it. You get 72 boulders, and 24 more after each flood. In a flood, ordering rock is the only work that can be done, and it takes five seconds to come. At low water it's tipped at once, and you can lift it out again. Both tools reach 5.2 m, which their circle shows. Rock that the sand has buried shelters nothing. Tipping more on top makes all of that cell's rock count as bare.
-- **Read the river.** The cut shows the bed dropping toward each footing. As the mud clears, a colored layer shows the deepest that each place has ever been dug.
+- **Read the river.** The cut shows the bed dropping toward each footing. Bare rock is dark there, and lies on top of the bed. Buried rock is pale, and lies under its sand. Rock sinks from the one into the other as the sand comes, and none is left on top once it has lost half its shelter. As the mud clears, a colored layer shows the deepest that each place has ever been dug.
 - **Inspect a flood, and try it again,** to see how near each pier came to falling, and where your rock sent the digging.
 - Drag or zoom along the valley, pause it, hurry it, or bring the flood early. The ledger counts every grain, and the guide lists the keys.
 - **Without a mouse,** tab to the river. The arrows aim the tool, faster with Shift, Enter uses it, and + and − zoom. I inspects, T tries again, and V changes the layer's view.
@@ -87,6 +87,7 @@ Tests also show that:
 - a bridge is open just when no span is too long for its deck;
 - the masons open all seven before the first flood, from each of the 132 places for a first pier, and close a gap with the fewest piers;
 - the Rock and Lift tools' circle encloses just the cells that they work on;
+- the cut never has more rock on top of the bed than shelters it, and draws buried rock under its sand, with the layer on or off;
 - the labels, the cut and the lasting layer are given a hole's true depth, and the layer's colors mean the depths that its legend gives;
 - water speeds up through the gaps, and stays stable all through a flood of 4.8 m or 5 m, with the river choked by piers;
 - a flood digs at a pier and leaves stones as armor, and the hole then fills;

@@ -48,3 +48,27 @@ test "the cut has no more rock on top of the bed than there is to shelter it" (
     expect here.rock <= sheltering * 0.2001
   }
 }
+
+test "all of a load at a pier's nose is in the cut, on top or under as much sand as has come" (
+  place: Place,
+  millimeters: Millimeters,
+) {
+  set_time_limit(8m)
+  river = after([:tip(place), :drift(millimeters)])
+  for row, here in of(river, site) {
+    boulders = cells_of(row).sum(cell => river.bed.count(:rock, cell))
+    expect here.rock + here.buried >= min(F32(boulders) * 0.1999, 0.9)
+    expect (here.buried > 0) == (boulders > 0 and millimeters > 0)
+    expect here.buried == 0 or here.cover.is_near(F32(millimeters) / 1000, 0.0001)
+    expect millimeters < 175 or here.rock == 0
+  }
+}
+
+test "buried rock is as deep at the edge of its heap as in the middle" {
+  rows = of(after([:tip(30), :drift(600)]), site)
+  share = F32(each(1, 5, 9)) / 10
+  for row in 20..40 {
+    here = rows[row].toward(rows[row + 1], share)
+    expect here.buried == 0 or here.cover.is_near(0.6, 0.0001)
+  }
+}

@@ -75,9 +75,14 @@ pub fn Erosion.armor(self, bed: Bed, cell: Cell) -> F32 {
   saturate((F32(bed.count(:gravel, cell)) - buried) / stones_to_pave)
 }
 
+// How many millimeters of sand have come to a cell since its rock did.
+pub fn Erosion.sand_over_rock(self, bed: Bed, cell: Cell) -> Int {
+  bed.count(:sand, cell) - @bedding[cell]
+}
+
 // How much of a cell's rock shows above the sand, from 0 to 1.
 pub fn Erosion.bareness(self, bed: Bed, cell: Cell) -> F32 {
-  saturate(1 - F32(bed.count(:sand, cell) - @bedding[cell]) / burial)
+  saturate(1 - F32(@sand_over_rock(bed, cell)) / burial)
 }
 
 // How much of a cell is paved with bare rock, from 0 to 1.

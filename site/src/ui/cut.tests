@@ -22,9 +22,10 @@ fn colors_down(tab: BrowserTab, row: F64) -> List<TestColor> {
 // What lies there from the top down, leaving out the water and whatever is under 15 cm thick.
 fn strata_at(tab: BrowserTab, row: F64) -> List<Text> {
   names = colors_down(tab, row).map(color => {
+    is_outline = 130 > color.r > color.g + 15 > color.b + 30
     if color.b > color.r > color.g {
       Text("bare rock")
-    } else if color.r >= color.g >= color.b > 185 {
+    } else if color.r >= color.g >= color.b > 185 or is_outline {
       "buried rock"
     } else if color.r > 150 and color.r > color.b + 30 {
       "sand"

@@ -18,6 +18,7 @@ pub view Guide(on.close) {
       <li>
         <b>"Tip rock"</b>
         " at a pier's upstream nose. It pushes the digging elsewhere, and there's never enough. "
+        "Rock that the sand has buried is pale in the cut, and shelters nothing. "
         "In a flood, a load takes five seconds to come, and a ring marks its place until then."
       </li>
       <li>

@@ -76,9 +76,17 @@ pub fn fallen_pier(at: Vec2, wreck: Wreck, cut: Cut) -> Rgba {
   (blocks(upright) * mix(1, 0.55, wreck.fall())).with_alpha(inside * wreck.showing())
 }
 
-// The player's rock lies on the bed, in front of the piers.
+// The player's bare rock lies on the bed, in front of the piers.
 pub fn rock(at: Vec2, here: Sounding, cut: Cut) -> Rgba {
   spot = cut.square(at) * 2.2
   heap = cut.between(at.y, here.bed - 0.1, here.bed + here.rock) * smoothstep(0, 0.1, here.rock)
   (srgb(0x8a8090) * (0.25 + ground.stones(spot, 1) * (0.5 + square_random(spot)))).with_alpha(heap)
+}
+
+// Buried rock is pale and outlined, so that it shows against plain sand and hatched alike.
+pub fn buried_rock(at: Vec2, here: Sounding, cut: Cut) -> Rgba {
+  top = here.bed - here.cover
+  heap = cut.between(at.y, top - here.buried, top) * smoothstep(0, 0.1, here.buried)
+  from_middle = ((cut.square(at) * 2.2).map(fract) - vec2(0.5, 0.5)).length()
+  srgb(0x6b4a26).mix(srgb(0xe9e4dc), smoothstep(0.44, 0.3, from_middle)).with_alpha(heap)
 }

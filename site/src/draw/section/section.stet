@@ -60,6 +60,10 @@ pub fn draw(
     )
     pass.fill_with_alpha(
       :alpha,
+      pixel => elevation.buried_rock(place_of(pixel), sounding_at(soundings.items(), pixel), scale),
+    )
+    pass.fill_with_alpha(
+      :alpha,
       pixel => elevation.rock(place_of(pixel), sounding_at(soundings.items(), pixel), scale),
     )
   })
@@ -88,5 +92,5 @@ fn strip(left: F32, width: F32) -> Quad {
 fn sounding_at(rows: [Sounding], pixel: g.Fragment) -> Sounding {
   x = place_of(pixel).x - 0.5
   row = x.to_int_clamped(0, grid.rows - 2)
-  rows[row] + (rows[row + 1] - rows[row]) * fract(x)
+  rows[row].toward(rows[row + 1], fract(x))
 }
