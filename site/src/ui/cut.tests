@@ -1,7 +1,11 @@
-import test_tabs { BrowserTab, TestColor, css, wait }
-import ./game { hurry_until, press_label }
+import test_tabs { BrowserTab, TestColor, css, role, wait }
+import ./findings { click_in_cut }
+import ./game { hurry_until, press_label, yard }
+import ./keeper { open_undrawn, saved_in }
 import ./toolbar { open_at }
 import ../app { draw, open_river }
+import ../model/grid
+import ../saves
 
 with test_tabs
 
@@ -63,4 +67,38 @@ test "the cut shows fresh rock on top of the bed, and buried rock under the sand
   press_label(tab, :crooked, 2)
   draw(tab)
   expect strata_at(tab, 33.4)[..3] == ["bare rock", "sand", "buried rock"]
+}
+
+fn expect_labels_apart(tab: BrowserTab) {
+  labels = tab.bounding_boxes(css(".spare"))
+  for k, label in labels { expect not labels[..k].any(other => other.overlaps(label)) }
+}
+
+test "with a pier every 8 m, no two labels overlap, and the second tips rock at the second pier" {
+  set_time_limit(10m)
+  (width, height, has_touch) = each((834, 1100, false), (1280, 720, false), (320, 568, true))
+  tab = open_undrawn(has_touch: has_touch)
+  tab.resize(width, height)
+  tab.click("Pause")
+  tab.click(role(:tab, "Willow Island"))
+  for k in 1..=8 { click_in_cut(tab, :island, F64(k * 8)) }
+  expect tab.texts(css(".spare b")) == List.filled(8, Text("2.0 m"))
+
+  second = css(".spare:nth-of-type(2)")
+  box = tab.bounding_box(second)
+  tab.point_at(second, box.width / 2.0, box.height / 2.0)
+  if has_touch { tab.tap(second) } else { tab.click(second) }
+  wait(200ms)
+  expect yard(tab) == "60 boulders"
+  expect_labels_apart(tab)
+
+  // The flood's save shows where the rock went. The pier at 16 m is between rows 16 and 17.
+  tab.click("Bring the flood")
+  wait(200ms)
+  bed = (saves.read(saved_in(tab)) else panic("the save should be readable")).river.bed
+  expect grid.cells_within(236, 15, 3, 4).sum(cell => bed.count(:rock, cell)) == 12
+
+  hurry_until(tab, "Flood 2 in")
+  expect tab.count(css(".result")) >= 2
+  expect_labels_apart(tab)
 }

@@ -20,7 +20,7 @@ pub fn results_at(tab: BrowserTab, site: Crossing) -> List<Text> {
 }
 
 // Clicks the cut with the tool in hand, so many meters from the north abutment.
-fn click_in_cut(tab: BrowserTab, site: Crossing, meters: F64) {
+pub fn click_in_cut(tab: BrowserTab, site: Crossing, meters: F64) {
   rows = F64(site.south - site.north + 6)
   width = tab.bounding_box(css(".cut canvas")).width
   tab.point_at(css(".cut canvas"), (meters / 2.0 + 3.0) / rows * width, 50.0)

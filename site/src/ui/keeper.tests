@@ -8,8 +8,9 @@ const unreadable = "Your saved game couldn't be read, so this is a new one."
 const unsaved = "Your game couldn't be saved. You can play on, but a reload may lose it."
 
 // The river runs without a GPU too, and much faster.
-pub fn open_undrawn(browser: Str = "tab") -> BrowserTab {
+pub fn open_undrawn(browser: Str = "tab", has_touch: Bool = false) -> BrowserTab {
   tab = open_blank_tab(browser: browser)
+  if has_touch { tab.add_touch_screen() }
   tab.set_frame_rate(10)
   tab.visit("/")
   wait(200ms)
