@@ -1,3 +1,4 @@
+import random
 import ./inspection { Inspection, LayerView, Outcome, Place, in_words }
 import ./logbook { Entry }
 import ./model/river { deepest_dig, prop_up_a_pier, push_sand, set_clock }
@@ -706,4 +707,19 @@ pub fn about_to_pass(flood: Int) -> List<u8> {
   entries = List.filled_by(flood - 1, _ => through_a_short_flood(edit world))
   near_the_end(edit world)
   save_of(world, entries)
+}
+
+// The save of a game that has had a flood, whose piers are uneven and at least so many rows apart.
+pub fn unevenly_built(least_gap: Int) -> List<u8> {
+  var world = World { river: River() }, rng = random.new(u64(least_gap))
+  for site in Crossing.all {
+    var row = site.north + 4 + rng.below(2)
+    while row < site.south {
+      world.river.set_pier(site, row)
+      row += least_gap + [0, 0, 1, 5][rng.below(4)]
+    }
+  }
+
+  entry = through_a_short_flood(edit world)
+  save_of(world, [entry])
 }

@@ -1,11 +1,13 @@
 import test_tabs { BrowserTab, TestColor, css, role, wait }
 import ./findings { click_in_cut }
 import ./game { hurry_until, press_label, yard }
-import ./keeper { open_undrawn, saved_in }
+import ./keeper { open_undrawn, reload, saved_in }
 import ./toolbar { open_at }
 import ../app { draw, open_river }
+import ../model/crossing { Crossing }
 import ../model/grid
 import ../saves
+import ../world { unevenly_built }
 
 with test_tabs
 
@@ -101,4 +103,33 @@ test "with a pier every 8 m, no two labels overlap, and the second tips rock at 
   hurry_until(tab, "Flood 2 in")
   expect tab.count(css(".result")) >= 2
   expect_labels_apart(tab)
+}
+
+test "in any window, each label is whole, in line with its pier, and clear of the others" {
+  set_time_limit(10m)
+  saved = unevenly_built(each(4, 5, 7))
+  river = (saves.read(saved) else panic("the save should be readable")).river
+  tab = open_undrawn(has_touch: each(false, true))
+  tab.store_file("game", saved)
+  reload(tab)
+  tab.click("Dismiss")
+  for site in Crossing.all {
+    tab.click(role(:tab, site.title))
+    for (width, height) in [
+      (320, 568), (375, 553), (480, 800), (600, 900), (568, 320), (667, 331), (844, 340),
+      (834, 1100), (1000, 660), (1280, 720), (1920, 1080),
+    ] {
+      tab.resize(width, height)
+      expect_labels_apart(tab)
+      expect not tab.overflows_horizontally(css(".spare"))
+      (cut, labels) = (tab.bounding_box(css(".cut")), tab.bounding_boxes(css(".spare")))
+      for k, pier in river.bridge(site).piers {
+        (label, share) =
+          (labels[k], F64(pier.row - site.north + 3) / F64(site.south - site.north + 6))
+        expect (label.x + label.width / 2.0).is_near(cut.x + share * cut.width, 1.0)
+        expect cut.x <= label.x and label.x + label.width <= cut.x + cut.width
+        expect cut.y <= label.y and label.y + label.height <= cut.y + cut.height
+      }
+    }
+  }
 }
