@@ -14,6 +14,9 @@ stet prove    # proves the claims
 stet test     # runs the tests, some of which need Chromium
 ```
 
+## The controls
+- **Labels never overlap.** Where a bridge's piers are close, its labels keep just their figures. If they're closer still, every other one goes above its pier, and each points at its own.
+
 ## Rock in a flood
 - A load that's ordered in a flood lands five seconds later by the river's time, which is 300 steps. So it stops coming while the river is paused or held, and comes sooner in a hurry. Until then it shelters nothing.
 - It lands where it was aimed, just as if it were tipped after that step, even if the pier has fallen or the flood has passed. A pier that's undermined in that very step still falls.
@@ -88,6 +91,7 @@ Tests also show that:
 - the masons open all seven before the first flood, from each of the 132 places for a first pier, and close a gap with the fewest piers;
 - the Rock and Lift tools' circle encloses just the cells that they work on;
 - the cut never has more rock on top of the bed than shelters it, and draws buried rock under its sand, with the layer on or off;
+- in windows from 320 to 1920 pixels wide, each label is whole, in line with its pier and clear of the others;
 - the labels, the cut and the lasting layer are given a hole's true depth, and the layer's colors mean the depths that its legend gives;
 - water speeds up through the gaps, and stays stable all through a flood of 4.8 m or 5 m, with the river choked by piers;
 - a flood digs at a pier and leaves stones as armor, and the hole then fills;

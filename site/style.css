@@ -202,11 +202,16 @@ main button[aria-pressed=true] { color: var(--ink); background: var(--close); }
 .cut { position: relative; border-radius: 8px; overflow: hidden; }
 .cut canvas { cursor: crosshair; }
 
+/* This is as wide as the least gap between two piers, and no label is wider. */
+.labels { position: absolute; inset: 0 auto 0 0; container: labels / inline-size; pointer-events: none; }
+
 .spare {
   position: absolute;
   bottom: 3px;
   display: block;
-  width: auto;
+  width: max-content;
+  max-width: calc(100% - 2px);
+  overflow-x: clip;
   padding: 0 0.4rem;
   border-radius: 1rem;
   background: var(--glass);
@@ -214,6 +219,7 @@ main button[aria-pressed=true] { color: var(--ink); background: var(--close); }
   font-variant-numeric: tabular-nums;
   white-space: nowrap;
   translate: -50%;
+  pointer-events: auto;
 }
 
 .spare.close { color: var(--ink); background: var(--lost); }
@@ -221,6 +227,28 @@ main button[aria-pressed=true] { color: var(--ink); background: var(--close); }
 .result { display: block; color: var(--close); font-size: inherit; }
 .fell { color: var(--lost); }
 .spare.close .result { color: inherit; }
+
+@container labels (max-width: 7.5rem) {
+  .spare span { display: none; }
+}
+
+/* If even the figures are too wide, every other label goes above its pier, where it hides no
+   footing. Each then has the room of two, and a point toward its own pier. */
+@container labels (max-width: 3.6rem) {
+  .spare { max-width: calc(200% - 2px); padding-inline: 0.2rem; }
+  .spare:nth-of-type(even) { top: 3px; bottom: auto; }
+
+  .spare::after {
+    content: "";
+    position: absolute;
+    inset: auto calc(50% - 5px) 100%;
+    height: 6px;
+    background: inherit;
+    clip-path: polygon(50% 0, 100% 100%, 0 100%);
+  }
+
+  .spare:nth-of-type(even)::after { top: 100%; bottom: auto; scale: 1 -1; }
+}
 
 /* Dialogs and notices */
 

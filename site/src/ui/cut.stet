@@ -35,18 +35,35 @@ pub view Cut() {
       on.pointerleave={tools.hover(none)}
       on.pointercancel={@pointers.cancel(event)}
     ></canvas>
-    for gauge in game.latest.gauges_at(lookout.chosen) key gauge.row { <Label gauge={gauge}/> }
+    <Labels/>
   </div>
 }
 
-// Pressing a label tips a load of rock at its pier's nose, whichever tool is in hand.
-view Label(gauge: Gauge) {
-  (first_row, row_count) = profile.extent(gauge.site)
+// The labels' box is as wide as the least gap between two piers, so that the style sheet can fit
+// them to that. They're placed in multiples of it.
+view Labels() {
+  gauges = game.latest.gauges_at(lookout.chosen)
+  (first_row, row_count) = profile.extent(lookout.chosen)
+  gap = least_gap(gauges) else row_count
 
+  <div class="labels" style.width="{gap / row_count * 100}%">
+    for gauge in gauges key gauge.row {
+      <Label gauge={gauge} across={(F32(gauge.row) - first_row) / gap}/>
+    }
+  </div>
+}
+
+fn least_gap(gauges: [Gauge]) -> F32? {
+  gaps = List.filled_by(max(gauges.size - 1, 0), k => gauges[k + 1].row - gauges[k].row)
+  F32(try gaps.min())
+}
+
+// Pressing a label tips a load of rock at its pier's nose, whichever tool is in hand.
+view Label(gauge: Gauge, across: F32) {
   <button
     class="plain spare"
     class.close={gauge.is_close()}
-    style.left="{(F32(gauge.row) - first_row) / row_count * 100}%"
+    style.left="{across * 100}%"
     data-tip="Tip rock at this pier"
     on.click={game.give(:drop_rock(vec2(nose_line(gauge.site), F32(gauge.row))))}
   >
