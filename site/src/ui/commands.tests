@@ -1,8 +1,9 @@
-import test_tabs { BrowserTab, css, wait }
+import test_tabs { BrowserTab, css, open_blank_tab, wait }
 import ./findings { click_in_cut }
 import ./game { go_back_in, hurry_until, yard }
-import ./keeper { ledger_rows }
+import ./keeper { ledger_rows, reload }
 import ../app { open_river }
+import ../world { tried_twice }
 
 with test_tabs
 
@@ -33,4 +34,75 @@ test "a double click on “Go back” only goes back, and a click a second later
   wait(800ms)
   click_in_cut(tab, :ford, 28.0)
   expect tab.count(css(".spare")) == 2
+}
+
+// Presses a point of the window, whatever is there.
+fn press_at(tab: BrowserTab, x: F64, y: F64, is_finger: Bool) {
+  top = [css("dialog.confirm[open]"), css("dialog[open]")].first_where(part => tab.count(part) > 0)
+    else css("main")
+  box = tab.bounding_box(top)
+  if is_finger {
+    tab.finger_down(top, x - box.x, y - box.y)
+    tab.finger_up()
+  } else {
+    tab.point_at(top, x - box.x, y - box.y)
+    tab.pointer_down()
+    tab.pointer_up()
+  }
+}
+
+// Each is the buttons that lead to a control, and then that control, which comes or goes when it's
+// pressed. "Outside" is a place beside the dialog.
+const ways: List<List<Text>> = [
+  ["How to play", "Close"],
+  ["Ledger", "Close"],
+  ["Ledger", "Start over", "Cancel"],
+  ["Ledger", "Start over", "Start a new game"],
+  ["Inspect flood 1", "Close"],
+  ["Inspect flood 1", "Outside"],
+  ["Inspect flood 1", "Willow Island 8 m"],
+  ["Try this flood again", "Cancel"],
+  ["Try this flood again", "Go back"],
+  ["Dismiss"],
+  ["Ledger"],
+  ["Ledger", "Start over"],
+]
+
+test "two quick presses do just what one does, on all that closes or opens a dialog or a notice" {
+  set_time_limit(20m)
+  (width, height, is_finger) = each((1000, 660, false), (390, 664, true))
+  saved = tried_twice()
+  tab = open_blank_tab()
+  if is_finger { tab.add_touch_screen() }
+  tab.add_gpu()
+  tab.resize(width, height, pixel_ratio: 0.5)
+  tab.set_frame_rate(5)
+  tab.set_gpu_drawing(false)
+  tab.visit("/")
+  for way in ways {
+    screens = [1, 2].map(presses => {
+      tab.store_file("game", saved)
+      reload(tab)
+      if way[0] != "Dismiss" { tab.click("Dismiss") }
+      for button in way[..way.size - 1] { tab.click(button) }
+      (x, y) = aim_at(tab, way[way.size - 1])
+      wait(1s)
+      for k in 0..presses {
+        // A second tap is seldom in the very same place.
+        press_at(tab, x + F64(k) * (if is_finger { 15.0 } else { 2.0 }), y, is_finger)
+        wait(400ms)
+      }
+
+      tab.screen()
+    })
+
+    expect (way, screens[1]) == (way, screens[0])
+  }
+}
+
+fn aim_at(tab: BrowserTab, control: Str) -> (F64, F64) {
+  if control == "Outside" { return (4.0, 300.0) }
+  tab.hover(control)
+  box = tab.bounding_box(control)
+  (box.x + box.width / 2.0, box.y + box.height / 2.0)
 }
