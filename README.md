@@ -15,6 +15,7 @@ stet test     # runs the tests, some of which need Chromium
 ```
 
 ## The controls
+- **A double click or tap does what a single one does,** on anything that closes a dialog or a notice, or opens a dialog. The second press is dropped if it comes within 0.7 s, and within 10 pixels for a mouse or 40 for a finger.
 - **Labels never overlap.** Where a bridge's piers are close, its labels keep just their figures. If they're closer still, every other one goes above its pier, and each points at its own.
 
 ## Rock in a flood
@@ -98,6 +99,7 @@ Tests also show that:
 - a load of rock saves a pier that would have fallen, and deepens the digging behind it, as it does in the open river;
 - the picture shows the water, land, bridges, rock, carts, foam, wrecks, the lasting layer and the cut;
 - every bridge that loses a pier is named in a notice, and falls that come during one notice share the next;
+- two quick presses, by mouse or by finger, do just what one does on each dialog's buttons, outside a dialog and on a notice;
 - the tools do the same by keys as by a click, and nothing on a right click or a canceled press;
 - a game that's left alone has the right row for each of seven floods, and the right score after the last;
 - a game that's left alone is the same in every cell as before there were tries, through three floods, and a save from then still opens;
@@ -125,4 +127,4 @@ It's all in site/src.
 - draw/ has the shaders. There are no images or meshes.
 - ui/ has the page's views and its loop.
 
-The page uses Stet's look, icons, tabs, dialogs, toasts, tooltips, shortcuts, data tables and gestures. Its arrow keys don't go through gestures.key, since they move the aim by cells and not the picture. It leaves extra/zoomable, since that zooms a finished picture and this one is drawn afresh at each scale, and its buttons, since one is always called "Show all", which the widest view here can't do. It leaves extra/panes, since the panel's height is set by the cut and there's nothing to resize. The toasts widget can withdraw only a notice that has a button, so a flood's notices have blank ones, which the style sheet hides. The page keeps its save as a file, and not in a `storage.slot`, since that would write megabytes of JSON while the page waits.
+The page uses Stet's look, icons, tabs, dialogs, toasts, tooltips, shortcuts, data tables and gestures. Its arrow keys don't go through gestures.key, since they move the aim by cells and not the picture. It leaves gestures.Taps, since that judges a tap on one element once it's over, and a second press has to be stopped as it begins, wherever it falls. It leaves extra/zoomable, since that zooms a finished picture and this one is drawn afresh at each scale, and its buttons, since one is always called "Show all", which the widest view here can't do. It leaves extra/panes, since the panel's height is set by the cut and there's nothing to resize. The toasts widget can withdraw only a notice that has a button, so a flood's notices have blank ones, which the style sheet hides. The page keeps its save as a file, and not in a `storage.slot`, since that would write megabytes of JSON while the page waits.

@@ -21,6 +21,7 @@ main {
   height: 100dvh;
   color: var(--paper);
   background: var(--ink);
+  touch-action: manipulation;
 }
 
 h1, h2, p { margin: 0; }

@@ -1,10 +1,12 @@
-// The page. Its parts are in ui/, and ui/game.stet has the loop that runs the world.
+// The page. Its parts are in ui/, and ui/game.stet has the loop that runs the world. ui/echoes.stet
+// is imported for its task.
 import site
 import widgets/dialog
 import widgets/toasts
 import widgets/tooltips
 import ./ui/commands
 import ./ui/dock { Dock }
+import ./ui/echoes
 import ./ui/findings { Findings }
 import ./ui/game
 import ./ui/guide { Guide }

@@ -54,24 +54,23 @@ fn press_at(tab: BrowserTab, x: F64, y: F64, is_finger: Bool) {
 // Each is the buttons that lead to a control, and then that control, which comes or goes when it's
 // pressed. "Outside" is a place beside the dialog.
 const ways: List<List<Text>> = [
+  ["Dismiss"],
+  ["Ledger"],
+  ["Ledger", "Start over"],
   ["How to play", "Close"],
   ["Ledger", "Close"],
   ["Ledger", "Start over", "Cancel"],
-  ["Ledger", "Start over", "Start a new game"],
   ["Inspect flood 1", "Close"],
   ["Inspect flood 1", "Outside"],
   ["Inspect flood 1", "Willow Island 8 m"],
   ["Try this flood again", "Cancel"],
   ["Try this flood again", "Go back"],
-  ["Dismiss"],
-  ["Ledger"],
-  ["Ledger", "Start over"],
+  ["Ledger", "Start over", "Start a new game"],
 ]
 
 test "two quick presses do just what one does, on all that closes or opens a dialog or a notice" {
   set_time_limit(20m)
   (width, height, is_finger) = each((1000, 660, false), (390, 664, true))
-  saved = tried_twice()
   tab = open_blank_tab()
   if is_finger { tab.add_touch_screen() }
   tab.add_gpu()
@@ -79,24 +78,22 @@ test "two quick presses do just what one does, on all that closes or opens a dia
   tab.set_frame_rate(5)
   tab.set_gpu_drawing(false)
   tab.visit("/")
+  tab.store_file("game", tried_twice())
+  reload(tab)
   for way in ways {
-    screens = [1, 2].map(presses => {
-      tab.store_file("game", saved)
-      reload(tab)
-      if way[0] != "Dismiss" { tab.click("Dismiss") }
-      for button in way[..way.size - 1] { tab.click(button) }
-      (x, y) = aim_at(tab, way[way.size - 1])
-      wait(1s)
-      for k in 0..presses {
-        // A second tap is seldom in the very same place.
-        press_at(tab, x + F64(k) * (if is_finger { 15.0 } else { 2.0 }), y, is_finger)
-        wait(400ms)
-      }
+    while tab.count(css("dialog[open]")) > 0 { tab.press("escape") }
+    for button in way[..way.size - 1] { tab.click(button) }
+    (x, y) = aim_at(tab, way[way.size - 1])
+    wait(600ms)
+    before = tab.screen()
+    press_at(tab, x, y, is_finger)
+    wait(400ms)
+    after_one = tab.screen()
 
-      tab.screen()
-    })
-
-    expect (way, screens[1]) == (way, screens[0])
+    // A second press is seldom in the very same place.
+    press_at(tab, x + (if is_finger { 15.0 } else { 2.0 }), y, is_finger)
+    wait(400ms)
+    expect after_one != before and (way, tab.screen()) == (way, after_one)
   }
 }
 
