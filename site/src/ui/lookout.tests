@@ -1,0 +1,69 @@
+import test_tabs { BrowserTab, css, role, wait }
+import ../app { draw, open_river }
+import ../model/crossing { Crossing }
+
+with test_tabs
+
+const plan = ".plan"
+
+fn open_sized(width: Int, height: Int) -> BrowserTab {
+  tab = open_river()
+  tab.resize(width, height, pixel_ratio: 0.4)
+  tab.click("Pause")
+  wait(200ms)
+  tab
+}
+
+fn in_the_cut(tab: BrowserTab) -> Text { tab.texts(css("h2")).join("") }
+
+// The map dims whatever the main picture leaves out.
+fn is_in_the_picture(tab: BrowserTab, site: Crossing) -> Bool {
+  draw(tab)
+  map = css(".overview canvas")
+  tab.color_at(map, F64(site.column) / 464.0 * tab.bounding_box(map).width, 1.0).g > 112
+}
+
+// Points at a bridge that the camera has gone to, and hasn't zoomed in on. The picture is then 48
+// cells high, and has that bridge as near its middle as the valley's ends allow.
+fn point_at_bridge(tab: BrowserTab, site: Crossing) {
+  box = tab.bounding_box(css(plan))
+  scale = box.height / 48.0
+  left = (F64(site.column) * scale - box.width / 2.0).clamp(0.0, 464.0 * scale - box.width)
+  tab.point_at(css(plan), F64(site.column) * scale - left, box.height / 2.0)
+}
+
+// Pulls the picture so many pixels to the right, which goes upstream.
+fn drag(tab: BrowserTab, pixels: F64) {
+  box = tab.bounding_box(css(plan))
+  tab.point_at(css(plan), box.width / 2.0, box.height / 2.0)
+  tab.pointer_down()
+  tab.point_at(css(plan), box.width / 2.0 + pixels, box.height / 2.0)
+  tab.pointer_up()
+}
+
+test "in a wide window, the buttons zoom in on either end's bridge" {
+  set_time_limit(10m)
+  tab = open_sized(1366, 657)
+  expect not is_in_the_picture(tab, :sands)
+  for _ in 0..2 { tab.click("Zoom in") }
+  expect is_in_the_picture(tab, :ford) and in_the_cut(tab) == "Miller's Ford"
+
+  tab.click("Widest view")
+  tab.click(role(:tab, "Long Sands"))
+  wait(each(0s, 2s))
+  while tab.is_enabled("Zoom in") { tab.click("Zoom in") }
+  wait(1s)
+  expect is_in_the_picture(tab, :sands) and in_the_cut(tab) == "Long Sands"
+}
+
+test "in a wide window, the wheel keeps the first bridge, and a drag reaches both ends' bridges" {
+  set_time_limit(10m)
+  tab = open_sized(1366, 657)
+  point_at_bridge(tab, :ford)
+  tab.scroll_by(css(plan), 0.0, -100.0)
+  expect is_in_the_picture(tab, :ford) and in_the_cut(tab) == "Miller's Ford"
+  for _ in 0..8 { drag(tab, -600.0) }
+  expect in_the_cut(tab) == "Long Sands"
+  for _ in 0..8 { drag(tab, 600.0) }
+  expect in_the_cut(tab) == "Miller's Ford"
+}
