@@ -67,3 +67,39 @@ test "in a wide window, the wheel keeps the first bridge, and a drag reaches bot
   for _ in 0..8 { drag(tab, 600.0) }
   expect in_the_cut(tab) == "Miller's Ford"
 }
+
+test "in any window, zooming in keeps whichever bridge is chosen, and a drag reaches each end" {
+  set_time_limit(20m)
+  (width, height) = each((1000, 660), (1920, 600), (900, 340))
+  tab = open_sized(width, height)
+  for site in Crossing.all {
+    for by_wheel in [false, true] {
+      tab.click(role(:tab, site.title))
+      wait(1500ms)
+      if by_wheel { point_at_bridge(tab, site) }
+      while tab.is_enabled("Zoom in") {
+        if by_wheel { tab.scroll_by(css(plan), 0.0, -100.0) } else { tab.click("Zoom in") }
+        expect in_the_cut(tab) == site.title
+      }
+
+      expect is_in_the_picture(tab, site)
+      return_to_usual_scale(tab)
+    }
+  }
+
+  for zoom in ["Widest view", "Zoom in", "Zoom in"] {
+    tab.click(zoom)
+    for (pixels, site) in [
+      (F64(width) * 0.45, Crossing.ford),
+      (F64(width) * -0.45, Crossing.sands),
+    ] {
+      for _ in 0..16 { drag(tab, pixels) }
+      expect in_the_cut(tab) == site.title
+    }
+  }
+}
+
+// From the closest view, which is a third as high. Each notch of the wheel is 30% on a log scale.
+fn return_to_usual_scale(tab: BrowserTab) {
+  for _ in 0..4 { tab.scroll_by(css(plan), 0.0, F64(3).ln() / 0.3 * 25.0) }
+}
