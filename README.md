@@ -16,6 +16,7 @@ stet test     # runs the tests, some of which need Chromium
 
 ## The controls
 - **A double click or tap does what a single one does,** on anything that closes a dialog or a notice, or opens a dialog. The second press is dropped if it comes within 0.7 s, and within 10 pixels for a mouse or 40 for a finger.
+- **Zooming in keeps the chosen bridge** in the picture and in the cut, by the buttons, or with the wheel or a pinch over it. Over open water, those two keep it for as long as it's in the picture. A drag chooses the bridge nearest the picture's middle, and at either end of the valley, the bridge at that end.
 - **Labels never overlap.** Where a bridge's piers are close, its labels keep just their figures. If they're closer still, every other one goes above its pier, and each points at its own.
 
 ## Rock in a flood
@@ -100,6 +101,7 @@ Tests also show that:
 - the picture shows the water, land, bridges, rock, carts, foam, wrecks, the lasting layer and the cut;
 - every bridge that loses a pier is named in a notice, and falls that come during one notice share the next;
 - two quick presses, by mouse or by finger, do just what one does on each dialog's buttons, outside a dialog and on a notice;
+- the buttons and a pinch zoom in on each bridge without losing it, and a drag reaches both ends' bridges, however wide the picture is (a test's wheel only turns over the picture's middle, so elsewhere it's tested on the camera alone);
 - the tools do the same by keys as by a click, and nothing on a right click or a canceled press;
 - a game that's left alone has the right row for each of seven floods, and the right score after the last;
 - a game that's left alone is the same in every cell as before there were tries, through three floods, and a save from then still opens;

@@ -48,7 +48,7 @@ pub fn move_mark(by: Vec2) {
 }
 
 pub fn zoom_at_mark(by: F64) {
-  zoom(by)
+  @lens.follow(vec2(0.5, 0.5), Vec2.zero(), F32(by))
   move_mark(Vec2.zero())
 }
 
@@ -59,11 +59,16 @@ pub fn follow(motion: Motion, width: F64, height: F64) {
   (to, slide) =
     (share(motion.x, motion.y, width, height), share(motion.dx, motion.dy, width, height))
   @lens.follow(to - slide, slide, F32(motion.scale))
-  @chosen = crossing.nearest(@lens.center.x)
+  @chosen = if motion.pointer_count == 1 {
+    @lens.crossing_dragged_to(@chosen, slide.x)
+  } else {
+    @lens.crossing_zoomed_on(@chosen, to, slide.x)
+  }
+
   @mark = none
 }
 
-pub fn zoom(by: F64) { @lens.follow(vec2(0.5, 0.5), Vec2.zero(), F32(by)) }
+pub fn zoom(by: F64) { @lens.zoom_keeping(@chosen, F32(by)) }
 
 pub fn step(seconds: F32, aspect: F32) { @lens.step(seconds, aspect) }
 

@@ -23,13 +23,23 @@ fn is_in_the_picture(tab: BrowserTab, site: Crossing) -> Bool {
   tab.color_at(map, F64(site.column) / 464.0 * tab.bounding_box(map).width, 1.0).g > 112
 }
 
-// Points at a bridge that the camera has gone to, and hasn't zoomed in on. The picture is then 48
-// cells high, and has that bridge as near its middle as the valley's ends allow.
-fn point_at_bridge(tab: BrowserTab, site: Crossing) {
+// Spreads two fingers along a bridge that the camera has gone to, until it's as close as it can be.
+// The picture begins 48 cells high, with that bridge as near its middle as the valley's ends allow.
+// A test's wheel only turns over the middle of the picture, so camera.tests has the rest of that.
+fn pinch_open(tab: BrowserTab, site: Crossing) {
   box = tab.bounding_box(css(plan))
   scale = box.height / 48.0
   left = (F64(site.column) * scale - box.width / 2.0).clamp(0.0, 464.0 * scale - box.width)
-  tab.point_at(css(plan), F64(site.column) * scale - left, box.height / 2.0)
+  (x, y) = (F64(site.column) * scale - left, box.height / 2.0)
+  for (finger, side) in [(1, -1.0), (2, 1.0)] {
+    tab.finger_down(css(plan), x, y + side * 10.0, finger: finger)
+  }
+
+  for (finger, side) in [(1, -1.0), (2, 1.0)] {
+    tab.finger_move(css(plan), x, y + side * 45.0, finger: finger)
+  }
+
+  for finger in [1, 2] { tab.finger_up(finger: finger) }
 }
 
 // Pulls the picture so many pixels to the right, which goes upstream.
@@ -59,7 +69,6 @@ test "in a wide window, the buttons zoom in on either end's bridge" {
 test "in a wide window, the wheel keeps the first bridge, and a drag reaches both ends' bridges" {
   set_time_limit(10m)
   tab = open_sized(1366, 657)
-  point_at_bridge(tab, :ford)
   tab.scroll_by(css(plan), 0.0, -100.0)
   expect is_in_the_picture(tab, :ford) and in_the_cut(tab) == "Miller's Ford"
   for _ in 0..8 { drag(tab, -600.0) }
@@ -73,15 +82,16 @@ test "in any window, zooming in keeps whichever bridge is chosen, and a drag rea
   (width, height) = each((1000, 660), (1920, 600), (900, 340))
   tab = open_sized(width, height)
   for site in Crossing.all {
-    for by_wheel in [false, true] {
+    for by_fingers in [false, true] {
       tab.click(role(:tab, site.title))
       wait(1500ms)
-      if by_wheel { point_at_bridge(tab, site) }
-      while tab.is_enabled("Zoom in") {
-        if by_wheel { tab.scroll_by(css(plan), 0.0, -100.0) } else { tab.click("Zoom in") }
-        expect in_the_cut(tab) == site.title
+      if by_fingers {
+        pinch_open(tab, site)
+      } else {
+        for _ in 0..2 { tab.click("Zoom in") }
       }
 
+      expect tab.is_disabled("Zoom in") and in_the_cut(tab) == site.title
       expect is_in_the_picture(tab, site)
       return_to_usual_scale(tab)
     }
