@@ -1,0 +1,105 @@
+import test_tabs { BoundingBox, BrowserTab, css, role, wait }
+import ./game { hurry_until, yard }
+import ./keeper { forecast, open_undrawn }
+
+with test_tabs
+
+// These are each phone's width and height, and the height that its picture has to have.
+const phones: List<(Int, Int, F64)> = [
+  (320, 568, 176.0), (375, 553, 197.0), (390, 664, 307.0), (667, 331, 151.0), (844, 340, 153.0),
+]
+
+// A small screen has some of its controls folded away.
+pub fn unfold(tab: BrowserTab) {
+  if tab.is_visible(css(".fold[aria-expanded=false]")) { tab.click("More controls") }
+}
+
+fn shared_area(a: BoundingBox, b: BoundingBox) -> F64 {
+  max(min(a.x + a.width, b.x + b.width) - max(a.x, b.x), 0.0)
+    * max(min(a.y + a.height, b.y + b.height) - max(a.y, b.y), 0.0)
+}
+
+fn area(box: BoundingBox) -> F64 { box.width * box.height }
+
+fn expect_half_clear(tab: BrowserTab) {
+  picture = tab.bounding_box(css(".plan"))
+  panels = tab.bounding_boxes(css(".stage > :not(.plan, .no-gpu), .overview"))
+  expect panels.sum(panel => shared_area(panel, picture)) <= area(picture) / 2.0
+}
+
+// Every control and figure is inside its part of the page, holds its words, and is clear of the
+// others.
+fn expect_all_whole(tab: BrowserTab) {
+  parts = ":is(button, label, h1, h2, p:not(.no-gpu))"
+  expect not tab.overflows_horizontally(css("main {parts}"))
+  boxes = tab.bounding_boxes(css("main {parts}"))
+  for k, box in boxes {
+    expect boxes[..k].filter(other => shared_area(box, other) > 1.0).map(other => (box, other))
+      == []
+  }
+
+  for frame in ["main", ".stage", ".dock"] {
+    room = tab.bounding_box(css(frame))
+    expect tab.bounding_boxes(css("{frame} {parts}"))
+        .filter(box => shared_area(box, room) < area(box) - 1.0)
+      == []
+  }
+}
+
+test "on a small phone after a flood, half the picture is clear, and each control can be tapped" {
+  set_time_limit(10m)
+  (width, height, least_height) = each(phones)
+  tab = open_undrawn(has_touch: true)
+  tab.resize(width, height)
+  hurry_until(tab, "Flood 2 in")
+  wait(13s)
+  tab.tap(role(:tab, "Heron Bend"))
+  expect tab.texts(css(".state")) == ["Closed: a gap is too long to span"]
+  expect forecast(tab) == "Flood 2 in 45 s, to 3.6 m" and yard(tab) == "96 boulders"
+  for _ in 0..2 {
+    expect_half_clear(tab)
+    expect_all_whole(tab)
+    picture = tab.bounding_box(css(".plan"))
+    expect picture.width == F64(width) and picture.height >= least_height
+    unfold(tab)
+  }
+
+  for choice in ["Rock", "Lift", "Pier", "Latest flood", "All floods"] {
+    tab.tap(choice)
+    expect tab.attribute(choice, "aria-pressed") == "true"
+  }
+
+  for (opener, closer) in [("Inspect flood 1", "Close"), ("Try this flood again", "Cancel")] {
+    for button in [opener, closer] {
+      tab.tap(button)
+      wait(1s)
+    }
+  }
+
+  for switch in ["Deepest digging", "Masons build for you"] {
+    tab.tap(switch)
+    wait(200ms)
+    expect not tab.is_checked(switch)
+  }
+
+  tab.tap("Space piers evenly")
+  wait(200ms)
+  expect tab.texts(css(".state")) == ["Open, on 2 piers"]
+}
+
+test "on a small phone at a flood's crest, its height and the boulders can be read whole" {
+  set_time_limit(10m)
+  tab = open_undrawn(has_touch: true)
+  hurry_until(tab, "Flood 1 is at its crest: 3.2 m")
+  wait(13s)
+  tab.tap(css(".spare:first-of-type"))
+  wait(200ms)
+  for (width, height, least_height) in phones {
+    tab.resize(width, height)
+    expect forecast(tab) == "Flood 1 is at its crest: 3.2 m"
+    expect yard(tab) == "60 boulders, 12 on the way"
+    expect tab.bounding_box(css(".plan")).height >= least_height
+    expect_half_clear(tab)
+    expect_all_whole(tab)
+  }
+}
