@@ -1,6 +1,8 @@
 import test_tabs { BoundingBox, BrowserTab, css, role, wait }
+import ./findings { click_in_cut }
 import ./game { hurry_until, yard }
-import ./keeper { forecast, open_undrawn }
+import ./keeper { forecast, open_undrawn, reload }
+import ../world { tried_twice, well_stocked }
 
 with test_tabs
 
@@ -101,5 +103,53 @@ test "on a small phone at a flood's crest, its height and the boulders can be re
     expect tab.bounding_box(css(".plan")).height >= least_height
     expect_half_clear(tab)
     expect_all_whole(tab)
+  }
+}
+
+const other_windows: List<(Int, Int, F64)> = [
+  (320, 454, 262.0), (360, 520, 340.0), (360, 560, 204.0), (360, 640, 284.0), (412, 780, 420.0),
+  (540, 600, 225.0), (600, 900, 524.0), (568, 320, 140.0), (640, 360, 180.0), (750, 342, 162.0),
+  (802, 293, 113.0), (932, 380, 193.0), (1100, 450, 263.0), (834, 600, 309.0), (834, 1100, 809.0),
+  (1000, 660, 369.0), (1366, 657, 343.0),
+]
+
+type Scene = new_game | waiting | well_stocked
+
+fn open_scene(scene: Scene, has_touch: Bool) -> BrowserTab {
+  tab = open_undrawn(has_touch: has_touch)
+  if scene == :new_game {
+    tab.click("Pause")
+    return tab
+  }
+
+  tab.store_file("game", if scene == :waiting { tried_twice() } else { well_stocked() })
+  reload(tab)
+  tab.click("Dismiss")
+  if scene == :waiting {
+    for button in ["Rock", "Change", "Try this flood again", "Go back"] { tab.click(button) }
+  } else {
+    // This leaves the longest of the bridges' states under the longest of their names.
+    tab.click(role(:tab, "Shingle Reach"))
+    click_in_cut(tab, :shingle, 8.0)
+    expect tab.texts(css(".state")) == ["Closed: a gap is too long to span"]
+  }
+
+  wait(200ms)
+  tab
+}
+
+test "in any window, half the picture is clear, and no control or figure is cut off or covered" {
+  set_time_limit(15m)
+  tab = open_scene(each(Scene.all), each(true, false))
+  for (width, height, least_height) in phones + other_windows {
+    tab.resize(width, height)
+    expect_half_clear(tab)
+    expect_all_whole(tab)
+    expect tab.bounding_box(css(".plan")).height >= least_height
+    if tab.is_visible(css(".fold")) {
+      unfold(tab)
+      expect_all_whole(tab)
+      tab.click("More controls")
+    }
   }
 }
