@@ -17,6 +17,7 @@ stet test     # runs the tests, some of which need Chromium
 ## The controls
 - **A double click or tap does what a single one does,** on anything that closes a dialog or a notice, or opens a dialog. The second press is dropped if it comes within 0.7 s, and within 10 pixels for a mouse or 40 for a finger.
 - **Zooming in keeps the chosen bridge** in the picture and in the cut, by the buttons, or with the wheel or a pinch over it. Over open water, those two keep it for as long as it's in the picture. A drag chooses the bridge nearest the picture's middle, and at either end of the valley, the bridge at that end.
+- **On a phone, at least half the picture is clear,** upright or on its side. The layer's switch, scale and views fold away behind the button at the picture's top left. If the phone is upright and 544 pixels high or less, so do "Space piers evenly" and the masons' switch, and the map lies over the picture.
 - **Labels never overlap.** Where a bridge's piers are close, its labels keep just their figures. If they're closer still, every other one goes above its pier, and each points at its own.
 
 ## Rock in a flood
@@ -112,7 +113,8 @@ Tests also show that:
 - a flood that's tried again is the same flood however it's begun, and rock changes its row, its inspection and "Change" as it should, with or without reloads;
 - each line of the inspection agrees with its pier's gauge, read at every step, and a pier that was set since has no result on its label;
 - the layer's two new views are drawn in their legends' colors, and "Change" begins at 20 cm either way;
-- at several phone sizes, but with no touch screen, the controls fit, no notice covers the layer's switch, a flood's notices don't cover its inspection, and the keys reach every line of the inspection (a touch screen makes the controls larger, and REVIEWS.md lists where they then don't fit);
+- in 22 windows, from 320 × 454 and 568 × 320 up, with and without a touch screen, half the picture is clear, and no control or figure of the main page is cut off or covered by another;
+- at several phone sizes, but with no touch screen, no notice covers the layer's switch, a flood's notices don't cover its inspection, and the keys reach every line of the inspection (with one, REVIEWS.md lists where a dialog opens scrolled past its title);
 - a game that's reloaded after a flood, and again during the next, ends the same in every cell as one that isn't;
 - a damaged save, a full disk, two tabs and "Start over" do what Saving says;
 - the tools, the map, the pace buttons and the main keys work, and the ledger's columns add up.
@@ -129,4 +131,4 @@ It's all in site/src.
 - draw/ has the shaders. There are no images or meshes.
 - ui/ has the page's views and its loop.
 
-The page uses Stet's look, icons, tabs, dialogs, toasts, tooltips, shortcuts, data tables and gestures. Its arrow keys don't go through gestures.key, since they move the aim by cells and not the picture. It leaves gestures.Taps, since that judges a tap on one element once it's over, and a second press has to be stopped as it begins, wherever it falls. It leaves extra/zoomable, since that zooms a finished picture and this one is drawn afresh at each scale, and its buttons, since one is always called "Show all", which the widest view here can't do. It leaves extra/panes, since the panel's height is set by the cut and there's nothing to resize. The toasts widget can withdraw only a notice that has a button, so a flood's notices have blank ones, which the style sheet hides. The page keeps its save as a file, and not in a `storage.slot`, since that would write megabytes of JSON while the page waits.
+The page uses Stet's look, icons, tabs, dialogs, toasts, tooltips, shortcuts, data tables and gestures. Its arrow keys don't go through gestures.key, since they move the aim by cells and not the picture. It leaves gestures.Taps, since that judges a tap on one element once it's over, and a second press has to be stopped as it begins, wherever it falls. It leaves extra/zoomable, since that zooms a finished picture and this one is drawn afresh at each scale, and its buttons, since one is always called "Show all", which the widest view here can't do. It leaves the menus' Popover for a phone's folded controls, since a tap on the river to close that would also use the tool. It leaves extra/panes, since the panel's height is set by the cut and there's nothing to resize. The toasts widget can withdraw only a notice that has a button, so a flood's notices have blank ones, which the style sheet hides. The page keeps its save as a file, and not in a `storage.slot`, since that would write megabytes of JSON while the page waits.

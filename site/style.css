@@ -43,7 +43,7 @@ h1 em { color: var(--close); font-weight: 400; white-space: nowrap; }
 .forecast { margin-top: 0.2rem; color: var(--faded); font-variant-numeric: tabular-nums; white-space: nowrap; }
 .forecast.flooding { color: var(--close); font-weight: 700; }
 .controls { display: flex; gap: 0.35rem; justify-content: end; }
-main button[aria-pressed=true] { color: var(--ink); background: var(--close); }
+main button[aria-pressed=true], .unfolded .fold { color: var(--ink); background: var(--close); }
 
 .overview { position: relative; aspect-ratio: 464 / 56; min-height: 2.75rem; width: 100%; }
 .overview canvas { border-radius: 6px; }
@@ -63,6 +63,7 @@ main button[aria-pressed=true] { color: var(--ink); background: var(--close); }
   flex: 1;
   justify-content: center;
   height: auto;
+  min-height: 0;
   margin: 0;
   padding: 0;
   border: 0;
@@ -89,18 +90,32 @@ main button[aria-pressed=true] { color: var(--ink); background: var(--close); }
 
 /* The main picture */
 
-.stage { position: relative; overflow: hidden; }
+/* The controls over the picture each have a cell of this grid, so that none can cover another. */
+.stage {
+  position: relative;
+  display: grid;
+  grid-template:
+    "legend    legend" minmax(0, 1fr)
+    "keys      keys"
+    "aftermath aftermath"
+    "toolbar   zoom" / minmax(0, 1fr) auto;
+  gap: 0.5rem;
+  place-items: end start;
+  padding: 0.6rem;
+  overflow: hidden;
+}
+
+.legend, .keys, .aftermath, .toolbar, .zoom, .fold { position: relative; }
+.fold { display: none; grid-area: fold; align-self: start; }
 .plan { touch-action: none; cursor: crosshair; }
 .plan:focus-visible { outline-offset: -2px; }
 .no-gpu { position: absolute; inset: 0; display: grid; place-items: center; font-size: 1.25rem; }
 
 .toolbar {
-  position: absolute;
-  inset: auto auto 0.6rem 0.6rem;
+  grid-area: toolbar;
   display: flex;
   gap: 0.75rem;
   align-items: center;
-  max-width: calc(100% - 8.5rem);
   padding: 0.3rem 0.8rem 0.3rem 0.3rem;
   border-radius: 10px;
   background: var(--glass);
@@ -110,11 +125,10 @@ main button[aria-pressed=true] { color: var(--ink); background: var(--close); }
 .yard span { display: block; color: var(--close); font-size: 0.85rem; }
 .hint { color: var(--faded); font-size: 0.85rem; line-height: 1.2; }
 
-.zoom { position: absolute; inset: auto 0.6rem 0.6rem auto; display: flex; gap: 0.3rem; }
+.zoom { grid-area: zoom; display: flex; gap: 0.3rem; }
 
 .aftermath {
-  position: absolute;
-  inset: auto auto 3.9rem 0.6rem;
+  grid-area: aftermath;
   display: flex;
   flex-wrap: wrap;
   gap: 0.3rem;
@@ -126,8 +140,8 @@ main button[aria-pressed=true] { color: var(--ink); background: var(--close); }
 .aftermath p { flex-basis: 100%; padding-inline: 0.3rem; contain: inline-size; color: var(--close); font-weight: 700; }
 
 .legend {
-  position: absolute;
-  inset: 0.6rem auto auto 0.6rem;
+  grid-area: legend;
+  align-self: start;
   display: grid;
   grid-auto-flow: column;
   gap: 0.3rem 0.9rem;
@@ -149,9 +163,7 @@ main button[aria-pressed=true] { color: var(--ink); background: var(--close); }
 }
 
 .keys {
-  position: absolute;
-  inset: auto 0.6rem 3.9rem;
-  width: fit-content;
+  grid-area: keys;
   padding: 0.3rem 0.7rem;
   border-radius: 10px;
   background: var(--glass);
@@ -160,8 +172,6 @@ main button[aria-pressed=true] { color: var(--ink); background: var(--close); }
 }
 
 .plan:not(:focus-visible) + .keys { display: none; }
-.keys:has(~ .aftermath) { bottom: 6.9rem; }
-.keys:has(~ .aftermath p) { bottom: 8.5rem; }
 
 .legend p { display: flex; gap: 0.35rem; align-items: center; color: var(--faded); font-size: 0.8rem; line-height: 1; white-space: nowrap; }
 .legend label { white-space: nowrap; }
@@ -281,12 +291,12 @@ dialog.findings { width: 23rem; padding-inline: 0.7rem; }
 @media (max-width: 52rem) {
   .masthead { grid-template-columns: minmax(0, 1fr) auto; column-gap: 0.25rem; padding: 0.5rem; }
   h1 { font-size: 0.95rem; }
-  .forecast { font-size: 0.78rem; }
+  .forecast { font-size: 0.78rem; white-space: normal; }
   .overview { grid-area: 2 / 1 / 3 / 3; max-height: 4rem; }
   .controls { gap: 0.15rem; }
   .controls button { width: 2.3rem; min-width: 0; padding: 0; }
   .controls span { position: absolute; opacity: 0; pointer-events: none; }
-  .toolbar { gap: 0.5rem; max-width: none; }
+  .toolbar { gap: 0.5rem; }
   .hint, .aftermath p, .about .advice, .spare span, .zoom { display: none; }
   .dock { grid-template: auto 9.5rem / minmax(0, 1fr); gap: 0.5rem; height: auto; padding: 0.5rem; }
   .about { flex-flow: row wrap; column-gap: 0.75rem; align-items: baseline; }
@@ -297,20 +307,99 @@ dialog.findings { width: 23rem; padding-inline: 0.7rem; }
   :root:has(:modal) .toasts { --toasts-inset: 0 1rem auto auto; }
 }
 
-@media (max-height: 34rem) {
+/* A short window has one row of controls at the top of the picture, and one at the bottom. */
+
+@media (max-height: 34rem) and (min-width: 35rem) {
   .overview { grid-area: auto; max-height: 2.75rem; }
   .masthead { grid-template-columns: auto minmax(0, 1fr) auto; padding-block: 0.25rem; }
-  .dock { grid-template: minmax(0, 1fr) / 13rem minmax(0, 1fr); height: 8rem; padding-block: 0.4rem; }
-  .about .advice, .goal, .aftermath :is(p, svg) { display: none; }
-  .aftermath { inset: auto 0.6rem 0.6rem auto; }
+
+  .stage {
+    grid-template:
+      "legend  legend    legend" minmax(0, 1fr)
+      "keys    keys      keys"
+      "toolbar aftermath zoom" / auto 1fr auto;
+  }
+
+  .aftermath { justify-self: end; }
   .legend .segmented { grid-area: auto; }
+  .dock { grid-template: minmax(0, 1fr) / 13rem minmax(0, 1fr); height: 8rem; padding-block: 0.4rem; }
+  .about { flex-flow: column; gap: 0; }
+  .about h2 { font-size: 1rem; }
+  .state { font-size: 0.75rem; }
+  .about .advice, .goal, .hint, .aftermath :is(p, svg) { display: none; }
   .toasts { --toasts-inset: 7rem 1rem auto auto; }
 }
 
-/* A window that's short but wide still has its zoom buttons in that corner. */
-@media (max-height: 34rem) and (min-width: 52.01rem) {
-  .aftermath { right: 7.6rem; }
-  .hint { display: none; }
+/* A phone has tighter controls, and folds the layer's away behind a button. */
+
+@media (max-width: 34.99rem), (max-width: 52rem) and (max-height: 46rem), (max-width: 60rem) and (max-height: 34rem) {
+  .masthead { row-gap: 0.25rem; padding-block: 0.25rem; }
+  .stage { gap: 0.25rem; padding: 0.35rem; }
+  .stage:not(.unfolded) .legend, .aftermath svg { display: none; }
+  .fold { display: inline-flex; width: 2.25rem; height: 2.25rem; min-width: 0; min-height: 0; }
+  .toolbar { gap: 0.4rem; padding: 0 0.4rem 0 0; }
+  .toolbar button { gap: 0.25rem; padding-inline: 0.4rem; font-size: 0.875rem; }
+  .yard { min-width: 0; font-size: 0.875rem; }
+  .yard span { font-size: 0.8rem; }
+  .aftermath { gap: 0.25rem; padding: 0; background: none; }
+  .legend { gap: 0.1rem 0.5rem; padding: 0.2rem 0.35rem; }
+  :is(.aftermath, .legend, .building) :is(button, label) { font-size: 0.8rem; }
+  :is(.aftermath, .legend, .building) button { padding-inline: 0.45rem; }
+  .legend p { gap: 0.25rem; font-size: 0.75rem; }
+  .bands:is(.deeper, .less) { width: 2.25rem; }
+  .about h2 { font-size: 1rem; }
+  .state { font-size: 0.75rem; }
+  .building { column-gap: 0.5rem; }
+}
+
+/* This is a phone that's upright. Notices go between the picture's controls, or below them. */
+
+@media (max-width: 34.99rem), (max-width: 52rem) and (min-height: 34.01rem) and (max-height: 46rem) {
+  h1 { font-size: 0.8rem; }
+  .forecast { margin: 0; line-height: 1.15; }
+
+  .stage {
+    grid-template:
+      "fold    aftermath"
+      "legend  legend" minmax(0, 1fr)
+      "keys    keys"
+      "toolbar toolbar" / auto minmax(0, 1fr);
+  }
+
+  .aftermath { align-self: start; }
+  .goal { position: relative; inset: auto; grid-area: aftermath; align-self: center; font-size: 0.8rem; }
+  .dock { gap: 0.35rem; padding-block: 0.35rem; }
+  .about { gap: 0.15rem 0.5rem; }
+  .toasts { --toasts-inset: 9.25rem 1rem auto auto; }
+  main:has(.unfolded) .toasts { --toasts-inset: 14rem 1rem auto auto; }
+}
+
+@media (max-width: 22rem) {
+  h1 em, .toolbar svg { display: none; }
+}
+
+/* The shortest upright phones lay the map over the picture, and fold the masons' row away too. */
+
+@media (max-width: 34.99rem) and (max-height: 34rem) {
+  .masthead { position: relative; row-gap: 0; }
+  .overview { position: absolute; z-index: 1; inset: 100% 0 auto; grid-area: auto; height: 2.25rem; min-height: 0; aspect-ratio: auto; }
+  .stage { padding-top: 2.6rem; }
+  .dock { grid-template-rows: auto minmax(0, 1fr); gap: 0; height: 8rem; padding-block: 0.25rem; }
+  main:has(.unfolded) .dock { height: 10.5rem; }
+  main:not(:has(.unfolded)) .building { display: none; }
+}
+
+/* This is a phone on its side. */
+
+@media (min-width: 35rem) and (max-width: 60rem) and (max-height: 34rem) {
+  .stage {
+    grid-template:
+      "fold    legend  legend    legend" minmax(0, 1fr)
+      "keys    keys    keys      keys"
+      "toolbar toolbar aftermath zoom" / auto auto 1fr auto;
+  }
+
+  main:not(:has(.unfolded)) .toasts { --toasts-inset: 3.4rem 1rem auto auto; }
 }
 
 /* The inspection is often opened while its flood's notices are showing. So on a phone it leaves

@@ -9,6 +9,7 @@ import ./model/river { push_sand, with_bridges }
 import ./saves { sample }
 import ./ui/game { press_label }
 import ./ui/keeper { open_undrawn, reload }
+import ./ui/stage { unfold }
 import ./ui/toolbar { play_for }
 import ./world { tried_twice, well_stocked }
 
@@ -684,6 +685,7 @@ test "the page fits a phone" {
   set_time_limit(8m)
   tab = open_river()
   tab.resize(380, 740)
+  unfold(tab)
   for part in [".controls", ".toolbar", ".legend", ".cut"] {
     box = tab.bounding_box(css(part))
     expect box.x + box.width <= 380.0 and box.y + box.height <= 740.0
@@ -703,6 +705,7 @@ test "on a phone the new controls fit, and no notice covers the layer's switch o
   tab.resize(width, height)
   tab.store_file("game", tried_twice())
   reload(tab)
+  unfold(tab)
   tab.click("Change")
   tab.click("Try this flood again")
   tab.click("Go back")

@@ -63,7 +63,9 @@ test "the wheel over the chosen bridge keeps it, in a picture of any shape" (wid
   var camera = Camera()
   camera.glide_to(place_of(site))
   camera.step(10, 0.3 + F32(width) / 30)
-  for _ in 0..5 { expect notch_over(edit camera, site, site) == site and is_abreast(camera, site) }
+  for _ in 0..5 {
+    expect notch_over(edit camera, site, site) == site and is_abreast(camera, site)
+  }
 }
 
 test "at 1366 by 657, the wheel chooses Miller's Ford or Heron Bend, whichever it's over" {

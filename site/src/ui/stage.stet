@@ -12,8 +12,9 @@ import ../inspection { LayerView }
 
 pub view Stage() {
   var pointers = gestures.Pointers.new()
+  var is_unfolded = false
 
-  <section class="stage">
+  <section class="stage" class.unfolded={@is_unfolded}>
     <canvas
       class="plan"
       role="application"
@@ -42,6 +43,16 @@ pub view Stage() {
     if game.has_gpu == false { <p class="no-gpu">"This page needs WebGPU."</p> }
     <Aftermath/>
     <Toolbar/>
+
+    // The style sheet shows this only on a small screen, and says what it folds away.
+    <button
+      class="icon fold"
+      aria-label="More controls"
+      aria-expanded={@is_unfolded}
+      on.click={@is_unfolded = not @is_unfolded}
+    >
+      <Icon name={icons.sliders_horizontal}/>
+    </button>
     <ScourLegend/>
     if game.latest.weather.floods_past == 0
         and not game.latest.weather.is_flooding()
