@@ -1,12 +1,12 @@
 # Seven Bridges in Flood
 A sandy river runs past seven crossings, drawn in the browser by WebGPU. Every minute and a half a flood comes down it, digs around the bridges' piers, and fills the holes again as it falls. The first seven rise from 3.2 m to 4.8 m, though the third and the fifth are each lower than the one before. Then they go on in any size from 3.5 m to 5 m. Try to keep all seven bridges up.
 
-- **Set piers** by clicking the river, close enough together to carry the deck. Until you set or remove one, the county's masons set them evenly, so you can also just watch. If you hire them again, they use those of their even places that have room, and then close each gap that's too long with the fewest piers. A footing is sunk below the bed as it is that day.
+- **Set piers** by clicking the river, close enough together to carry the deck. Until you set or remove one, or space them evenly, the county's masons set them evenly, so you can also just watch. If you hire them again, they use those of their even places that have room, and then close each gap that's too long with the fewest piers. A footing is sunk below the bed as it is that day.
 - **Tip rock** at a pier's upstream nose, or press its label in the cut across the river. That pushes the digging out beside the pier and behind it. You get 72 boulders, and 24 more after each flood. In a flood, ordering rock is the only work that can be done, and it takes five seconds to come. At low water it's tipped at once, and you can lift it out again. Both tools reach 5.2 m, which their circle shows. Rock that the sand has buried shelters nothing. Tipping more on top makes all of that cell's rock count as bare.
 - **Read the river.** The cut shows the bed dropping toward each footing. Bare rock is dark there, and lies on top of the bed. Buried rock is pale, and lies under its sand. Rock sinks from the one into the other as the sand comes, and none is left on top once it has lost half its shelter. As the mud clears, a colored layer shows the deepest that each place has ever been dug.
 - **Inspect a flood, and try it again,** to see how near each pier came to falling, and where your rock sent the digging.
 - Drag or zoom along the valley, pause it, hurry it, or bring the flood early. The ledger counts every grain, and the guide lists the keys.
-- **Without a mouse,** tab to the river. The arrows aim the tool, faster with Shift, Enter uses it, and + and − zoom. I inspects, T tries again, and V changes the layer's view.
+- **Without a mouse,** tab to the river. The arrows aim the tool, faster with Shift, Enter or the space bar uses it, and + and − zoom. I inspects, T tries again, and V changes the layer's view.
 
 ```sh
 stet run      # builds it, and serves it at http://127.0.0.1:8080
@@ -19,6 +19,10 @@ stet test     # runs the tests, some of which need Chromium
 - **Zooming in keeps the chosen bridge** in the picture and in the cut, by the buttons, or with the wheel or a pinch over it. Over open water, those two keep it for as long as it's in the picture. A drag chooses the bridge nearest the picture's middle, and at either end of the valley, the bridge at that end.
 - **On a phone, at least half the picture is clear,** upright or on its side. The layer's switch, scale and views fold away behind the button at the picture's top left. If the phone is upright and 544 pixels high or less, so do "Space piers evenly" and the masons' switch, and the map lies over the picture.
 - **Labels never overlap.** Where a bridge's piers are close, its labels keep just their figures. If they're closer still, every other one goes above its pier, and each points at its own.
+- The river runs behind the ledger, and while the GPU is lost.
+- The space bar uses the tool, as Enter does, once for each press. A held shortcut repeats.
+- The Pier tool removes a pier in the cut without asking.
+- "Space piers evenly" dismisses the masons, even if it moves no pier.
 
 ## Rock in a flood
 - A load that's ordered in a flood lands five seconds later by the river's time, which is 300 steps. So it stops coming while the river is paused or held, and comes sooner in a hurry. Until then it shelters nothing.
@@ -129,6 +133,6 @@ It's all in site/src.
 - brink.stet is the moment that a try goes back to, and inspection.stet keeps what each try did.
 - saves.stet turns a game into bytes and back, and ui/keeper.stet stores those. saved/, at the project's top, records their layout, so run `stet accept` after changing a type that's in a save.
 - draw/ has the shaders. There are no images or meshes.
-- ui/ has the page's views and its loop.
+- ui/ has the page's views and its loop, and ui/echoes.stet drops the second half of a double click.
 
 The page uses Stet's look, icons, tabs, dialogs, toasts, tooltips, shortcuts, data tables and gestures. Its arrow keys don't go through gestures.key, since they move the aim by cells and not the picture. It leaves gestures.Taps, since that judges a tap on one element once it's over, and a second press has to be stopped as it begins, wherever it falls. It leaves extra/zoomable, since that zooms a finished picture and this one is drawn afresh at each scale, and its buttons, since one is always called "Show all", which the widest view here can't do. It leaves the menus' Popover for a phone's folded controls, since a tap on the river to close that would also use the tool. It leaves extra/panes, since the panel's height is set by the cut and there's nothing to resize. The toasts widget can withdraw only a notice that has a button, so a flood's notices have blank ones, which the style sheet hides. The page keeps its save as a file, and not in a `storage.slot`, since that would write megabytes of JSON while the page waits.

@@ -1,7 +1,7 @@
 import test_tabs { BrowserTab, css, open_blank_tab, wait }
 import ./findings { click_in_cut }
 import ./game { go_back_in, hurry_until, yard }
-import ./keeper { ledger_rows, reload }
+import ./keeper { forecast, ledger_rows, open_undrawn, reload }
 import ../app { open_river }
 import ../world { tried_twice }
 
@@ -102,4 +102,30 @@ fn aim_at(tab: BrowserTab, control: Str) -> (F64, F64) {
   tab.hover(control)
   box = tab.bounding_box(control)
   (box.x + box.width / 2.0, box.y + box.height / 2.0)
+}
+
+test "the river runs behind the ledger, and while the GPU is lost" {
+  set_time_limit(8m)
+  tab = open_river()
+  if each(true, false) { tab.click("Ledger") } else { tab.lose_gpu(missing_for: 10s) }
+  wait(3s)
+  expect forecast(tab) == "Flood 1 in 27 s, to 3.2 m"
+}
+
+test "a held shortcut repeats" {
+  set_time_limit(8m)
+  tab = open_undrawn()
+  tab.key_down("d")
+  for _ in 0..2 { tab.key_repeat("d") }
+  tab.key_up("d")
+  expect tab.texts(css("h2")) == ["Willow Island"]
+}
+
+test "spacing piers evenly dismisses the masons, even if it moves no pier" {
+  set_time_limit(8m)
+  tab = open_undrawn()
+  tab.click("Space piers evenly")
+  wait(200ms)
+  expect tab.texts(css(".state")) == ["Open, on 3 piers"]
+  expect not tab.is_checked("Masons build for you")
 }
