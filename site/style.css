@@ -371,7 +371,7 @@ dialog.findings { width: 23rem; padding-inline: 0.7rem; }
   .dock { gap: 0.35rem; padding-block: 0.35rem; }
   .about { gap: 0.15rem 0.5rem; }
   .toasts { --toasts-inset: 9.25rem 1rem auto auto; }
-  main:has(.unfolded) .toasts { --toasts-inset: 14rem 1rem auto auto; }
+  .unfolded ~ .toasts { --toasts-inset: 14rem 1rem auto auto; }
 }
 
 @media (max-width: 22rem) {
@@ -385,8 +385,8 @@ dialog.findings { width: 23rem; padding-inline: 0.7rem; }
   .overview { position: absolute; z-index: 1; inset: 100% 0 auto; grid-area: auto; height: 2.25rem; min-height: 0; aspect-ratio: auto; }
   .stage { padding-top: 2.6rem; }
   .dock { grid-template-rows: auto minmax(0, 1fr); gap: 0; height: 8rem; padding-block: 0.25rem; }
-  main:has(.unfolded) .dock { height: 10.5rem; }
-  main:not(:has(.unfolded)) .building { display: none; }
+  .unfolded ~ .dock { height: 10.5rem; }
+  .stage:not(.unfolded) ~ .dock .building { display: none; }
 }
 
 /* This is a phone on its side. */
@@ -399,7 +399,8 @@ dialog.findings { width: 23rem; padding-inline: 0.7rem; }
       "toolbar toolbar aftermath zoom" / auto auto 1fr auto;
   }
 
-  main:not(:has(.unfolded)) .toasts { --toasts-inset: 3.4rem 1rem auto auto; }
+  .toasts { --toasts-inset: 3.4rem 1rem auto auto; }
+  .unfolded ~ .toasts { --toasts-inset: 7rem 1rem auto auto; }
 }
 
 /* The inspection is often opened while its flood's notices are showing. So on a phone it leaves
