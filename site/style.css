@@ -371,7 +371,7 @@ dialog.findings { width: 23rem; padding-inline: 0.7rem; }
   .dock { gap: 0.35rem; padding-block: 0.35rem; }
   .about { gap: 0.15rem 0.5rem; }
   .toasts { --toasts-inset: 9.25rem 1rem auto auto; }
-  .unfolded ~ .toasts { --toasts-inset: 14rem 1rem auto auto; }
+  .unfolded ~ * .toasts { --toasts-inset: 14rem 1rem auto auto; }
 }
 
 @media (max-width: 22rem) {
@@ -400,7 +400,7 @@ dialog.findings { width: 23rem; padding-inline: 0.7rem; }
   }
 
   .toasts { --toasts-inset: 3.4rem 1rem auto auto; }
-  .unfolded ~ .toasts { --toasts-inset: 7rem 1rem auto auto; }
+  .unfolded ~ * .toasts { --toasts-inset: 7rem 1rem auto auto; }
 }
 
 /* The inspection is often opened while its flood's notices are showing. So on a phone it leaves
