@@ -36,6 +36,18 @@ test "a double click on “Go back” only goes back, and a click a second later
   expect tab.count(css(".spare")) == 2
 }
 
+test "a click or a tap in the very same place, a second after a dialog has closed, uses the tool" {
+  set_time_limit(8m)
+  tab = open_river()
+  for button in ["Pause", "Ledger", "Start over"] { tab.click(button) }
+  ((x, y), is_finger) = (aim_at(tab, "Start a new game"), each(false, true))
+  for is_hired in [true, false] {
+    press_at(tab, x, y, is_finger)
+    wait(1s)
+    expect tab.is_checked("Masons build for you") == is_hired
+  }
+}
+
 // Presses a point of the window, whatever is there.
 fn press_at(tab: BrowserTab, x: F64, y: F64, is_finger: Bool) {
   top = [css("dialog.confirm[open]"), css("dialog[open]")].first_where(part => tab.count(part) > 0)

@@ -3,14 +3,14 @@
 // Stet's own guard against that looks after controls, and lets a canvas hear the press.
 import browser
 
-// This is in milliseconds from the end of one press to the start of the next.
-const longest_wait = 700.0
+// This is from the end of one press to the start of the next.
+const longest_wait = 700ms
 
 // These are how many pixels the second press may be from the first.
 const mouse_slack = 10.0
 const finger_slack = 40.0
 
-data Press { target: browser.Element, x: F64, y: F64, time: F64 }
+data Press { target: browser.Element, x: F64, y: F64 }
 
 var last: Press? = none
 var is_echo = false
@@ -32,12 +32,20 @@ fn begin(event: browser.PointerEvent) {
   if @is_echo {
     drop(event)
   } else {
-    @last = Press { target, x: event.client_x, y: event.client_y, time: event.time_stamp }
+    @last = Press { target, x: event.client_x, y: event.client_y }
   }
 }
 
 fn end(event: browser.PointerEvent) {
-  if @is_echo { drop(event) } else if edit @last is some(press) { press.time = event.time_stamp }
+  if @is_echo { drop(event) } else { wait_for_second_press() }
+}
+
+// This is a timer and not a reading of the clock, since a new game can keep the page busy for a
+// while. A browser hands over a press that came meanwhile before it runs a timer.
+action wait_for_second_press() {
+  restart if running
+
+  await sleep(longest_wait)
 }
 
 fn drop(event: Event) {
@@ -47,7 +55,7 @@ fn drop(event: Event) {
 
 fn Press.is_doubled_by(self, event: browser.PointerEvent) -> Bool {
   slack = if event.pointer_type == "mouse" { mouse_slack } else { finger_slack }
-  event.time_stamp - @time <= longest_wait
+  wait_for_second_press.running
     and (event.client_x - @x).hypot(event.client_y - @y) <= slack
 }
 
