@@ -55,8 +55,7 @@ fn drop(event: Event) {
 
 fn Press.is_doubled_by(self, event: browser.PointerEvent) -> Bool {
   slack = if event.pointer_type == "mouse" { mouse_slack } else { finger_slack }
-  wait_for_second_press.running
-    and (event.client_x - @x).hypot(event.client_y - @y) <= slack
+  wait_for_second_press.running and (event.client_x - @x).hypot(event.client_y - @y) <= slack
 }
 
 // Whether what was pressed has gone, or is now behind a dialog.
