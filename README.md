@@ -118,12 +118,21 @@ Tests also show that:
 - each line of the inspection agrees with its pier's gauge, read at every step, and a pier that was set since has no result on its label;
 - the layer's two new views are drawn in their legends' colors, and "Change" begins at 20 cm either way;
 - in 22 windows, from 320 × 454 and 568 × 320 up, with and without a touch screen, half the picture is clear, and no control or figure of the main page is cut off or covered by another;
-- at several phone sizes, but with no touch screen, no notice covers the layer's switch, a flood's notices don't cover its inspection, and the keys reach every line of the inspection (with one, REVIEWS.md lists where a dialog opens scrolled past its title);
+- at several phone sizes, but with no touch screen, no notice covers the layer's switch, a flood's notices don't cover its inspection, and the keys reach every line of the inspection;
 - a game that's reloaded after a flood, and again during the next, ends the same in every cell as one that isn't;
 - a damaged save, a full disk, two tabs and "Start over" do what Saving says;
 - the tools, the map, the pace buttons and the main keys work, and the ledger's columns add up.
 
 Nothing about the picture is proved. The rain, the flecks on the water and the pebbles in the view from above have only been looked at. It has been run on a software GPU, and not on a real one. No test makes the browser refuse to read or clear a save, each of which gives a notice. A save is 2.6 MB, since it holds the river twice. Turning one into bytes was timed by hand at 2 to 10 ms.
+
+## Known flaws
+- In a small window, the ledger and the inspection can open scrolled past their titles.
+- "Start over" while paused leaves the old flood's foam.
+- After the keys have moved the camera, the chosen crossing's tab doesn't bring it back.
+- If the camera glides under a still mouse, the tool's circle stays on the old place.
+- In a very low cut, a label can hide buried rock.
+- A touch window over 960 pixels wide and about 300 high isn't half clear.
+- On some exact half centimeters, a flood's notice gives 1 cm less than its inspection.
 
 ## The code
 It's all in site/src.
