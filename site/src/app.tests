@@ -1,40 +1,19 @@
-import test_tabs {
-  BoundingBox, BrowserTab, TestColor, becomes_true, css, open_blank_tab, role, wait,
-}
+import test_tabs { BoundingBox, BrowserTab, TestColor, becomes_true, css, role, wait }
 import ./draw/scour { legend_colors }
 import ./inspection { having_seen }
 import ./model/crossing { Crossing }
 import ./model/grid
 import ./model/river { push_sand, with_bridges }
 import ./saves { sample }
-import ./ui/game { press_label }
-import ./ui/keeper { open_undrawn, reload }
-import ./ui/stage { unfold }
-import ./ui/toolbar { play_for }
+import ./testing/opening { open_river, open_save, open_undrawn, reload }
+import ./testing/pixels { draw }
+import ./testing/playing { play_for, press_label, unfold }
 import ./world { tried_twice, well_stocked }
 
 with test_tabs
 
 const plan = ".plan"
 const cut = ".cut canvas"
-
-// Drawing is slow without a real GPU, so it's off except when a test looks at the picture.
-pub fn open_river() -> BrowserTab {
-  tab = open_blank_tab()
-  tab.add_gpu()
-  tab.resize(1000, 660, pixel_ratio: 0.75)
-  tab.set_frame_rate(10)
-  tab.set_gpu_drawing(false)
-  tab.visit("/")
-  wait(200ms)
-  tab
-}
-
-pub fn draw(tab: BrowserTab) {
-  tab.set_gpu_drawing(true)
-  wait(200ms)
-  tab.set_gpu_drawing(false)
-}
 
 // The pixel that shows a place in the valley, while the camera is where it began: 48 cells high,
 // with row 5 at its top and the upstream edge at its left.
@@ -385,9 +364,7 @@ test "a timber deck falls as brown planks, and stone arches as pale blocks" {
   row = save.river.bridge(site).piers[1].row
   push_sand(edit save.river, grid.cell_at(site.column - 3, row), :upstream, 2600)
   tab = open_river()
-  tab.store_file("game", saves.write(save))
-  tab.reload()
-  wait(200ms)
+  open_save(tab, saves.write(save))
   draw(tab)
   (planks, blocks) = pieces_below(tab, site.column, row)
   expect planks == 0
@@ -488,8 +465,7 @@ test "after a flood the bed looks innocent, but the layer shows how deep it was 
   expect tab.texts(css(".floods tbody td")) == ["1", "3.2 m", "1", "0", "1"]
 
   // The layer outlasts a reload.
-  tab.reload()
-  wait(200ms)
+  reload(tab)
   draw(tab)
   kept = color_of(tab, 45.0, 37.5)
   expect [kept.r - dug.r, kept.g - dug.g, kept.b - dug.b].all(change => change.abs() < 20)
@@ -517,9 +493,7 @@ test "ground that has been dug is drawn in the color that the legend gives for i
   }
 
   tab = open_river()
-  tab.store_file("game", saves.write(save))
-  tab.reload()
-  wait(200ms)
+  open_save(tab, saves.write(save))
   draw(tab)
   expect tab.texts(css(".legend p")) == ["0.5 3 m"]
   shown = patches.map(((x, _)) => color_of(tab, F64(x), 30.0))
@@ -549,9 +523,7 @@ test "the latest flood and the change are each drawn in the colors of their lege
   var save = sample()
   save.inspector = having_seen(save.river, digs)
   tab = open_river()
-  tab.store_file("game", saves.write(save))
-  tab.reload()
-  wait(200ms)
+  open_save(tab, saves.write(save))
 
   // This river has never been dug, so "All floods" leaves it bare.
   draw(tab)
@@ -703,8 +675,7 @@ test "on a phone the new controls fit, and no notice covers the layer's switch o
   (width, height) = each((380, 740), (360, 640), (600, 900), (640, 360), (900, 410))
   tab = open_undrawn()
   tab.resize(width, height)
-  tab.store_file("game", tried_twice())
-  reload(tab)
+  open_save(tab, tried_twice())
   unfold(tab)
   tab.click("Change")
   tab.click("Try this flood again")
@@ -730,8 +701,7 @@ test "on a phone the new controls fit, and no notice covers the layer's switch o
 test "the toolbar fits with hundreds of boulders on the way" {
   set_time_limit(8m)
   tab = open_undrawn()
-  tab.store_file("game", well_stocked())
-  reload(tab)
+  open_save(tab, well_stocked())
   tab.click("Rock")
   for (width, height) in [(380, 740), (360, 640), (640, 360), (900, 410), (840, 700), (1280, 720)] {
     tab.resize(width, height)

@@ -1,8 +1,7 @@
-import test_tabs { BrowserTab, css, open_blank_tab, wait }
-import ./findings { click_in_cut }
-import ./game { go_back_in, hurry_until, yard }
-import ./keeper { forecast, ledger_rows, open_undrawn, reload }
-import ../app { open_river }
+import test_tabs { BrowserTab, css, wait }
+import ../testing/opening { open_river, open_save, open_undrawn }
+import ../testing/playing { click_in_cut, go_back_in, hurry_until }
+import ../testing/reading { forecast, ledger_rows, yard }
 import ../world { tried_twice }
 
 with test_tabs
@@ -83,15 +82,10 @@ const ways: List<List<Text>> = [
 test "two quick presses do just what one does, on all that closes or opens a dialog or a notice" {
   set_time_limit(20m)
   (width, height, is_finger) = each((1000, 660, false), (390, 664, true))
-  tab = open_blank_tab()
-  if is_finger { tab.add_touch_screen() }
-  tab.add_gpu()
+  tab = open_river(has_touch: is_finger)
   tab.resize(width, height, pixel_ratio: 0.5)
   tab.set_frame_rate(5)
-  tab.set_gpu_drawing(false)
-  tab.visit("/")
-  tab.store_file("game", tried_twice())
-  reload(tab)
+  open_save(tab, tried_twice())
   for way in ways {
     while tab.count(css("dialog[open]")) > 0 { tab.press("escape") }
     for button in way[..way.size - 1] { tab.click(button) }

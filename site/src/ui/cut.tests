@@ -1,12 +1,11 @@
 import test_tabs { BrowserTab, TestColor, css, role, wait }
-import ./findings { click_in_cut }
-import ./game { hurry_until, press_label, yard }
-import ./keeper { open_undrawn, reload, saved_in }
-import ./toolbar { open_at }
-import ../app { draw, open_river }
 import ../model/crossing { Crossing }
 import ../model/grid
 import ../saves
+import ../testing/opening { open_river, open_save, open_undrawn, saved_game }
+import ../testing/pixels { draw }
+import ../testing/playing { click_in_cut, hurry_until, open_in_flood, press_label }
+import ../testing/reading { yard }
 import ../world { unevenly_built }
 
 with test_tabs
@@ -51,7 +50,7 @@ fn strata_at(tab: BrowserTab, row: F64) -> List<Text> {
 
 test "the cut shows fresh rock on top of the bed, and buried rock under the sand" {
   set_time_limit(15m)
-  undrawn = open_at(10s)
+  undrawn = open_in_flood(10s)
   press_label(undrawn, :crooked, 2)
   hurry_until(undrawn, "Flood 2 in")
 
@@ -97,7 +96,7 @@ test "with a pier every 8 m, no two labels overlap, and the second tips rock at 
   // The flood's save shows where the rock went. The pier at 16 m is between rows 16 and 17.
   tab.click("Bring the flood")
   wait(200ms)
-  bed = (saves.read(saved_in(tab)) else panic("the save should be readable")).river.bed
+  bed = saved_game(tab).river.bed
   expect grid.cells_within(236, 15, 3, 4).sum(cell => bed.count(:rock, cell)) == 12
 
   hurry_until(tab, "Flood 2 in")
@@ -110,8 +109,7 @@ test "in any window, each label is whole, in line with its pier, and clear of th
   saved = unevenly_built(each(4, 5, 7))
   river = (saves.read(saved) else panic("the save should be readable")).river
   tab = open_undrawn(has_touch: each(false, true))
-  tab.store_file("game", saved)
-  reload(tab)
+  open_save(tab, saved)
   tab.click("Dismiss")
   for site in Crossing.all {
     tab.click(role(:tab, site.title))

@@ -1,33 +1,10 @@
-import test_tabs { BrowserTab, css, role, wait }
-import ./keeper { forecast, open_undrawn, reload, wait_for_forecast }
-import ../model/crossing { Crossing }
+import test_tabs { css, wait }
+import ../testing/opening { open_save, open_undrawn, reload }
+import ../testing/playing { click_in_cut, wait_for_forecast }
+import ../testing/reading { forecast, inspection_lines, results_at }
 import ../world { tried_twice }
 
 with test_tabs
-
-pub fn inspection_lines(tab: BrowserTab) -> List<Text> {
-  tab.press("i")
-  wait(200ms)
-  lines = tab.texts(css(".piers tbody tr"))
-  tab.click("Close")
-  lines
-}
-
-// The results on a bridge's labels, from north to south.
-pub fn results_at(tab: BrowserTab, site: Crossing) -> List<Text> {
-  tab.click(role(:tab, site.title))
-  tab.texts(css(".spare .result"))
-}
-
-// Clicks the cut with the tool in hand, so many meters from the north abutment.
-pub fn click_in_cut(tab: BrowserTab, site: Crossing, meters: F64) {
-  rows = F64(site.south - site.north + 6)
-  width = tab.bounding_box(css(".cut canvas")).width
-  tab.point_at(css(".cut canvas"), (meters / 2.0 + 3.0) / rows * width, 50.0)
-  tab.pointer_down()
-  tab.pointer_up()
-  wait(200ms)
-}
 
 test "the first flood can be inspected once it has passed, and each pier's label has its result" {
   set_time_limit(10m)
@@ -74,8 +51,7 @@ test "the keys reach every line of the longest inspection, in a small window" {
   set_time_limit(8m)
   tab = open_undrawn()
   tab.resize(640, 360)
-  tab.store_file("game", tried_twice())
-  reload(tab)
+  open_save(tab, tried_twice())
   tab.press("i")
   var reached = Set<Text>()
   for _ in 0..60 {

@@ -1,38 +1,14 @@
 import test_tabs { BrowserTab, css, role, wait }
-import ./findings { inspection_lines, results_at }
-import ./keeper {
-  forecast, ledger_rows, open_undrawn, reload, saved_in, start_over, wait_for_forecast,
-}
 import ../model/crossing { Crossing }
 import ../saves { in_first_layout }
+import ../testing/opening { open_save, open_undrawn, reload, saved_game, saved_in }
+import ../testing/playing { go_back_in, hurry_until, press_label, start_over }
+import ../testing/reading { forecast, inspection_lines, ledger_rows, results_at, yard }
 
 with test_tabs
 
 const waits = "The river waits until you unpause."
 const too_late = "A flood can be tried again once it has passed, until the next begins."
-
-pub fn go_back_in(tab: BrowserTab) {
-  tab.click("Try this flood again")
-  tab.click("Go back")
-  wait(200ms)
-  expect tab.is_visible(waits) and tab.attribute("Pause", "aria-pressed") == "true"
-}
-
-// Leaves the river paused.
-pub fn hurry_until(tab: BrowserTab, start: Str) {
-  tab.click("Hurry")
-  wait_for_forecast(tab, start)
-  tab.click("Pause")
-}
-
-// `k` counts the bridge's piers from the north.
-pub fn press_label(tab: BrowserTab, site: Crossing, k: Int) {
-  tab.click(role(:tab, site.title))
-  tab.click(css(".spare:nth-of-type({k})"))
-  wait(200ms)
-}
-
-pub fn yard(tab: BrowserTab) -> Text { tab.texts(css(".yard")).join("") }
 
 fn chosen_view(tab: BrowserTab) -> Text { tab.texts(css(".legend [aria-pressed=true]")).join(" ") }
 
@@ -45,10 +21,6 @@ fn piers_at_each_crossing(tab: BrowserTab) -> List<Int> {
 
 // The bed, water, piers, masons and ledger, as they were at the last save.
 fn saved_river(tab: BrowserTab) -> List<u8> { in_first_layout(saved_in(tab)) }
-
-fn saved_game(tab: BrowserTab) -> saves.Save {
-  saves.read(saved_in(tab)) else panic("the page's save should be readable")
-}
 
 test "a flood that's tried again with no change is the same flood, however it's begun" {
   set_time_limit(15m)
@@ -179,8 +151,7 @@ test "a game that was saved before there were tries has them once another flood 
   set_time_limit(15m)
   tab = open_undrawn()
   hurry_until(tab, "Flood 2 in")
-  tab.store_file("game", saved_river(tab))
-  reload(tab)
+  open_save(tab, saved_river(tab))
   expect ledger_rows(tab, "floods") == ["1 3.2 m 4 3 1"]
   expect tab.count(css(".aftermath, .result")) == 0
   hurry_until(tab, "Flood 2 is falling")

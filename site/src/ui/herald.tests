@@ -1,8 +1,8 @@
 import test_tabs { BrowserTab, css, wait }
-import ./game { go_back_in, hurry_until }
-import ./keeper { forecast, open_undrawn, reload, start_over }
-import ./toolbar { play_for }
 import ../app { are_apart }
+import ../testing/opening { open_save, open_undrawn }
+import ../testing/playing { go_back_in, hurry_until, play_for, start_over }
+import ../testing/reading { forecast }
 import ../world { about_to_pass }
 
 with test_tabs
@@ -10,8 +10,7 @@ with test_tabs
 // Gives a paused game in which this flood has only just passed.
 fn open_after(flood: Int) -> BrowserTab {
   tab = open_undrawn()
-  tab.store_file("game", about_to_pass(flood))
-  reload(tab)
+  open_save(tab, about_to_pass(flood))
   tab.click("Dismiss")
   play_for(tab, 200ms)
   tab

@@ -1,43 +1,14 @@
-import test_tabs { BrowserTab, becomes_true, css, open_blank_tab, wait }
+import test_tabs { BrowserTab, css, wait }
 import ../saves { with_more_grains }
+import ../testing/opening { open_save, open_undrawn, reload, saved_game, saved_in }
+import ../testing/playing { start_over, wait_for_forecast }
+import ../testing/reading { forecast, ledger_rows }
 
 with test_tabs
 
 const reopened = "Your game is back at its last save, and is paused."
 const unreadable = "Your saved game couldn't be read, so this is a new one."
 const unsaved = "Your game couldn't be saved. You can play on, but a reload may lose it."
-
-// The river runs without a GPU too, and much faster.
-pub fn open_undrawn(browser: Str = "tab", has_touch: Bool = false) -> BrowserTab {
-  tab = open_blank_tab(browser: browser)
-  if has_touch { tab.add_touch_screen() }
-  tab.set_frame_rate(10)
-  tab.visit("/")
-  wait(200ms)
-  tab
-}
-
-pub fn reload(tab: BrowserTab) {
-  tab.reload()
-  wait(200ms)
-}
-
-pub fn forecast(tab: BrowserTab) -> Text { tab.texts(css(".forecast")).join("") }
-
-pub fn wait_for_forecast(tab: BrowserTab, start: Str) {
-  expect becomes_true(40s, () => forecast(tab).starts_with(start))
-}
-
-pub fn ledger_rows(tab: BrowserTab, table: Str) -> List<Text> {
-  tab.click("Ledger")
-  rows = tab.texts(css(".{table} tbody tr"))
-  tab.click("Close")
-  rows
-}
-
-pub fn start_over(tab: BrowserTab) {
-  for button in ["Ledger", "Start over", "Start a new game"] { tab.click(button) }
-}
 
 fn expect_new_game(tab: BrowserTab) {
   expect forecast(tab) == "Flood 1 in 30 s, to 3.2 m" and tab.texts(css(".yard")) == ["72 boulders"]
@@ -48,10 +19,6 @@ fn expect_reopened(tab: BrowserTab, at: Str) {
   wait(2s)
   expect forecast(tab) == at and tab.is_visible(reopened)
   expect tab.attribute("Pause", "aria-pressed") == "true"
-}
-
-pub fn saved_in(tab: BrowserTab) -> List<u8> {
-  (tab.stored_file(key) else panic("there should be a save")).body
 }
 
 fn bring_flood(tab: BrowserTab) {
@@ -107,12 +74,9 @@ test "a save that's cut short, or has a grain too many, gives a new game and a n
   set_time_limit(8m)
   tab = open_undrawn()
   bring_flood(tab)
-  saved = saved_in(tab)
-  save = saves.read(saved) else panic("the page's save should be readable")
-  overfull = with_more_grains(save, :sand, 1)
+  (saved, overfull) = (saved_in(tab), with_more_grains(saved_game(tab), :sand, 1))
   for damaged in [saved[..saved.size - 1], saved[..0], overfull[..]] {
-    tab.store_file(key, damaged)
-    reload(tab)
+    open_save(tab, damaged)
     expect_new_game(tab)
     expect tab.texts(css(".toast")).size == 1 and tab.is_visible(unreadable)
   }

@@ -1,6 +1,7 @@
 import test_tabs { BrowserTab, css, wait }
-import ./game { go_back_in, hurry_until }
-import ./keeper { ledger_rows, open_undrawn, reload, start_over, wait_for_forecast }
+import ../testing/opening { open_undrawn, reload }
+import ../testing/playing { go_back_in, hurry_until, start_over, wait_for_forecast }
+import ../testing/reading { ledger_rows }
 
 with test_tabs
 

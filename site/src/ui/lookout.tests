@@ -1,6 +1,8 @@
 import test_tabs { BrowserTab, css, role, wait }
-import ../app { draw, open_river }
 import ../model/crossing { Crossing }
+import ../testing/opening { open_river }
+import ../testing/pixels { draw }
+import ../testing/reading { in_the_cut }
 
 with test_tabs
 
@@ -13,8 +15,6 @@ fn open_sized(width: Int, height: Int) -> BrowserTab {
   wait(200ms)
   tab
 }
-
-fn in_the_cut(tab: BrowserTab) -> Text { tab.texts(css("h2")).join("") }
 
 // The map dims whatever the main picture leaves out.
 fn is_in_the_picture(tab: BrowserTab, site: Crossing) -> Bool {

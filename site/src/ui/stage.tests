@@ -1,7 +1,7 @@
 import test_tabs { BoundingBox, BrowserTab, css, role, wait }
-import ./findings { click_in_cut }
-import ./game { hurry_until, yard }
-import ./keeper { forecast, open_undrawn, reload }
+import ../testing/opening { open_save, open_undrawn }
+import ../testing/playing { click_in_cut, hurry_until, unfold }
+import ../testing/reading { forecast, yard }
 import ../world { tried_twice, well_stocked }
 
 with test_tabs
@@ -10,11 +10,6 @@ with test_tabs
 const phones: List<(Int, Int, F64)> = [
   (320, 568, 176.0), (375, 553, 197.0), (390, 664, 307.0), (667, 331, 151.0), (844, 340, 153.0),
 ]
-
-// A small screen has some of its controls folded away.
-pub fn unfold(tab: BrowserTab) {
-  if tab.is_visible(css(".fold[aria-expanded=false]")) { tab.click("More controls") }
-}
 
 fn shared_area(a: BoundingBox, b: BoundingBox) -> F64 {
   max(min(a.x + a.width, b.x + b.width) - max(a.x, b.x), 0.0)
@@ -122,8 +117,7 @@ fn open_scene(scene: Scene, has_touch: Bool) -> BrowserTab {
     return tab
   }
 
-  tab.store_file("game", if scene == :waiting { tried_twice() } else { well_stocked() })
-  reload(tab)
+  open_save(tab, if scene == :waiting { tried_twice() } else { well_stocked() })
   tab.click("Dismiss")
   if scene == :waiting {
     for button in ["Rock", "Change", "Try this flood again", "Go back"] { tab.click(button) }

@@ -1,34 +1,14 @@
 import shading { vec2 }
 import test_tabs { BrowserTab, css, wait }
-import ./findings { inspection_lines }
-import ./game { hurry_until, press_label, yard }
-import ./keeper { ledger_rows, open_undrawn, reload }
-import ../app { open_river }
 import ../model/crossing { Crossing }
 import ../saves { sample }
+import ../testing/opening { open_river, open_save, open_undrawn }
+import ../testing/playing {
+  hurry_until, open_in_flood, pause_as_the_flood_begins, play_for, press_label,
+}
+import ../testing/reading { inspection_lines, ledger_rows, yard }
 
 with test_tabs
-
-// Leaves a game alone until its first flood, and pauses it at the very step with which that began.
-fn pause_as_the_flood_begins(tab: BrowserTab) {
-  hurry_until(tab, "Flood 1 is rising")
-  wait(200ms)
-  reload(tab)
-}
-
-pub fn open_at(time: Duration) -> BrowserTab {
-  tab = open_undrawn()
-  pause_as_the_flood_begins(tab)
-  play_for(tab, time)
-  tab
-}
-
-// Lets a paused river run for so long.
-pub fn play_for(tab: BrowserTab, time: Duration) {
-  tab.click("Pause")
-  wait(time)
-  tab.click("Pause")
-}
 
 fn boulders_in_the_river(tab: BrowserTab) -> Int? {
   ledger_rows(tab, "grains")[2].cut_last(' ').1?.to_int()
@@ -46,7 +26,7 @@ test "at low water, rock is still tipped at once" {
 
 test "a load that's ordered at 10 s lands at 15 s, in time to save Crooked Mile" {
   set_time_limit(10m)
-  tab = open_at(10s)
+  tab = open_in_flood(10s)
   press_label(tab, :crooked, 2)
   expect yard(tab) == "60 boulders, 12 on the way"
   play_for(tab, 4900ms)
@@ -65,7 +45,7 @@ test "a load that's ordered at 10 s lands at 15 s, in time to save Crooked Mile"
 
 test "a load that's ordered at 12 s is too late for Heron Bend, and lands where its pier stood" {
   set_time_limit(10m)
-  tab = open_at(12s)
+  tab = open_in_flood(12s)
   press_label(tab, :bend, 2)
   play_for(tab, 3600ms)
   expect tab.count(css(".spare")) == 2
@@ -83,7 +63,7 @@ test "a load that's ordered at 12 s is too late for Heron Bend, and lands where 
 
 test "three loads that are ordered a second apart land a second apart, and save every bridge" {
   set_time_limit(10m)
-  tab = open_at(6s)
+  tab = open_in_flood(6s)
   for (site, k) in [(Crossing.bend, 2), (Crossing.narrows, 1), (Crossing.crooked, 2)] {
     play_for(tab, 1s)
     press_label(tab, site, k)
@@ -104,7 +84,7 @@ test "three loads that are ordered a second apart land a second apart, and save 
 
 test "loads come by the river's time, so they wait while it's paused, and can be hurried" {
   set_time_limit(10m)
-  tab = open_at(2s)
+  tab = open_in_flood(2s)
   for _ in 0..6 { press_label(tab, :ford, 2) }
   expect yard(tab) == "0 boulders, 72 on the way"
     and not tab.has_text(css("main"), "The yard is empty.")
@@ -127,8 +107,7 @@ test "the last load is all the boulders that are left" {
   var save = sample()
   for _ in 0..67 { save.river.drop_rock(vec2(80, 33), boulders: 1) }
   tab = open_undrawn()
-  tab.store_file("game", saves.write(save))
-  reload(tab)
+  open_save(tab, saves.write(save))
   pause_as_the_flood_begins(tab)
   play_for(tab, 2s)
   expect yard(tab) == "5 boulders"
