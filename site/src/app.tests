@@ -1,4 +1,4 @@
-import test_tabs { BoundingBox, BrowserTab, TestColor, becomes_true, css, role, wait }
+import test_tabs { BrowserTab, TestColor, becomes_true, css, role, wait }
 import ./draw/scour { legend_colors }
 import ./inspection { having_seen }
 import ./model/crossing { Crossing }
@@ -6,57 +6,15 @@ import ./model/grid
 import ./model/river { push_sand, with_bridges }
 import ./saves { sample }
 import ./testing/opening { open_river, open_save, open_undrawn, reload }
-import ./testing/pixels { draw }
+import ./testing/pixels {
+  color_in_cut, color_of, count_down, draw, is_blue, is_brown, is_green, is_pale_stone, is_sandy,
+  is_white,
+}
 import ./testing/playing { play_for, press_label, unfold }
+import ./testing/pointing { click_at, hover_at, plan, press_arrows }
 import ./world { tried_twice, well_stocked }
 
 with test_tabs
-
-const plan = ".plan"
-const cut = ".cut canvas"
-
-// The pixel that shows a place in the valley, while the camera is where it began: 48 cells high,
-// with row 5 at its top and the upstream edge at its left.
-fn pixel_of(tab: BrowserTab, x: F64, y: F64) -> (F64, F64) {
-  scale = tab.bounding_box(css(plan)).height / 48.0
-  (x * scale, (y - 5.0) * scale)
-}
-
-fn color_of(tab: BrowserTab, x: F64, y: F64) -> TestColor {
-  (across, down) = pixel_of(tab, x, y)
-  tab.color_at(css(plan), across, down)
-}
-
-// How many of the places along a line down the picture have such a color. They're 0.2 cells apart.
-fn count_down(
-  tab: BrowserTab,
-  x: F64,
-  top: F64,
-  count: Int,
-  is_wanted: fn(TestColor) -> Bool,
-) -> Int {
-  List.filled_by(count, k => color_of(tab, x, top + F64(k) * 0.2)).count(is_wanted)
-}
-
-fn is_white(color: TestColor) -> Bool { min(color.r, min(color.g, color.b)) > 185 }
-
-fn click_on(tab: BrowserTab, x: F64, y: F64) {
-  (across, down) = pixel_of(tab, x, y)
-  tab.point_at(css(plan), across, down)
-  tab.pointer_down()
-  tab.pointer_up()
-  wait(200ms)
-}
-
-fn is_pale_stone(color: TestColor) -> Bool { color.r > 150 and (color.r - color.b).abs() < 35 }
-
-fn is_blue(color: TestColor) -> Bool { color.b > color.r + 25 and color.g > color.r + 25 }
-
-fn is_green(color: TestColor) -> Bool { color.g > color.b + 30 and color.g > color.r + 10 }
-
-fn is_brown(color: TestColor) -> Bool { color.r > color.g > color.b + 15 }
-
-fn is_sandy(color: TestColor) -> Bool { color.r > color.g > color.b and color.r > 190 }
 
 test "a blue river runs between green banks, past a bar of sand" {
   set_time_limit(8m)
@@ -98,18 +56,18 @@ test "piers are set and removed by clicking, and a deck appears once they're clo
   expect is_pale_stone(color_of(tab, 46.2, 28.7))
 
   expect tab.is_checked("Masons build for you")
-  click_on(tab, 48.0, 29.0)
+  click_at(tab, :valley(48.0, 29.0))
   tab.point_at(css("h1"), 1.0, 1.0)
   draw(tab)
   expect not tab.is_checked("Masons build for you")
   expect tab.texts(css(".state")) == ["Closed: a gap is too long to span"]
   expect is_blue(color_of(tab, 48.0, 25.6)) and is_blue(color_of(tab, 45.9, 29.0))
 
-  click_on(tab, 112.0, 17.0)
+  click_at(tab, :valley(112.0, 17.0))
   expect tab.texts(css("h2")) == ["Heron Bend"] and tab.count(css(".marker.open")) == 0
-  click_on(tab, 105.0, 26.0)
+  click_at(tab, :valley(105.0, 26.0))
   expect tab.texts(css(".state")) == ["Open, on 2 piers"] and tab.count(css(".marker.open")) == 1
-  click_on(tab, 100.0, 17.0)
+  click_at(tab, :valley(100.0, 17.0))
   expect tab.is_visible("There's no room for a pier there.")
 
   tab.click(role(:tab, "Long Sands"))
@@ -127,17 +85,17 @@ test "rock comes out of the yard and lies where it's tipped, until it's lifted" 
   expect tab.texts(css(".yard")) == ["72 boulders"]
 
   tab.click("Rock")
-  click_on(tab, 70.5, 30.5)
+  click_at(tab, :valley(70.5, 30.5))
   tab.point_at(css("h1"), 1.0, 1.0)
   draw(tab)
   expect tab.texts(css(".yard")) == ["60 boulders"] and color_of(tab, 70.5, 30.5).g < bare.g - 20
 
-  for _ in 0..6 { click_on(tab, 30.0, 25.0) }
+  for _ in 0..6 { click_at(tab, :valley(30.0, 25.0)) }
   expect tab.texts(css(".yard")) == ["0 boulders"]
   expect tab.is_visible("The yard is empty. The quarry sends more after each flood.")
 
   tab.click("Lift")
-  click_on(tab, 70.5, 30.5)
+  click_at(tab, :valley(70.5, 30.5))
   draw(tab)
   expect tab.texts(css(".yard")) == ["12 boulders"] and color_of(tab, 70.5, 30.5).g > bare.g - 20
 }
@@ -159,28 +117,13 @@ test "the Lift tool's circle encloses the rock that a click takes" {
   bare = middles.map(((x, y)) => color_of(tab, x, y))
 
   tab.click("Lift")
-  (across, down) = pixel_of(tab, 82.7, 33.0)
-  tab.point_at(css(plan), across, down)
+  hover_at(tab, :valley(82.7, 33.0))
   draw(tab)
   is_tinted = List.filled_by(4, k => color_of(tab, middles[k].0, middles[k].1).r > bare[k].r + 10)
   expect is_tinted == [true, true, false, false]
 
-  click_on(tab, 82.7, 33.0)
+  click_at(tab, :valley(82.7, 33.0))
   expect tab.texts(css(".yard")) == ["64 boulders"]
-}
-
-// The cut at Miller's Ford shows rows 12 to 46, and heights down to -5.5 meters. It squeezes
-// those above 3.5, so the deck is at 5.3.
-fn color_in_cut(tab: BrowserTab, row: F64, height: F64) -> TestColor {
-  box = tab.bounding_box(css(cut))
-  tab.color_at(css(cut), (row - 12.0) / 34.0 * box.width, (7.0 - height) / 12.5 * box.height)
-}
-
-fn click_middle_of_cut(tab: BrowserTab) {
-  tab.point_at(css(cut), tab.bounding_box(css(cut)).width / 2.0, 50.0)
-  tab.pointer_down()
-  tab.pointer_up()
-  wait(200ms)
 }
 
 test "the cut shows the water, the sand and the footings, and takes clicks too" {
@@ -197,20 +140,19 @@ test "the cut shows the water, the sand and the footings, and takes clicks too" 
   rock = color_in_cut(tab, 36.0, 0.0)
   expect tab.texts(css(".yard")) == ["60 boulders"] and rock.b > rock.g
 
-  click_middle_of_cut(tab)
+  click_at(tab, :cut(:ford, 28.0))
   draw(tab)
   expect tab.count(css(".spare")) == 2 and is_sandy(color_in_cut(tab, 29.0, -2.1))
 
   // A new pier has the whole depth of its footing to spare.
-  click_middle_of_cut(tab)
+  click_at(tab, :cut(:ford, 28.0))
   expect tab.texts(css(".spare"))[1] == "2.1 m to spare"
 }
 
 test "a right click on a pier leaves it standing" {
   set_time_limit(8m)
   tab = open_river()
-  (across, down) = pixel_of(tab, 48.0, 29.0)
-  tab.point_at(css(plan), across, down)
+  hover_at(tab, :valley(48.0, 29.0))
   tab.right_click(css(plan))
   wait(200ms)
   expect tab.texts(css(".state")) == ["Open, on 3 piers"]
@@ -221,7 +163,7 @@ test "sliding off a pier's label to cancel the press leaves the pier standing" {
   tab = open_river()
   tab.hover(css(".spare:nth-of-type(2)"))
   tab.pointer_down()
-  tab.point_at(css(cut), tab.bounding_box(css(cut)).width / 2.0, 50.0)
+  hover_at(tab, :cut(:ford, 28.0))
   tab.pointer_up()
   wait(200ms)
   expect tab.texts(css(".state")) == ["Open, on 3 piers"]
@@ -233,14 +175,13 @@ test "the pointer shows where a pier would go, and rock goes in with a splash" {
   tab.click("Pause")
   draw(tab)
   (before, calm) = (color_of(tab, 110.0, 18.0), color_of(tab, 72.1, 33.0))
-  (across, down) = pixel_of(tab, 95.0, 18.0)
-  tab.point_at(css(plan), across, down)
+  hover_at(tab, :valley(95.0, 18.0))
   draw(tab)
   expect color_of(tab, 110.0, 18.0).r > before.r + 30
 
   tab.click("Pause")
   tab.click("Rock")
-  click_on(tab, 70.0, 33.0)
+  click_at(tab, :valley(70.0, 33.0))
   tab.point_at(css("h1"), 1.0, 1.0)
   draw(tab)
   expect color_of(tab, 72.1, 33.0).r > calm.r + 50
@@ -324,10 +265,10 @@ test "a flood turns the river brown, covers the meadow, and stops all work but t
   expect count_down(tab, 44.8, 34.5, 15, is_white) >= 2
     and count_down(tab, 20.0, 34.5, 15, is_white) == 0
 
-  click_on(tab, 48.0, 29.0)
+  click_at(tab, :valley(48.0, 29.0))
   expect tab.is_visible("That has to wait for low water. In a flood, you can only drop rock.")
   tab.click("Rock")
-  click_on(tab, 45.0, 29.0)
+  click_at(tab, :valley(45.0, 29.0))
   expect tab.texts(css(".state")) == ["Open, on 3 piers"]
     and tab.texts(css(".yard")) == ["60 boulders, 12 on the way"]
 }
@@ -335,8 +276,8 @@ test "a flood turns the river brown, covers the meadow, and stops all work but t
 test "an undermined pier falls, takes its deck with it, and is announced" {
   set_time_limit(8m)
   tab = open_river()
-  click_on(tab, 112.0, 18.0)
-  click_on(tab, 112.0, 26.0)
+  click_at(tab, :valley(112.0, 18.0))
+  click_at(tab, :valley(112.0, 26.0))
   draw(tab)
   expect not is_brown(color_of(tab, 112.0, 31.0)) and tab.count(css(".marker.open")) == 2
   tab.click("Bring the flood")
@@ -546,7 +487,7 @@ test "the ledger's columns add up" {
   set_time_limit(8m)
   tab = open_river()
   tab.click("Rock")
-  click_on(tab, 70.0, 30.0)
+  click_at(tab, :valley(70.0, 30.0))
   wait(1s)
   tab.click("Pause")
   tab.click("Ledger")
@@ -619,13 +560,6 @@ test "the widest view is named for what it shows" {
   expect tab.is_disabled("Zoom out") and tab.is_enabled("Zoom in")
 }
 
-// An arrow moves the aim by a cell, or by eight with Shift.
-fn press_arrows(tab: BrowserTab, cells: Int, back: Str, on: Str) {
-  key = if cells < 0 { back } else { on }
-  for _ in 0..cells.abs() / 8 { tab.press_in(css(plan), "shift+{key}") }
-  for _ in 0..cells.abs() % 8 { tab.press_in(css(plan), key) }
-}
-
 // What the page says of the chosen bridge, where its piers are, and how much rock is left.
 fn readings(tab: BrowserTab) -> (List<Text>, List<F64>) {
   (tab.texts(css("h2, .state, .yard")), tab.bounding_boxes(css(".spare")).map(box => box.x))
@@ -641,7 +575,7 @@ test "each tool does the same from the keyboard as it does with a click in that 
   ] {
     before = readings(by_mouse)
     by_mouse.press(tool)
-    click_on(by_mouse, F64(x), F64(y))
+    click_at(by_mouse, :valley(F64(x), F64(y)))
 
     by_keys.press(tool)
     press_arrows(by_keys, x - aim.0, "left", "right")
@@ -666,10 +600,6 @@ test "the page fits a phone" {
   expect tab.bounding_box(css(plan)).height > 330.0
 }
 
-pub fn are_apart(a: BoundingBox, b: BoundingBox) -> Bool {
-  a.x + a.width <= b.x or b.x + b.width <= a.x or a.y + a.height <= b.y or b.y + b.height <= a.y
-}
-
 test "on a phone the new controls fit, and no notice covers the layer's switch or its views" {
   set_time_limit(8m)
   (width, height) = each((380, 740), (360, 640), (600, 900), (640, 360), (900, 410))
@@ -683,11 +613,11 @@ test "on a phone the new controls fit, and no notice covers the layer's switch o
   wait(200ms)
 
   legend = tab.bounding_box(css(".legend"))
-  expect tab.count(css(".toast")) == 1 and are_apart(tab.bounding_box(css(".toast")), legend)
+  expect tab.count(css(".toast")) == 1 and not tab.bounding_box(css(".toast")).overlaps(legend)
   expect tab.is_visible("Flood 1 waits for you")
   parts = tab.bounding_boxes(css(".legend, .aftermath, .toolbar, .zoom"))
   for k, box in parts {
-    expect box.x + box.width <= F64(width) and parts[..k].all(other => are_apart(box, other))
+    expect box.x + box.width <= F64(width) and not parts[..k].any(other => other.overlaps(box))
   }
 
   tab.click("Deepest digging")
@@ -709,7 +639,7 @@ test "the toolbar fits with hundreds of boulders on the way" {
     expect not tab.overflows_horizontally(css(".yard"))
     parts = tab.bounding_boxes(css(".aftermath, .toolbar, .zoom"))
     for k, box in parts {
-      expect box.x + box.width <= F64(width) and parts[..k].all(other => are_apart(box, other))
+      expect box.x + box.width <= F64(width) and not parts[..k].any(other => other.overlaps(box))
     }
   }
 }

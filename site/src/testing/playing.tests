@@ -60,13 +60,3 @@ pub fn start_over(tab: BrowserTab) {
 pub fn unfold(tab: BrowserTab) {
   if tab.is_visible(css(".fold[aria-expanded=false]")) { tab.click("More controls") }
 }
-
-// Clicks the cut with the tool in hand, so many meters from the north abutment.
-pub fn click_in_cut(tab: BrowserTab, site: Crossing, meters: F64) {
-  rows = F64(site.south - site.north + 6)
-  width = tab.bounding_box(css(".cut canvas")).width
-  tab.point_at(css(".cut canvas"), (meters / 2.0 + 3.0) / rows * width, 50.0)
-  tab.pointer_down()
-  tab.pointer_up()
-  wait(200ms)
-}

@@ -29,3 +29,11 @@ pub fn results_at(tab: BrowserTab, site: Crossing) -> List<Text> {
   tab.click(role(:tab, site.title))
   tab.texts(css(".spare .result"))
 }
+
+// No two of the elements that this selects overlap.
+pub fn expect_apart(tab: BrowserTab, selector: Str) {
+  boxes = tab.bounding_boxes(css(selector))
+  for k, box in boxes {
+    expect boxes[..k].filter(other => other.overlaps(box)).map(other => (box, other)) == []
+  }
+}

@@ -1,6 +1,7 @@
 import test_tabs { BrowserTab, css, wait }
 import ../testing/opening { open_river, open_save, open_undrawn }
-import ../testing/playing { click_in_cut, go_back_in, hurry_until }
+import ../testing/playing { go_back_in, hurry_until }
+import ../testing/pointing { click_at }
 import ../testing/reading { forecast, ledger_rows, yard }
 import ../world { tried_twice }
 
@@ -31,7 +32,7 @@ test "a double click on “Go back” only goes back, and a click a second later
 
   go_back_in(tab)
   wait(800ms)
-  click_in_cut(tab, :ford, 28.0)
+  click_at(tab, :cut(:ford, 28.0))
   expect tab.count(css(".spare")) == 2
 }
 
@@ -41,24 +42,9 @@ test "a click or a tap in the very same place, a second after a dialog has close
   for button in ["Pause", "Ledger", "Start over"] { tab.click(button) }
   ((x, y), is_finger) = (aim_at(tab, "Start a new game"), each(false, true))
   for is_hired in [true, false] {
-    press_at(tab, x, y, is_finger)
-    wait(1s)
+    click_at(tab, :window(x, y), is_finger: is_finger)
+    wait(800ms)
     expect tab.is_checked("Masons build for you") == is_hired
-  }
-}
-
-// Presses a point of the window, whatever is there.
-fn press_at(tab: BrowserTab, x: F64, y: F64, is_finger: Bool) {
-  top = [css("dialog.confirm[open]"), css("dialog[open]")].first_where(part => tab.count(part) > 0)
-    else css("main")
-  box = tab.bounding_box(top)
-  if is_finger {
-    tab.finger_down(top, x - box.x, y - box.y)
-    tab.finger_up()
-  } else {
-    tab.point_at(top, x - box.x, y - box.y)
-    tab.pointer_down()
-    tab.pointer_up()
   }
 }
 
@@ -92,13 +78,13 @@ test "two quick presses do just what one does, on all that closes or opens a dia
     (x, y) = aim_at(tab, way[way.size - 1])
     wait(600ms)
     before = tab.screen()
-    press_at(tab, x, y, is_finger)
-    wait(400ms)
+    click_at(tab, :window(x, y), is_finger: is_finger)
+    wait(200ms)
     after_one = tab.screen()
 
     // A second press is seldom in the very same place.
-    press_at(tab, x + (if is_finger { 15.0 } else { 2.0 }), y, is_finger)
-    wait(400ms)
+    click_at(tab, :window(x + (if is_finger { 15.0 } else { 2.0 }), y), is_finger: is_finger)
+    wait(200ms)
     expect after_one != before and (way, tab.screen()) == (way, after_one)
   }
 }

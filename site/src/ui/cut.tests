@@ -4,8 +4,9 @@ import ../model/grid
 import ../saves
 import ../testing/opening { open_river, open_save, open_undrawn, saved_game }
 import ../testing/pixels { draw }
-import ../testing/playing { click_in_cut, hurry_until, open_in_flood, press_label }
-import ../testing/reading { yard }
+import ../testing/playing { hurry_until, open_in_flood, press_label }
+import ../testing/pointing { click_at, cut_canvas }
+import ../testing/reading { expect_apart, yard }
 import ../world { unevenly_built }
 
 with test_tabs
@@ -13,11 +14,11 @@ with test_tabs
 // The colors down a line in the cut at Crooked Mile, 5 cm apart, from 60 cm above the plane of the
 // valley to 2.3 m below it. That cut shows rows 11 to 45.
 fn colors_down(tab: BrowserTab, row: F64) -> List<TestColor> {
-  box = tab.bounding_box(css(".cut canvas"))
+  box = tab.bounding_box(css(cut_canvas))
   List.filled_by(
     58,
     k => tab.color_at(
-      css(".cut canvas"),
+      css(cut_canvas),
       (row - 11.0) / 34.0 * box.width,
       (6.4 + F64(k) * 0.05) / 12.5 * box.height,
     ),
@@ -70,11 +71,6 @@ test "the cut shows fresh rock on top of the bed, and buried rock under the sand
   expect strata_at(tab, 33.4)[..3] == ["bare rock", "sand", "buried rock"]
 }
 
-fn expect_labels_apart(tab: BrowserTab) {
-  labels = tab.bounding_boxes(css(".spare"))
-  for k, label in labels { expect not labels[..k].any(other => other.overlaps(label)) }
-}
-
 test "with a pier every 8 m, no two labels overlap, and the second tips rock at the second pier" {
   set_time_limit(10m)
   (width, height, has_touch) = each((834, 1100, false), (1280, 720, false), (320, 568, true))
@@ -82,7 +78,7 @@ test "with a pier every 8 m, no two labels overlap, and the second tips rock at 
   tab.resize(width, height)
   tab.click("Pause")
   tab.click(role(:tab, "Willow Island"))
-  for k in 1..=8 { click_in_cut(tab, :island, F64(k * 8)) }
+  for k in 1..=8 { click_at(tab, :cut(:island, F64(k * 8))) }
   expect tab.texts(css(".spare b")) == List.filled(8, Text("2.0 m"))
 
   second = css(".spare:nth-of-type(2)")
@@ -91,7 +87,7 @@ test "with a pier every 8 m, no two labels overlap, and the second tips rock at 
   if has_touch { tab.tap(second) } else { tab.click(second) }
   wait(200ms)
   expect yard(tab) == "60 boulders"
-  expect_labels_apart(tab)
+  expect_apart(tab, ".spare")
 
   // The flood's save shows where the rock went. The pier at 16 m is between rows 16 and 17.
   tab.click("Bring the flood")
@@ -101,7 +97,7 @@ test "with a pier every 8 m, no two labels overlap, and the second tips rock at 
 
   hurry_until(tab, "Flood 2 in")
   expect tab.count(css(".result")) >= 2
-  expect_labels_apart(tab)
+  expect_apart(tab, ".spare")
 }
 
 test "in any window, each label is whole, in line with its pier, and clear of the others" {
@@ -118,7 +114,7 @@ test "in any window, each label is whole, in line with its pier, and clear of th
       (834, 1100), (1000, 660), (1280, 720), (1920, 1080),
     ] {
       tab.resize(width, height)
-      expect_labels_apart(tab)
+      expect_apart(tab, ".spare")
       expect not tab.overflows_horizontally(css(".spare"))
       (cut, labels) = (tab.bounding_box(css(".cut")), tab.bounding_boxes(css(".spare")))
       for k, pier in river.bridge(site).piers {

@@ -1,6 +1,7 @@
 import test_tabs { css, wait }
 import ../testing/opening { open_save, open_undrawn, reload }
-import ../testing/playing { click_in_cut, wait_for_forecast }
+import ../testing/playing { wait_for_forecast }
+import ../testing/pointing { click_at }
 import ../testing/reading { forecast, inspection_lines, results_at }
 import ../world { tried_twice }
 
@@ -34,7 +35,7 @@ test "the first flood can be inspected once it has passed, and each pier's label
   results = tab.texts(css(".spare .result"))
   expect results.size == 4 and results[0] == "48 cm in flood 1"
 
-  for _ in 0..2 { click_in_cut(tab, :island, 16.0) }
+  for _ in 0..2 { click_at(tab, :cut(:island, 16.0)) }
   expect tab.count(css(".spare")) == 4 and results_at(tab, :island) == results[1..]
   expect inspection_lines(tab) == lines
 

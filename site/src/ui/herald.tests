@@ -1,5 +1,4 @@
 import test_tabs { BrowserTab, css, wait }
-import ../app { are_apart }
 import ../testing/opening { open_save, open_undrawn }
 import ../testing/playing { go_back_in, hurry_until, play_for, start_over }
 import ../testing/reading { forecast }
@@ -77,7 +76,7 @@ test "on a phone, no notice covers the inspection, and the flood's goes when it'
   inspection = tab.bounding_box(css(".findings"))
   for notice in tab.bounding_boxes(css(".toast")) {
     expect notice.y >= 0.0 and notice.y + notice.height <= F64(height)
-    expect are_apart(notice, inspection)
+    expect not notice.overlaps(inspection)
   }
 
   tab.click("Close")

@@ -2,11 +2,10 @@ import test_tabs { BrowserTab, css, role, wait }
 import ../model/crossing { Crossing }
 import ../testing/opening { open_river }
 import ../testing/pixels { draw }
+import ../testing/pointing { plan }
 import ../testing/reading { in_the_cut }
 
 with test_tabs
-
-const plan = ".plan"
 
 fn open_sized(width: Int, height: Int) -> BrowserTab {
   tab = open_river()

@@ -1,7 +1,8 @@
 import test_tabs { BoundingBox, BrowserTab, css, role, wait }
 import ../testing/opening { open_save, open_undrawn }
-import ../testing/playing { click_in_cut, hurry_until, unfold }
-import ../testing/reading { forecast, yard }
+import ../testing/playing { hurry_until, unfold }
+import ../testing/pointing { click_at }
+import ../testing/reading { expect_apart, forecast, yard }
 import ../world { tried_twice, well_stocked }
 
 with test_tabs
@@ -29,12 +30,7 @@ fn expect_half_clear(tab: BrowserTab) {
 fn expect_all_whole(tab: BrowserTab) {
   parts = ":is(button, label, h1, h2, p:not(.no-gpu))"
   expect not tab.overflows_horizontally(css("main {parts}"))
-  boxes = tab.bounding_boxes(css("main {parts}"))
-  for k, box in boxes {
-    expect boxes[..k].filter(other => shared_area(box, other) > 1.0).map(other => (box, other))
-      == []
-  }
-
+  expect_apart(tab, "main {parts}")
   for frame in ["main", ".stage", ".dock"] {
     room = tab.bounding_box(css(frame))
     expect tab.bounding_boxes(css("{frame} {parts}"))
@@ -124,7 +120,7 @@ fn open_scene(scene: Scene, has_touch: Bool) -> BrowserTab {
   } else {
     // This leaves the longest of the bridges' states under the longest of their names.
     tab.click(role(:tab, "Shingle Reach"))
-    click_in_cut(tab, :shingle, 8.0)
+    click_at(tab, :cut(:shingle, 8.0))
     expect tab.texts(css(".state")) == ["Closed: a gap is too long to span"]
   }
 

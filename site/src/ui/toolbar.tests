@@ -6,6 +6,7 @@ import ../testing/opening { open_river, open_save, open_undrawn }
 import ../testing/playing {
   hurry_until, open_in_flood, pause_as_the_flood_begins, play_for, press_label,
 }
+import ../testing/pointing { click_at }
 import ../testing/reading { inspection_lines, ledger_rows, yard }
 
 with test_tabs
@@ -119,14 +120,6 @@ test "the last load is all the boulders that are left" {
   expect yard(tab) == "0 boulders" and boulders_in_the_river(tab) == 72
 }
 
-// Clicks the picture from above, so many pixels from its top.
-fn click_from_the_top(tab: BrowserTab, pixels: F64) {
-  tab.point_at(css(".plan"), 500.0, pixels)
-  tab.pointer_down()
-  tab.pointer_up()
-  wait(200ms)
-}
-
 test "in a flood, a click or a key orders a load too, but one that's too far is refused at once" {
   set_time_limit(10m)
   pause_as_the_flood_begins(open_undrawn())
@@ -136,10 +129,10 @@ test "in a flood, a click or a key orders a load too, but one that's too far is 
   play_for(tab, 2s)
   tab.click("Rock")
   tab.click("Widest view")
-  click_from_the_top(tab, 2.0)
+  click_at(tab, :picture(500.0, 2.0))
   expect tab.is_visible("That's too far from the river.") and yard(tab) == "72 boulders"
 
-  click_from_the_top(tab, 200.0)
+  click_at(tab, :picture(500.0, 200.0))
   expect yard(tab) == "60 boulders, 12 on the way"
   for _ in 0..2 { tab.press_in(css(".plan"), "enter") }
   play_for(tab, 4900ms)
