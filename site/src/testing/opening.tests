@@ -12,7 +12,7 @@ pub fn open_undrawn(browser: Str = "tab", has_touch: Bool = false) -> BrowserTab
   tab
 }
 
-// Drawing is slow without a real GPU, so it's off except when a test calls `pixels.draw`.
+// Drawing is slow without a real GPU, so it's off except when a test calls `pixels.redraw`.
 pub fn open_river(has_touch: Bool = false) -> BrowserTab {
   tab = open_blank_tab()
   if has_touch { tab.add_touch_screen() }

@@ -3,14 +3,14 @@ import test_tabs { BrowserTab, TestColor, css, wait }
 import ./pointing { cut_canvas, locate }
 
 // Draws the pictures as they are now.
-pub fn draw(tab: BrowserTab) {
+pub fn redraw(tab: BrowserTab) {
   tab.set_gpu_drawing(true)
   wait(200ms)
   tab.set_gpu_drawing(false)
 }
 
 // The color of a place in the valley, while the camera is where it began.
-pub fn color_of(tab: BrowserTab, x: F64, y: F64) -> TestColor {
+pub fn color_in_plan(tab: BrowserTab, x: F64, y: F64) -> TestColor {
   (target, across, down) = locate(tab, :valley(x, y))
   tab.color_at(target, across, down)
 }
@@ -30,7 +30,7 @@ pub fn count_down(
   count: Int,
   is_wanted: fn(TestColor) -> Bool,
 ) -> Int {
-  List.filled_by(count, k => color_of(tab, x, top + F64(k) * 0.2)).count(is_wanted)
+  List.filled_by(count, k => color_in_plan(tab, x, top + F64(k) * 0.2)).count(is_wanted)
 }
 
 pub fn is_white(color: TestColor) -> Bool { min(color.r, min(color.g, color.b)) > 185 }

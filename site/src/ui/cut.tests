@@ -3,7 +3,7 @@ import ../model/crossing { Crossing }
 import ../model/grid
 import ../saves
 import ../testing/opening { open_river, open_save, open_undrawn, saved_game }
-import ../testing/pixels { draw }
+import ../testing/pixels { redraw }
 import ../testing/playing { hurry_until, open_in_flood, press_label }
 import ../testing/pointing { click_at, cut_canvas }
 import ../testing/reading { expect_apart, yard }
@@ -60,14 +60,14 @@ test "the cut shows fresh rock on top of the bed, and buried rock under the sand
   hurry_until(tab, "Flood 2 in 3 s")
   press_label(tab, :crooked, 1)
   for _ in 0..2 {
-    draw(tab)
+    redraw(tab)
     expect strata_at(tab, 23.1) == ["bare rock", "sand"]
     expect strata_at(tab, 33.4)[..2] == ["sand", "buried rock"]
     tab.click("Deepest digging")
   }
 
   press_label(tab, :crooked, 2)
-  draw(tab)
+  redraw(tab)
   expect strata_at(tab, 33.4)[..3] == ["bare rock", "sand", "buried rock"]
 }
 

@@ -1,7 +1,7 @@
 import test_tabs { BrowserTab, css, role, wait }
 import ../model/crossing { Crossing }
 import ../testing/opening { open_river }
-import ../testing/pixels { draw }
+import ../testing/pixels { redraw }
 import ../testing/pointing { plan }
 import ../testing/reading { in_the_cut }
 
@@ -17,7 +17,7 @@ fn open_sized(width: Int, height: Int) -> BrowserTab {
 
 // The map dims whatever the main picture leaves out.
 fn is_in_the_picture(tab: BrowserTab, site: Crossing) -> Bool {
-  draw(tab)
+  redraw(tab)
   map = css(".overview canvas")
   tab.color_at(map, F64(site.column) / 464.0 * tab.bounding_box(map).width, 1.0).g > 112
 }
