@@ -6,6 +6,7 @@ import ../model/valley
 import ../testing/opening { open_river }
 import ../testing/pixels { color_in_plan, redraw }
 import ../testing/pointing { click_at, hover_at, press_arrows }
+import ../testing/reading { yard }
 
 // Places are in tenths of a cell, and reach past the north and upstream edges.
 type Tenths = Int where -40 <= it <= 120
@@ -77,7 +78,7 @@ test "the Lift tool's circle encloses the rock that a click takes" with test_tab
   expect is_tinted == [true, true, false, false]
 
   click_at(tab, :valley(82.7, 33.0))
-  expect tab.texts(css(".yard")) == ["64 boulders"]
+  expect yard(tab) == "64 boulders"
 }
 
 test "the pointer shows where a pier would go, and rock goes in with a splash" with test_tabs {

@@ -4,6 +4,7 @@ import ../testing/pixels {
   color_in_plan, count_down, is_blue, is_brown, is_green, is_sandy, is_white, redraw,
 }
 import ../testing/pointing { click_at }
+import ../testing/reading { forecast, yard }
 
 with test_tabs
 
@@ -47,7 +48,7 @@ test "a flood turns the river brown, covers the meadow, and stops all work but t
   tab.click("Bring the flood")
   wait(12s)
   redraw(tab)
-  expect tab.texts(css(".forecast")) == ["Flood 1 is at its crest: 3.2 m"]
+  expect forecast(tab) == "Flood 1 is at its crest: 3.2 m"
   expect is_brown(color_in_plan(tab, 25.0, 28.0))
     and is_green(meadow)
     and not is_green(color_in_plan(tab, 30.0, 45.5))
@@ -62,5 +63,5 @@ test "a flood turns the river brown, covers the meadow, and stops all work but t
   tab.click("Rock")
   click_at(tab, :valley(45.0, 29.0))
   expect tab.texts(css(".state")) == ["Open, on 3 piers"]
-    and tab.texts(css(".yard")) == ["60 boulders, 12 on the way"]
+    and yard(tab) == "60 boulders, 12 on the way"
 }

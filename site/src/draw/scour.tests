@@ -5,6 +5,7 @@ import ../model/river { push_sand }
 import ../saves { sample }
 import ../testing/opening { open_river, open_save, reload }
 import ../testing/pixels { color_in_cut, color_in_plan, is_blue, redraw }
+import ../testing/reading { yard }
 
 const style: [u8] = embed "../../style.css"
 
@@ -49,7 +50,7 @@ test "after a flood the bed looks innocent, but the layer shows how deep it was 
   wait(17s)
   tab.click("Pause")
   redraw(tab)
-  expect tab.texts(css(".yard")) == ["96 boulders"]
+  expect yard(tab) == "96 boulders"
   expect tab.has_text(
     css(".toast"),
     "Flood 1 has passed. 1 of 7 bridges stood. Unseen, the river dug to within ",

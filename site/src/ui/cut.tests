@@ -3,9 +3,9 @@ import ../model/crossing { Crossing }
 import ../model/grid
 import ../saves
 import ../testing/opening { open_river, open_save, open_undrawn, saved_game }
-import ../testing/pixels { redraw }
+import ../testing/pixels { color_in_cut, is_blue, is_brown, is_sandy, redraw }
 import ../testing/playing { hurry_until, open_in_flood, press_label }
-import ../testing/pointing { click_at, cut_canvas }
+import ../testing/pointing { click_at, cut_canvas, hover_at }
 import ../testing/reading { expect_apart, yard }
 import ../world { unevenly_built }
 
@@ -126,4 +126,38 @@ test "in any window, each label is whole, in line with its pier, and clear of th
       }
     }
   }
+}
+
+test "the cut shows the water, the sand and the footings, and takes clicks too" {
+  set_time_limit(8m)
+  tab = open_river()
+  tab.click("Pause")
+  redraw(tab)
+  expect tab.count(css(".spare")) == 3
+  expect is_blue(color_in_cut(tab, 32.5, 0.4)) and is_sandy(color_in_cut(tab, 32.5, -1.5))
+  expect is_brown(color_in_cut(tab, 32.5, 5.3)) and color_in_cut(tab, 29.0, -2.1).r < 90
+
+  tab.click(css(".spare:last-of-type"))
+  redraw(tab)
+  rock = color_in_cut(tab, 36.0, 0.0)
+  expect yard(tab) == "60 boulders" and rock.b > rock.g
+
+  click_at(tab, :cut(:ford, 28.0))
+  redraw(tab)
+  expect tab.count(css(".spare")) == 2 and is_sandy(color_in_cut(tab, 29.0, -2.1))
+
+  // A new pier has the whole depth of its footing to spare.
+  click_at(tab, :cut(:ford, 28.0))
+  expect tab.texts(css(".spare"))[1] == "2.1 m to spare"
+}
+
+test "sliding off a pier's label to cancel the press leaves the pier standing" {
+  set_time_limit(8m)
+  tab = open_river()
+  tab.hover(css(".spare:nth-of-type(2)"))
+  tab.pointer_down()
+  hover_at(tab, :cut(:ford, 28.0))
+  tab.pointer_up()
+  wait(200ms)
+  expect tab.texts(css(".state")) == ["Open, on 3 piers"]
 }

@@ -2,7 +2,7 @@ import test_tabs { css, wait }
 import ../testing/opening { open_save, open_undrawn, reload }
 import ../testing/playing { wait_for_forecast }
 import ../testing/pointing { click_at }
-import ../testing/reading { forecast, inspection_lines, results_at }
+import ../testing/reading { forecast, in_the_cut, inspection_lines, results_at }
 import ../world { tried_twice }
 
 with test_tabs
@@ -31,7 +31,7 @@ test "the first flood can be inspected once it has passed, and each pier's label
   expect forecast(tab) == countdown
   tab.press_in("Willow Island 16 m", "enter")
   tab.click("Pause")
-  expect tab.texts(css("h2")) == ["Willow Island"]
+  expect in_the_cut(tab) == "Willow Island"
   results = tab.texts(css(".spare .result"))
   expect results.size == 4 and results[0] == "48 cm in flood 1"
 

@@ -1,7 +1,8 @@
-import test_tabs { BrowserTab, css, role, wait }
+import test_tabs { BrowserTab, becomes_true, css, role, wait }
 import ../model/crossing { Crossing }
 import ../saves { in_first_layout }
-import ../testing/opening { open_save, open_undrawn, reload, saved_game, saved_in }
+import ../testing/opening { open_river, open_save, open_undrawn, reload, saved_game, saved_in }
+import ../testing/pixels { color_in_plan, is_blue, redraw }
 import ../testing/playing { go_back_in, hurry_until, press_label, start_over }
 import ../testing/reading { forecast, inspection_lines, ledger_rows, results_at, yard }
 
@@ -162,4 +163,22 @@ test "a game that was saved before there were tries has them once another flood 
   go_back_in(tab)
   expect ledger_rows(tab, "floods") == ["1 3.2 m 4 3 1"]
     and forecast(tab) == "Flood 2 waits for you"
+}
+
+test "the river runs behind the ledger, and while the GPU is lost" {
+  set_time_limit(8m)
+  tab = open_river()
+  if each(true, false) { tab.click("Ledger") } else { tab.lose_gpu(missing_for: 10s) }
+  wait(3s)
+  expect forecast(tab) == "Flood 1 in 27 s, to 3.2 m"
+}
+
+test "the picture comes back after the GPU has been lost" {
+  set_time_limit(8m)
+  tab = open_river()
+  tab.lose_gpu(missing_for: 3s)
+  expect becomes_true(4s, () => tab.is_visible("This page needs WebGPU."))
+  wait(4s)
+  redraw(tab)
+  expect is_blue(color_in_plan(tab, 25.0, 28.0)) and not tab.is_visible("This page needs WebGPU.")
 }

@@ -1,5 +1,5 @@
-import test_tabs { BrowserTab, css, wait }
-import ../testing/opening { open_save, open_undrawn }
+import test_tabs { BrowserTab, becomes_true, css, role, wait }
+import ../testing/opening { open_river, open_save, open_undrawn }
 import ../testing/playing { go_back_in, hurry_until, play_for, start_over }
 import ../testing/reading { forecast }
 import ../world { about_to_pass }
@@ -97,4 +97,44 @@ test "on a phone, the first flood's notice leaves the buttons that inspect it an
   tab.click("Go back")
   wait(200ms)
   expect headlines(tab).is_empty()
+}
+
+// Gives these bridges even piers and no rock, and hurries a flood down on them.
+fn flood_bare(tab: BrowserTab, sites: [Crossing]) {
+  for site in sites {
+    tab.click(role(:tab, site.title))
+    tab.click("Space piers evenly")
+  }
+
+  tab.click("Bring the flood")
+  tab.click("Hurry")
+}
+
+test "a pier that falls while another's notice is showing is announced next" {
+  set_time_limit(8m)
+  tab = open_river()
+  flood_bare(tab, [:bend, :narrows])
+  expect becomes_true(10s, () => tab.is_visible("A pier has fallen at Heron Bend."))
+  expect becomes_true(4s, () => tab.count(css(".marker.struck")) == 2)
+  expect tab.is_visible("A pier has fallen at Heron Bend.")
+  expect becomes_true(4s, () => tab.is_visible("A pier has fallen at The Narrows."))
+}
+
+test "just the bridges that lose a pier are named, in one notice at a time" {
+  set_time_limit(8m)
+  tab = open_river()
+  flood_bare(tab, Crossing.all)
+  var notices = ""
+  for _ in 0..28 {
+    wait(500ms)
+    showing = tab.texts(css(".toast"))
+    expect showing.size <= 1
+    notices.add(showing.join(""))
+  }
+
+  expect tab.count(css(".marker.struck")) >= 2
+  for site in Crossing.all {
+    is_struck = tab.texts(css(".marker.struck")).has("{Int(site) + 1}")
+    expect notices.contains(site.title) == is_struck
+  }
 }

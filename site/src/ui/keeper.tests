@@ -2,7 +2,7 @@ import test_tabs { BrowserTab, css, wait }
 import ../saves { with_more_grains }
 import ../testing/opening { open_save, open_undrawn, reload, saved_game, saved_in }
 import ../testing/playing { start_over, wait_for_forecast }
-import ../testing/reading { forecast, ledger_rows }
+import ../testing/reading { forecast, ledger_rows, yard }
 
 with test_tabs
 
@@ -11,7 +11,7 @@ const unreadable = "Your saved game couldn't be read, so this is a new one."
 const unsaved = "Your game couldn't be saved. You can play on, but a reload may lose it."
 
 fn expect_new_game(tab: BrowserTab) {
-  expect forecast(tab) == "Flood 1 in 30 s, to 3.2 m" and tab.texts(css(".yard")) == ["72 boulders"]
+  expect forecast(tab) == "Flood 1 in 30 s, to 3.2 m" and yard(tab) == "72 boulders"
   expect tab.attribute("Pause", "aria-pressed") == "false" and not tab.is_visible(reopened)
 }
 
@@ -38,7 +38,7 @@ test "a game that's reloaded after a flood, and again during the next, ends as i
   wait_for_forecast(tab, "Flood 2 in 40 s")
   reload(tab)
   expect_reopened(tab, "Flood 2 in 45 s, to 3.6 m")
-  expect tab.texts(css(".yard")) == ["96 boulders"] and tab.count(css(".marker.open")) == 4
+  expect yard(tab) == "96 boulders" and tab.count(css(".marker.open")) == 4
   expect ledger_rows(tab, "floods") == ["1 3.2 m 4 3 1"]
 
   tab.click("Hurry")
@@ -63,11 +63,11 @@ test "a flood that's brought early is saved, and what's done after that is lost"
   bring_flood(tab)
   tab.click(css(".spare:last-of-type"))
   wait(200ms)
-  expect tab.texts(css(".yard")) == ["48 boulders, 12 on the way"]
+  expect yard(tab) == "48 boulders, 12 on the way"
 
   reload(tab)
   expect_reopened(tab, "Flood 1 is rising: 1.0 m")
-  expect tab.texts(css(".yard")) == ["60 boulders"] and not tab.is_checked("Masons build for you")
+  expect yard(tab) == "60 boulders" and not tab.is_checked("Masons build for you")
 }
 
 test "a save that's cut short, or has a grain too many, gives a new game and a notice" {
@@ -112,8 +112,8 @@ test "of two tabs, the one that saves later wins, and neither disturbs the other
   (earlier, later) = each((first, second), (second, first))
   bring_flood(earlier)
   bring_flood(later)
-  expect first.texts(css(".yard")) == ["60 boulders"]
-  expect second.texts(css(".yard")) == ["72 boulders"]
+  expect yard(first) == "60 boulders"
+  expect yard(second) == "72 boulders"
 
   reload(earlier)
   expect_reopened(earlier, "Flood 1 is rising: 1.0 m")
@@ -135,7 +135,7 @@ test "starting over asks first, and canceling changes neither the game nor its s
   if each(true, false) { tab.click("Cancel") } else { tab.press("escape") }
   wait(200ms)
   expect not tab.is_visible("Start over?") and tab.texts(css(".grains tbody tr")) == grains
-  expect tab.texts(css(".yard")) == ["60 boulders"] and saved_in(tab) == saved
+  expect yard(tab) == "60 boulders" and saved_in(tab) == saved
 }
 
 test "starting over clears the save, even if the page is reloaded before its next frame" {

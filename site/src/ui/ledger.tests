@@ -1,6 +1,7 @@
 import test_tabs { BrowserTab, css, wait }
-import ../testing/opening { open_undrawn, reload }
+import ../testing/opening { open_river, open_undrawn, reload }
 import ../testing/playing { go_back_in, hurry_until, start_over, wait_for_forecast }
+import ../testing/pointing { click_at }
 import ../testing/reading { ledger_rows }
 
 with test_tabs
@@ -48,4 +49,20 @@ test "a game that's left alone has a true row for each flood, and its score afte
   tab.click("Ledger")
   expect tab.is_visible("No flood has passed yet.")
     and not tab.is_visible(css("dialog p", text: score))
+}
+
+test "the ledger's columns add up" {
+  set_time_limit(8m)
+  tab = open_river()
+  tab.click("Rock")
+  click_at(tab, :valley(70.0, 30.0))
+  wait(1s)
+  tab.click("Pause")
+  tab.click("Ledger")
+  cells = tab.texts(css(".grains tbody td"))
+  sand = cells[1..5].map(text => text.replace(",", "").to_int() else panic("it isn't a number"))
+  expect cells[0] == "Buckets of sand" and sand.all(count => count > 0)
+  expect sand[0] + sand[1] - sand[2] == sand[3] and sand[0] > sand[1] * 100
+  expect cells[10..] == ["Boulders", "0", "12", "0", "12"]
+  expect tab.is_visible("No flood has passed yet.")
 }

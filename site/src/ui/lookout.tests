@@ -1,8 +1,8 @@
 import test_tabs { BrowserTab, css, role, wait }
 import ../model/crossing { Crossing }
 import ../testing/opening { open_river }
-import ../testing/pixels { redraw }
-import ../testing/pointing { plan }
+import ../testing/pixels { is_blue, redraw }
+import ../testing/pointing { plan, press_arrows }
 import ../testing/reading { in_the_cut }
 
 with test_tabs
@@ -111,4 +111,45 @@ test "in any window, zooming in keeps whichever bridge is chosen, and a drag rea
 // From the closest view, which is a third as high. Each notch of the wheel is 30% on a log scale.
 fn return_to_usual_scale(tab: BrowserTab) {
   for _ in 0..4 { tab.scroll_by(css(plan), 0.0, F64(3).ln() / 0.3 * 25.0) }
+}
+
+test "the map takes the camera to a crossing, and so does a drag" {
+  set_time_limit(8m)
+  tab = open_river()
+  expect in_the_cut(tab) == "Miller's Ford"
+  tab.click(role(:tab, "Willow Island"))
+  wait(1500ms)
+  redraw(tab)
+  box = tab.bounding_box(css(plan))
+  expect in_the_cut(tab) == "Willow Island"
+  expect not is_blue(tab.color_at(css(plan), box.width / 2.0 + 60.0, box.height / 2.0))
+  expect is_blue(tab.color_at(css(plan), box.width / 2.0 + 90.0, box.height * 0.25))
+
+  tab.point_at(css(plan), 200.0, 200.0)
+  tab.pointer_down()
+  tab.point_at(css(plan), 650.0, 200.0)
+  tab.pointer_up()
+  expect in_the_cut(tab) == "The Narrows"
+}
+
+test "the keyboard zooms, and can't aim outside the valley" {
+  set_time_limit(8m)
+  tab = open_river()
+  for key in ["=", "="] { tab.press_in(css(plan), key) }
+  expect tab.is_disabled("Zoom in")
+  tab.press("-")
+  expect tab.is_enabled("Zoom in")
+
+  press_arrows(tab, -64, "left", "right")
+  press_arrows(tab, 81, "left", "right")
+  expect in_the_cut(tab) == "Heron Bend"
+}
+
+test "the widest view is named for what it shows" {
+  set_time_limit(8m)
+  tab = open_river()
+  expect tab.is_enabled("Zoom out") and not tab.is_visible("Show all")
+  tab.click("Zoom in")
+  tab.click("Widest view")
+  expect tab.is_disabled("Zoom out") and tab.is_enabled("Zoom in")
 }

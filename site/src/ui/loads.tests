@@ -1,3 +1,4 @@
+// Loads of rock, from the order to the landing, as the page shows them.
 import shading { vec2 }
 import test_tabs { BrowserTab, css, wait }
 import ../model/crossing { Crossing }
