@@ -38,3 +38,23 @@ test "a held shortcut repeats" {
   tab.key_up("d")
   expect in_the_cut(tab) == "Willow Island"
 }
+
+test "A and D stop at the valley's ends, V turns the layer back on, and F unpauses" {
+  set_time_limit(8m)
+  tab = open_river()
+  tab.click("Pause")
+  tab.press("a")
+  expect in_the_cut(tab) == "Miller's Ford"
+  for _ in 0..8 { tab.press("d") }
+  expect in_the_cut(tab) == "Long Sands"
+
+  tab.press("x")
+  expect not tab.is_checked("Deepest digging")
+  tab.press("v")
+  expect tab.is_checked("Deepest digging")
+
+  tab.press("f")
+  wait(200ms)
+  expect tab.attribute("Pause", "aria-pressed") == "false"
+  expect forecast(tab).starts_with("Flood 1 is rising")
+}

@@ -161,3 +161,22 @@ test "sliding off a pier's label to cancel the press leaves the pier standing" {
   wait(200ms)
   expect tab.texts(css(".state")) == ["Open, on 3 piers"]
 }
+
+test "a click in the cut sets a pier in the nearest place with room, and lifts no rock from bare sand" {
+  set_time_limit(8m)
+  tab = open_river()
+  tab.click("Pause")
+  tab.click(role(:tab, "Heron Bend"))
+  for meters in [16.0, 20.0, 50.0] { click_at(tab, :cut(:bend, meters)) }
+  expect tab.texts(css(".state")) == ["Closed: a gap is too long to span"]
+
+  tab.click("Lift")
+  click_at(tab, :cut(:bend, 34.0))
+  expect tab.is_visible("There's no rock there to lift.") and yard(tab) == "72 boulders"
+
+  // The flood's save shows where the piers are.
+  tab.click("Bring the flood")
+  wait(200ms)
+  piers = saved_game(tab).river.bridge(:bend).piers
+  expect piers.map(pier => Place { site: :bend, row: pier.row }.meters()) == [16, 24, 44]
+}

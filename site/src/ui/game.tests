@@ -3,8 +3,8 @@ import ../model/crossing { Crossing }
 import ../saves { in_first_layout }
 import ../testing/opening { open_river, open_save, open_undrawn, reload, saved_game, saved_in }
 import ../testing/pixels { color_in_plan, is_blue, redraw }
-import ../testing/playing { go_back_in, hurry_until, press_label, start_over }
-import ../testing/reading { forecast, inspection_lines, ledger_rows, results_at, yard }
+import ../testing/playing { go_back_in, hurry_until, press_label, start_over, wait_for_forecast }
+import ../testing/reading { forecast, in_the_cut, inspection_lines, ledger_rows, results_at, yard }
 
 with test_tabs
 
@@ -181,4 +181,34 @@ test "the picture comes back after the GPU has been lost" {
   wait(4s)
   redraw(tab)
   expect is_blue(color_in_plan(tab, 25.0, 28.0)) and not tab.is_visible("This page needs WebGPU.")
+}
+
+test "starting over keeps the pace, the tool, the layer's switch and the chosen bridge" {
+  set_time_limit(8m)
+  tab = open_river()
+  press_label(tab, :ford, 1)
+  tab.click(role(:tab, "Heron Bend"))
+  for button in ["Space piers evenly", "Hurry", "Rock", "Deepest digging"] { tab.click(button) }
+  wait(200ms)
+  expect yard(tab) == "60 boulders" and not tab.is_checked("Masons build for you")
+
+  start_over(tab)
+  wait(200ms)
+  expect yard(tab) == "72 boulders" and tab.is_checked("Masons build for you")
+  for button in ["Hurry", "Rock"] { expect tab.attribute(button, "aria-pressed") == "true" }
+  expect not tab.is_checked("Deepest digging")
+  expect in_the_cut(tab) == "Heron Bend" and tab.texts(css(".state")) == ["Waiting for piers"]
+}
+
+test "the river doesn't make up for the time in which its tab was hidden" {
+  set_time_limit(8m)
+  tab = open_river()
+  wait_for_forecast(tab, "Flood 1 in 28 s")
+  tab.hide()
+  wait(1m)
+  tab.show()
+  wait(200ms)
+  expect forecast(tab) == "Flood 1 in 28 s, to 3.2 m"
+  wait(1s)
+  expect forecast(tab) == "Flood 1 in 27 s, to 3.2 m"
 }

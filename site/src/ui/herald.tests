@@ -1,7 +1,7 @@
 import test_tabs { BrowserTab, becomes_true, css, role, wait }
 import ../testing/opening { open_river, open_save, open_undrawn }
 import ../testing/playing { go_back_in, hurry_until, play_for, start_over }
-import ../testing/reading { forecast }
+import ../testing/reading { forecast, in_the_cut }
 import ../world { about_to_pass }
 
 with test_tabs
@@ -137,4 +137,14 @@ test "just the bridges that lose a pier are named, in one notice at a time" {
     is_struck = tab.texts(css(".marker.struck")).has("{Int(site) + 1}")
     expect notices.contains(site.title) == is_struck
   }
+}
+
+test "a fall's “Look” takes its notice away, and goes to its bridge" {
+  set_time_limit(10m)
+  tab = open_river()
+  tab.click("Hurry")
+  expect becomes_true(20s, () => tab.is_visible("A pier has fallen at Heron Bend."))
+  tab.click("Look")
+  wait(200ms)
+  expect not tab.is_visible("A pier has fallen at Heron Bend.") and in_the_cut(tab) == "Heron Bend"
 }

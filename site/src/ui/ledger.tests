@@ -44,6 +44,10 @@ test "a game that's left alone has a true row for each flood, and its score afte
   expect tab.is_visible("That was the great flood. {score} The river goes on.")
   expect ledger_rows(tab, "floods")[5..] == ["6 4.3 m 0 15 1", "7 4.8 m 0 16 2"]
 
+  // The floods go on after the great one.
+  for flood in 8..=10 { hurry_until(tab, "Flood {flood + 1} in") }
+  expect ledger_rows(tab, "floods")[7..] == ["8 3.8 m 0 14 1", "9 4.0 m 0 14 1", "10 3.6 m 1 11 1"]
+
   start_over(tab)
   wait(200ms)
   tab.click("Ledger")
