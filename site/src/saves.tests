@@ -32,12 +32,13 @@ test "a save that's cut short, or has a bit flipped anywhere, is refused" (place
   expect read(saved) is none
 }
 
-// A save as it was laid out before floods could be inspected or tried again.
+// Players may still have saves in these older layouts. The first has nothing to inspect or try
+// again.
 data FirstEntry { flood: Int, crest: F32, bridges_open: Int, piers_lost: Int, closest_call: Gauge? }
 data FirstSave { river: River, masons: Masons, book: Logbook, entries: List<FirstEntry> }
 FirstSave is Bytes
 
-// The bytes that that version would have written for this game.
+// The same game, with only what the first layout holds.
 pub fn in_first_layout(saved: [u8]) -> List<u8> {
   save = read(saved) else panic("the save should be readable")
   entries = save.entries.map(entry => FirstEntry {
@@ -53,7 +54,7 @@ pub fn in_first_layout(saved: [u8]) -> List<u8> {
   concat([crc.crc32(0, body).le_bytes(), body])
 }
 
-// A save as it was laid out before loads took time to come.
+// The second has no loads on their way.
 data SecondBrink { river: River, masons: Masons, book: Logbook, onset: Onset }
 
 data SecondSave {
@@ -68,7 +69,7 @@ data SecondSave {
 
 SecondSave is Bytes
 
-test "a save from before loads took time opens with none on the way, and can still go back" {
+test "a save in the second layout opens with no loads on the way, and can still go back" {
   Save { river, masons, book, entries, .. } = sample()
   brink = SecondBrink { river, masons, book, onset: :brought }
   body = bytes.encode(SecondSave { river, masons, book, entries, brink, waiting: :brought })

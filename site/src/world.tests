@@ -1,4 +1,3 @@
-import random
 import ./inspection { Inspection, LayerView, Outcome, Place, in_words }
 import ./logbook { Entry }
 import ./model/river { deepest_dig, prop_up_a_pier, push_sand, set_clock }
@@ -6,12 +5,23 @@ import ./model/weather
 import ./orders { Tool }
 import ./saves { in_first_layout }
 
-fn run(edit world: World, seconds: u8) {
-  for _ in 0..Int(seconds) * 60 { _ = step(edit world) }
+// ## Playing a game
+
+// This is in steps.
+const a_second = 60
+
+pub fn world_of(take river: River) -> World { World { river } }
+
+fn take_steps(edit world: World, steps: Int) {
+  for _ in 0..steps { _ = step(edit world) }
+}
+
+fn until_a_flood(edit world: World) {
+  while not is_flooding(world) { _ = step(edit world) }
 }
 
 // Runs until a flood has passed. Returns its row of the ledger, and how many piers fell meanwhile.
-fn through_a_flood(edit world: World) -> (Entry, Int) {
+pub fn through_a_flood(edit world: World) -> (Entry, Int) {
   var falls = 0
   loop {
     for news in step(edit world) {
@@ -23,6 +33,54 @@ fn through_a_flood(edit world: World) -> (Entry, Int) {
   }
 }
 
+// Takes a flood's first few steps and then these turns, and skips to when it has a few steps to go.
+// It brings the flood, unless that has begun or is about to.
+pub fn near_the_end(edit world: World, meanwhile: [Turn] = []) {
+  if world.waiting is none and world.river.weather.clock < -step_seconds {
+    expect obey(edit world, :bring_flood) is none
+  }
+
+  _ = play(edit world, [Turn.wait(9)] + meanwhile)
+  expect is_flooding(world)
+  set_clock(edit world.river, weather.flood_seconds - 0.05)
+}
+
+// This is for tests that don't need the flood to dig.
+pub fn through_a_short_flood(edit world: World, meanwhile: [Turn] = []) -> Entry {
+  near_the_end(edit world, meanwhile: meanwhile)
+  through_a_flood(edit world).0
+}
+
+fn place_at(site: Crossing, meters: Int) -> Place { Place { site, row: site.north + meters / 2 } }
+
+// Orders a load of rock at the nose of the pier that's so many meters along a bridge.
+pub fn guard_pier(edit world: World, site: Crossing, meters: Int) {
+  nose = vec2(F32(site.column) - 2.5, F32(place_at(site, meters).row))
+  expect obey(edit world, :drop_rock(nose)) is none
+}
+
+pub type Across = Int where 13 <= it <= 43
+
+// Returns all that the player is told meanwhile.
+fn play(edit world: World, turns: [Turn]) -> (List<Refusal?>, List<News>) {
+  var answers = List<Refusal?>(), told = List<News>()
+  for turn in turns {
+    match turn {
+      :click(tool, site, row) => {
+        order = tool.aim(vec2(F32(site.column) - 2.5, F32(row)), world.river.bridges)
+        answers.push(obey(edit world, order))
+      }
+      :give_masons(are_hired) => answers.push(obey(edit world, :hire_masons(are_hired)))
+      :flood => answers.push(obey(edit world, :bring_flood))
+      :wait(steps) => for _ in 0..steps % 16 { told.append(step(edit world)) }
+    }
+  }
+
+  (answers, told)
+}
+
+// ## Steps and orders
+
 fn open_bridges(world: World) -> Int {
   survey_of(world).bridges.count(standing => standing.is_open())
 }
@@ -30,9 +88,9 @@ fn open_bridges(world: World) -> Int {
 test "left alone, the masons open all seven bridges before the first flood, and spend no rock" {
   set_time_limit(3m)
   var world = new()
-  run(edit world, 11)
+  take_steps(edit world, 11 * a_second)
   expect open_bridges(world) == 1
-  run(edit world, 18)
+  take_steps(edit world, 18 * a_second)
   expect open_bridges(world) == 7 and not world.river.weather.is_flooding()
   expect survey_of(world).yard == 72
 }
@@ -42,10 +100,10 @@ test "the masons stop when the player touches a pier, and go on when they're hir
   var world = new()
   expect obey(edit world, :drop_rock(vec2(45, 29))) is none and survey_of(world).has_masons
   expect obey(edit world, :remove_pier(:ford, 29)) is none
-  run(edit world, 13)
+  take_steps(edit world, 13 * a_second)
   expect open_bridges(world) == 0 and not survey_of(world).has_masons
   expect obey(edit world, :hire_masons(true)) is none
-  run(edit world, 1)
+  take_steps(edit world, a_second)
   expect open_bridges(world) == 1
 }
 
@@ -55,7 +113,7 @@ test "the masons open a bridge where the player's pier is in the way of one of t
   expect obey(edit world, :set_pier(:bend, 15)) is none
   expect obey(edit world, :hire_masons(true)) is none
   players = world.river.bridge(:bend).piers[0]
-  run(edit world, 29)
+  take_steps(edit world, 29 * a_second)
   expect open_bridges(world) == 7 and not world.river.weather.is_flooding()
 
   [first, between, last] = world.river.bridge(:bend).piers else panic("it should have three piers")
@@ -65,7 +123,7 @@ test "the masons open a bridge where the player's pier is in the way of one of t
 test "spacing piers evenly clears away the others, and keeps the footing of one that's in place" {
   var world = new()
   kept = world.river.bridge(:ford).piers[0]
-  run(edit world, 1)
+  take_steps(edit world, a_second)
   expect obey(edit world, :remove_pier(:ford, 29)) is none
   expect obey(edit world, :set_pier(:ford, 31)) is none
   expect obey(edit world, :space_piers(:ford)) is none
@@ -93,7 +151,7 @@ test "a fall is told once, and the masons mend the bridge without touching the p
   expect step(edit world) == [:fell(:ford)] and step(edit world).is_empty()
   expect open_bridges(world) == 0 and survey_of(world).commotion.wrecks.size == 1
 
-  run(edit world, 15)
+  take_steps(edit world, 15 * a_second)
   expect open_bridges(world) == 2
   expect world.river.bridge(:bend).piers.map(pier => pier.row) == [14, 18, 26]
   expect world.river.bridge(:bend).piers[0] == players
@@ -181,27 +239,8 @@ test "a load in the open river deepens the digging around it, from 8 cm to 34" {
   expect deepest_dig(world.river, bare).is_near(F32(millimeters) / 1000, 0.015)
 }
 
-type Across = Int where 13 <= it <= 43
 type Turn = click(Tool, Crossing, Across) | give_masons(Bool) | flood | wait(u8)
 type Turns = List<Turn> where it.size <= 5
-
-// Returns all that the player is told meanwhile.
-fn play(edit world: World, turns: [Turn]) -> (List<Refusal?>, List<News>) {
-  var answers = List<Refusal?>(), told = List<News>()
-  for turn in turns {
-    match turn {
-      :click(tool, site, row) => {
-        order = tool.aim(vec2(F32(site.column) - 2.5, F32(row)), world.river.bridges)
-        answers.push(obey(edit world, order))
-      }
-      :give_masons(are_hired) => answers.push(obey(edit world, :hire_masons(are_hired)))
-      :flood => answers.push(obey(edit world, :bring_flood))
-      :wait(steps) => for _ in 0..steps % 16 { told.append(step(edit world)) }
-    }
-  }
-
-  (answers, told)
-}
 
 test "a reopened game goes on just as the saved one does" (before: Turns, after: Turns) {
   set_time_limit(5m)
@@ -228,39 +267,11 @@ test "a fall at low water is still counted once its game has been reopened" {
   expect reopen(save_of(world, [])) is some((reopened, _)) and reopened.book.piers_lost == 1
 }
 
-fn until_a_flood(edit world: World) {
-  while not is_flooding(world) { _ = step(edit world) }
-}
-
-// These are the checksums of the saves that the version before tries wrote, as each flood began and
-// as it had passed. They cover every cell's grains and water, the piers, the masons and the ledger.
-const first_checksums: [(u32, u32); 3] = [
-  (2993790738, 1097979891), (2047012300, 3551896906), (3206097800, 281977111),
-]
-
-test "a game that's left alone plays as it did before there were tries, and has two views" {
-  set_time_limit(10m)
-  var world = new(), entries = List<Entry>()
-  for (as_it_began, as_it_had_passed) in first_checksums {
-    until_a_flood(edit world)
-    expect in_first_layout(save_of(world, entries)).le32(0) == as_it_began
-    entries.push(through_a_flood(edit world).0)
-    expect in_first_layout(save_of(world, entries)).le32(0) == as_it_had_passed
-  }
-
-  // The third flood is lower than the second, and digs less.
-  expect shown(world, :all_floods, 44, 28).to_fixed(2) == "1.59"
-  expect shown(world, :latest_flood, 44, 28).to_fixed(2) == "1.35"
-  expect offered(world) == [:all_floods, :latest_flood] and entries.all(entry => entry.tries == 1)
-}
-
 // ## The inspection
 
 fn inspect(world: World) -> Inspection {
   survey_of(world).inspection else panic("there should be a flood to inspect")
 }
-
-fn place_at(site: Crossing, meters: Int) -> Place { Place { site, row: site.north + meters / 2 } }
 
 // Runs until a flood has passed, and gives each pier's outcome by reading its gauge at every
 // moment.
@@ -302,14 +313,6 @@ test "the inspection lists each pier once, as its gauge read at its worst in tha
       expect found.label_of(place) == if outcome == :fell { none } else { outcome }
     }
   }
-}
-
-// A flood that passes after a few steps, for tests that don't need it to dig.
-fn through_a_short_flood(edit world: World) -> Entry {
-  if world.river.weather.clock < -step_seconds { expect obey(edit world, :bring_flood) is none }
-  for _ in 0..8 { _ = step(edit world) }
-  set_clock(edit world.river, weather.flood_seconds - 0.05)
-  through_a_flood(edit world).0
 }
 
 test "a pier that's set since the flood has no label, even on the very same footing" {
@@ -369,13 +372,13 @@ fn expect_same_river(tried: World, plain: World) {
 test "a flood that was brought early is tried again from that moment, without the rock tipped in it" {
   set_time_limit(10m)
   var tried = new(), plain = new()
-  run(edit tried, 2)
-  run(edit plain, 2)
+  take_steps(edit tried, 2 * a_second)
+  take_steps(edit plain, 2 * a_second)
   expect try_again(edit tried) is none and obey(edit tried, :bring_flood) is none
-  run(edit tried, 5)
+  take_steps(edit tried, 5 * a_second)
   expect obey(edit tried, :drop_rock(vec2(45.5, 29))) is none and try_again(edit tried) is none
   _ = through_a_flood(edit tried)
-  run(edit tried, 13)
+  take_steps(edit tried, 13 * a_second)
 
   expect try_again(edit tried) == 0 and survey_of(tried).is_waiting
   expect_same_river(tried, plain)
@@ -391,14 +394,6 @@ type Start = by_itself | early | at_the_last
 
 fn start(edit world: World, how: Start) {
   if how != :by_itself { expect obey(edit world, :bring_flood) is none }
-}
-
-// Takes a few steps of the flood that the next step is in, and skips to its end.
-fn cut_short(edit world: World, meanwhile: [Turn] = []) -> Entry {
-  _ = play(edit world, [Turn.wait(9)] + meanwhile)
-  expect is_flooding(world)
-  set_clock(edit world.river, weather.flood_seconds - 0.05)
-  through_a_flood(edit world).0
 }
 
 // The player does `undone` before going back, `work` while the river waits, and then `in_flood`.
@@ -417,7 +412,7 @@ test "trying again ends as if only the orders that weren't undone had been given
   }
 
   start(edit tried, how)
-  var entry = cut_short(edit tried)
+  var entry = through_a_short_flood(edit tried)
   for attempt in attempts {
     _ = play(edit tried, attempt.undone.filter(turn => turn != :flood))
     expect try_again(edit tried) == 0
@@ -428,27 +423,15 @@ test "trying again ends as if only the orders that weren't undone had been given
     work = attempt.work.filter(turn => turn is :click(_, _, _) | :give_masons(_))
     expect play(edit tried, work) == play(edit plain, work)
     expect_same_river(tried, plain)
+    expect survey_of(tried).is_waiting
     if attempt.is_asked_for { expect obey(edit tried, :bring_flood) is none }
-    entry = cut_short(edit tried, meanwhile: attempt.in_flood)
+    entry = through_a_short_flood(edit tried, meanwhile: attempt.in_flood)
   }
 
   start(edit plain, how)
-  only = cut_short(edit plain, meanwhile: attempts[attempts.size - 1].in_flood)
+  only = through_a_short_flood(edit plain, meanwhile: attempts[attempts.size - 1].in_flood)
   expect only.tries == 1 and entry == Entry { ..only, tries: attempts.size + 1 }
   expect_same_river(tried, plain)
-}
-
-// The save of a game with all the piers that there's room for, whose first flood has had two tries.
-pub fn tried_twice() -> List<u8> {
-  var world = World { river: River() }
-  for site in Crossing.all {
-    for row in site.north..site.south { world.river.set_pier(site, row) }
-  }
-
-  _ = through_a_short_flood(edit world)
-  expect try_again(edit world) == 0
-  entry = through_a_short_flood(edit world)
-  save_of(world, [entry])
 }
 
 test "going back again while the river waits undoes the work since, and isn't another try" {
@@ -477,7 +460,7 @@ test "a fall at low water is in the next flood's row at each try, and not in its
   }
 }
 
-test "a game from before there were tries gets them from the next flood to begin" {
+test "a save in the first layout has no tries, and gets them from the next flood to begin" {
   var old_game = new()
   entries = [through_a_short_flood(edit old_game)]
   is_in_a_flood = each(false, true)
@@ -516,11 +499,6 @@ fn offered(world: World) -> List<LayerView> {
   LayerView.all.filter(layer => layer.is_offered(survey_of(world).inspection))
 }
 
-fn guard_pier(edit world: World, site: Crossing, meters: Int) {
-  nose = vec2(F32(site.column) - 2.5, F32(place_at(site, meters).row))
-  expect obey(edit world, :drop_rock(nose)) is none
-}
-
 test "the layer's change shows where the rock of each try sent the digging" {
   set_time_limit(15m)
   var world = new()
@@ -534,7 +512,7 @@ test "the layer's change shows where the rock of each try sent the digging" {
   // The try that was left is still shown, though the lasting layer has gone back.
   expect try_again(edit world) == 0 and shown(world, :all_floods, 365, 33) < 0.5
   guard_pier(edit world, :crooked, 38)
-  run(edit world, 20)
+  take_steps(edit world, 20 * a_second)
   expect shown(world, :latest_flood, 365, 33).to_fixed(1) == "2.8"
   _ = through_a_flood(edit world)
   expect shown(world, :change, 365, 33).to_fixed(1) == "-3.0"
@@ -551,27 +529,11 @@ test "the layer's change shows where the rock of each try sent the digging" {
 
   expect obey(edit world, :bring_flood) is none
   expect changed_crossings(world) == [:bend, :narrows] and offered(world) == LayerView.all
-  _ = cut_short(edit world)
+  _ = through_a_short_flood(edit world)
   expect offered(world) == [:all_floods, :latest_flood]
 }
 
 // ## Rock in a flood
-
-// This covers every cell's grains and water, the piers and the masons. The figures that it's
-// compared with are from the version in which rock was always tipped at once.
-fn checksum_of(world: World) -> u32? { in_first_layout(save_of(world, [])).le32(0) }
-
-test "a game whose rock is all tipped at low water plays as it did before loads took time" {
-  set_time_limit(10m)
-  var world = new()
-  guard_pier(edit world, :crooked, 38)
-  guard_pier(edit world, :ford, 42)
-  expect obey(edit world, :lift_rock(vec2(43, 36))) is none
-  _ = through_a_flood(edit world)
-  while world.river.bed.yard > 0 { guard_pier(edit world, :bend, 34) }
-  _ = through_a_flood(edit world)
-  expect checksum_of(world) == 892473459
-}
 
 fn boulders_in_the_river(world: World) -> Int {
   survey_of(world).accounts[Int(Grain.rock)].in_river
@@ -581,27 +543,6 @@ fn boulders_in_the_river(world: World) -> Int {
 fn rock_of(world: World) -> (Int, Int, Int) {
   now = survey_of(world)
   (now.yard, haulage.boulders_in(now.loads), boulders_in_the_river(world))
-}
-
-fn take_steps(edit world: World, steps: Int) {
-  for _ in 0..steps { _ = step(edit world) }
-}
-
-test "loads land just as if they were tipped five seconds later, in order, even after the flood" {
-  set_time_limit(10m)
-  var world = new()
-  until_a_flood(edit world)
-  run(edit world, 7)
-  guard_pier(edit world, :bend, 34)
-  guard_pier(edit world, :bend, 36)
-  run(edit world, 5)
-  guard_pier(edit world, :narrows, 20)
-  run(edit world, 33)
-  guard_pier(edit world, :ford, 42)
-  run(edit world, 5)
-
-  // That version tipped these at 12, 17 and 50 s.
-  expect not is_flooding(world) and checksum_of(world) == 471802500
 }
 
 test "each load takes its own 300 steps, shelters nothing meanwhile, and splashes as it lands" {
@@ -634,12 +575,6 @@ test "in a flood, an order for rock is refused just where it is at low water" {
   }
 }
 
-// Leaves a flood with a few steps to go.
-fn near_the_end(edit world: World) {
-  expect obey(edit world, :bring_flood) is none
-  set_clock(edit world.river, weather.flood_seconds - 0.05)
-}
-
 test "a load keeps its size when the quarry sends more, and its boulders can't be tipped meanwhile" {
   set_time_limit(5m)
   var world = new()
@@ -657,7 +592,7 @@ test "a load keeps its size when the quarry sends more, and its boulders can't b
   }
 
   (yard, _, in_river) = rock_of(world)
-  run(edit world, 5)
+  take_steps(edit world, 5 * a_second)
   expect rock_of(world) == (yard, 0, in_river + 5)
 }
 
@@ -682,44 +617,69 @@ test "a load that outlasts its flood is saved, and is on its way again at each t
 
   world = (reopen(save_of(world, [])) else panic("it's readable")).0
   expect rock_of(world) == (96, 24, 0)
-  run(edit world, 5)
+  take_steps(edit world, 5 * a_second)
   expect rock_of(world) == (96, 0, 24) and try_again(edit world) == 1
   expect rock_of(world) == (84, 12, 0) and world.loads == loads
-  run(edit world, 5)
+  take_steps(edit world, 5 * a_second)
   expect rock_of(world) == (84, 0, 12)
 }
 
-// The save of a game that has just had a flood, with hundreds of boulders in its yard and on the
-// way.
-pub fn well_stocked() -> List<u8> {
-  var world = new()
-  for _ in 0..9 { _ = through_a_short_flood(edit world) }
-  near_the_end(edit world)
-  for _ in 0..15 { guard_pier(edit world, :ford, 42) }
-  entry = through_a_flood(edit world).0
-  save_of(world, [entry])
+// ## Three games that mustn't change
+// Each figure is the checksum of a game as it plays today, and covers every cell's grains and
+// water, the piers, the masons and the ledger. So these fail if the river does anything differently
+// at all. Change a figure only if the river is meant to change.
+
+// The first layout has just those things, so a change to what else is saved leaves these alone.
+fn checksum_of(world: World, entries: [Entry] = []) -> u32? {
+  in_first_layout(save_of(world, entries)).le32(0)
 }
 
-// The save of a game with all its even piers, in which this flood has a few steps to go.
-pub fn about_to_pass(flood: Int) -> List<u8> {
-  var world = new()
-  for site in Crossing.all { expect obey(edit world, :space_piers(site)) is none }
-  entries = List.filled_by(flood - 1, _ => through_a_short_flood(edit world))
-  near_the_end(edit world)
-  save_of(world, entries)
-}
+// These are as each of the first three floods begins, and as it has passed.
+const left_alone: [(u32, u32); 3] = [
+  (2993790738, 1097979891), (2047012300, 3551896906), (3206097800, 281977111),
+]
 
-// The save of a game that has had a flood, whose piers are uneven and at least so many rows apart.
-pub fn unevenly_built(least_gap: Int) -> List<u8> {
-  var world = World { river: River() }, rng = random.new(u64(least_gap))
-  for site in Crossing.all {
-    var row = site.north + 4 + rng.below(2)
-    while row < site.south {
-      world.river.set_pier(site, row)
-      row += least_gap + [0, 0, 1, 5][rng.below(4)]
-    }
+test "a game that's left alone always plays the same, and has two views" {
+  set_time_limit(10m)
+  var world = new(), entries = List<Entry>()
+  for (as_it_began, as_it_had_passed) in left_alone {
+    until_a_flood(edit world)
+    expect checksum_of(world, entries: entries) == as_it_began
+    entries.push(through_a_flood(edit world).0)
+    expect checksum_of(world, entries: entries) == as_it_had_passed
   }
 
-  entry = through_a_short_flood(edit world)
-  save_of(world, [entry])
+  // The third flood is lower than the second, and digs less.
+  expect shown(world, :all_floods, 44, 28).to_fixed(2) == "1.59"
+  expect shown(world, :latest_flood, 44, 28).to_fixed(2) == "1.35"
+  expect offered(world) == [:all_floods, :latest_flood] and entries.all(entry => entry.tries == 1)
+}
+
+test "a game whose rock is all tipped at low water always plays the same" {
+  set_time_limit(10m)
+  var world = new()
+  guard_pier(edit world, :crooked, 38)
+  guard_pier(edit world, :ford, 42)
+  expect obey(edit world, :lift_rock(vec2(43, 36))) is none
+  _ = through_a_flood(edit world)
+  while world.river.bed.yard > 0 { guard_pier(edit world, :bend, 34) }
+  _ = through_a_flood(edit world)
+  expect checksum_of(world) == 892473459
+}
+
+test "loads land just as if they were tipped five seconds later, in order, even after the flood" {
+  set_time_limit(10m)
+  var world = new()
+  until_a_flood(edit world)
+  take_steps(edit world, 7 * a_second)
+  guard_pier(edit world, :bend, 34)
+  guard_pier(edit world, :bend, 36)
+  take_steps(edit world, 5 * a_second)
+  guard_pier(edit world, :narrows, 20)
+  take_steps(edit world, 33 * a_second)
+  guard_pier(edit world, :ford, 42)
+  take_steps(edit world, 5 * a_second)
+
+  // The figure is from a game in which these were put straight in the river, at 12, 17 and 50 s.
+  expect not is_flooding(world) and checksum_of(world) == 471802500
 }

@@ -7,7 +7,7 @@ import ../testing/pixels { color_in_cut, is_blue, is_brown, is_sandy, redraw }
 import ../testing/playing { hurry_until, open_in_flood, press_label }
 import ../testing/pointing { click_at, cut_canvas, hover_at }
 import ../testing/reading { expect_apart, yard }
-import ../world { unevenly_built }
+import ../testing/saved_games { unevenly_built }
 
 with test_tabs
 

@@ -3,7 +3,7 @@ import ../testing/opening { open_river, open_save }
 import ../testing/playing { go_back_in, hurry_until }
 import ../testing/pointing { click_at }
 import ../testing/reading { ledger_rows, yard }
-import ../world { tried_twice }
+import ../testing/saved_games { tried_twice }
 
 with test_tabs
 

@@ -3,7 +3,7 @@ import ../testing/opening { open_save, open_undrawn, reload }
 import ../testing/playing { wait_for_forecast }
 import ../testing/pointing { click_at }
 import ../testing/reading { forecast, in_the_cut, inspection_lines, results_at }
-import ../world { tried_twice }
+import ../testing/saved_games { tried_twice }
 
 with test_tabs
 

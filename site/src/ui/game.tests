@@ -148,7 +148,7 @@ test "going back asks first, with the river held, and undoes the rock tipped in 
   expect saved_river(tab) == saved_river(plain)
 }
 
-test "a game that was saved before there were tries has them once another flood has passed" {
+test "a save in the first layout has no tries, and has them once another flood has passed" {
   set_time_limit(15m)
   tab = open_undrawn()
   hurry_until(tab, "Flood 2 in")

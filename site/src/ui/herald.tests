@@ -2,7 +2,7 @@ import test_tabs { BrowserTab, becomes_true, css, role, wait }
 import ../testing/opening { open_river, open_save, open_undrawn }
 import ../testing/playing { go_back_in, hurry_until, play_for, start_over }
 import ../testing/reading { forecast, in_the_cut }
-import ../world { about_to_pass }
+import ../testing/saved_games { about_to_pass }
 
 with test_tabs
 

@@ -4,7 +4,7 @@ import ../testing/opening { open_save, open_undrawn }
 import ../testing/playing { hurry_until, unfold }
 import ../testing/pointing { click_at }
 import ../testing/reading { expect_apart, forecast, in_the_cut, yard }
-import ../world { tried_twice, well_stocked }
+import ../testing/saved_games { tried_twice, well_stocked }
 
 with test_tabs
 
