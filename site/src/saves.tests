@@ -1,19 +1,25 @@
+import shading { vec2 }
+import ./inspection { having_seen }
 import ./model/bed { Grain }
+import ./model/crossing { Crossing }
 import ./model/grid
 import ./model/river { with_bridges }
 import ./survey { Gauge }
 
-pub fn sample() -> Save {
-  Save { river: with_bridges([:ford]), masons: Masons {}, book: Logbook(), entries: [] }
+// A save of a new game, with piers at just these crossings.
+pub fn sample(sites: [Crossing] = [:ford]) -> Save {
+  Save { state: State { river: with_bridges(sites) }, entries: [] }
 }
+
+fn with_checksum(body: [u8]) -> List<u8> { concat([crc.crc32(0, body).le_bytes(), body]) }
 
 // A save with more grains in one cell than it was written with, and a checksum that's right.
 pub fn with_more_grains(save: Save, grain: Grain, more: u8) -> List<u8> {
-  var counts = copy save.river.bed.layer(grain).counts, body = bytes.encode(save)
+  var counts = copy save.state.river.bed.layer(grain).counts, body = bytes.encode(save)
   at = body.find_bytes(bytes.encode(counts)) else panic("a save has each layer's counts")
   counts[grid.cell_at(20, 28)] += more
   for k, byte in bytes.encode(counts) { body[at + k] = byte }
-  concat([crc.crc32(0, body).le_bytes(), body])
+  with_checksum(body)
 }
 
 test "a save with one grain more than its ledger allows is refused" {
@@ -49,9 +55,8 @@ pub fn in_first_layout(saved: [u8]) -> List<u8> {
     closest_call: entry.closest_call,
   })
 
-  body =
-    bytes.encode(FirstSave { river: save.river, masons: save.masons, book: save.book, entries })
-  concat([crc.crc32(0, body).le_bytes(), body])
+  State { river, masons, book, .. } = save.state
+  with_checksum(bytes.encode(FirstSave { river, masons, book, entries }))
 }
 
 // The second has no loads on their way.
@@ -70,10 +75,49 @@ data SecondSave {
 SecondSave is Bytes
 
 test "a save in the second layout opens with no loads on the way, and can still go back" {
-  Save { river, masons, book, entries, .. } = sample()
+  state = sample().state
+  State { river, masons, book, .. } = state
   brink = SecondBrink { river, masons, book, onset: :brought }
-  body = bytes.encode(SecondSave { river, masons, book, entries, brink, waiting: :brought })
-  save = read(concat([crc.crc32(0, body).le_bytes(), body])) else panic("it should open")
-  expect save.river == river and save.loads.is_empty() and save.waiting == :brought
-  expect save.brink == Brink { river, masons, book, onset: :brought, loads: [] }
+  body = bytes.encode(SecondSave { river, masons, book, entries: [], brink, waiting: :brought })
+  save = read(with_checksum(body)) else panic("it should open")
+  expect save.state == state and save.state.loads.is_empty() and save.waiting == :brought
+  expect save.brink == Brink { state, onset: :brought }
+}
+
+// The third is the last without a State.
+test "a save in the third layout opens with all that it held, and its brink has its own state" {
+  now = State {
+    river: with_bridges([:ford, :bend]),
+    masons: Masons { are_hired: false },
+    loads: [Load { at: vec2(45, 29), boulders: 12 }],
+  }
+
+  then = State {
+    river: with_bridges([:ford]),
+    masons: Masons { wait: 3 },
+    loads: [Load { at: vec2(109, 18), boulders: 5, steps_left: 7 }],
+  }
+
+  entries = [Entry { flood: 1, crest: 3.2, bridges_open: 4, piers_lost: 3, closest_call: none }]
+  inspector = having_seen(now.river, [(grid.cell_at(20, 28), 100, 200)])
+  body = bytes.encode(SaveV1 {
+    river: now.river,
+    masons: now.masons,
+    book: now.book,
+    entries,
+    inspector,
+    brink: BrinkV1 {
+      river: then.river,
+      masons: then.masons,
+      book: then.book,
+      onset: :brought,
+      loads: then.loads,
+    },
+    waiting: :brought,
+    loads: now.loads,
+  })
+
+  brink = Brink { state: then, onset: :brought }
+  expect read(with_checksum(body))
+    == Save { state: now, entries, inspector, brink, waiting: :brought }
 }

@@ -3,10 +3,9 @@
 import shading { Vec2, vec2 }
 import ./brink { Brink, Onset }
 import ./commotion { Commotion }
-import ./county { Masons }
 import ./haulage { Load }
 import ./inspection { Inspector, LayerView }
-import ./logbook { Entry, Logbook, News }
+import ./logbook { Entry, News }
 import ./model/bed { Grain }
 import ./model/bridge { PierRow }
 import ./model/crossing { Crossing }
@@ -18,6 +17,7 @@ import ./orders { Order, Refusal }
 import ./profile { Sounding }
 import ./saves { Save }
 import ./scenery { Scenery }
+import ./state { State }
 import ./survey { Survey }
 import ./texels
 import ./traffic { Cart }
@@ -25,30 +25,25 @@ import ./traffic { Cart }
 // `brink` is from just before a flood last began. While the player has gone back to it, `waiting`
 // says how the next step is to begin that flood again.
 pub unique type World {
-  river: River,
-  masons: Masons = Masons {},
-  book: Logbook = Logbook(),
-  loads: List<Load> = [],
+  state: State,
   inspector: Inspector = Inspector(),
   brink: Brink? = none,
   waiting: Onset? = none,
   commotion: Commotion = Commotion {},
   carts: List<Cart> = traffic.first_carts(),
 }
-  claim @book.floods_seen == @river.weather.floods_past
-  claim if @waiting is some(onset) { onset.suits(@river.weather) }
-  // No boulder is promised twice.
-  claim haulage.boulders_in(@loads) <= @river.bed.yard
+  claim @state.is_consistent()
+  claim if @waiting is some(onset) { onset.suits(@state.river.weather) }
 
 // The first bridge is already built, as an example.
 export fn new() -> World {
-  claim result.river.bed.yard == 72 and is_truly_watched(result)
+  claim result.state.river.bed.yard == 72 and is_truly_watched(result)
   claim every cell: Cell {
-    result.river.bed.deepest[cell] == result.river.bed.level(cell)
+    result.state.river.bed.deepest[cell] == result.state.river.bed.level(cell)
   }
 
-  var world = World { river: River() }
-  space_piers(edit world.river, :ford)
+  var world = World { state: State { river: River() } }
+  space_piers(edit world.state.river, :ford)
   world
 }
 
@@ -59,51 +54,36 @@ export fn save_of(world: World, entries: [Entry]) -> List<u8> {
     and identical(rows[..], entries)
 
   saves.write(Save {
-    river: world.river,
-    masons: world.masons,
-    book: world.book,
+    state: world.state,
     entries,
     inspector: world.inspector,
     brink: world.brink,
     waiting: world.waiting,
-    loads: world.loads,
   })
 }
 
 // Gives none if the save can't be read. The carts begin afresh, and there are no wrecks.
 export fn reopen(saved: [u8]) -> (World, List<Entry>)? {
-  Save { river, masons, book, entries, inspector, brink, waiting, loads } = try saves.read(saved)
-  (World { river, masons, book, loads, inspector, brink, waiting }, entries)
+  Save { state, entries, inspector, brink, waiting } = try saves.read(saved)
+  (World { state, inspector, brink, waiting }, entries)
 }
 
 // Whether two worlds differ only in what's there for show.
 spec fn is_same_game(a: World, b: World) -> Bool {
-  is_same_river(a, b)
+  identical(a.state, b.state)
     and identical(a.inspector, b.inspector)
     and identical(a.brink, b.brink)
     and a.waiting == b.waiting
 }
 
-// Whether they differ only in that, and in what's kept of past floods and tries.
-spec fn is_same_river(a: World, b: World) -> Bool {
-  identical(a.river, b.river)
-    and identical(a.masons, b.masons)
-    and identical(a.book, b.book)
-    and identical(a.loads, b.loads)
-}
-
-spec fn is_at_the_brink(world: World, kept: Brink?) -> Bool {
-  kept is some(moment)
-    and identical(world.river, moment.river)
-    and identical(world.masons, moment.masons)
-    and identical(world.book, moment.book)
-    and identical(world.loads, moment.loads)
+spec fn is_brink_of(world: World, onset: Onset, kept: Brink?) -> Bool {
+  kept is some(moment) and identical(moment.state, world.state) and moment.onset == onset
 }
 
 // The brink is the moment just before a flood began, and changes at no other time.
 spec fn keeps_the_brink(before: World, after: World, onset: Onset) -> Bool {
-  if before.river.weather.clock < 0 <= after.river.weather.clock {
-    is_at_the_brink(before, after.brink) and after.brink?.onset == onset
+  if before.state.river.weather.clock < 0 <= after.state.river.weather.clock {
+    is_brink_of(before, onset, after.brink)
   } else {
     identical(after.brink, before.brink)
   }
@@ -113,7 +93,8 @@ spec fn keeps_the_brink(before: World, after: World, onset: Onset) -> Bool {
 // step and order keeps it so.
 spec fn is_truly_watched(world: World) -> Bool {
   if world.inspector.under_way is some(trial) {
-    world.river.weather.is_flooding() and trial.is_true_of(world.river.bridges, world.river.bed)
+    world.state.river.weather.is_flooding()
+      and trial.is_true_of(world.state.river.bridges, world.state.river.bed)
   }
 }
 
@@ -130,9 +111,9 @@ pub fn obeys_alike(edit a: World, edit b: World, order: Order) -> Bool {
   claim if is_same_game(old a, old b) { result and is_same_game(a, b) }
 
   // Nor does a try that was undone change what an order does.
-  claim if is_same_river(old a, old b)
+  claim if identical(old a.state, old b.state)
       and (order is not :bring_flood or old a.waiting == old b.waiting) {
-    result and is_same_river(a, b)
+    result and identical(a.state, b.state)
   }
 
   obey(edit a, order) == obey(edit b, order)
@@ -141,8 +122,8 @@ pub fn obeys_alike(edit a: World, edit b: World, order: Order) -> Bool {
 // Whatever tries `tried` has had, it goes on as `plain` does, whose player never went back. If its
 // river is waiting on a flood that was brought, that player brings the flood now.
 pub fn leaves_no_trace(edit tried: World, edit plain: World) {
-  claim if is_same_river(old tried, old plain) and old plain.waiting is none {
-    is_same_river(tried, plain)
+  claim if identical(old tried.state, old plain.state) and old plain.waiting is none {
+    identical(tried.state, plain.state)
   }
 
   if tried.waiting == :brought { _ = obey(edit plain, :bring_flood) }
@@ -153,7 +134,12 @@ pub fn leaves_no_trace(edit tried: World, edit plain: World) {
 // The river once the flow has done the coming step's work, and before any load lands. It doesn't
 // depend on the loads, so they shelter nothing while they're on their way.
 spec fn washed_in(world: World) -> River {
-  var next = if world.waiting == :brought { river.as_brought(world.river) } else { world.river }
+  var next = if world.waiting == :brought {
+    river.as_brought(world.state.river)
+  } else {
+    world.state.river
+  }
+
   _ = next.step()
   next
 }
@@ -161,48 +147,58 @@ spec fn washed_in(world: World) -> River {
 export fn step(edit world: World) -> List<News> {
   spec washed = washed_in(old world)
 
-  claim river.works_the_bed_by_the_rules(old world.river, washed)
-  claim washed.bed.yard - old world.river.bed.yard
-    == 24 * (world.river.weather.floods_past - old world.river.weather.floods_past)
+  claim river.works_the_bed_by_the_rules(old world.state.river, washed)
+  claim washed.bed.yard - old world.state.river.bed.yard
+    == 24 * (world.state.river.weather.floods_past - old world.state.river.weather.floods_past)
 
   // After the flow, nothing changes the bed but the loads that are due. The others come a step
   // nearer.
-  claim haulage.lands_only(haulage.due_of(old world.loads), washed, world.river)
-  claim identical(world.loads[..], haulage.a_step_on(old world.loads))
-  claim identical(world.river.water, washed.water)
-  claim world.river.erosion.strengths == washed.erosion.strengths
-  claim rules.leaves_new_rock_bare(old world.river.bed, world.river.bed, world.river.erosion)
-  claim if haulage.due_of(old world.loads).is_empty() {
-    identical(world.river.bed, washed.bed) and identical(world.river.erosion, washed.erosion)
+  claim haulage.lands_only(haulage.due_of(old world.state.loads), washed, world.state.river)
+  claim identical(world.state.loads[..], haulage.a_step_on(old world.state.loads))
+  claim identical(world.state.river.water, washed.water)
+  claim world.state.river.erosion.strengths == washed.erosion.strengths
+  claim rules.leaves_new_rock_bare(
+    old world.state.river.bed,
+    world.state.river.bed,
+    world.state.river.erosion,
+  )
+  claim if haulage.due_of(old world.state.loads).is_empty() {
+    identical(world.state.river.bed, washed.bed)
+      and identical(world.state.river.erosion, washed.erosion)
   }
 
   // Only undermining takes a pier away, and the page is told of each fall once.
-  claim rules.keeps_just_the_sound(old world.river.bridges, world.river.bridges, washed.bed)
-  claim not rules.has_undermined_pier(world.river.bridges, world.river.bed)
+  claim rules.keeps_just_the_sound(
+    old world.state.river.bridges,
+    world.state.river.bridges,
+    washed.bed,
+  )
+  claim not rules.has_undermined_pier(world.state.river.bridges, world.state.river.bed)
   claim result.filter(news => news is :fell(_))
-    == river.falls(old world.river.bridges, washed.bed).map(fall => News.fell(fall.site))
+    == river.falls(old world.state.river.bridges, washed.bed).map(fall => News.fell(fall.site))
 
   // Each flood gets one row of the ledger as it passes, and by then every fall is in just one row.
   claim result.count(news => news is :flood_passed(_))
-    == world.river.weather.floods_past - old world.river.weather.floods_past
-  claim logbook.entered_losses(result) + world.book.piers_lost
-    == old world.book.piers_lost + river.falls(old world.river.bridges, washed.bed).size
-  claim world.river.weather.floods_past == old world.river.weather.floods_past
-    or world.book.piers_lost == 0
+    == world.state.river.weather.floods_past - old world.state.river.weather.floods_past
+  claim logbook.entered_losses(result) + world.state.book.piers_lost
+    == old world.state.book.piers_lost + river.falls(old world.state.river.bridges, washed.bed).size
+  claim world.state.river.weather.floods_past == old world.state.river.weather.floods_past
+    or world.state.book.piers_lost == 0
 
   // The masons build only at low water, and only while they're hired.
-  claim if world.river.weather.is_flooding() or not old world.masons.are_hired {
-    rules.adds_no_pier(old world.river.bridges, world.river.bridges)
+  claim if world.state.river.weather.is_flooding() or not old world.state.masons.are_hired {
+    rules.adds_no_pier(old world.state.river.bridges, world.state.river.bridges)
   }
 
   // Whenever a pier is due there, they set one, unless every bridge is open.
-  claim if (old world.masons).is_due() and not world.river.weather.is_flooding() {
-    world.river.bridges.all(standing => standing.is_open())
-      or not rules.adds_no_pier(old world.river.bridges, world.river.bridges)
+  claim if (old world.state.masons).is_due() and not world.state.river.weather.is_flooding() {
+    world.state.river.bridges.all(standing => standing.is_open())
+      or not rules.adds_no_pier(old world.state.river.bridges, world.state.river.bridges)
   }
 
   // A river that was waiting floods at once.
-  claim world.waiting is none and (old world.waiting is none or world.river.weather.is_flooding())
+  claim world.waiting is none
+    and (old world.waiting is none or world.state.river.weather.is_flooding())
   claim keeps_the_brink(old world, world, old world.waiting else :due)
 
   // A try begins from the brink, and takes in the bed after every step, down to the one with which
@@ -211,54 +207,54 @@ export fn step(edit world: World) -> List<News> {
   claim if is_truly_watched(old world) and old world.inspector.under_way is some(was) {
     world.inspector.newest() is some(trial)
       and trial.follows(was, washed.bed)
-      and trial.is_true_of(old world.river.bridges, washed.bed)
+      and trial.is_true_of(old world.state.river.bridges, washed.bed)
   }
 
-  claim if old world.river.weather.clock < 0 <= world.river.weather.clock {
+  claim if old world.state.river.weather.clock < 0 <= world.state.river.weather.clock {
     world.inspector.newest() is some(trial)
-      and trial.bridges == old world.river.bridges
+      and trial.bridges == old world.state.river.bridges
       and every cell: Cell {
-        trial.deepest[cell] == min(old world.river.bed.level(cell), washed.bed.level(cell))
+        trial.deepest[cell] == min(old world.state.river.bed.level(cell), washed.bed.level(cell))
       }
   }
 
-  claim if world.river.weather.is_flooding() or old world.inspector.under_way is none {
+  claim if world.state.river.weather.is_flooding() or old world.inspector.under_way is none {
     identical(world.inspector.latest, old world.inspector.latest)
   }
 
   ready_for_a_flood(edit world)
-  spec (ready, watched) = (world.river, world.inspector.under_way)
-  collapses = world.river.step()
-  prove identical(world.river, washed)
-  told = world.book.watch(world.river, collapses, world.inspector.try_number())
-  world.inspector.watch(world.river)
+  spec (ready, watched) = (world.state.river, world.inspector.under_way)
+  collapses = world.state.river.step()
+  prove identical(world.state.river, washed)
+  told = world.state.book.watch(world.state.river, collapses, world.inspector.try_number())
+  world.inspector.watch(world.state.river)
   prove if is_truly_watched(old world) and watched is some(was) {
     world.inspector.newest() is some(trial)
-      and trial.follows(was, world.river.bed)
-      and trial.is_true_of(ready.bridges, world.river.bed)
-      and trial.is_true_of(world.river.bridges, world.river.bed)
+      and trial.follows(was, world.state.river.bed)
+      and trial.is_true_of(ready.bridges, world.state.river.bed)
+      and trial.is_true_of(world.state.river.bridges, world.state.river.bed)
   } by {
     if watched is some(was) and world.inspector.newest() is some(trial) {
-      inspection.stays_true(was, trial, ready, world.river)
+      inspection.stays_true(was, trial, ready, world.state.river)
     }
   }
 
-  if world.masons.step(world.river) is some(:set_pier(site, row)) {
+  if world.state.masons.step(world.state.river) is some(:set_pier(site, row)) {
     _ = set_pier(edit world, site, row)
   }
 
-  prove identical(world.river.bed, washed.bed)
-  prove not rules.has_undermined_pier(world.river.bridges, world.river.bed)
+  prove identical(world.state.river.bed, washed.bed)
+  prove not rules.has_undermined_pier(world.state.river.bridges, world.state.river.bed)
 
   // Every undermined pier has fallen by now, so no load can save one.
-  due = haulage.advance(edit world.loads)
-  haulage.land(due, edit world.river)
+  due = haulage.advance(edit world.state.loads)
+  haulage.land(due, edit world.state.river)
   world.commotion.step(step_seconds, collapses, due)
   traffic.step(
     edit world.carts,
     step_seconds,
-    world.river.bridges,
-    world.river.weather.is_flooding(),
+    world.state.river.bridges,
+    world.state.river.weather.is_flooding(),
   )
   told
 }
@@ -266,91 +262,92 @@ export fn step(edit world: World) -> List<News> {
 // Carries out the player's order, or says why it can't be. Moving a pier takes over from the
 // masons.
 export fn obey(edit world: World, order: Order) -> Refusal? {
-  spec was = old world.river
+  spec was = old world.state.river
 
   claim result is none or identical(world, old world)
 
   // An order moves no sand or stone, and makes no rock. Lifting a boulder can bare a lower bed than
   // the record has, which is the only way that an order changes that.
-  claim rules.moves_only_the_players_rock(was.bed, world.river.bed)
-  claim rules.records_the_digging(was.bed, world.river.bed)
-  claim order is :lift_rock(_) or world.river.bed.deepest == was.bed.deepest
-  claim order is :lift_rock(_) or rules.takes_no_rock(was.bed, world.river.bed)
-  claim order is :drop_rock(_) or rules.takes_no_rock(world.river.bed, was.bed)
-  claim rules.leaves_new_rock_bare(was.bed, world.river.bed, world.river.erosion)
+  claim rules.moves_only_the_players_rock(was.bed, world.state.river.bed)
+  claim rules.records_the_digging(was.bed, world.state.river.bed)
+  claim order is :lift_rock(_) or world.state.river.bed.deepest == was.bed.deepest
+  claim order is :lift_rock(_) or rules.takes_no_rock(was.bed, world.state.river.bed)
+  claim order is :drop_rock(_) or rules.takes_no_rock(world.state.river.bed, was.bed)
+  claim rules.leaves_new_rock_bare(was.bed, world.state.river.bed, world.state.river.erosion)
 
   // Rock is tipped a load at a time, and is tipped or lifted only near the place that was named.
-  claim was.bed.yard - world.river.bed.yard <= 12
+  claim was.bed.yard - world.state.river.bed.yard <= 12
   claim if order is :drop_rock(at) | :lift_rock(at) {
-    riprap.moves_rock_only_near(at, was.bed, world.river.bed)
+    riprap.moves_rock_only_near(at, was.bed, world.state.river.bed)
   }
 
   // In a flood, no order puts rock in the river. One for rock sets a load on its way, behind the
   // others and with five seconds to go, and no order does anything else to the loads.
   claim if was.weather.is_flooding() {
-    identical(world.river.bed, was.bed) and identical(world.river.erosion, was.erosion)
+    identical(world.state.river.bed, was.bed) and identical(world.state.river.erosion, was.erosion)
   }
 
   claim if was.weather.is_flooding() and result is none and order is :drop_rock(at) {
-    world.loads.last() is some(load)
-      and identical(world.loads, old world.loads + [load])
+    world.state.loads.last() is some(load)
+      and identical(world.state.loads, old world.state.loads + [load])
       and identical(load.at, at)
-      and load.boulders == min(12, was.bed.yard - haulage.boulders_in(old world.loads))
+      and load.boulders == min(12, was.bed.yard - haulage.boulders_in(old world.state.loads))
       and load.steps_left == 5 * 60
   } else {
-    identical(world.loads, old world.loads)
+    identical(world.state.loads, old world.state.loads)
   }
 
   // Only asking for a flood changes the weather, and that can't skip one, or restart it.
-  claim world.river.weather.floods_past == was.weather.floods_past
-  claim order is :bring_flood or identical(world.river.weather, was.weather)
-  claim if was.weather.is_flooding() { world.river.weather.clock == was.weather.clock }
+  claim world.state.river.weather.floods_past == was.weather.floods_past
+  claim order is :bring_flood or identical(world.state.river.weather, was.weather)
+  claim if was.weather.is_flooding() { world.state.river.weather.clock == was.weather.clock }
 
   // The masons are hired only when that's asked for, and stop only then or when a pier is moved.
-  claim world.masons.are_hired == match order {
+  claim world.state.masons.are_hired == match order {
     :hire_masons(are_hired) => are_hired
-    else => old world.masons.are_hired and not (result is none and order.moves_piers())
+    else => old world.state.masons.are_hired and not (result is none and order.moves_piers())
   }
 
   // No order counts a pier as lost, not even one that removes it.
-  claim identical(world.book, old world.book)
+  claim identical(world.state.book, old world.state.book)
 
   // An undermined pier has to fall, however many orders come before the next step.
-  claim rules.saves_no_undermined_pier(was.bed, world.river.bed, was.bridges)
+  claim rules.saves_no_undermined_pier(was.bed, world.state.river.bed, was.bridges)
 
   // A pier goes only if the player asks for that, and comes only to the bridge that was named.
   claim every k, before in was.bridges {
     every pier in before.piers {
-      world.river.bridges[k].piers.has(pier) or order.clears(before.site, pier.row)
+      world.state.river.bridges[k].piers.has(pier) or order.clears(before.site, pier.row)
     }
   }
 
-  claim every k, after in world.river.bridges {
+  claim every k, after in world.state.river.bridges {
     every pier in after.piers {
       was.bridges[k].piers.has(pier)
         or (order.builds(after.site, pier.row)
-          and not bridge.is_undermined(pier, after.site, world.river.bed))
+          and not bridge.is_undermined(pier, after.site, world.state.river.bed))
     }
   }
 
   // In a flood, tipping rock is the only work that can be done.
   claim if was.weather.is_flooding() {
-    world.river.bridges == was.bridges and rules.takes_no_rock(was.bed, world.river.bed)
+    world.state.river.bridges == was.bridges and rules.takes_no_rock(was.bed, world.state.river.bed)
   }
 
   // At low water, a pier is set wherever there's room, and removed when that's asked for.
   claim if order is :set_pier(site, row)
       and not was.weather.is_flooding()
       and was.bridge(site).has_room_at(row) {
-    result is none and world.river.bridge(site).piers.any(pier => pier.row == row)
+    result is none and world.state.river.bridge(site).piers.any(pier => pier.row == row)
   }
 
   claim if order is :remove_pier(site, row) and not was.weather.is_flooding() {
-    result is none and world.river.bridge(site).piers.all(pier => pier.row != row)
+    result is none and world.state.river.bridge(site).piers.all(pier => pier.row != row)
   }
 
   claim if order is :bring_flood and was.weather.clock < 0 and world.waiting is none {
-    identical(world.river, river.as_brought(was)) and identical(world.masons, old world.masons)
+    identical(world.state.river, river.as_brought(was))
+      and identical(world.state.masons, old world.state.masons)
   }
 
   // No order ends the wait, and asking for the flood meanwhile can't make it a different one.
@@ -360,17 +357,17 @@ export fn obey(edit world: World, order: Order) -> Refusal? {
   // An order can begin a try, but can't change one.
   claim if is_truly_watched(old world) { is_truly_watched(world) }
   claim identical(world.inspector.latest, old world.inspector.latest)
-  claim if was.weather.clock < 0 <= world.river.weather.clock {
+  claim if was.weather.clock < 0 <= world.state.river.weather.clock {
     world.inspector.under_way is some(trial) and trial.begins_from(was)
   } else {
     identical(world.inspector.under_way, old world.inspector.under_way)
   }
 
-  if world.river.weather.is_flooding() and order.needs_low_water() { return :in_flood }
+  if world.state.river.weather.is_flooding() and order.needs_low_water() { return :in_flood }
   refusal = carry_out(edit world, order)
   if refusal is none and order.moves_piers() {
-    world.masons.are_hired = false
-    world.inspector.call_the_roll(world.river.bridges)
+    world.state.masons.are_hired = false
+    world.inspector.call_the_roll(world.state.river.bridges)
   }
 
   refusal
@@ -379,13 +376,13 @@ export fn obey(edit world: World, order: Order) -> Refusal? {
 fn carry_out(edit world: World, order: Order) -> Refusal? {
   match order {
     :set_pier(site, row) => return set_pier(edit world, site, row)
-    :remove_pier(site, row) => world.river.remove_pier(site, row)
-    :space_piers(site) => space_piers(edit world.river, site)
+    :remove_pier(site, row) => world.state.river.remove_pier(site, row)
+    :space_piers(site) => space_piers(edit world.state.river, site)
     :drop_rock(at) => return order_rock(edit world, at)
-    :lift_rock(at) => if world.river.lift_rock(at) == 0 { return :nothing_there }
+    :lift_rock(at) => if world.state.river.lift_rock(at) == 0 { return :nothing_there }
     // A river that's waiting floods at its next step, and just as it did before.
     :bring_flood => if world.waiting is none { bring_flood(edit world) }
-    :hire_masons(are_hired) => world.masons.are_hired = are_hired
+    :hire_masons(are_hired) => world.state.masons.are_hired = are_hired
   }
 
   none
@@ -393,25 +390,25 @@ fn carry_out(edit world: World, order: Order) -> Refusal? {
 
 fn set_pier(edit world: World, site: Crossing, row: PierRow) -> Refusal? {
   claim (result is none)
-    == (not old world.river.weather.is_flooding()
-      and (old world.river).bridge(site).has_room_at(row))
+    == (not old world.state.river.weather.is_flooding()
+      and (old world.state.river).bridge(site).has_room_at(row))
   claim result is none or identical(world, old world)
   claim if result is none {
-    not rules.adds_no_pier(old world.river.bridges, world.river.bridges)
+    not rules.adds_no_pier(old world.state.river.bridges, world.state.river.bridges)
   }
 
-  claim every k, before in old world.river.bridges {
-    every pier in before.piers { world.river.bridges[k].piers.has(pier) }
+  claim every k, before in old world.state.river.bridges {
+    every pier in before.piers { world.state.river.bridges[k].piers.has(pier) }
   }
 
-  claim every k, after in world.river.bridges {
+  claim every k, after in world.state.river.bridges {
     every pier in after.piers {
-      (old world.river.bridges)[k].piers.has(pier)
-        or not bridge.is_undermined(pier, after.site, world.river.bed)
+      (old world.state.river.bridges)[k].piers.has(pier)
+        or not bridge.is_undermined(pier, after.site, world.state.river.bed)
     }
   }
 
-  if not world.river.set_pier(site, row) { return :no_room }
+  if not world.state.river.set_pier(site, row) { return :no_room }
   world.commotion.splash(vec2(F32(site.column), F32(row)), 6)
   none
 }
@@ -419,13 +416,13 @@ fn set_pier(edit world: World, site: Crossing, row: PierRow) -> Refusal? {
 // In a flood the load sets off, and at low water it's tipped at once.
 fn order_rock(edit world: World, at: Vec2) -> Refusal? {
   if boulders_to_order(world) == 0 { return :no_rock }
-  if not world.river.is_sound() { return :pier_falling }
+  if not world.state.river.is_sound() { return :pier_falling }
   boulders = LoadSize(min(boulders_to_order(world), riprap.boulders_in_a_load))
-  if world.river.weather.is_flooding() {
-    if not riprap.has_room_at(at, world.river.bridges) { return :too_far }
-    world.loads.push(Load { at, boulders })
+  if world.state.river.weather.is_flooding() {
+    if not riprap.has_room_at(at, world.state.river.bridges) { return :too_far }
+    world.state.loads.push(Load { at, boulders })
   } else {
-    if world.river.drop_rock(at, boulders: boulders) == 0 { return :too_far }
+    if world.state.river.drop_rock(at, boulders: boulders) == 0 { return :too_far }
     world.commotion.splash_rock(at)
   }
 
@@ -433,7 +430,7 @@ fn order_rock(edit world: World, at: Vec2) -> Refusal? {
 }
 
 fn boulders_to_order(world: World) -> Int {
-  world.river.bed.yard - haulage.boulders_in(world.loads)
+  world.state.river.bed.yard - haulage.boulders_in(world.state.loads)
 }
 
 // Ends any wait, and marks the brink if the coming step is a flood's first.
@@ -441,28 +438,29 @@ fn ready_for_a_flood(edit world: World) {
   spec is_brought = old world.waiting == :brought
 
   claim world.waiting is none
-  claim identical(world.masons, old world.masons) and identical(world.book, old world.book)
+  claim identical(world.state.masons, old world.state.masons)
+    and identical(world.state.book, old world.state.book)
   claim identical(
-    world.river,
-    if is_brought { river.as_brought(old world.river) } else { old world.river },
+    world.state.river,
+    if is_brought { river.as_brought(old world.state.river) } else { old world.state.river },
   )
-  claim if is_brought or old world.river.weather.breaks_within(step_seconds) {
-    is_at_the_brink(old world, world.brink) and world.brink?.onset == (old world.waiting else :due)
+  claim if is_brought or old world.state.river.weather.breaks_within(step_seconds) {
+    is_brink_of(old world, old world.waiting else :due, world.brink)
   } else {
     identical(world.brink, old world.brink)
   }
 
-  claim if is_brought or old world.river.weather.breaks_within(step_seconds) {
+  claim if is_brought or old world.state.river.weather.breaks_within(step_seconds) {
     world.inspector.under_way is some(trial)
-      and trial.begins_from(world.river)
-      and trial.is_true_of(world.river.bridges, world.river.bed)
+      and trial.begins_from(world.state.river)
+      and trial.is_true_of(world.state.river.bridges, world.state.river.bed)
   } else {
     identical(world.inspector, old world.inspector)
   }
 
   if world.waiting.take() == :brought {
     bring_flood(edit world)
-  } else if world.river.weather.breaks_within(step_seconds) {
+  } else if world.state.river.weather.breaks_within(step_seconds) {
     mark_the_brink(edit world, :due)
   }
 }
@@ -470,35 +468,28 @@ fn ready_for_a_flood(edit world: World) {
 fn bring_flood(edit world: World) {
   proved require world.waiting is none
 
-  if world.river.weather.clock < 0 { mark_the_brink(edit world, :brought) }
-  world.river.bring_flood()
+  if world.state.river.weather.clock < 0 { mark_the_brink(edit world, :brought) }
+  world.state.river.bring_flood()
 }
 
 fn mark_the_brink(edit world: World, onset: Onset) {
-  world.brink = Brink {
-    river: world.river,
-    masons: world.masons,
-    book: world.book,
-    onset,
-    loads: world.loads,
-  }
-
-  world.inspector.begin(world.river)
+  world.brink = Brink { state: world.state, onset }
+  world.inspector.begin(world.state.river)
 }
 
 fn can_try_again(world: World) -> Bool {
-  world.brink is not none and not world.river.weather.is_flooding()
+  world.brink is not none and not world.state.river.weather.is_flooding()
 }
 
 // Goes back to the last moment of low water before a flood last began, and returns how many floods
 // had passed by then. Returns none if there's no flood to try again.
 export fn try_again(edit world: World) -> Int? {
-  claim (result is none) == (old world.brink is none or old world.river.weather.is_flooding())
+  claim (result is none) == (old world.brink is none or old world.state.river.weather.is_flooding())
   claim identical(world.brink, old world.brink)
   claim if result is some(floods_past) {
-    is_at_the_brink(world, world.brink)
-      and world.waiting == world.brink?.onset
-      and floods_past == world.river.weather.floods_past
+    world.waiting is some(onset)
+      and is_brink_of(world, onset, world.brink)
+      and floods_past == world.state.river.weather.floods_past
   } else {
     identical(world, old world)
   }
@@ -509,12 +500,11 @@ export fn try_again(edit world: World) -> Int? {
   claim if is_truly_watched(old world) { is_truly_watched(world) }
 
   if not can_try_again(world) { return none }
-  Brink { river, masons, book, onset, loads } = copy (try world.brink)
-  world.inspector.go_back(river.bridges)
-  (world.river, world.masons, world.book, world.waiting) = (river, masons, book, onset)
-  world.loads = loads
+  Brink { state, onset } = copy (try world.brink)
+  world.inspector.go_back(state.river.bridges)
+  (world.state, world.waiting) = (state, onset)
   world.commotion = Commotion {}
-  world.river.weather.floods_past
+  world.state.river.weather.floods_past
 }
 
 // Leaves a bridge with just its even piers. One that's already in such a place is kept as it is.
@@ -537,36 +527,36 @@ export fn survey_of(world: World) -> Survey {
   // The page is given the river's own counts and piers.
   claim result.accounts.size == Grain.all.size
   claim every grain: Grain {
-    result.accounts[Int(grain)].is_true_of(grain, world.river.bed)
+    result.accounts[Int(grain)].is_true_of(grain, world.state.river.bed)
   }
 
-  claim result.yard + haulage.boulders_in(result.loads) == world.river.bed.yard
-  claim identical(result.loads, world.loads) and result.bridges == world.river.bridges
+  claim result.yard + haulage.boulders_in(result.loads) == world.state.river.bed.yard
+  claim identical(result.loads, world.state.loads) and result.bridges == world.state.river.bridges
   claim result.inspection == world.inspector.report()
 
   Survey {
-    ..survey.of(world.river),
+    ..survey.of(world.state.river),
     yard: boulders_to_order(world),
-    loads: world.loads,
+    loads: world.state.loads,
     commotion: world.commotion,
     carts: world.carts,
-    has_masons: world.masons.are_hired,
+    has_masons: world.state.masons.are_hired,
     inspection: world.inspector.report(),
     can_try_again: can_try_again(world),
     is_waiting: world.waiting is not none,
   }
 }
 
-export fn is_flooding(world: World) -> Bool { world.river.weather.is_flooding() }
+export fn is_flooding(world: World) -> Bool { world.state.river.weather.is_flooding() }
 
 export fn plant_scenery() -> Scenery { scenery.plant() }
 
 export fn profile_of(world: World, site: Crossing) -> List<Sounding> {
-  profile.of(world.river, site)
+  profile.of(world.state.river, site)
 }
 
 export fn ground_texels(world: World, layer: LayerView) -> List<F32> {
-  texels.of_ground(world.river, world.inspector.digging(layer, world.river))
+  texels.of_ground(world.state.river, world.inspector.digging(layer, world.state.river))
 }
 
-export fn flow_texels(world: World) -> List<F32> { texels.of_flow(world.river) }
+export fn flow_texels(world: World) -> List<F32> { texels.of_flow(world.state.river) }

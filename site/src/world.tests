@@ -10,7 +10,7 @@ import ./saves { in_first_layout }
 // This is in steps.
 const a_second = 60
 
-pub fn world_of(take river: River) -> World { World { river } }
+pub fn world_of(take river: River) -> World { World { state: State { river } } }
 
 fn take_steps(edit world: World, steps: Int) {
   for _ in 0..steps { _ = step(edit world) }
@@ -36,13 +36,13 @@ pub fn through_a_flood(edit world: World) -> (Entry, Int) {
 // Takes a flood's first few steps and then these turns, and skips to when it has a few steps to go.
 // It brings the flood, unless that has begun or is about to.
 pub fn near_the_end(edit world: World, meanwhile: [Turn] = []) {
-  if world.waiting is none and world.river.weather.clock < -step_seconds {
+  if world.waiting is none and world.state.river.weather.clock < -step_seconds {
     expect obey(edit world, :bring_flood) is none
   }
 
   _ = play(edit world, [Turn.wait(9)] + meanwhile)
   expect is_flooding(world)
-  set_clock(edit world.river, weather.flood_seconds - 0.05)
+  set_clock(edit world.state.river, weather.flood_seconds - 0.05)
 }
 
 // This is for tests that don't need the flood to dig.
@@ -67,7 +67,7 @@ fn play(edit world: World, turns: [Turn]) -> (List<Refusal?>, List<News>) {
   for turn in turns {
     match turn {
       :click(tool, site, row) => {
-        order = tool.aim(vec2(F32(site.column) - 2.5, F32(row)), world.river.bridges)
+        order = tool.aim(vec2(F32(site.column) - 2.5, F32(row)), world.state.river.bridges)
         answers.push(obey(edit world, order))
       }
       :give_masons(are_hired) => answers.push(obey(edit world, :hire_masons(are_hired)))
@@ -91,7 +91,7 @@ test "left alone, the masons open all seven bridges before the first flood, and 
   take_steps(edit world, 11 * a_second)
   expect open_bridges(world) == 1
   take_steps(edit world, 18 * a_second)
-  expect open_bridges(world) == 7 and not world.river.weather.is_flooding()
+  expect open_bridges(world) == 7 and not world.state.river.weather.is_flooding()
   expect survey_of(world).yard == 72
 }
 
@@ -112,22 +112,23 @@ test "the masons open a bridge where the player's pier is in the way of one of t
   var world = new()
   expect obey(edit world, :set_pier(:bend, 15)) is none
   expect obey(edit world, :hire_masons(true)) is none
-  players = world.river.bridge(:bend).piers[0]
+  players = world.state.river.bridge(:bend).piers[0]
   take_steps(edit world, 29 * a_second)
-  expect open_bridges(world) == 7 and not world.river.weather.is_flooding()
+  expect open_bridges(world) == 7 and not world.state.river.weather.is_flooding()
 
-  [first, between, last] = world.river.bridge(:bend).piers else panic("it should have three piers")
+  [first, between, last] =
+    world.state.river.bridge(:bend).piers else panic("it should have three piers")
   expect first == players and 15 < between.row < 26 and last.row == 26
 }
 
 test "spacing piers evenly clears away the others, and keeps the footing of one that's in place" {
   var world = new()
-  kept = world.river.bridge(:ford).piers[0]
+  kept = world.state.river.bridge(:ford).piers[0]
   take_steps(edit world, a_second)
   expect obey(edit world, :remove_pier(:ford, 29)) is none
   expect obey(edit world, :set_pier(:ford, 31)) is none
   expect obey(edit world, :space_piers(:ford)) is none
-  piers = world.river.bridge(:ford).piers
+  piers = world.state.river.bridge(:ford).piers
   expect piers.map(pier => pier.row) == [22, 29, 36] and piers[0] == kept
 }
 
@@ -145,16 +146,16 @@ test "a fall is told once, and the masons mend the bridge without touching the p
   var world = new()
   expect obey(edit world, :set_pier(:bend, 14)) is none
   expect obey(edit world, :hire_masons(true)) is none
-  players = world.river.bridge(:bend).piers[0]
-  nose = prop_up_a_pier(edit world.river)
+  players = world.state.river.bridge(:bend).piers[0]
+  nose = prop_up_a_pier(edit world.state.river)
   expect obey(edit world, :lift_rock(nose)) is none
   expect step(edit world) == [:fell(:ford)] and step(edit world).is_empty()
   expect open_bridges(world) == 0 and survey_of(world).commotion.wrecks.size == 1
 
   take_steps(edit world, 15 * a_second)
   expect open_bridges(world) == 2
-  expect world.river.bridge(:bend).piers.map(pier => pier.row) == [14, 18, 26]
-  expect world.river.bridge(:bend).piers[0] == players
+  expect world.state.river.bridge(:bend).piers.map(pier => pier.row) == [14, 18, 26]
+  expect world.state.river.bridge(:bend).piers[0] == players
 }
 
 test "a pier that falls at low water is lost in the next flood's row, and one that's removed isn't" {
@@ -164,7 +165,7 @@ test "a pier that falls at low water is lost in the next flood's row, and one th
   expect obey(edit world, :bring_flood) is none
   expect through_a_flood(edit world).0.piers_lost == 1
 
-  nose = prop_up_a_pier(edit world.river)
+  nose = prop_up_a_pier(edit world.state.river)
   expect obey(edit world, :lift_rock(nose)) is none
   expect step(edit world) == [:fell(:ford)]
   expect obey(edit world, :remove_pier(:ford, 22)) is none
@@ -176,7 +177,7 @@ test "a pier that falls at low water is lost in the next flood's row, and one th
 
 test "rock can't be tipped back to save a pier whose bed has already dropped below its footing" {
   var world = new()
-  nose = prop_up_a_pier(edit world.river)
+  nose = prop_up_a_pier(edit world.state.river)
   expect obey(edit world, :lift_rock(nose)) is none
   expect survey_of(world).gauges_at(:ford)[1].spare < 0
 
@@ -194,10 +195,10 @@ test "a pier that's refused leaves the masons at work" {
 test "a click anywhere with any tool is carried out or refused" (tool: Tool, x: F32, y: F32) {
   set_time_limit(3m)
   var world = new()
-  before = copy world.river.bridges
-  order = tool.aim(vec2(x, y), world.river.bridges)
+  before = copy world.state.river.bridges
+  order = tool.aim(vec2(x, y), world.state.river.bridges)
   match obey(edit world, order) {
-    none => expect world.river.bridges != before or world.river.bed.yard < 72
+    none => expect world.state.river.bridges != before or world.state.river.bed.yard < 72
     some(refusal) => expect refusal == match tool {
       :pier => Refusal.no_room
       :rock => :too_far
@@ -209,16 +210,17 @@ test "a click anywhere with any tool is carried out or refused" (tool: Tool, x: 
 test "the page is shown a hole as deep as it is, and the record of it once it has filled" {
   var world = new()
   (hole, heap) = (grid.cell_at(45, 29), grid.cell_at(44, 29))
-  (first, footing) = (world.river.bed.level(hole), world.river.bridge(:ford).piers[1].footing)
+  (first, footing) =
+    (world.state.river.bed.level(hole), world.state.river.bridge(:ford).piers[1].footing)
   dug = F32(first - 1500) / 1000
 
-  push_sand(edit world.river, hole, :upstream, 1500)
+  push_sand(edit world.state.river, hole, :upstream, 1500)
   gauge = survey_of(world).gauges_at(:ford)[1]
   expect gauge.row == 29 and gauge.spare.is_near(dug - F32(footing) / 1000, 0.0001)
   expect profile_of(world, :ford)[29].bed == dug
     and ground_texels(world, :all_floods)[hole * 4] == dug
 
-  push_sand(edit world.river, heap, :downstream, 1500)
+  push_sand(edit world.state.river, heap, :downstream, 1500)
   (sounding, numbers) = (profile_of(world, :ford)[29], ground_texels(world, :all_floods))
   expect sounding.deepest == dug and sounding.bed > dug + 1.3
   expect numbers[hole * 4] == F32(first) / 1000
@@ -235,8 +237,9 @@ test "a load in the open river deepens the digging around it, from 8 cm to 34" {
   expect obey(edit world, :bring_flood) is none
   _ = through_a_flood(edit world)
 
-  bare = grid.cells_within(78, 29, 9, 9).filter(cell => world.river.bed.count(:rock, cell) == 0)
-  expect deepest_dig(world.river, bare).is_near(F32(millimeters) / 1000, 0.015)
+  bare =
+    grid.cells_within(78, 29, 9, 9).filter(cell => world.state.river.bed.count(:rock, cell) == 0)
+  expect deepest_dig(world.state.river, bare).is_near(F32(millimeters) / 1000, 0.015)
 }
 
 type Turn = click(Tool, Crossing, Across) | give_masons(Bool) | flood | wait(u8)
@@ -245,7 +248,7 @@ type Turns = List<Turn> where it.size <= 5
 test "a reopened game goes on just as the saved one does" (before: Turns, after: Turns) {
   set_time_limit(5m)
   var world = new()
-  world.masons.wait = 0.1
+  world.state.masons.wait = 0.1
   _ = play(edit world, before)
   entries = [Entry { flood: 1, crest: 3.2, bridges_open: 4, piers_lost: 3, closest_call: none }]
   var reopened = reopen(save_of(world, entries)) else panic("the save should be readable")
@@ -253,18 +256,16 @@ test "a reopened game goes on just as the saved one does" (before: Turns, after:
 
   turns = after + [Turn.wait(9)]
   expect play(edit reopened.0, turns) == play(edit world, turns)
-  expect reopened.0.river == world.river and reopened.0.loads == world.loads
-  expect reopened.0.masons == world.masons and reopened.0.book == world.book
-  expect reopened.0.inspector == world.inspector
+  expect reopened.0.state == world.state and reopened.0.inspector == world.inspector
   expect reopened.0.brink == world.brink and reopened.0.waiting == world.waiting
 }
 
 test "a fall at low water is still counted once its game has been reopened" {
   var world = new()
-  nose = prop_up_a_pier(edit world.river)
+  nose = prop_up_a_pier(edit world.state.river)
   expect obey(edit world, :lift_rock(nose)) is none and step(edit world) == [:fell(:ford)]
   expect obey(edit world, :bring_flood) is none
-  expect reopen(save_of(world, [])) is some((reopened, _)) and reopened.book.piers_lost == 1
+  expect reopen(save_of(world, [])) is some((reopened, _)) and reopened.state.book.piers_lost == 1
 }
 
 // ## The inspection
@@ -278,7 +279,7 @@ fn inspect(world: World) -> Inspection {
 fn watch_the_gauges(edit world: World) -> Map<Place, Outcome> {
   var least = Map<Place, F32>(), has_passed = false
   loop {
-    gauges = survey.gauges_in(world.river)
+    gauges = survey.gauges_in(world.state.river)
     for gauge in gauges {
       edit low = least.get_or_insert(Place { site: gauge.site, row: gauge.row }, gauge.spare)
       low = min(low, gauge.spare)
@@ -319,30 +320,30 @@ test "a pier that's set since the flood has no label, even on the very same foot
   var world = new()
   expect obey(edit world, :set_pier(:island, 28)) is none
   _ = through_a_short_flood(edit world)
-  (before, piers) = (inspect(world), copy world.river.bridge(:island).piers)
+  (before, piers) = (inspect(world), copy world.state.river.bridge(:island).piers)
   expect before.label_of(place_at(:island, 38)) == :spared(200)
 
   expect obey(edit world, :remove_pier(:island, 28)) is none
   expect obey(edit world, :set_pier(:island, 28)) is none
   expect obey(edit world, :space_piers(:ford)) is none
-  expect world.river.bridge(:island).piers == piers and inspect(world).lines == before.lines
+  expect world.state.river.bridge(:island).piers == piers and inspect(world).lines == before.lines
   expect inspect(world).labels == before.lines.filter(line => line.place.site == :ford)
 }
 
 test "a pier that the masons replace in the very step that it falls has no label" {
   var world = new()
   _ = through_a_short_flood(edit world)
-  nose = prop_up_a_pier(edit world.river)
+  nose = prop_up_a_pier(edit world.state.river)
   expect obey(edit world, :lift_rock(nose)) is none
-  world.masons.wait = 0
-  expect step(edit world) == [:fell(:ford)] and world.river.bridge(:ford).piers.size == 3
+  world.state.masons.wait = 0
+  expect step(edit world) == [:fell(:ford)] and world.state.river.bridge(:ford).piers.size == 3
   expect inspect(world).labels.map(line => line.place.row).sorted() == [22, 36]
 }
 
 test "a pier that's undermined with no step left before the flood is listed as fallen" {
   var world = new()
-  if each(true, false) { set_clock(edit world.river, -0.001) }
-  nose = prop_up_a_pier(edit world.river)
+  if each(true, false) { set_clock(edit world.state.river, -0.001) }
+  nose = prop_up_a_pier(edit world.state.river)
   expect obey(edit world, :lift_rock(nose)) is none
   expect through_a_short_flood(edit world).piers_lost == 1
   lines = in_words(inspect(world).lines)
@@ -353,21 +354,16 @@ test "a pier that's undermined with no step left before the flood is listed as f
 test "a pier that falls in the step with which the flood passes is listed as fallen" {
   var world = new()
   expect obey(edit world, :bring_flood) is none
-  set_clock(edit world.river, weather.flood_seconds - 0.001)
+  set_clock(edit world.state.river, weather.flood_seconds - 0.001)
 
   // This hole stands in for one that the last step's sweep would dig.
-  expect world.river.has_just_swept()
-  push_sand(edit world.river, grid.cell_at(45, 29), :upstream, 2200)
+  expect world.state.river.has_just_swept()
+  push_sand(edit world.state.river, grid.cell_at(45, 29), :upstream, 2200)
   [:fell(:ford), :flood_passed(entry)] = step(edit world) else panic("it should fall as it passes")
   expect entry.piers_lost == 1 and in_words(inspect(world).lines)[0] == "Miller's Ford 28 m: Fell"
 }
 
 // ## Trying again
-
-fn expect_same_river(tried: World, plain: World) {
-  expect tried.river == plain.river and tried.masons == plain.masons and tried.book == plain.book
-  expect tried.loads == plain.loads
-}
 
 test "a flood that was brought early is tried again from that moment, without the rock tipped in it" {
   set_time_limit(10m)
@@ -381,12 +377,12 @@ test "a flood that was brought early is tried again from that moment, without th
   take_steps(edit tried, 13 * a_second)
 
   expect try_again(edit tried) == 0 and survey_of(tried).is_waiting
-  expect_same_river(tried, plain)
+  expect tried.state == plain.state
 
   expect step(edit tried).is_empty() and is_flooding(tried) and not survey_of(tried).is_waiting
   expect obey(edit plain, :bring_flood) is none
   expect through_a_flood(edit tried).0 == Entry { ..through_a_flood(edit plain).0, tries: 2 }
-  expect_same_river(tried, plain)
+  expect tried.state == plain.state
 }
 
 // A flood may come by itself, be brought long before that, or be brought in the very last step.
@@ -407,8 +403,8 @@ test "trying again ends as if only the orders that weren't undone had been given
   set_time_limit(10m)
   var tried = new(), plain = new()
   if how != :early {
-    set_clock(edit tried.river, -0.01)
-    set_clock(edit plain.river, -0.01)
+    set_clock(edit tried.state.river, -0.01)
+    set_clock(edit plain.state.river, -0.01)
   }
 
   start(edit tried, how)
@@ -422,7 +418,7 @@ test "trying again ends as if only the orders that weren't undone had been given
 
     work = attempt.work.filter(turn => turn is :click(_, _, _) | :give_masons(_))
     expect play(edit tried, work) == play(edit plain, work)
-    expect_same_river(tried, plain)
+    expect tried.state == plain.state
     expect survey_of(tried).is_waiting
     if attempt.is_asked_for { expect obey(edit tried, :bring_flood) is none }
     entry = through_a_short_flood(edit tried, meanwhile: attempt.in_flood)
@@ -431,16 +427,16 @@ test "trying again ends as if only the orders that weren't undone had been given
   start(edit plain, how)
   only = through_a_short_flood(edit plain, meanwhile: attempts[attempts.size - 1].in_flood)
   expect only.tries == 1 and entry == Entry { ..only, tries: attempts.size + 1 }
-  expect_same_river(tried, plain)
+  expect tried.state == plain.state
 }
 
 test "going back again while the river waits undoes the work since, and isn't another try" {
   var world = new()
   _ = through_a_short_flood(edit world)
   expect try_again(edit world) == 0
-  (before, found) = (copy world.river, inspect(world))
+  (before, found) = (copy world.state.river, inspect(world))
   expect obey(edit world, :remove_pier(:ford, 29)) is none and inspect(world).labels.size == 2
-  expect try_again(edit world) == 0 and world.river == before and inspect(world) == found
+  expect try_again(edit world) == 0 and world.state.river == before and inspect(world) == found
   expect through_a_short_flood(edit world).tries == 2
 }
 
@@ -448,7 +444,7 @@ test "a fall at low water is in the next flood's row at each try, and not in its
   set_time_limit(10m)
   var world = new()
   _ = through_a_short_flood(edit world)
-  nose = prop_up_a_pier(edit world.river)
+  nose = prop_up_a_pier(edit world.state.river)
   expect obey(edit world, :lift_rock(nose)) is none and step(edit world) == [:fell(:ford)]
   expect obey(edit world, :space_piers(:narrows)) is none
   for tries in 1..=2 {
@@ -468,7 +464,7 @@ test "a save in the first layout has no tries, and gets them from the next flood
   var opened = reopen(in_first_layout(save_of(old_game, entries))) else panic("it should open")
   expect opened.1 == entries and entries[0].tries == 1
   edit world = opened.0
-  expect_same_river(world, old_game)
+  expect world.state == old_game.state
 
   if is_in_a_flood { expect through_a_short_flood(edit world).tries == 1 }
   expect survey_of(world).inspection is none and try_again(edit world) is none
@@ -556,7 +552,7 @@ test "each load takes its own 300 steps, shelters nothing meanwhile, and splashe
 
   take_steps(edit world, 298)
   take_steps(edit bare, 299)
-  expect rock_of(world) == (48, 24, 0) and world.river == bare.river
+  expect rock_of(world) == (48, 24, 0) and world.state.river == bare.state.river
   take_steps(edit world, 1)
   expect rock_of(world) == (48, 12, 12)
   expect survey_of(world).commotion.splashes.map(splash => splash.at) == [vec2(45.5, 36)]
@@ -578,7 +574,7 @@ test "in a flood, an order for rock is refused just where it is at low water" {
 test "a load keeps its size when the quarry sends more, and its boulders can't be tipped meanwhile" {
   set_time_limit(5m)
   var world = new()
-  for _ in 0..67 { world.river.drop_rock(vec2(80, 33), boulders: 1) }
+  for _ in 0..67 { world.state.river.drop_rock(vec2(80, 33), boulders: 1) }
   near_the_end(edit world)
   guard_pier(edit world, :ford, 42)
   expect rock_of(world) == (0, 5, 67) and obey(edit world, :drop_rock(vec2(20, 28))) == :no_rock
@@ -586,7 +582,7 @@ test "a load keeps its size when the quarry sends more, and its boulders can't b
   _ = through_a_flood(edit world)
   expect rock_of(world) == (24, 5, 67)
   if each(false, true) {
-    world.river.drop_rock(vec2(80, 33), boulders: 3)
+    world.state.river.drop_rock(vec2(80, 33), boulders: 3)
     for _ in 0..2 { guard_pier(edit world, :ford, 14) }
     expect rock_of(world) == (0, 5, 91) and obey(edit world, :drop_rock(vec2(20, 28))) == :no_rock
   }
@@ -598,8 +594,8 @@ test "a load keeps its size when the quarry sends more, and its boulders can't b
 
 test "a load that's due can't save a pier that's already undermined, and still lands on time" {
   var world = new()
-  nose = prop_up_a_pier(edit world.river)
-  world.loads = [Load { at: nose, boulders: 12, steps_left: 1 }]
+  nose = prop_up_a_pier(edit world.state.river)
+  world.state.loads = [Load { at: nose, boulders: 12, steps_left: 1 }]
   expect obey(edit world, :lift_rock(nose)) is none
   expect step(edit world) == [:fell(:ford)] and rock_of(world) == (60, 0, 12)
 }
@@ -610,7 +606,7 @@ test "a load that outlasts its flood is saved, and is on its way again at each t
   near_the_end(edit world)
   guard_pier(edit world, :ford, 42)
   _ = through_a_flood(edit world)
-  loads = copy world.loads
+  loads = copy world.state.loads
   near_the_end(edit world)
   guard_pier(edit world, :ford, 14)
   _ = through_a_flood(edit world)
@@ -619,7 +615,7 @@ test "a load that outlasts its flood is saved, and is on its way again at each t
   expect rock_of(world) == (96, 24, 0)
   take_steps(edit world, 5 * a_second)
   expect rock_of(world) == (96, 0, 24) and try_again(edit world) == 1
-  expect rock_of(world) == (84, 12, 0) and world.loads == loads
+  expect rock_of(world) == (84, 12, 0) and world.state.loads == loads
   take_steps(edit world, 5 * a_second)
   expect rock_of(world) == (84, 0, 12)
 }
@@ -662,7 +658,7 @@ test "a game whose rock is all tipped at low water always plays the same" {
   guard_pier(edit world, :ford, 42)
   expect obey(edit world, :lift_rock(vec2(43, 36))) is none
   _ = through_a_flood(edit world)
-  while world.river.bed.yard > 0 { guard_pier(edit world, :bend, 34) }
+  while world.state.river.bed.yard > 0 { guard_pier(edit world, :bend, 34) }
   _ = through_a_flood(edit world)
   expect checksum_of(world) == 892473459
 }

@@ -99,8 +99,8 @@ test "ground that has been dug is drawn in the color that the legend gives for i
   var save = sample()
   for (x, millimeters) in patches {
     for cell in grid.cells_within(x - 3, 27, 6, 6) {
-      push_sand(edit save.river, cell, :north, millimeters)
-      push_sand(edit save.river, cell - grid.columns, :south, millimeters)
+      push_sand(edit save.state.river, cell, :north, millimeters)
+      push_sand(edit save.state.river, cell - grid.columns, :south, millimeters)
     }
   }
 
@@ -133,7 +133,7 @@ test "the latest flood and the change are each drawn in the colors of their lege
   })
 
   var save = sample()
-  save.inspector = having_seen(save.river, digs)
+  save.inspector = having_seen(save.state.river, digs)
   tab = open_river()
   open_save(tab, saves.write(save))
 

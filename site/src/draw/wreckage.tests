@@ -1,7 +1,7 @@
 import test_tabs { BrowserTab, becomes_true, css, wait }
 import ../model/crossing { Crossing }
 import ../model/grid
-import ../model/river { push_sand, with_bridges }
+import ../model/river { push_sand }
 import ../saves { sample }
 import ../testing/opening { open_river, open_save }
 import ../testing/pixels { color_in_plan, count_down, is_brown, is_pale_stone, redraw }
@@ -46,9 +46,9 @@ fn pieces_below(tab: BrowserTab, column: Int, row: Int) -> (Int, Int) {
 test "a timber deck falls as brown planks, and stone arches as pale blocks" {
   set_time_limit(8m)
   site = each(Crossing.ford, Crossing.bend)
-  var save = saves.Save { ..sample(), river: with_bridges([site]) }
-  row = save.river.bridge(site).piers[1].row
-  push_sand(edit save.river, grid.cell_at(site.column - 3, row), :upstream, 2600)
+  var save = sample(sites: [site])
+  row = save.state.river.bridge(site).piers[1].row
+  push_sand(edit save.state.river, grid.cell_at(site.column - 3, row), :upstream, 2600)
   tab = open_river()
   open_save(tab, saves.write(save))
   redraw(tab)

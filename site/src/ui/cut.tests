@@ -92,7 +92,7 @@ test "with a pier every 8 m, no two labels overlap, and the second tips rock at 
   // The flood's save shows where the rock went. The pier at 16 m is between rows 16 and 17.
   tab.click("Bring the flood")
   wait(200ms)
-  bed = saved_game(tab).river.bed
+  bed = saved_game(tab).state.river.bed
   expect grid.cells_within(236, 15, 3, 4).sum(cell => bed.count(:rock, cell)) == 12
 
   hurry_until(tab, "Flood 2 in")
@@ -103,7 +103,7 @@ test "with a pier every 8 m, no two labels overlap, and the second tips rock at 
 test "in any window, each label is whole, in line with its pier, and clear of the others" {
   set_time_limit(10m)
   saved = unevenly_built(each(4, 5, 7))
-  river = (saves.read(saved) else panic("the save should be readable")).river
+  river = (saves.read(saved) else panic("the save should be readable")).state.river
   tab = open_undrawn(has_touch: each(false, true))
   open_save(tab, saved)
   tab.click("Dismiss")
@@ -177,6 +177,6 @@ test "a click in the cut sets a pier in the nearest place with room, and lifts n
   // The flood's save shows where the piers are.
   tab.click("Bring the flood")
   wait(200ms)
-  piers = saved_game(tab).river.bridge(:bend).piers
+  piers = saved_game(tab).state.river.bridge(:bend).piers
   expect piers.map(pier => Place { site: :bend, row: pier.row }.meters()) == [16, 24, 44]
 }

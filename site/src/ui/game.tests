@@ -47,7 +47,7 @@ test "a flood that's tried again with no change is the same flood, however it's 
     tab.click("Pause")
     hurry_until(tab, "Flood 2 in")
     expect ledger_rows(tab, "floods") == ["1 3.2 m 4 3 {k + 2}"] and yard(tab) == "96 boulders"
-    sand = saved_game(tab).river.bed.layer(:sand)
+    sand = saved_game(tab).state.river.bed.layer(:sand)
     expect (sand.came_in, sand.went_out) == (455_952, 226_952) and saved_river(tab) == first
   }
 

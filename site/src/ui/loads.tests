@@ -107,7 +107,7 @@ test "the last load is all the boulders that are left" {
 
   // Boulders settle in pairs, so the tools alone can't leave an odd number.
   var save = sample()
-  for _ in 0..67 { save.river.drop_rock(vec2(80, 33), boulders: 1) }
+  for _ in 0..67 { save.state.river.drop_rock(vec2(80, 33), boulders: 1) }
   tab = open_undrawn()
   open_save(tab, saves.write(save))
   pause_as_the_flood_begins(tab)
