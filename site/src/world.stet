@@ -22,6 +22,8 @@ import ./survey { Survey }
 import ./texels
 import ./traffic { Cart }
 
+part world/obeying, world/tries, world/promises, world/comparisons
+
 // `brink` is from just before a flood last began. While the player has gone back to it, `waiting`
 // says how the next step is to begin that flood again.
 pub unique type World {
@@ -66,82 +68,6 @@ export fn save_of(world: World, entries: [Entry]) -> List<u8> {
 export fn reopen(saved: [u8]) -> (World, List<Entry>)? {
   Save { state, entries, inspector, brink, waiting } = try saves.read(saved)
   (World { state, inspector, brink, waiting }, entries)
-}
-
-// Whether two worlds differ only in what's there for show.
-spec fn is_same_game(a: World, b: World) -> Bool {
-  identical(a.state, b.state)
-    and identical(a.inspector, b.inspector)
-    and identical(a.brink, b.brink)
-    and a.waiting == b.waiting
-}
-
-spec fn is_brink_of(world: World, onset: Onset, kept: Brink?) -> Bool {
-  kept is some(moment) and identical(moment.state, world.state) and moment.onset == onset
-}
-
-// The brink is the moment just before a flood began, and changes at no other time.
-spec fn keeps_the_brink(before: World, after: World, onset: Onset) -> Bool {
-  if before.state.river.weather.clock < 0 <= after.state.river.weather.clock {
-    is_brink_of(before, onset, after.brink)
-  } else {
-    identical(after.brink, before.brink)
-  }
-}
-
-// Whether the try that's under way, if any, is true of the river. A new game begins so, and each
-// step and order keeps it so.
-spec fn is_truly_watched(world: World) -> Bool {
-  if world.inspector.under_way is some(trial) {
-    world.state.river.weather.is_flooding()
-      and trial.is_true_of(world.state.river.bridges, world.state.river.bed)
-  }
-}
-
-// These three are only here to be proved. Nothing that a save leaves out can change how a game goes
-// on, through any steps and orders.
-pub fn steps_alike(edit a: World, edit b: World) -> ProofOnly<Bool> {
-  claim if is_same_game(old a, old b) { result and is_same_game(a, b) }
-
-  (told_a, told_b) = (step(edit a), step(edit b))
-  proof_only(identical(told_a, told_b))
-}
-
-pub fn obeys_alike(edit a: World, edit b: World, order: Order) -> Bool {
-  claim if is_same_game(old a, old b) { result and is_same_game(a, b) }
-
-  // Nor does a try that was undone change what an order does.
-  claim if identical(old a.state, old b.state)
-      and (order is not :bring_flood or old a.waiting == old b.waiting) {
-    result and identical(a.state, b.state)
-  }
-
-  obey(edit a, order) == obey(edit b, order)
-}
-
-// Whatever tries `tried` has had, it goes on as `plain` does, whose player never went back. If its
-// river is waiting on a flood that was brought, that player brings the flood now.
-pub fn leaves_no_trace(edit tried: World, edit plain: World) {
-  claim if identical(old tried.state, old plain.state) and old plain.waiting is none {
-    identical(tried.state, plain.state)
-  }
-
-  if tried.waiting == :brought { _ = obey(edit plain, :bring_flood) }
-  _ = step(edit tried)
-  _ = step(edit plain)
-}
-
-// The river once the flow has done the coming step's work, and before any load lands. It doesn't
-// depend on the loads, so they shelter nothing while they're on their way.
-spec fn washed_in(world: World) -> River {
-  var next = if world.waiting == :brought {
-    river.as_brought(world.state.river)
-  } else {
-    world.state.river
-  }
-
-  _ = next.step()
-  next
 }
 
 export fn step(edit world: World) -> List<News> {
@@ -373,114 +299,6 @@ export fn obey(edit world: World, order: Order) -> Refusal? {
   refusal
 }
 
-fn carry_out(edit world: World, order: Order) -> Refusal? {
-  match order {
-    :set_pier(site, row) => return set_pier(edit world, site, row)
-    :remove_pier(site, row) => world.state.river.remove_pier(site, row)
-    :space_piers(site) => space_piers(edit world.state.river, site)
-    :drop_rock(at) => return order_rock(edit world, at)
-    :lift_rock(at) => if world.state.river.lift_rock(at) == 0 { return :nothing_there }
-    // A river that's waiting floods at its next step, and just as it did before.
-    :bring_flood => if world.waiting is none { bring_flood(edit world) }
-    :hire_masons(are_hired) => world.state.masons.are_hired = are_hired
-  }
-
-  none
-}
-
-fn set_pier(edit world: World, site: Crossing, row: PierRow) -> Refusal? {
-  claim (result is none)
-    == (not old world.state.river.weather.is_flooding()
-      and (old world.state.river).bridge(site).has_room_at(row))
-  claim result is none or identical(world, old world)
-  claim if result is none {
-    not rules.adds_no_pier(old world.state.river.bridges, world.state.river.bridges)
-  }
-
-  claim every k, before in old world.state.river.bridges {
-    every pier in before.piers { world.state.river.bridges[k].piers.has(pier) }
-  }
-
-  claim every k, after in world.state.river.bridges {
-    every pier in after.piers {
-      (old world.state.river.bridges)[k].piers.has(pier)
-        or not bridge.is_undermined(pier, after.site, world.state.river.bed)
-    }
-  }
-
-  if not world.state.river.set_pier(site, row) { return :no_room }
-  world.commotion.splash(vec2(F32(site.column), F32(row)), 6)
-  none
-}
-
-// In a flood the load sets off, and at low water it's tipped at once.
-fn order_rock(edit world: World, at: Vec2) -> Refusal? {
-  if boulders_to_order(world) == 0 { return :no_rock }
-  if not world.state.river.is_sound() { return :pier_falling }
-  boulders = LoadSize(min(boulders_to_order(world), riprap.boulders_in_a_load))
-  if world.state.river.weather.is_flooding() {
-    if not riprap.has_room_at(at, world.state.river.bridges) { return :too_far }
-    world.state.loads.push(Load { at, boulders })
-  } else {
-    if world.state.river.drop_rock(at, boulders: boulders) == 0 { return :too_far }
-    world.commotion.splash_rock(at)
-  }
-
-  none
-}
-
-fn boulders_to_order(world: World) -> Int {
-  world.state.river.bed.yard - haulage.boulders_in(world.state.loads)
-}
-
-// Ends any wait, and marks the brink if the coming step is a flood's first.
-fn ready_for_a_flood(edit world: World) {
-  spec is_brought = old world.waiting == :brought
-
-  claim world.waiting is none
-  claim identical(world.state.masons, old world.state.masons)
-    and identical(world.state.book, old world.state.book)
-  claim identical(
-    world.state.river,
-    if is_brought { river.as_brought(old world.state.river) } else { old world.state.river },
-  )
-  claim if is_brought or old world.state.river.weather.breaks_within(step_seconds) {
-    is_brink_of(old world, old world.waiting else :due, world.brink)
-  } else {
-    identical(world.brink, old world.brink)
-  }
-
-  claim if is_brought or old world.state.river.weather.breaks_within(step_seconds) {
-    world.inspector.under_way is some(trial)
-      and trial.begins_from(world.state.river)
-      and trial.is_true_of(world.state.river.bridges, world.state.river.bed)
-  } else {
-    identical(world.inspector, old world.inspector)
-  }
-
-  if world.waiting.take() == :brought {
-    bring_flood(edit world)
-  } else if world.state.river.weather.breaks_within(step_seconds) {
-    mark_the_brink(edit world, :due)
-  }
-}
-
-fn bring_flood(edit world: World) {
-  proved require world.waiting is none
-
-  if world.state.river.weather.clock < 0 { mark_the_brink(edit world, :brought) }
-  world.state.river.bring_flood()
-}
-
-fn mark_the_brink(edit world: World, onset: Onset) {
-  world.brink = Brink { state: world.state, onset }
-  world.inspector.begin(world.state.river)
-}
-
-fn can_try_again(world: World) -> Bool {
-  world.brink is not none and not world.state.river.weather.is_flooding()
-}
-
 // Goes back to the last moment of low water before a flood last began, and returns how many floods
 // had passed by then. Returns none if there's no flood to try again.
 export fn try_again(edit world: World) -> Int? {
@@ -505,22 +323,6 @@ export fn try_again(edit world: World) -> Int? {
   (world.state, world.waiting) = (state, onset)
   world.commotion = Commotion {}
   world.state.river.weather.floods_past
-}
-
-// Leaves a bridge with just its even piers. One that's already in such a place is kept as it is.
-fn space_piers(edit river: River, site: Crossing) {
-  claim identical(river.bed, old river.bed)
-  claim every k, before in old river.bridges { k == Int(site) or river.bridges[k] == before }
-  claim every pier in river.bridge(site).piers {
-    (old river).bridge(site).piers.has(pier) or not bridge.is_undermined(pier, site, river.bed)
-  }
-
-  rows = bridge.even_rows(site)
-  for pier in river.bridge(site).piers.filter(pier => not rows.has(pier.row)) {
-    river.remove_pier(site, pier.row)
-  }
-
-  for row in rows { river.set_pier(site, row) }
 }
 
 export fn survey_of(world: World) -> Survey {
