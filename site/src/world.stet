@@ -6,7 +6,7 @@ import ./commotion { Commotion }
 import ./haulage { Load }
 import ./inspection { Inspector, LayerView }
 import ./logbook { Entry, News }
-import ./model/bed { Grain }
+import ./model/bed { Bed, Grain }
 import ./model/bridge { PierRow }
 import ./model/crossing { Crossing }
 import ./model/grid { Cell }
@@ -70,84 +70,21 @@ export fn reopen(saved: [u8]) -> (World, List<Entry>)? {
   (World { state, inspector, brink, waiting }, entries)
 }
 
+// Moves the game on by a sixtieth of a second. Its claims are spelled out in world/promises.stet.
 export fn step(edit world: World) -> List<News> {
-  spec washed = washed_in(old world)
+  claim step_counts_every_grain(old world, world)
+  claim step_moves_grains_only_in_strong_flow(old world, world)
+  claim step_spares_dry_and_still_cells(old world, world)
+  claim step_fells_just_the_undermined(old world, world, result)
+  claim step_counts_each_fall_once(old world, world, result)
+  claim step_lands_no_load_early(old world, world)
+  claim step_leaves_fresh_rock_bare(old world, world)
+  claim step_records_the_digging(old world)
+  claim step_lets_the_masons_build(old world, world)
+  claim step_keeps_the_way_back(old world, world)
+  claim step_keeps_the_inspection_true(old world, world)
 
-  claim river.works_the_bed_by_the_rules(old world.state.river, washed)
-  claim washed.bed.yard - old world.state.river.bed.yard
-    == 24 * (world.state.river.weather.floods_past - old world.state.river.weather.floods_past)
-
-  // After the flow, nothing changes the bed but the loads that are due. The others come a step
-  // nearer.
-  claim haulage.lands_only(haulage.due_of(old world.state.loads), washed, world.state.river)
-  claim identical(world.state.loads[..], haulage.a_step_on(old world.state.loads))
-  claim identical(world.state.river.water, washed.water)
-  claim world.state.river.erosion.strengths == washed.erosion.strengths
-  claim rules.leaves_new_rock_bare(
-    old world.state.river.bed,
-    world.state.river.bed,
-    world.state.river.erosion,
-  )
-  claim if haulage.due_of(old world.state.loads).is_empty() {
-    identical(world.state.river.bed, washed.bed)
-      and identical(world.state.river.erosion, washed.erosion)
-  }
-
-  // Only undermining takes a pier away, and the page is told of each fall once.
-  claim rules.keeps_just_the_sound(
-    old world.state.river.bridges,
-    world.state.river.bridges,
-    washed.bed,
-  )
-  claim not rules.has_undermined_pier(world.state.river.bridges, world.state.river.bed)
-  claim result.filter(news => news is :fell(_))
-    == river.falls(old world.state.river.bridges, washed.bed).map(fall => News.fell(fall.site))
-
-  // Each flood gets one row of the ledger as it passes, and by then every fall is in just one row.
-  claim result.count(news => news is :flood_passed(_))
-    == world.state.river.weather.floods_past - old world.state.river.weather.floods_past
-  claim logbook.entered_losses(result) + world.state.book.piers_lost
-    == old world.state.book.piers_lost + river.falls(old world.state.river.bridges, washed.bed).size
-  claim world.state.river.weather.floods_past == old world.state.river.weather.floods_past
-    or world.state.book.piers_lost == 0
-
-  // The masons build only at low water, and only while they're hired.
-  claim if world.state.river.weather.is_flooding() or not old world.state.masons.are_hired {
-    rules.adds_no_pier(old world.state.river.bridges, world.state.river.bridges)
-  }
-
-  // Whenever a pier is due there, they set one, unless every bridge is open.
-  claim if (old world.state.masons).is_due() and not world.state.river.weather.is_flooding() {
-    world.state.river.bridges.all(standing => standing.is_open())
-      or not rules.adds_no_pier(old world.state.river.bridges, world.state.river.bridges)
-  }
-
-  // A river that was waiting floods at once.
-  claim world.waiting is none
-    and (old world.waiting is none or world.state.river.weather.is_flooding())
-  claim keeps_the_brink(old world, world, old world.waiting else :due)
-
-  // A try begins from the brink, and takes in the bed after every step, down to the one with which
-  // it passes. It's then the one that's inspected.
-  claim if is_truly_watched(old world) { is_truly_watched(world) }
-  claim if is_truly_watched(old world) and old world.inspector.under_way is some(was) {
-    world.inspector.newest() is some(trial)
-      and trial.follows(was, washed.bed)
-      and trial.is_true_of(old world.state.river.bridges, washed.bed)
-  }
-
-  claim if old world.state.river.weather.clock < 0 <= world.state.river.weather.clock {
-    world.inspector.newest() is some(trial)
-      and trial.bridges == old world.state.river.bridges
-      and every cell: Cell {
-        trial.deepest[cell] == min(old world.state.river.bed.level(cell), washed.bed.level(cell))
-      }
-  }
-
-  claim if world.state.river.weather.is_flooding() or old world.inspector.under_way is none {
-    identical(world.inspector.latest, old world.inspector.latest)
-  }
-
+  spec washed = washed_in(world)
   ready_for_a_flood(edit world)
   spec (ready, watched) = (world.state.river, world.inspector.under_way)
   collapses = world.state.river.step()
@@ -188,106 +125,15 @@ export fn step(edit world: World) -> List<News> {
 // Carries out the player's order, or says why it can't be. Moving a pier takes over from the
 // masons.
 export fn obey(edit world: World, order: Order) -> Refusal? {
-  spec was = old world.state.river
-
-  claim result is none or identical(world, old world)
-
-  // An order moves no sand or stone, and makes no rock. Lifting a boulder can bare a lower bed than
-  // the record has, which is the only way that an order changes that.
-  claim rules.moves_only_the_players_rock(was.bed, world.state.river.bed)
-  claim rules.records_the_digging(was.bed, world.state.river.bed)
-  claim order is :lift_rock(_) or world.state.river.bed.deepest == was.bed.deepest
-  claim order is :lift_rock(_) or rules.takes_no_rock(was.bed, world.state.river.bed)
-  claim order is :drop_rock(_) or rules.takes_no_rock(world.state.river.bed, was.bed)
-  claim rules.leaves_new_rock_bare(was.bed, world.state.river.bed, world.state.river.erosion)
-
-  // Rock is tipped a load at a time, and is tipped or lifted only near the place that was named.
-  claim was.bed.yard - world.state.river.bed.yard <= 12
-  claim if order is :drop_rock(at) | :lift_rock(at) {
-    riprap.moves_rock_only_near(at, was.bed, world.state.river.bed)
-  }
-
-  // In a flood, no order puts rock in the river. One for rock sets a load on its way, behind the
-  // others and with five seconds to go, and no order does anything else to the loads.
-  claim if was.weather.is_flooding() {
-    identical(world.state.river.bed, was.bed) and identical(world.state.river.erosion, was.erosion)
-  }
-
-  claim if was.weather.is_flooding() and result is none and order is :drop_rock(at) {
-    world.state.loads.last() is some(load)
-      and identical(world.state.loads, old world.state.loads + [load])
-      and identical(load.at, at)
-      and load.boulders == min(12, was.bed.yard - haulage.boulders_in(old world.state.loads))
-      and load.steps_left == 5 * 60
-  } else {
-    identical(world.state.loads, old world.state.loads)
-  }
-
-  // Only asking for a flood changes the weather, and that can't skip one, or restart it.
-  claim world.state.river.weather.floods_past == was.weather.floods_past
-  claim order is :bring_flood or identical(world.state.river.weather, was.weather)
-  claim if was.weather.is_flooding() { world.state.river.weather.clock == was.weather.clock }
-
-  // The masons are hired only when that's asked for, and stop only then or when a pier is moved.
-  claim world.state.masons.are_hired == match order {
-    :hire_masons(are_hired) => are_hired
-    else => old world.state.masons.are_hired and not (result is none and order.moves_piers())
-  }
-
-  // No order counts a pier as lost, not even one that removes it.
-  claim identical(world.state.book, old world.state.book)
-
-  // An undermined pier has to fall, however many orders come before the next step.
-  claim rules.saves_no_undermined_pier(was.bed, world.state.river.bed, was.bridges)
-
-  // A pier goes only if the player asks for that, and comes only to the bridge that was named.
-  claim every k, before in was.bridges {
-    every pier in before.piers {
-      world.state.river.bridges[k].piers.has(pier) or order.clears(before.site, pier.row)
-    }
-  }
-
-  claim every k, after in world.state.river.bridges {
-    every pier in after.piers {
-      was.bridges[k].piers.has(pier)
-        or (order.builds(after.site, pier.row)
-          and not bridge.is_undermined(pier, after.site, world.state.river.bed))
-    }
-  }
-
-  // In a flood, tipping rock is the only work that can be done.
-  claim if was.weather.is_flooding() {
-    world.state.river.bridges == was.bridges and rules.takes_no_rock(was.bed, world.state.river.bed)
-  }
-
-  // At low water, a pier is set wherever there's room, and removed when that's asked for.
-  claim if order is :set_pier(site, row)
-      and not was.weather.is_flooding()
-      and was.bridge(site).has_room_at(row) {
-    result is none and world.state.river.bridge(site).piers.any(pier => pier.row == row)
-  }
-
-  claim if order is :remove_pier(site, row) and not was.weather.is_flooding() {
-    result is none and world.state.river.bridge(site).piers.all(pier => pier.row != row)
-  }
-
-  claim if order is :bring_flood and was.weather.clock < 0 and world.waiting is none {
-    identical(world.state.river, river.as_brought(was))
-      and identical(world.state.masons, old world.state.masons)
-  }
-
-  // No order ends the wait, and asking for the flood meanwhile can't make it a different one.
-  claim world.waiting == old world.waiting and keeps_the_brink(old world, world, :brought)
-  claim if world.waiting is not none and order is :bring_flood { identical(world, old world) }
-
-  // An order can begin a try, but can't change one.
-  claim if is_truly_watched(old world) { is_truly_watched(world) }
-  claim identical(world.inspector.latest, old world.inspector.latest)
-  claim if was.weather.clock < 0 <= world.state.river.weather.clock {
-    world.inspector.under_way is some(trial) and trial.begins_from(was)
-  } else {
-    identical(world.inspector.under_way, old world.inspector.under_way)
-  }
+  claim order_counts_every_grain(old world, world)
+  claim order_saves_no_undermined_pier(old world, world)
+  claim order_counts_no_fall(old world, world)
+  claim order_lands_no_load_early(old world, world, order, result)
+  claim order_leaves_fresh_rock_bare(old world, world)
+  claim order_records_the_digging(old world, world, order)
+  claim order_does_only_what_it_says(old world, world, order, result)
+  claim order_keeps_the_way_back(old world, world, order)
+  claim order_keeps_the_inspection_true(old world, world)
 
   if world.state.river.weather.is_flooding() and order.needs_low_water() { return :in_flood }
   refusal = carry_out(edit world, order)
