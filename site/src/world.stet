@@ -1,5 +1,6 @@
 // All that the page can do to the river, or ask of it. This module runs as Wasm, which is several
-// times as fast as JavaScript here. A World stays inside it, and the page gets plain copies.
+// times as fast as JavaScript here. A World stays inside it, and the page gets plain copies. Its
+// parts in world/ have the work behind these calls, and what's proved of them.
 import shading { Vec2, vec2 }
 import ./brink { Brink, Onset }
 import ./commotion { Commotion }
@@ -86,20 +87,15 @@ export fn step(edit world: World) -> List<News> {
 
   spec washed = washed_in(world)
   ready_for_a_flood(edit world)
+
+  // The flow does its work first, and the logbook and the inspector see what it has done.
   spec (ready, watched) = (world.state.river, world.inspector.under_way)
   collapses = world.state.river.step()
   prove identical(world.state.river, washed)
   told = world.state.book.watch(world.state.river, collapses, world.inspector.try_number())
   world.inspector.watch(world.state.river)
-  prove if is_truly_watched(old world) and watched is some(was) {
-    world.inspector.newest() is some(trial)
-      and trial.follows(was, world.state.river.bed)
-      and trial.is_true_of(ready.bridges, world.state.river.bed)
-      and trial.is_true_of(world.state.river.bridges, world.state.river.bed)
-  } by {
-    if watched is some(was) and world.inspector.newest() is some(trial) {
-      inspection.stays_true(was, trial, ready, world.state.river)
-    }
+  proof if watched is some(was) and world.inspector.newest() is some(trial) {
+    inspection.stays_true(was, trial, ready, world.state.river)
   }
 
   if world.state.masons.step(world.state.river) is some(:set_pier(site, row)) {
@@ -112,13 +108,10 @@ export fn step(edit world: World) -> List<News> {
   // Every undermined pier has fallen by now, so no load can save one.
   due = haulage.advance(edit world.state.loads)
   haulage.land(due, edit world.state.river)
+
+  // The rest is only for show.
   world.commotion.step(step_seconds, collapses, due)
-  traffic.step(
-    edit world.carts,
-    step_seconds,
-    world.state.river.bridges,
-    world.state.river.weather.is_flooding(),
-  )
+  traffic.step(edit world.carts, step_seconds, world.state.river.bridges, is_flooding(world))
   told
 }
 
@@ -135,7 +128,7 @@ export fn obey(edit world: World, order: Order) -> Refusal? {
   claim order_keeps_the_way_back(old world, world, order)
   claim order_keeps_the_inspection_true(old world, world)
 
-  if world.state.river.weather.is_flooding() and order.needs_low_water() { return :in_flood }
+  if is_flooding(world) and order.needs_low_water() { return :in_flood }
   refusal = carry_out(edit world, order)
   if refusal is none and order.moves_piers() {
     world.state.masons.are_hired = false
