@@ -52,7 +52,7 @@ pub fn go_back_in(tab: BrowserTab) {
     and tab.attribute("Pause", "aria-pressed") == "true"
 }
 
-pub fn start_over(tab: BrowserTab) {
+pub fn start_over_in(tab: BrowserTab) {
   for button in ["Ledger", "Start over", "Start a new game"] { tab.click(button) }
 }
 

@@ -2,6 +2,7 @@
 import browser
 import shading { Vec2, vec2 }
 import extra/gestures
+import ./easel
 import ./game
 import ./lookout
 import ./tools
@@ -25,7 +26,7 @@ pub view Cut() {
     <canvas
       role="img"
       aria-label="A cut across the river at this bridge, showing the bed and the piers' footings."
-      on.mount={game.mount(:section, element)}
+      on.mount={easel.mount(:section, element)}
       on.pointerdown={if event.button == 0 { @pointers.press(event) }}
       on.pointermove={
         tools.hover(if event.touch { none } else { place_of(event) })

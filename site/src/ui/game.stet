@@ -1,21 +1,17 @@
-// The loop that steps the world 60 times a second, and draws it on each frame.
+// The loop that steps the world 60 times a second, and has it drawn on each frame.
 import browser
-import gpu
 import widgets/dialog
 import widgets/toasts
 import ./commands
+import ./easel { Easel }
 import ./herald
 import ./keeper
 import ./lookout
-import ./tools
-import ../draw/scene { Canvases, Scene, Viewpoint }
 import ../metronome { Metronome }
 import ../model/river { step_seconds }
 import ../orders { Order }
 import ../survey { Survey }
 import ../world { World }
-
-pub type Picture = plan | overview | section
 
 pub table Pace | rate: F32 {
   paused       | 0
@@ -24,20 +20,15 @@ pub table Pace | rate: F32 {
 }
 
 pub var pace = Pace.steady
-pub var has_gpu: Bool? = none
 pub var latest = Survey {}
 
-// These wait for the next frame.
-var waiting: List<Order> = []
+// What the player has asked for since the last frame.
+var queued_orders: List<Order> = []
 var is_starting_over = false
 var is_going_back = false
 
-// This counts the GPUs that the page has had, since a scene is no use on the next one.
-var gpu_number = 0
-var canvases = Map<Picture, HTMLCanvasElement>()
-
 pub fn give(order: Order) {
-  @waiting.push(order)
+  @queued_orders.push(order)
   if order is :bring_flood and @pace == :paused { @pace = :steady }
 }
 
@@ -85,75 +76,26 @@ pub fn toggle_pace(to: Pace) {
   @pace = if @pace == to { :steady } else { to }
 }
 
-pub fn mount(picture: Picture, canvas: HTMLCanvasElement) { @canvases[picture] = canvas }
-
-fn all_canvases() -> Canvases? {
-  Canvases {
-    plan: try @canvases.get(:plan),
-    overview: try @canvases.get(:overview),
-    section: try @canvases.get(:section),
-  }
-}
-
-// A browser may take its GPU away, as after a long sleep, and then have none for a while.
-task find_gpu {
-  loop {
-    @has_gpu = await gpu.start()
-    if @has_gpu == true {
-      @gpu_number += 1
-      await gpu.lost()
-      @has_gpu = none
-    }
-
-    await sleep(2s)
-  }
-}
-
 // The world isn't on the GPU, so it outlasts one that's lost.
 task play {
-  var valley = await open_game(), drawn: (Int, Scene)? = none
+  var valley = await open_game(), pictures = Easel()
   var last_frame = await Window.next_frame(), beat = Metronome()
   loop {
     now = await Window.next_frame()
-
-    // A hidden tab gets no frames, so the gap is limited.
-    seconds = F32(min(now - last_frame, 100.0) / 1000.0)
+    seconds = seconds_between(last_frame, now)
     last_frame = now
-    if replace(edit @is_going_back, false) {
-      go_back(edit valley)
 
-      // The scene has foam and wreckage from the time that's undone.
-      drawn = none
-    }
+    if replace(edit @is_going_back, false) { go_back(edit valley, edit pictures) }
+    if replace(edit @is_starting_over, false) { start_over(edit valley) }
+    for order in replace(edit @queued_orders, []) { carry_out(edit valley, order) }
 
-    carry_out_orders(edit valley)
-
-    // The river waits while the player reads, or decides whether to go back.
-    is_held = commands.open_sheet is some(:guide | :inspection) or ask_to_try_again.running
-    steps = if is_held { 0 } else { beat.advance(seconds * @pace.rate) }
-    for _ in 0..steps {
-      was_flooding = world.is_flooding(valley)
-      for news in world.step(edit valley) { herald.announce(news) }
-      save_if_turned(valley, was_flooding)
-    }
+    steps = if is_held() { 0 } else { beat.advance(seconds * @pace.rate) }
+    for _ in 0..steps { take_a_step(edit valley) }
 
     @latest = world.survey_of(valley)
     lookout.give_up_withdrawn_layer(@latest.inspection)
-    targets = all_canvases() else continue
-    lookout.step(seconds, aspect_of(targets.plan))
-    if @has_gpu != true { continue }
-    if drawn?.0 != @gpu_number { drawn = (@gpu_number, Scene()) }
-    eye = Viewpoint {
-      view: lookout.lens.view(),
-      site: lookout.chosen,
-      time: beat.time(),
-      elapsed: F32(steps) * step_seconds,
-      aim: tools.aim,
-      shows_scour: lookout.shows_scour,
-      layer: lookout.layer,
-    }
-
-    if edit drawn is some(current) { current.1.draw(targets, valley, @latest, eye) }
+    if easel.aspect() is some(aspect) { lookout.step(seconds, aspect) }
+    easel.draw(edit pictures, valley, @latest, beat.time(), F32(steps) * step_seconds)
   }
 }
 
@@ -162,14 +104,25 @@ fn open_game() -> World {
   herald.recall(entries)
 
   // Any order that came while the save was being read was given blind.
-  @waiting = []
+  @queued_orders = []
   @pace = :paused
   toasts.show("Your game is back at its last save, and is paused.", duration: 12s)
   valley
 }
 
-fn go_back(edit valley: World) {
-  // An order that was still on its way when the question was asked may have brought the next flood.
+// Frames are timed in milliseconds. A hidden tab gets none, so the gap is limited.
+fn seconds_between(last_frame: F64, now: F64) -> F32 { F32(min(now - last_frame, 100.0) / 1000.0) }
+
+// The river waits while the player reads, or decides whether to go back.
+fn is_held() -> Bool {
+  commands.open_sheet is some(:guide | :inspection) or ask_to_try_again.running
+}
+
+fn go_back(edit valley: World, edit pictures: Easel) {
+  // The pictures have foam and wreckage from the time that's undone.
+  pictures.wipe()
+
+  // An order that was still queued when the question was asked may have brought the next flood.
   floods_past = world.try_again(edit valley) else {
     refuse_to_go_back()
     return
@@ -179,24 +132,24 @@ fn go_back(edit valley: World) {
   keeper.save(valley, herald.entries)
 }
 
-fn carry_out_orders(edit valley: World) {
-  if replace(edit @is_starting_over, false) {
-    valley = world.new()
-    herald.forget()
-  }
+fn start_over(edit valley: World) {
+  valley = world.new()
+  herald.forget()
+}
 
-  for order in replace(edit @waiting, []) {
-    was_flooding = world.is_flooding(valley)
-    if world.obey(edit valley, order) is some(refusal) { toasts.show(refusal.reason, duration: 3s) }
-    save_if_turned(valley, was_flooding)
-  }
+fn carry_out(edit valley: World, order: Order) {
+  was_flooding = world.is_flooding(valley)
+  if world.obey(edit valley, order) is some(refusal) { toasts.show(refusal.reason, duration: 3s) }
+  save_if_turned(valley, was_flooding)
+}
+
+fn take_a_step(edit valley: World) {
+  was_flooding = world.is_flooding(valley)
+  for news in world.step(edit valley) { herald.announce(news) }
+  save_if_turned(valley, was_flooding)
 }
 
 // The game is saved at the very step or order with which a flood begins or has passed.
 fn save_if_turned(valley: World, was_flooding: Bool) {
   if world.is_flooding(valley) != was_flooding { keeper.save(valley, herald.entries) }
-}
-
-fn aspect_of(canvas: HTMLCanvasElement) -> F32 {
-  F32(max(canvas.client_width, 1)) / F32(max(canvas.client_height, 1))
 }

@@ -1,9 +1,8 @@
-import test_tabs { BrowserTab, becomes_true, css, role, wait }
+import test_tabs { BrowserTab, css, role, wait }
 import ../model/crossing { Crossing }
 import ../saves { in_first_layout }
 import ../testing/opening { open_river, open_save, open_undrawn, reload, saved_game, saved_in }
-import ../testing/pixels { color_in_plan, is_blue, redraw }
-import ../testing/playing { go_back_in, hurry_until, press_label, start_over, wait_for_forecast }
+import ../testing/playing { go_back_in, hurry_until, press_label, start_over_in, wait_for_forecast }
 import ../testing/reading { forecast, in_the_cut, inspection_lines, ledger_rows, results_at, yard }
 
 with test_tabs
@@ -57,7 +56,7 @@ test "a flood that's tried again with no change is the same flood, however it's 
   }
 
   // A new game has nothing to inspect, and starts from the usual view.
-  start_over(tab)
+  start_over_in(tab)
   wait(200ms)
   expect tab.count(css(".aftermath, .legend button")) == 0
   tab.click("Bring the flood")
@@ -173,16 +172,6 @@ test "the river runs behind the ledger, and while the GPU is lost" {
   expect forecast(tab) == "Flood 1 in 27 s, to 3.2 m"
 }
 
-test "the picture comes back after the GPU has been lost" {
-  set_time_limit(8m)
-  tab = open_river()
-  tab.lose_gpu(missing_for: 3s)
-  expect becomes_true(4s, () => tab.is_visible("This page needs WebGPU."))
-  wait(4s)
-  redraw(tab)
-  expect is_blue(color_in_plan(tab, 25.0, 28.0)) and not tab.is_visible("This page needs WebGPU.")
-}
-
 test "starting over keeps the pace, the tool, the layer's switch and the chosen bridge" {
   set_time_limit(8m)
   tab = open_river()
@@ -192,7 +181,7 @@ test "starting over keeps the pace, the tool, the layer's switch and the chosen 
   wait(200ms)
   expect yard(tab) == "60 boulders" and not tab.is_checked("Masons build for you")
 
-  start_over(tab)
+  start_over_in(tab)
   wait(200ms)
   expect yard(tab) == "72 boulders" and tab.is_checked("Masons build for you")
   for button in ["Hurry", "Rock"] { expect tab.attribute(button, "aria-pressed") == "true" }

@@ -1,6 +1,6 @@
 import test_tabs { BrowserTab, becomes_true, css, role, wait }
 import ../testing/opening { open_river, open_save, open_undrawn }
-import ../testing/playing { go_back_in, hurry_until, play_for, start_over }
+import ../testing/playing { go_back_in, hurry_until, play_for, start_over_in }
 import ../testing/reading { forecast, in_the_cut }
 import ../testing/saved_games { about_to_pass }
 
@@ -59,7 +59,7 @@ test "starting over takes away the notices of the old game's flood" {
   set_time_limit(8m)
   tab = open_after(7)
   expect headlines(tab).size == 2
-  start_over(tab)
+  start_over_in(tab)
   wait(200ms)
   expect headlines(tab).is_empty()
 }

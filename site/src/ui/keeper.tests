@@ -1,7 +1,7 @@
 import test_tabs { BrowserTab, css, wait }
 import ../saves { with_more_grains }
 import ../testing/opening { open_save, open_undrawn, reload, saved_game, saved_in }
-import ../testing/playing { start_over, wait_for_forecast }
+import ../testing/playing { start_over_in, wait_for_forecast }
 import ../testing/reading { forecast, ledger_rows, yard }
 
 with test_tabs
@@ -144,7 +144,7 @@ test "starting over clears the save, even if the page is reloaded before its nex
   tab.click(css(".spare:first-of-type"))
   bring_flood(tab)
   expect tab.stored_file(key) is not none
-  start_over(tab)
+  start_over_in(tab)
   if each(true, false) {
     wait(200ms)
     expect_new_game(tab)

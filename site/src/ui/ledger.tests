@@ -1,6 +1,6 @@
 import test_tabs { BrowserTab, css, wait }
 import ../testing/opening { open_river, open_undrawn, reload }
-import ../testing/playing { go_back_in, hurry_until, start_over, wait_for_forecast }
+import ../testing/playing { go_back_in, hurry_until, start_over_in, wait_for_forecast }
 import ../testing/pointing { click_at }
 import ../testing/reading { ledger_rows }
 
@@ -48,7 +48,7 @@ test "a game that's left alone has a true row for each flood, and its score afte
   for flood in 8..=10 { hurry_until(tab, "Flood {flood + 1} in") }
   expect ledger_rows(tab, "floods")[7..] == ["8 3.8 m 0 14 1", "9 4.0 m 0 14 1", "10 3.6 m 1 11 1"]
 
-  start_over(tab)
+  start_over_in(tab)
   wait(200ms)
   tab.click("Ledger")
   expect tab.is_visible("No flood has passed yet.")

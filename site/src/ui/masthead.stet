@@ -3,6 +3,7 @@ import browser
 import icons { Icon }
 import widgets/tabs
 import ./commands { Sheet }
+import ./easel
 import ./forecast { Forecast, Pacing }
 import ./game
 import ./lookout
@@ -34,7 +35,7 @@ view Overview() {
     <canvas
       role="img"
       aria-label="The whole river"
-      on.mount={game.mount(:overview, element)}
+      on.mount={easel.mount(:overview, element)}
     ></canvas>
     <tabs.Tabs
       id="crossings"

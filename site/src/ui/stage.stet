@@ -2,6 +2,7 @@
 import browser
 import icons { Icon }
 import extra/gestures
+import ./easel
 import ./findings { Aftermath }
 import ./game
 import ./lookout
@@ -20,7 +21,7 @@ pub view Stage() {
       role="application"
       tabindex="0"
       aria-label="The river from above. Click to use a tool, drag to move along it, and scroll or pinch to zoom. The arrow keys aim the tool, and Enter uses it."
-      on.mount={game.mount(:plan, element)}
+      on.mount={easel.mount(:plan, element)}
       on.pointerdown={if event.button == 0 { @pointers.press(event) }}
       on.pointermove={
         tools.hover(if event.touch { none } else { lookout.place_of(event) })
@@ -40,7 +41,7 @@ pub view Stage() {
       )}
     ></canvas>
     <p class="keys">"The arrows aim, faster with Shift. Enter uses the tool."</p>
-    if game.has_gpu == false { <p class="no-gpu">"This page needs WebGPU."</p> }
+    if easel.has_gpu == false { <p class="no-gpu">"This page needs WebGPU."</p> }
     <Aftermath/>
     <Toolbar/>
 
