@@ -208,7 +208,7 @@ pub fn Inspector.watch(edit self, river: River) {
   }
 }
 
-// Which try of this flood is under way. One that began before there were tries isn't watched.
+// Which try of this flood is under way. None is watched in a save of the first layout.
 pub fn Inspector.try_number(self) -> Int { @under_way?.number else 1 }
 
 // Call this when the piers have been put back as they were when the latest try began.

@@ -15,9 +15,9 @@ import ./model/riprap { LoadSize }
 import ./model/river { River, step_seconds }
 import ./model/rules
 import ./orders { Order, Refusal }
-import ./profile { Sounding }
 import ./saves { Save }
 import ./scenery { Scenery }
+import ./soundings { Sounding }
 import ./state { State }
 import ./survey { Survey }
 import ./texels
@@ -76,7 +76,7 @@ export fn step(edit world: World) -> List<News> {
   claim step_counts_every_grain(old world, world)
   claim step_moves_grains_only_in_strong_flow(old world, world)
   claim step_spares_dry_and_still_cells(old world, world)
-  claim step_fells_just_the_undermined(old world, world, result)
+  claim step_topples_just_the_undermined(old world, world, result)
   claim step_counts_each_fall_once(old world, world, result)
   claim step_lands_no_load_early(old world, world)
   claim step_leaves_fresh_rock_bare(old world, world)
@@ -192,8 +192,8 @@ export fn is_flooding(world: World) -> Bool { world.state.river.weather.is_flood
 
 export fn plant_scenery() -> Scenery { scenery.plant() }
 
-export fn profile_of(world: World, site: Crossing) -> List<Sounding> {
-  profile.of(world.state.river, site)
+export fn soundings_of(world: World, site: Crossing) -> List<Sounding> {
+  soundings.of(world.state.river, site)
 }
 
 export fn ground_texels(world: World, layer: LayerView) -> List<F32> {

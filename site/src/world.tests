@@ -174,11 +174,11 @@ test "the page is shown a hole as deep as it is, and the record of it once it ha
   push_sand(edit world.state.river, hole, :upstream, 1500)
   gauge = survey_of(world).gauges_at(:ford)[1]
   expect gauge.row == 29 and gauge.spare.is_near(dug - F32(footing) / 1000, 0.0001)
-  expect profile_of(world, :ford)[29].bed == dug
+  expect soundings_of(world, :ford)[29].bed == dug
     and ground_texels(world, :all_floods)[hole * 4] == dug
 
   push_sand(edit world.state.river, heap, :downstream, 1500)
-  (sounding, numbers) = (profile_of(world, :ford)[29], ground_texels(world, :all_floods))
+  (sounding, numbers) = (soundings_of(world, :ford)[29], ground_texels(world, :all_floods))
   expect sounding.deepest == dug and sounding.bed > dug + 1.3
   expect numbers[hole * 4] == F32(first) / 1000
   expect numbers[hole * 4 + 3] == 1.5 and numbers[heap * 4 + 3] == 0

@@ -2,22 +2,18 @@
 import browser
 import graphics as g
 import shading { Camera2d }
+import ./cut/cut
 import ./fields { Fields }
 import ./overview
 import ./paint { Shot }
 import ./plan { Plan }
-import ./section/section
 import ../inspection { LayerView }
 import ../model/crossing { Crossing }
 import ../orders { Order }
 import ../survey { Survey }
 import ../world { World }
 
-pub data Canvases {
-  plan: HTMLCanvasElement,
-  overview: HTMLCanvasElement,
-  section: HTMLCanvasElement,
-}
+pub data Canvases { plan: HTMLCanvasElement, overview: HTMLCanvasElement, cut: HTMLCanvasElement }
 
 pub type Scene { fields: Fields, plan: Plan }
 
@@ -37,7 +33,7 @@ pub data Viewpoint {
 }
 
 pub fn Scene.draw(edit self, canvases: Canvases, valley: World, survey: Survey, eye: Viewpoint) {
-  for canvas in [canvases.plan, canvases.overview, canvases.section] {
+  for canvas in [canvases.plan, canvases.overview, canvases.cut] {
     g.resize_to_display(canvas, 2_500_000)
   }
 
@@ -57,5 +53,5 @@ pub fn Scene.draw(edit self, canvases: Canvases, valley: World, survey: Survey, 
   @plan.draw(canvases.plan, @fields, survey, eye.aim, shot)
   overview.draw(canvases.overview, @fields, shot)
 
-  section.draw(canvases.section, eye.site, survey, world.profile_of(valley, eye.site), shot)
+  cut.draw(canvases.cut, eye.site, survey, world.soundings_of(valley, eye.site), shot)
 }

@@ -108,7 +108,7 @@ pub fn Bridge.remove_pier(edit self, row: PierRow) {
 }
 
 // Brings down the piers that have been undermined, and returns them.
-pub fn Bridge.inspect(edit self, bed: Bed) -> List<Pier> {
+pub fn Bridge.topple_undermined(edit self, bed: Bed) -> List<Pier> {
   // A pier fails when the bed drops below its footing, and at no other time.
   claim every pier in old @piers { @piers.has(pier) == not is_undermined(pier, @site, bed) }
   claim result == undermined(old self, bed)

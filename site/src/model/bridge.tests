@@ -20,10 +20,10 @@ test "a pier stands while the bed is level with its footing, and falls a millime
   nose = cell_at(Crossing.ford.column - 3, 22)
 
   dig(edit ground, nose, u16(Crossing.ford.footing))
-  expect bridge.inspect(ground).is_empty()
+  expect bridge.topple_undermined(ground).is_empty()
 
   dig(edit ground, nose, 1)
-  expect bridge.inspect(ground) == [Pier { row: 22, footing: -Crossing.ford.footing }]
+  expect bridge.topple_undermined(ground) == [Pier { row: 22, footing: -Crossing.ford.footing }]
   expect bridge.piers.map(pier => pier.row) == [29]
 }
 
@@ -35,7 +35,7 @@ test "a deep hole that doesn't touch a pier leaves it standing" {
     dig(edit ground, cell_at(x, y), 5000)
   }
 
-  expect bridge.inspect(ground).is_empty()
+  expect bridge.topple_undermined(ground).is_empty()
 }
 
 test "a pier can't crowd another, or an abutment" {
@@ -100,5 +100,5 @@ test "a hole in any cell that touches a pier brings it down" {
   var ground = sandy_bed(), bridge = Bridge(:ford)
   bridge.set_pier(22, ground)
   dig(edit ground, cell_at(x, y), 2101)
-  expect not bridge.is_sound(ground) and bridge.inspect(ground).size == 1
+  expect not bridge.is_sound(ground) and bridge.topple_undermined(ground).size == 1
 }

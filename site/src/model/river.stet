@@ -146,7 +146,7 @@ pub fn River.step(edit self) -> List<Collapse> {
     @erosion.sweep(edit @bed, @water, @bridges, @weather.haste())
   }
 
-  collapses = @inspect_bridges()
+  collapses = @topple_undermined()
   @show_water_the_ground()
   collapses
 }
@@ -169,14 +169,16 @@ pub spec fn falls(bridges: [Bridge], bed: Bed) -> [Collapse] {
   })
 }
 
-fn River.inspect_bridges(edit self) -> List<Collapse> {
+fn River.topple_undermined(edit self) -> List<Collapse> {
   claim rules.keeps_just_the_sound(old @bridges, @bridges, @bed)
   claim rules.adds_no_pier(old @bridges, @bridges)
   claim result == falls(old @bridges, @bed)
 
   var collapses = List<Collapse>()
   for edit bridge in @bridges {
-    for pier in bridge.inspect(@bed) { collapses.push(Collapse { site: bridge.site, pier }) }
+    for pier in bridge.topple_undermined(@bed) {
+      collapses.push(Collapse { site: bridge.site, pier })
+    }
   }
 
   collapses

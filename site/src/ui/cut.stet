@@ -8,14 +8,14 @@ import ./lookout
 import ./tools
 import ../inspection { Place }
 import ../model/crossing { Crossing }
-import ../profile
+import ../soundings
 import ../survey { Gauge }
 
 // A click is aimed at the line of the piers' noses, which is where rock does most good.
 fn nose_line(site: Crossing) -> F32 { F32(site.column) - 2.5 }
 
 fn place_of(event: PointerEvent) -> Vec2 {
-  (first_row, row_count) = profile.extent(lookout.chosen)
+  (first_row, row_count) = soundings.extent(lookout.chosen)
   vec2(nose_line(lookout.chosen), first_row + F32(event.x / max(event.width, 1.0)) * row_count)
 }
 
@@ -26,7 +26,7 @@ pub view Cut() {
     <canvas
       role="img"
       aria-label="A cut across the river at this bridge, showing the bed and the piers' footings."
-      on.mount={easel.mount(:section, element)}
+      on.mount={easel.mount(:cut, element)}
       on.pointerdown={if event.button == 0 { @pointers.press(event) }}
       on.pointermove={
         tools.hover(if event.touch { none } else { place_of(event) })
@@ -44,7 +44,7 @@ pub view Cut() {
 // them to that. They're placed in multiples of it.
 view Labels() {
   gauges = game.latest.gauges_at(lookout.chosen)
-  (first_row, row_count) = profile.extent(lookout.chosen)
+  (first_row, row_count) = soundings.extent(lookout.chosen)
   gap = least_gap(gauges) else row_count
 
   <div class="labels" style.width="{gap / row_count * 100}%">

@@ -7,7 +7,7 @@ import ../draw/scene { Canvases, Scene, Viewpoint }
 import ../survey { Survey }
 import ../world { World }
 
-pub type Picture = plan | overview | section
+pub type Picture = plan | overview | cut
 
 pub var has_gpu: Bool? = none
 
@@ -56,7 +56,7 @@ fn all_canvases() -> Canvases? {
   Canvases {
     plan: try @canvases.get(:plan),
     overview: try @canvases.get(:overview),
-    section: try @canvases.get(:section),
+    cut: try @canvases.get(:cut),
   }
 }
 

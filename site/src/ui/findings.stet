@@ -28,11 +28,11 @@ pub view Aftermath() {
   </div>
 }
 
-data PierRow { site: Crossing, place: Text, result: Text, before: Text }
-PierRow is fields.Fields
+data FindingRow { site: Crossing, place: Text, result: Text, before: Text }
+FindingRow is fields.Fields
 
-fn pier_row(line: Line) -> PierRow {
-  PierRow {
+fn finding_row(line: Line) -> FindingRow {
+  FindingRow {
     site: line.place.site,
     place: "{line.place.meters()} m",
     result: line.outcome.text(),
@@ -47,7 +47,7 @@ pub view Findings(found: Inspection, on.close) {
     column("result", "To spare", sortable: false, width: 70, numeric: true),
     column("before", "Try before", sortable: false, width: 80, numeric: true),
   ][..if found.tries > 1 { 4 } else { 3 }]
-  live rows = found.lines.map(pier_row)
+  live rows = found.lines.map(finding_row)
   live table =
     data_table.table(@rows, row => "{row.site.name} {row.place}", @columns, is_paged: false)
 

@@ -1,4 +1,5 @@
-// Where the player is looking: the camera, and the crossing that the panel describes.
+// What the player is looking at: the camera, the crossing that the panel describes, the keyboard's
+// mark, and whether the lasting layer is on and which view it shows.
 import shading { Vec2, vec2 }
 import extra/gestures { Motion }
 import ../camera { Camera }

@@ -1,4 +1,4 @@
-// The tools, which float over the top of the main picture.
+// The tools and the yard's count of boulders, at the bottom left of the main picture.
 import icons { Icon }
 import ./game
 import ./tools

@@ -50,7 +50,7 @@ spec fn step_spares_dry_and_still_cells(before: World, after: World) -> Bool {
 // ## A pier fails just when the bed drops below its footing
 
 // Only undermining takes a pier away, and the page is told of each fall once.
-spec fn step_fells_just_the_undermined(before: World, after: World, told: [News]) -> Bool {
+spec fn step_topples_just_the_undermined(before: World, after: World, told: [News]) -> Bool {
   (was, washed, now) = (before.state.river, washed_in(before), after.state.river)
   rules.hides_no_undermining(was.bed, washed.bed, was.bridges)
     and rules.keeps_just_the_sound(was.bridges, now.bridges, washed.bed)

@@ -1,11 +1,11 @@
 // A bridge from the side, from its railings down to its footings.
 import shading { Rgb, Rgba, Vec2, direction, fract, mix, sin, smoothstep, srgb, vec2 }
-import ./cut { Cut }
 import ./ground
+import ./measures { Cut }
 import ../bridges { Bay, deck_top }
 import ../paint { square_random }
 import ../../commotion { Wreck }
-import ../../profile { Sounding }
+import ../../soundings { Sounding }
 import ../../survey { Gauge }
 
 fn masonry(at: Vec2, cut: Cut) -> Rgb { blocks(cut.square(at)) }

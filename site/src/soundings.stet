@@ -1,4 +1,4 @@
-// A cut across the river at one bridge. Heights are in meters.
+// What the cut across the river shows of the bed and the water, row by row. Heights are in meters.
 import shading { mix, saturate }
 import ./model/crossing { Crossing }
 import ./model/grid { Row, cell_at }

@@ -1,8 +1,8 @@
 // The sky, the water and the earth, as the cut shows them.
 import shading { Rgb, Vec2, fract, noise, sin, smoothstep, srgb, vec2 }
-import ./cut { Cut }
+import ./measures { Cut }
 import ../paint { square_random }
-import ../../profile { Sounding }
+import ../../soundings { Sounding }
 
 pub fn color_at(at: Vec2, here: Sounding, cut: Cut) -> Rgb {
   chop = sin(at.x * 2.3 + cut.time * 4) * sin(at.x * 0.7 - cut.time * 2.3)

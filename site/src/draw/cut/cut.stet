@@ -3,15 +3,15 @@ import browser
 import gpu
 import graphics as g
 import shading { Camera2d, Quad, Vec2, black, fract, vec2 }
-import ./cut { Cut, place_of }
 import ./elevation
 import ./ground
+import ./measures { Cut, place_of }
 import ../bridges
 import ../paint { Shot }
 import ../../model/bridge { Bridge }
 import ../../model/crossing { Crossing }
 import ../../model/grid
-import ../../profile { Sounding }
+import ../../soundings { Sounding }
 import ../../survey { Survey }
 
 // These are the picture's edges, as heights before the upper ones are squeezed.
@@ -26,7 +26,7 @@ pub fn draw(
   shot: Shot,
 ) {
   frame = g.Frame.new(canvas)
-  (first_row, row_count) = profile.extent(site)
+  (first_row, row_count) = soundings.extent(site)
   size = vec2(row_count, top - bottom)
   scale = Cut {
     pixel: size / vec2(F32(frame.width), F32(frame.height)),
@@ -36,12 +36,10 @@ pub fn draw(
     shows_scour: shot.shows_scour,
   }
 
-  soundings = gpu.Buffer.of(rows)
+  sounded = gpu.Buffer.of(rows)
   frame.render_to_screen(black, (edit pass) => {
     pass.camera = Camera2d { top_left: vec2(first_row, -top), size }
-    pass.fill(
-      pixel => ground.color_at(place_of(pixel), sounding_at(soundings.items(), pixel), scale)
-    )
+    pass.fill(pixel => ground.color_at(place_of(pixel), sounding_at(sounded.items(), pixel), scale))
     draw_deck(edit pass, survey.bridges[Int(site)], scale)
     pass.draw_quads(
       gpu.Buffer.of(survey.commotion.wrecks.filter(wreck => wreck.site == site)),
@@ -55,16 +53,16 @@ pub fn draw(
       gauge => strip(F32(gauge.row) - 1.5, 3),
       (pixel, gauge) => {
         at = place_of(pixel) - vec2(F32(gauge.row), 0)
-        elevation.pier(at, gauge, sounding_at(soundings.items(), pixel), scale)
+        elevation.pier(at, gauge, sounding_at(sounded.items(), pixel), scale)
       },
     )
     pass.fill_with_alpha(
       :alpha,
-      pixel => elevation.buried_rock(place_of(pixel), sounding_at(soundings.items(), pixel), scale),
+      pixel => elevation.buried_rock(place_of(pixel), sounding_at(sounded.items(), pixel), scale),
     )
     pass.fill_with_alpha(
       :alpha,
-      pixel => elevation.rock(place_of(pixel), sounding_at(soundings.items(), pixel), scale),
+      pixel => elevation.rock(place_of(pixel), sounding_at(sounded.items(), pixel), scale),
     )
   })
 }
