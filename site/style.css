@@ -277,62 +277,62 @@ dialog.findings { width: 23rem; padding-inline: 0.7rem; }
 .piers { max-height: max(100dvh - 17rem, 8rem); }
 .piers :is(th, td) { height: 2.15rem; padding: 0 0.35rem; }
 
-.toasts { --toasts-inset: 6.25rem 1rem auto auto; }
+/* Notices go at the right. Each layout says how far down, and a phone's also says how far while its
+   controls are unfolded. Only a dialog in a small window moves them from there. */
+.toasts { --top: var(--notices-top); --toasts-inset: var(--top) 1rem var(--bottom, auto) auto; }
+.unfolded ~ * .toasts { --top: var(--notices-top-unfolded, var(--notices-top)); }
 
 /* A blank button is only there so that its notice can be taken away. */
 .toast:has(button:empty) :is(button:empty, kbd) { display: none; }
 
-@media (max-width: 66rem) {
+/* Smaller windows
+
+   Every window gets just one of six layouts. These limits are in rem, which is usually 16 pixels.
+
+                      | under 35 wide | 35 to 52       | to 60          | wider
+     -----------------+---------------+----------------+----------------+-------
+     over 46 high     | upright phone | stacked        | wide           | wide
+     to 46            | upright phone | upright phone  | wide           | wide
+     34 high or less  | small phone   | sideways phone | sideways phone | short
+
+   Over 52 wide, the title, the map and the buttons fit side by side at their full size. From 35, the
+   toolbar and the flood's buttons fit in one row, and no phone on its side is over 60. At 34 high or
+   less there's room for only two rows of controls over the picture. Up to 46, a stacked window's
+   picture is too low to keep the layer's controls in it.
+
+   The rules above are the wide layout. Next comes the trimming that several layouts share, which
+   makes things smaller or leaves them out. Then come the layouts, which move them. */
+
+/* Trimming */
+
+/* The goal would run into the layer's switch, so it goes below that. */
+@media (width <= 66rem) {
   .goal { inset: 3rem auto auto 0.6rem; font-size: 0.9rem; translate: none; }
 }
 
-/* A narrow window stacks what a wide one puts side by side. */
-
-@media (max-width: 52rem) {
-  .masthead { grid-template-columns: minmax(0, 1fr) auto; column-gap: 0.25rem; padding: 0.5rem; }
+/* A narrow window has fewer words, and no zoom buttons. */
+@media (width <= 52rem) {
+  .masthead { column-gap: 0.25rem; padding: 0.5rem; }
   h1 { font-size: 0.95rem; }
   .forecast { font-size: 0.78rem; white-space: normal; }
-  .overview { grid-area: 2 / 1 / 3 / 3; max-height: 4rem; }
   .controls { gap: 0.15rem; }
   .controls button { width: 2.3rem; min-width: 0; padding: 0; }
   .controls span { position: absolute; opacity: 0; pointer-events: none; }
   .toolbar { gap: 0.5rem; }
   .hint, .aftermath p, .about .advice, .spare span, .zoom { display: none; }
-  .dock { grid-template: auto 9.5rem / minmax(0, 1fr); gap: 0.5rem; height: auto; padding: 0.5rem; }
-  .about { flex-flow: row wrap; column-gap: 0.75rem; align-items: baseline; }
+  .dock { gap: 0.5rem; padding: 0.5rem; }
+  .about { align-items: baseline; }
   .building { width: 100%; }
-
-  /* Notices go below the layer's switch and its views. */
-  .toasts { --toasts-inset: 12.5rem 1rem auto auto; }
-  :root:has(:modal) .toasts { --toasts-inset: 0 1rem auto auto; }
+  :root:has(:modal) .toasts { --top: 0; }
 }
 
-/* A short window has one row of controls at the top of the picture, and one at the bottom. */
-
-@media (max-height: 34rem) and (min-width: 35rem) {
-  .overview { grid-area: auto; max-height: 2.75rem; }
-  .masthead { grid-template-columns: auto minmax(0, 1fr) auto; padding-block: 0.25rem; }
-
-  .stage {
-    grid-template:
-      "legend  legend    legend" minmax(0, 1fr)
-      "keys    keys      keys"
-      "toolbar aftermath zoom" / auto 1fr auto;
-  }
-
-  .aftermath { justify-self: end; }
-  .legend .segmented { grid-area: auto; }
-  .dock { grid-template: minmax(0, 1fr) / 13rem minmax(0, 1fr); height: 8rem; padding-block: 0.4rem; }
-  .about { flex-flow: column; gap: 0; }
-  .about h2 { font-size: 1rem; }
-  .state { font-size: 0.75rem; }
-  .about .advice, .goal, .hint, .aftermath :is(p, svg) { display: none; }
-  .toasts { --toasts-inset: 7rem 1rem auto auto; }
+/* The narrowest have no room for the whole title, or for the tools' icons. */
+@media (width <= 22rem) {
+  h1 em, .toolbar svg { display: none; }
 }
 
-/* A phone has tighter controls, and folds the layer's away behind a button. */
-
-@media (max-width: 34.99rem), (max-width: 52rem) and (max-height: 46rem), (max-width: 60rem) and (max-height: 34rem) {
+/* The three phone layouts have tighter controls, and fold the layer's away behind a button. */
+@media (width < 35rem), (width <= 52rem) and (height <= 46rem), (width <= 60rem) and (height <= 34rem) {
   .masthead { row-gap: 0.25rem; padding-block: 0.25rem; }
   .stage { gap: 0.25rem; padding: 0.35rem; }
   .stage:not(.unfolded) .legend, .aftermath svg { display: none; }
@@ -352,68 +352,98 @@ dialog.findings { width: 23rem; padding-inline: 0.7rem; }
   .building { column-gap: 0.5rem; }
 }
 
-/* This is a phone that's upright. Notices go between the picture's controls, or below them. */
+/* The layouts. One that's inside another begins from that one, and no window gets both outer ones. */
 
-@media (max-width: 34.99rem), (max-width: 52rem) and (min-height: 34.01rem) and (max-height: 46rem) {
-  h1 { font-size: 0.8rem; }
-  .forecast { margin: 0; line-height: 1.15; }
+/* Wide: notices go below the bar along the top. */
+:root { --notices-top: 6.25rem; }
+
+/* Stacked: the map goes under the title, and the cut under its bridge's name. Notices go below the
+   layer's switch and its views. */
+@media (width < 35rem), (width <= 52rem) and (height > 34rem) {
+  :root { --notices-top: 12.5rem; }
+  .masthead { grid-template-columns: minmax(0, 1fr) auto; }
+  .overview { grid-area: 2 / 1 / 3 / 3; max-height: 4rem; }
+  .dock { grid-template: auto 9.5rem / minmax(0, 1fr); height: auto; }
+  .about { flex-flow: row wrap; column-gap: 0.75rem; }
+
+  /* Upright phone: the flood's buttons go to the top, beside the fold's. Notices go below those. */
+  @media (width < 35rem), (height <= 46rem) {
+    :root { --notices-top: 9.25rem; --notices-top-unfolded: 14rem; }
+    h1 { font-size: 0.8rem; }
+    .forecast { margin: 0; line-height: 1.15; }
+
+    .stage {
+      grid-template:
+        "fold    aftermath"
+        "legend  legend" minmax(0, 1fr)
+        "keys    keys"
+        "toolbar toolbar" / auto minmax(0, 1fr);
+    }
+
+    .aftermath { align-self: start; }
+    .goal { position: relative; inset: auto; grid-area: aftermath; align-self: center; font-size: 0.8rem; }
+    .dock { gap: 0.35rem; padding-block: 0.35rem; }
+    .about { gap: 0.15rem 0.5rem; }
+
+    /* Small phone: the map lies over the picture, and the masons' row folds away too. */
+    @media (height <= 34rem) {
+      .masthead { position: relative; row-gap: 0; }
+      .overview { position: absolute; z-index: 1; inset: 100% 0 auto; grid-area: auto; height: 2.25rem; min-height: 0; aspect-ratio: auto; }
+      .stage { padding-top: 2.6rem; }
+      .dock { grid-template-rows: auto minmax(0, 1fr); gap: 0; height: 8rem; padding-block: 0.25rem; }
+      .unfolded ~ .dock { height: 10.5rem; }
+      .stage:not(.unfolded) ~ .dock .building { display: none; }
+    }
+  }
+}
+
+/* Short: there's one row of controls at the top of the picture, and one at the bottom. Notices go
+   between them. */
+@media (width >= 35rem) and (height <= 34rem) {
+  :root { --notices-top: 7rem; }
+  .overview { max-height: 2.75rem; }
+  .masthead { grid-template-columns: auto minmax(0, 1fr) auto; padding-block: 0.25rem; }
 
   .stage {
     grid-template:
-      "fold    aftermath"
-      "legend  legend" minmax(0, 1fr)
-      "keys    keys"
-      "toolbar toolbar" / auto minmax(0, 1fr);
+      "legend  legend    legend" minmax(0, 1fr)
+      "keys    keys      keys"
+      "toolbar aftermath zoom" / auto 1fr auto;
   }
 
-  .aftermath { align-self: start; }
-  .goal { position: relative; inset: auto; grid-area: aftermath; align-self: center; font-size: 0.8rem; }
-  .dock { gap: 0.35rem; padding-block: 0.35rem; }
-  .about { gap: 0.15rem 0.5rem; }
-  .toasts { --toasts-inset: 9.25rem 1rem auto auto; }
-  .unfolded ~ * .toasts { --toasts-inset: 14rem 1rem auto auto; }
-}
+  .aftermath { justify-self: end; }
+  .legend .segmented { grid-area: auto; }
+  .dock { grid-template: minmax(0, 1fr) / 13rem minmax(0, 1fr); height: 8rem; padding-block: 0.4rem; }
+  .about { gap: 0; }
+  .about h2 { font-size: 1rem; }
+  .state { font-size: 0.75rem; }
+  .about .advice, .goal, .hint, .aftermath :is(p, svg) { display: none; }
 
-@media (max-width: 22rem) {
-  h1 em, .toolbar svg { display: none; }
-}
+  /* Sideways phone: the top row begins with the fold's button, and has the notices while it's folded. */
+  @media (width <= 60rem) {
+    :root { --notices-top: 3.4rem; --notices-top-unfolded: 7rem; }
 
-/* The shortest upright phones lay the map over the picture, and fold the masons' row away too. */
-
-@media (max-width: 34.99rem) and (max-height: 34rem) {
-  .masthead { position: relative; row-gap: 0; }
-  .overview { position: absolute; z-index: 1; inset: 100% 0 auto; grid-area: auto; height: 2.25rem; min-height: 0; aspect-ratio: auto; }
-  .stage { padding-top: 2.6rem; }
-  .dock { grid-template-rows: auto minmax(0, 1fr); gap: 0; height: 8rem; padding-block: 0.25rem; }
-  .unfolded ~ .dock { height: 10.5rem; }
-  .stage:not(.unfolded) ~ .dock .building { display: none; }
-}
-
-/* This is a phone on its side. */
-
-@media (min-width: 35rem) and (max-width: 60rem) and (max-height: 34rem) {
-  .stage {
-    grid-template:
-      "fold    legend  legend    legend" minmax(0, 1fr)
-      "keys    keys    keys      keys"
-      "toolbar toolbar aftermath zoom" / auto auto 1fr auto;
+    .stage {
+      grid-template:
+        "fold    legend  legend    legend" minmax(0, 1fr)
+        "keys    keys    keys      keys"
+        "toolbar toolbar aftermath zoom" / auto auto 1fr auto;
+    }
   }
-
-  .toasts { --toasts-inset: 3.4rem 1rem auto auto; }
-  .unfolded ~ * .toasts { --toasts-inset: 7rem 1rem auto auto; }
 }
 
-/* The inspection is often opened while its flood's notices are showing. So on a phone it leaves
-   them room below it, or beside it if the phone is on its side. */
+/* The inspection is often opened while its flood's notices are showing, so in any layout but the wide
+   one it leaves them room. That's beside it in a low window of 40rem or more, which has the width for
+   both, and otherwise below it. */
 
-@media (max-width: 39.99rem), (max-width: 52rem) and (min-height: 34.01rem) {
+@media (width >= 40rem) and (height <= 34rem) {
+  dialog.findings { margin-left: 0.5rem; }
+  :root:has(.findings) .toasts { max-width: calc(100vw - 25rem); }
+}
+
+@media (width < 40rem), (width <= 52rem) and (height > 34rem) {
   dialog.findings { margin-top: 0.5rem; }
   .piers { max-height: max(100dvh - 20rem, 8rem); }
   :root:has(.toast ~ .toast) .piers { max-height: max(100dvh - 25rem, 6rem); }
-  :root:has(.findings) .toasts { --toasts-inset: auto 1rem 0.5rem auto; }
-}
-
-@media (min-width: 40rem) and (max-height: 34rem) {
-  dialog.findings { margin-left: 0.5rem; }
-  :root:has(.findings) .toasts { max-width: calc(100vw - 25rem); }
+  :root:has(.findings) .toasts { --top: auto; --bottom: 0.5rem; }
 }
