@@ -49,7 +49,7 @@ pub fn read(saved: [u8]) -> Save? {
 
 // ## Older saves
 // These have a State's fields in place of the State. Players may still have them, so leave their
-// types as they are.
+// types as they are. The fields with defaults came later, and the oldest saves lack them.
 
 data SaveV1 {
   river: River,

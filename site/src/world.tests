@@ -59,7 +59,10 @@ pub fn guard_pier(edit world: World, site: Crossing, meters: Int) {
   expect obey(edit world, :drop_rock(nose)) is none
 }
 
-pub type Across = Int where 13 <= it <= 43
+// What a player might do next, for tests that generate a game.
+type Across = Int where 13 <= it <= 43
+type Turn = click(Tool, Crossing, Across) | give_masons(Bool) | flood | wait(u8)
+type Turns = List<Turn> where it.size <= 5
 
 // Returns all that the player is told meanwhile.
 fn play(edit world: World, turns: [Turn]) -> (List<Refusal?>, List<News>) {
@@ -198,9 +201,6 @@ test "a load in the open river deepens the digging around it, from 8 cm to 34" {
     grid.cells_within(78, 29, 9, 9).filter(cell => world.state.river.bed.count(:rock, cell) == 0)
   expect deepest_dig(world.state.river, bare).is_near(F32(millimeters) / 1000, 0.015)
 }
-
-type Turn = click(Tool, Crossing, Across) | give_masons(Bool) | flood | wait(u8)
-type Turns = List<Turn> where it.size <= 5
 
 // ## Saves
 

@@ -16,7 +16,7 @@ fn boulders_in_the_river(tab: BrowserTab) -> Int? {
   ledger_rows(tab, "grains")[2].cut_last(' ').1?.to_int()
 }
 
-test "at low water, rock is still tipped at once" {
+test "at low water, rock is tipped at once" {
   set_time_limit(8m)
   tab = open_undrawn()
   tab.click("Pause")
